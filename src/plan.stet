@@ -1,0 +1,88 @@
+// The site as it's seen from above. Lengths are whole millimeters, so that every question of which
+// side a point is on has an exact answer.
+
+// A position or an offset. x grows to the east, and y to the north.
+pub data Point { x: Int, y: Int }
+
+pub fn point(x: Int, y: Int) -> Point { Point { x, y } }
+pub fn Point.plus(self, offset: Point) -> Point { point(@x + offset.x, @y + offset.y) }
+pub fn Point.minus(self, other: Point) -> Point { point(@x - other.x, @y - other.y) }
+pub fn Point.dot(self, other: Point) -> i128 { i128(@x) * other.x + i128(@y) * other.y }
+pub fn Point.length(self) -> F64 { F64(@dot(self)).sqrt() }
+
+// The line that a wall or a glowing rectangle stands on. Its ends are named as they're seen by
+// someone who stands in front of it.
+pub data Segment { left: Point, right: Point } where left != right
+
+pub fn Segment.direction(self) -> Point { @right.minus(@left) }
+pub fn Segment.length(self) -> F64 { @direction().length() }
+
+// Points straight out from the front, and is as long as the segment.
+pub fn Segment.normal(self) -> Point { point(@right.y - @left.y, @left.x - @right.x) }
+
+// Is positive in front of the segment's line, zero on it and negative behind it. It's the distance
+// from the line times the segment's length.
+pub fn Segment.side(self, at: Point) -> i128 { at.minus(@left).dot(@normal()) }
+
+pub fn Segment.moved(self, offset: Point) -> Segment {
+  Segment { left: @left.plus(offset), right: @right.plus(offset) }
+}
+
+// A stack's footprint: a convex polygon with some area, whose sides face outward.
+pub type Outline { pub readonly corners: List<Point> }
+
+// Returns none unless the corners go once around a convex polygon, in either direction.
+pub fn Outline.of(corners: [Point]) -> Outline? {
+  if corners.size < 3 or Set.of(corners).size < corners.size { return none }
+
+  [Outline { corners }, Outline { corners: corners.reversed() }].first_where(outline => {
+    outline.sides().all(side => {
+      corners.all(corner => side.side(corner) <= 0) and corners.any(corner => side.side(corner) < 0)
+    })
+  })
+}
+
+pub fn Outline.sides(self) -> List<Segment> {
+  List.filled_by(@corners.size, i => {
+    Segment { left: @corners[i], right: @corners[(i + 1) % @corners.size] }
+  })
+}
+
+pub fn Outline.moved(self, offset: Point) -> Outline {
+  Outline { corners: @corners.map(corner => corner.plus(offset)) }
+}
+
+// Whether any of the barrier is inside the outline at any time while it slides by the offset.
+// Touching doesn't count, so a stack that's against a wall can slide along it or away from it.
+pub fn Outline.runs_into(self, barrier: Segment, offset: Point) -> Bool {
+  // Two convex shapes are apart if a line that's parallel to a side of one of them runs between.
+  if @stays_apart(barrier, offset, barrier.normal()) { return false }
+  if offset != point(0, 0) and @stays_apart(barrier, offset, point(offset.y, -offset.x)) {
+    return false
+  }
+
+  not @sides().any(side => @stays_apart(barrier, offset, side.normal()))
+}
+
+fn Outline.stays_apart(self, barrier: Segment, offset: Point, axis: Point) -> Bool {
+  start = shadow(@corners, axis)
+  travel = offset.dot(axis)
+  swept = Shadow { low: start.low + min(travel, 0), high: start.high + max(travel, 0) }
+  swept.gap_to(shadow([barrier.left, barrier.right], axis)) >= 0
+}
+
+// The stretch of an axis that a shape covers, in units that are scaled by the axis's length.
+data Shadow { low: i128, high: i128 }
+
+fn shadow(corners: [Point], axis: Point) -> Shadow {
+  var low = corners[0].dot(axis), high = low
+  for corner in corners[1..] {
+    low = min(low, corner.dot(axis))
+    high = max(high, corner.dot(axis))
+  }
+
+  Shadow { low, high }
+}
+
+// Is negative if the two overlap.
+fn Shadow.gap_to(self, other: Shadow) -> i128 { max(other.low - @high, @low - other.high) }

@@ -1,0 +1,66 @@
+fn square(x: Int, y: Int, size: Int) -> Outline {
+  corners = [point(x, y), point(x + size, y), point(x + size, y + size), point(x, y + size)]
+  Outline.of(corners) else panic("a square is convex")
+}
+
+const south_wall = Segment { left: point(0, 0), right: point(100, 0) }
+
+test "a wall whose left end is to the west faces south" {
+  expect south_wall.side(point(500, -1)) > 0
+  expect south_wall.side(point(500, 0)) == 0
+  expect south_wall.side(point(50, 1)) < 0
+}
+
+test "an outline's sides face outward, whichever way its corners are listed" {
+  corners = [point(0, 0), point(9, 0), point(9, 9), point(0, 9)]
+  outline = Outline.of(if each(true, false) { corners.reversed() } else { corners })
+    else panic("a square is convex")
+  expect outline.sides().size == 4
+  expect outline.sides().all(side => side.side(point(4, 4)) < 0)
+}
+
+test "an outline has to go once around a convex shape" {
+  expect Outline.of([]) is none
+  expect Outline.of([point(0, 0), point(5, 0)]) is none
+  expect Outline.of([point(0, 0), point(5, 0), point(9, 0)]) is none
+  expect Outline.of([point(0, 0), point(9, 9), point(9, 0), point(0, 9)]) is none
+  expect Outline.of([point(0, 0), point(9, 0), point(3, 3), point(0, 9)]) is none
+  expect Outline.of([point(0, 0), point(9, 0), point(0, 9), point(0, 0)]) is none
+  expect Outline.of([point(0, 0), point(4, 0), point(9, 0), point(0, 9)]) is not none
+}
+
+test "a stack against a wall can slide along it or away from it, but not into it" {
+  stack = square(10, -10, 10)
+  expect not stack.runs_into(south_wall, point(0, 0))
+  expect not stack.runs_into(south_wall, point(500, 0))
+  expect not stack.runs_into(south_wall, point(3, -1))
+  expect stack.runs_into(south_wall, point(0, 1))
+  expect stack.runs_into(south_wall, point(0, 500))
+}
+
+type Small = Int where -6 <= it <= 6
+
+// Looks for a place on the barrier and a time at which that place is inside a sliding square.
+fn is_ever_inside(barrier: Segment, size: Int, offset: Point) -> Bool {
+  steps = 60
+  for time in 0..=steps {
+    for place in 0..=steps {
+      x = barrier.left.x * steps + barrier.direction().x * place - offset.x * time
+      y = barrier.left.y * steps + barrier.direction().y * place - offset.y * time
+      if 0 < x < size * steps and 0 < y < size * steps { return true }
+    }
+  }
+
+  false
+}
+
+test "running into a barrier matches a search of small steps" (
+  left: (Small, Small),
+  right: (Small, Small),
+  slide: (Small, Small),
+) {
+  if left == right { return }
+  barrier = Segment { left: point(left.0, left.1), right: point(right.0, right.1) }
+  offset = point(slide.0, slide.1)
+  expect square(0, 0, 3).runs_into(barrier, offset) == is_ever_inside(barrier, 3, offset)
+}
