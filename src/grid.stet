@@ -1,0 +1,111 @@
+// The points at which a wall is sampled. They're where its columns and rows cross. Every edge of a
+// part has a column or a row of its own, so no part is too small to be sampled.
+import ./site { Material, Span, Wall }
+
+// The indexes from `first` to `last`, including both.
+pub data Run { first: Size, last: Size } where first <= last
+
+// A block of sample points.
+pub data Patch { columns: Run, rows: Run }
+
+// A part, or else the rest of the wall, which has no name. A point on the edge between two surfaces
+// belongs to both, so it has to satisfy both materials.
+pub data Surface { name: Text?, material: Material, patches: List<Patch> }
+
+pub type Grid {
+  pub readonly wall: Wall,
+  pub readonly columns: List<Int>,  // from the wall's left end, in rising order
+  pub readonly rows: List<Int>,     // from the wall's base, in rising order
+  pub readonly surfaces: List<Surface>,
+}
+
+pub fn Grid.new(wall: Wall, spacing: Int) -> Grid {
+  require spacing > 0
+  require wall.parts.all(part => wall.along().contains(part.along) and wall.up().contains(part.up))
+
+  columns = positions(upright_strips(wall), spacing)
+  rows = positions(level_strips(wall), spacing)
+  covered = wall.parts.map(part => {
+    Patch { columns: run_of(columns, part.along), rows: run_of(rows, part.up) }
+  })
+
+  var surfaces = List<Surface>()
+  for i, part in wall.parts {
+    surfaces.push(Surface { name: part.name, material: part.material, patches: [covered[i]] })
+  }
+
+  bare =
+    upright_strips(wall).flat_map(strip => uncovered(run_of(columns, strip), rows.size, covered))
+  if not bare.is_empty() {
+    surfaces.push(Surface { name: none, material: wall.material, patches: bare })
+  }
+
+  Grid { wall, columns, rows, surfaces }
+}
+
+// How many points the wall's Grid would have, without making it.
+pub fn point_count(wall: Wall, spacing: Int) -> i128 {
+  require spacing > 0
+
+  columns = 1 + upright_strips(wall).sum(strip => strip.size().ceil_div(spacing))
+  rows = 1 + level_strips(wall).sum(strip => strip.size().ceil_div(spacing))
+  i128(columns) * rows
+}
+
+fn upright_strips(wall: Wall) -> List<Span> {
+  cut_at_edges([wall.along()] + wall.parts.map(part => part.along))
+}
+
+fn level_strips(wall: Wall) -> List<Span> {
+  cut_at_edges([wall.up()] + wall.parts.map(part => part.up))
+}
+
+// The stretches between one edge of any span and the next, in order.
+fn cut_at_edges(spans: [Span]) -> List<Span> {
+  var edges = spans.map(span => span.low) + spans.map(span => span.high)
+  edges.sort()
+  edges.dedup()
+  List.filled_by(edges.size - 1, i => Span { low: edges[i], high: edges[i + 1] })
+}
+
+// Divides each strip evenly.
+fn positions(strips: [Span], spacing: Int) -> List<Int> {
+  var found: List<Int> = [0]
+  for strip in strips {
+    steps = strip.size().ceil_div(spacing)
+    for step in 1..=steps {
+      found.push(strip.low + Int(i128(strip.size()) * step / steps))
+    }
+  }
+
+  found
+}
+
+fn run_of(positions: [Int], span: Span) -> Run {
+  Run {
+    first: positions.partition_point(at => at < span.low),
+    last: positions.partition_point(at => at < span.high),
+  }
+}
+
+// What the parts leave bare of an upright strip. Each part covers all of its width or none.
+fn uncovered(strip: Run, row_count: Size, covered: [Patch]) -> List<Patch> {
+  crossing = covered.filter(part => {
+    part.columns.first <= strip.first and strip.last <= part.columns.last
+  })
+
+  var bare = List<Patch>(), row: Size = 0
+  for part in crossing.sorted_by(part => part.rows.first) {
+    if row < part.rows.first {
+      bare.push(Patch { columns: strip, rows: Run { first: row, last: part.rows.first } })
+    }
+
+    row = max(row, part.rows.last)
+  }
+
+  if row < row_count - 1 {
+    bare.push(Patch { columns: strip, rows: Run { first: row, last: row_count - 1 } })
+  }
+
+  bare
+}

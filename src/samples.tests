@@ -1,0 +1,27 @@
+// Short ways to describe walls and fires in tests. Lengths are in millimeters.
+import ./plan { Outline, Segment, point }
+import ./site { Material, Part, Rectangle, Span, Stack, Wall }
+
+pub const brick = Material { name: "brick", limit: 30.0 }
+pub const glass = Material { name: "glass", limit: 10.0 }
+
+pub fn span(low: Int, size: Int) -> Span { Span { low, high: low + size } }
+
+pub fn segment(left_x: Int, left_y: Int, right_x: Int, right_y: Int) -> Segment {
+  Segment { left: point(left_x, left_y), right: point(right_x, right_y) }
+}
+
+pub fn wall(line: Segment, height: Int, material: Material = brick, parts: [Part] = []) -> Wall {
+  Wall { name: "wall", line, heights: span(0, height), material, parts }
+}
+
+pub fn window(along: Span, up: Span) -> Part { Part { name: "window", along, up, material: glass } }
+
+pub fn glow(line: Segment, heights: Span) -> Rectangle { Rectangle { line, heights, power: 100.0 } }
+
+// A square stack whose south-west corner is at x and y.
+pub fn stack(x: Int, y: Int, size: Int, flame_height: Int) -> Stack {
+  corners = [point(x, y), point(x + size, y), point(x + size, y + size), point(x, y + size)]
+  outline = Outline.of(corners) else panic("a square is convex")
+  Stack { name: "stack", outline, heights: span(0, flame_height), power: 100.0 }
+}

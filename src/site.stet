@@ -1,0 +1,53 @@
+// What a surveyor describes: the walls, and the fires that could heat them. Lengths are whole
+// millimeters, and heat is in kW/m².
+import ./plan { Outline, Point, Segment }
+
+// The lengths from `low` to `high`, including both.
+pub data Span { low: Int, high: Int } where low < high
+
+pub fn Span.size(self) -> Int { @high - @low }
+pub fn Span.contains(self, other: Span) -> Bool { @low <= other.low and other.high <= @high }
+
+// `limit` is the most heat that it tolerates.
+pub data Material { name: Text, limit: F64 }
+
+// A window, a door or a panel. It's measured from its wall's left end and from its wall's base.
+pub data Part { name: Text, along: Span, up: Span, material: Material }
+
+// `heights` are measured from the site's ground level, like those of the fires.
+pub data Wall { name: Text, line: Segment, heights: Span, material: Material, parts: List<Part> }
+
+// The wall's face, in the measures of its parts. A fraction of a millimeter at its end is left off.
+pub fn Wall.along(self) -> Span {
+  Span { low: 0, high: @line.length().to_int() else panic("a wall's length is finite") }
+}
+
+pub fn Wall.up(self) -> Span { Span { low: 0, high: @heights.size() } }
+
+// An upright rectangle that glows from its front, with an emissive power of `power`.
+pub data Rectangle { line: Segment, heights: Span, power: F64 }
+
+pub fn Rectangle.moved(self, offset: Point) -> Rectangle {
+  Rectangle { ..self, line: @line.moved(offset) }
+}
+
+pub data Building { name: Text, rectangles: List<Rectangle> }
+
+// `heights` reach from the stack's base to the top of its flames.
+pub data Stack { name: Text, outline: Outline, heights: Span, power: F64 }
+
+// Each side of a burning stack is a glowing rectangle.
+pub fn Stack.rectangles(self) -> List<Rectangle> {
+  @outline.sides().map(line => Rectangle { line, heights: @heights, power: @power })
+}
+
+pub fn Stack.moved(self, offset: Point) -> Stack {
+  Stack { ..self, outline: @outline.moved(offset) }
+}
+
+pub data Site {
+  walls: List<Wall>,
+  stacks: List<Stack> = [],
+  buildings: List<Building> = [],
+  spacing: Int = 100,  // the most that neighboring sample points may be apart
+}
