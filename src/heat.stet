@@ -1,0 +1,90 @@
+// The radiant heat at each sampled point of a wall, worked out a vector of points at a time.
+//
+// A point receives a rectangle's emissive power times its view factor. By Lambert's formula, that's
+// a sum over the rectangle's four edges, of the angle that each takes up times a cosine. So the
+// rectangle needn't be cut into pieces, and the answer is as good close up as it is far away.
+import math { pi }
+import ./grid { Grid }
+import ./site { Rectangle, Wall }
+import ./view { Sight, Upright, View, views }
+
+const lanes = 16
+
+// A smaller piece of work than this isn't worth handing to another core.
+const points_per_job = 16_384
+
+// Heat in kW/m², a column after another. Each column is padded to a whole number of vectors.
+pub type HeatMap { values: List<F32>, stride: Size }
+
+pub fn HeatMap.at(self, column: Size, row: Size) -> F32 { @values[column * @stride + row] }
+
+// The heat that the rectangles cast when they all glow at once.
+pub fn heat_map(grid: Grid, rectangles: [Rectangle]) -> HeatMap {
+  stride = grid.rows.size.round_up(lanes)
+  var values = List.filled(grid.columns.size * stride, F32(0))
+  seen = views(grid.wall, rectangles)
+  if not seen.is_empty() {
+    heights = List.filled_by(stride, row => F32(grid.rows[min(row, grid.rows.size - 1)]))
+    values.parallel_chunks(points_per_job.ceil_div(stride) * stride, (start, edit band) => {
+      columns = grid.columns[start / stride..(start + band.size) / stride]
+      for each in seen { add_heat(each, columns, heights, edit band) }
+    })
+  }
+
+  HeatMap { values, stride }
+}
+
+simd fn add_heat(seen: View, columns: [Int], heights: [F32], edit band: [F32]) {
+  for column, along in columns {
+    sight = seen.sight_from(along) else continue
+    edit values = band[column * heights.size..(column + 1) * heights.size]
+    var row: Size = 0
+    while row + lanes <= heights.size {
+      var heat = [F32(0); lanes]
+      for k in 0..lanes { heat[k] = heat_from(seen, sight, heights[row + k]) }
+      for k in 0..lanes { values[row + k] += heat[k] }
+      row += lanes
+    }
+  }
+}
+
+inline fn heat_from(seen: View, sight: Sight, height: F32) -> F32 {
+  (down, up) = (seen.bottom - height, seen.top - height)
+  uprights = upright_term(sight.left, seen.height, down * up)
+    - upright_term(sight.right, seen.height, down * up)
+  sum = sight.squareness.mul_add(level_term(sight, up) - level_term(sight, down), uprights)
+
+  // The terms nearly cancel for a rectangle that's barely seen, and may round to less than zero.
+  if sum < 0.0 { 0.0 } else { sum * seen.scale }
+}
+
+// An edge of length l at a distance d, whose ends are a and b from its nearest point, takes up an
+// angle of atan2(d l, d² + a b).
+inline fn upright_term(edge: Upright, length: F32, ends_product: F32) -> F32 {
+  edge.lean * angle(edge.distance * length, edge.distance.mul_add(edge.distance, ends_product))
+}
+
+inline fn level_term(sight: Sight, rise: F32) -> F32 {
+  distance_squared = rise.mul_add(rise, sight.depth_squared)
+  distance = distance_squared.sqrt()
+  rise / distance * angle(distance * sight.width, distance_squared + sight.ends_product)
+}
+
+// atan2 for a y that isn't negative, with no branch or call. The polynomial is formula 4.4.49 of
+// Abramowitz and Stegun, whose error is under F32's rounding.
+inline fn angle(y: F32, x: F32) -> F32 {
+  run = x.abs()
+  is_steep = y > run
+  slope = (if is_steep { run } else { y }) / (if is_steep { y } else { run })
+  square = slope * slope
+  var series = square.mul_add(0.0028662257, -0.0161657367)
+  series = series.mul_add(square, 0.0429096138)
+  series = series.mul_add(square, -0.07528964)
+  series = series.mul_add(square, 0.1065626393)
+  series = series.mul_add(square, -0.1420889944)
+  series = series.mul_add(square, 0.1999355085)
+  series = series.mul_add(square, -0.3333314528)
+  shallow = (series * square).mul_add(slope, slope)
+  acute = if is_steep { F32(pi / 2.0) - shallow } else { shallow }
+  if x < 0.0 { F32(pi) - acute } else { acute }
+}

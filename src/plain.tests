@@ -1,0 +1,70 @@
+// The plain version of the heat at a point: Lambert's formula for any polygon, in three dimensions
+// and in F64. It works in the site's own directions, and shares no code with the SIMD version.
+import math { tau }
+import vectors { Vec3, vec3 }
+import ./site { Rectangle, Wall }
+
+type Vector = Vec3<F64>
+
+// A glowing rectangle, as it's seen from a point at the origin.
+pub data Scene { wall_normal: Vector, glow_normal: Vector, corners: List<Vector> }
+
+pub fn scene(wall: Wall, glow: Rectangle, along: Int, up: Int) -> Scene {
+  (start, end) = (wall.line.left, wall.line.right)
+  direction = vec3(F64(end.x - start.x), F64(end.y - start.y), 0.0).normalize_or_zero()
+  eye = direction * F64(along) + vec3(0.0, 0.0, F64(wall.heights.low + up))
+  (left, right, heights) = (glow.line.left, glow.line.right, glow.heights)
+  corners = [
+    (left, heights.low),
+    (right, heights.low),
+    (right, heights.high),
+    (left, heights.high),
+  ].map(((at, z)) => vec3(F64(at.x - start.x), F64(at.y - start.y), F64(z)) - eye)
+  Scene {
+    wall_normal: direction.cross(vec3(0.0, 0.0, 1.0)),
+    glow_normal: (corners[1] - corners[0]).cross(corners[3] - corners[0]).normalize_or_zero(),
+    corners,
+  }
+}
+
+pub fn heat(wall: Wall, rectangles: [Rectangle], along: Int, up: Int) -> F64 {
+  var total = 0.0
+  for glow in rectangles {
+    total += glow.power * view_factor(scene(wall, glow, along, up))
+  }
+
+  total
+}
+
+fn view_factor(seen: Scene) -> F64 {
+  normal = seen.wall_normal
+
+  // A rectangle that's touching the wall counts as a millimeter off it. Rounding blurs the plane.
+  depths = seen.corners.map(corner => corner.dot(normal))
+  is_behind = depths.all(depth => depth < 1e-9) and depths.any(depth => depth < -1e-9)
+  is_touching = not is_behind and depths.all(depth => depth.abs() < 1.0 - 1e-9)
+  corners = seen.corners.map(corner => if is_touching { corner + normal } else { corner })
+  if -corners[0].dot(seen.glow_normal) < 0.001 { return 0.0 }
+
+  polygon = part_in_front(corners, normal)
+  var sum = 0.0
+  for i, from in polygon {
+    to = polygon[(i + 1) % polygon.size]
+    axis = from.cross(to)
+    sum += axis.length().atan2(from.dot(to)) * axis.normalize_or_zero().dot(normal)
+  }
+
+  sum.abs() / tau
+}
+
+fn part_in_front(polygon: [Vector], normal: Vector) -> List<Vector> {
+  var kept = List<Vector>()
+  for i, from in polygon {
+    to = polygon[(i + 1) % polygon.size]
+    (a, b) = (from.dot(normal), to.dot(normal))
+    if a > 0.0 { kept.push(from) }
+    if (a > 0.0) != (b > 0.0) { kept.push(from + (to - from) * (a / (a - b))) }
+  }
+
+  kept
+}

@@ -1,0 +1,110 @@
+// How a glowing rectangle looks from a wall. This is the part of the work that's the same for a
+// whole wall or a whole column of it, so it can afford F64.
+//
+// Positions here are in the wall's own frame: x runs along it from its left end, y is the distance
+// in front of it, and z is the height above its base. All are in millimeters.
+import math { tau }
+import vectors { Vec2, vec2 }
+import ./plan { Point, Segment }
+import ./site { Rectangle, Wall }
+
+// A rectangle that's touching a wall is treated as standing this far off it. In the wall's very
+// plane it would be seen edge on, and seem to cast nothing.
+const contact_gap = 1.0
+
+// A point that's closer than this to a rectangle's plane sees it edge on.
+const edge_on = 0.001
+
+// Whether no part of the rectangle is in front of the wall, or pressed face to face against it.
+pub fn faces_away(wall: Segment, glow: Segment) -> Bool {
+  (left, right) = (wall.side(glow.left), wall.side(glow.right))
+  is_face_to_face = left == 0 and right == 0 and wall.direction().dot(glow.direction()) < 0
+  left <= 0 and right <= 0 and not is_face_to_face
+}
+
+// The part of a rectangle that's in front of a wall.
+pub data View {
+  left: Vec2<F64>,
+  right: Vec2<F64>,
+  direction: Vec2<F64>,  // from left to right, with a length of 1
+  bottom: F32,
+  top: F32,
+  height: F32,
+  scale: F32,  // turns the sum over its edges into kW/m²
+}
+
+// The rectangles that the wall can see, in order.
+pub fn views(wall: Wall, rectangles: [Rectangle]) -> List<View> {
+  rectangles.filter(glow => not faces_away(wall.line, glow.line)).map(glow => view(wall, glow))
+}
+
+fn view(wall: Wall, glow: Rectangle) -> View {
+  var left = in_frame(wall.line, glow.line.left.minus(wall.line.left))
+  var right = in_frame(wall.line, glow.line.right.minus(wall.line.left))
+  if left.y.abs() < contact_gap and right.y.abs() < contact_gap {
+    left.y += contact_gap
+    right.y += contact_gap
+  }
+
+  if left.y < 0.0 { left = crossing(left, right) }
+  if right.y < 0.0 { right = crossing(right, left) }
+
+  View {
+    left,
+    right,
+    direction: in_frame(wall.line, glow.line.direction()) / glow.line.length(),
+    bottom: F32(glow.heights.low - wall.heights.low),
+    top: F32(glow.heights.high - wall.heights.low),
+    height: F32(glow.heights.size()),
+    scale: F32(glow.power / tau),
+  }
+}
+
+// The products are exact, so a site that's far from the origin loses no precision.
+fn in_frame(wall: Segment, offset: Point) -> Vec2<F64> {
+  vec2(F64(offset.dot(wall.direction())), F64(offset.dot(wall.normal()))) / wall.length()
+}
+
+// Where the line between the two points meets the wall's plane.
+fn crossing(behind: Vec2<F64>, ahead: Vec2<F64>) -> Vec2<F64> {
+  vec2(ahead.x + (behind.x - ahead.x) * ahead.y / (ahead.y - behind.y), 0.0)
+}
+
+// One of a rectangle's upright edges, as it's seen from a column of the wall.
+pub data Upright {
+  distance: F32,
+  lean: F32,  // the sine of its bearing from straight ahead
+}
+
+// A View from one column. Large positions have been subtracted by now, so F32 is precise enough.
+pub data Sight {
+  left: Upright,
+  right: Upright,
+  depth_squared: F32,  // the depth is the column's distance from the rectangle's plane
+  ends_product: F32,   // of the distances along that plane to the rectangle's two ends
+  width: F32,
+  squareness: F32,  // 1 if the rectangle faces the wall head on, and 0 if it's at right angles
+}
+
+// Returns none if the column sees the rectangle's back, or only its edge.
+pub inline fn View.sight_from(self, along: Int) -> Sight? {
+  column = vec2(F64(along), 0.0)
+  (left, right) = (@left - column, @right - column)
+  depth = left.cross(@direction)
+  if depth < edge_on { return none }
+
+  (start, end) = (left.dot(@direction), right.dot(@direction))
+  Sight {
+    left: upright(left),
+    right: upright(right),
+    depth_squared: F32(depth * depth),
+    ends_product: F32(start * end),
+    width: F32((end - start).abs()),
+    squareness: F32(-@direction.x),
+  }
+}
+
+inline fn upright(offset: Vec2<F64>) -> Upright {
+  distance = offset.length_squared().sqrt()
+  Upright { distance: F32(distance), lean: F32(offset.x / distance) }
+}
