@@ -51,3 +51,15 @@ pub data Site {
   buildings: List<Building> = [],
   spacing: Int = 100,  // the most that neighboring sample points may be apart
 }
+
+// Something that a stack can't stand across or be moved through.
+pub data Barrier { name: Text, line: Segment }
+
+pub fn Site.barriers(self) -> List<Barrier> {
+  var found = @walls.map(wall => Barrier { name: wall.name, line: wall.line })
+  for building in @buildings {
+    for glow in building.rectangles { found.push(Barrier { name: building.name, line: glow.line }) }
+  }
+
+  found
+}

@@ -1,0 +1,214 @@
+// Reads a site from JSON, in meters, and refuses one that doesn't make sense.
+import json { Json }
+import scan
+import ./grid
+import ./plan { Outline, Point, Segment, point }
+import ./site { Building, Material, Part, Rectangle, Site, Span, Stack, Wall }
+
+// A point takes about 8 bytes, so this keeps a slip in `spacing` from using up all the memory.
+const max_points = 200_000_000
+
+// The coordinates of a national grid or of UTM fit.
+type Coordinate = F64 where -1e7 <= it <= 1e7, "must be within 10,000 km of 0"
+type Position = [Coordinate; 2]
+type Level = F64 where -10_000.0 <= it <= 10_000.0, "must be within 10 km of 0"
+type Length = F64 where 0.001 <= it <= 10_000.0, "must be from 0.001 to 10,000 m"
+type Distance = F64 where 0.0 <= it <= 10_000.0, "must be from 0 to 10,000 m"
+type Heat = F64 where 0.01 <= it <= 1000.0, "must be from 0.01 to 1,000 kW/m²"
+type Name = Text where is_name(it), "must be one line that isn't blank"
+
+fn is_name(text: Str) -> Bool {
+  not text.is_blank() and not text.char_list().any(c => c < ' ' or c.is_unsafe_to_print())
+}
+
+table Compass | toward: Point {
+  north       | Point { x: 0, y: 1 }
+  northeast   | Point { x: 1, y: 1 }
+  east        | Point { x: 1, y: 0 }
+  southeast   | Point { x: 1, y: -1 }
+  south       | Point { x: 0, y: -1 }
+  southwest   | Point { x: -1, y: -1 }
+  west        | Point { x: -1, y: 0 }
+  northwest   | Point { x: -1, y: 1 }
+}
+
+data SiteEntry is Json {
+  materials: Map<Name, Heat>,
+  walls: List<WallEntry>,
+  stacks: List<StackEntry> = [],
+  buildings: List<BuildingEntry> = [],
+  spacing: Length = 0.1,
+}
+
+data WallEntry {
+  name: Name,
+  left: Position,
+  right: Position,
+  facing: Compass,
+  base: Level = 0.0,
+  height: Length,
+  material: Name,
+  parts: List<PartEntry> = [],
+}
+
+data PartEntry {
+  name: Name,
+  along: Distance,
+  sill: Distance,
+  width: Length,
+  height: Length,
+  material: Name,
+}
+
+data StackEntry {
+  name: Name,
+  corners: List<Position>,
+  base: Level = 0.0,
+  flame_height: Length,
+  power: Heat,
+}
+
+data BuildingEntry { name: Name, rectangles: List<RectangleEntry> }
+
+data RectangleEntry {
+  left: Position,
+  right: Position,
+  facing: Compass,
+  base: Level = 0.0,
+  height: Length,
+  power: Heat,
+}
+
+pub data Mistake { message: Text }
+
+fn mistake(place: Str, problem: Str) -> Mistake { Mistake { message: "{place}: {problem}" } }
+
+pub fn parse(source: Str) -> Site fails Mistake {
+  entry = json.decode_strict<SiteEntry>(source) catch e {
+    offset = e.offset else fail Mistake { message: "{e}" }
+    fail mistake("line {scan.position(source, offset).line}", "{e}")
+  }
+
+  found = Site {
+    walls: entry.walls.map(wall => read_wall(wall, entry.materials)),
+    stacks: entry.stacks.map(read_stack),
+    buildings: entry.buildings.map(read_building),
+    spacing: millimeters(entry.spacing),
+  }
+
+  check_whole(found)
+  found
+}
+
+fn check_whole(whole: Site) {
+  fires = whole.stacks.map(stack => stack.name) + whole.buildings.map(building => building.name)
+  if whole.walls.is_empty() { fail mistake("walls", "there has to be at least one") }
+  if fires.is_empty() {
+    fail mistake("stacks and buildings", "there has to be at least one")
+  }
+
+  check_names("walls", whole.walls.map(wall => wall.name))
+  check_names("stacks and buildings", fires)
+
+  // The points of a wall that are inside a stack see only the backs of its sides, and would pass.
+  barriers = whole.barriers()
+  for stack in whole.stacks {
+    if barriers.first_where(each => stack.outline.runs_into(each.line, point(0, 0))) is some(hit) {
+      fail mistake("stack \"{stack.name}\"", "it overlaps \"{hit.name}\", which it may only touch")
+    }
+  }
+
+  if whole.walls.sum(wall => grid.point_count(wall, whole.spacing)) > max_points {
+    fail mistake("spacing", "it gives over {max_points.with_commas()} points, so make it wider")
+  }
+}
+
+fn check_names(place: Str, names: [Text]) {
+  var seen = Set<Text>()
+  for name in names {
+    if seen.has(name) { fail mistake(place, "two are named \"{name}\"") }
+    seen.add(name)
+  }
+}
+
+fn read_wall(entry: WallEntry, materials: Map<Name, Heat>) -> Wall {
+  place = "wall \"{entry.name}\""
+  wall = Wall {
+    name: entry.name,
+    line: read_line(place, entry.left, entry.right, entry.facing),
+    heights: span(entry.base, entry.height),
+    material: find_material(place, entry.material, materials),
+    parts: entry.parts.map(part => Part {
+      name: part.name,
+      along: span(part.along, part.width),
+      up: span(part.sill, part.height),
+      material: find_material("{place}, part \"{part.name}\"", part.material, materials),
+    }),
+  }
+
+  check_names("the parts of {place}", wall.parts.map(part => part.name))
+  for part in wall.parts {
+    if not wall.along().contains(part.along) or not wall.up().contains(part.up) {
+      fail mistake("{place}, part \"{part.name}\"", "it reaches past the edge of the wall")
+    }
+  }
+
+  wall
+}
+
+fn find_material(place: Str, name: Name, materials: Map<Name, Heat>) -> Material {
+  limit = materials.get(name) else fail mistake(place, "\"{name}\" isn't one of the materials")
+  Material { name, limit }
+}
+
+fn read_stack(entry: StackEntry) -> Stack {
+  outline = Outline.of(entry.corners.map(read_point))
+    else fail mistake("stack \"{entry.name}\"", "its corners have to go once around a convex shape")
+
+  heights = span(entry.base, entry.flame_height)
+  Stack { name: entry.name, outline, heights, power: entry.power }
+}
+
+fn read_building(entry: BuildingEntry) -> Building {
+  place = "building \"{entry.name}\""
+  if entry.rectangles.is_empty() { fail mistake(place, "it has no rectangles") }
+  var rectangles = List<Rectangle>()
+  for i, each in entry.rectangles {
+    line = read_line("{place}, rectangle {i + 1}", each.left, each.right, each.facing)
+    rectangles.push(Rectangle { line, heights: span(each.base, each.height), power: each.power })
+  }
+
+  Building { name: entry.name, rectangles }
+}
+
+// The ends alone say which way it faces. But swapping them is an easy slip that would turn a hot
+// wall into one that receives nothing, so the surveyor says it twice, and the two have to agree.
+fn read_line(place: Str, left: Position, right: Position, facing: Compass) -> Segment {
+  if read_point(left) == read_point(right) { fail mistake(place, "its ends are at the same place") }
+  line = Segment { left: read_point(left), right: read_point(right) }
+  if agreement(line, facing) < 0.7 {  // That's just over 45 degrees.
+    actual = Compass.all.max_by(each => agreement(line, each)) else panic("there are directions")
+    fail mistake(
+      place,
+      "its ends make it face {actual.name}, not {facing.name} (left and right are as seen by "
+        + "someone who stands in front of it)",
+    )
+  }
+
+  line
+}
+
+// The cosine of the angle between the line's front and the direction.
+fn agreement(line: Segment, facing: Compass) -> F64 {
+  F64(line.normal().dot(facing.toward)) / (line.length() * facing.toward.length())
+}
+
+fn read_point(at: Position) -> Point { point(millimeters(at[0]), millimeters(at[1])) }
+
+fn span(start: F64, size: Length) -> Span {
+  Span { low: millimeters(start), high: millimeters(start) + millimeters(size) }
+}
+
+fn millimeters(meters: F64) -> Int {
+  (meters * 1000.0).round().to_int() else panic("every length in the file has a range")
+}

@@ -1,0 +1,99 @@
+import ./samples { segment }
+
+const sample = `
+  {
+    "spacing": 0.25,
+    "materials": {"brick": 30, "glass": 10},
+    "walls": [
+      {"name": "Front", "left": [0, 0], "right": [20, 0], "facing": "south", "base": 0.5,
+       "height": 6, "material": "brick", "parts": [
+        {"name": "Window", "along": 4, "sill": 1, "width": 2.0004, "height": 1.5, "material": "glass"}
+      ]}
+    ],
+    "stacks": [
+      {"name": "Pallets", "corners": [[2, -1], [6, -1], [6, -4]], "flame_height": 5, "power": 100}
+    ],
+    "buildings": [
+      {"name": "Shed", "rectangles": [
+        {"left": [18, -9], "right": [12, -9], "facing": "north", "height": 3, "power": 84}
+      ]}
+    ]
+  }
+  `
+
+test "a site is read in millimeters" {
+  read = parse(sample)
+  expect read.spacing == 250
+  expect read.walls[0].line == segment(0, 0, 20_000, 0)
+  expect read.walls[0].heights == Span { low: 500, high: 6500 }
+  expect read.walls[0].parts == [
+    Part {
+      name: "Window",
+      along: Span { low: 4000, high: 6000 },
+      up: Span { low: 1000, high: 2500 },
+      material: Material { name: "glass", limit: 10.0 },
+    },
+  ]
+  expect read.stacks[0].rectangles().size == 3
+  expect read.buildings[0].rectangles == [
+    Rectangle {
+      line: segment(18_000, -9000, 12_000, -9000),
+      heights: Span { low: 0, high: 3000 },
+      power: 84.0,
+    },
+  ]
+}
+
+fn refusal(source: Str) -> Text {
+  _ = parse(source) catch e { return e.message }
+  "accepted"
+}
+
+fn refusal_with(right: Str, wrong: Str) -> Text { refusal(sample.replace(right, wrong)) }
+
+test "a wall or a rectangle whose ends are swapped is refused" {
+  expect refusal_with(`[0, 0], "right": [20, 0]`, `[20, 0], "right": [0, 0]`)
+    .starts_with(`wall "Front": its ends make it face north, not south`)
+  expect refusal_with(`"north"`, `"east"`)
+    .starts_with(`building "Shed", rectangle 1: its ends make it face north, not east`)
+  expect refusal_with(`"north"`, `"northeast"`) == "accepted"
+  expect refusal_with("[20, 0]", "[0, 0.0004]") == `wall "Front": its ends are at the same place`
+}
+
+test "a stack may touch a wall but not overlap it" {
+  expect refusal_with("[6, -1]", "[6, 0]") == "accepted"
+  expect refusal_with("[6, -1]", "[6, 0.001]")
+    == `stack "Pallets": it overlaps "Front", which it may only touch`
+  expect refusal_with("[6, -4]", "[15, -10]")
+    == `stack "Pallets": it overlaps "Shed", which it may only touch`
+}
+
+test "a part has to fit in its wall" {
+  too_large = `wall "Front", part "Window": it reaches past the edge of the wall`
+  expect refusal_with(`"along": 4`, `"along": 18`) == "accepted"
+  expect refusal_with(`"along": 4`, `"along": 18.001`) == too_large
+  expect refusal_with(`"sill": 1`, `"sill": 4.501`) == too_large
+}
+
+test "a bad number or a misspelled field is refused with its line" {
+  expect refusal_with(`"power": 100`, `"power": 100000`)
+    == `line 11: "stacks[0].power": must be from 0.01 to 1,000 kW/m²`
+  expect refusal_with(`"height": 6`, `"height": 0`).contains("must be from 0.001 to 10,000 m")
+  expect refusal_with(`"glass": 10`, `"glass": "NaN"`).starts_with("line 3: ")
+  expect refusal_with("[20, 0]", "[1e300, 0]").contains("must be within 10,000 km of 0")
+  expect refusal_with(`"parts"`, `"windows"`).starts_with("line 6: ")
+  expect refusal_with(`"Window"`, `"a\u001b[2J"`).contains("must be one line that isn't blank")
+}
+
+test "other mistakes are named" {
+  expect refusal_with(`"glass": 10`, `"glas": 10`)
+    == `wall "Front", part "Window": "glass" isn't one of the materials`
+  expect refusal_with(`"Shed"`, `"Pallets"`) == `stacks and buildings: two are named "Pallets"`
+  expect refusal_with("[6, -4]", "[9, -1]")
+    == `stack "Pallets": its corners have to go once around a convex shape`
+  expect refusal(sample.replace("0.25", "0.001").replace("[20, 0]", "[40, 0]"))
+    == "spacing: it gives over 200,000,000 points, so make it wider"
+  expect refusal(`{"materials": {}, "walls": []}`) == "walls: there has to be at least one"
+  expect refusal(sample.cut_text(",\n  \"stacks\"").0 + "}")
+    == "stacks and buildings: there has to be at least one"
+}
