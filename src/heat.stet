@@ -4,7 +4,7 @@
 // a sum over the rectangle's four edges, of the angle that each takes up times a cosine. So the
 // rectangle needn't be cut into pieces, and the answer is as good close up as it is far away.
 import math { pi }
-import ./grid { Grid }
+import ./grid { Grid, Run }
 import ./site { Rectangle, Wall }
 import ./view { Sight, Upright, View, views }
 
@@ -17,6 +17,17 @@ const points_per_job = 16_384
 pub type HeatMap { values: List<F32>, stride: Size }
 
 pub fn HeatMap.at(self, column: Size, row: Size) -> F32 { @values[column * @stride + row] }
+
+pub fn HeatMap.slice(self, column: Size, rows: Run) -> [F32] {
+  @values[column * @stride + rows.first..column * @stride + rows.last + 1]
+}
+
+// Floats that aren't negative are in the order of their bits, and a search of those is vectorized.
+pub simd fn HeatMap.peak(self) -> F32 {
+  var highest: u32 = 0
+  for value in @values { highest = max(highest, value.bits()) }
+  F32.from_bits(highest)
+}
 
 // The heat that the rectangles cast when they all glow at once.
 pub fn heat_map(grid: Grid, rectangles: [Rectangle]) -> HeatMap {

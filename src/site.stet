@@ -45,11 +45,31 @@ pub fn Stack.moved(self, offset: Point) -> Stack {
   Stack { ..self, outline: @outline.moved(offset) }
 }
 
+pub type Fire = stack(Stack) | building(Building)
+
+pub fn Fire.name(self) -> Str {
+  match self {
+    :stack(stack) => stack.name
+    :building(building) => building.name
+  }
+}
+
+pub fn Fire.rectangles(self) -> List<Rectangle> {
+  match self {
+    :stack(stack) => stack.rectangles()
+    :building(building) => building.rectangles
+  }
+}
+
 pub data Site {
   walls: List<Wall>,
   stacks: List<Stack> = [],
   buildings: List<Building> = [],
   spacing: Int = 100,  // the most that neighboring sample points may be apart
+}
+
+pub fn Site.fires(self) -> List<Fire> {
+  @stacks.map(stack => Fire.stack(stack)) + @buildings.map(building => Fire.building(building))
 }
 
 // Something that a stack can't stand across or be moved through.

@@ -101,7 +101,7 @@ pub fn parse(source: Str) -> Site fails Mistake {
 }
 
 fn check_whole(whole: Site) {
-  fires = whole.stacks.map(stack => stack.name) + whole.buildings.map(building => building.name)
+  fires = whole.fires().map(fire => copy fire.name())
   if whole.walls.is_empty() { fail mistake("walls", "there has to be at least one") }
   if fires.is_empty() {
     fail mistake("stacks and buildings", "there has to be at least one")

@@ -1,0 +1,64 @@
+// Writes a survey's findings as text.
+import unicode
+import ./exposure { Weakness }
+import ./survey { Effect, Finding, Survey }
+
+pub fn text(survey: Survey) -> Text {
+  var out = ""
+  for finding in survey.findings { add_finding(edit out, finding) }
+  unsafe = survey.findings.count(finding => not finding.is_safe())
+  out.add("Fires that would overheat a wall: {unsafe} of {survey.findings.size}\n")
+  out
+}
+
+fn add_finding(edit out: Text, finding: Finding) {
+  out.add("If {finding.fire.name()} burns:\n")
+  for effect in finding.effects { add_effect(edit out, effect) }
+  out.add("\n")
+}
+
+fn add_effect(edit out: Text, effect: Effect) {
+  if effect.weaknesses.is_empty() {
+    out.add("  {effect.wall} passes, with {passing_heat(effect.peak)}.\n")
+    return
+  }
+
+  out.add("  {effect.wall} is VULNERABLE:\n")
+  for line in unicode.format_table(effect.weaknesses.map(cells), [:left, :left, :right]).lines() {
+    out.add("    {line}\n")
+  }
+}
+
+fn passing_heat(peak: F32) -> Text {
+  if peak == 0.0 {
+    "no heat at all"
+  } else if peak < 0.1 {
+    "under 0.1 kW/m²"
+  } else {
+    "up to {peak.to_fixed(1)} kW/m²"
+  }
+}
+
+fn cells(weakness: Weakness) -> List<Text> {
+  (spot, limit) = (weakness.hottest, weakness.material.limit)
+
+  // Rounding mustn't make it look as if it were within its limit.
+  heat = if F64(spot.heat).round_to(1) > limit {
+    spot.heat.to_fixed(1)
+  } else {
+    "just over {limit}"
+  }
+
+  [
+    weakness.name else "(the wall itself)",
+    weakness.material.name,
+    "{heat} kW/m²",
+    "limit {limit}",
+    "at {meters(spot.along)} m along, {meters(spot.up)} m up",
+  ]
+}
+
+// Is exact, and has no more digits than it needs.
+pub fn meters(millimeters: Int) -> Text { (F64(millimeters) / 1000.0).without_exponent() }
+
+expect meters(-250) == "-0.25" and meters(3000) == "3" and meters(9_999_999_999) == "9999999.999"
