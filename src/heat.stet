@@ -45,6 +45,16 @@ pub fn heat_map(grid: Grid, rectangles: [Rectangle]) -> HeatMap {
   HeatMap { values, stride }
 }
 
+// What `heat_map` gives for one point, to the last bit.
+pub fn heat_at(wall: Wall, rectangles: [Rectangle], along: Int, up: Int) -> F32 {
+  var total = F32(0)
+  for seen in views(wall, rectangles) {
+    if seen.sight_from(along) is some(sight) { total += heat_from(seen, sight, F32(up)) }
+  }
+
+  total
+}
+
 simd fn add_heat(seen: View, columns: [Int], heights: [F32], edit band: [F32]) {
   for column, along in columns {
     sight = seen.sight_from(along) else continue

@@ -13,6 +13,7 @@ fn expect_agreement(grid: Grid, rectangles: [Rectangle]) {
   for column, along in grid.columns {
     for row, up in grid.rows {
       expect map.at(column, row) >= 0.0
+      expect map.at(column, row) == heat_at(grid.wall, rectangles, along, up)
       expect F64(map.at(column, row))
         .is_near(plain.heat(grid.wall, rectangles, along, up), tolerance)
     }

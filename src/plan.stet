@@ -28,6 +28,26 @@ pub fn Segment.moved(self, offset: Point) -> Segment {
   Segment { left: @left.plus(offset), right: @right.plus(offset) }
 }
 
+// The shortest distance between any points of the two.
+pub fn Segment.distance_to(self, other: Segment) -> F64 {
+  if @divides(other) and other.divides(self) { return 0.0 }
+
+  min(
+    min(@distance_from(other.left), @distance_from(other.right)),
+    min(other.distance_from(@left), other.distance_from(@right)),
+  )
+}
+
+fn Segment.divides(self, other: Segment) -> Bool {
+  @side(other.left).sign() * @side(other.right).sign() < 0
+}
+
+fn Segment.distance_from(self, at: Point) -> F64 {
+  if at.minus(@left).dot(@direction()) <= 0 { return at.minus(@left).length() }
+  if at.minus(@right).dot(@direction()) >= 0 { return at.minus(@right).length() }
+  F64(@side(at)).abs() / @length()
+}
+
 // A stack's footprint: a convex polygon with some area, whose sides face outward.
 pub type Outline { pub readonly corners: List<Point> }
 

@@ -11,6 +11,13 @@ test "a wall whose left end is to the west faces south" {
   expect south_wall.side(point(50, 1)) < 0
 }
 
+test "the distance between segments is measured to a face or to an end" {
+  expect south_wall.distance_to(Segment { left: point(50, -7), right: point(60, -20) }) == 7.0
+  expect south_wall.distance_to(Segment { left: point(103, 4), right: point(200, 4) }) == 5.0
+  expect south_wall.distance_to(Segment { left: point(-2, -50), right: point(-2, 50) }) == 2.0
+  expect south_wall.distance_to(Segment { left: point(50, -7), right: point(60, 20) }) == 0.0
+}
+
 test "an outline's sides face outward, whichever way its corners are listed" {
   corners = [point(0, 0), point(9, 0), point(9, 9), point(0, 9)]
   outline = Outline.of(if each(true, false) { corners.reversed() } else { corners })

@@ -1,6 +1,7 @@
 // Writes a survey's findings as text.
 import unicode
 import ./exposure { Weakness }
+import ./separation { Separation }
 import ./survey { Effect, Finding, Survey }
 
 pub fn text(survey: Survey) -> Text {
@@ -18,14 +19,27 @@ fn add_finding(edit out: Text, finding: Finding) {
 }
 
 fn add_effect(edit out: Text, effect: Effect) {
-  if effect.weaknesses.is_empty() {
+  :vulnerable(weaknesses, separation) = effect.verdict else {
     out.add("  {effect.wall} passes, with {passing_heat(effect.peak)}.\n")
     return
   }
 
   out.add("  {effect.wall} is VULNERABLE:\n")
-  for line in unicode.format_table(effect.weaknesses.map(cells), [:left, :left, :right]).lines() {
+  for line in unicode.format_table(weaknesses.map(cells), [:left, :left, :right]).lines() {
     out.add("    {line}\n")
+  }
+
+  out.add("    {separation_text(separation)}\n")
+}
+
+// Rounds to centimeters: down for what there is, and up for what's needed.
+fn separation_text(separation: Separation) -> Text {
+  now = "The separation is {meters(separation.now.floor_div(10) * 10)} m"
+  match separation.needed {
+    :at(distance, move) => {
+      "{now}. It needs {meters(distance.round_up(10))} m, with the fire {meters(move)} m farther out."
+    }
+    :beyond(move) => "{now}. Even {meters(move)} m farther out wouldn't be enough."
   }
 }
 

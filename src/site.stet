@@ -65,7 +65,8 @@ pub data Site {
   walls: List<Wall>,
   stacks: List<Stack> = [],
   buildings: List<Building> = [],
-  spacing: Int = 100,  // the most that neighboring sample points may be apart
+  spacing: Int = 100,       // the most that neighboring sample points may be apart
+  max_move: Int = 100_000,  // how far to look for a position that passes
 }
 
 pub fn Site.fires(self) -> List<Fire> {

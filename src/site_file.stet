@@ -38,6 +38,7 @@ data SiteEntry is Json {
   stacks: List<StackEntry> = [],
   buildings: List<BuildingEntry> = [],
   spacing: Length = 0.1,
+  max_move: Distance = 100.0,
 }
 
 data WallEntry {
@@ -94,6 +95,7 @@ pub fn parse(source: Str) -> Site fails Mistake {
     stacks: entry.stacks.map(read_stack),
     buildings: entry.buildings.map(read_building),
     spacing: millimeters(entry.spacing),
+    max_move: millimeters(entry.max_move),
   }
 
   check_whole(found)
