@@ -9,6 +9,10 @@ pub data Spot { along: Int, up: Int, heat: F32 }
 // A surface that gets too hot. If it has no name, it's the wall itself.
 pub data Weakness { name: Text?, material: Material, hottest: Spot }
 
+pub fn passes(grid: Grid, map: HeatMap) -> Bool {
+  grid.surfaces.all(surface => tolerates(surface, map))
+}
+
 pub fn weaknesses(grid: Grid, map: HeatMap) -> List<Weakness> {
   vulnerable_surfaces(grid, map).map(surface => Weakness {
     name: surface.name,

@@ -72,6 +72,16 @@ pub fn Outline.moved(self, offset: Point) -> Outline {
   Outline { corners: @corners.map(corner => corner.plus(offset)) }
 }
 
+// Whether one of the two has a side that the whole of the other is at least `gap` in front of.
+pub fn Outline.is_clear_of(self, other: Outline, gap: Int) -> Bool {
+  @has_in_front(other, gap) or other.has_in_front(self, gap)
+}
+
+fn Outline.has_in_front(self, other: Outline, gap: Int) -> Bool {
+  @sides()
+    .any(side => other.corners.all(corner => F64(side.side(corner)) >= F64(gap) * side.length()))
+}
+
 // Whether any of the barrier is inside the outline at any time while it slides by the offset.
 // Touching doesn't count, so a stack that's against a wall can slide along it or away from it.
 pub fn Outline.runs_into(self, barrier: Segment, offset: Point) -> Bool {

@@ -45,6 +45,13 @@ test "a stack against a wall can slide along it or away from it, but not into it
   expect stack.runs_into(south_wall, point(0, 500))
 }
 
+test "outlines are clear of each other if the gap fits between them" {
+  expect square(0, 0, 10).is_clear_of(square(15, 3, 4), 5)
+  expect not square(0, 0, 10).is_clear_of(square(15, 3, 4), 6)
+  expect square(0, 0, 10).is_clear_of(square(10, 3, 4), 0)
+  expect not square(0, 0, 10).is_clear_of(square(3, 3, 4), 0)
+}
+
 type Small = Int where -6 <= it <= 6
 
 // Looks for a place on the barrier and a time at which that place is inside a sliding square.

@@ -1,0 +1,84 @@
+import ./samples { glass, segment, stack, wall }
+
+// It faces south, and a 4 m stack has to be 6.8 m from it.
+const front = Segment { left: Point { x: 0, y: 0 }, right: Point { x: 40_000, y: 0 } }
+
+fn move(moving: Stack, walls: [Segment], fences: [Segment] = [], taken: [Outline] = []) -> Point? {
+  room = Room {
+    barriers: (walls + fences).map(line => Barrier { name: "barrier", line }),
+    overheated: [front],
+    taken,
+    aisle: 2000,
+    max_move: 15_000,
+  }
+
+  suggest(moving, walls.map(line => Grid(wall(line, 4000, glass), 1000)), room)
+}
+
+fn pallets() -> Stack { stack(18_000, -4000, 4000, 4000) }
+
+test "in the open, a stack moves straight out and no farther than it must" {
+  expect move(pallets(), [front]) == point(0, -6800)
+}
+
+test "a move that would overheat another wall isn't offered" {
+  opposite = segment(40_000, -17_500, 0, -17_500)
+  expect move(pallets(), [front, opposite]) is none
+  expect move(pallets(), [front, opposite.moved(point(0, -100))]) == point(0, -6800)
+}
+
+test "a stack may end up against a fence, but not across it" {
+  fence = segment(-50_000, -10_800, 90_000, -10_800)
+  expect move(pallets(), [front], fences: [fence]) == point(0, -6800)
+  expect move(pallets(), [front], fences: [fence.moved(point(0, 1))]) == point(6790, -6790)
+  expect move(pallets(), [front], fences: [fence.moved(point(0, 200))]) is none
+}
+
+test "a stack isn't sent over a fence to free ground beyond it" {
+  expect move(pallets(), [front], fences: [segment(-50_000, -5000, 90_000, -5000)]) is none
+}
+
+test "a stack leaves an aisle beside another" {
+  other = stack(20_000, -12_000, 4000, 4000).outline
+  offset = move(pallets(), [front], taken: [other]) else panic("there's room to the west")
+  expect offset.x <= -4000 and offset.y <= -6700
+}
+
+test "a stack isn't tucked behind the end of the wall that it overheats" {
+  offset = move(stack(40_100, -4500, 4000, 4000), [front]) else panic("the yard is open")
+  expect offset.y <= 500
+}
+
+test "a stack in a slanted alley is moved out along it" {
+  (one, other) = (segment(0, 0, 9600, 2800), segment(11_280, -2960, 1680, -5760))
+  room = Room {
+    barriers: [one, other].map(line => Barrier { name: "side", line }),
+    overheated: [one, other],
+    taken: [],
+    aisle: 0,
+    max_move: 20_000,
+  }
+
+  grids = [one, other].map(line => Grid(wall(line, 4000, glass), 1000))
+  offset = suggest(stack(5000, -3000, 3000, 4000), grids, room) else panic("both ends are open")
+  expect F64(offset.dot(one.direction())).abs() > 0.9 * offset.length() * one.length()
+}
+
+type Place = Int where -8 <= it <= 8
+
+test "the search finds what trying every move in full would" (x: Place, y: Place, end: Place) {
+  lines = [segment(0, 0, 3000, 0), segment(end * 400, -5000, -4000, -4000)]
+  grids = lines.map(line => Grid(wall(line, 1000, glass), 1000))
+  moving = stack(x * 300, y * 100 - 1800, 1000, 2000)
+  room = Room { barriers: [], overheated: [lines[0]], taken: [], aisle: 0, max_move: 1200 }
+  every_move = List
+    .filled_by(12, i => (i + 1) * step)
+    .flat_map(distance => directions(room.overheated).map(way => offset_toward(way, distance)))
+  first_safe = every_move.first_where(offset => {
+    rectangles = moving.moved(offset).rectangles()
+    room.allows(moving.outline, offset)
+      and grids.all(grid => exposure.passes(grid, heat_map(grid, rectangles)))
+  })
+
+  expect suggest(moving, grids, room) == first_safe
+}
