@@ -37,6 +37,8 @@ test "the vulnerable surfaces are named" with scenarios {
         (the wall itself)  brick  49.8 kW/m²  limit 30  at 3 m along, 2 m up
         The separation is 2 m. It needs 6.8 m, with the fire 4.8 m farther out.
       Back passes, with no heat at all.
+      MOVE it 4.8 m south. Rechecked there, every sampled point passes.
+        Its corners would be [[2, -10.8], [6, -10.8], [6, -6.8], [2, -6.8]]
 
     If Shed burns:
       Front passes, with up to 3.8 kW/m².
@@ -62,6 +64,15 @@ test "the search for a separation stops at max_move" with scenarios {
   with_tool(() => {
     ran = run_command("-", input: yard.replace(`"spacing"`, `"max_move": 4.7, "spacing"`))
     expect ran.stdout.contains("The separation is 2 m. Even 4.7 m farther out wouldn't be enough.")
+  })
+}
+
+test "a stack that's fenced in is offered no position" with scenarios {
+  pen = `"fences": [{"name": "Pen", "posts": [[1, 0], [1, -7], [7, -7], [7, 0]]}], "spacing"`
+  with_tool(() => {
+    ran = run_command("-", input: yard.replace(`"spacing"`, pen))
+    expect ran.exit_code == 1 and not ran.stdout.contains("MOVE")
+    expect ran.stdout.contains("  NO POSITION was found within 100 m that's free and passes.\n")
   })
 }
 

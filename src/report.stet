@@ -1,8 +1,9 @@
 // Writes a survey's findings as text.
 import unicode
 import ./exposure { Weakness }
+import ./plan { Point }
 import ./separation { Separation }
-import ./survey { Effect, Finding, Survey }
+import ./survey { Advice, Effect, Finding, Survey }
 
 pub fn text(survey: Survey) -> Text {
   var out = ""
@@ -15,8 +16,35 @@ pub fn text(survey: Survey) -> Text {
 fn add_finding(edit out: Text, finding: Finding) {
   out.add("If {finding.fire.name()} burns:\n")
   for effect in finding.effects { add_effect(edit out, effect) }
+  if finding.advice is some(advice) { add_advice(edit out, advice) }
   out.add("\n")
 }
+
+fn add_advice(edit out: Text, advice: Advice) {
+  match advice {
+    :move(offset, to) => {
+      corners = to.corners.map(corner => "[{meters(corner.x)}, {meters(corner.y)}]").join(", ")
+      out.add("  MOVE it {directions(offset)}. Rechecked there, every sampled point passes.\n")
+      out.add("    Its corners would be [{corners}]\n")
+    }
+    :no_position(within) => {
+      out.add("  NO POSITION was found within {meters(within)} m that's free and passes.\n")
+    }
+  }
+}
+
+pub fn directions(offset: Point) -> Text {
+  var legs = List<Text>()
+  for (length, forward, back) in [(offset.y, "north", "south"), (offset.x, "east", "west")] {
+    if length != 0 {
+      legs.push("{meters(length.abs())} m {if length > 0 { forward } else { back }}")
+    }
+  }
+
+  legs.join(" and ")
+}
+
+expect directions(Point { x: -1500, y: 20 }) == "0.02 m north and 1.5 m west"
 
 fn add_effect(edit out: Text, effect: Effect) {
   :vulnerable(weaknesses, separation) = effect.verdict else {

@@ -65,6 +65,8 @@ pub data Site {
   walls: List<Wall>,
   stacks: List<Stack> = [],
   buildings: List<Building> = [],
+  fences: List<Barrier> = [],
+  aisle: Int = 2000,        // what a moved stack leaves between itself and any other
   spacing: Int = 100,       // the most that neighboring sample points may be apart
   max_move: Int = 100_000,  // how far to look for a position that passes
 }
@@ -82,5 +84,5 @@ pub fn Site.barriers(self) -> List<Barrier> {
     for glow in building.rectangles { found.push(Barrier { name: building.name, line: glow.line }) }
   }
 
-  found
+  found + @fences
 }

@@ -3,7 +3,7 @@ import json { Json }
 import scan
 import ./grid
 import ./plan { Outline, Point, Segment, point }
-import ./site { Building, Material, Part, Rectangle, Site, Span, Stack, Wall }
+import ./site { Barrier, Building, Material, Part, Rectangle, Site, Span, Stack, Wall }
 
 // A point takes about 8 bytes, so this keeps a slip in `spacing` from using up all the memory.
 const max_points = 200_000_000
@@ -37,6 +37,8 @@ data SiteEntry is Json {
   walls: List<WallEntry>,
   stacks: List<StackEntry> = [],
   buildings: List<BuildingEntry> = [],
+  fences: List<FenceEntry> = [],
+  aisle: Distance = 2.0,
   spacing: Length = 0.1,
   max_move: Distance = 100.0,
 }
@@ -80,6 +82,8 @@ data RectangleEntry {
   power: Heat,
 }
 
+data FenceEntry { name: Name, posts: List<Position> }
+
 pub data Mistake { message: Text }
 
 fn mistake(place: Str, problem: Str) -> Mistake { Mistake { message: "{place}: {problem}" } }
@@ -94,6 +98,8 @@ pub fn parse(source: Str) -> Site fails Mistake {
     walls: entry.walls.map(wall => read_wall(wall, entry.materials)),
     stacks: entry.stacks.map(read_stack),
     buildings: entry.buildings.map(read_building),
+    fences: entry.fences.flat_map(read_fence),
+    aisle: millimeters(entry.aisle),
     spacing: millimeters(entry.spacing),
     max_move: millimeters(entry.max_move),
   }
@@ -181,6 +187,18 @@ fn read_building(entry: BuildingEntry) -> Building {
   }
 
   Building { name: entry.name, rectangles }
+}
+
+fn read_fence(entry: FenceEntry) -> List<Barrier> {
+  var posts = entry.posts.map(read_point)
+  posts.dedup()
+  if posts.size < 2 {
+    fail mistake("fence \"{entry.name}\"", "it needs posts at two places or more")
+  }
+
+  List.filled_by(posts.size - 1, i => {
+    Barrier { name: entry.name, line: Segment { left: posts[i], right: posts[i + 1] } }
+  })
 }
 
 // The ends alone say which way it faces. But swapping them is an easy slip that would turn a hot

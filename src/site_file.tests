@@ -97,3 +97,14 @@ test "other mistakes are named" {
   expect refusal(sample.cut_text(",\n  \"stacks\"").0 + "}")
     == "stacks and buildings: there has to be at least one"
 }
+
+test "a fence runs from each post to the next" {
+  fenced = sample.replace(`"spacing"`, `"fences": [{"name": "Mesh", "posts": POSTS}], "spacing"`)
+  expect parse(fenced.replace("POSTS", "[[0, 0], [0, -9], [0, -9], [9, -9]]")).fences
+      .map(f => f.line)
+    == [segment(0, 0, 0, -9000), segment(0, -9000, 9000, -9000)]
+  expect refusal(fenced.replace("POSTS", "[[1, 1], [1, 1]]"))
+    == `fence "Mesh": it needs posts at two places or more`
+  expect refusal(fenced.replace("POSTS", "[[5, 0], [5, -9]]"))
+    == `stack "Pallets": it overlaps "Mesh", which it may only touch`
+}

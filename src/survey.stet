@@ -2,16 +2,20 @@
 import ./exposure { Weakness, weaknesses }
 import ./grid { Grid }
 import ./heat { heat_map }
+import ./moves { Room }
+import ./plan { Outline, Point, Segment }
 import ./separation { Separation }
-import ./site { Fire, Site }
+import ./site { Fire, Site, Stack }
 
 pub type Verdict = passes | vulnerable(weaknesses: List<Weakness>, separation: Separation)
 
 // What one fire does to one wall.
 pub data Effect { wall: Text, peak: F32, verdict: Verdict }
 
-// It has an effect for each wall, in order.
-pub data Finding { fire: Fire, effects: List<Effect> = [] }
+pub type Advice = move(offset: Point, to: Outline) | no_position(within: Int)
+
+// Only a stack that overheats a wall gets advice. It has an effect for each wall, in order.
+pub data Finding { fire: Fire, effects: List<Effect> = [], advice: Advice? = none }
 
 pub fn Finding.is_safe(self) -> Bool { @effects.all(effect => effect.verdict is :passes) }
 
@@ -35,7 +39,43 @@ pub fn Survey.of(site: Site) -> Survey {
     }
   }
 
+  var promised = List<Outline>()
+  for edit finding in findings {
+    if finding.is_safe() { continue }
+    :stack(stack) = finding.fire else continue
+    advice = advise(site, grids, stack, finding.effects, promised)
+    if advice is :move(_, to) { promised.push(to) }
+    finding.advice = advice
+  }
+
   Survey { findings }
+}
+
+// A stack keeps clear of where the others stand, and of where earlier ones were told to go. So the
+// owner can follow any of the suggestions, in any order.
+fn advise(
+  site: Site,
+  grids: [Grid],
+  stack: Stack,
+  effects: [Effect],
+  promised: [Outline],
+) -> Advice {
+  var overheated = List<Segment>()
+  for i, effect in effects {
+    if effect.verdict is not :passes { overheated.push(site.walls[i].line) }
+  }
+
+  standing = site.stacks.filter(other => other.name != stack.name).map(other => other.outline)
+  room = Room {
+    barriers: site.barriers(),
+    overheated,
+    taken: standing + promised,
+    aisle: site.aisle,
+    max_move: site.max_move,
+  }
+
+  offset = moves.suggest(stack, grids, room) else return :no_position(site.max_move)
+  :move(offset, stack.moved(offset).outline)
 }
 
 pub fn Survey.is_safe(self) -> Bool { @findings.all(finding => finding.is_safe()) }

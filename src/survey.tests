@@ -1,0 +1,115 @@
+import random
+import ./plain
+import ./plan { point }
+import ./samples { glow, segment, span, stack, wall, window }
+import ./site { Barrier, Building, Wall }
+
+// An L of walls, with stacks at random in the fenced yard in front of them.
+fn random_site(seed: u64) -> Site {
+  var rng = random.new(seed)
+  windows = List.filled_by(2, _ => window(span(rng.below(9000), 1000), span(rng.below(1500), 500)))
+  var stacks = List<Stack>()
+  for i in 0..3 {
+    (x, y) = (500 + 2500 * i + rng.below(500), -2000 - rng.below(3) * rng.below(1000))
+    square = stack(x, y, 2000, 1000 + rng.below(2000))
+    stacks.push(Stack { ..square, name: "stack {i}", power: F64(20 + rng.below(80)) })
+  }
+
+  depth = 6000 + rng.below(5000)
+  posts = [point(0, 0), point(0, -depth), point(10_000, -depth), point(10_000, 0)]
+  Site {
+    walls: [
+      wall(segment(0, 0, 10_000, 0), 2000, parts: windows),
+      wall(segment(10_000, 0, 10_000, -6000), 2000, samples.glass),
+    ],
+    stacks,
+    fences: List.filled_by(3, i => {
+      Barrier { name: "fence", line: Segment { left: posts[i], right: posts[i + 1] } }
+    }),
+    aisle: 500,
+    spacing: 2000,
+    max_move: 4000,
+  }
+}
+
+fn destinations(found: Survey) -> List<Outline?> {
+  found.findings.map(finding => if finding.advice is some(:move(_, to)) { to } else { none })
+}
+
+// By the plain version, and without the grid's idea of which point is made of what.
+fn expect_safe(heated: Wall, spacing: Int, burning: Stack) {
+  grid = Grid(heated, spacing)
+  for along in grid.columns {
+    for up in grid.rows {
+      is_glass = heated.parts.any(part => {
+        part.along.low <= along <= part.along.high and part.up.low <= up <= part.up.high
+      })
+
+      limit = if is_glass { 10.0 } else { heated.material.limit }
+      expect plain.heat(heated, burning.rectangles(), along, up) <= limit + 0.004
+    }
+  }
+}
+
+fn are_squares_apart(a: Outline, b: Outline) -> Bool {
+  between = a.corners[0].minus(b.corners[0])
+  max(between.x.abs(), between.y.abs()) >= 2000 + 500
+}
+
+test "a suggested position is safe, inside the yard and clear of the other stacks" (seed: u64) {
+  site = random_site(seed)
+  found = Survey.of(site)
+  moved = destinations(found)
+  for i, before in site.stacks {
+    if found.findings[i].is_safe() {
+      expect found.findings[i].advice is none
+      for each in site.walls { expect_safe(each, site.spacing, before) }
+    }
+
+    to = moved[i] else continue
+    for each in site.walls {
+      expect_safe(each, site.spacing, Stack { ..before, outline: to })
+    }
+
+    bottom = site.fences[1].line.left.y
+    expect to.corners.all(corner => 0 <= corner.x <= 10_000 and bottom <= corner.y <= 0)
+    for j, other in site.stacks {
+      if i == j { continue }
+      expect are_squares_apart(to, other.outline)
+      if moved[j] is some(other_to) { expect are_squares_apart(to, other_to) }
+    }
+  }
+}
+
+test "those sites have stacks that stay, that move and that can't" {
+  advice = List
+    .filled_by(20, seed => Survey.of(random_site(u64(seed))))
+    .flat_map(found => found.findings.map(finding => finding.advice))
+  expect advice.count(each => each is none) >= 3
+  expect advice.count(each => each is some(:move(_, _))) >= 15
+  expect advice.count(each => each is some(:no_position(_))) >= 3
+}
+
+test "two stacks aren't sent to the same ground" {
+  (near, far) = (stack(8000, -4000, 4000, 4000), stack(8000, -5000, 4000, 4000))
+  site = Site {
+    walls: [wall(segment(0, 0, 20_000, 0), 4000, samples.glass)],
+    stacks: [near, Stack { ..far, name: "other" }],
+    spacing: 1000,
+  }
+
+  [some(first), some(second)] = destinations(Survey.of(site)) else panic("the yard is open")
+  expect first.is_clear_of(second, 2000)
+}
+
+test "a building gets a separation, but isn't told to move" {
+  shed = Building {
+    name: "shed",
+    rectangles: [glow(segment(6000, -2000, 2000, -2000), span(0, 4000))],
+  }
+
+  front = wall(segment(0, 0, 20_000, 0), 4000, samples.glass)
+  finding = Survey.of(Site { walls: [front], buildings: [shed], spacing: 1000 }).findings[0]
+  expect finding.effects[0].verdict is :vulnerable(_, Separation { needed: :at(6800, 4800), .. })
+  expect finding.advice is none
+}
