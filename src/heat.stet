@@ -29,6 +29,15 @@ pub simd fn HeatMap.peak(self) -> F32 {
   F32.from_bits(highest)
 }
 
+// Raises each point to the other map's heat, where that's higher.
+pub simd fn HeatMap.raise_to(edit self, other: HeatMap) {
+  require @values.size == other.values.size
+
+  for i, value in other.values {
+    @values[i] = if value > @values[i] { value } else { @values[i] }
+  }
+}
+
 // The heat that the rectangles cast when they all glow at once.
 pub fn heat_map(grid: Grid, rectangles: [Rectangle]) -> HeatMap {
   stride = grid.rows.size.round_up(lanes)

@@ -2,14 +2,18 @@
 import cli
 import io
 import system
+import ./drawing
 import ./report
 import ./site_file
 import ./survey { Survey }
+import ./text_map
 
 // Maps the radiant heat that each possible fire casts on nearby walls. Exits with 1 if anything is
 // vulnerable.
 data Options {
   site: cli.FileOrDash,  // the walls and fires, as JSON, or - for standard input
+  svg: cli.File?,        // also draw the heat maps in this SVG file
+  no_maps: Bool,         // print only the findings
 }
 
 Options is cli.Cli { site as "SITE" }
@@ -19,6 +23,7 @@ type Failure = bad_input(Text) | write_failed(Text)
 
 // Returns whether every wall passes.
 fn run(options: Options) -> Bool {
+  check_paths(options)
   bytes = io.reader_or_stdin(options.site.path()).read_all() catch e {
     fail Failure.bad_input("{e}")
   }
@@ -26,11 +31,26 @@ fn run(options: Options) -> Bool {
   source = bytes.utf8() else fail Failure.bad_input("the site file isn't UTF-8")
   site = site_file.parse(source) catch e { fail Failure.bad_input(e.message) }
   found = Survey.of(site)
-  io.with_stdout(add => add(report.text(found))) catch e {
+  maps = if options.no_maps { "" } else { text_map.text(found) }
+  io.with_stdout(add => add(maps + report.text(found))) catch e {
     fail Failure.write_failed("the output is incomplete: {e.text()}")
   }
 
+  if options.svg is some(file) {
+    io.save_or_print(file.path(), add => add(drawing.svg(found))) catch e {
+      fail Failure.write_failed("the drawing wasn't saved: {e}")
+    }
+  }
+
   found.is_safe()
+}
+
+fn check_paths(options: Options) {
+  (some(site), some(svg)) = (options.site.path(), options.svg) else return
+  is_same = io.is_same_file(site, svg.path()) catch e { fail Failure.bad_input("{e}") }
+  if is_same {
+    fail Failure.bad_input("--svg would overwrite the site file")
+  }
 }
 
 // Prints the message on standard error, with any control characters escaped, and returns the code.

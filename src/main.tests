@@ -1,5 +1,5 @@
 // These tests run the real main on a simulated machine.
-import server/scenarios { CommandResult, run_command, start_command }
+import server/scenarios { CommandResult, read_file, run_command, start_command }
 
 const yard = `
   {
@@ -48,7 +48,21 @@ test "the vulnerable surfaces are named" with scenarios {
 
     """
   with_tool(() => {
-    expect run_command("yard.json") == CommandResult { exit_code: 1, stdout: expected }
+    expect run_command("yard.json --no-maps") == CommandResult { exit_code: 1, stdout: expected }
+  })
+}
+
+test "each wall that receives heat is drawn, above the findings" with scenarios {
+  with_tool(() => {
+    printed = run_command("yard.json").stdout
+    expect printed.ends_with(run_command("yard.json --no-maps").stdout)
+    lines = printed.lines()
+    expect lines[0] == "Front, 20 m by 4 m, at its worst from any one fire:"
+
+    // This row was worked out separately, by adding up small pieces of the fires.
+    expect lines[5]
+      == "|+++++XXXXXXXXXXXXXXXXXXXX++++++=======--------::::::::::::::::::::::::::::::|"
+    expect printed.contains("[X] over its material's limit") and not printed.contains("Back, ")
   })
 }
 
@@ -80,6 +94,25 @@ test "heat that's barely over a limit doesn't round down to it" with scenarios {
   with_tool(() => {
     ran = run_command("-", input: yard.replace(`"glass": 10`, `"glass": 55.4`))
     expect ran.stdout.contains("just over 55.4 kW/m²")
+  })
+}
+
+test "--svg draws every wall, and escapes the names" with scenarios {
+  with_tool(() => {
+    expect run_command("- --svg maps.svg", input: yard.replace("Window", "<A & B>")).exit_code == 1
+    drawn = read_file("maps.svg") else panic("it was saved")
+    expect drawn.contains("Front</tspan>, 20 m by 4 m: up to 55.4 kW/m² from any one fire")
+    expect drawn.contains("Back</tspan>, 20 m by 4 m: no heat at all from any one fire")
+    expect drawn.contains("<title>&lt;A &amp; B&gt; (glass)</title>")
+  })
+}
+
+test "--svg never overwrites the site, and a drawing that's lost exits with 3" with scenarios {
+  with_tool(() => {
+    expect run_command("yard.json --svg ./yard.json")
+      == CommandResult { exit_code: 2, stderr: "firespread: --svg would overwrite the site file\n" }
+    expect read_file("yard.json") == yard
+    expect run_command("yard.json --svg missing/maps.svg").exit_code == 3
   })
 }
 

@@ -48,7 +48,7 @@ expect directions(Point { x: -1500, y: 20 }) == "0.02 m north and 1.5 m west"
 
 fn add_effect(edit out: Text, effect: Effect) {
   :vulnerable(weaknesses, separation) = effect.verdict else {
-    out.add("  {effect.wall} passes, with {passing_heat(effect.peak)}.\n")
+    out.add("  {effect.wall} passes, with {heat_text(effect.peak)}.\n")
     return
   }
 
@@ -71,7 +71,7 @@ fn separation_text(separation: Separation) -> Text {
   }
 }
 
-fn passing_heat(peak: F32) -> Text {
+pub fn heat_text(peak: F32) -> Text {
   if peak == 0.0 {
     "no heat at all"
   } else if peak < 0.1 {

@@ -1,7 +1,7 @@
 // Sets each fire, one at a time, against every wall.
 import ./exposure { Weakness, weaknesses }
 import ./grid { Grid }
-import ./heat { heat_map }
+import ./heat { HeatMap, heat_map }
 import ./moves { Room }
 import ./plan { Outline, Point, Segment }
 import ./separation { Separation }
@@ -19,12 +19,17 @@ pub data Finding { fire: Fire, effects: List<Effect> = [], advice: Advice? = non
 
 pub fn Finding.is_safe(self) -> Bool { @effects.all(effect => effect.verdict is :passes) }
 
-pub data Survey { findings: List<Finding> }
+// `worst` has the most that any one fire casts on each point, with the stacks where they stand now.
+pub data MappedWall { grid: Grid, worst: HeatMap }
+
+pub data Survey { findings: List<Finding>, walls: List<MappedWall> }
 
 pub fn Survey.of(site: Site) -> Survey {
   grids = site.walls.map(wall => Grid(wall, site.spacing))
   var findings = site.fires().map(fire => Finding { fire })
+  var walls = List<MappedWall>()
   for grid in grids {
+    var worst = heat_map(grid, [])
     for edit finding in findings {
       rectangles = finding.fire.rectangles()
       map = heat_map(grid, rectangles)
@@ -36,7 +41,10 @@ pub fn Survey.of(site: Site) -> Survey {
       }
 
       finding.effects.push(Effect { wall: grid.wall.name, peak: map.peak(), verdict })
+      worst.raise_to(map)
     }
+
+    walls.push(MappedWall { grid, worst })
   }
 
   var promised = List<Outline>()
@@ -48,7 +56,7 @@ pub fn Survey.of(site: Site) -> Survey {
     finding.advice = advice
   }
 
-  Survey { findings }
+  Survey { findings, walls }
 }
 
 // A stack keeps clear of where the others stand, and of where earlier ones were told to go. So the

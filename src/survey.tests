@@ -113,3 +113,14 @@ test "a building gets a separation, but isn't told to move" {
   expect finding.effects[0].verdict is :vulnerable(_, Separation { needed: :at(6800, 4800), .. })
   expect finding.advice is none
 }
+
+test "a wall's map has the worst of the fires, and not their sum" {
+  site = random_site(7)
+  mapped = Survey.of(site).walls[0]
+  for column, along in mapped.grid.columns {
+    for row, up in mapped.grid.rows {
+      alone = site.stacks.map(each => plain.heat(site.walls[0], each.rectangles(), along, up))
+      expect F64(mapped.worst.at(column, row)).is_near(alone.max() else 0.0, 0.004)
+    }
+  }
+}

@@ -1,0 +1,104 @@
+// Draws the heat maps on one SVG sheet.
+import markup
+import ./picture { Band, Pixel }
+import ./report { meters }
+import ./site { Part }
+import ./survey { MappedWall, Survey }
+
+const margin = 30
+const content_width = 880
+const max_map_height = 300
+const min_map_size = 20
+const line_height = 20
+
+// Something that's drawn from the origin down.
+data Panel { height: Int, shapes: Html }
+
+pub fn svg(survey: Survey) -> Text {
+  var y = margin, placed = List<Html>()
+  for panel in [legend()] + survey.walls.map(wall_panel) {
+    placed.push("<g transform='translate({margin} {y})'>{panel.shapes}</g>\n")
+    y += panel.height + margin
+  }
+
+  width = content_width + 2 * margin
+  sheet: Html = """
+    <svg xmlns="http://www.w3.org/2000/svg" width="{width}" height="{y}" viewBox="0 0 {width} {y}" font-family="sans-serif" font-size="13">
+    <pattern id="over" width="8" height="8" patternUnits="userSpaceOnUse" patternTransform="rotate(45)"><rect width="1.5" height="8" fill="#000000"/></pattern>
+    <rect width="{width}" height="{y}" fill="#ffffff"/>
+    {placed}</svg>
+
+    """
+  sheet.xml()
+}
+
+fn legend() -> Panel {
+  var shapes: List<Html> = ["<text y='14'>kW/m², up to</text>"], x = 100
+  for band in Band.all {
+    shapes.push("<rect x='{x}' width='26' height='18' fill='{band.color}' stroke='#555555'/>")
+    shapes.push("<text x='{x + 31}' y='14'>{band.label()}</text>")
+    x += 74
+  }
+
+  shapes.push("<rect x='{x}' width='26' height='18' fill='url(#over)' stroke='#555555'/>")
+  shapes.push("<text x='{x + 31}' y='14'>over its limit</text>")
+  Panel { height: 18, shapes: "{shapes}" }
+}
+
+fn wall_panel(mapped: MappedWall) -> Panel {
+  wall = mapped.grid.wall
+  (length, rise) = (wall.along().size(), wall.up().size())
+  width = (length * max_map_height / rise).clamp(min_map_size, content_width)
+  height = (rise * width).ceil_div(length).clamp(min_map_size, max_map_height)
+  var shapes = List<Html>()
+  for y, row in picture.pixels(mapped.grid, mapped.worst, width, height) {
+    add_row(edit shapes, y, row)
+  }
+
+  scale = (F64(width) / F64(length), F64(height) / F64(rise))
+  for part in wall.parts { add_part(edit shapes, part, rise, scale) }
+  shapes.push("<rect width='{width}' height='{height}' fill='none' stroke='#000000'/>")
+
+  size = "{meters(length)} m by {meters(rise)} m"
+  heat = report.heat_text(mapped.worst.peak())
+  top = line_height + 4
+  Panel {
+    height: top + height,
+    shapes: """
+      <text y="14"><tspan font-weight="bold">{wall.name}</tspan>, {size}: {heat} from any one fire</text>
+      <g transform="translate(0 {top})" shape-rendering="crispEdges">{shapes}</g>
+      """,
+  }
+}
+
+// Draws each run of equal pixels as one rectangle.
+fn add_row(edit shapes: List<Html>, y: Int, row: [Pixel]) {
+  var x = 0
+  for run in row.chunks_by(pixel => pixel) {
+    shapes.push("<rect x='{x}' y='{y}' width='{run.size}' height='1' fill='{run[0].band.color}'/>")
+    if run[0].is_over_limit {
+      shapes.push("<rect x='{x}' y='{y}' width='{run.size}' height='1' fill='url(#over)'/>")
+    }
+
+    x += run.size
+  }
+}
+
+// Its name shows under the pointer, and is also written in it if there's room.
+fn add_part(edit shapes: List<Html>, part: Part, wall_height: Int, scale: (F64, F64)) {
+  (x, y) = (F64(part.along.low) * scale.0, F64(wall_height - part.up.high) * scale.1)
+  (width, height) = (F64(part.along.size()) * scale.0, F64(part.up.size()) * scale.1)
+  shapes.push("""
+    <rect x="{tenths(x)}" y="{tenths(y)}" width="{tenths(width)}" height="{tenths(height)}" fill="none" pointer-events="all" stroke="#0b3d91" stroke-width="2"><title>{part.name} ({part.material.name})</title></rect>
+    """)
+
+  label_width = 4.8 * F64(part.name.char_count())
+  if label_width + 2.0 <= width and height >= 14.0 {
+    shapes.push("""
+      <rect x="{tenths(x + 1.0)}" y="{tenths(y + 1.0)}" width="{tenths(label_width)}" height="12" fill="#ffffff"/>
+      <text x="{tenths(x + 2.0)}" y="{tenths(y + 10.0)}" font-size="9" textLength="{tenths(label_width - 2.0)}" lengthAdjust="spacingAndGlyphs" fill="#0b3d91">{part.name}</text>
+      """)
+  }
+}
+
+fn tenths(length: F64) -> F64 { length.round_to(1) }
