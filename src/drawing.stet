@@ -1,22 +1,24 @@
-// Draws the heat maps on one SVG sheet.
+// Draws the site and the heat maps on one SVG sheet.
 import markup
 import ./picture { Band, Pixel }
 import ./report { meters }
-import ./site { Part }
+import ./site { Part, Site }
+import ./site_drawing
 import ./survey { MappedWall, Survey }
 
 const margin = 30
 const content_width = 880
 const max_map_height = 300
 const min_map_size = 20
-const line_height = 20
+const site_height = 480
+const heading_height = 24
 
 // Something that's drawn from the origin down.
 data Panel { height: Int, shapes: Html }
 
-pub fn svg(survey: Survey) -> Text {
+pub fn svg(site: Site, survey: Survey) -> Text {
   var y = margin, placed = List<Html>()
-  for panel in [legend()] + survey.walls.map(wall_panel) {
+  for panel in [site_panel(site, survey), legend()] + survey.walls.map(wall_panel) {
     placed.push("<g transform='translate({margin} {y})'>{panel.shapes}</g>\n")
     y += panel.height + margin
   }
@@ -30,6 +32,26 @@ pub fn svg(survey: Survey) -> Text {
 
     """
   sheet.xml()
+}
+
+fn site_panel(site: Site, survey: Survey) -> Panel {
+  key = "north at the top. Red walls are vulnerable, fires are orange, and suggested positions are dashed"
+  titled(
+    "The site",
+    key,
+    site_height,
+    site_drawing.shapes(site, survey, content_width, site_height),
+  )
+}
+
+fn titled(title: Str, detail: Str, height: Int, shapes: Html) -> Panel {
+  Panel {
+    height: heading_height + height,
+    shapes: """
+      <text y="14"><tspan font-weight="bold">{title}</tspan>, {detail}</text>
+      <g transform="translate(0 {heading_height})">{shapes}</g>
+      """,
+  }
 }
 
 fn legend() -> Panel {
@@ -61,14 +83,8 @@ fn wall_panel(mapped: MappedWall) -> Panel {
 
   size = "{meters(length)} m by {meters(rise)} m"
   heat = report.heat_text(mapped.worst.peak())
-  top = line_height + 4
-  Panel {
-    height: top + height,
-    shapes: """
-      <text y="14"><tspan font-weight="bold">{wall.name}</tspan>, {size}: {heat} from any one fire</text>
-      <g transform="translate(0 {top})" shape-rendering="crispEdges">{shapes}</g>
-      """,
-  }
+  crisp: Html = "<g shape-rendering='crispEdges'>{shapes}</g>"
+  titled(wall.name, "{size}: {heat} from any one fire", height, crisp)
 }
 
 // Draws each run of equal pixels as one rectangle.

@@ -37,7 +37,7 @@ fn run(options: Options) -> Bool {
   }
 
   if options.svg is some(file) {
-    io.save_or_print(file.path(), add => add(drawing.svg(found))) catch e {
+    io.save_or_print(file.path(), add => add(drawing.svg(site, found))) catch e {
       fail Failure.write_failed("the drawing wasn't saved: {e}")
     }
   }

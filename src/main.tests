@@ -107,6 +107,19 @@ test "--svg draws every wall, and escapes the names" with scenarios {
   })
 }
 
+test "--svg draws the site to scale, with the suggested move" with scenarios {
+  with_tool(() => {
+    _ = run_command("yard.json --svg maps.svg")
+    drawn = read_file("maps.svg") else panic("it was saved")
+
+    // From the back wall to the moved stack is 20.8 m, which fills 380 pixels.
+    expect drawn.contains(`y1="232.7" x2="622.7" y2="232.7" stroke="#c4122f"`)
+    expect drawn.contains(`y1="50" x2="257.3" y2="50" stroke="#2e7d32"`)
+    expect drawn.contains(`<polygon points="293.8,430 366.9,430 366.9,356.9 293.8,356.9"`)
+    expect drawn.contains("<title>Pallets, moved 4.8 m south</title>")
+  })
+}
+
 test "--svg never overwrites the site, and a drawing that's lost exits with 3" with scenarios {
   with_tool(() => {
     expect run_command("yard.json --svg ./yard.json")
