@@ -17,14 +17,22 @@ pub type Grid {
   pub readonly columns: List<Int>,  // from the wall's left end, in rising order
   pub readonly rows: List<Int>,     // from the wall's base, in rising order
   pub readonly surfaces: List<Surface>,
+  spacing: Int,
 }
 
 pub fn Grid.new(wall: Wall, spacing: Int) -> Grid {
   require spacing > 0
   require wall.parts.all(part => wall.along().contains(part.along) and wall.up().contains(part.up))
 
-  columns = positions(upright_strips(wall), spacing)
-  rows = positions(level_strips(wall), spacing)
+  sample(wall, spacing, 1)
+}
+
+// Some of the grid's points: those in every nth column and row, and at each edge.
+pub fn Grid.thinned(self, n: Int) -> Grid { sample(@wall, @spacing, n) }
+
+fn sample(wall: Wall, spacing: Int, thinning: Int) -> Grid {
+  columns = positions(upright_strips(wall), spacing, thinning)
+  rows = positions(level_strips(wall), spacing, thinning)
   covered = wall.parts.map(part => {
     Patch { columns: run_of(columns, part.along), rows: run_of(rows, part.up) }
   })
@@ -40,7 +48,7 @@ pub fn Grid.new(wall: Wall, spacing: Int) -> Grid {
     surfaces.push(Surface { name: none, material: wall.material, patches: bare })
   }
 
-  Grid { wall, columns, rows, surfaces }
+  Grid { wall, columns, rows, surfaces, spacing }
 }
 
 // How many points the wall's Grid would have, without making it.
@@ -69,13 +77,15 @@ fn cut_at_edges(spans: [Span]) -> List<Span> {
 }
 
 // Divides each strip evenly.
-fn positions(strips: [Span], spacing: Int) -> List<Int> {
+fn positions(strips: [Span], spacing: Int, thinning: Int) -> List<Int> {
   var found: List<Int> = [0]
   for strip in strips {
     steps = strip.size().ceil_div(spacing)
-    for step in 1..=steps {
+    for step in thinning..steps by thinning {
       found.push(strip.low + Int(i128(strip.size()) * step / steps))
     }
+
+    found.push(strip.high)
   }
 
   found

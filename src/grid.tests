@@ -22,6 +22,12 @@ test "a wall that its parts cover has no surface of its own" {
   expect grid.surfaces.map(surface => surface.name) == ["window", "window"]
 }
 
+test "a thinned grid keeps the edges, and has no points of its own" {
+  grid = Grid(wall(segment(0, 0, 1000, 0), 100, parts: [window(span(700, 300), span(0, 100))]), 100)
+  expect grid.thinned(3).columns == [0, 300, 600, 700, 1000]
+  expect grid.thinned(3).surfaces.map(surface => surface.name) == ["window", none]
+}
+
 type Mark = Int where 0 <= it <= 12
 type Spacing = Int where 1 <= it <= 15
 

@@ -29,15 +29,13 @@ pub fn suggest(stack: Stack, grids: [Grid], room: Room) -> Point? {
 
 fn search(stack: Stack, grids: [Grid], room: Room) -> Point? {
   ways = directions(room.overheated)
-  var probes = ways.map(_ => Probe())
+  var trial = Probe(grids, ways.size)
   for distance in step..=room.max_move by step {
     for i, direction in ways {
       offset = offset_toward(direction, distance)
       rectangles = stack.moved(offset).rectangles()
-      if probes[i].rules_out(grids, rectangles) { continue }
-      if room.allows(stack.outline, offset) and probes[i].passes(grids, rectangles) {
-        return offset
-      }
+      if trial.rules_out(i, rectangles) { continue }
+      if room.allows(stack.outline, offset) and trial.passes(i, rectangles) { return offset }
     }
   }
 

@@ -1,4 +1,4 @@
-// Tries a fire at one position after another along a line.
+// Tries a fire at one position after another along some straight lines.
 import ./exposure { weaknesses }
 import ./grid { Grid }
 import ./heat { heat_at, heat_map }
@@ -7,6 +7,8 @@ import ./site { Rectangle }
 
 // Moving a fire can heat a point more before it heats it less, so searches try every step in turn.
 pub const step = 100
+
+const thinning = 8
 
 // The move that goes this far in a direction, in whole centimeters, which a surveyor can measure.
 pub fn offset_toward(direction: Point, distance: Int) -> Point {
@@ -21,30 +23,42 @@ fn to_centimeter(length: F64) -> Int {
 // A sampled point of the wall with this index, and the limit that applies there.
 data Witness { wall: Size, along: Int, up: Int, limit: F64 }
 
-// The point that was farthest over its limit at one position is usually still over it at the next.
-// A Probe remembers that point, and so rules out most positions without mapping any wall. Give it
-// the same grids each time.
-pub type Probe { witness: Witness? = none }
+// It takes one hot point to rule a position out, and that's usually the one that ruled out the last
+// position on the same line. If it isn't, a thinned grid usually has one. So few positions need a
+// full map, and the answers are still those that full maps would give.
+pub type Probe { grids: [Grid], thinned: List<Grid>, witnesses: List<Witness?> }
 
-pub fn Probe.new() -> Probe { Probe {} }
-
-// Whether the point that it remembers is too hot. If it isn't, another may be.
-pub fn Probe.rules_out(self, grids: [Grid], rectangles: [Rectangle]) -> Bool {
-  at = @witness else return false
-  F64(heat_at(grids[at.wall].wall, rectangles, at.along, at.up)) > at.limit
+pub fn Probe.new(grids: [Grid], line_count: Size) -> Probe {
+  Probe {
+    grids,
+    thinned: grids.map(grid => grid.thinned(thinning)),
+    witnesses: List.filled_by(line_count, _ => none),
+  }
 }
 
-// Whether every point of every wall passes. It starts with the wall that failed last.
-pub fn Probe.passes(edit self, grids: [Grid], rectangles: [Rectangle]) -> Bool {
-  first = @witness?.wall else 0
+// Whether the point that it remembers for the line is too hot. If it isn't, another may be.
+pub fn Probe.rules_out(self, line: Size, rectangles: [Rectangle]) -> Bool {
+  at = @witnesses[line] else return false
+  F64(heat_at(@grids[at.wall].wall, rectangles, at.along, at.up)) > at.limit
+}
+
+// Whether every point of every wall passes.
+pub fn Probe.passes(edit self, line: Size, rectangles: [Rectangle]) -> Bool {
+  first = @witnesses[line]?.wall else 0
+  found = find_witness(@thinned, rectangles, first) else find_witness(@grids, rectangles, first)
+  @witnesses[line] = found
+  found is none
+}
+
+// The point that's farthest over its limit, on the first wall that fails, counting from `first`.
+fn find_witness(grids: [Grid], rectangles: [Rectangle], first: Size) -> Witness? {
   for i in 0..grids.size {
     wall = (first + i) % grids.size
     weak = weaknesses(grids[wall], heat_map(grids[wall], rectangles))
     worst = weak.max_by(each => F64(each.hottest.heat) / each.material.limit) else continue
     spot = worst.hottest
-    @witness = Witness { wall, along: spot.along, up: spot.up, limit: worst.material.limit }
-    return false
+    return Witness { wall, along: spot.along, up: spot.up, limit: worst.material.limit }
   }
 
-  true
+  none
 }

@@ -15,11 +15,11 @@ pub fn Separation.of(grid: Grid, rectangles: [Rectangle], max_move: Int) -> Sepa
   line = grid.wall.line
   now = distance(line, rectangles)
   grids = [grid]
-  var trial = Probe()
+  var trial = Probe(grids, 1)
   for move in step..=max_move by step {
     offset = offset_toward(line.normal(), move)
     moved = rectangles.map(glow => glow.moved(offset))
-    if not trial.rules_out(grids, moved) and trial.passes(grids, moved) {
+    if not trial.rules_out(0, moved) and trial.passes(0, moved) {
       return Separation { now, needed: :at(distance(line, moved), move) }
     }
   }
