@@ -1,0 +1,62 @@
+#!/usr/bin/env python3
+"""Runs the built program on a large estate, and on the most points that it accepts."""
+import json
+import os
+import re
+import subprocess
+import time
+import xml.etree.ElementTree
+
+
+def survey(title, site, *options):
+    start = time.monotonic()
+    ran = subprocess.run([os.environ["PROGRAM"], "-", *options], input=json.dumps(site),
+                         capture_output=True, encoding="utf-8")
+    print(f"{title}: {time.monotonic() - start:.2f} s")
+    assert ran.stderr == "", ran.stderr
+    return ran
+
+
+def wall(name, left, right, facing, height, window_count=0):
+    windows = [{"name": f"Window {i}", "along": 2 + 4.83 * i, "sill": 1.05, "width": 2,
+                "height": 1.5, "material": "glass"} for i in range(window_count)]
+    return {"name": name, "left": left, "right": right, "facing": facing, "height": height,
+            "material": "cladding", "parts": windows}
+
+
+def stack(name, x, y):
+    corners = [[x, y], [x + 5, y], [x + 5, y - 4], [x, y - 4]]
+    return {"name": name, "corners": corners, "flame_height": 6, "power": 100}
+
+
+MATERIALS = {"cladding": 15, "glass": 10}
+
+# Ten warehouses of 100 by 40 by 12 m, at UTM coordinates, with ten stacks along each.
+estate = {"materials": MATERIALS, "walls": [], "stacks": []}
+for n in range(10):
+    x, y = 500_000 + 130 * (n % 5), 5_700_000 + 90 * (n // 5)
+    corners = [[x, y], [x + 100, y], [x + 100, y + 40], [x, y + 40]]
+    for i, facing in enumerate(["south", "east", "north", "west"]):
+        estate["walls"].append(wall(f"Unit {n} {facing}", corners[i], corners[(i + 1) % 4], facing,
+                                    12, 8 if i % 2 else 20))
+    estate["stacks"] += [stack(f"Stack {n}.{i}", x + 10 * i, y - i / 2) for i in range(10)]
+
+ran = survey("100 stacks and 40 walls", estate, "--svg", "estate.svg")
+assert ran.returncode == 1 and ran.stdout.endswith("a wall: 100 of 100\n")
+xml.etree.ElementTree.parse("estate.svg")
+
+# The corners that it prints are the ones that it checked, so they pass when they're entered.
+moved = re.findall(r"Its corners would be (.*)", ran.stdout)
+assert len(moved) == 100
+for each, corners in zip(estate["stacks"], moved):
+    each["corners"] = json.loads(corners)
+assert survey("the same, after the moves", estate).returncode == 0
+
+# 20,000 columns by 10,000 rows.
+largest = {"materials": MATERIALS, "spacing": 0.001, "stacks": [stack("Stack", 7, -2)],
+           "walls": [wall("Wall", [0, 0], [19.999, 0], "south", 9.999)]}
+ran = survey("200 million points", largest, "--svg", "largest.svg")
+assert ran.returncode == 1
+
+# The textbook formula gives 69.54 kW/m² at 2 m, 15.07 at 7.3 m and 14.73 at 7.4 m.
+assert " 69.5 kW/m²" in ran.stdout and "MOVE it 5.4 m south." in ran.stdout
