@@ -6,7 +6,7 @@
 import math { pi }
 import ./grid { Grid, Run }
 import ./site { Rectangle, Wall }
-import ./view { Sight, Upright, View, views }
+import ./view { Sight, Upright, View, faces_away, views }
 
 const lanes = 16
 
@@ -14,7 +14,7 @@ const lanes = 16
 const points_per_job = 16_384
 
 // Heat in kW/m², a column after another. Each column is padded to a whole number of vectors.
-pub type HeatMap { values: List<F32>, stride: Size }
+pub type HeatMap { pub readonly values: List<F32>, pub readonly stride: Size }
 
 pub fn HeatMap.at(self, column: Size, row: Size) -> F32 { @values[column * @stride + row] }
 
@@ -40,6 +40,11 @@ pub simd fn HeatMap.raise_to(edit self, other: HeatMap) {
 
 // The heat that the rectangles cast when they all glow at once.
 pub fn heat_map(grid: Grid, rectangles: [Rectangle]) -> HeatMap {
+  // A wall that faces away from a fire receives exactly zero from it.
+  claim if every glow in rectangles { faces_away(grid.wall.line, glow.line) } {
+    every value in result.values { value == 0.0 }
+  }
+
   stride = grid.rows.size.round_up(lanes)
   var values = List.filled(grid.columns.size * stride, F32(0))
   seen = views(grid.wall, rectangles)

@@ -21,6 +21,22 @@ pub data Room {
 // The search's shortcuts aren't trusted: its answer is checked afresh, at every point of every
 // wall.
 pub fn suggest(stack: Stack, grids: [Grid], room: Room) -> Point? {
+  claim if result is some(offset) {
+    every grid in grids {
+      every surface in grid.surfaces {
+        exposure.is_safe(surface, heat_map(grid, stack.moved(offset).rectangles()))
+      }
+    }
+  }
+
+  claim if result is some(offset) {
+    every barrier in room.barriers { not stack.outline.runs_into(barrier.line, offset) }
+  }
+
+  claim if result is some(offset) {
+    every other in room.taken { stack.outline.moved(offset).is_clear_of(other, room.aisle) }
+  }
+
   offset = try search(stack, grids, room)
   rectangles = stack.moved(offset).rectangles()
   passes = grids.all(grid => exposure.passes(grid, heat_map(grid, rectangles)))

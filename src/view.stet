@@ -15,8 +15,18 @@ const contact_gap = 1.0
 // A point that's closer than this to a rectangle's plane sees it edge on.
 const edge_on = 0.001
 
+// Is positive for a point on the right of someone who walks from the wall's left end to its right.
+pub spec fn depth(wall: Segment, at: Point) -> Int {
+  (at.x - wall.left.x) * (wall.right.y - wall.left.y)
+    - (at.y - wall.left.y) * (wall.right.x - wall.left.x)
+}
+
 // Whether no part of the rectangle is in front of the wall, or pressed face to face against it.
 pub fn faces_away(wall: Segment, glow: Segment) -> Bool {
+  claim if depth(wall, glow.left) < 0 and depth(wall, glow.right) <= 0 { result }
+  claim if depth(wall, glow.left) <= 0 and depth(wall, glow.right) < 0 { result }
+  claim if depth(wall, glow.left) > 0 or depth(wall, glow.right) > 0 { not result }
+
   (left, right) = (wall.side(glow.left), wall.side(glow.right))
   is_face_to_face = left == 0 and right == 0 and wall.direction().dot(glow.direction()) < 0
   left <= 0 and right <= 0 and not is_face_to_face
@@ -35,7 +45,16 @@ pub data View {
 
 // The rectangles that the wall can see, in order.
 pub fn views(wall: Wall, rectangles: [Rectangle]) -> List<View> {
-  rectangles.filter(glow => not faces_away(wall.line, glow.line)).map(glow => view(wall, glow))
+  claim result.is_empty() == every glow in rectangles { faces_away(wall.line, glow.line) }
+
+  var seen = List<View>()
+  for i, glow in rectangles {
+    invariant seen.is_empty() == every done in rectangles[..i] { faces_away(wall.line, done.line) }
+
+    if not faces_away(wall.line, glow.line) { seen.push(view(wall, glow)) }
+  }
+
+  seen
 }
 
 fn view(wall: Wall, glow: Rectangle) -> View {
