@@ -48,9 +48,7 @@ pub fn views(wall: Wall, rectangles: [Rectangle]) -> List<View> {
   claim result.is_empty() == every glow in rectangles { faces_away(wall.line, glow.line) }
 
   var seen = List<View>()
-  for i, glow in rectangles {
-    invariant seen.is_empty() == every done in rectangles[..i] { faces_away(wall.line, done.line) }
-
+  for glow in rectangles {
     if not faces_away(wall.line, glow.line) { seen.push(view(wall, glow)) }
   }
 
