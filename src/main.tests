@@ -35,7 +35,7 @@ test "the vulnerable surfaces are named" with scenarios {
       Front is VULNERABLE:
         Window             glass  55.4 kW/m²  limit 10  at 4 m along, 2 m up
         (the wall itself)  brick  49.8 kW/m²  limit 30  at 3 m along, 2 m up
-        The separation is 2 m. It needs 6.8 m, with the fire 4.8 m farther out.
+        The separation is 2 m. It needs 6.8 m, with the fire 4.8 m south of where it is.
       Back passes, with no heat at all.
       MOVE it 4.8 m south. Rechecked there, every sampled point passes.
         Its corners would be [[2, -10.8], [6, -10.8], [6, -6.8], [2, -6.8]]
@@ -77,7 +77,7 @@ test "a safe site exits with 0" with scenarios {
 test "the search for a separation stops at max_move" with scenarios {
   with_tool(() => {
     ran = run_command("-", input: yard.replace(`"spacing"`, `"max_move": 4.7, "spacing"`))
-    expect ran.stdout.contains("The separation is 2 m. Even 4.7 m farther out wouldn't be enough.")
+    expect ran.stdout.contains("The separation is 2 m. Even 4.7 m more wouldn't be enough.")
   })
 }
 

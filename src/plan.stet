@@ -28,24 +28,38 @@ pub fn Segment.moved(self, offset: Point) -> Segment {
   Segment { left: @left.plus(offset), right: @right.plus(offset) }
 }
 
-// The shortest distance between any points of the two.
-pub fn Segment.distance_to(self, other: Segment) -> F64 {
-  if @divides(other) and other.divides(self) { return 0.0 }
+// The shortest way from one thing to another. If they touch, the direction means nothing.
+pub data Gap { distance: F64, direction: Point }
 
-  min(
-    min(@distance_from(other.left), @distance_from(other.right)),
-    min(other.distance_from(@left), other.distance_from(@right)),
-  )
+pub fn Segment.gap_to(self, other: Segment) -> Gap {
+  if @divides(other) and other.divides(self) { return Gap { distance: 0.0, direction: @normal() } }
+
+  [
+    @gap_to_point(other.left),
+    @gap_to_point(other.right),
+    other.gap_to_point(@left).reversed(),
+    other.gap_to_point(@right).reversed(),
+  ].min_by(gap => gap.distance) else panic("there are four")
 }
+
+fn Gap.reversed(self) -> Gap { Gap { ..self, direction: point(0, 0).minus(@direction) } }
 
 fn Segment.divides(self, other: Segment) -> Bool {
   @side(other.left).sign() * @side(other.right).sign() < 0
 }
 
-fn Segment.distance_from(self, at: Point) -> F64 {
-  if at.minus(@left).dot(@direction()) <= 0 { return at.minus(@left).length() }
-  if at.minus(@right).dot(@direction()) >= 0 { return at.minus(@right).length() }
-  F64(@side(at)).abs() / @length()
+fn Segment.gap_to_point(self, at: Point) -> Gap {
+  (from_left, from_right) = (at.minus(@left), at.minus(@right))
+  if from_left.dot(@direction()) < 0 {
+    return Gap { distance: from_left.length(), direction: from_left }
+  }
+
+  if from_right.dot(@direction()) > 0 {
+    return Gap { distance: from_right.length(), direction: from_right }
+  }
+
+  in_front = Gap { distance: F64(@side(at)).abs() / @length(), direction: @normal() }
+  if @side(at) < 0 { in_front.reversed() } else { in_front }
 }
 
 // A stack's footprint: a convex polygon with some area, whose sides face outward.
@@ -98,7 +112,7 @@ fn Outline.stays_apart(self, barrier: Segment, offset: Point, axis: Point) -> Bo
   start = shadow(@corners, axis)
   travel = offset.dot(axis)
   swept = Shadow { low: start.low + min(travel, 0), high: start.high + max(travel, 0) }
-  swept.gap_to(shadow([barrier.left, barrier.right], axis)) >= 0
+  swept.distance_to(shadow([barrier.left, barrier.right], axis)) >= 0
 }
 
 // The stretch of an axis that a shape covers, in units that are scaled by the axis's length.
@@ -115,4 +129,4 @@ fn shadow(corners: [Point], axis: Point) -> Shadow {
 }
 
 // Is negative if the two overlap.
-fn Shadow.gap_to(self, other: Shadow) -> i128 { max(other.low - @high, @low - other.high) }
+fn Shadow.distance_to(self, other: Shadow) -> i128 { max(other.low - @high, @low - other.high) }

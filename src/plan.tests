@@ -11,11 +11,14 @@ test "a wall whose left end is to the west faces south" {
   expect south_wall.side(point(50, 1)) < 0
 }
 
-test "the distance between segments is measured to a face or to an end" {
-  expect south_wall.distance_to(Segment { left: point(50, -7), right: point(60, -20) }) == 7.0
-  expect south_wall.distance_to(Segment { left: point(103, 4), right: point(200, 4) }) == 5.0
-  expect south_wall.distance_to(Segment { left: point(-2, -50), right: point(-2, 50) }) == 2.0
-  expect south_wall.distance_to(Segment { left: point(50, -7), right: point(60, 20) }) == 0.0
+test "the gap between segments is measured to a face or to an end" {
+  expect south_wall.gap_to(Segment { left: point(50, -7), right: point(60, -20) })
+    == Gap { distance: 7.0, direction: point(0, -100) }
+  expect south_wall.gap_to(Segment { left: point(103, 4), right: point(200, 4) })
+    == Gap { distance: 5.0, direction: point(3, 4) }
+  expect south_wall.gap_to(Segment { left: point(-2, -50), right: point(-2, 50) })
+    == Gap { distance: 2.0, direction: point(-100, 0) }
+  expect south_wall.gap_to(Segment { left: point(50, -7), right: point(60, 20) }).distance == 0.0
 }
 
 test "an outline's sides face outward, whichever way its corners are listed" {

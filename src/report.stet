@@ -64,10 +64,10 @@ fn add_effect(edit out: Text, effect: Effect) {
 fn separation_text(separation: Separation) -> Text {
   now = "The separation is {meters(separation.now.floor_div(10) * 10)} m"
   match separation.needed {
-    :at(distance, move) => {
-      "{now}. It needs {meters(distance.round_up(10))} m, with the fire {meters(move)} m farther out."
+    :at(distance, offset) => {
+      "{now}. It needs {meters(distance.round_up(10))} m, with the fire {directions(offset)} of where it is."
     }
-    :beyond(move) => "{now}. Even {meters(move)} m farther out wouldn't be enough."
+    :beyond(move) => "{now}. Even {meters(move)} m more wouldn't be enough."
   }
 }
 

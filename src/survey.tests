@@ -110,7 +110,8 @@ test "a building gets a separation, but isn't told to move" {
 
   front = wall(segment(0, 0, 20_000, 0), 4000, samples.glass)
   finding = Survey.of(Site { walls: [front], buildings: [shed], spacing: 1000 }).findings[0]
-  expect finding.effects[0].verdict is :vulnerable(_, Separation { needed: :at(6800, 4800), .. })
+  expect finding.effects[0].verdict
+    is :vulnerable(_, Separation { needed: :at(6800, Point { x: 0, y: -4800 }), .. })
   expect finding.advice is none
 }
 
