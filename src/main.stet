@@ -31,15 +31,17 @@ fn run(options: Options) -> Bool {
   source = bytes.utf8() else fail Failure.bad_input("the site file isn't UTF-8")
   site = site_file.parse(source) catch e { fail Failure.bad_input(e.message) }
   found = Survey.of(site)
-  maps = if options.no_maps { "" } else { text_map.text(found) }
-  io.with_stdout(add => add(maps + report.text(found))) catch e {
-    fail Failure.write_failed("the output is incomplete: {e.text()}")
-  }
 
+  // This comes first, since a reader that goes away, as `head` does, ends the program.
   if options.svg is some(file) {
     io.save_or_print(file.path(), add => add(drawing.svg(site, found))) catch e {
       fail Failure.write_failed("the drawing wasn't saved: {e}")
     }
+  }
+
+  maps = if options.no_maps { "" } else { text_map.text(found) }
+  io.with_stdout(add => add(maps + report.text(found))) catch e {
+    fail Failure.write_failed("the output is incomplete: {e.text()}")
   }
 
   found.is_safe()

@@ -145,10 +145,11 @@ test "bad input exits with 2 and prints no findings" with scenarios {
   })
 }
 
-test "a reader that goes away ends the tool with 141" with scenarios {
+test "a reader that goes away ends the tool with 141, after the drawing is saved" with scenarios {
   with_tool(() => {
-    process = start_command("yard.json")
+    process = start_command("yard.json --svg maps.svg")
     process.close_output()
     expect process.wait_for_exit(1m) == 141
+    expect read_file("maps.svg") is not none
   })
 }
