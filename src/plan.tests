@@ -58,8 +58,7 @@ test "outlines are clear of each other if the gap fits between them" {
 type Small = Int where -6 <= it <= 6
 
 // Looks for a place on the barrier and a time at which that place is inside a sliding square.
-fn is_ever_inside(barrier: Segment, size: Int, offset: Point) -> Bool {
-  steps = 60
+fn is_ever_inside(barrier: Segment, size: Int, offset: Point, steps: Int) -> Bool {
   for time in 0..=steps {
     for place in 0..=steps {
       x = barrier.left.x * steps + barrier.direction().x * place - offset.x * time
@@ -79,5 +78,14 @@ test "running into a barrier matches a search of small steps" (
   if left == right { return }
   barrier = Segment { left: point(left.0, left.1), right: point(right.0, right.1) }
   offset = point(slide.0, slide.1)
-  expect square(0, 0, 3).runs_into(barrier, offset) == is_ever_inside(barrier, 3, offset)
+
+  // A hit may be a graze that only small steps find. That search stops as soon as it has one.
+  hits = square(0, 0, 3).runs_into(barrier, offset)
+  expect hits == is_ever_inside(barrier, 3, offset, if hits { 600 } else { 60 })
+}
+
+test "the slightest graze counts as running into a barrier" {
+  barrier = Segment { left: point(-6, 4), right: point(3, -6) }
+  expect square(0, 0, 3).runs_into(barrier, point(2, -5))
+  expect is_ever_inside(barrier, 3, point(2, -5), 600)
 }
