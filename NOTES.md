@@ -11,9 +11,36 @@
 1. A wall that faces away from a fire receives exactly zero from it.
 2. A position that I'm told to move a stack to passes at every sampled point of every wall. If no
    such position is found, none is offered.
-3. The SIMD heat values agree with a plain version, to within 0.001% of the fire's emissive power
-   for each glowing rectangle.
-4. Every window, panel or stretch of wall that gets more heat than its material tolerates is named,
-   however small it is, and even if the stack is touching it.
+3. The SIMD heat values agree with a plain version, to within 0.001% of each glowing rectangle's
+   emissive power.
+4. Every window, panel or stretch of wall that gets more heat than its material tolerates at a
+   sampled point is named, however small it is, and even if the stack is touching it.
 5. I'm never told to move a stack through a wall or a fence, or onto another stack.
-6. A mistake in my site file is refused with a reason. It's never reported as a safe site.
+6. A site file that's malformed or contradicts itself is refused with a reason. It's never reported
+   as a safe site.
+
+## Other rules
+- Lengths are rounded to millimeters as they're read.
+- Positions are within 10,000 km of 0, other lengths are at most 10 km, and a power or a limit is
+  from 0.01 to 1,000 kW/m². A site has at most 200 million sample points.
+- A site needs a wall and a fire. Names are unique among walls, among fires and among a wall's parts.
+- `facing` may be up to about 45 degrees from the way that the ends say.
+- Heat that equals a limit passes.
+- A point on the edge between two surfaces has to satisfy both. Parts may overlap, and each is judged
+  over its whole rectangle.
+- A rectangle that's face to face with a wall, within a millimeter, counts as a millimeter off it.
+- A stack may touch a wall, a fence or a building's rectangle. One that overlaps any of them, as seen
+  from above, is refused, whatever their heights.
+- A separation is between the nearest points of the fire and the wall, as seen from above. The one
+  that's needed is the first that passes as the fire moves directly away in steps of 0.1 m. It
+  considers that wall alone, and ignores whatever is in the way.
+- A move is a straight slide without turning, in steps of 0.1 m, rounded to centimeters. It's tried
+  straight out from each overheated wall, along each, and toward 16 compass points. The shortest
+  wins, with ties in that order. So a position may exist where none is found.
+- No corner of a stack is moved behind the line of a wall that it overheats, even past the wall's
+  end, since that may be inside the building.
+- Stacks are placed in the file's order. Each keeps an aisle from where the others stand and from
+  where earlier ones were sent, so any of the suggestions can be followed without the rest. Other
+  stacks may be in its path, since it can be carried around them.
+- A wall's map shows the worst that any one fire casts on each point, before any move. A pixel shows
+  the hottest point in or beside it. The terminal leaves out a wall that receives nothing.
