@@ -1,11 +1,13 @@
 #!/usr/bin/env python3
-"""Runs the built program on a large estate, and on the most points that it accepts."""
+"""Runs the built program on two large estates, and on the most points that it accepts."""
 import json
 import os
 import re
 import subprocess
 import time
 import xml.etree.ElementTree
+
+from estate import estate as fenced_estate
 
 
 def survey(title, site, *options):
@@ -51,6 +53,12 @@ assert len(moved) == 100
 for each, corners in zip(estate["stacks"], moved):
     each["corners"] = json.loads(corners)
 assert survey("the same, after the moves", estate).returncode == 0
+
+# Most of the stacks in the shallow yards have nowhere to go.
+ran = survey("12 warehouses with fenced yards", fenced_estate(), "--svg", "fenced.svg")
+assert ran.returncode == 1 and ran.stdout.endswith("a wall: 96 of 108\n")
+assert (ran.stdout.count("MOVE it"), ran.stdout.count("NO POSITION")) == (69, 27)
+xml.etree.ElementTree.parse("fenced.svg")
 
 # 20,000 columns by 10,000 rows.
 largest = {"materials": MATERIALS, "spacing": 0.001, "stacks": [stack("Stack", 7, -2)],
