@@ -5,6 +5,13 @@ import ./site { Material, Span, Wall }
 // The indexes from `first` to `last`, including both.
 pub data Run { first: Size, last: Size } where first <= last
 
+pub fn Run.size(self) -> Int { @last - @first + 1 }
+
+// The part of it that's inside the other run, or else the other's nearest end.
+pub fn Run.clamped_to(self, other: Run) -> Run {
+  Run { first: @first.clamp(other.first, other.last), last: @last.clamp(other.first, other.last) }
+}
+
 // A block of sample points.
 pub data Patch { columns: Run, rows: Run }
 
@@ -25,6 +32,13 @@ pub fn Grid.new(wall: Wall, spacing: Int) -> Grid {
   require wall.parts.all(part => wall.along().contains(part.along) and wall.up().contains(part.up))
 
   sample(wall, spacing, 1)
+}
+
+pub fn Grid.whole(self) -> Patch {
+  Patch {
+    columns: Run { first: 0, last: @columns.size - 1 },
+    rows: Run { first: 0, last: @rows.size - 1 },
+  }
 }
 
 // Some of the grid's points: those in every nth column and row, and at each edge.

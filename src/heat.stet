@@ -8,7 +8,7 @@ import ./grid { Grid, Run }
 import ./site { Rectangle, Wall }
 import ./view { Sight, Upright, View, faces_away, views }
 
-const lanes = 16
+pub const lanes = 16
 
 // A smaller piece of work than this isn't worth handing to another core.
 const points_per_job = 16_384
@@ -83,7 +83,7 @@ simd fn add_heat(seen: View, columns: [Int], heights: [F32], edit band: [F32]) {
   }
 }
 
-inline fn heat_from(seen: View, sight: Sight, height: F32) -> F32 {
+pub inline fn heat_from(seen: View, sight: Sight, height: F32) -> F32 {
   (down, up) = (seen.bottom - height, seen.top - height)
   uprights = upright_term(sight.left, seen.height, down * up)
     - upright_term(sight.right, seen.height, down * up)

@@ -13,7 +13,7 @@ import ./site { Rectangle, Wall }
 const contact_gap = 1.0
 
 // A point that's closer than this to a rectangle's plane sees it edge on.
-const edge_on = 0.001
+pub const edge_on = 0.001
 
 // Is positive for a point on the right of someone who walks from the wall's left end to its right.
 pub spec fn depth(wall: Segment, at: Point) -> Int {
@@ -40,7 +40,8 @@ pub data View {
   bottom: F32,
   top: F32,
   height: F32,
-  scale: F32,  // turns the sum over its edges into kW/m²
+  middle: Int,  // twice the height of its middle, which is exact
+  scale: F32,   // turns the sum over its edges into kW/m²
 }
 
 // The rectangles that the wall can see, in order.
@@ -73,6 +74,7 @@ fn view(wall: Wall, glow: Rectangle) -> View {
     bottom: F32(glow.heights.low - wall.heights.low),
     top: F32(glow.heights.high - wall.heights.low),
     height: F32(glow.heights.size()),
+    middle: glow.heights.low + glow.heights.high - 2 * wall.heights.low,
     scale: F32(glow.power / tau),
   }
 }
@@ -105,11 +107,21 @@ pub data Sight {
 
 // Returns none if the column sees the rectangle's back, or only its edge.
 pub inline fn View.sight_from(self, along: Int) -> Sight? {
-  column = vec2(F64(along), 0.0)
-  (left, right) = (@left - column, @right - column)
-  depth = left.cross(@direction)
-  if depth < edge_on { return none }
+  if @is_seen_from(F64(along)) { @sight(F64(along)) } else { none }
+}
 
+// How far a column is in front of the rectangle's plane.
+pub inline fn View.depth_at(self, along: F64) -> F64 {
+  (@left - vec2(along, 0.0)).cross(@direction)
+}
+
+pub inline fn View.is_seen_from(self, along: F64) -> Bool { @depth_at(along) >= edge_on }
+
+// It has no branch, for the sake of vector code, and means nothing unless the column sees it.
+pub inline fn View.sight(self, along: F64) -> Sight {
+  column = vec2(along, 0.0)
+  (left, right) = (@left - column, @right - column)
+  depth = @depth_at(along)
   (start, end) = (left.dot(@direction), right.dot(@direction))
   Sight {
     left: upright(left),

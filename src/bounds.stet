@@ -1,0 +1,114 @@
+// Limits on the heat that one rectangle can cast on a stretch of wall. They let a search pass over
+// points without working them out, and still give the answer that working them all out would.
+//
+// A rectangle with power P casts P ∫ y d / (π r⁴) dA on a point. There y is a piece's distance in
+// front of the wall, d is the point's distance in front of the rectangle, and r is the distance
+// between the two. If no r is under R, then ∫ dA / (π r⁴) is at most min(A / (π R²), 1) / R². Each
+// limit here is that, times the most that the rest of the integrand or of its derivative can be.
+import math { pi, tau }
+import ./view { View, edge_on }
+
+// How far F32 can take a rectangle's sum from the truth, for each radian that its edges take up.
+// That's 33 roundings, which is about twice what a term goes through.
+const term_error = 2e-6
+
+const sum_error = 6e-8  // what each rectangle adds to that, as a fire's total is rounded
+
+const position_error = 2e-15  // how far F64 can misplace an end, for each unit of its distance
+
+const margin: F32 = 1.01  // covers the rounding of the limits themselves
+
+// A View, with what the limits need to know of it.
+pub type Source {
+  pub readonly view: View,
+  seen_from: F64,  // no column outside these two sees it
+  seen_to: F64,
+  x_low: F64,
+  x_high: F64,
+  y_low: F32,
+  y_high: F32,
+  power: F32,
+  area: F32,  // divided by π
+  perimeter: F32,
+  error: F32,
+  blur: F32,
+}
+
+// `count` is the number of rectangles in its fire.
+pub fn Source.new(view: View, wall_length: F64, count: Int) -> Source {
+  (left, right, slope) = (view.left, view.right, view.direction.y)
+  (x_low, x_high) = (least(left.x, right.x), most(left.x, right.x))
+  y_high = most(left.y, right.y)
+  width = F32((right - left).dot(view.direction).abs())
+
+  // Taking half of the depth that counts leaves room for rounding.
+  turn = (view.depth_at(0.0) - edge_on / 2.0) / slope
+  Source {
+    view,
+    seen_from: if slope < 0.0 { turn } else { 0.0 },
+    seen_to: if slope > 0.0 { turn } else { wall_length },
+    x_low,
+    x_high,
+    y_low: F32(least(left.y, right.y)),
+    y_high: F32(y_high),
+    power: view.scale * F32(tau),
+    area: width * view.height * F32(1.0 / pi),
+    perimeter: 2.0 * (width + view.height),
+    error: F32(term_error + sum_error * F64(count)),
+    blur: F32(position_error * (most(x_high, -x_low) + y_high + wall_length)),
+  }
+}
+
+// What holds at every height, over a stretch of the wall. All are zero if none of it sees the
+// rectangle.
+pub data Limits {
+  heat: F32,   // the most that the true heat can be
+  noise: F32,  // the most that a computed heat can differ from the true one
+  bulge: F32,  // how far the true heat can rise over a straight line from one end to the other
+  bend: F32,   // the same from one row to another, for each square millimeter of their distance
+}
+
+pub inline fn Source.limits(self, from: F64, to: F64) -> Limits {
+  (start, end) = (most(from, @seen_from), least(to, @seen_to))
+  (depth_a, depth_b) = (F32(@view.depth_at(start)), F32(@view.depth_at(end)))
+  beside = F32(most(most(@x_low - end, start - @x_high), 0.0))
+  depth = most(least(depth_a, depth_b), F32(edge_on))
+  closeness = margin / most(beside * beside + @y_low * @y_low, depth * depth).sqrt()
+  wall_cosine = least(@y_high * closeness, 1.0)
+  glow_cosine = least(most(depth_a, depth_b).abs() * closeness, 1.0)
+  power = if start <= end { @power * margin } else { 0.0 }
+  head_on = power * least(@area * closeness * closeness, 1.0) * wall_cosine
+  angles = least(@perimeter * closeness, F32(tau))
+  reach = F32(end - start) * closeness
+
+  // The heat drops to zero where the rectangle is seen edge on, a little before it truly would.
+  drop = power * wall_cosine * F32(2.0 * edge_on) * closeness
+  Limits {
+    heat: head_on * glow_cosine,
+    noise: power * (@error * angles * F32(1.0 / tau) + @blur * closeness),
+    bulge: head_on * (F32(@view.direction.y.abs()) + glow_cosine / 2.0) * reach * reach + drop,
+    bend: head_on * glow_cosine / 2.0 * closeness * closeness,
+  }
+}
+
+// The least that the computed heat can be over a stretch of a wall. It may be negative.
+pub fn Source.floor(self, from: F64, to: F64, wall_height: F64) -> F64 {
+  depth = least(@view.depth_at(from), @view.depth_at(to))
+  if depth < edge_on { return 0.0 }
+
+  beside = most(@x_high - from, to - @x_low)
+  rise = most(F64(@view.top), wall_height - F64(@view.bottom))
+  farthest_squared = beside * beside + F64(@y_high) * F64(@y_high) + rise * rise
+  facing = F64(@y_low + @y_high) / 2.0 * depth
+  F64(@power * @area / margin) * facing / (farthest_squared * farthest_squared)
+    - F64(@limits(from, to).noise)
+}
+
+// Unlike min and max, these take one instruction, since they don't look for NaN.
+pub inline fn least<T: Ordered + Plain>(a: T, b: T) -> T {
+  if a < b { a } else { b }
+}
+
+pub inline fn most<T: Ordered + Plain>(a: T, b: T) -> T {
+  if a > b { a } else { b }
+}

@@ -1,0 +1,156 @@
+// One fire as one wall sees it. This works out the heat at chosen points, with one column in each
+// lane of a vector, and says how hot the points between them can be.
+import ./bounds { Source, most }
+import ./grid { Grid, Run }
+import ./heat { heat_from, lanes }
+import ./site { Rectangle }
+import ./view { Sight, Upright, views }
+
+pub type Heats = [F32; lanes]
+
+// A rectangle's heat in a column is highest level with its middle, and only falls from there. So
+// the fire's heat only falls above and below its `core`, the rows that span all those middles.
+pub type Glare {
+  pub readonly grid: read Grid,
+  pub readonly sources: List<Source>,  // the rectangles that any column sees, in order
+  pub readonly core: Run,
+}
+
+pub fn Glare.new(grid: Grid, rectangles: [Rectangle]) -> Glare {
+  length = F64(grid.columns[grid.columns.size - 1])
+  var sources = List<Source>(), lowest = Int.max_value(), highest = Int.min_value()
+  for seen in views(grid.wall, rectangles) {
+    if not seen.is_seen_from(0.0) and not seen.is_seen_from(length) { continue }
+    sources.push(Source(seen, length, rectangles.size))
+    (lowest, highest) = (min(lowest, seen.middle), max(highest, seen.middle))
+  }
+
+  if sources.is_empty() { return Glare { grid, sources, core: grid.whole().rows } }
+
+  first = grid.rows[1..].partition_point(up => 2 * up <= lowest)
+  last = grid.rows[..grid.rows.size - 1].partition_point(up => 2 * up < highest)
+  Glare { grid, sources, core: Run { first, last } }
+}
+
+// A Sight for each lane.
+data Sights {
+  is_seen: [u32; lanes],
+  left_distance: Heats,
+  left_lean: Heats,
+  right_distance: Heats,
+  right_lean: Heats,
+  depth_squared: Heats,
+  ends_product: Heats,
+  width: Heats,
+}
+
+data Sighted { source: read Source, sights: Sights }
+
+// Up to 16 evenly spaced columns, one in each lane. Spare lanes repeat the last column.
+//
+// Each lane answers for the columns from its own to the next lane's, or for just its own if the
+// step is 1.
+pub type Strip {
+  pub readonly columns: Run,
+  pub readonly step: Int,
+  pub readonly noise: Heats,
+  bulge: Heats,
+  bend: Heats,
+  sighted: List<Sighted>,
+}
+
+// The columns are all taken if they fit. If they don't, the step is a multiple of 15, so that the
+// stretch from one lane to the next can be cut into full strips.
+pub simd fn Strip.new(glare: Glare, columns: Run) -> Strip {
+  gaps = lanes - 1
+  step = if columns.size() <= lanes { 1 } else { (columns.size() - 1).ceil_div(gaps * gaps) * gaps }
+  var from = [0.0; lanes], to = [0.0; lanes]
+  for k in 0..lanes {
+    column = min(columns.first + k * step, columns.last)
+    from[k] = F64(glare.grid.columns[column])
+    to[k] = if step == 1 {
+      from[k]
+    } else {
+      F64(glare.grid.columns[min(column + step, columns.last)])
+    }
+  }
+
+  var noise = [F32(0); lanes], bulge = noise, bend = noise, sighted = List<Sighted>()
+  for source in glare.sources {
+    seen = source.view
+    if not seen.is_seen_from(from[0]) and not seen.is_seen_from(from[gaps]) { continue }
+
+    var sights = Sights {
+      is_seen: [0; lanes],
+      left_distance: noise,
+      left_lean: noise,
+      right_distance: noise,
+      right_lean: noise,
+      depth_squared: noise,
+      ends_product: noise,
+      width: noise,
+    }
+
+    for k in 0..lanes {
+      sight = seen.sight(from[k])
+      sights.is_seen[k] = u32(seen.is_seen_from(from[k]))
+      sights.left_distance[k] = sight.left.distance
+      sights.left_lean[k] = sight.left.lean
+      sights.right_distance[k] = sight.right.distance
+      sights.right_lean[k] = sight.right.lean
+      sights.depth_squared[k] = sight.depth_squared
+      sights.ends_product[k] = sight.ends_product
+      sights.width[k] = sight.width
+    }
+
+    for k in 0..lanes {
+      limits = source.limits(from[k], to[k])
+      noise[k] += limits.noise
+      bulge[k] += limits.bulge
+      bend[k] += limits.bend
+    }
+
+    sighted.push(Sighted { source, sights })
+  }
+
+  Strip { columns, step, noise, bulge, bend, sighted }
+}
+
+pub fn Strip.column(self, lane: Int) -> Size { min(@columns.first + lane * @step, @columns.last) }
+
+// The heat in each lane's column, at that lane's height. It's what `heat_map` gives, to the bit.
+pub simd fn Strip.heats(self, heights: Heats) -> Heats {
+  var total = [F32(0); lanes]
+  for each in @sighted {
+    (seen, sights) = (each.source.view, each.sights)
+    for k in 0..lanes {
+      sight = Sight {
+        left: Upright { distance: sights.left_distance[k], lean: sights.left_lean[k] },
+        right: Upright { distance: sights.right_distance[k], lean: sights.right_lean[k] },
+        depth_squared: sights.depth_squared[k],
+        ends_product: sights.ends_product[k],
+        width: sights.width[k],
+        squareness: F32(-seen.direction.x),
+      }
+
+      heat = heat_from(seen, sight, heights[k])
+      total[k] += if sights.is_seen[k] != 0 { heat } else { 0.0 }
+    }
+  }
+
+  total
+}
+
+// The most that any of each lane's columns can get, in two rows and between them. `rise` is their
+// distance, or 0 if no row is between them. It holds beyond a row too, if that leads from the core.
+pub simd fn Strip.ceilings(self, low: Heats, high: Heats, rise: F32) -> Heats {
+  var ends = [F32(0); lanes], ceilings = ends
+  for k in 0..lanes { ends[k] = most(low[k], high[k]) }
+  for k in 0..lanes {
+    across = most(ends[k], ends[min(k + 1, lanes - 1)]) + @bulge[k]
+    ceilings[k] =
+      (if @step == 1 { ends[k] } else { across }) + @bend[k] * rise * rise + 2.0 * @noise[k]
+  }
+
+  ceilings
+}

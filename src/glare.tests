@@ -1,0 +1,59 @@
+import arrays
+import ./heat { heat_map }
+import ./plain
+import ./scenes { any_scene }
+
+fn any_run(within: Run, a: u16, b: u16) -> Run {
+  (one, other) = (Int(a) % within.size(), Int(b) % within.size())
+  Run { first: min(one, other), last: max(one, other) }
+}
+
+test "a strip has the full map's heat, to the last bit" (seed: u64, a: u16, b: u16) {
+  scene = any_scene(seed, 60, 20)
+  grid = scene.grid
+  map = heat_map(grid, scene.rectangles)
+  glare = Glare(grid, scene.rectangles)
+  strip = Strip(glare, any_run(grid.whole().columns, a, b))
+  heats = strip.heats(arrays.filled_by(k => F32(grid.rows[k % grid.rows.size])))
+  for k in 0..lanes {
+    expect heats[k].bits() == map.at(strip.column(k), k % grid.rows.size).bits()
+  }
+}
+
+test "no point is over its lane's ceiling" (seed: u64, a: u16, b: u16, c: u16, d: u16) {
+  scene = any_scene(seed, 300, 12)
+  grid = scene.grid
+  map = heat_map(grid, scene.rectangles)
+  glare = Glare(grid, scene.rectangles)
+  strip = Strip(glare, any_run(grid.whole().columns, a, b))
+  rows = any_run(grid.whole().rows, c, d)
+  core = glare.core.clamped_to(rows)
+  (low, high) = (F32(grid.rows[core.first]), F32(grid.rows[core.last]))
+  rise = if core.size() > 2 { high - low } else { 0.0 }
+  ceilings = strip.ceilings(strip.heats([low; lanes]), strip.heats([high; lanes]), rise)
+  for k in 0..lanes {
+    for column in strip.column(k)..=strip.column(if strip.step == 1 { k } else { k + 1 }) {
+      expect map.slice(column, rows).all(heat => heat <= ceilings[k])
+    }
+  }
+}
+
+test "a rectangle's heat is within its limits, and its noise has room to spare" (seed: u64) {
+  scene = any_scene(seed, 8, 8)
+  grid = scene.grid
+  for glow in scene.rectangles {
+    rectangles = [glow]
+    [source] = Glare(grid, rectangles).sources else continue
+    map = heat_map(grid, rectangles)
+    for column, along in grid.columns {
+      end = F64(grid.columns[min(column + 2, grid.columns.size - 1)])
+      limits = source.limits(F64(along), end)
+      floor = source.floor(F64(along), end, F64(grid.wall.up().size()))
+      for row, up in grid.rows {
+        heat = F64(map.at(column, row))
+        expect floor <= heat <= F64(limits.heat + limits.noise)
+        expect heat.is_near(plain.heat(grid.wall, rectangles, along, up), F64(limits.noise) / 4.0)
+      }
+    }
+  }
+}

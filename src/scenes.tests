@@ -1,0 +1,114 @@
+// Makes up a wall and a fire, to compare the shortcuts with full maps.
+import random
+import ./grid { Grid }
+import ./plan { Outline, Point, Segment, point }
+import ./samples { span }
+import ./site { Material, Part, Rectangle, Span, Stack, Wall }
+
+pub data Scene { grid: Grid, rectangles: List<Rectangle> }
+
+// A wall of up to about `columns` by `rows` points, from centimeters to kilometers long.
+pub fn any_scene(seed: u64, columns: Int, rows: Int) -> Scene {
+  var rng = random.new(seed)
+  spacing = one_of(edit rng, [1, 7, 50, 50, 200, 200, 1000, 30_000])
+  wall = any_wall(edit rng, spacing * (2 + rng.below(columns)), spacing * (1 + rng.below(rows)))
+  rectangles = match rng.below(4) {
+    0 | 1 => any_stack(edit rng, wall).rectangles()
+    2 => List.filled_by(1 + rng.below(4), _ => any_rectangle(edit rng, wall))
+    else => List.filled_by(1 + rng.below(4), _ => any_window(edit rng, wall))
+  }
+
+  Scene { grid: Grid(wall, spacing), rectangles }
+}
+
+pub fn one_of<T: Copy>(edit rng: random.Rng, choices: [T]) -> T { choices[rng.below(choices.size)] }
+
+// Some limits are also the top of a band, or the power of a fire.
+fn any_material(edit rng: random.Rng) -> Material {
+  Material { name: "material", limit: one_of(edit rng, [0.01, 1.3, 10.0, 12.6, 15.0, 80.0]) }
+}
+
+fn any_power(edit rng: random.Rng) -> F64 { one_of(edit rng, [15.0, 80.0, 100.0, 168.0, 1000.0]) }
+
+fn any_span(edit rng: random.Rng, within: Span) -> Span {
+  low = rng.below(within.high)
+  span(low, 1 + rng.below(within.high - low))
+}
+
+// It runs due east or at any angle, near the origin or far from it.
+pub fn any_wall(edit rng: random.Rng, length: Int, height: Int) -> Wall {
+  left = one_of(edit rng, [point(0, 0), point(451_000_123, 9_287_000_456)])
+  angle = one_of(edit rng, [0.0, 0.05, 6.3 * rng.float()])
+  right = left.plus(point(whole(F64(length) * angle.cos()), whole(F64(length) * angle.sin())))
+  bare = Wall {
+    name: "wall",
+    line: Segment { left, right },
+    heights: span(rng.below(2) * 300, height),
+    material: any_material(edit rng),
+    parts: [],
+  }
+
+  parts = List.filled_by(rng.below(4), i => Part {
+    name: "part {i}",
+    along: any_span(edit rng, bare.along()),
+    up: any_span(edit rng, bare.up()),
+    material: any_material(edit rng),
+  })
+
+  Wall { ..bare, parts }
+}
+
+fn whole(length: F64) -> Int { length.round().to_int() else panic("it's finite") }
+
+// The place that's this far along the wall and in front of it.
+pub fn place(wall: Wall, along: Int, out: Int) -> Point {
+  (direction, normal, length) = (wall.line.direction(), wall.line.normal(), wall.line.length())
+  wall.line.left.plus(
+    point(
+      whole(F64(along * direction.x + out * normal.x) / length),
+      whole(F64(along * direction.y + out * normal.y) / length),
+    )
+  )
+}
+
+// Often it's touching the wall, or nearly.
+fn any_distance(edit rng: random.Rng, size: Int) -> Int {
+  rng.below(one_of(edit rng, [1, 3, size / 8 + 1, size, size, 3 * size, 40 * size]))
+}
+
+pub fn any_stack(edit rng: random.Rng, wall: Wall) -> Stack {
+  (length, height) = (wall.along().size(), wall.up().size())
+  (width, depth) = (9 + rng.below(length / 2 + 1), 9 + rng.below(length / 4 + 1))
+  (x, y) = (rng.below(length + 2 * width) - width - width / 2, any_distance(edit rng, width))
+  slant = rng.below(2) * rng.below(depth)
+  corners = [(x, y), (x + width, y + slant), (x + width, y + slant + depth), (x, y + depth)]
+  Stack {
+    name: "stack",
+    outline: Outline.of(corners.map(at => place(wall, at.0, at.1))) else panic("it's convex"),
+    heights: span(0, 1 + rng.below(3 * height)),
+    power: any_power(edit rng),
+  }
+}
+
+// It has a height of its own, and may reach behind the wall.
+fn any_rectangle(edit rng: random.Rng, wall: Wall) -> Rectangle {
+  (length, height) = (wall.along().size(), wall.up().size())
+  (x, y) = (rng.below(2 * length), any_distance(edit rng, length / 2))
+  right = place(wall, x - 3 - rng.below(length), y + rng.below(length) - length / 2)
+  Rectangle {
+    line: Segment { left: place(wall, x, y), right },
+    heights: span(rng.below(2 * height) - height / 2, 1 + rng.below(height)),
+    power: any_power(edit rng),
+  }
+}
+
+// It's in the wall itself, as nearly as millimeters allow, so any heat from it is mostly rounding.
+fn any_window(edit rng: random.Rng, wall: Wall) -> Rectangle {
+  x = rng.below(wall.along().size())
+  right = place(wall, x + 3 + rng.below(wall.along().size() / 8 + 1), 0)
+  Rectangle {
+    line: Segment { left: place(wall, x, 0), right },
+    heights: any_span(edit rng, wall.up()),
+    power: any_power(edit rng),
+  }
+}
