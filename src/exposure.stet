@@ -1,10 +1,10 @@
 // Compares the heat on a wall with what its materials tolerate.
+import ./glare { Glare }
 import ./grid { Grid, Patch, Surface }
-import ./heat { HeatMap }
-import ./site { Material }
-
-// A sampled point, measured from the wall's left end and from its base.
-pub data Spot { along: Int, up: Int, heat: F32 }
+import ./heat { HeatMap, heat_map }
+import ./search { Precision, Profile, Spot, rounded_down, slight }
+import ./site { Material, Rectangle }
+import ./view { faces_away }
 
 // A surface that gets too hot. If it has no name, it's the wall itself.
 pub data Weakness { name: Text?, material: Material, hottest: Spot }
@@ -22,63 +22,88 @@ pub spec fn is_safe(surface: Surface, map: HeatMap) -> Bool {
   every patch in surface.patches { is_cool(patch, map, surface.material.limit) }
 }
 
-pub fn passes(grid: Grid, map: HeatMap) -> Bool {
-  claim result == every surface in grid.surfaces { is_safe(surface, map) }
+// The most heat on the wall, as nearly as a report gives it. The true peak is never less, and is
+// less than 0.1 more. It's zero only if every point's heat is.
+pub fn peak(grid: Grid, rectangles: [Rectangle]) -> F32 {
+  // A wall that faces away from a fire receives exactly zero from it.
+  claim if every glow in rectangles { faces_away(grid.wall.line, glow.line) } { result == 0.0 }
 
-  grid.surfaces.all(surface => tolerates(surface, map))
+  glare = Glare(grid, rectangles)
+  if glare.sources.is_empty() { return 0.0 }
+
+  // Most fires are too far from most walls to need a single point worked out.
+  if glare.ceiling() < slight {
+    middle = F64(grid.columns[grid.columns.size / 2])
+    if glare.is_lit(middle, middle) { return F32.smallest_normal() }
+  }
+
+  search.hottest(glare, grid.whole(), 0.0, :reported)?.heat else 0.0
 }
 
-pub fn weaknesses(grid: Grid, map: HeatMap) -> List<Weakness> {
+pub fn passes(grid: Grid, rectangles: [Rectangle]) -> Bool {
+  tested claim if grid.is_sound() {
+    result == every surface in grid.surfaces { is_safe(surface, heat_map(grid, rectangles)) }
+  }
+
+  hot_point(grid, rectangles) is none
+}
+
+// A sampled point that's over the limit that applies there.
+pub data HotPoint { spot: Spot, limit: F64 }
+
+// Returns about the farthest over its limit, or none if every point passes.
+pub fn hot_point(grid: Grid, rectangles: [Rectangle]) -> HotPoint? {
+  glare = Glare(grid, rectangles)
+  profile = try Profile.of(glare, rounded_down(grid.lowest_limit))
+  var found: HotPoint? = none, excess = 1.0
+  for surface in grid.surfaces {
+    limit = surface.material.limit
+    spot = hottest_spot(glare, profile, surface, limit * excess, :rough) else continue
+    found = HotPoint { spot, limit }
+    excess = F64(spot.heat) / limit
+  }
+
+  found
+}
+
+pub fn weaknesses(grid: Grid, rectangles: [Rectangle]) -> List<Weakness> {
   // Each surface with a point that's too hot is named, and no other is.
-  claim every surface in grid.surfaces {
-    is_safe(surface, map) or any weak in result { weak.name == surface.name }
+  tested claim if grid.is_sound() {
+    every surface in grid.surfaces {
+      is_safe(surface, heat_map(grid, rectangles))
+        or any weak in result { weak.name == surface.name }
+    }
   }
 
-  claim every weak in result {
-    any surface in grid.surfaces { surface.name == weak.name and not is_safe(surface, map) }
+  tested claim if grid.is_sound() {
+    every weak in result {
+      any surface in grid.surfaces {
+        surface.name == weak.name and not is_safe(surface, heat_map(grid, rectangles))
+      }
+    }
   }
 
-  vulnerable_surfaces(grid, map).map(surface => Weakness {
-    name: surface.name,
-    material: surface.material,
-    hottest: hottest_spot(grid, map, surface),
+  glare = Glare(grid, rectangles)
+  profile = Profile.of(glare, rounded_down(grid.lowest_limit)) else return []
+  grid.surfaces.filter_map(surface => {
+    hottest = try hottest_spot(glare, profile, surface, surface.material.limit, :exact)
+    Weakness { name: surface.name, material: surface.material, hottest }
   })
 }
 
-fn vulnerable_surfaces(grid: Grid, map: HeatMap) -> List<Surface> {
-  grid.surfaces.filter(surface => not tolerates(surface, map))
-}
-
-fn tolerates(surface: Surface, map: HeatMap) -> Bool {
-  claim result == is_safe(surface, map)
-
-  surface.patches.all(patch => is_patch_within(patch, map, surface.material.limit))
-}
-
-simd fn is_patch_within(patch: Patch, map: HeatMap, limit: F64) -> Bool {
-  claim result == is_cool(patch, map, limit)
-
-  for column in patch.columns.first..patch.columns.last + 1 {
-    if not map.slice(column, patch.rows).all(value => F64(value) <= limit) { return false }
-  }
-
-  true
-}
-
-fn hottest_spot(grid: Grid, map: HeatMap, surface: Surface) -> Spot {
-  var found = Spot { along: 0, up: 0, heat: -1.0 }
+// Returns none unless a point has more heat than `over`. A tie goes to the earlier patch.
+fn hottest_spot(
+  glare: Glare,
+  profile: Profile,
+  surface: Surface,
+  over: F64,
+  precision: Precision,
+) -> Spot? {
+  var found: Spot? = none, bar = rounded_down(over)
   for patch in surface.patches {
-    for column in patch.columns.first..=patch.columns.last {
-      for i, value in map.slice(column, patch.rows) {
-        if value > found.heat {
-          found = Spot {
-            along: grid.columns[column],
-            up: grid.rows[patch.rows.first + i],
-            heat: value,
-          }
-        }
-      }
-    }
+    columns = profile.suspects(patch.columns, bar) else continue
+    spot = search.hottest(glare, Patch { ..patch, columns }, bar, precision) else continue
+    (found, bar) = (spot, spot.heat)
   }
 
   found

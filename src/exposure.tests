@@ -1,11 +1,13 @@
-import ./heat { heat_map }
+import ./full_maps
+import ./report { heat_text }
 import ./samples { brick, segment, span, stack, wall, window }
+import ./scenes { any_scene }
 import ./site { Part }
 
 fn names(parts: [Part], distance: Int, spacing: Int = 250) -> List<Text?> {
   grid = Grid(wall(segment(0, 0, 20_000, 0), 4000, parts: parts), spacing)
-  map = heat_map(grid, stack(2000, -4000 - distance, 4000, 4000).rectangles())
-  weaknesses(grid, map).map(weakness => weakness.name)
+  fire = stack(2000, -4000 - distance, 4000, 4000).rectangles()
+  weaknesses(grid, fire).map(weakness => weakness.name)
 }
 
 test "each surface is judged by its own material" {
@@ -22,8 +24,9 @@ test "a tiny vent is named even if the spacing is wider than the wall" {
 
 test "the hottest spot is opposite the middle of the fire" {
   grid = Grid(wall(segment(0, 0, 20_000, 0), 4000), 250)
-  map = heat_map(grid, stack(2000, -6000, 4000, 4000).rectangles())
-  [weakness] = weaknesses(grid, map) else panic("only the wall is there")
+  fire = stack(2000, -6000, 4000, 4000).rectangles()
+  map = heat_map(grid, fire)
+  [weakness] = weaknesses(grid, fire) else panic("only the wall is there")
   expect weakness.material == brick
   expect weakness.hottest == Spot { along: 4000, up: 2000, heat: map.peak() }
   expect map.peak().is_near(4.0 * 13.85, 0.02)
@@ -32,8 +35,20 @@ test "the hottest spot is opposite the middle of the fire" {
 test "heat that equals the limit passes, and a hair more doesn't" {
   fire = stack(2000, -6000, 4000, 4000).rectangles()
   line = segment(0, 0, 20_000, 0)
-  peak = F64(heat_map(Grid(wall(line, 4000), 250), fire).peak())
+  most = F64(heat_map(Grid(wall(line, 4000), 250), fire).peak())
   shortfall = each(0.0, 1e-9)
-  grid = Grid(wall(line, 4000, Material { name: "board", limit: peak - shortfall }), 250)
-  expect weaknesses(grid, heat_map(grid, fire)).is_empty() == (shortfall == 0.0)
+  grid = Grid(wall(line, 4000, Material { name: "board", limit: most - shortfall }), 250)
+  expect weaknesses(grid, fire).is_empty() == (shortfall == 0.0)
+}
+
+test "the searches find what a full map shows" (seed: u64, is_long: Bool) {
+  scene = if is_long { any_scene(seed, 600, 6) } else { any_scene(seed, 50, 50) }
+  (grid, fire) = (scene.grid, scene.rectangles)
+  weak = full_maps.weaknesses(grid, fire)
+  expect weaknesses(grid, fire) == weak
+  expect passes(grid, fire) == weak.is_empty()
+
+  (found, highest) = (peak(grid, fire), full_maps.peak(grid, fire))
+  expect heat_text(found) == heat_text(highest)
+  expect found <= highest and F64(highest) < F64(found) + 0.1001
 }

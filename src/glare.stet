@@ -32,6 +32,28 @@ pub fn Glare.new(grid: Grid, rectangles: [Rectangle]) -> Glare {
   Glare { grid, sources, core: Run { first, last } }
 }
 
+// No point of the wall gets more than this.
+pub fn Glare.ceiling(self) -> F32 {
+  length = F64(@grid.columns[@grid.columns.size - 1])
+  var total = F32(0)
+  for source in @sources {
+    limits = source.limits(0.0, length)
+    total += limits.heat + limits.noise
+  }
+
+  total
+}
+
+// Whether it can tell that every point in a stretch of the wall gets some heat.
+pub fn Glare.is_lit(self, from: F64, to: F64) -> Bool {
+  @sources.any(source => source.floor(from, to, F64(@grid.wall.heights.size())) > 0.0)
+}
+
+// The distance from the first of the rows to the last, or 0 if there's none between them.
+pub fn Glare.rise(self, rows: Run) -> F32 {
+  if rows.size() > 2 { F32(@grid.rows[rows.last] - @grid.rows[rows.first]) } else { 0.0 }
+}
+
 // A Sight for each lane.
 data Sights {
   is_seen: [u32; lanes],
@@ -141,8 +163,8 @@ pub simd fn Strip.heats(self, heights: Heats) -> Heats {
   total
 }
 
-// The most that any of each lane's columns can get, in two rows and between them. `rise` is their
-// distance, or 0 if no row is between them. It holds beyond a row too, if that leads from the core.
+// The most that any of each lane's columns can get, in two rows and between them. It holds beyond
+// a row too, if that leads away from the core.
 pub simd fn Strip.ceilings(self, low: Heats, high: Heats, rise: F32) -> Heats {
   var ends = [F32(0); lanes], ceilings = ends
   for k in 0..lanes { ends[k] = most(low[k], high[k]) }

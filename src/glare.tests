@@ -29,7 +29,7 @@ test "no point is over its lane's ceiling" (seed: u64, a: u16, b: u16, c: u16, d
   rows = any_run(grid.whole().rows, c, d)
   core = glare.core.clamped_to(rows)
   (low, high) = (F32(grid.rows[core.first]), F32(grid.rows[core.last]))
-  rise = if core.size() > 2 { high - low } else { 0.0 }
+  rise = glare.rise(core)
   ceilings = strip.ceilings(strip.heats([low; lanes]), strip.heats([high; lanes]), rise)
   for k in 0..lanes {
     for column in strip.column(k)..=strip.column(if strip.step == 1 { k } else { k + 1 }) {

@@ -24,29 +24,32 @@ pub type Grid {
   pub readonly columns: List<Int>,  // from the wall's left end, in rising order
   pub readonly rows: List<Int>,     // from the wall's base, in rising order
   pub readonly surfaces: List<Surface>,
-  spacing: Int,
+  pub readonly lowest_limit: F64,  // of any surface
+}
+
+// What the searches rely on. It's true of every Grid that `new` makes.
+pub spec fn Grid.is_sound(self) -> Bool {
+  rises_to(@columns, @wall.along().high)
+    and rises_to(@rows, @wall.up().high)
+    and every surface in @surfaces {
+      0.0 < @lowest_limit <= surface.material.limit and every patch in surface.patches {
+        patch.columns.last < @columns.size and patch.rows.last < @rows.size
+      }
+    }
+}
+
+spec fn rises_to(positions: [Int], end: Int) -> Bool {
+  positions.first() == 0
+    and positions.last() == end
+    and every i in 1..positions.size { positions[i - 1] < positions[i] }
 }
 
 pub fn Grid.new(wall: Wall, spacing: Int) -> Grid {
   require spacing > 0
   require wall.parts.all(part => wall.along().contains(part.along) and wall.up().contains(part.up))
 
-  sample(wall, spacing, 1)
-}
-
-pub fn Grid.whole(self) -> Patch {
-  Patch {
-    columns: Run { first: 0, last: @columns.size - 1 },
-    rows: Run { first: 0, last: @rows.size - 1 },
-  }
-}
-
-// Some of the grid's points: those in every nth column and row, and at each edge.
-pub fn Grid.thinned(self, n: Int) -> Grid { sample(@wall, @spacing, n) }
-
-fn sample(wall: Wall, spacing: Int, thinning: Int) -> Grid {
-  columns = positions(upright_strips(wall), spacing, thinning)
-  rows = positions(level_strips(wall), spacing, thinning)
+  columns = positions(upright_strips(wall), spacing)
+  rows = positions(level_strips(wall), spacing)
   covered = wall.parts.map(part => {
     Patch { columns: run_of(columns, part.along), rows: run_of(rows, part.up) }
   })
@@ -62,7 +65,15 @@ fn sample(wall: Wall, spacing: Int, thinning: Int) -> Grid {
     surfaces.push(Surface { name: none, material: wall.material, patches: bare })
   }
 
-  Grid { wall, columns, rows, surfaces, spacing }
+  lowest_limit = surfaces.map(each => each.material.limit).min() else panic("a wall has a surface")
+  Grid { wall, columns, rows, surfaces, lowest_limit }
+}
+
+pub fn Grid.whole(self) -> Patch {
+  Patch {
+    columns: Run { first: 0, last: @columns.size - 1 },
+    rows: Run { first: 0, last: @rows.size - 1 },
+  }
 }
 
 // How many points the wall's Grid would have, without making it.
@@ -91,11 +102,11 @@ fn cut_at_edges(spans: [Span]) -> List<Span> {
 }
 
 // Divides each strip evenly.
-fn positions(strips: [Span], spacing: Int, thinning: Int) -> List<Int> {
+fn positions(strips: [Span], spacing: Int) -> List<Int> {
   var found: List<Int> = [0]
   for strip in strips {
     steps = strip.size().ceil_div(spacing)
-    for step in thinning..steps by thinning {
+    for step in 1..steps {
       found.push(strip.low + Int(i128(strip.size()) * step / steps))
     }
 

@@ -22,12 +22,6 @@ test "a wall that its parts cover has no surface of its own" {
   expect grid.surfaces.map(surface => surface.name) == ["window", "window"]
 }
 
-test "a thinned grid keeps the edges, and has no points of its own" {
-  grid = Grid(wall(segment(0, 0, 1000, 0), 100, parts: [window(span(700, 300), span(0, 100))]), 100)
-  expect grid.thinned(3).columns == [0, 300, 600, 700, 1000]
-  expect grid.thinned(3).surfaces.map(surface => surface.name) == ["window", none]
-}
-
 type Mark = Int where 0 <= it <= 12
 type Spacing = Int where 1 <= it <= 15
 
@@ -49,6 +43,7 @@ test "each square millimeter is sampled as the parts that cover it, or else as b
   parts = edges.filter_map(e => window(try between(e.0, e.1), try between(e.2, e.3)))
   sampled = wall(segment(0, 0, 12, 0), 12, parts: parts)
   grid = Grid(sampled, spacing)
+  claim grid.is_sound()
   expect point_count(sampled, spacing) == grid.columns.size * grid.rows.size
   for positions in [grid.columns, grid.rows] {
     expect positions[0] == 0 and positions.last() == 12

@@ -22,6 +22,10 @@ pub data Room {
 // wall.
 pub fn suggest(stack: Stack, grids: [Grid], room: Room) -> Point? {
   claim if result is some(offset) {
+    every grid in grids { exposure.passes(grid, stack.moved(offset).rectangles()) }
+  }
+
+  tested claim if result is some(offset) and every grid in grids { grid.is_sound() } {
     every grid in grids {
       every surface in grid.surfaces {
         exposure.is_safe(surface, heat_map(grid, stack.moved(offset).rectangles()))
@@ -39,7 +43,7 @@ pub fn suggest(stack: Stack, grids: [Grid], room: Room) -> Point? {
 
   offset = try search(stack, grids, room)
   rectangles = stack.moved(offset).rectangles()
-  passes = grids.all(grid => exposure.passes(grid, heat_map(grid, rectangles)))
+  passes = grids.all(grid => exposure.passes(grid, rectangles))
   if passes and room.allows(stack.outline, offset) { offset } else { none }
 }
 

@@ -1,3 +1,4 @@
+import ./full_maps
 import ./samples { glass, segment, stack, wall }
 
 // It faces south, and a 4 m stack has to be 6.8 m from it.
@@ -76,8 +77,7 @@ test "the search finds what trying every move in full would" (x: Place, y: Place
     .flat_map(distance => directions(room.overheated).map(way => offset_toward(way, distance)))
   first_safe = every_move.first_where(offset => {
     rectangles = moving.moved(offset).rectangles()
-    room.allows(moving.outline, offset)
-      and grids.all(grid => exposure.passes(grid, heat_map(grid, rectangles)))
+    room.allows(moving.outline, offset) and grids.all(grid => full_maps.passes(grid, rectangles))
   })
 
   expect suggest(moving, grids, room) == first_safe

@@ -1,4 +1,4 @@
-import ./exposure
+import ./full_maps
 import ./heat { heat_map }
 import ./samples { glow, segment, span, stack, wall, window }
 
@@ -20,9 +20,10 @@ test "at any size, a picture shows the peak and whether anything is over its lim
 ) {
   vent = window(span(Int(along) * 30, 10), span(1000, 10))
   grid = Grid(wall(segment(0, 0, 8000, 0), 3000, parts: [vent]), 700)
-  map = heat_map(grid, stack(1000, -2000 - Int(distance) * 20, 2000, 2000).rectangles())
+  fire = stack(1000, -2000 - Int(distance) * 20, 2000, 2000).rectangles()
+  map = heat_map(grid, fire)
   all = pixels(grid, map, width, height).flat_map(row => row)
   expect all.size == width * height
   expect all.map(pixel => Int(pixel.band)).max() == Int(band_of(map.peak()))
-  expect all.any(pixel => pixel.is_over_limit) == not exposure.passes(grid, map)
+  expect all.any(pixel => pixel.is_over_limit) == not full_maps.passes(grid, fire)
 }

@@ -1,14 +1,12 @@
 // Tries a fire at one position after another along some straight lines.
-import ./exposure { weaknesses }
+import ./exposure { hot_point }
 import ./grid { Grid }
-import ./heat { heat_at, heat_map }
+import ./heat { heat_at }
 import ./plan { Point, point }
 import ./site { Rectangle }
 
 // Moving a fire can heat a point more before it heats it less, so searches try every step in turn.
 pub const step = 100
-
-const thinning = 8
 
 // The move that goes this far in a direction, in whole centimeters, which a surveyor can measure.
 pub fn offset_toward(direction: Point, distance: Int) -> Point {
@@ -24,16 +22,11 @@ fn to_centimeter(length: F64) -> Int {
 data Witness { wall: Size, along: Int, up: Int, limit: F64 }
 
 // It takes one hot point to rule a position out, and that's usually the one that ruled out the last
-// position on the same line. If it isn't, a thinned grid usually has one. So few positions need a
-// full map, and the answers are still those that full maps would give.
-pub type Probe { grids: [Grid], thinned: List<Grid>, witnesses: List<Witness?> }
+// position on the same line. So few positions need a search of every wall.
+pub type Probe { grids: [Grid], witnesses: List<Witness?> }
 
 pub fn Probe.new(grids: [Grid], line_count: Size) -> Probe {
-  Probe {
-    grids,
-    thinned: grids.map(grid => grid.thinned(thinning)),
-    witnesses: List.filled_by(line_count, _ => none),
-  }
+  Probe { grids, witnesses: List.filled_by(line_count, _ => none) }
 }
 
 // Whether the point that it remembers for the line is too hot. If it isn't, another may be.
@@ -45,7 +38,7 @@ pub fn Probe.rules_out(self, line: Size, rectangles: [Rectangle]) -> Bool {
 // Whether every point of every wall passes.
 pub fn Probe.passes(edit self, line: Size, rectangles: [Rectangle]) -> Bool {
   first = @witnesses[line]?.wall else 0
-  found = find_witness(@thinned, rectangles, first) else find_witness(@grids, rectangles, first)
+  found = find_witness(@grids, rectangles, first)
   @witnesses[line] = found
   found is none
 }
@@ -54,10 +47,8 @@ pub fn Probe.passes(edit self, line: Size, rectangles: [Rectangle]) -> Bool {
 fn find_witness(grids: [Grid], rectangles: [Rectangle], first: Size) -> Witness? {
   for i in 0..grids.size {
     wall = (first + i) % grids.size
-    weak = weaknesses(grids[wall], heat_map(grids[wall], rectangles))
-    worst = weak.max_by(each => F64(each.hottest.heat) / each.material.limit) else continue
-    spot = worst.hottest
-    return Witness { wall, along: spot.along, up: spot.up, limit: worst.material.limit }
+    hot = hot_point(grids[wall], rectangles) else continue
+    return Witness { wall, along: hot.spot.along, up: hot.spot.up, limit: hot.limit }
   }
 
   none

@@ -2,6 +2,7 @@
 import unicode
 import ./exposure { Weakness }
 import ./plan { Point }
+import ./search { slight }
 import ./separation { Separation }
 import ./survey { Advice, Effect, Finding, Survey }
 
@@ -74,7 +75,7 @@ fn separation_text(separation: Separation) -> Text {
 pub fn heat_text(peak: F32) -> Text {
   if peak == 0.0 {
     "no heat at all"
-  } else if peak < 0.1 {
+  } else if peak < slight {
     "under 0.1 kW/m²"
   } else {
     "up to {peak.to_fixed(1)} kW/m²"

@@ -93,7 +93,7 @@ pub fn any_stack(edit rng: random.Rng, wall: Wall) -> Stack {
 // It has a height of its own, and may reach behind the wall.
 fn any_rectangle(edit rng: random.Rng, wall: Wall) -> Rectangle {
   (length, height) = (wall.along().size(), wall.up().size())
-  (x, y) = (rng.below(2 * length), any_distance(edit rng, length / 2))
+  (x, y) = (rng.below(2 * length), any_distance(edit rng, length / 2 + 1))
   right = place(wall, x - 3 - rng.below(length), y + rng.below(length) - length / 2)
   Rectangle {
     line: Segment { left: place(wall, x, y), right },

@@ -32,16 +32,16 @@ pub fn Survey.of(site: Site) -> Survey {
     var worst = heat_map(grid, [])
     for edit finding in findings {
       rectangles = finding.fire.rectangles()
-      map = heat_map(grid, rectangles)
-      weak = weaknesses(grid, map)
+      peak = exposure.peak(grid, rectangles)
+      weak = weaknesses(grid, rectangles)
       verdict: Verdict = if weak.is_empty() {
         :passes
       } else {
         :vulnerable(weak, Separation.of(grid, rectangles, site.max_move))
       }
 
-      finding.effects.push(Effect { wall: grid.wall.name, peak: map.peak(), verdict })
-      worst.raise_to(map)
+      finding.effects.push(Effect { wall: grid.wall.name, peak, verdict })
+      if peak > 0.0 { worst.raise_to(heat_map(grid, rectangles)) }
     }
 
     walls.push(MappedWall { grid, worst })
