@@ -7,6 +7,11 @@ pub data Run { first: Size, last: Size } where first <= last
 
 pub fn Run.size(self) -> Int { @last - @first + 1 }
 
+pub fn Run.overlap(self, other: Run) -> Run? {
+  (first, last) = (max(@first, other.first), min(@last, other.last))
+  if first <= last { Run { first, last } } else { none }
+}
+
 // The part of it that's inside the other run, or else the other's nearest end.
 pub fn Run.clamped_to(self, other: Run) -> Run {
   Run { first: @first.clamp(other.first, other.last), last: @last.clamp(other.first, other.last) }

@@ -173,9 +173,7 @@ pub fn Profile.of(glare: Glare, bar: F32) -> Profile? {
 
 // The part of the run that may be over a bar, which is no lower than the profile's own.
 pub fn Profile.suspects(self, run: Run, bar: F32) -> Run? {
-  if run.last < @columns.first or run.first > @columns.last { return none }
-
-  inside = run.clamped_to(@columns)
+  inside = try run.overlap(@columns)
   var first = (inside.first - @start) / @step, last = (inside.last - @start) / @step
   while first <= last and @ceilings[first] <= bar { first += 1 }
   if first > last { return none }
