@@ -12,9 +12,9 @@ pub fn any_scene(seed: u64, columns: Int, rows: Int) -> Scene {
   var rng = random.new(seed)
   spacing = one_of(edit rng, [1, 7, 50, 50, 200, 200, 1000, 30_000])
   wall = any_wall(edit rng, spacing * (2 + rng.below(columns)), spacing * (1 + rng.below(rows)))
-  rectangles = match rng.below(4) {
-    0 | 1 => any_stack(edit rng, wall).rectangles()
-    2 => List.filled_by(1 + rng.below(4), _ => any_rectangle(edit rng, wall))
+  rectangles = match rng.below(3) {
+    0 => any_stack(edit rng, wall).rectangles()
+    1 => List.filled_by(1 + rng.below(4), _ => any_rectangle(edit rng, wall))
     else => List.filled_by(1 + rng.below(4), _ => any_window(edit rng, wall))
   }
 
@@ -93,8 +93,9 @@ pub fn any_stack(edit rng: random.Rng, wall: Wall) -> Stack {
 // It has a height of its own, and may reach behind the wall.
 fn any_rectangle(edit rng: random.Rng, wall: Wall) -> Rectangle {
   (length, height) = (wall.along().size(), wall.up().size())
-  (x, y) = (rng.below(2 * length), any_distance(edit rng, length / 2 + 1))
-  right = place(wall, x - 3 - rng.below(length), y + rng.below(length) - length / 2)
+  (x, y) = (rng.below(length + length / 4), any_distance(edit rng, length / 2 + 1))
+  width = 3 + rng.below(one_of(edit rng, [length, length / 16 + 1]))
+  right = place(wall, x - width, y + rng.below(length) - length / 2)
   Rectangle {
     line: Segment { left: place(wall, x, y), right },
     heights: span(rng.below(2 * height) - height / 2, 1 + rng.below(height)),
@@ -105,9 +106,9 @@ fn any_rectangle(edit rng: random.Rng, wall: Wall) -> Rectangle {
 // It's in the wall itself, as nearly as millimeters allow, so any heat from it is mostly rounding.
 fn any_window(edit rng: random.Rng, wall: Wall) -> Rectangle {
   x = rng.below(wall.along().size())
-  right = place(wall, x + 3 + rng.below(wall.along().size() / 8 + 1), 0)
+  right = place(wall, x + 3 + rng.below(wall.along().size() / 8 + 1), rng.below(2))
   Rectangle {
-    line: Segment { left: place(wall, x, 0), right },
+    line: Segment { left: place(wall, x, rng.below(2)), right },
     heights: any_span(edit rng, wall.up()),
     power: any_power(edit rng),
   }
