@@ -72,6 +72,16 @@ pub fn Canvas.paint(edit self, layer: Layer, block: Patch, within: Patch) {
 // wall and a `high` below it. The rows of any two other columns overlap or meet.
 pub data Shape { columns: Run, low: [i32; lanes], high: [i32; lanes] }
 
+pub simd fn Shape.joined(self, other: Shape) -> Shape {
+  var both = copy self
+  for k in 0..lanes {
+    both.low[k] = min(@low[k], other.low[k])
+    both.high[k] = max(@high[k], other.high[k])
+  }
+
+  both
+}
+
 // Does what `paint` would do for each column.
 pub fn Canvas.paint_shape(edit self, layer: Layer, shape: Shape, within: Patch) {
   columns = shape.columns.overlap(within.columns) else return

@@ -1,10 +1,10 @@
 // Draws the site and the heat maps on one SVG sheet.
 import markup
-import ./picture { Band, Pixel }
+import ./picture { Band, Frame, Picture, Stroke }
 import ./report { meters }
-import ./site { Part, Site }
+import ./site { Part, Site, Wall }
 import ./site_drawing
-import ./survey { MappedWall, Survey }
+import ./survey { Survey }
 
 const margin = 30
 const content_width = 880
@@ -16,9 +16,17 @@ const heading_height = 24
 // Something that's drawn from the origin down.
 data Panel { height: Int, shapes: Html }
 
-pub fn svg(site: Site, survey: Survey) -> Text {
+pub fn frame(wall: Wall) -> Frame {
+  (length, rise) = (wall.along().size(), wall.up().size())
+  width = (length * max_map_height / rise).clamp(min_map_size, content_width)
+  Frame { width, height: (rise * width).ceil_div(length).clamp(min_map_size, max_map_height) }
+}
+
+// There's a picture for each wall.
+pub fn svg(site: Site, survey: Survey, pictures: [Picture]) -> Text {
+  walls = List.filled_by(pictures.size, i => wall_panel(site.walls[i], survey.peak(i), pictures[i]))
   var y = margin, placed = List<Html>()
-  for panel in [site_panel(site, survey), legend()] + survey.walls.map(wall_panel) {
+  for panel in [site_panel(site, survey), legend()] + walls {
     placed.push("<g transform='translate({margin} {y})'>{panel.shapes}</g>\n")
     y += panel.height + margin
   }
@@ -67,36 +75,27 @@ fn legend() -> Panel {
   Panel { height: 18, shapes: "{shapes}" }
 }
 
-fn wall_panel(mapped: MappedWall) -> Panel {
-  wall = mapped.grid.wall
+fn wall_panel(wall: Wall, peak: F32, picture: Picture) -> Panel {
   (length, rise) = (wall.along().size(), wall.up().size())
-  width = (length * max_map_height / rise).clamp(min_map_size, content_width)
-  height = (rise * width).ceil_div(length).clamp(min_map_size, max_map_height)
+  Frame { width, height } = picture.frame
   var shapes = List<Html>()
-  for y, row in picture.pixels(mapped.grid, mapped.worst, width, height) {
-    add_row(edit shapes, y, row)
-  }
+  picture.each_stroke(stroke => add_stroke(edit shapes, stroke))
 
   scale = (F64(width) / F64(length), F64(height) / F64(rise))
   for part in wall.parts { add_part(edit shapes, part, rise, scale) }
   shapes.push("<rect width='{width}' height='{height}' fill='none' stroke='#000000'/>")
 
   size = "{meters(length)} m by {meters(rise)} m"
-  heat = report.heat_text(mapped.worst.peak())
+  heat = report.heat_text(peak)
   crisp: Html = "<g shape-rendering='crispEdges'>{shapes}</g>"
   titled(wall.name, "{size}: {heat} from any one fire", height, crisp)
 }
 
-// Draws each run of equal pixels as one rectangle.
-fn add_row(edit shapes: List<Html>, y: Int, row: [Pixel]) {
-  var x = 0
-  for run in row.chunks_by(pixel => pixel) {
-    shapes.push("<rect x='{x}' y='{y}' width='{run.size}' height='1' fill='{run[0].band.color}'/>")
-    if run[0].is_over_limit {
-      shapes.push("<rect x='{x}' y='{y}' width='{run.size}' height='1' fill='url(#over)'/>")
-    }
-
-    x += run.size
+fn add_stroke(edit shapes: List<Html>, stroke: Stroke) {
+  Stroke { x, y, size, pixel } = stroke
+  shapes.push("<rect x='{x}' y='{y}' width='{size}' height='1' fill='{pixel.band.color}'/>")
+  if pixel.is_over_limit {
+    shapes.push("<rect x='{x}' y='{y}' width='{size}' height='1' fill='url(#over)'/>")
   }
 }
 

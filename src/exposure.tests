@@ -25,17 +25,16 @@ test "a tiny vent is named even if the spacing is wider than the wall" {
 test "the hottest spot is opposite the middle of the fire" {
   grid = Grid(wall(segment(0, 0, 20_000, 0), 4000), 250)
   fire = stack(2000, -6000, 4000, 4000).rectangles()
-  map = heat_map(grid, fire)
   [weakness] = weaknesses(grid, fire) else panic("only the wall is there")
   expect weakness.material == brick
-  expect weakness.hottest == Spot { along: 4000, up: 2000, heat: map.peak() }
-  expect map.peak().is_near(4.0 * 13.85, 0.02)
+  expect weakness.hottest == Spot { along: 4000, up: 2000, heat: full_maps.peak(grid, fire) }
+  expect full_maps.peak(grid, fire).is_near(4.0 * 13.85, 0.02)
 }
 
 test "heat that equals the limit passes, and a hair more doesn't" {
   fire = stack(2000, -6000, 4000, 4000).rectangles()
   line = segment(0, 0, 20_000, 0)
-  most = F64(heat_map(Grid(wall(line, 4000), 250), fire).peak())
+  most = F64(full_maps.peak(Grid(wall(line, 4000), 250), fire))
   shortfall = each(0.0, 1e-9)
   grid = Grid(wall(line, 4000, Material { name: "board", limit: most - shortfall }), 250)
   expect weaknesses(grid, fire).is_empty() == (shortfall == 0.0)

@@ -2,7 +2,7 @@
 // lane of a vector, and says how hot the points between them can be.
 import ./bounds { Source, most }
 import ./grid { Grid, Run }
-import ./heat { heat_from, lanes }
+import ./heat { add_heat, heat_from, lanes }
 import ./site { Rectangle }
 import ./view { Sight, Upright, views }
 
@@ -52,6 +52,21 @@ pub fn Glare.is_lit(self, from: F64, to: F64) -> Bool {
 // The distance from the first of the rows to the last, or 0 if there's none between them.
 pub fn Glare.rise(self, rows: Run) -> F32 {
   if rows.size() > 2 { F32(@grid.rows[rows.last] - @grid.rows[rows.first]) } else { 0.0 }
+}
+
+// The heat at every point in part of one column, which is what `heat_map` gives, to the bit.
+pub fn Glare.column_heats(self, column: Size, rows: Run) -> List<F32> {
+  heights = List.filled_by(rows.size().round_up(lanes), i => {
+    F32(@grid.rows[min(rows.first + i, rows.last)])
+  })
+
+  var heats = List.filled(heights.size, F32(0))
+  for source in @sources {
+    add_heat(source.view, [@grid.columns[column]], heights, edit heats)
+  }
+
+  heats.truncate(rows.size())
+  heats
 }
 
 // A Sight for each lane.

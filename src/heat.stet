@@ -22,22 +22,6 @@ pub fn HeatMap.slice(self, column: Size, rows: Run) -> [F32] {
   @values[column * @stride + rows.first..column * @stride + rows.last + 1]
 }
 
-// Floats that aren't negative are in the order of their bits, and a search of those is vectorized.
-pub simd fn HeatMap.peak(self) -> F32 {
-  var highest: u32 = 0
-  for value in @values { highest = max(highest, value.bits()) }
-  F32.from_bits(highest)
-}
-
-// Raises each point to the other map's heat, where that's higher.
-pub simd fn HeatMap.raise_to(edit self, other: HeatMap) {
-  require @values.size == other.values.size
-
-  for i, value in other.values {
-    @values[i] = if value > @values[i] { value } else { @values[i] }
-  }
-}
-
 // The heat that the rectangles cast when they all glow at once.
 pub fn heat_map(grid: Grid, rectangles: [Rectangle]) -> HeatMap {
   // A wall that faces away from a fire receives exactly zero from it.
@@ -69,7 +53,7 @@ pub fn heat_at(wall: Wall, rectangles: [Rectangle], along: Int, up: Int) -> F32 
   total
 }
 
-simd fn add_heat(seen: View, columns: [Int], heights: [F32], edit band: [F32]) {
+pub simd fn add_heat(seen: View, columns: [Int], heights: [F32], edit band: [F32]) {
   for column, along in columns {
     sight = seen.sight_from(along) else continue
     edit values = band[column * heights.size..(column + 1) * heights.size]

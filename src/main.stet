@@ -3,6 +3,7 @@ import cli
 import io
 import system
 import ./drawing
+import ./picture { Frame, Picture }
 import ./report
 import ./site_file
 import ./survey { Survey }
@@ -31,20 +32,41 @@ fn run(options: Options) -> Bool {
   source = bytes.utf8() else fail Failure.bad_input("the site file isn't UTF-8")
   site = site_file.parse(source) catch e { fail Failure.bad_input(e.message) }
   found = Survey.of(site)
+  pictures = draw_walls(found, options)
 
   // This comes first, since a reader that goes away, as `head` does, ends the program.
   if options.svg is some(file) {
-    io.save_or_print(file.path(), add => add(drawing.svg(site, found))) catch e {
+    io.save_or_print(file.path(), add => add(drawing.svg(site, found, pictures.large))) catch e {
       fail Failure.write_failed("the drawing wasn't saved: {e}")
     }
   }
 
-  maps = if options.no_maps { "" } else { text_map.text(found) }
+  maps = if options.no_maps { "" } else { text_map.text(found, pictures.small) }
   io.with_stdout(add => add(maps + report.text(found))) catch e {
     fail Failure.write_failed("the output is incomplete: {e.text()}")
   }
 
   found.is_safe()
+}
+
+// A picture of each wall for the terminal, and one for the drawing, if those are wanted.
+data Pictures { small: List<Picture> = [], large: List<Picture> = [] }
+
+// A wall's two pictures are made together, since most of the work is the same.
+fn draw_walls(found: Survey, options: Options) -> Pictures {
+  var pictures = Pictures {}
+  if options.no_maps and options.svg is none { return pictures }
+
+  for i, grid in found.grids {
+    var frames = List<Frame>()
+    if not options.no_maps { frames.push(text_map.frame(grid.wall)) }
+    if options.svg is not none { frames.push(drawing.frame(grid.wall)) }
+    var drawn = found.pictures(i, frames)
+    if options.svg is not none { pictures.large.push(drawn.remove(drawn.size - 1)) }
+    pictures.small.append(drawn)
+  }
+
+  pictures
 }
 
 fn check_paths(options: Options) {

@@ -1,6 +1,12 @@
-// Turns a wall's heat map into pixels, for the terminal or for a drawing.
-import ./grid { Grid, Run }
-import ./heat { HeatMap }
+// Turns the heat on a wall into pixels, for the terminal or for a drawing.
+import ./bounds { Source }
+import ./canvas { Canvas, Change, Layer }
+import ./contours { Level, Target }
+import ./faint
+import ./glare { Glare }
+import ./grid { Grid }
+import ./search { rounded_down }
+import ./site { Rectangle }
 
 // A band of heat reaches up to its `ceiling`, in kW/m².
 pub table Band | ceiling: F32   | symbol: Str | color: Str {
@@ -18,59 +24,100 @@ pub fn Band.label(self) -> Text {
   if self is :extreme { "more" } else { "{@ceiling}" }
 }
 
-fn band_of(value: F32) -> Band {
-  Band.all.first_where(band => value <= band.ceiling) else panic("heat is never NaN")
-}
-
 pub data Pixel { band: Band, is_over_limit: Bool = false }
 
-// Returns the rows from the top down, as the wall is seen from the front. A pixel shows the hottest
-// of the sampled points in and around it, so shrinking a map never hides a hot spot.
-pub fn pixels(grid: Grid, map: HeatMap, width: Int, height: Int) -> List<List<Pixel>> {
-  require width > 0, height > 0
+// A canvas has this layer, and before it one for the heat over each band's ceiling but the last.
+const over_limit: Layer = 7
 
-  columns = runs_under_pixels(grid.columns, width)
-  rows = runs_under_pixels(grid.rows, height).reversed()
-  var picture = rows.map(up => columns.map(along => Pixel { band: band_of(peak(map, along, up)) }))
+pub data Frame { width: Int, height: Int } where width > 0 and height > 0
+
+// A wall as it's seen from the front. A pixel shows the hottest of the sampled points in and around
+// it, so shrinking a map never hides a hot spot.
+pub type Picture { pub readonly frame: Frame, changes: List<Change> }
+
+// Equal pixels, side by side. `y` is counted from the top.
+pub data Stroke { x: Int, y: Int, size: Int, pixel: Pixel }
+
+// Goes through the strokes in the order of reading.
+pub inline fn Picture.each_stroke<E>(self, visit: fn(Stroke) fails E) {
+  for i, change in @changes {
+    end = if @changes.get(i + 1) is some(next) and next.x > 0 { Int(next.x) } else { @frame.width }
+    is_over_limit = change.layers >> over_limit != 0
+    band = Band.all[change.layers.count_ones() - Int(is_over_limit)]
+    visit(Stroke {
+      x: change.x,
+      y: change.y,
+      size: end - change.x,
+      pixel: Pixel { band, is_over_limit },
+    })
+  }
+}
+
+// A fire, and what `exposure.peak` gives for it on one wall.
+pub data Lighting { rectangles: [Rectangle], peak: F32 }
+
+// Draws the most that any one of the fires casts on each point, in each of the frames.
+pub fn draw(grid: Grid, fires: [Lighting], frames: [Frame]) -> List<Picture> {
+  lowest = min(Band.faint.ceiling, rounded_down(grid.lowest_limit))
+  strong = fires.filter(fire => fire.peak > 0.0 and fire.peak + 0.1 >= lowest)
+  light = find_light(grid, fires)
+  if strong.is_empty() {
+    if light is :everywhere { return frames.map(frame => plain(frame, 1 << faint.layer)) }
+    if light is :from(sources) and sources.is_empty() {
+      return frames.map(frame => plain(frame, 0))
+    }
+  }
+
+  var canvases = frames.map(frame => Canvas(grid, frame.width, frame.height))
+  for edit canvas in canvases {
+    match light {
+      :everywhere => canvas.paint(faint.layer, grid.whole(), grid.whole())
+      :from(sources) => faint.paint(edit canvas, grid, sources)
+    }
+  }
+
+  rising = levels(grid)
+  for fire in strong {
+    contours.paint(edit canvases, Glare(grid, fire.rectangles), rising)
+  }
+
+  List.filled_by(frames.size, i => Picture { frame: frames[i], changes: canvases[i].changes() })
+}
+
+fn plain(frame: Frame, layers: u8) -> Picture {
+  Picture { frame, changes: List.filled_by(frame.height, y => Change { x: 0, y: u16(y), layers }) }
+}
+
+// Where a wall gets any heat at all.
+type Light = everywhere | from(List<Source>)
+
+fn find_light(grid: Grid, fires: [Lighting]) -> Light {
+  length = F64(grid.wall.along().size())
+  var sources = List<Source>()
+  for fire in fires {
+    if fire.peak == 0.0 { continue }
+    glare = Glare(grid, fire.rectangles)
+    if glare.is_lit(0.0, length) { return :everywhere }
+    sources.extend(glare.sources)
+  }
+
+  :from(sources)
+}
+
+// The ceilings of the bands from `faint` up, and the limits of the surfaces.
+fn levels(grid: Grid) -> List<Level> {
+  var marks = List<(F32, Target)>()
+  for layer in Int(Band.faint)..Int(Band.extreme) {
+    marks.push((Band.all[layer].ceiling, Target { layer, patch: grid.whole() }))
+  }
+
   for surface in grid.surfaces {
-    for patch in surface.patches {
-      for x, pixel_columns in columns {
-        along = overlap(pixel_columns, patch.columns) else continue
-        for y, pixel_rows in rows {
-          up = overlap(pixel_rows, patch.rows) else continue
-          if F64(peak(map, along, up)) > surface.material.limit {
-            picture[y][x].is_over_limit = true
-          }
-        }
-      }
-    }
+    bar = rounded_down(surface.material.limit)
+    for patch in surface.patches { marks.push((bar, Target { layer: over_limit, patch })) }
   }
 
-  picture
-}
-
-// For each pixel, from the last position at or before its start to the first at or after its end.
-fn runs_under_pixels(positions: [Int], count: Int) -> List<Run> {
-  length = positions[positions.size - 1]
-  List.filled_by(count, i => Run {
-    first: positions.partition_point(at => at * count <= length * i) - 1,
-    last: positions.partition_point(at => at * count < length * (i + 1)),
-  })
-}
-
-// Sharing only an end doesn't count.
-fn overlap(a: Run, b: Run) -> Run? {
-  (first, last) = (max(a.first, b.first), min(a.last, b.last))
-  if first < last { Run { first, last } } else { none }
-}
-
-fn peak(map: HeatMap, columns: Run, rows: Run) -> F32 {
-  var highest = F32(0)
-  for column in columns.first..=columns.last {
-    for value in map.slice(column, rows) {
-      if value > highest { highest = value }
-    }
-  }
-
-  highest
+  marks.sort_by(mark => mark.0)
+  marks
+    .chunks_by(mark => mark.0)
+    .map(same => Level { bar: same[0].0, targets: same.map(mark => mark.1) })
 }

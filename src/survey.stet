@@ -1,51 +1,39 @@
 // Sets each fire, one at a time, against every wall.
 import ./exposure { Weakness, weaknesses }
 import ./grid { Grid }
-import ./heat { HeatMap, heat_map }
 import ./moves { Room }
+import ./picture { Frame, Lighting, Picture }
 import ./plan { Outline, Point, Segment }
 import ./separation { Separation }
-import ./site { Fire, Site, Stack }
+import ./site { Fire, Rectangle, Site, Stack }
 
 pub type Verdict = passes | vulnerable(weaknesses: List<Weakness>, separation: Separation)
 
 // What one fire does to one wall.
+// `peak` is as close as `exposure.peak` says.
 pub data Effect { wall: Text, peak: F32, verdict: Verdict }
 
 pub type Advice = move(offset: Point, to: Outline) | no_position(within: Int)
 
 // Only a stack that overheats a wall gets advice. It has an effect for each wall, in order.
-pub data Finding { fire: Fire, effects: List<Effect> = [], advice: Advice? = none }
+pub data Finding {
+  fire: Fire,
+  rectangles: List<Rectangle>,
+  effects: List<Effect>,
+  advice: Advice? = none,
+}
 
-pub fn Finding.is_safe(self) -> Bool { @effects.all(effect => effect.verdict is :passes) }
+pub fn Finding.is_safe(self) -> Bool { @effects.all(each => each.verdict is :passes) }
 
-// `worst` has the most that any one fire casts on each point, with the stacks where they stand now.
-pub data MappedWall { grid: Grid, worst: HeatMap }
-
-pub data Survey { findings: List<Finding>, walls: List<MappedWall> }
+pub data Survey { findings: List<Finding>, grids: List<Grid> }
 
 pub fn Survey.of(site: Site) -> Survey {
   grids = site.walls.map(wall => Grid(wall, site.spacing))
-  var findings = site.fires().map(fire => Finding { fire })
-  var walls = List<MappedWall>()
-  for grid in grids {
-    var worst = heat_map(grid, [])
-    for edit finding in findings {
-      rectangles = finding.fire.rectangles()
-      peak = exposure.peak(grid, rectangles)
-      weak = weaknesses(grid, rectangles)
-      verdict: Verdict = if weak.is_empty() {
-        :passes
-      } else {
-        :vulnerable(weak, Separation.of(grid, rectangles, site.max_move))
-      }
-
-      finding.effects.push(Effect { wall: grid.wall.name, peak, verdict })
-      if peak > 0.0 { worst.raise_to(heat_map(grid, rectangles)) }
-    }
-
-    walls.push(MappedWall { grid, worst })
-  }
+  var findings = site.fires().map(fire => {
+    rectangles = fire.rectangles()
+    effects = grids.map(grid => effect(grid, rectangles, site.max_move))
+    Finding { fire, rectangles, effects }
+  })
 
   var promised = List<Outline>()
   for edit finding in findings {
@@ -56,7 +44,18 @@ pub fn Survey.of(site: Site) -> Survey {
     finding.advice = advice
   }
 
-  Survey { findings, walls }
+  Survey { findings, grids }
+}
+
+fn effect(grid: Grid, rectangles: [Rectangle], max_move: Int) -> Effect {
+  weak = weaknesses(grid, rectangles)
+  verdict: Verdict = if weak.is_empty() {
+    :passes
+  } else {
+    :vulnerable(weak, Separation.of(grid, rectangles, max_move))
+  }
+
+  Effect { wall: grid.wall.name, peak: exposure.peak(grid, rectangles), verdict }
 }
 
 // A stack keeps clear of where the others stand, and of where earlier ones were told to go. So the
@@ -69,8 +68,8 @@ fn advise(
   promised: [Outline],
 ) -> Advice {
   var overheated = List<Segment>()
-  for i, effect in effects {
-    if effect.verdict is not :passes { overheated.push(site.walls[i].line) }
+  for i, each in effects {
+    if each.verdict is not :passes { overheated.push(site.walls[i].line) }
   }
 
   standing = site.stacks.filter(other => other.name != stack.name).map(other => other.outline)
@@ -87,3 +86,17 @@ fn advise(
 }
 
 pub fn Survey.is_safe(self) -> Bool { @findings.all(finding => finding.is_safe()) }
+
+// The most that any one fire casts on the wall with this index, as closely as an Effect has it.
+pub fn Survey.peak(self, wall: Size) -> F32 {
+  @findings.map(finding => finding.effects[wall].peak).max() else 0.0
+}
+
+// They show the most that any one fire casts on each point, with the stacks where they stand now.
+pub fn Survey.pictures(self, wall: Size, frames: [Frame]) -> List<Picture> {
+  fires = @findings.map(finding => {
+    Lighting { rectangles: finding.rectangles, peak: finding.effects[wall].peak }
+  })
+
+  picture.draw(@grids[wall], fires, frames)
+}

@@ -1,4 +1,5 @@
 import random
+import ./full_maps
 import ./plain
 import ./plan { point }
 import ./samples { glow, segment, span, stack, wall, window }
@@ -117,11 +118,22 @@ test "a building gets a separation, but isn't told to move" {
 
 test "a wall's map has the worst of the fires, and not their sum" {
   site = random_site(7)
-  mapped = Survey.of(site).walls[0]
-  for column, along in mapped.grid.columns {
-    for row, up in mapped.grid.rows {
-      alone = site.stacks.map(each => plain.heat(site.walls[0], each.rectangles(), along, up))
-      expect F64(mapped.worst.at(column, row)).is_near(alone.max() else 0.0, 0.004)
+  found = Survey.of(site)
+  grid = found.grids[0]
+  frame = Frame { width: 20, height: 4 }
+  expected = full_maps.pixels(grid, site.stacks.map(each => each.rectangles()), frame)
+  found.pictures(0, [frame])[0].each_stroke(stroke => {
+    expect expected[stroke.y][stroke.x..stroke.x + stroke.size].all(pixel => pixel == stroke.pixel)
+  })
+
+  var worst = 0.0
+  for along in grid.columns {
+    for up in grid.rows {
+      for each in site.stacks {
+        worst = max(worst, plain.heat(grid.wall, each.rectangles(), along, up))
+      }
     }
   }
+
+  expect F64(found.peak(0)).to_fixed(1) == worst.to_fixed(1)
 }

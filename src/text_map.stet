@@ -1,43 +1,46 @@
 // Draws heat maps with characters.
-import ./picture { Band, Pixel }
+import ./picture { Band, Frame, Picture }
 import ./report { meters }
-import ./survey { MappedWall, Survey }
+import ./site { Wall }
+import ./survey { Survey }
 
 const max_width = 76
 const max_height = 16
 const min_size = 4
 const over_limit = "X"
 
-// Draws each wall that receives any heat.
-pub fn text(survey: Survey) -> Text {
+pub fn frame(wall: Wall) -> Frame {
+  (length, rise) = (wall.along().size(), wall.up().size())
+
+  // A character is about twice as tall as it's wide.
+  width = (length * 2 * max_height / rise).clamp(min_size, max_width)
+  Frame { width, height: (rise * width).ceil_div(2 * length).clamp(min_size, max_height) }
+}
+
+// Draws each wall that receives any heat. There's a picture for each of the survey's walls.
+pub fn text(survey: Survey, pictures: [Picture]) -> Text {
   var out = ""
-  for mapped in survey.walls {
-    if mapped.worst.peak() > 0.0 { add_map(edit out, mapped) }
+  for i, grid in survey.grids {
+    if survey.peak(i) > 0.0 { add_map(edit out, grid.wall, pictures[i]) }
   }
 
   if not out.is_empty() { out.add("{legend()}\n\n") }
   out
 }
 
-fn add_map(edit out: Text, mapped: MappedWall) {
-  wall = mapped.grid.wall
+fn add_map(edit out: Text, wall: Wall, picture: Picture) {
   (length, rise) = (wall.along().size(), wall.up().size())
-
-  // A character is about twice as tall as it's wide.
-  width = (length * 2 * max_height / rise).clamp(min_size, max_width)
-  height = (rise * width).ceil_div(2 * length).clamp(min_size, max_height)
-  border = "+{"-".repeat(width)}+\n"
+  border = "+{"-".repeat(picture.frame.width)}+\n"
   out.add("{wall.name}, {meters(length)} m by {meters(rise)} m, at its worst from any one fire:\n")
   out.add(border)
-  for row in picture.pixels(mapped.grid, mapped.worst, width, height) {
-    out.add("|{row.map(symbol).join("")}|\n")
-  }
+  picture.each_stroke(stroke => {
+    if stroke.x == 0 { out.add("|") }
+    symbol = if stroke.pixel.is_over_limit { over_limit } else { stroke.pixel.band.symbol }
+    out.add(symbol.repeat(stroke.size))
+    if stroke.x + stroke.size == picture.frame.width { out.add("|\n") }
+  })
 
   out.add("{border}\n")
-}
-
-fn symbol(pixel: Pixel) -> Text {
-  if pixel.is_over_limit { over_limit } else { pixel.band.symbol }
 }
 
 fn legend() -> Text {

@@ -1,0 +1,239 @@
+// Paints the points that a fire heats past each of some levels. Above and below the fire's core
+// the heat only falls, so in each column it's enough to find the row where it drops past a level.
+import masks
+import ./canvas { Canvas, Layer, Shape }
+import ./glare { Glare, Heats, Strip }
+import ./grid { Patch, Run }
+import ./heat { lanes }
+import ./search { Profile, lanes_over }
+
+// The points in each target's patch that are over the bar are painted on its layer.
+pub data Level { bar: F32, targets: List<Target> }
+pub data Target { layer: Layer, patch: Patch }
+
+// The levels have to be in rising order.
+pub fn paint(edit canvases: [Canvas], glare: Glare, levels: [Level]) {
+  profile = Profile.of(glare, levels[0].bar) else return
+  hot = profile.columns
+  nearby = levels.map(level => Level {
+    bar: level.bar,
+    targets: level.targets.filter(target => target.patch.columns.overlap(hot) is not none),
+  })
+
+  for first in hot.first..=hot.last by lanes {
+    columns = Run { first, last: min(first + lanes - 1, hot.last) }
+    if profile.suspects(columns, levels[0].bar) is not none {
+      paint_strip(edit canvases, glare, Strip(glare, columns), nearby)
+    }
+  }
+}
+
+fn paint_strip(edit canvases: [Canvas], glare: Glare, strip: Strip, levels: [Level]) {
+  (rows, core) = (glare.grid.rows, glare.core)
+  low = strip.heats([F32(rows[core.first]); lanes])
+  high = if core.size() == 1 { low } else { strip.heats([F32(rows[core.last]); lanes]) }
+  ceilings = strip.ceilings(low, high, glare.rise(core))
+  reached = levels[..levels.partition_point(level => lanes_over(ceilings, level.bar) != 0)]
+  if reached.is_empty() { return }
+
+  var down = Slope(glare, strip, core.first, 0, low)
+  var up = Slope(glare, strip, core.last, rows.size - 1, high)
+  for level in reached {
+    if not level.targets.any(target => target.patch.columns.overlap(strip.columns) is not none) {
+      continue
+    }
+
+    below = down.shape_over(edit canvases, glare, strip, level)
+    above = up.shape_over(edit canvases, glare, strip, level)
+    if core.size() <= 2 {
+      paint_shape(edit canvases, level, below.joined(above))
+    } else {
+      paint_shape(edit canvases, level, below)
+      paint_shape(edit canvases, level, above)
+    }
+  }
+
+  if core.size() <= 2 { return }
+
+  // Among rectangles at different heights, the heat may rise and fall any number of times.
+  for column in strip.columns.first..=strip.columns.last {
+    heats = glare.column_heats(column, core)
+    for level in reached {
+      paint_points(edit canvases, level, column, core.first, heats)
+    }
+  }
+}
+
+type Steps = [i32; lanes]
+
+// The rows of a strip that lead from one end of the core to the wall's edge. A step is a row's
+// distance from the `start`.
+type Slope {
+  start: Size,
+  direction: i32,
+  size: i32,
+  first_heats: Heats,
+  last_heats: Heats,
+  cool: Steps,  // in each lane, the first step that wasn't over the last level, or else `size`
+  cool_heats: Heats,
+}
+
+fn Slope.new(glare: Glare, strip: Strip, start: Size, end: Size, first_heats: Heats) -> Slope {
+  size = i32((end - start).abs() + 1)
+  Slope {
+    start,
+    direction: if end < start { -1 } else { 1 },
+    size,
+    first_heats,
+    last_heats: strip.heats([F32(glare.grid.rows[end]); lanes]),
+    cool: [size; lanes],
+    cool_heats: [F32.min_value(); lanes],
+  }
+}
+
+// Returns the points that are surely over the level, which mustn't be under the last one. Where
+// rounding blurs the edge, it paints the points around the edge itself.
+fn Slope.shape_over(
+  edit self,
+  edit canvases: [Canvas],
+  glare: Glare,
+  strip: Strip,
+  level: Level,
+) -> Shape {
+  blurred = @bisect(glare.grid.rows, strip, level.bar)
+  var counts = copy @cool
+  if blurred != 0 {
+    for lane in 0..strip.columns.size() {
+      if (blurred >> lane) & 1 != 0 {
+        counts[lane] = @paint_edge(edit canvases, glare, strip, level, lane)
+      }
+    }
+  }
+
+  @shape(strip.columns, counts)
+}
+
+// Moves `cool` to a step that isn't over the bar, but follows one that is. Returns a bit for each
+// lane in which either of them is too near the bar to answer for the steps beyond it.
+simd fn Slope.bisect(edit self, positions: [Int], strip: Strip, bar: F32) -> u16 {
+  var hot = [i32(0); lanes]
+  var hot_heats = copy @first_heats
+  var cool = copy @cool
+  var cool_heats = copy @cool_heats
+  for k in 0..lanes {
+    is_all_cool = @first_heats[k] <= bar
+    is_all_hot = not is_all_cool and @last_heats[k] > bar and cool[k] == @size
+    is_last_cool = not is_all_hot and cool[k] == @size
+    hot[k] = if is_all_cool { -1 } else if is_all_hot { @size -% 1 } else { 0 }
+    hot_heats[k] = if is_all_cool {
+      F32.max_value()
+    } else if is_all_hot {
+      @last_heats[k]
+    } else {
+      hot_heats[k]
+    }
+
+    cool[k] = if is_all_cool { 0 } else if is_last_cool { @size -% 1 } else { cool[k] }
+    cool_heats[k] = if is_all_cool {
+      @first_heats[k]
+    } else if is_last_cool {
+      @last_heats[k]
+    } else {
+      cool_heats[k]
+    }
+  }
+
+  while masks.bitmask_x16(k => cool[k] -% hot[k] > 1) != 0 {
+    var middle = [i32(0); lanes], heights = [F32(0); lanes]
+    for k in 0..lanes { middle[k] = max((hot[k] +% cool[k]) >> 1, 0) }
+    for k in 0..lanes {
+      heights[k] = F32(positions[@start + Int(middle[k]) * @direction])
+    }
+
+    heats = strip.heats(heights)
+    for k in 0..lanes {
+      is_hot = heats[k] > bar
+      hot[k] = if is_hot { middle[k] } else { hot[k] }
+      hot_heats[k] = if is_hot { heats[k] } else { hot_heats[k] }
+      cool[k] = if is_hot { cool[k] } else { middle[k] }
+      cool_heats[k] = if is_hot { cool_heats[k] } else { heats[k] }
+    }
+  }
+
+  (@cool, @cool_heats) = (cool, cool_heats)
+  masks.bitmask_x16(k => {
+    (hot_heats[k] - 2.0 * strip.noise[k] <= bar) | (cool_heats[k] + 2.0 * strip.noise[k] > bar)
+  })
+}
+
+// Tries every point in a window around the lane's edge, and widens that until both of its ends are
+// beyond doubt. Returns the number of steps before the window.
+fn Slope.paint_edge(
+  self,
+  edit canvases: [Canvas],
+  glare: Glare,
+  strip: Strip,
+  level: Level,
+  lane: Int,
+) -> i32 {
+  (column, doubt) = (strip.column(lane), 2.0 * strip.noise[lane])
+  var reach = lanes / 2
+  loop {
+    (near, far) = (max(@cool[lane] - reach, 0), min(@cool[lane] + reach, Int(@size)) - 1)
+    (near_row, far_row) = (@start + near * @direction, @start + far * @direction)
+    rows = Run { first: min(near_row, far_row), last: max(near_row, far_row) }
+    heats = glare.column_heats(column, rows)
+    is_near_sure = near == 0 or heats[near_row - rows.first] - doubt > level.bar
+    is_far_sure = far == @size - 1 or heats[far_row - rows.first] + doubt <= level.bar
+    if is_near_sure and is_far_sure {
+      paint_points(edit canvases, level, column, rows.first, heats)
+      return i32(near)
+    }
+
+    reach *= 4
+  }
+}
+
+// The first `counts` steps in each column.
+simd fn Slope.shape(self, columns: Run, counts: Steps) -> Shape {
+  start = i32(@start)
+  var shape = Shape { columns, low: [0; lanes], high: [0; lanes] }
+  for k in 0..lanes {
+    end = start +% (counts[k] -% 1) *% @direction
+    shape.low[k] = if counts[k] > 0 { min(start, end) } else { i32.max_value() }
+    shape.high[k] = if counts[k] > 0 { max(start, end) } else { -1 }
+  }
+
+  shape
+}
+
+fn paint_shape(edit canvases: [Canvas], level: Level, shape: Shape) {
+  for target in level.targets {
+    for edit canvas in canvases { canvas.paint_shape(target.layer, shape, target.patch) }
+  }
+}
+
+// `heats` are those of one column, from `first_row` up.
+fn paint_points(
+  edit canvases: [Canvas],
+  level: Level,
+  column: Size,
+  first_row: Size,
+  heats: [F32],
+) {
+  var row = first_row
+  for run in heats.chunks_by(heat => heat > level.bar) {
+    if run[0] > level.bar {
+      block = Patch {
+        columns: Run { first: column, last: column },
+        rows: Run { first: row, last: row + run.size - 1 },
+      }
+
+      for target in level.targets {
+        for edit canvas in canvases { canvas.paint(target.layer, block, target.patch) }
+      }
+    }
+
+    row += run.size
+  }
+}
