@@ -3,20 +3,15 @@ import math { tau }
 import ./exposure
 import ./grid { Grid }
 import ./heat { heat_map }
-import ./plan { Outline, Point, Segment, point }
+import ./plan { Point, Segment, point }
 import ./probe { Probe, offset_toward, step }
-import ./site { Barrier, Stack }
+import ./room { Room }
+import ./site { Stack }
 
 const compass_points = 16
 
-// What limits where one stack may go.
-pub data Room {
-  barriers: List<Barrier>,
-  overheated: List<Segment>,  // the walls that it overheats where it stands
-  taken: List<Outline>,       // where other stacks are, or have been told to go
-  aisle: Int,
-  max_move: Int,
-}
+// Most moves are short, so the search starts with only what's in the way within this distance.
+const first_reach = 12_800
 
 // The search's shortcuts aren't trusted: its answer is checked afresh, at every point of every
 // wall.
@@ -34,7 +29,7 @@ pub fn suggest(stack: Stack, grids: [Grid], room: Room) -> Point? {
   }
 
   claim if result is some(offset) {
-    every barrier in room.barriers { not stack.outline.runs_into(barrier.line, offset) }
+    every barrier in room.barriers { not stack.outline.runs_into(barrier, offset) }
   }
 
   claim if result is some(offset) {
@@ -50,12 +45,18 @@ pub fn suggest(stack: Stack, grids: [Grid], room: Room) -> Point? {
 fn search(stack: Stack, grids: [Grid], room: Room) -> Point? {
   ways = directions(room.overheated)
   var trial = Probe(grids, ways.size)
+  var is_open = ways.map(_ => true)
+  var near = room.near(stack.outline, first_reach)
   for distance in step..=room.max_move by step {
+    if distance > near.max_move { near = room.near(stack.outline, 4 * near.max_move) }
     for i, direction in ways {
+      if not is_open[i] { continue }
       offset = offset_toward(direction, distance)
       rectangles = stack.moved(offset).rectangles()
       if trial.rules_out(i, rectangles) { continue }
-      if room.allows(stack.outline, offset) and trial.passes(i, rectangles) { return offset }
+      access = near.access(stack.outline, offset)
+      is_open[i] = access is not :closed
+      if access is :allowed and trial.passes(i, rectangles) { return offset }
     }
   }
 
@@ -75,16 +76,4 @@ fn directions(walls: [Segment]) -> List<Point> {
 
 fn component(fraction: F64) -> Int {
   (fraction * 1e9).round().to_int() else panic("a sine is at most 1")
-}
-
-fn Room.allows(self, outline: Outline, offset: Point) -> Bool {
-  moved = outline.moved(offset)
-  not @barriers.any(barrier => outline.runs_into(barrier.line, offset))
-    and @taken.all(other => moved.is_clear_of(other, @aisle))
-    and not @overheated.any(wall => slips_behind(wall, outline, offset))
-}
-
-// Around the end of a wall the heat on it is zero, but that may be inside the building.
-fn slips_behind(wall: Segment, outline: Outline, offset: Point) -> Bool {
-  outline.corners.any(corner => wall.side(corner) >= 0 and wall.side(corner.plus(offset)) < 0)
 }

@@ -1,4 +1,5 @@
 import ./full_maps
+import ./plan { Outline }
 import ./samples { glass, segment, stack, wall }
 
 // It faces south, and a 4 m stack has to be 6.8 m from it.
@@ -6,7 +7,7 @@ const front = Segment { left: Point { x: 0, y: 0 }, right: Point { x: 40_000, y:
 
 fn move(moving: Stack, walls: [Segment], fences: [Segment] = [], taken: [Outline] = []) -> Point? {
   room = Room {
-    barriers: (walls + fences).map(line => Barrier { name: "barrier", line }),
+    barriers: walls + fences,
     overheated: [front],
     taken,
     aisle: 2000,
@@ -53,7 +54,7 @@ test "a stack isn't tucked behind the end of the wall that it overheats" {
 test "a stack in a slanted alley is moved out along it" {
   (one, other) = (segment(0, 0, 9600, 2800), segment(11_280, -2960, 1680, -5760))
   room = Room {
-    barriers: [one, other].map(line => Barrier { name: "side", line }),
+    barriers: [one, other],
     overheated: [one, other],
     taken: [],
     aisle: 0,

@@ -8,7 +8,12 @@ pub fn point(x: Int, y: Int) -> Point { Point { x, y } }
 pub fn Point.plus(self, offset: Point) -> Point { point(@x + offset.x, @y + offset.y) }
 pub fn Point.minus(self, other: Point) -> Point { point(@x - other.x, @y - other.y) }
 pub fn Point.dot(self, other: Point) -> i128 { i128(@x) * other.x + i128(@y) * other.y }
-pub fn Point.length(self) -> F64 { F64(@dot(self)).sqrt() }
+pub fn Point.length(self) -> F64 { to_float(@dot(self)).sqrt() }
+
+// Gives what F64(n) does, but in one instruction if n fits in an Int.
+pub inline fn to_float(n: i128) -> F64 {
+  if Int.of(n) is some(small) { F64(small) } else { F64(n) }
+}
 
 // The line that a wall or a glowing rectangle stands on. Its ends are named as they're seen by
 // someone who stands in front of it.
@@ -58,32 +63,46 @@ fn Segment.gap_to_point(self, at: Point) -> Gap {
     return Gap { distance: from_right.length(), direction: from_right }
   }
 
-  in_front = Gap { distance: F64(@side(at)).abs() / @length(), direction: @normal() }
+  in_front = Gap { distance: to_float(@side(at)).abs() / @length(), direction: @normal() }
   if @side(at) < 0 { in_front.reversed() } else { in_front }
 }
 
 // A stack's footprint: a convex polygon with some area, whose sides face outward.
-pub type Outline { pub readonly corners: List<Point> }
+pub type Outline {
+  pub readonly corners: List<Point>,
+  low: Point,  // the corners of the box around it
+  high: Point,
+}
+
+fn outline(take corners: List<Point>) -> Outline {
+  var low = corners[0], high = corners[0]
+  for at in corners {
+    low = point(min(low.x, at.x), min(low.y, at.y))
+    high = point(max(high.x, at.x), max(high.y, at.y))
+  }
+
+  Outline { corners, low, high }
+}
 
 // Returns none unless the corners go once around a convex polygon, in either direction.
 pub fn Outline.of(corners: [Point]) -> Outline? {
   if corners.size < 3 or Set.of(corners).size < corners.size { return none }
 
-  [Outline { corners }, Outline { corners: corners.reversed() }].first_where(outline => {
-    outline.sides().all(side => {
+  [outline(corners), outline(corners.reversed())].first_where(each => {
+    each.sides().all(side => {
       corners.all(corner => side.side(corner) <= 0) and corners.any(corner => side.side(corner) < 0)
     })
   })
 }
 
-pub fn Outline.sides(self) -> List<Segment> {
-  List.filled_by(@corners.size, i => {
-    Segment { left: @corners[i], right: @corners[(i + 1) % @corners.size] }
-  })
+pub fn Outline.sides(self) -> List<Segment> { List.filled_by(@corners.size, i => @side(i)) }
+
+inline fn Outline.side(self, i: Size) -> Segment {
+  Segment { left: @corners[i], right: @corners[if i + 1 < @corners.size { i + 1 } else { 0 }] }
 }
 
 pub fn Outline.moved(self, offset: Point) -> Outline {
-  Outline { corners: @corners.map(corner => corner.plus(offset)) }
+  outline(@corners.map(corner => corner.plus(offset)))
 }
 
 // Whether one of the two has a side that the whole of the other is at least `gap` in front of.
@@ -92,27 +111,52 @@ pub fn Outline.is_clear_of(self, other: Outline, gap: Int) -> Bool {
 }
 
 fn Outline.has_in_front(self, other: Outline, gap: Int) -> Bool {
-  @sides()
-    .any(side => other.corners.all(corner => F64(side.side(corner)) >= F64(gap) * side.length()))
+  for i in 0..@corners.size {
+    side = @side(i)
+    if side.side(other.corners[0]) < 0 { continue }
+    needed = F64(gap) * side.length()
+    if other.corners.all(corner => to_float(side.side(corner)) >= needed) { return true }
+  }
+
+  false
+}
+
+// Is true if a move of up to `reach` could bring the outline to the barrier, and may be if not.
+pub inline fn Outline.is_near(self, barrier: Segment, reach: Int) -> Bool {
+  (left, right) = (barrier.left, barrier.right)
+  (min(left.x, right.x) <= @high.x + reach)
+    & (max(left.x, right.x) >= @low.x - reach)
+    & (min(left.y, right.y) <= @high.y + reach)
+    & (max(left.y, right.y) >= @low.y - reach)
 }
 
 // Whether any of the barrier is inside the outline at any time while it slides by the offset.
 // Touching doesn't count, so a stack that's against a wall can slide along it or away from it.
-pub fn Outline.runs_into(self, barrier: Segment, offset: Point) -> Bool {
+pub inline fn Outline.runs_into(self, barrier: Segment, offset: Point) -> Bool {
+  @is_near(barrier, max(offset.x.abs(), offset.y.abs())) and @cuts_into(barrier, offset, 0)
+}
+
+// If it's true, the outline would run into the barrier even if that were shifted by up to `depth`.
+pub fn Outline.cuts_into(self, barrier: Segment, offset: Point, depth: Int) -> Bool {
   // Two convex shapes are apart if a line that's parallel to a side of one of them runs between.
-  if @stays_apart(barrier, offset, barrier.normal()) { return false }
-  if offset != point(0, 0) and @stays_apart(barrier, offset, point(offset.y, -offset.x)) {
+  if @stays_apart(barrier, offset, barrier.normal(), depth) { return false }
+  if offset != point(0, 0) and @stays_apart(barrier, offset, point(offset.y, -offset.x), depth) {
     return false
   }
 
-  not @sides().any(side => @stays_apart(barrier, offset, side.normal()))
+  for i in 0..@corners.size {
+    if @stays_apart(barrier, offset, @side(i).normal(), depth) { return false }
+  }
+
+  true
 }
 
-fn Outline.stays_apart(self, barrier: Segment, offset: Point, axis: Point) -> Bool {
+fn Outline.stays_apart(self, barrier: Segment, offset: Point, axis: Point, depth: Int) -> Bool {
   start = shadow(@corners, axis)
   travel = offset.dot(axis)
   swept = Shadow { low: start.low + min(travel, 0), high: start.high + max(travel, 0) }
-  swept.distance_to(shadow([barrier.left, barrier.right], axis)) >= 0
+  allowance = i128(depth) * (axis.x.abs() + axis.y.abs())
+  swept.distance_to(shadow([barrier.left, barrier.right], axis)) >= -allowance
 }
 
 // The stretch of an axis that a shape covers, in units that are scaled by the axis's length.

@@ -1,9 +1,10 @@
 // Sets each fire, one at a time, against every wall.
 import ./exposure { Weakness, weaknesses }
 import ./grid { Grid }
-import ./moves { Room }
+import ./moves
 import ./picture { Frame, Lighting, Picture }
 import ./plan { Outline, Point, Segment }
+import ./room { Room }
 import ./separation { Separation }
 import ./site { Fire, Rectangle, Site, Stack }
 
@@ -74,7 +75,7 @@ fn advise(
 
   standing = site.stacks.filter(other => other.name != stack.name).map(other => other.outline)
   room = Room {
-    barriers: site.barriers(),
+    barriers: site.barriers().map(barrier => barrier.line),
     overheated,
     taken: standing + promised,
     aisle: site.aisle,

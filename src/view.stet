@@ -5,7 +5,7 @@
 // in front of it, and z is the height above its base. All are in millimeters.
 import math { tau }
 import vectors { Vec2, vec2 }
-import ./plan { Point, Segment }
+import ./plan { Point, Segment, to_float }
 import ./site { Rectangle, Wall }
 
 // A rectangle that's touching a wall is treated as standing this far off it. In the wall's very
@@ -81,7 +81,7 @@ fn view(wall: Wall, glow: Rectangle) -> View {
 
 // The products are exact, so a site that's far from the origin loses no precision.
 fn in_frame(wall: Segment, offset: Point) -> Vec2<F64> {
-  vec2(F64(offset.dot(wall.direction())), F64(offset.dot(wall.normal()))) / wall.length()
+  vec2(to_float(offset.dot(wall.direction())), to_float(offset.dot(wall.normal()))) / wall.length()
 }
 
 // Where the line between the two points meets the wall's plane.

@@ -1,0 +1,56 @@
+// What limits where one stack may go.
+import ./plan { Outline, Point, Segment, to_float }
+
+// A move is rounded to centimeters, so it's within 8 mm of its line. This is over twice that.
+const wobble = 20
+
+pub data Room {
+  barriers: List<Segment>,    // what it can't stand across or be moved through
+  overheated: List<Segment>,  // the walls that it overheats where it stands
+  taken: List<Outline>,       // where other stacks are, or have been told to go
+  aisle: Int,
+  max_move: Int,
+}
+
+pub fn Room.allows(self, outline: Outline, offset: Point) -> Bool {
+  moved = outline.moved(offset)
+  not @barriers.any(barrier => outline.runs_into(barrier, offset))
+    and @taken.all(other => moved.is_clear_of(other, @aisle))
+    and not @overheated.any(wall => slips_behind(wall, outline, offset, 0))
+}
+
+// Around the end of a wall the heat on it is zero, but that may be inside the building.
+fn slips_behind(wall: Segment, outline: Outline, offset: Point, depth: Int) -> Bool {
+  outline.corners.any(corner => {
+    after = wall.side(corner.plus(offset))
+    after < 0 and wall.side(corner) >= 0 and to_float(-after) > F64(depth) * wall.length()
+  })
+}
+
+pub type Access =
+  | allowed
+  | refused
+  | closed  // it's refused, and so is every longer move along the same line
+
+pub fn Room.access(self, outline: Outline, offset: Point) -> Access {
+  if @allows(outline, offset) { return :allowed }
+
+  is_closed = @overheated.any(wall => slips_behind(wall, outline, offset, wobble))
+    or @barriers.any(barrier => {
+      outline.runs_into(barrier, offset) and outline.cuts_into(barrier, offset, wobble)
+    })
+
+  if is_closed { :closed } else { :refused }
+}
+
+// Allows the same moves of up to `max_move`, and leaves out what's too far away to affect them.
+pub fn Room.near(self, outline: Outline, max_move: Int) -> Room {
+  reach = max_move + wobble
+  Room {
+    barriers: @barriers.filter(barrier => outline.is_near(barrier, reach)),
+    overheated: @overheated,
+    taken: @taken.filter(other => not outline.is_clear_of(other, @aisle + reach)),
+    aisle: @aisle,
+    max_move,
+  }
+}

@@ -1,0 +1,59 @@
+import random
+import ./plan { point }
+import ./probe { offset_toward, step }
+import ./samples { segment, stack }
+
+fn any_place(edit rng: random.Rng) -> Int {
+  rng.below(13) * 500 - 3000 + rng.below(2) * rng.below(30)
+}
+
+fn any_segment(edit rng: random.Rng) -> Segment {
+  (x, y) = (any_place(edit rng), any_place(edit rng))
+  segment(x, y, x + 1 + rng.below(2) * rng.below(5000), y + any_place(edit rng))
+}
+
+// A thin triangle can be far from another stack, and still have no side that it's in front of.
+fn any_outline(edit rng: random.Rng) -> Outline {
+  (x, y) = (any_place(edit rng), any_place(edit rng))
+  if rng.below(2) == 0 { return stack(x, y, 1000, 1).outline }
+  Outline.of([point(x, y), point(x + 1000, y), point(x + 2000, y + 100)]) else panic("it's convex")
+}
+
+fn any_room(edit rng: random.Rng) -> Room {
+  Room {
+    barriers: List.filled_by(rng.below(3), _ => any_segment(edit rng)),
+    overheated: List.filled_by(rng.below(2), _ => any_segment(edit rng)),
+    taken: List.filled_by(rng.below(3), _ => any_outline(edit rng)),
+    aisle: rng.below(2) * 300,
+    max_move: 4000,
+  }
+}
+
+test "nothing is allowed beyond a closed step, and a nearer room allows the same" (seed: u64) {
+  var rng = random.new(seed)
+  (room, outline) = (any_room(edit rng), any_outline(edit rng))
+  direction = (room.barriers + [any_segment(edit rng)])[0].direction()
+  var is_closed = false
+  for distance in step..=room.max_move by step {
+    offset = offset_toward(direction, distance)
+    is_allowed = room.allows(outline, offset)
+    access = room.near(outline, distance).access(outline, offset)
+    expect (access is :allowed) == is_allowed
+    is_closed = is_closed or access is :closed
+    expect not (is_closed and is_allowed)
+  }
+}
+
+test "a line is closed once the stack is well into a fence" {
+  room = Room {
+    barriers: [segment(1500, -9000, 1500, 9000)],
+    overheated: [],
+    taken: [],
+    aisle: 0,
+    max_move: 4000,
+  }
+
+  outline = stack(0, 0, 1000, 1).outline
+  expect [500, 510, 600].map(x => room.access(outline, point(x, 0)))
+    == [:allowed, :refused, :closed]
+}
