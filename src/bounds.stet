@@ -55,7 +55,9 @@ pub fn Source.new(view: View, wall_length: F64, count: Int) -> Source {
     area: width * view.height * F32(1.0 / pi),
     perimeter: 2.0 * (width + view.height),
     error: F32(term_error + sum_error * F64(count)),
-    blur: F32(position_error * (most(x_high, -x_low) + y_high + wall_length)),
+    blur: F32(
+      position_error * (most(x_high, -x_low) + most(y_high, -least(left.y, right.y)) + wall_length)
+    ),
   }
 }
 
@@ -90,6 +92,9 @@ pub inline fn Source.limits(self, from: F64, to: F64) -> Limits {
     bend: head_on * glow_cosine / 2.0 * closeness * closeness,
   }
 }
+
+// The noise at any point that's at least a millimeter from the rectangle.
+pub fn Source.noise_a_millimeter_off(self) -> F32 { @power * margin * (@error + @blur) }
 
 // The least that the computed heat can be over a stretch of a wall. It may be negative.
 pub fn Source.floor(self, from: F64, to: F64, wall_height: F64) -> F64 {

@@ -4,14 +4,14 @@ import ./exposure
 import ./grid { Grid }
 import ./heat { heat_map }
 import ./plan { Point, Segment, point }
-import ./probe { Probe, offset_toward, step }
+import ./probe { Probe, batch, offset_toward, step }
 import ./room { Room }
 import ./site { Stack }
 
 const compass_points = 16
 
 // Most moves are short, so the search starts with only what's in the way within this distance.
-const first_reach = 12_800
+const first_reach = 8 * batch
 
 // The search's shortcuts aren't trusted: its answer is checked afresh, at every point of every
 // wall.
@@ -44,20 +44,24 @@ pub fn suggest(stack: Stack, grids: [Grid], room: Room) -> Point? {
 
 fn search(stack: Stack, grids: [Grid], room: Room) -> Point? {
   ways = directions(room.overheated)
-  var trial = Probe(grids, ways.size)
-  var is_open = ways.map(_ => true)
+  rectangles = stack.rectangles()
+  var trial = Probe(grids, rectangles, room.max_move), is_open = ways.map(_ => true)
   var near = room.near(stack.outline, first_reach)
-  for distance in step..=room.max_move by step {
-    if distance > near.max_move { near = room.near(stack.outline, 4 * near.max_move) }
+  for first in step..=room.max_move by batch {
+    var last = min(first + batch - step, room.max_move), found: Point? = none
+    if last > near.max_move { near = room.near(stack.outline, 4 * near.max_move) }
     for i, direction in ways {
-      if not is_open[i] { continue }
-      offset = offset_toward(direction, distance)
-      rectangles = stack.moved(offset).rectangles()
-      if trial.rules_out(i, rectangles) { continue }
-      access = near.access(stack.outline, offset)
-      is_open[i] = access is not :closed
-      if access is :allowed and trial.passes(i, rectangles) { return offset }
+      if not is_open[i] or last < first { continue }
+      match trial.first_pass(direction, first, last, offset => near.access(stack.outline, offset)) {
+        :none_yet => {}
+        :closed => is_open[i] = false
+
+        // A later direction has to beat it.
+        :passes(distance) => (found, last) = (offset_toward(direction, distance), distance - step)
+      }
     }
+
+    if found is not none or not is_open.has(true) { return found }
   }
 
   none

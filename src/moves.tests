@@ -1,6 +1,8 @@
+import random
 import ./full_maps
 import ./plan { Outline }
 import ./samples { glass, segment, stack, wall }
+import ./scenes { any_stack, any_wall, place }
 
 // It faces south, and a 4 m stack has to be 6.8 m from it.
 const front = Segment { left: Point { x: 0, y: 0 }, right: Point { x: 40_000, y: 0 } }
@@ -73,13 +75,36 @@ test "the search finds what trying every move in full would" (x: Place, y: Place
   grids = lines.map(line => Grid(wall(line, 1000, glass), 1000))
   moving = stack(x * 300, y * 100 - 1800, 1000, 2000)
   room = Room { barriers: [], overheated: [lines[0]], taken: [], aisle: 0, max_move: 1200 }
-  every_move = List
-    .filled_by(12, i => (i + 1) * step)
-    .flat_map(distance => directions(room.overheated).map(way => offset_toward(way, distance)))
-  first_safe = every_move.first_where(offset => {
-    rectangles = moving.moved(offset).rectangles()
-    room.allows(moving.outline, offset) and grids.all(grid => full_maps.passes(grid, rectangles))
-  })
+  expect suggest(moving, grids, room) == first_safe_move(moving, grids, room)
+}
 
-  expect suggest(moving, grids, room) == first_safe
+test "it does so among fences, other stacks and walls at any angle" (seed: u64) {
+  var rng = random.new(seed)
+  walls = List.filled_by(2, _ => any_wall(edit rng, 1000 + rng.below(3000), 1 + rng.below(1000)))
+  grids = walls.map(each => Grid(each, 700))
+  moving = any_stack(edit rng, walls[0])
+  fence = Segment {
+    left: place(walls[0], -9000, 500 + rng.below(3000)),
+    right: place(walls[0], 9000, 3000),
+  }
+
+  room = Room {
+    barriers: [walls[0].line, walls[1].line, fence],
+    overheated: [walls[0].line],
+    taken: [any_stack(edit rng, walls[0]).outline],
+    aisle: 200,
+    max_move: 2050,
+  }
+
+  expect suggest(moving, grids, room) == first_safe_move(moving, grids, room)
+}
+
+fn first_safe_move(moving: Stack, grids: [Grid], room: Room) -> Point? {
+  every_move = List
+    .filled_by(room.max_move / step, i => (i + 1) * step)
+    .flat_map(distance => directions(room.overheated).map(way => offset_toward(way, distance)))
+  every_move.first_where(offset => {
+    room.allows(moving.outline, offset)
+      and grids.all(grid => full_maps.passes(grid, moving.moved(offset).rectangles()))
+  })
 }

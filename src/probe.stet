@@ -1,55 +1,228 @@
-// Tries a fire at one position after another along some straight lines.
+// Tries a fire at one position after another along straight lines.
+//
+// It takes one hot point to rule a position out, and that's usually the point opposite the fire, or
+// one that ruled out another position. So few positions need a search of every wall.
+import masks
+import vectors { Vec2, vec2 }
+import ./bounds { Source, least, most }
 import ./exposure { hot_point }
+import ./glare { Heats }
 import ./grid { Grid }
-import ./heat { heat_at }
+import ./heat { heat_from, lanes }
 import ./plan { Point, point }
+import ./room { Access }
+import ./search { lanes_over, rounded_down }
 import ./site { Rectangle }
+import ./view { View, contact_gap, in_frame, whole_view }
 
 // Moving a fire can heat a point more before it heats it less, so searches try every step in turn.
 pub const step = 100
 
+// How far along a line one call of `first_pass` can go.
+pub const batch = lanes * step
+
+const witness_count = 4
+
 // The move that goes this far in a direction, in whole centimeters, which a surveyor can measure.
 pub fn offset_toward(direction: Point, distance: Int) -> Point {
   scale = F64(distance) / direction.length()
-  point(to_centimeter(F64(direction.x) * scale), to_centimeter(F64(direction.y) * scale))
+  point(whole(to_centimeter(direction.x, scale)), whole(to_centimeter(direction.y, scale)))
 }
 
-fn to_centimeter(length: F64) -> Int {
-  10 * ((length / 10.0).round().to_int() else panic("a direction has a length"))
+inline fn to_centimeter(length: Int, scale: F64) -> F64 {
+  10.0 * (F64(length) * scale / 10.0).round()
 }
 
-// A sampled point of the wall with this index, and the limit that applies there.
-data Witness { wall: Size, along: Int, up: Int, limit: F64 }
+fn whole(length: F64) -> Int { length.to_int() else panic("a direction has a length") }
 
-// It takes one hot point to rule a position out, and that's usually the one that ruled out the last
-// position on the same line. So few positions need a search of every wall.
-pub type Probe { grids: [Grid], witnesses: List<Witness?> }
+// What `offset_toward` gives for 16 steps in a row.
+data Offsets { x: [F64; lanes], y: [F64; lanes] }
 
-pub fn Probe.new(grids: [Grid], line_count: Size) -> Probe {
-  Probe { grids, witnesses: List.filled_by(line_count, _ => none) }
+simd fn offsets_toward(direction: Point, first: Int) -> Offsets {
+  length = direction.length()
+  var offsets = Offsets { x: [0.0; lanes], y: [0.0; lanes] }
+  for k in 0..lanes {
+    scale = (F64(first) + F64(k * step)) / length
+    offsets.x[k] = to_centimeter(direction.x, scale)
+    offsets.y[k] = to_centimeter(direction.y, scale)
+  }
+
+  offsets
 }
 
-// Whether the point that it remembers for the line is too hot. If it isn't, another may be.
-pub fn Probe.rules_out(self, line: Size, rectangles: [Rectangle]) -> Bool {
-  at = @witnesses[line] else return false
-  F64(heat_at(@grids[at.wall].wall, rectangles, at.along, at.up)) > at.limit
+// The fire, where it stands, in the frame of the wall with this index.
+data Bearing {
+  wall: Size,
+  east: Vec2<F64>,  // a millimeter's move in that direction
+  north: Vec2<F64>,
+  views: List<View>,  // of whole rectangles, even if they're behind the wall
+  noise: F32,         // the most that a heat can be off by, wherever the fire goes
 }
 
-// Whether every point of every wall passes.
-pub fn Probe.passes(edit self, line: Size, rectangles: [Rectangle]) -> Bool {
-  first = @witnesses[line]?.wall else 0
-  found = find_witness(@grids, rectangles, first)
-  @witnesses[line] = found
-  found is none
+// A sampled point of a bearing's wall. It's too hot if its heat is over the bar.
+data Witness { bearing: Size, along: Int, up: Int, bar: F32 }
+
+pub type Probe {
+  grids: [Grid],
+  rectangles: [Rectangle],
+  reach: Int,
+  bearings: List<Bearing>,
+  witnesses: List<Witness>,  // the one that was last of use comes first
 }
 
-// The point that's farthest over its limit, on the first wall that fails, counting from `first`.
-fn find_witness(grids: [Grid], rectangles: [Rectangle], first: Size) -> Witness? {
-  for i in 0..grids.size {
-    wall = (first + i) % grids.size
-    hot = hot_point(grids[wall], rectangles) else continue
-    return Witness { wall, along: hot.spot.along, up: hot.spot.up, limit: hot.limit }
+// No move will be longer than `reach`.
+pub fn Probe.new(grids: [Grid], rectangles: [Rectangle], reach: Int) -> Probe {
+  Probe { grids, rectangles, reach, bearings: [], witnesses: [] }
+}
+
+pub type Outcome =
+  | passes(distance: Int)
+  | none_yet
+  | closed  // nothing farther along the line will be allowed either
+
+// Finds the first step from `first` to `last` that `access` allows and that passes at every point.
+pub fn Probe.first_pass(
+  edit self,
+  direction: Point,
+  first: Int,
+  last: Int,
+  access: fn(Point) -> Access,
+) -> Outcome {
+  require 0 <= last - first < batch
+
+  offsets = offsets_toward(direction, first)
+  var open = u16.max_value() >> (lanes - 1 - (last - first) / step)
+  open = @rule_out(offsets, open)
+  while open != 0 {
+    lane = open.trailing_zeros()
+    open &= open - 1
+    offset = point(whole(offsets.x[lane]), whole(offsets.y[lane]))
+    match access(offset) {
+      :closed => return :closed
+      :refused => {}
+      :allowed => {
+        witness = @find_witness(offset) else return :passes(first + lane * step)
+        @witnesses.truncate(witness_count - 1)
+        @witnesses.insert(0, witness)
+        open &= ~@hot_lanes(witness, offsets)
+      }
+    }
+  }
+
+  :none_yet
+}
+
+// Returns the open lanes that no likely point rules out.
+fn Probe.rule_out(edit self, offsets: Offsets, lanes_open: u16) -> u16 {
+  latest = @witnesses.first() else return lanes_open
+  var open = lanes_open & ~@hot_lanes(@opposite(latest.bearing, offsets), offsets)
+  for i in 0..@witnesses.size {
+    if open == 0 { break }
+    hot = open & @hot_lanes(@witnesses[i], offsets)
+    if hot != 0 { @witnesses.swap(0, i) }
+    open &= ~hot
+  }
+
+  open
+}
+
+// The point that faces the fire's first rectangle, halfway through the steps.
+fn Probe.opposite(self, index: Size, offsets: Offsets) -> Witness {
+  bearing = @bearings[index]
+  grid = @grids[bearing.wall]
+  center = bearing.views.sum(seen => seen.left.x + seen.right.x) / F64(2 * bearing.views.size)
+  x = center + bearing.east.x * offsets.x[lanes / 2] + bearing.north.x * offsets.y[lanes / 2]
+  along = grid.columns[grid.columns[1..].partition_point(at => F64(at) <= x)]
+  up = grid.rows[grid.rows[1..].partition_point(at => 2 * at <= bearing.views[0].middle)]
+  part = grid.wall.parts.first_where(each => each.along.has(along) and each.up.has(up))
+  Witness {
+    bearing: index,
+    along,
+    up,
+    bar: rounded_down(part?.material.limit else grid.wall.material.limit),
+  }
+}
+
+// Has a bit for each offset at which the witness is surely too hot.
+fn Probe.hot_lanes(self, witness: Witness, offsets: Offsets) -> u16 {
+  bearing = @bearings[witness.bearing]
+  heats = bearing.heats(F64(witness.along), F32(witness.up), offsets)
+
+  // These heats and a full map's may each be off by the noise.
+  lanes_over(heats, witness.bar + 2.0 * bearing.noise)
+}
+
+// The heat at one point, with the fire at each offset. It leaves out a rectangle that's within
+// about a millimeter of the wall, or that has the point so near its plane.
+simd fn Bearing.heats(self, along: F64, up: F32, offsets: Offsets) -> Heats {
+  var x = [0.0; lanes], y = [0.0; lanes], total = [F32(0); lanes]
+  for k in 0..lanes {
+    x[k] = @east.x * offsets.x[k] + @north.x * offsets.y[k]
+    y[k] = @east.y * offsets.x[k] + @north.y * offsets.y[k]
+  }
+
+  for seen in @views {
+    (depth, farthest) = (seen.depth_at(along), most(seen.left.y, seen.right.y))
+    counts = masks.bitmask_x16(k => {
+      (depth + x[k] * seen.direction.y - y[k] * seen.direction.x > 1.0)
+        & (farthest + y[k] > 1.01 * contact_gap)
+    })
+
+    if counts == 0 { continue }
+    run = if seen.direction.y == 0.0 { 0.0 } else { seen.direction.x / seen.direction.y }
+    for k in 0..lanes {
+      shift = vec2(x[k], y[k])
+      moved = View {
+        ..seen,
+        left: in_front(seen.left + shift, run),
+        right: in_front(seen.right + shift, run),
+      }
+
+      heat = heat_from(moved, moved.sight(along), up)
+      total[k] += if (counts >> k) & 1 != 0 { heat } else { 0.0 }
+    }
+  }
+
+  total
+}
+
+// Slides an end that's behind the wall along its rectangle, which has this run for each rise.
+inline fn in_front(end: Vec2<F64>, run: F64) -> Vec2<F64> {
+  behind = least(end.y, 0.0)
+  vec2(end.x - behind * run, end.y - behind)
+}
+
+// A point that's too hot with the fire at the offset. It looks first at the wall that failed last.
+fn Probe.find_witness(edit self, offset: Point) -> Witness? {
+  moved = @rectangles.map(glow => glow.moved(offset))
+  first = @witnesses.first().map(latest => @bearings[latest.bearing].wall) else 0
+  for i in 0..@grids.size {
+    wall = (first + i) % @grids.size
+    hot = hot_point(@grids[wall], moved) else continue
+    return Witness {
+      bearing: @bearing_of(wall),
+      along: hot.spot.along,
+      up: hot.spot.up,
+      bar: rounded_down(hot.limit),
+    }
   }
 
   none
+}
+
+fn Probe.bearing_of(edit self, index: Size) -> Size {
+  if @bearings.find_where(bearing => bearing.wall == index) is some(known) { return known }
+
+  wall = @grids[index].wall
+  views = @rectangles.map(glow => whole_view(wall, glow))
+  extent = wall.line.length() + F64(@reach)
+  @bearings.push(Bearing {
+    wall: index,
+    east: in_frame(wall.line, point(1, 0)),
+    north: in_frame(wall.line, point(0, 1)),
+    noise: views.sum(seen => Source(seen, extent, views.size).noise_a_millimeter_off()),
+    views,
+  })
+
+  @bearings.size - 1
 }

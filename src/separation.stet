@@ -1,7 +1,7 @@
 // How far apart a fire and one wall have to be, whatever else is in the way.
 import ./grid { Grid }
-import ./plan { Gap, Point, Segment }
-import ./probe { Probe, offset_toward, step }
+import ./plan { Gap, Point, Segment, point }
+import ./probe { Probe, batch, offset_toward, step }
 import ./site { Rectangle }
 
 pub type Needed =
@@ -13,30 +13,33 @@ pub data Separation { now: Int, needed: Needed }
 
 // Moves the fire directly away from the wall's nearest point, which is straight out unless the fire
 // is beyond the wall's end.
-pub fn Separation.of(grid: Grid, rectangles: [Rectangle], max_move: Int) -> Separation {
-  line = grid.wall.line
-  start = gap(line, rectangles)
+pub fn Separation.of(
+  grids: [Grid],
+  wall: Size,
+  rectangles: [Rectangle],
+  max_move: Int,
+) -> Separation {
+  line = grids[wall].wall.line
+  start = gap(line, rectangles, point(0, 0))
   now = whole(start.distance)
   away = if start.distance == 0.0 { line.normal() } else { start.direction }
-  grids = [grid]
-  var trial = Probe(grids, 1)
-  for move in step..=max_move by step {
-    offset = offset_toward(away, move)
-    moved = rectangles.map(glow => glow.moved(offset))
-    if trial.rules_out(0, moved) { continue }
-
+  var trial = Probe(grids[wall..wall + 1], rectangles, max_move)
+  for first in step..=max_move by batch {
     // A building that wraps around the wall may come closer to it before it gets farther.
-    distance = whole(gap(line, moved).distance)
-    if distance > now and trial.passes(0, moved) {
-      return Separation { now, needed: :at(distance, offset) }
-    }
+    outcome = trial.first_pass(away, first, min(first + batch - step, max_move), offset => {
+      if whole(gap(line, rectangles, offset).distance) > now { :allowed } else { :refused }
+    })
+
+    :passes(move) = outcome else continue
+    offset = offset_toward(away, move)
+    return Separation { now, needed: :at(whole(gap(line, rectangles, offset).distance), offset) }
   }
 
   Separation { now, needed: :beyond(max_move / step * step) }
 }
 
-fn gap(wall: Segment, rectangles: [Rectangle]) -> Gap {
-  rectangles.map(glow => wall.gap_to(glow.line)).min_by(each => each.distance)
+fn gap(wall: Segment, rectangles: [Rectangle], offset: Point) -> Gap {
+  rectangles.map(glow => wall.gap_to(glow.line.moved(offset))).min_by(each => each.distance)
     else panic("a fire has a rectangle")
 }
 

@@ -6,6 +6,7 @@ import ./plan { Outline, Point, Segment }
 pub data Span { low: Int, high: Int } where low < high
 
 pub fn Span.size(self) -> Int { @high - @low }
+pub fn Span.has(self, length: Int) -> Bool { @low <= length <= @high }
 pub fn Span.contains(self, other: Span) -> Bool { @low <= other.low and other.high <= @high }
 
 // `limit` is the most heat that it tolerates.

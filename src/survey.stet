@@ -32,7 +32,7 @@ pub fn Survey.of(site: Site) -> Survey {
   grids = site.walls.map(wall => Grid(wall, site.spacing))
   var findings = site.fires().map(fire => {
     rectangles = fire.rectangles()
-    effects = grids.map(grid => effect(grid, rectangles, site.max_move))
+    effects = List.filled_by(grids.size, wall => effect(grids, wall, rectangles, site.max_move))
     Finding { fire, rectangles, effects }
   })
 
@@ -48,12 +48,13 @@ pub fn Survey.of(site: Site) -> Survey {
   Survey { findings, grids }
 }
 
-fn effect(grid: Grid, rectangles: [Rectangle], max_move: Int) -> Effect {
+fn effect(grids: [Grid], wall: Size, rectangles: [Rectangle], max_move: Int) -> Effect {
+  grid = grids[wall]
   weak = weaknesses(grid, rectangles)
   verdict: Verdict = if weak.is_empty() {
     :passes
   } else {
-    :vulnerable(weak, Separation.of(grid, rectangles, max_move))
+    :vulnerable(weak, Separation.of(grids, wall, rectangles, max_move))
   }
 
   Effect { wall: grid.wall.name, peak: exposure.peak(grid, rectangles), verdict }

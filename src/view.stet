@@ -10,7 +10,7 @@ import ./site { Rectangle, Wall }
 
 // A rectangle that's touching a wall is treated as standing this far off it. In the wall's very
 // plane it would be seen edge on, and seem to cast nothing.
-const contact_gap = 1.0
+pub const contact_gap = 1.0
 
 // A point that's closer than this to a rectangle's plane sees it edge on.
 pub const edge_on = 0.001
@@ -57,19 +57,22 @@ pub fn views(wall: Wall, rectangles: [Rectangle]) -> List<View> {
 }
 
 fn view(wall: Wall, glow: Rectangle) -> View {
-  var left = in_frame(wall.line, glow.line.left.minus(wall.line.left))
-  var right = in_frame(wall.line, glow.line.right.minus(wall.line.left))
-  if left.y.abs() < contact_gap and right.y.abs() < contact_gap {
-    left.y += contact_gap
-    right.y += contact_gap
+  var seen = whole_view(wall, glow)
+  if seen.left.y.abs() < contact_gap and seen.right.y.abs() < contact_gap {
+    seen.left.y += contact_gap
+    seen.right.y += contact_gap
   }
 
-  if left.y < 0.0 { left = crossing(left, right) }
-  if right.y < 0.0 { right = crossing(right, left) }
+  if seen.left.y < 0.0 { seen.left = crossing(seen.left, seen.right) }
+  if seen.right.y < 0.0 { seen.right = crossing(seen.right, seen.left) }
+  seen
+}
 
+// It has all of the rectangle, just where it is, even if that's behind the wall.
+pub fn whole_view(wall: Wall, glow: Rectangle) -> View {
   View {
-    left,
-    right,
+    left: in_frame(wall.line, glow.line.left.minus(wall.line.left)),
+    right: in_frame(wall.line, glow.line.right.minus(wall.line.left)),
     direction: in_frame(wall.line, glow.line.direction()) / glow.line.length(),
     bottom: F32(glow.heights.low - wall.heights.low),
     top: F32(glow.heights.high - wall.heights.low),
@@ -80,7 +83,7 @@ fn view(wall: Wall, glow: Rectangle) -> View {
 }
 
 // The products are exact, so a site that's far from the origin loses no precision.
-fn in_frame(wall: Segment, offset: Point) -> Vec2<F64> {
+pub fn in_frame(wall: Segment, offset: Point) -> Vec2<F64> {
   vec2(to_float(offset.dot(wall.direction())), to_float(offset.dot(wall.normal()))) / wall.length()
 }
 

@@ -1,0 +1,23 @@
+import ./heat { heat_map }
+import ./scenes { any_scene }
+
+test "a witness is never much hotter than a full map has it" (seed: u64, east: i8, north: i8) {
+  if east == 0 and north == 0 { return }
+  scene = any_scene(seed, 6, 4)
+  (grids, direction) = ([scene.grid], point(east, north))
+  var trial = Probe(grids, scene.rectangles, batch)
+  bearing = copy trial.bearings[trial.bearing_of(0)]
+  offsets = offsets_toward(direction, step)
+  maps = List.filled_by(lanes, k => {
+    offset = offset_toward(direction, (k + 1) * step)
+    expect (F64(offset.x), F64(offset.y)) == (offsets.x[k], offsets.y[k])
+    heat_map(grids[0], scene.rectangles.map(glow => glow.moved(offset)))
+  })
+
+  for column, along in grids[0].columns {
+    for row, up in grids[0].rows {
+      heats = bearing.heats(F64(along), F32(up), offsets)
+      for k, map in maps { expect heats[k] <= map.at(column, row) + bearing.noise / 2.0 }
+    }
+  }
+}
