@@ -1,6 +1,7 @@
 // Draws the site and the heat maps on one SVG sheet.
 import markup
-import ./picture { Band, Frame, Picture, Stroke }
+import ./picture { Band, Frame, Picture }
+import ./pixel_markup
 import ./report { meters }
 import ./site { Part, Site, Wall }
 import ./site_drawing
@@ -12,9 +13,7 @@ const max_map_height = 300
 const min_map_size = 20
 const site_height = 480
 const heading_height = 24
-
-// Something that's drawn from the origin down.
-data Panel { height: Int, shapes: Html }
+const legend_height = 18
 
 pub fn frame(wall: Wall) -> Frame {
   (length, rise) = (wall.along().size(), wall.up().size())
@@ -22,47 +21,51 @@ pub fn frame(wall: Wall) -> Frame {
   Frame { width, height: (rise * width).ceil_div(length).clamp(min_map_size, max_map_height) }
 }
 
-// There's a picture for each wall.
-pub fn svg(site: Site, survey: Survey, pictures: [Picture]) -> Text {
-  walls = List.filled_by(pictures.size, i => wall_panel(site.walls[i], survey.peak(i), pictures[i]))
-  var y = margin, placed = List<Html>()
-  for panel in [site_panel(site, survey), legend()] + walls {
-    placed.push("<g transform='translate({margin} {y})'>{panel.shapes}</g>\n")
-    y += panel.height + margin
-  }
+// A wall's part of the sheet. Most of its bytes are its pixels', so those are kept as a picture
+// until they're written.
+pub type Panel { before: Text, picture: Picture, after: Text }
 
+// Passes the sheet to `add` a piece at a time. There's a panel for each wall.
+pub fn write<E>(site: Site, survey: Survey, panels: [Panel], add: fn([u8]) fails E) {
+  legend_top = margin + heading_height + site_height + margin
+  var y = legend_top + legend_height + margin
   width = content_width + 2 * margin
-  sheet: Html = """
-    <svg xmlns="http://www.w3.org/2000/svg" width="{width}" height="{y}" viewBox="0 0 {width} {y}" font-family="sans-serif" font-size="13">
+  height = y + panels.sum(panel => panel.height() + margin)
+  add("""
+    <svg xmlns="http://www.w3.org/2000/svg" width="{width}" height="{height}" viewBox="0 0 {width} {height}" font-family="sans-serif" font-size="13">
     <pattern id="over" width="8" height="8" patternUnits="userSpaceOnUse" patternTransform="rotate(45)"><rect width="1.5" height="8" fill="#000000"/></pattern>
-    <rect width="{width}" height="{y}" fill="#ffffff"/>
-    {placed}</svg>
+    <rect width="{width}" height="{height}" fill="#ffffff"/>
 
-    """
-  sheet.xml()
-}
+    """)
 
-fn site_panel(site: Site, survey: Survey) -> Panel {
   key = "north at the top. Red walls are vulnerable, fires are orange, and suggested positions are dashed"
-  titled(
-    "The site",
-    key,
-    site_height,
-    site_drawing.shapes(site, survey, content_width, site_height),
-  )
-}
-
-fn titled(title: Str, detail: Str, height: Int, shapes: Html) -> Panel {
-  Panel {
-    height: heading_height + height,
-    shapes: """
-      <text y="14"><tspan font-weight="bold">{title}</tspan>, {detail}</text>
-      <g transform="translate(0 {heading_height})">{shapes}</g>
-      """,
+  add("{group_at(margin)}{heading("The site", key)}")
+  add(site_drawing.shapes(site, survey, content_width, site_height).xml())
+  add("</g></g>\n{group_at(legend_top)}{legend().xml()}</g>\n")
+  var buffer = List<u8>()
+  for panel in panels {
+    add("{group_at(y)}{panel.before}")
+    pixel_markup.write(panel.picture, edit buffer, add)
+    add(panel.after)
+    y += panel.height() + margin
   }
+
+  add("</svg>\n")
 }
 
-fn legend() -> Panel {
+fn Panel.height(self) -> Int { heading_height + @picture.frame.height }
+
+fn group_at(y: Int) -> Text { "<g transform='translate({margin} {y})'>" }
+
+// It ends by opening a group for what's below it.
+fn heading(title: Str, detail: Str) -> Text {
+  line: Html = """
+    <text y="14"><tspan font-weight="bold">{title}</tspan>, {detail}</text>
+    """
+  "{line.xml()}\n<g transform=\"translate(0 {heading_height})\">"
+}
+
+fn legend() -> Html {
   var shapes: List<Html> = ["<text y='14'>kW/m², up to</text>"], x = 100
   for band in Band.all {
     shapes.push("<rect x='{x}' width='26' height='18' fill='{band.color}' stroke='#555555'/>")
@@ -72,30 +75,23 @@ fn legend() -> Panel {
 
   shapes.push("<rect x='{x}' width='26' height='18' fill='url(#over)' stroke='#555555'/>")
   shapes.push("<text x='{x + 31}' y='14'>over its limit</text>")
-  Panel { height: 18, shapes: "{shapes}" }
+  "{shapes}"
 }
 
-fn wall_panel(wall: Wall, peak: F32, picture: Picture) -> Panel {
+pub fn Panel.new(wall: Wall, peak: F32, take picture: Picture) -> Panel {
   (length, rise) = (wall.along().size(), wall.up().size())
   Frame { width, height } = picture.frame
   var shapes = List<Html>()
-  picture.each_stroke(stroke => add_stroke(edit shapes, stroke))
-
   scale = (F64(width) / F64(length), F64(height) / F64(rise))
   for part in wall.parts { add_part(edit shapes, part, rise, scale) }
   shapes.push("<rect width='{width}' height='{height}' fill='none' stroke='#000000'/>")
 
-  size = "{meters(length)} m by {meters(rise)} m"
-  heat = report.heat_text(peak)
-  crisp: Html = "<g shape-rendering='crispEdges'>{shapes}</g>"
-  titled(wall.name, "{size}: {heat} from any one fire", height, crisp)
-}
-
-fn add_stroke(edit shapes: List<Html>, stroke: Stroke) {
-  Stroke { x, y, size, pixel } = stroke
-  shapes.push("<rect x='{x}' y='{y}' width='{size}' height='1' fill='{pixel.band.color}'/>")
-  if pixel.is_over_limit {
-    shapes.push("<rect x='{x}' y='{y}' width='{size}' height='1' fill='url(#over)'/>")
+  detail = "{meters(length)} m by {meters(rise)} m: {report.heat_text(peak)} from any one fire"
+  outlines: Html = "{shapes}"
+  Panel {
+    before: "{heading(wall.name, detail)}<g shape-rendering='crispEdges'>",
+    picture,
+    after: "{outlines.xml()}</g></g></g>\n",
   }
 }
 

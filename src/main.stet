@@ -2,8 +2,8 @@
 import cli
 import io
 import system
-import ./drawing
-import ./picture { Frame, Picture }
+import ./drawing { Panel }
+import ./picture { Frame }
 import ./report
 import ./site_file
 import ./survey { Survey }
@@ -32,41 +32,45 @@ fn run(options: Options) -> Bool {
   source = bytes.utf8() else fail Failure.bad_input("the site file isn't UTF-8")
   site = site_file.parse(source) catch e { fail Failure.bad_input(e.message) }
   found = Survey.of(site)
-  pictures = draw_walls(found, options)
+  maps = draw_walls(found, options)
 
   // This comes first, since a reader that goes away, as `head` does, ends the program.
   if options.svg is some(file) {
-    io.save_or_print(file.path(), add => add(drawing.svg(site, found, pictures.large))) catch e {
+    io.save_or_print(file.path(), add => drawing.write(site, found, maps.panels, add)) catch e {
       fail Failure.write_failed("the drawing wasn't saved: {e}")
     }
   }
 
-  maps = if options.no_maps { "" } else { text_map.text(found, pictures.small) }
-  io.with_stdout(add => add(maps + report.text(found))) catch e {
+  io.with_stdout(add => {
+    text_map.write(maps.texts, add)
+    report.write(found, add)
+  }) catch e {
     fail Failure.write_failed("the output is incomplete: {e.text()}")
   }
 
   found.is_safe()
 }
 
-// A picture of each wall for the terminal, and one for the drawing, if those are wanted.
-data Pictures { small: List<Picture> = [], large: List<Picture> = [] }
+// Each wall's map for the terminal, and its panel for the drawing, if those are wanted.
+data Maps { texts: List<Text> = [], panels: List<Panel> = [] }
 
 // A wall's two pictures are made together, since most of the work is the same.
-fn draw_walls(found: Survey, options: Options) -> Pictures {
-  var pictures = Pictures {}
-  if options.no_maps and options.svg is none { return pictures }
-
+fn draw_walls(found: Survey, options: Options) -> Maps {
+  var maps = Maps {}
   for i, grid in found.grids {
+    (wall, peak) = (grid.wall, found.peak(i))
+    has_text = not options.no_maps and peak > 0.0
     var frames = List<Frame>()
-    if not options.no_maps { frames.push(text_map.frame(grid.wall)) }
-    if options.svg is not none { frames.push(drawing.frame(grid.wall)) }
-    var drawn = found.pictures(i, frames)
-    if options.svg is not none { pictures.large.push(drawn.remove(drawn.size - 1)) }
-    pictures.small.append(drawn)
+    if has_text { frames.push(text_map.frame(wall)) }
+    if options.svg is not none { frames.push(drawing.frame(wall)) }
+    if frames.is_empty() { continue }
+
+    var pictures = found.pictures(i, frames)
+    if has_text { maps.texts.push(text_map.text(wall, pictures.remove(0))) }
+    if pictures.pop() is some(picture) { maps.panels.push(Panel(wall, peak, picture)) }
   }
 
-  pictures
+  maps
 }
 
 fn check_paths(options: Options) {

@@ -6,12 +6,17 @@ import ./search { slight }
 import ./separation { Separation }
 import ./survey { Advice, Effect, Finding, Survey }
 
-pub fn text(survey: Survey) -> Text {
+// Passes the report to `add` a fire at a time.
+pub fn write<E>(survey: Survey, add: fn([u8]) fails E) {
   var out = ""
-  for finding in survey.findings { add_finding(edit out, finding) }
+  for finding in survey.findings {
+    out.clear()
+    add_finding(edit out, finding)
+    add(out)
+  }
+
   unsafe = survey.findings.count(finding => not finding.is_safe())
-  out.add("Fires that would overheat a wall: {unsafe} of {survey.findings.size}\n")
-  out
+  add("Fires that would overheat a wall: {unsafe} of {survey.findings.size}\n")
 }
 
 fn add_finding(edit out: Text, finding: Finding) {

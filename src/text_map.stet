@@ -2,7 +2,6 @@
 import ./picture { Band, Frame, Picture }
 import ./report { meters }
 import ./site { Wall }
-import ./survey { Survey }
 
 const max_width = 76
 const max_height = 16
@@ -17,21 +16,16 @@ pub fn frame(wall: Wall) -> Frame {
   Frame { width, height: (rise * width).ceil_div(2 * length).clamp(min_size, max_height) }
 }
 
-// Draws each wall that receives any heat. There's a picture for each of the survey's walls.
-pub fn text(survey: Survey, pictures: [Picture]) -> Text {
-  var out = ""
-  for i, grid in survey.grids {
-    if survey.peak(i) > 0.0 { add_map(edit out, grid.wall, pictures[i]) }
-  }
-
-  if not out.is_empty() { out.add("{legend()}\n\n") }
-  out
+// Passes the walls' maps to `add`, and then their legend.
+pub fn write<E>(maps: [Text], add: fn([u8]) fails E) {
+  for map in maps { add(map) }
+  if not maps.is_empty() { add("{legend()}\n\n") }
 }
 
-fn add_map(edit out: Text, wall: Wall, picture: Picture) {
+pub fn text(wall: Wall, picture: Picture) -> Text {
   (length, rise) = (wall.along().size(), wall.up().size())
   border = "+{"-".repeat(picture.frame.width)}+\n"
-  out.add("{wall.name}, {meters(length)} m by {meters(rise)} m, at its worst from any one fire:\n")
+  var out = "{wall.name}, {meters(length)} m by {meters(rise)} m, at its worst from any one fire:\n"
   out.add(border)
   picture.each_stroke(stroke => {
     if stroke.x == 0 { out.add("|") }
@@ -41,6 +35,7 @@ fn add_map(edit out: Text, wall: Wall, picture: Picture) {
   })
 
   out.add("{border}\n")
+  out
 }
 
 fn legend() -> Text {
