@@ -23,7 +23,7 @@ pub spec fn is_safe(surface: Surface, map: HeatMap) -> Bool {
 }
 
 // The most heat on the wall, as nearly as a report gives it. The true peak is never less, and is
-// less than 0.1 more. It's zero only if every point's heat is.
+// at most 0.1 more. It's zero only if every point's heat is.
 pub fn peak(grid: Grid, rectangles: [Rectangle]) -> F32 {
   // A wall that faces away from a fire receives exactly zero from it.
   claim if every glow in rectangles { faces_away(grid.wall.line, glow.line) } { result == 0.0 }
@@ -39,6 +39,9 @@ pub fn peak(grid: Grid, rectangles: [Rectangle]) -> F32 {
 
   search.hottest(glare, grid.whole(), 0.0, :reported)?.heat else 0.0
 }
+
+// Is false only if no point is over the limit, on a wall for which `peak` gave this.
+pub fn may_exceed(found: F32, limit: F64) -> Bool { found > 0.0 and F64(found) + 0.1001 > limit }
 
 pub fn passes(grid: Grid, rectangles: [Rectangle]) -> Bool {
   tested claim if grid.is_sound() {

@@ -49,5 +49,5 @@ test "the searches find what a full map shows" (seed: u64, is_long: Bool) {
 
   (found, highest) = (peak(grid, fire), full_maps.peak(grid, fire))
   expect heat_text(found) == heat_text(highest)
-  expect found <= highest and F64(highest) < F64(found) + 0.1001
+  expect found <= highest and may_exceed(found, F64(highest)) == (highest > 0.0)
 }

@@ -1,6 +1,7 @@
 // The firespread command: reads a site, surveys it and prints what it finds.
 import cli
 import io
+import parallel
 import system
 import ./drawing { Panel }
 import ./picture { Frame }
@@ -32,17 +33,23 @@ fn run(options: Options) -> Bool {
   source = bytes.utf8() else fail Failure.bad_input("the site file isn't UTF-8")
   site = site_file.parse(source) catch e { fail Failure.bad_input(e.message) }
   found = Survey.of(site)
-  maps = draw_walls(found, options)
+  (wants_text, wants_panel) = (not options.no_maps, options.svg is not none)
+  drawn = parallel.filled_by(site.walls.size, i => draw_wall(found, i, wants_text, wants_panel))
+  var texts = List<Text>(), panels = List<Panel>()
+  for maps in take drawn {
+    if take maps.text is some(text) { texts.push(text) }
+    if take maps.panel is some(panel) { panels.push(panel) }
+  }
 
   // This comes first, since a reader that goes away, as `head` does, ends the program.
   if options.svg is some(file) {
-    io.save_or_print(file.path(), add => drawing.write(site, found, maps.panels, add)) catch e {
+    io.save_or_print(file.path(), add => drawing.write(site, found, panels, add)) catch e {
       fail Failure.write_failed("the drawing wasn't saved: {e}")
     }
   }
 
   io.with_stdout(add => {
-    text_map.write(maps.texts, add)
+    text_map.write(texts, add)
     report.write(found, add)
   }) catch e {
     fail Failure.write_failed("the output is incomplete: {e.text()}")
@@ -51,25 +58,21 @@ fn run(options: Options) -> Bool {
   found.is_safe()
 }
 
-// Each wall's map for the terminal, and its panel for the drawing, if those are wanted.
-data Maps { texts: List<Text> = [], panels: List<Panel> = [] }
+// A wall's map for the terminal, and its panel for the drawing, if those are wanted.
+data Maps { text: Text? = none, panel: Panel? = none }
 
-// A wall's two pictures are made together, since most of the work is the same.
-fn draw_walls(found: Survey, options: Options) -> Maps {
-  var maps = Maps {}
-  for i, grid in found.grids {
-    (wall, peak) = (grid.wall, found.peak(i))
-    has_text = not options.no_maps and peak > 0.0
-    var frames = List<Frame>()
-    if has_text { frames.push(text_map.frame(wall)) }
-    if options.svg is not none { frames.push(drawing.frame(wall)) }
-    if frames.is_empty() { continue }
+// The two pictures are made together, since most of the work is the same.
+fn draw_wall(found: Survey, index: Size, wants_text: Bool, wants_panel: Bool) -> Maps {
+  (wall, peak) = (found.grids[index].wall, found.peak(index))
+  has_text = wants_text and peak > 0.0
+  var frames = List<Frame>(), maps = Maps {}
+  if has_text { frames.push(text_map.frame(wall)) }
+  if wants_panel { frames.push(drawing.frame(wall)) }
+  if frames.is_empty() { return maps }
 
-    var pictures = found.pictures(i, frames)
-    if has_text { maps.texts.push(text_map.text(wall, pictures.remove(0))) }
-    if pictures.pop() is some(picture) { maps.panels.push(Panel(wall, peak, picture)) }
-  }
-
+  var pictures = found.pictures(index, frames)
+  if has_text { maps.text = text_map.text(wall, pictures.remove(0)) }
+  if pictures.pop() is some(picture) { maps.panel = Panel(wall, peak, picture) }
   maps
 }
 

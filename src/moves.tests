@@ -11,7 +11,7 @@ fn move(moving: Stack, walls: [Segment], fences: [Segment] = [], taken: [Outline
   room = Room {
     barriers: walls + fences,
     overheated: [front],
-    taken,
+    taken: taken.map(other => other),
     aisle: 2000,
     max_move: 15_000,
   }
@@ -88,10 +88,11 @@ test "it does so among fences, other stacks and walls at any angle" (seed: u64) 
     right: place(walls[0], 9000, 3000),
   }
 
+  other = any_stack(edit rng, walls[0]).outline
   room = Room {
     barriers: [walls[0].line, walls[1].line, fence],
     overheated: [walls[0].line],
-    taken: [any_stack(edit rng, walls[0]).outline],
+    taken: [other],
     aisle: 200,
     max_move: 2050,
   }

@@ -2,6 +2,7 @@
 import ./bounds { Source }
 import ./canvas { Canvas, Change, Layer }
 import ./contours { Level, Target }
+import ./exposure { may_exceed }
 import ./faint
 import ./glare { Glare }
 import ./grid { Grid }
@@ -58,8 +59,8 @@ pub data Lighting { rectangles: [Rectangle], peak: F32 }
 
 // Draws the most that any one of the fires casts on each point, in each of the frames.
 pub fn draw(grid: Grid, fires: [Lighting], frames: [Frame]) -> List<Picture> {
-  lowest = min(Band.faint.ceiling, rounded_down(grid.lowest_limit))
-  strong = fires.filter(fire => fire.peak > 0.0 and fire.peak + 0.1 >= lowest)
+  lowest = min(F64(Band.faint.ceiling), grid.lowest_limit)
+  strong = fires.filter(fire => may_exceed(fire.peak, lowest))
   light = find_light(grid, fires)
   if strong.is_empty() {
     if light is :everywhere { return frames.map(frame => plain(frame, 1 << faint.layer)) }

@@ -1,6 +1,5 @@
 import random
 import ./full_maps
-import ./exposure
 import ./samples { glow, segment, span, stack, wall, window }
 import ./scenes { any_scene, any_stack }
 

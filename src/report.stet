@@ -4,14 +4,14 @@ import ./exposure { Weakness }
 import ./plan { Point }
 import ./search { slight }
 import ./separation { Separation }
-import ./survey { Advice, Effect, Finding, Survey }
+import ./survey { Advice, Finding, Harm, Survey }
 
 // Passes the report to `add` a fire at a time.
 pub fn write<E>(survey: Survey, add: fn([u8]) fails E) {
   var out = ""
   for finding in survey.findings {
     out.clear()
-    add_finding(edit out, finding)
+    add_finding(edit out, survey, finding)
     add(out)
   }
 
@@ -19,9 +19,16 @@ pub fn write<E>(survey: Survey, add: fn([u8]) fails E) {
   add("Fires that would overheat a wall: {unsafe} of {survey.findings.size}\n")
 }
 
-fn add_finding(edit out: Text, finding: Finding) {
+fn add_finding(edit out: Text, survey: Survey, finding: Finding) {
   out.add("If {finding.fire.name()} burns:\n")
-  for effect in finding.effects { add_effect(edit out, effect) }
+  for i, grid in survey.grids {
+    if finding.harm_to(i) is some(harm) {
+      add_harm(edit out, grid.wall.name, harm)
+    } else {
+      out.add("  {grid.wall.name} passes, with {heat_text(finding.peaks[i])}.\n")
+    }
+  }
+
   if finding.advice is some(advice) { add_advice(edit out, advice) }
   out.add("\n")
 }
@@ -52,18 +59,13 @@ pub fn directions(offset: Point) -> Text {
 
 expect directions(Point { x: -1500, y: 20 }) == "0.02 m north and 1.5 m west"
 
-fn add_effect(edit out: Text, effect: Effect) {
-  :vulnerable(weaknesses, separation) = effect.verdict else {
-    out.add("  {effect.wall} passes, with {heat_text(effect.peak)}.\n")
-    return
-  }
-
-  out.add("  {effect.wall} is VULNERABLE:\n")
-  for line in unicode.format_table(weaknesses.map(cells), [:left, :left, :right]).lines() {
+fn add_harm(edit out: Text, wall: Str, harm: Harm) {
+  out.add("  {wall} is VULNERABLE:\n")
+  for line in unicode.format_table(harm.weaknesses.map(cells), [:left, :left, :right]).lines() {
     out.add("    {line}\n")
   }
 
-  out.add("    {separation_text(separation)}\n")
+  out.add("    {separation_text(harm.separation)}\n")
 }
 
 // Rounds to centimeters: down for what there is, and up for what's needed.

@@ -7,7 +7,7 @@ const wobble = 20
 pub data Room {
   barriers: List<Segment>,    // what it can't stand across or be moved through
   overheated: List<Segment>,  // the walls that it overheats where it stands
-  taken: List<Outline>,       // where other stacks are, or have been told to go
+  taken: List<read Outline>,  // where other stacks are, or have been told to go
   aisle: Int,
   max_move: Int,
 }

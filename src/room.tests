@@ -19,11 +19,11 @@ fn any_outline(edit rng: random.Rng) -> Outline {
   Outline.of([point(x, y), point(x + 1000, y), point(x + 2000, y + 100)]) else panic("it's convex")
 }
 
-fn any_room(edit rng: random.Rng) -> Room {
+fn any_room(edit rng: random.Rng, others: [Outline]) -> Room {
   Room {
     barriers: List.filled_by(rng.below(3), _ => any_segment(edit rng)),
     overheated: List.filled_by(rng.below(2), _ => any_segment(edit rng)),
-    taken: List.filled_by(rng.below(3), _ => any_outline(edit rng)),
+    taken: others.map(other => other),
     aisle: rng.below(2) * 300,
     max_move: 4000,
   }
@@ -31,7 +31,8 @@ fn any_room(edit rng: random.Rng) -> Room {
 
 test "nothing is allowed beyond a closed step, and a nearer room allows the same" (seed: u64) {
   var rng = random.new(seed)
-  (room, outline) = (any_room(edit rng), any_outline(edit rng))
+  others = List.filled_by(rng.below(3), _ => any_outline(edit rng))
+  (room, outline) = (any_room(edit rng, others), any_outline(edit rng))
   direction = (room.barriers + [any_segment(edit rng)])[0].direction()
   var is_closed = false
   for distance in step..=room.max_move by step {

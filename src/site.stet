@@ -79,6 +79,8 @@ pub fn Site.fires(self) -> List<Fire> {
 // Something that a stack can't stand across or be moved through.
 pub data Barrier { name: Text, line: Segment }
 
+pub fn Site.barrier_lines(self) -> List<Segment> { @barriers().map(barrier => barrier.line) }
+
 pub fn Site.barriers(self) -> List<Barrier> {
   var found = @walls.map(wall => Barrier { name: wall.name, line: wall.line })
   for building in @buildings {

@@ -21,7 +21,7 @@ pub fn shapes(site: Site, survey: Survey, width: Int, height: Int) -> Html {
   var drawn = site.fences.map(fence => stroke(frame, fence.line, "#888888", 1))
   var names = List<Html>()
   for i, wall in site.walls {
-    passes = survey.findings.all(finding => finding.effects[i].verdict is :passes)
+    passes = survey.findings.all(finding => finding.harm_to(i) is none)
     drawn.push(stroke(frame, wall.line, if passes { safe_color } else { unsafe_color }, 4))
     names.push(name_behind(frame, wall.line, wall.name))
   }

@@ -3,7 +3,7 @@ import ./full_maps
 import ./plain
 import ./plan { point }
 import ./samples { glow, segment, span, stack, wall, window }
-import ./site { Barrier, Building, Wall }
+import ./site { Barrier, Building, Stack, Wall }
 
 // An L of walls, with stacks at random in the fenced yard in front of them.
 fn random_site(seed: u64) -> Site {
@@ -111,8 +111,7 @@ test "a building gets a separation, but isn't told to move" {
 
   front = wall(segment(0, 0, 20_000, 0), 4000, samples.glass)
   finding = Survey.of(Site { walls: [front], buildings: [shed], spacing: 1000 }).findings[0]
-  expect finding.effects[0].verdict
-    is :vulnerable(_, Separation { needed: :at(6800, Point { x: 0, y: -4800 }), .. })
+  expect finding.harms.map(harm => harm.separation.needed) == [:at(6800, point(0, -4800))]
   expect finding.advice is none
 }
 
