@@ -6,6 +6,8 @@
 // between the two. If no r is under R, then ∫ dA / (π r⁴) is at most min(A / (π R²), 1) / R². Each
 // limit here is that, times the most that the rest of the integrand or of its derivative can be.
 import math { pi, tau }
+import ./plan { Extent, Segment, point }
+import ./site { Rectangle }
 import ./view { View, edge_on }
 
 // How far F32 can take a rectangle's sum from the truth, for each radian that its edges take up.
@@ -107,6 +109,28 @@ pub fn Source.floor(self, from: F64, to: F64, wall_height: F64) -> F64 {
   facing = F64(@y_low + @y_high) / 2.0 * depth
   F64(@power * @area / margin) * facing / (farthest_squared * farthest_squared)
     - F64(@limits(from, to).noise)
+}
+
+// A whole fire, as far as it matters to a wall that's a long way off.
+pub type Glimpse { box: Extent, strength: F64, noise: F64 }
+
+pub fn Glimpse.new(rectangles: [Rectangle]) -> Glimpse {
+  var box = rectangles.first()?.line.box() else Extent { low: point(0, 0), high: point(0, 0) }
+  var strength = 0.0, power = 0.0
+  for glow in rectangles {
+    box = box.joined(glow.line.box())
+    strength += glow.power * glow.line.length() * F64(glow.heights.size()) / pi
+    power += glow.power
+  }
+
+  Glimpse { box, strength, noise: power * (2.0 * term_error + sum_error * F64(rectangles.size)) }
+}
+
+// Whether it can tell that no point of the wall gets more than the limit. Beyond a meter, the error
+// in a position on Earth does less than a second `term_error`.
+pub inline fn Glimpse.is_harmless(self, wall: Segment, limit: F64) -> Bool {
+  distance = @box.distance_to(wall.box())
+  distance >= 1000.0 and F64(margin) * (@strength / (distance * distance) + @noise) <= limit
 }
 
 // Unlike min and max, these take one instruction, since they don't look for NaN.

@@ -1,4 +1,5 @@
 // Compares the heat on a wall with what its materials tolerate.
+import ./bounds { Glimpse }
 import ./glare { Glare }
 import ./grid { Grid, Patch, Surface }
 import ./heat { HeatMap, heat_map }
@@ -43,26 +44,40 @@ pub fn peak(grid: Grid, rectangles: [Rectangle]) -> F32 {
 // Is false only if no point is over the limit, on a wall for which `peak` gave this.
 pub fn may_exceed(found: F32, limit: F64) -> Bool { found > 0.0 and F64(found) + 0.1001 > limit }
 
-pub fn passes(grid: Grid, rectangles: [Rectangle]) -> Bool {
-  tested claim if grid.is_sound() {
-    result == every surface in grid.surfaces { is_safe(surface, heat_map(grid, rectangles)) }
+pub fn passes(grids: [Grid], rectangles: [Rectangle]) -> Bool {
+  tested claim if every grid in grids { grid.is_sound() } {
+    result == every grid in grids {
+      every surface in grid.surfaces { is_safe(surface, heat_map(grid, rectangles)) }
+    }
   }
 
-  hot_point(grid, rectangles) is none
+  hot_point(grids, 0, rectangles) is none
 }
 
-// A sampled point that's over the limit that applies there.
-pub data HotPoint { spot: Spot, limit: F64 }
+// A sampled point of the wall with this index, which is over the limit that applies there.
+pub data HotPoint { wall: Size, spot: Spot, limit: F64 }
 
-// Returns about the farthest over its limit, or none if every point passes.
-pub fn hot_point(grid: Grid, rectangles: [Rectangle]) -> HotPoint? {
+// Returns about the farthest over its limit, on the first wall that fails, counting from `first`.
+pub fn hot_point(grids: [Grid], first: Size, rectangles: [Rectangle]) -> HotPoint? {
+  glimpse = Glimpse(rectangles)
+  for i in first..first + grids.size {
+    wall = if i < grids.size { i } else { i - grids.size }
+    if glimpse.is_harmless(grids[wall].wall.line, grids[wall].lowest_limit) { continue }
+    if hot_point_of(grids, wall, rectangles) is some(hot) { return hot }
+  }
+
+  none
+}
+
+fn hot_point_of(grids: [Grid], wall: Size, rectangles: [Rectangle]) -> HotPoint? {
+  grid = grids[wall]
   glare = Glare(grid, rectangles)
   profile = try Profile.of(glare, rounded_down(grid.lowest_limit))
   var found: HotPoint? = none, excess = 1.0
   for surface in grid.surfaces {
     limit = surface.material.limit
     spot = hottest_spot(glare, profile, surface, limit * excess, :rough) else continue
-    found = HotPoint { spot, limit }
+    found = HotPoint { wall, spot, limit }
     excess = F64(spot.heat) / limit
   }
 

@@ -3,8 +3,9 @@
 import ./bounds { Source, most }
 import ./grid { Grid, Run }
 import ./heat { add_heat, heat_from, lanes }
+import ./plan { Segment }
 import ./site { Rectangle }
-import ./view { Sight, Upright, views }
+import ./view { Sight, Upright, faces_away, view }
 
 pub type Heats = [F32; lanes]
 
@@ -19,7 +20,12 @@ pub type Glare {
 pub fn Glare.new(grid: Grid, rectangles: [Rectangle]) -> Glare {
   length = F64(grid.columns[grid.columns.size - 1])
   var sources = List<Source>(), lowest = Int.max_value(), highest = Int.min_value()
-  for seen in views(grid.wall, rectangles) {
+  for glow in rectangles {
+    if faces_away(grid.wall.line, glow.line) or turns_its_back(glow.line, grid.wall.line) {
+      continue
+    }
+
+    seen = view(grid.wall, glow)
     if not seen.is_seen_from(0.0) and not seen.is_seen_from(length) { continue }
     sources.push(Source(seen, length, rectangles.size))
     (lowest, highest) = (min(lowest, seen.middle), max(highest, seen.middle))
@@ -30,6 +36,12 @@ pub fn Glare.new(grid: Grid, rectangles: [Rectangle]) -> Glare {
   first = grid.rows[1..].partition_point(up => 2 * up <= lowest)
   last = grid.rows[..grid.rows.size - 1].partition_point(up => 2 * up < highest)
   Glare { grid, sources, core: Run { first, last } }
+}
+
+// Whether all of the wall is at least 2 mm behind the rectangle, which leaves room for its gap.
+inline fn turns_its_back(glow: Segment, wall: Segment) -> Bool {
+  clearance = 2 * (glow.direction().x.abs() + glow.direction().y.abs())
+  glow.side(wall.left) < -clearance and glow.side(wall.right) < -clearance
 }
 
 // No point of the wall gets more than this.
@@ -113,6 +125,7 @@ pub simd fn Strip.new(glare: Glare, columns: Run) -> Strip {
   }
 
   var noise = [F32(0); lanes], bulge = noise, bend = noise, sighted = List<Sighted>()
+  sighted.reserve(glare.sources.size)
   for source in glare.sources {
     seen = source.view
     if not seen.is_seen_from(from[0]) and not seen.is_seen_from(from[gaps]) { continue }

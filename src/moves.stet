@@ -16,9 +16,7 @@ const first_reach = 8 * batch
 // The search's shortcuts aren't trusted: its answer is checked afresh, at every point of every
 // wall.
 pub fn suggest(stack: Stack, grids: [Grid], room: Room) -> Point? {
-  claim if result is some(offset) {
-    every grid in grids { exposure.passes(grid, stack.moved(offset).rectangles()) }
-  }
+  claim if result is some(offset) { exposure.passes(grids, stack.moved(offset).rectangles()) }
 
   tested claim if result is some(offset) and every grid in grids { grid.is_sound() } {
     every grid in grids {
@@ -37,8 +35,7 @@ pub fn suggest(stack: Stack, grids: [Grid], room: Room) -> Point? {
   }
 
   offset = try search(stack, grids, room)
-  rectangles = stack.moved(offset).rectangles()
-  passes = grids.all(grid => exposure.passes(grid, rectangles))
+  passes = exposure.passes(grids, stack.moved(offset).rectangles())
   if passes and room.allows(stack.outline, offset) { offset } else { none }
 }
 

@@ -33,6 +33,37 @@ pub fn Segment.moved(self, offset: Point) -> Segment {
   Segment { left: @left.plus(offset), right: @right.plus(offset) }
 }
 
+// The south-west and north-east corners of the box around something.
+pub data Extent { low: Point, high: Point }
+
+pub inline fn Segment.box(self) -> Extent {
+  Extent { low: @left, high: @left }.joined(Extent { low: @right, high: @right })
+}
+
+pub inline fn Extent.joined(self, other: Extent) -> Extent {
+  Extent {
+    low: point(min(@low.x, other.low.x), min(@low.y, other.low.y)),
+    high: point(max(@high.x, other.high.x), max(@high.y, other.high.y)),
+  }
+}
+
+inline fn Extent.swept(self, offset: Point) -> Extent {
+  @joined(Extent { low: @low.plus(offset), high: @high.plus(offset) })
+}
+
+inline fn Extent.meets(self, other: Extent) -> Bool {
+  other.low.x <= @high.x
+    and other.high.x >= @low.x
+    and other.low.y <= @high.y
+    and other.high.y >= @low.y
+}
+
+pub inline fn Extent.distance_to(self, other: Extent) -> F64 {
+  east = max(max(other.low.x - @high.x, @low.x - other.high.x), 0)
+  north = max(max(other.low.y - @high.y, @low.y - other.high.y), 0)
+  point(east, north).length()
+}
+
 // The shortest way from one thing to another. If they touch, the direction means nothing.
 pub data Gap { distance: F64, direction: Point }
 
@@ -68,20 +99,12 @@ fn Segment.gap_to_point(self, at: Point) -> Gap {
 }
 
 // A stack's footprint: a convex polygon with some area, whose sides face outward.
-pub type Outline {
-  pub readonly corners: List<Point>,
-  low: Point,  // the corners of the box around it
-  high: Point,
-}
+pub type Outline { pub readonly corners: List<Point>, box: Extent }
 
 fn outline(take corners: List<Point>) -> Outline {
-  var low = corners[0], high = corners[0]
-  for at in corners {
-    low = point(min(low.x, at.x), min(low.y, at.y))
-    high = point(max(high.x, at.x), max(high.y, at.y))
-  }
-
-  Outline { corners, low, high }
+  var box = Extent { low: corners[0], high: corners[0] }
+  for at in corners { box = box.joined(Extent { low: at, high: at }) }
+  Outline { corners, box }
 }
 
 // Returns none unless the corners go once around a convex polygon, in either direction.
@@ -123,21 +146,17 @@ fn Outline.has_in_front(self, other: Outline, gap: Int) -> Bool {
 
 // Is true if a move of up to `reach` could bring the outline to the barrier, and may be if not.
 pub inline fn Outline.is_near(self, barrier: Segment, reach: Int) -> Bool {
-  (left, right) = (barrier.left, barrier.right)
-  (min(left.x, right.x) <= @high.x + reach)
-    & (max(left.x, right.x) >= @low.x - reach)
-    & (min(left.y, right.y) <= @high.y + reach)
-    & (max(left.y, right.y) >= @low.y - reach)
+  @box.swept(point(reach, reach)).swept(point(-reach, -reach)).meets(barrier.box())
 }
 
 // Whether any of the barrier is inside the outline at any time while it slides by the offset.
 // Touching doesn't count, so a stack that's against a wall can slide along it or away from it.
-pub inline fn Outline.runs_into(self, barrier: Segment, offset: Point) -> Bool {
-  @is_near(barrier, max(offset.x.abs(), offset.y.abs())) and @cuts_into(barrier, offset, 0)
+// With a `depth`, it's only true if it would stay so with the barrier shifted by up to that much.
+pub inline fn Outline.runs_into(self, barrier: Segment, offset: Point, depth: Int = 0) -> Bool {
+  @box.swept(offset).meets(barrier.box()) and @cuts_into(barrier, offset, depth)
 }
 
-// If it's true, the outline would run into the barrier even if that were shifted by up to `depth`.
-pub fn Outline.cuts_into(self, barrier: Segment, offset: Point, depth: Int) -> Bool {
+fn Outline.cuts_into(self, barrier: Segment, offset: Point, depth: Int) -> Bool {
   // Two convex shapes are apart if a line that's parallel to a side of one of them runs between.
   if @stays_apart(barrier, offset, barrier.normal(), depth) { return false }
   if offset != point(0, 0) and @stays_apart(barrier, offset, point(offset.y, -offset.x), depth) {

@@ -5,7 +5,7 @@
 import masks
 import vectors { Vec2, vec2 }
 import ./bounds { Source, least, most }
-import ./exposure { hot_point }
+import ./exposure { HotPoint, hot_point }
 import ./glare { Heats }
 import ./grid { Grid }
 import ./heat { heat_from, lanes }
@@ -196,18 +196,8 @@ inline fn in_front(end: Vec2<F64>, run: F64) -> Vec2<F64> {
 fn Probe.find_witness(edit self, offset: Point) -> Witness? {
   moved = @rectangles.map(glow => glow.moved(offset))
   first = @witnesses.first().map(latest => @bearings[latest.bearing].wall) else 0
-  for i in 0..@grids.size {
-    wall = (first + i) % @grids.size
-    hot = hot_point(@grids[wall], moved) else continue
-    return Witness {
-      bearing: @bearing_of(wall),
-      along: hot.spot.along,
-      up: hot.spot.up,
-      bar: rounded_down(hot.limit),
-    }
-  }
-
-  none
+  HotPoint { wall, spot, limit } = try hot_point(@grids, first, moved)
+  Witness { bearing: @bearing_of(wall), along: spot.along, up: spot.up, bar: rounded_down(limit) }
 }
 
 fn Probe.bearing_of(edit self, index: Size) -> Size {

@@ -13,10 +13,17 @@ pub data Room {
 }
 
 pub fn Room.allows(self, outline: Outline, offset: Point) -> Bool {
-  moved = outline.moved(offset)
-  not @barriers.any(barrier => outline.runs_into(barrier, offset))
-    and @taken.all(other => moved.is_clear_of(other, @aisle))
-    and not @overheated.any(wall => slips_behind(wall, outline, offset, 0))
+  @is_free(outline.moved(offset)) and not @is_blocked(outline, offset, 0)
+}
+
+fn Room.is_free(self, moved: Outline) -> Bool {
+  @taken.all(other => moved.is_clear_of(other, @aisle))
+}
+
+// Whether the move goes more than about `depth` into a barrier, or behind an overheated wall.
+fn Room.is_blocked(self, outline: Outline, offset: Point, depth: Int) -> Bool {
+  @overheated.any(wall => slips_behind(wall, outline, offset, depth))
+    or @barriers.any(barrier => outline.runs_into(barrier, offset, depth))
 }
 
 // Around the end of a wall the heat on it is zero, but that may be inside the building.
@@ -33,14 +40,9 @@ pub type Access =
   | closed  // it's refused, and so is every longer move along the same line
 
 pub fn Room.access(self, outline: Outline, offset: Point) -> Access {
-  if @allows(outline, offset) { return :allowed }
-
-  is_closed = @overheated.any(wall => slips_behind(wall, outline, offset, wobble))
-    or @barriers.any(barrier => {
-      outline.runs_into(barrier, offset) and outline.cuts_into(barrier, offset, wobble)
-    })
-
-  if is_closed { :closed } else { :refused }
+  if not @is_free(outline.moved(offset)) { return :refused }
+  if not @is_blocked(outline, offset, 0) { return :allowed }
+  if @is_blocked(outline, offset, wobble) { :closed } else { :refused }
 }
 
 // Allows the same moves of up to `max_move`, and leaves out what's too far away to affect them.

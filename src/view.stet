@@ -56,7 +56,8 @@ pub fn views(wall: Wall, rectangles: [Rectangle]) -> List<View> {
   seen
 }
 
-fn view(wall: Wall, glow: Rectangle) -> View {
+// It mustn't be one that the wall faces away from.
+pub fn view(wall: Wall, glow: Rectangle) -> View {
   var seen = whole_view(wall, glow)
   if seen.left.y.abs() < contact_gap and seen.right.y.abs() < contact_gap {
     seen.left.y += contact_gap
@@ -83,7 +84,7 @@ pub fn whole_view(wall: Wall, glow: Rectangle) -> View {
 }
 
 // The products are exact, so a site that's far from the origin loses no precision.
-pub fn in_frame(wall: Segment, offset: Point) -> Vec2<F64> {
+pub inline fn in_frame(wall: Segment, offset: Point) -> Vec2<F64> {
   vec2(to_float(offset.dot(wall.direction())), to_float(offset.dot(wall.normal()))) / wall.length()
 }
 
