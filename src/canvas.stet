@@ -39,11 +39,15 @@ fn Axis.new(positions: [Int], count: Int) -> Axis {
 }
 
 // The pixels that show any of the positions, apart from those that only touch an end of `within`.
-pub inline fn Axis.pixels(self, positions: Run, within: Run) -> Run {
+inline fn Axis.pixels(self, positions: Run, within: Run) -> Run {
   Run {
     first: @gaps[max(positions.first - 1, within.first)].first,
     last: @gaps[min(positions.last, within.last - 1)].last,
   }
+}
+
+pub inline fn Axis.pixels_of(self, position: Size) -> Run {
+  @pixels(Run { first: position, last: position }, Run { first: 0, last: @gaps.size })
 }
 
 pub type Canvas {
@@ -65,6 +69,23 @@ pub fn Canvas.paint(edit self, layer: Layer, block: Patch, within: Patch) {
   columns = block.columns.overlap(within.columns) else return
   rows = block.rows.overlap(within.rows) else return
   (xs, ys) = (@across.pixels(columns, within.columns), @up.pixels(rows, within.rows))
+  for x in xs.first..=xs.last { @set(layer, x, ys) }
+}
+
+// Does what `paint` would do for each of some points in a column, which are in rising order.
+pub fn Canvas.paint_rows(edit self, layer: Layer, column: Size, rows: [u32]) {
+  xs = @across.pixels_of(column)
+  var ys = @up.pixels_of(rows.first() else return)
+  for row in rows {
+    next = @up.pixels_of(row)
+    if next.first > ys.last + 1 {
+      for x in xs.first..=xs.last { @set(layer, x, ys) }
+      ys = next
+    } else {
+      ys = Run { ..ys, last: next.last }
+    }
+  }
+
   for x in xs.first..=xs.last { @set(layer, x, ys) }
 }
 

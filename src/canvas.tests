@@ -16,7 +16,7 @@ test "a pixel shows the positions in it, and the nearest on each side" {
 
 test "a point is painted on just the pixels that show it" (count: Pixels, point: Mark) {
   axis = Axis(square().columns, count)
-  pixels = axis.pixels(run(point, point), run(0, 10))
+  pixels = axis.pixels_of(point)
   for pixel, shown in axis.runs {
     expect (pixels.first <= pixel <= pixels.last) == (shown.first <= point <= shown.last)
   }

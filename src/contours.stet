@@ -64,7 +64,13 @@ fn paint_strip(edit canvases: [Canvas], glare: Glare, strip: Strip, levels: [Lev
   }
 }
 
+// After this many guesses at an edge, the search for it falls back on halving.
+const max_guesses = 6
+
 type Steps = [i32; lanes]
+
+// A step in each lane, and the heat there.
+data Marks { steps: Steps, heats: Heats }
 
 // The rows of a strip that lead from one end of the core to the wall's edge. A step is a row's
 // distance from the `start`.
@@ -74,8 +80,7 @@ type Slope {
   size: i32,
   first_heats: Heats,
   last_heats: Heats,
-  cool: Steps,  // in each lane, the first step that wasn't over the last level, or else `size`
-  cool_heats: Heats,
+  cool: Marks,  // the first step that wasn't over the last level, or else `size`
 }
 
 fn Slope.new(glare: Glare, strip: Strip, start: Size, end: Size, first_heats: Heats) -> Slope {
@@ -86,8 +91,7 @@ fn Slope.new(glare: Glare, strip: Strip, start: Size, end: Size, first_heats: He
     size,
     first_heats,
     last_heats: strip.heats([F32(glare.grid.rows[end]); lanes]),
-    cool: [size; lanes],
-    cool_heats: [F32.min_value(); lanes],
+    cool: Marks { steps: [size; lanes], heats: [F32.min_value(); lanes] },
   }
 }
 
@@ -100,8 +104,8 @@ fn Slope.shape_over(
   strip: Strip,
   level: Level,
 ) -> Shape {
-  blurred = @bisect(glare.grid.rows, strip, level.bar)
-  var counts = copy @cool
+  blurred = @find_edge(glare.grid.rows, strip, level.bar)
+  var counts = copy @cool.steps
   if blurred != 0 {
     for lane in 0..strip.columns.size() {
       if (blurred >> lane) & 1 != 0 {
@@ -115,55 +119,62 @@ fn Slope.shape_over(
 
 // Moves `cool` to a step that isn't over the bar, but follows one that is. Returns a bit for each
 // lane in which either of them is too near the bar to answer for the steps beyond it.
-simd fn Slope.bisect(edit self, positions: [Int], strip: Strip, bar: F32) -> u16 {
-  var hot = [i32(0); lanes]
-  var hot_heats = copy @first_heats
-  var cool = copy @cool
-  var cool_heats = copy @cool_heats
-  for k in 0..lanes {
-    is_all_cool = @first_heats[k] <= bar
-    is_all_hot = not is_all_cool and @last_heats[k] > bar and cool[k] == @size
-    is_last_cool = not is_all_hot and cool[k] == @size
-    hot[k] = if is_all_cool { -1 } else if is_all_hot { @size -% 1 } else { 0 }
-    hot_heats[k] = if is_all_cool {
-      F32.max_value()
-    } else if is_all_hot {
-      @last_heats[k]
-    } else {
-      hot_heats[k]
+simd fn Slope.find_edge(edit self, positions: [Int], strip: Strip, bar: F32) -> u16 {
+  var hot = Marks { steps: [-1; lanes], heats: [F32.max_value(); lanes] }, cool = copy @cool
+  inner = Marks { steps: [0; lanes], heats: @first_heats }
+  outer = Marks { steps: [@size -% 1; lanes], heats: @last_heats }
+  narrow(edit hot, edit cool, inner, bar)
+  narrow(edit hot, edit cool, outer, bar)
+  var before = copy hot, latest = copy cool, tries = 0
+  while masks.bitmask_x16(k => cool.steps[k] -% hot.steps[k] > 1) != 0 {
+    var steps = [i32(0); lanes], heights = [F32(0); lanes]
+    for k in 0..lanes {
+      guess = secant(before, latest, k, bar)
+      is_fair = (guess >= F32(hot.steps[k])) & (guess <= F32(cool.steps[k])) & (tries < max_guesses)
+      step = if is_fair {
+        i32(guess.to_int_clamped(0, i32.max_value()))
+      } else {
+        (hot.steps[k] +% cool.steps[k]) >> 1
+      }
+
+      steps[k] = max(min(max(step, hot.steps[k] +% 1), cool.steps[k] -% 1), 0)
     }
 
-    cool[k] = if is_all_cool { 0 } else if is_last_cool { @size -% 1 } else { cool[k] }
-    cool_heats[k] = if is_all_cool {
-      @first_heats[k]
-    } else if is_last_cool {
-      @last_heats[k]
-    } else {
-      cool_heats[k]
+    for k in 0..lanes {
+      heights[k] = F32(positions[@start + Int(steps[k]) * @direction])
     }
+
+    before = latest
+    latest = Marks { steps, heats: strip.heats(heights) }
+    narrow(edit hot, edit cool, latest, bar)
+    tries += 1
   }
 
-  while masks.bitmask_x16(k => cool[k] -% hot[k] > 1) != 0 {
-    var middle = [i32(0); lanes], heights = [F32(0); lanes]
-    for k in 0..lanes { middle[k] = max((hot[k] +% cool[k]) >> 1, 0) }
-    for k in 0..lanes {
-      heights[k] = F32(positions[@start + Int(middle[k]) * @direction])
-    }
-
-    heats = strip.heats(heights)
-    for k in 0..lanes {
-      is_hot = heats[k] > bar
-      hot[k] = if is_hot { middle[k] } else { hot[k] }
-      hot_heats[k] = if is_hot { heats[k] } else { hot_heats[k] }
-      cool[k] = if is_hot { cool[k] } else { middle[k] }
-      cool_heats[k] = if is_hot { cool_heats[k] } else { heats[k] }
-    }
-  }
-
-  (@cool, @cool_heats) = (cool, cool_heats)
+  @cool = cool
   masks.bitmask_x16(k => {
-    (hot_heats[k] - 2.0 * strip.noise[k] <= bar) | (cool_heats[k] + 2.0 * strip.noise[k] > bar)
+    (hot.heats[k] - 2.0 * strip.noise[k] <= bar) | (cool.heats[k] + 2.0 * strip.noise[k] > bar)
   })
+}
+
+// Moves one of each lane's two marks to the new one, if that's between them.
+inline fn narrow(edit hot: Marks, edit cool: Marks, new: Marks, bar: F32) {
+  for k in 0..lanes {
+    is_between = (hot.steps[k] < new.steps[k]) & (new.steps[k] < cool.steps[k])
+    (is_hot, is_cool) = (is_between & (new.heats[k] > bar), is_between & (new.heats[k] <= bar))
+    hot.steps[k] = if is_hot { new.steps[k] } else { hot.steps[k] }
+    hot.heats[k] = if is_hot { new.heats[k] } else { hot.heats[k] }
+    cool.steps[k] = if is_cool { new.steps[k] } else { cool.steps[k] }
+    cool.heats[k] = if is_cool { new.heats[k] } else { cool.heats[k] }
+  }
+}
+
+// Guesses the step nearest to the bar, plus a fraction. From a distance, one over the square root
+// of the heat is a straight line against the square of the step. It may be NaN.
+inline fn secant(a: Marks, b: Marks, k: Int, bar: F32) -> F32 {
+  (from, to) = (F32(a.steps[k]), F32(b.steps[k]))
+  (root_a, root_b, root) = (a.heats[k].sqrt(), b.heats[k].sqrt(), bar.sqrt())
+  share = root_b * (root_a - root) / (root * (root_a - root_b))
+  (from * from + share * (to * to - from * from)).sqrt() + 0.5
 }
 
 // Tries every point in a window around the lane's edge, and widens that until both of its ends are
@@ -179,7 +190,8 @@ fn Slope.paint_edge(
   (column, doubt) = (strip.column(lane), 2.0 * strip.noise[lane])
   var reach = lanes / 2
   loop {
-    (near, far) = (max(@cool[lane] - reach, 0), min(@cool[lane] + reach, Int(@size)) - 1)
+    (near, far) =
+      (max(@cool.steps[lane] - reach, 0), min(@cool.steps[lane] + reach, Int(@size)) - 1)
     (near_row, far_row) = (@start + near * @direction, @start + far * @direction)
     rows = Run { first: min(near_row, far_row), last: max(near_row, far_row) }
     heats = glare.column_heats(column, rows)

@@ -1,7 +1,6 @@
 // Paints the pixels that get any heat at all. One lit point settles a pixel, so this tries as few
 // as it can. Where the heat is down at the level of rounding, no bound can say which points are
 // lit.
-import masks
 import ./bounds { Source }
 import ./canvas { Canvas, Layer }
 import ./grid { Grid, Patch, Run }
@@ -54,7 +53,7 @@ fn paint_tried(edit canvas: Canvas, grid: Grid, sources: [Source], xs: Run) {
   var untried = canvas.across.runs[xs.first].first
   for x in xs.first..=xs.last {
     while untried <= canvas.across.runs[x].last {
-      sharing = canvas.across.pixels(Run { first: untried, last: untried }, grid.whole().columns)
+      sharing = canvas.across.pixels_of(untried)
       canvas.each_blank(layer, sharing, y => {
         shown = canvas.up.runs[y]
         next = rows.last().map(row => Int(row) + 1) else 0
@@ -75,39 +74,41 @@ fn paint_lit(
   column: Size,
   edit rows: List<u32>,
 ) {
-  whole = grid.whole()
+  if rows.is_empty() { return }
+
+  var heights = List.filled(rows.size + lanes, F32(0)), dark = rows.size
+  for i, row in rows { heights[i] = F32(grid.rows[row]) }
   for source in sources {
-    if rows.is_empty() { return }
     sight = source.view.sight_from(grid.columns[column]) else continue
-    var dark: Size = 0
-    for start in 0..rows.size by lanes {
-      end = min(start + lanes, rows.size)
-      lit = lit_lanes(source.view, sight, grid.rows, rows[start..end])
-      for i in start..end {
-        row = rows[i]
-        if (lit >> (i - start)) & 1 == 0 {
-          rows[dark] = row
-          dark += 1
-        } else {
-          point = Patch {
-            columns: Run { first: column, last: column },
-            rows: Run { first: row, last: row },
-          }
-
-          canvas.paint(layer, point, whole)
-        }
-      }
-    }
-
-    rows.truncate(dark)
+    dark = keep_dark(source.view, sight, edit heights, dark)
+    if dark == 0 { break }
   }
 
+  var next: Size = 0
+  rows.retain(row => {
+    is_dark = next < dark and heights[next] == F32(grid.rows[row])
+    next += Int(is_dark)
+    not is_dark
+  })
+
+  canvas.paint_rows(layer, column, rows)
   rows.clear()
 }
 
-simd fn lit_lanes(seen: View, sight: Sight, positions: [Int], rows: [u32]) -> u16 {
-  var heights = [F32(0); lanes], heats = [F32(0); lanes]
-  for k, row in rows { heights[k] = F32(positions[row]) }
-  for k in 0..lanes { heats[k] = heat_from(seen, sight, heights[k]) }
-  masks.bitmask_x16(k => heats[k] > 0.0)
+// Moves those of the first `count` heights that get no heat to the front, and returns their number.
+simd fn keep_dark(seen: View, sight: Sight, edit heights: [F32], count: Size) -> Size {
+  require count + lanes <= heights.size
+
+  var kept: Size = 0
+  for start in 0..count by lanes {
+    var tried = [F32(0); lanes], heats = [F32(0); lanes]
+    for k in 0..lanes { tried[k] = heights[start + k] }
+    for k in 0..lanes { heats[k] = heat_from(seen, sight, tried[k]) }
+    for k in 0..min(count - start, lanes) {
+      heights[kept] = tried[k]
+      kept += Int(heats[k] == 0.0)
+    }
+  }
+
+  kept
 }
