@@ -14,6 +14,8 @@ const min_map_size = 20
 const site_height = 480
 const heading_height = 24
 const legend_height = 18
+const legend_top = margin + heading_height + site_height + margin
+const walls_top = legend_top + legend_height + margin
 
 pub fn frame(wall: Wall) -> Frame {
   (length, rise) = (wall.along().size(), wall.up().size())
@@ -25,35 +27,40 @@ pub fn frame(wall: Wall) -> Frame {
 // until they're written.
 pub type Panel { before: Text, picture: Picture, after: Text }
 
-// Passes the sheet to `add` a piece at a time. There's a panel for each wall.
-pub fn write<E>(site: Site, survey: Survey, panels: [Panel], add: fn([u8]) fails E) {
-  legend_top = margin + heading_height + site_height + margin
-  var y = legend_top + legend_height + margin
+// Everything that comes before the walls' panels.
+pub fn top(site: Site, survey: Survey) -> Text {
   width = content_width + 2 * margin
-  height = y + panels.sum(panel => panel.height() + margin)
-  add("""
+  height = walls_top + site.walls.sum(wall => panel_pitch(frame(wall)))
+  var out = """
     <svg xmlns="http://www.w3.org/2000/svg" width="{width}" height="{height}" viewBox="0 0 {width} {height}" font-family="sans-serif" font-size="13">
     <pattern id="over" width="8" height="8" patternUnits="userSpaceOnUse" patternTransform="rotate(45)"><rect width="1.5" height="8" fill="#000000"/></pattern>
     <rect width="{width}" height="{height}" fill="#ffffff"/>
 
-    """)
+    """
 
   key = "north at the top. Red walls are vulnerable, fires are orange, and suggested positions are dashed"
-  add("{group_at(margin)}{heading("The site", key)}")
-  add(site_drawing.shapes(site, survey, content_width, site_height).xml())
-  add("</g></g>\n{group_at(legend_top)}{legend().xml()}</g>\n")
-  var buffer = List<u8>()
-  for panel in panels {
-    add("{group_at(y)}{panel.before}")
-    pixel_markup.write(panel.picture, edit buffer, add)
-    add(panel.after)
-    y += panel.height() + margin
-  }
-
-  add("</svg>\n")
+  out.add("{group_at(margin)}{heading("The site", key)}")
+  out.add(site_drawing.shapes(site, survey, content_width, site_height).xml())
+  out.add("</g></g>\n{group_at(legend_top)}{legend().xml()}</g>\n")
+  out
 }
 
-fn Panel.height(self) -> Int { heading_height + @picture.frame.height }
+// Lays out the walls' panels as they're written. `y` is where the next one goes.
+pub type Sheet { y: Int, buffer: List<u8> }
+
+pub fn Sheet.new() -> Sheet { Sheet { y: walls_top, buffer: [] } }
+
+// Every wall's panel has to be added, in order.
+pub fn Sheet.add_panel<E>(edit self, panel: Panel, add: fn([u8]) fails E) {
+  add("{group_at(@y)}{panel.before}")
+  pixel_markup.write(panel.picture, edit @buffer, add)
+  add(panel.after)
+  @y += panel_pitch(panel.picture.frame)
+}
+
+pub const ending = "</svg>\n"
+
+fn panel_pitch(size: Frame) -> Int { heading_height + size.height + margin }
 
 fn group_at(y: Int) -> Text { "<g transform='translate({margin} {y})'>" }
 

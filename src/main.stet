@@ -1,10 +1,8 @@
 // The firespread command: reads a site, surveys it and prints what it finds.
 import cli
 import io
-import parallel
 import system
-import ./drawing { Panel }
-import ./picture { Frame }
+import ./maps
 import ./report
 import ./site_file
 import ./survey { Survey }
@@ -33,19 +31,14 @@ fn run(options: Options) -> Bool {
   source = bytes.utf8() else fail Failure.bad_input("the site file isn't UTF-8")
   site = site_file.parse(source) catch e { fail Failure.bad_input(e.message) }
   found = Survey.of(site)
-  (wants_text, wants_panel) = (not options.no_maps, options.svg is not none)
-  drawn = parallel.filled_by(site.walls.size, i => draw_wall(found, i, wants_text, wants_panel))
-  var texts = List<Text>(), panels = List<Panel>()
-  for maps in take drawn {
-    if take maps.text is some(text) { texts.push(text) }
-    if take maps.panel is some(panel) { panels.push(panel) }
-  }
 
   // This comes first, since a reader that goes away, as `head` does, ends the program.
-  if options.svg is some(file) {
-    io.save_or_print(file.path(), add => drawing.write(site, found, panels, add)) catch e {
+  texts = match options.svg {
+    some(file) => maps.save_sheet(file.path(), site, found, not options.no_maps) catch e {
       fail Failure.write_failed("the drawing wasn't saved: {e}")
     }
+    none if options.no_maps => List<Text>()
+    none => maps.for_terminal(found)
   }
 
   io.with_stdout(add => {
@@ -56,24 +49,6 @@ fn run(options: Options) -> Bool {
   }
 
   found.is_safe()
-}
-
-// A wall's map for the terminal, and its panel for the drawing, if those are wanted.
-data Maps { text: Text? = none, panel: Panel? = none }
-
-// The two pictures are made together, since most of the work is the same.
-fn draw_wall(found: Survey, index: Size, wants_text: Bool, wants_panel: Bool) -> Maps {
-  (wall, peak) = (found.grids[index].wall, found.peak(index))
-  has_text = wants_text and peak > 0.0
-  var frames = List<Frame>(), maps = Maps {}
-  if has_text { frames.push(text_map.frame(wall)) }
-  if wants_panel { frames.push(drawing.frame(wall)) }
-  if frames.is_empty() { return maps }
-
-  var pictures = found.pictures(index, frames)
-  if has_text { maps.text = text_map.text(wall, pictures.remove(0)) }
-  if pictures.pop() is some(picture) { maps.panel = Panel(wall, peak, picture) }
-  maps
 }
 
 fn check_paths(options: Options) {

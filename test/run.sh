@@ -30,6 +30,18 @@ END
 expect_exit 1 "$PROGRAM" site.json
 expect_text out '55.4 kW/m²  limit 12.6  at 4 m along, 2 m up'
 
+# A link stays a link, and a pipe gets the same drawing as a file.
+expect_exit 1 "$PROGRAM" site.json --svg plain.svg
+ln -s target.svg link.svg
+expect_exit 1 "$PROGRAM" site.json --svg link.svg
+test -L link.svg
+cmp target.svg plain.svg
+mv out report
+"$PROGRAM" site.json --svg /dev/stdout | cat > both
+cat plain.svg report | cmp - both
+expect_exit 1 "$PROGRAM" site.json --svg /dev/fd/3 3> third
+cmp third plain.svg
+
 expect_exit 2 "$PROGRAM" missing
 expect_text err 'no such file or folder'
 
