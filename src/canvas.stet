@@ -50,6 +50,16 @@ pub inline fn Axis.pixels_of(self, position: Size) -> Run {
   @pixels(Run { first: position, last: position }, Run { first: 0, last: @gaps.size })
 }
 
+// As few positions as there can be, with one in each of the pixels.
+pub fn Axis.covering(self, pixels: Run) -> List<Size> {
+  var positions = List<Size>()
+  for shown in @runs[pixels.first..=pixels.last] {
+    if not (positions.last() is some(last) and last >= shown.first) { positions.push(shown.last) }
+  }
+
+  positions
+}
+
 pub type Canvas {
   pub readonly across: Axis,
   pub readonly up: Axis,
@@ -73,7 +83,7 @@ pub fn Canvas.paint(edit self, layer: Layer, block: Patch, within: Patch) {
 }
 
 // Does what `paint` would do for each of some points in a column, which are in rising order.
-pub fn Canvas.paint_rows(edit self, layer: Layer, column: Size, rows: [u32]) {
+pub fn Canvas.paint_rows(edit self, layer: Layer, column: Size, rows: [Size]) {
   xs = @across.pixels_of(column)
   var ys = @up.pixels_of(rows.first() else return)
   for row in rows {

@@ -9,13 +9,20 @@ import ./view { Sight, View }
 
 pub const layer: Layer = 0
 
+// The bounds aren't tried on anything narrower than this many pixels.
+const max_tried_width = 32
+
 // The sources may be those of several fires.
 pub fn paint(edit canvas: Canvas, grid: Grid, sources: [Source]) {
-  paint_sure(edit canvas, grid, sources, Run { first: 0, last: canvas.across.runs.size - 1 })
+  var sample = Points(grid)
+  for row in canvas.up.covering(Run { first: 0, last: canvas.up.runs.size - 1 }) { sample.add(row) }
+  paint_columns(edit canvas, sample, sources, Run { first: 0, last: canvas.across.runs.size - 1 })
 }
 
-// Paints the pixel columns where the bounds are enough, and tries points in the others.
-fn paint_sure(edit canvas: Canvas, grid: Grid, sources: [Source], xs: Run) {
+// Paints the pixel columns where the bounds are enough, and tries points in the others. `sample`
+// has a point in each row of pixels.
+fn paint_columns(edit canvas: Canvas, sample: Points, sources: [Source], xs: Run) {
+  grid = sample.grid
   columns = Run {
     first: canvas.across.runs[xs.first].first,
     last: canvas.across.runs[xs.last].last,
@@ -27,72 +34,77 @@ fn paint_sure(edit canvas: Canvas, grid: Grid, sources: [Source], xs: Run) {
 
   if seen.any(source => source.floor(from, to, F64(grid.wall.heights.size())) > 0.0) {
     canvas.paint(layer, Patch { ..grid.whole(), columns }, grid.whole())
-  } else if xs.size() <= 16 {
-    paint_tried(edit canvas, grid, seen, xs)
+  } else if xs.size() <= max_tried_width {
+    paint_samples(edit canvas, sample, seen, xs)
+    paint_rest(edit canvas, grid, seen, xs)
   } else {
     middle = xs.first + xs.size() / 2
-    paint_sure(edit canvas, grid, seen, Run { ..xs, last: middle - 1 })
-    paint_sure(edit canvas, grid, seen, Run { ..xs, first: middle })
+    paint_columns(edit canvas, sample, seen, Run { ..xs, last: middle - 1 })
+    paint_columns(edit canvas, sample, seen, Run { ..xs, first: middle })
   }
 }
 
-fn paint_tried(edit canvas: Canvas, grid: Grid, sources: [Source], xs: Run) {
-  var rows = List<u32>()
-
-  // A pixel's last point is also in the next pixels along and up, so those go first.
-  for x in xs.first..=xs.last {
-    canvas.each_blank(layer, Run { first: x, last: x }, y => {
-      shown = canvas.up.runs[y]
-      if not (rows.last() is some(row) and row >= shown.first) { rows.push(u32(shown.last)) }
-    })
-
-    paint_lit(edit canvas, grid, sources, canvas.across.runs[x].last, edit rows)
-  }
-
-  // A pixel is only left blank once all of its points have been tried.
-  var untried = canvas.across.runs[xs.first].first
-  for x in xs.first..=xs.last {
-    while untried <= canvas.across.runs[x].last {
-      sharing = canvas.across.pixels_of(untried)
-      canvas.each_blank(layer, sharing, y => {
-        shown = canvas.up.runs[y]
-        next = rows.last().map(row => Int(row) + 1) else 0
-        for row in max(shown.first, next)..=shown.last { rows.push(u32(row)) }
-      })
-
-      paint_lit(edit canvas, grid, sources, untried, edit rows)
-      untried += 1
+// Tries one point in each pixel, which is usually enough.
+fn paint_samples(edit canvas: Canvas, sample: Points, sources: [Source], xs: Run) {
+  whole = sample.grid.whole()
+  for column in canvas.across.covering(xs) {
+    dark = sample.dark_heights(sources, column)
+    if dark.is_empty() {
+      canvas.paint(layer, Patch { ..whole, columns: Run { first: column, last: column } }, whole)
+    } else {
+      canvas.paint_rows(layer, column, sample.rows_without(dark))
     }
   }
 }
 
-// Paints those of the rows that any source lights in the column, and empties the list.
-fn paint_lit(
-  edit canvas: Canvas,
-  grid: Grid,
-  sources: [Source],
-  column: Size,
-  edit rows: List<u32>,
-) {
-  if rows.is_empty() { return }
+// A pixel is only left blank once all of its points have been tried.
+fn paint_rest(edit canvas: Canvas, grid: Grid, sources: [Source], xs: Run) {
+  for column in canvas.across.runs[xs.first].first..=canvas.across.runs[xs.last].last {
+    var needed = Points(grid), next: Size = 0
+    canvas.each_blank(layer, canvas.across.pixels_of(column).clamped_to(xs), y => {
+      shown = canvas.up.runs[y]
+      for row in max(shown.first, next)..=shown.last { needed.add(row) }
+      next = shown.last + 1
+    })
 
-  var heights = List.filled(rows.size + lanes, F32(0)), dark = rows.size
-  for i, row in rows { heights[i] = F32(grid.rows[row]) }
+    if needed.rows.is_empty() { continue }
+    canvas.paint_rows(layer, column, needed.rows_without(needed.dark_heights(sources, column)))
+  }
+}
+
+// Some of a column's points, from the bottom up.
+type Points { grid: read Grid, rows: List<Size>, heights: List<F32> }
+
+fn Points.new(grid: Grid) -> Points { Points { grid, rows: [], heights: [] } }
+
+fn Points.add(edit self, row: Size) {
+  @rows.push(row)
+  @heights.push(F32(@grid.rows[row]))
+}
+
+// Those at which none of the sources lights the column.
+fn Points.dark_heights(self, sources: [Source], column: Size) -> List<F32> {
+  var heights = List.filled(@heights.size + lanes, F32(0)), count = @heights.size
+  heights[..count].copy_from(@heights)
   for source in sources {
-    sight = source.view.sight_from(grid.columns[column]) else continue
-    dark = keep_dark(source.view, sight, edit heights, dark)
-    if dark == 0 { break }
+    sight = source.view.sight_from(@grid.columns[column]) else continue
+    count = keep_dark(source.view, sight, edit heights, count)
+    if count == 0 { break }
   }
 
-  var next: Size = 0
-  rows.retain(row => {
-    is_dark = next < dark and heights[next] == F32(grid.rows[row])
-    next += Int(is_dark)
-    not is_dark
-  })
+  heights.truncate(count)
+  heights
+}
 
-  canvas.paint_rows(layer, column, rows)
-  rows.clear()
+fn Points.rows_without(self, heights: [F32]) -> List<Size> {
+  var rows = List<Size>.filled(@rows.size, 0), skipped: Size = 0
+  for i, row in @rows {
+    rows[i - skipped] = row
+    skipped += Int(heights.get(skipped) == @heights[i])
+  }
+
+  rows.truncate(@rows.size - skipped)
+  rows
 }
 
 // Moves those of the first `count` heights that get no heat to the front, and returns their number.

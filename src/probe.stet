@@ -56,6 +56,8 @@ data Bearing {
   east: Vec2<F64>,  // a millimeter's move in that direction
   north: Vec2<F64>,
   views: List<View>,  // of whole rectangles, even if they're behind the wall
+  center: F64,        // how far along the wall the fire is
+  level: Int,         // the row that's level with the middle of its first rectangle
   noise: F32,         // the most that a heat can be off by, wherever the fire goes
 }
 
@@ -126,14 +128,15 @@ fn Probe.rule_out(edit self, offsets: Offsets, lanes_open: u16) -> u16 {
   open
 }
 
-// The point that faces the fire's first rectangle, halfway through the steps.
+// The point that faces the fire, halfway through the steps.
 fn Probe.opposite(self, index: Size, offsets: Offsets) -> Witness {
   bearing = @bearings[index]
   grid = @grids[bearing.wall]
-  center = bearing.views.sum(seen => seen.left.x + seen.right.x) / F64(2 * bearing.views.size)
-  x = center + bearing.east.x * offsets.x[lanes / 2] + bearing.north.x * offsets.y[lanes / 2]
+  x = bearing.center
+    + bearing.east.x * offsets.x[lanes / 2]
+    + bearing.north.x * offsets.y[lanes / 2]
   along = grid.columns[grid.columns[1..].partition_point(at => F64(at) <= x)]
-  up = grid.rows[grid.rows[1..].partition_point(at => 2 * at <= bearing.views[0].middle)]
+  up = bearing.level
   part = grid.wall.parts.first_where(each => each.along.has(along) and each.up.has(up))
   Witness {
     bearing: index,
@@ -203,13 +206,15 @@ fn Probe.find_witness(edit self, offset: Point) -> Witness? {
 fn Probe.bearing_of(edit self, index: Size) -> Size {
   if @bearings.find_where(bearing => bearing.wall == index) is some(known) { return known }
 
-  wall = @grids[index].wall
+  (wall, rows) = (@grids[index].wall, @grids[index].rows)
   views = @rectangles.map(glow => whole_view(wall, glow))
   extent = wall.line.length() + F64(@reach)
   @bearings.push(Bearing {
     wall: index,
     east: in_frame(wall.line, point(1, 0)),
     north: in_frame(wall.line, point(0, 1)),
+    center: views.sum(seen => seen.left.x + seen.right.x) / F64(2 * views.size),
+    level: rows[rows[1..].partition_point(at => 2 * at <= views[0].middle)],
     noise: views.sum(seen => Source(seen, extent, views.size).noise_a_millimeter_off()),
     views,
   })

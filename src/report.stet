@@ -1,4 +1,5 @@
 // Writes a survey's findings as text.
+import parallel
 import unicode
 import ./exposure { Weakness }
 import ./plan { Point }
@@ -8,19 +9,13 @@ import ./survey { Advice, Finding, Harm, Survey }
 
 // Passes the report to `add` a fire at a time.
 pub fn write<E>(survey: Survey, add: fn([u8]) fails E) {
-  var out = ""
-  for finding in survey.findings {
-    out.clear()
-    add_finding(edit out, survey, finding)
-    add(out)
-  }
-
+  for text in parallel.map(survey.findings, finding => finding_text(survey, finding)) { add(text) }
   unsafe = survey.findings.count(finding => not finding.is_safe())
   add("Fires that would overheat a wall: {unsafe} of {survey.findings.size}\n")
 }
 
-fn add_finding(edit out: Text, survey: Survey, finding: Finding) {
-  out.add("If {finding.fire.name()} burns:\n")
+fn finding_text(survey: Survey, finding: Finding) -> Text {
+  var out = "If {finding.fire.name()} burns:\n"
   for i, grid in survey.grids {
     if finding.harm_to(i) is some(harm) {
       add_harm(edit out, grid.wall.name, harm)
@@ -31,6 +26,7 @@ fn add_finding(edit out: Text, survey: Survey, finding: Finding) {
 
   if finding.advice is some(advice) { add_advice(edit out, advice) }
   out.add("\n")
+  out
 }
 
 fn add_advice(edit out: Text, advice: Advice) {

@@ -13,11 +13,11 @@ pub data Room {
 }
 
 pub fn Room.allows(self, outline: Outline, offset: Point) -> Bool {
-  @is_free(outline.moved(offset)) and not @is_blocked(outline, offset, 0)
+  @find_crowded(outline.moved(offset)) is none and not @is_blocked(outline, offset, 0)
 }
 
-fn Room.is_free(self, moved: Outline) -> Bool {
-  @taken.all(other => moved.is_clear_of(other, @aisle))
+fn Room.find_crowded(self, moved: Outline) -> Size? {
+  @taken.find_where(other => not moved.is_clear_of(other, @aisle))
 }
 
 // Whether the move goes more than about `depth` into a barrier, or behind an overheated wall.
@@ -39,8 +39,13 @@ pub type Access =
   | refused
   | closed  // it's refused, and so is every longer move along the same line
 
-pub fn Room.access(self, outline: Outline, offset: Point) -> Access {
-  if not @is_free(outline.moved(offset)) { return :refused }
+// The stack that refused one move usually refuses the next, so it's put first.
+pub fn Room.access(edit self, outline: Outline, offset: Point) -> Access {
+  if @find_crowded(outline.moved(offset)) is some(i) {
+    @taken.swap(0, i)
+    return :refused
+  }
+
   if not @is_blocked(outline, offset, 0) { return :allowed }
   if @is_blocked(outline, offset, wobble) { :closed } else { :refused }
 }

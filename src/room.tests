@@ -38,7 +38,8 @@ test "nothing is allowed beyond a closed step, and a nearer room allows the same
   for distance in step..=room.max_move by step {
     offset = offset_toward(direction, distance)
     is_allowed = room.allows(outline, offset)
-    access = room.near(outline, distance).access(outline, offset)
+    var near = room.near(outline, distance)
+    access = near.access(outline, offset)
     expect (access is :allowed) == is_allowed
     is_closed = is_closed or access is :closed
     expect not (is_closed and is_allowed)
@@ -46,7 +47,7 @@ test "nothing is allowed beyond a closed step, and a nearer room allows the same
 }
 
 test "a line is closed once the stack is well into a fence" {
-  room = Room {
+  var room = Room {
     barriers: [segment(1500, -9000, 1500, 9000)],
     overheated: [],
     taken: [],
