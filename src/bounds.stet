@@ -72,6 +72,9 @@ pub data Limits {
   bend: F32,   // the same from one row to another, for each square millimeter of their distance
 }
 
+// From one row to another, the heat can also dip under the straight line, by this many bends.
+pub const sag_per_bend: F32 = 5.0
+
 pub inline fn Source.limits(self, from: F64, to: F64) -> Limits {
   (start, end) = (most(from, @seen_from), least(to, @seen_to))
   (depth_a, depth_b) = (F32(@view.depth_at(start)), F32(@view.depth_at(end)))

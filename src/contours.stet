@@ -2,7 +2,7 @@
 // the heat only falls, so in each column it's enough to find the row where it drops past a level.
 import masks
 import ./canvas { Canvas, Layer, Shape }
-import ./glare { Glare, Heats, Strip }
+import ./glare { Glare, Heats, Row, Strip }
 import ./grid { Patch, Run }
 import ./heat { lanes }
 import ./search { Profile, lanes_over }
@@ -10,6 +10,10 @@ import ./search { Profile, lanes_over }
 // The points in each target's patch that are over the bar are painted on its layer.
 pub data Level { bar: F32, targets: List<Target> }
 pub data Target { layer: Layer, patch: Patch }
+
+fn Level.applies_to(self, columns: Run) -> Bool {
+  @targets.any(target => target.patch.columns.overlap(columns) is not none)
+}
 
 // The levels have to be in rising order.
 pub fn paint(edit canvases: [Canvas], glare: Glare, levels: [Level]) {
@@ -29,20 +33,15 @@ pub fn paint(edit canvases: [Canvas], glare: Glare, levels: [Level]) {
 }
 
 fn paint_strip(edit canvases: [Canvas], glare: Glare, strip: Strip, levels: [Level]) {
-  (rows, core) = (glare.grid.rows, glare.core)
-  low = strip.heats([F32(rows[core.first]); lanes])
-  high = if core.size() == 1 { low } else { strip.heats([F32(rows[core.last]); lanes]) }
-  ceilings = strip.ceilings(low, high, glare.rise(core))
+  (grid, core) = (glare.grid, glare.core)
+  (low, high) = strip.ends(grid, core)
+  ceilings = strip.ceilings(low.heats, high.heats, glare.rise(core))
   reached = levels[..levels.partition_point(level => lanes_over(ceilings, level.bar) != 0)]
   if reached.is_empty() { return }
 
-  var down = Slope(glare, strip, core.first, 0, low)
-  var up = Slope(glare, strip, core.last, rows.size - 1, high)
+  var down = Slope(low, strip.row(grid, 0)), up = Slope(high, strip.row(grid, grid.rows.size - 1))
   for level in reached {
-    if not level.targets.any(target => target.patch.columns.overlap(strip.columns) is not none) {
-      continue
-    }
-
+    if not level.applies_to(strip.columns) { continue }
     below = down.shape_over(edit canvases, glare, strip, level)
     above = up.shape_over(edit canvases, glare, strip, level)
     if core.size() <= 2 {
@@ -53,14 +52,65 @@ fn paint_strip(edit canvases: [Canvas], glare: Glare, strip: Strip, levels: [Lev
     }
   }
 
-  if core.size() <= 2 { return }
-
-  // Among rectangles at different heights, the heat may rise and fall any number of times.
-  for column in strip.columns.first..=strip.columns.last {
-    heats = glare.column_heats(column, core)
-    for level in reached {
-      paint_points(edit canvases, level, column, core.first, heats)
+  if core.size() > 2 {
+    var trace = Trace {
+      glare,
+      strip,
+      levels: reached.filter_map(level => if level.applies_to(strip.columns) {
+        Traced { level }
+      } else {
+        none
+      }),
     }
+
+    trace.reach(edit canvases, core.first, low.heats)
+    trace.cover(edit canvases, low, high)
+    trace.reach(edit canvases, core.last + 1, [0.0; lanes])
+  }
+}
+
+// Among rectangles at different heights, the heat may rise and fall any number of times. This goes
+// up through those rows, and skips any stretch in which no lane can cross a level.
+type Trace { glare: read Glare, strip: read Strip, levels: List<Traced> }
+
+// The lanes that are over a level, and the row since which each of them has been.
+data Traced { level: read Level, over: u16 = 0, since: [Size; lanes] = [0; lanes] }
+
+// Goes from just above `low` up to `high`.
+fn Trace.cover(edit self, edit canvases: [Canvas], low: Row, high: Row) {
+  rise = @glare.rise(Run { first: low.index, last: high.index })
+  if rise > 0.0 and @may_cross(low.heats, high.heats, rise) {
+    middle = @strip.row(@glare.grid, (low.index + high.index) / 2)
+    @cover(edit canvases, low, middle)
+    @cover(edit canvases, middle, high)
+  } else {
+    @reach(edit canvases, high.index, high.heats)
+  }
+}
+
+fn Trace.may_cross(self, low: Heats, high: Heats, rise: F32) -> Bool {
+  (floors, ceilings) = (@strip.floors(low, high, rise), @strip.ceilings(low, high, rise))
+  @levels.any(each => lanes_over(floors, each.level.bar) != lanes_over(ceilings, each.level.bar))
+}
+
+// Paints the stretches that end just below the row.
+fn Trace.reach(edit self, edit canvases: [Canvas], row: Size, heats: Heats) {
+  for edit each in @levels {
+    over = lanes_over(heats, each.level.bar)
+    if over == each.over { continue }
+
+    for lane in 0..@strip.columns.size() {
+      (was_over, is_over) = ((each.over >> lane) & 1 != 0, (over >> lane) & 1 != 0)
+      if is_over and not was_over { each.since[lane] = row }
+      if was_over and not is_over {
+        paint_column(edit canvases, each.level, @strip.column(lane), Run {
+          first: each.since[lane],
+          last: row - 1,
+        })
+      }
+    }
+
+    each.over = over
   }
 }
 
@@ -83,14 +133,14 @@ type Slope {
   cool: Marks,  // the first step that wasn't over the last level, or else `size`
 }
 
-fn Slope.new(glare: Glare, strip: Strip, start: Size, end: Size, first_heats: Heats) -> Slope {
-  size = i32((end - start).abs() + 1)
+fn Slope.new(first: Row, last: Row) -> Slope {
+  size = i32((last.index - first.index).abs() + 1)
   Slope {
-    start,
-    direction: if end < start { -1 } else { 1 },
+    start: first.index,
+    direction: if last.index < first.index { -1 } else { 1 },
     size,
-    first_heats,
-    last_heats: strip.heats([F32(glare.grid.rows[end]); lanes]),
+    first_heats: first.heats,
+    last_heats: last.heats,
     cool: Marks { steps: [size; lanes], heats: [F32.min_value(); lanes] },
   }
 }
@@ -236,16 +286,16 @@ fn paint_points(
   var row = first_row
   for run in heats.chunks_by(heat => heat > level.bar) {
     if run[0] > level.bar {
-      block = Patch {
-        columns: Run { first: column, last: column },
-        rows: Run { first: row, last: row + run.size - 1 },
-      }
-
-      for target in level.targets {
-        for edit canvas in canvases { canvas.paint(target.layer, block, target.patch) }
-      }
+      paint_column(edit canvases, level, column, Run { first: row, last: row + run.size - 1 })
     }
 
     row += run.size
+  }
+}
+
+fn paint_column(edit canvases: [Canvas], level: Level, column: Size, rows: Run) {
+  block = Patch { columns: Run { first: column, last: column }, rows }
+  for target in level.targets {
+    for edit canvas in canvases { canvas.paint(target.layer, block, target.patch) }
   }
 }

@@ -1,6 +1,6 @@
 // One fire as one wall sees it. This works out the heat at chosen points, with one column in each
 // lane of a vector, and says how hot the points between them can be.
-import ./bounds { Source, most }
+import ./bounds { Source, least, most, sag_per_bend }
 import ./grid { Grid, Run }
 import ./heat { add_heat, heat_from, lanes }
 import ./plan { Segment }
@@ -189,6 +189,29 @@ pub simd fn Strip.heats(self, heights: Heats) -> Heats {
   }
 
   total
+}
+
+// The heats in one row of a strip.
+pub data Row { index: Size, heats: Heats }
+
+pub fn Strip.row(self, grid: Grid, index: Size) -> Row {
+  Row { index, heats: @heats([F32(grid.rows[index]); lanes]) }
+}
+
+// The first and the last of the rows.
+pub fn Strip.ends(self, grid: Grid, rows: Run) -> (Row, Row) {
+  first = @row(grid, rows.first)
+  (first, if rows.size() == 1 { first } else { @row(grid, rows.last) })
+}
+
+// The least that each lane's own column can get between two rows.
+pub simd fn Strip.floors(self, low: Heats, high: Heats, rise: F32) -> Heats {
+  var floors = [F32(0); lanes]
+  for k in 0..lanes {
+    floors[k] = least(low[k], high[k]) - sag_per_bend * @bend[k] * rise * rise - 2.0 * @noise[k]
+  }
+
+  floors
 }
 
 // The most that any of each lane's columns can get, in two rows and between them. It holds beyond

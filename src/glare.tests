@@ -38,6 +38,20 @@ test "no point is over its lane's ceiling" (seed: u64, a: u16, b: u16, c: u16, d
   }
 }
 
+test "no point between two rows is under its lane's floor" (seed: u64, a: u16, c: u16, d: u16) {
+  scene = any_scene(seed, 16, 60)
+  grid = scene.grid
+  map = heat_map(grid, scene.rectangles)
+  glare = Glare(grid, scene.rectangles)
+  strip = Strip(glare, any_run(grid.whole().columns, a, 0))
+  rows = any_run(grid.whole().rows, c, d)
+  (low, high) = strip.ends(grid, rows)
+  floors = strip.floors(low.heats, high.heats, glare.rise(rows))
+  for k in 0..lanes {
+    expect map.slice(strip.column(k), rows).all(heat => heat >= floors[k])
+  }
+}
+
 test "a rectangle's heat is within its limits, and its noise has room to spare" (seed: u64) {
   scene = any_scene(seed, 8, 8)
   grid = scene.grid

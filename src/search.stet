@@ -2,7 +2,7 @@
 // time, and looks between two of them only if their ceiling is over the best that it has found.
 import masks
 import ./bounds { most }
-import ./glare { Glare, Heats, Strip }
+import ./glare { Glare, Heats, Row, Strip }
 import ./grid { Patch, Run }
 import ./heat { lanes }
 
@@ -35,9 +35,6 @@ fn just_under(heat: F32) -> F32 { F32.from_bits(heat.bits() - 1) }
 
 // A point is only of interest if its heat is over the `bar`.
 type Search { glare: read Glare, precision: Precision, bar: F32, best: Spot? }
-
-// The heats in one row of a strip.
-data Row { index: Size, heats: Heats }
 
 fn Search.cover(edit self, patch: Patch) {
   strip = Strip(@glare, patch.columns)
@@ -91,14 +88,14 @@ fn Search.cover_gaps(edit self, strip: Strip, rows: Run, ceilings: Heats) {
 }
 
 fn Search.visit(edit self, strip: Strip, index: Size) -> Row {
-  up = @glare.grid.rows[index]
-  heats = strip.heats([F32(up); lanes])
-  if lanes_over(heats, @bar) != 0 {
-    lane = highest_lane(heats)
-    @offer(Spot { along: @glare.grid.columns[strip.column(lane)], up, heat: heats[lane] })
+  row = strip.row(@glare.grid, index)
+  if lanes_over(row.heats, @bar) != 0 {
+    lane = highest_lane(row.heats)
+    (along, up) = (@glare.grid.columns[strip.column(lane)], @glare.grid.rows[index])
+    @offer(Spot { along, up, heat: row.heats[lane] })
   }
 
-  Row { index, heats }
+  row
 }
 
 fn Search.offer(edit self, spot: Spot) {
@@ -147,13 +144,11 @@ pub type Profile { pub readonly columns: Run, start: Size, step: Int, ceilings: 
 pub fn Profile.of(glare: Glare, bar: F32) -> Profile? {
   if glare.ceiling() <= bar { return none }
 
-  (rows, core) = (glare.grid.rows, glare.core)
   var columns = glare.grid.whole().columns
   loop {
     strip = Strip(glare, columns)
-    low = strip.heats([F32(rows[core.first]); lanes])
-    high = if core.size() == 1 { low } else { strip.heats([F32(rows[core.last]); lanes]) }
-    ceilings = strip.ceilings(low, high, glare.rise(core))
+    (low, high) = strip.ends(glare.grid, glare.core)
+    ceilings = strip.ceilings(low.heats, high.heats, glare.rise(glare.core))
     hot = lanes_over(ceilings, bar)
     if hot == 0 { return none }
 
