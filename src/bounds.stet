@@ -85,21 +85,23 @@ pub inline fn Source.limits(self, from: F64, to: F64) -> Limits {
   glow_cosine = least(most(depth_a, depth_b).abs() * closeness, 1.0)
   power = if start <= end { @power * margin } else { 0.0 }
   head_on = power * least(@area * closeness * closeness, 1.0) * wall_cosine
-  angles = least(@perimeter * closeness, F32(tau))
   reach = F32(end - start) * closeness
 
   // The heat drops to zero where the rectangle is seen edge on, a little before it truly would.
   drop = power * wall_cosine * F32(2.0 * edge_on) * closeness
   Limits {
     heat: head_on * glow_cosine,
-    noise: power * (@error * angles * F32(1.0 / tau) + @blur * closeness),
+    noise: if start <= end { @noise(closeness) } else { 0.0 },
     bulge: head_on * (F32(@view.direction.y.abs()) + glow_cosine / 2.0) * reach * reach + drop,
     bend: head_on * glow_cosine / 2.0 * closeness * closeness,
   }
 }
 
-// The noise at any point that's at least a millimeter from the rectangle.
-pub fn Source.noise_a_millimeter_off(self) -> F32 { @power * margin * (@error + @blur) }
+// The noise at any point that's at least 1 / `closeness` from the rectangle.
+pub inline fn Source.noise(self, closeness: F32) -> F32 {
+  angles = least(@perimeter * closeness, F32(tau))
+  @power * margin * (@error * angles * F32(1.0 / tau) + @blur * closeness)
+}
 
 // The least that the computed heat can be over a stretch of a wall. It may be negative.
 pub fn Source.floor(self, from: F64, to: F64, wall_height: F64) -> F64 {

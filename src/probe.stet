@@ -55,10 +55,9 @@ data Bearing {
   wall: Size,
   east: Vec2<F64>,  // a millimeter's move in that direction
   north: Vec2<F64>,
-  views: List<View>,  // of whole rectangles, even if they're behind the wall
-  center: F64,        // how far along the wall the fire is
-  level: Int,         // the row that's level with the middle of its first rectangle
-  noise: F32,         // the most that a heat can be off by, wherever the fire goes
+  sources: List<Source>,  // of whole rectangles, even if they're behind the wall
+  center: F64,            // how far along the wall the fire is
+  level: Int,             // the row that's level with the middle of its first rectangle
 }
 
 // A sampled point of a bearing's wall. It's too hot if its heat is over the bar.
@@ -148,23 +147,21 @@ fn Probe.opposite(self, index: Size, offsets: Offsets) -> Witness {
 
 // Has a bit for each offset at which the witness is surely too hot.
 fn Probe.hot_lanes(self, witness: Witness, offsets: Offsets) -> u16 {
-  bearing = @bearings[witness.bearing]
-  heats = bearing.heats(F64(witness.along), F32(witness.up), offsets)
-
-  // These heats and a full map's may each be off by the noise.
-  lanes_over(heats, witness.bar + 2.0 * bearing.noise)
+  floors = @bearings[witness.bearing].floors(F64(witness.along), F32(witness.up), offsets)
+  lanes_over(floors, witness.bar)
 }
 
-// The heat at one point, with the fire at each offset. It leaves out a rectangle that's within
-// about a millimeter of the wall, or that has the point so near its plane.
-simd fn Bearing.heats(self, along: F64, up: F32, offsets: Offsets) -> Heats {
+// The least that a full map can have at one point, with the fire at each offset. It leaves out a
+// rectangle that's within about a millimeter of the wall, or that has the point so near its plane.
+simd fn Bearing.floors(self, along: F64, up: F32, offsets: Offsets) -> Heats {
   var x = [0.0; lanes], y = [0.0; lanes], total = [F32(0); lanes]
   for k in 0..lanes {
     x[k] = @east.x * offsets.x[k] + @north.x * offsets.y[k]
     y[k] = @east.y * offsets.x[k] + @north.y * offsets.y[k]
   }
 
-  for seen in @views {
+  for source in @sources {
+    seen = source.view
     (depth, farthest) = (seen.depth_at(along), most(seen.left.y, seen.right.y))
     counts = masks.bitmask_x16(k => {
       (depth + x[k] * seen.direction.y - y[k] * seen.direction.x > 1.0)
@@ -181,8 +178,11 @@ simd fn Bearing.heats(self, along: F64, up: F32, offsets: Offsets) -> Heats {
         right: in_front(seen.right + shift, run),
       }
 
-      heat = heat_from(moved, moved.sight(along), up)
-      total[k] += if (counts >> k) & 1 != 0 { heat } else { 0.0 }
+      distance = most(moved.depth_at(along), least(moved.left.y, moved.right.y))
+
+      // This heat and a full map's may each be off by the noise.
+      floor = heat_from(moved, moved.sight(along), up) - 2.0 * source.noise(1.0 / F32(distance))
+      total[k] += if (counts >> k) & 1 != 0 { floor } else { 0.0 }
     }
   }
 
@@ -215,8 +215,7 @@ fn Probe.bearing_of(edit self, index: Size) -> Size {
     north: in_frame(wall.line, point(0, 1)),
     center: views.sum(seen => seen.left.x + seen.right.x) / F64(2 * views.size),
     level: rows[rows[1..].partition_point(at => 2 * at <= views[0].middle)],
-    noise: views.sum(seen => Source(seen, extent, views.size).noise_a_millimeter_off()),
-    views,
+    sources: views.map(seen => Source(seen, extent, views.size)),
   })
 
   @bearings.size - 1

@@ -1,7 +1,7 @@
 import ./heat { heat_map }
 import ./scenes { any_scene }
 
-test "a witness is never much hotter than a full map has it" (seed: u64, east: i8, north: i8) {
+test "a witness is never hotter than a full map has it" (seed: u64, east: i8, north: i8) {
   if east == 0 and north == 0 { return }
   scene = any_scene(seed, 6, 4)
   (grids, direction) = ([scene.grid], point(east, north))
@@ -16,8 +16,8 @@ test "a witness is never much hotter than a full map has it" (seed: u64, east: i
 
   for column, along in grids[0].columns {
     for row, up in grids[0].rows {
-      heats = bearing.heats(F64(along), F32(up), offsets)
-      for k, map in maps { expect heats[k] <= map.at(column, row) + bearing.noise / 2.0 }
+      floors = bearing.floors(F64(along), F32(up), offsets)
+      for k, map in maps { expect floors[k] <= map.at(column, row) }
     }
   }
 }
