@@ -6,9 +6,6 @@ import ./heat { lanes }
 
 pub type Layer = Int where 0 <= it < 8
 
-// A layer's bits for 64 pixels of one column, counted from the bottom, for each layer.
-type Word = [u64; 8]
-
 // How the sampled positions along one side of a wall lie under the pixels. A gap is the stretch
 // from one position to the next, and is numbered as the first of them.
 pub type Axis {
@@ -63,15 +60,23 @@ pub fn Axis.covering(self, pixels: Run) -> List<Size> {
 pub type Canvas {
   pub readonly across: Axis,
   pub readonly up: Axis,
-  words: List<Word>,  // a row of words after another
+  layer_count: Size,
+  words: List<u64>,  // rows of words from the bottom up, for one layer after another
 }
 
-pub fn Canvas.new(grid: Grid, width: Int, height: Int) -> Canvas {
+// A word has a layer's bits for 64 pixels of one column.
+pub fn Canvas.new(grid: Grid, width: Int, height: Int, layer_count: Size = 8) -> Canvas {
   Canvas {
     across: Axis(grid.columns, width),
     up: Axis(grid.rows, height),
-    words: List.filled(width * height.ceil_div(64), [u64(0); 8]),
+    layer_count,
+    words: List.filled(layer_count * height.ceil_div(64) * width, u64(0)),
   }
+}
+
+// Where a row of words starts.
+inline fn Canvas.start(self, layer: Int, row: Int) -> Int {
+  (layer * ((@up.runs.size + 63) / 64) + row) * @across.runs.size
 }
 
 // Paints the points of the block that are in `within`, on the pixels that overlap `within`.
@@ -132,19 +137,19 @@ pub fn Canvas.paint_shape(edit self, layer: Layer, shape: Shape, within: Patch) 
 inline fn Canvas.set(edit self, layer: Layer, x: Int, ys: Run) {
   var bits = u64.max_value() <<% (ys.first % 64)
   for row in ys.first / 64..ys.last / 64 {
-    @words[row * @across.runs.size + x][layer] |= bits
+    @words[@start(layer, row) + x] |= bits
     bits = u64.max_value()
   }
 
   bits &= u64.max_value() >> (63 - ys.last % 64)
-  @words[ys.last / 64 * @across.runs.size + x][layer] |= bits
+  @words[@start(layer, ys.last / 64) + x] |= bits
 }
 
 // Calls `visit`, from the bottom up, with each row in which any of the pixel columns is unpainted.
 pub inline fn Canvas.each_blank(self, layer: Layer, xs: Run, visit: fn(Size)) {
   for row in 0..@up.runs.size.ceil_div(64) {
     var blank: u64 = 0
-    for x in xs.first..=xs.last { blank |= ~@words[row * @across.runs.size + x][layer] }
+    for x in xs.first..=xs.last { blank |= ~@words[@start(layer, row) + x] }
     each_bit(blank & @in_use(row), bit => visit(64 * row + bit))
   }
 }
@@ -167,16 +172,22 @@ pub data Change { x: u16, y: u16, layers: u8 }
 // Returns them in the order of reading, with y counted from the top.
 pub simd fn Canvas.changes(self) -> List<Change> {
   (width, height) = (@across.runs.size, @up.runs.size)
-  var found = List<Change>()
+  var found = List<Change>(), changed = List.filled(width, u64(0))
   for row in 0..height.ceil_div(64) {
-    words = @words[row * width..(row + 1) * width]
-    for x, word in words {
-      var changed = if x == 0 { @in_use(row) } else { 0 }
-      before = words[max(x - 1, 0)]
-      for layer in 0..8 { changed |= word[layer] ^ before[layer] }
-      each_bit(changed, bit => {
+    changed.fill(0)
+    changed[0] = @in_use(row)
+    for layer in 0..@layer_count {
+      words = @words[@start(layer, row)..@start(layer, row) + width]
+      for x in 1..width { changed[x] |= words[x] ^ words[x - 1] }
+    }
+
+    for x, bits in changed {
+      each_bit(bits, bit => {
         var layers: u8 = 0
-        for layer in 0..8 { layers |= u8((word[layer] >> (bit & 63)) & 1) << layer }
+        for layer in 0..@layer_count {
+          layers |= u8((@words[@start(layer, row) + x] >> bit) & 1) << layer
+        }
+
         found.push(Change { x: u16(x), y: u16(height - 1 - 64 * row - bit), layers })
       })
     }

@@ -108,11 +108,20 @@ fn cut_at_edges(spans: [Span]) -> List<Span> {
 
 // Divides each strip evenly.
 fn positions(strips: [Span], spacing: Int) -> List<Int> {
-  var found: List<Int> = [0]
+  var found = List<Int>()
+  found.reserve(1 + strips.sum(strip => strip.size().ceil_div(spacing)))
+  found.push(0)
   for strip in strips {
+    // The nth point is at size * n / steps, which this works out with no more division.
     steps = strip.size().ceil_div(spacing)
-    for step in 1..steps {
-      found.push(strip.low + Int(i128(strip.size()) * step / steps))
+    (stride, excess) = (strip.size() / steps, strip.size() % steps)
+    var at = strip.low, owed = 0
+    for _ in 1..steps {
+      owed += excess
+      carry = Int(owed >= steps)
+      owed -= carry * steps
+      at += stride + carry
+      found.push(at)
     }
 
     found.push(strip.high)

@@ -7,6 +7,12 @@ test "a bare wall is sampled evenly, out to its edges" {
   expect grid.surfaces.map(surface => surface.name) == [none]
 }
 
+test "a strip that doesn't divide evenly has its points rounded down" (length: u16, spacing: u8) {
+  if length == 0 or spacing == 0 { return }
+  columns = Grid(wall(segment(0, 0, length, 0), 1), spacing).columns
+  expect columns == List.filled_by(columns.size, i => length * i / (columns.size - 1))
+}
+
 test "a part that's smaller than the spacing has points at its corners" {
   vent = window(span(410, 20), span(700, 1))
   grid = Grid(wall(segment(0, 0, 1000, 0), 1000, parts: [vent]), 5000)

@@ -4,6 +4,7 @@ import io
 import system
 import ./maps
 import ./report
+import ./site { Site }
 import ./site_file
 import ./survey { Survey }
 import ./text_map
@@ -24,12 +25,7 @@ type Failure = bad_input(Text) | write_failed(Text)
 // Returns whether every wall passes.
 fn run(options: Options) -> Bool {
   check_paths(options)
-  bytes = io.reader_or_stdin(options.site.path()).read_all() catch e {
-    fail Failure.bad_input("{e}")
-  }
-
-  source = bytes.utf8() else fail Failure.bad_input("the site file isn't UTF-8")
-  site = site_file.parse(source) catch e { fail Failure.bad_input(e.message) }
+  site = read_site(options.site)
   found = Survey.of(site)
 
   // This comes first, since a reader that goes away, as `head` does, ends the program.
@@ -49,6 +45,12 @@ fn run(options: Options) -> Bool {
   }
 
   found.is_safe()
+}
+
+fn read_site(file: cli.FileOrDash) -> Site {
+  bytes = io.reader_or_stdin(file.path()).read_all() catch e { fail Failure.bad_input("{e}") }
+  source = bytes.utf8() else fail Failure.bad_input("the site file isn't UTF-8")
+  site_file.parse(source) catch e { fail Failure.bad_input(e.message) }
 }
 
 fn check_paths(options: Options) {

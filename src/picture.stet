@@ -69,7 +69,8 @@ pub fn draw(grid: Grid, fires: [Lighting], frames: [Frame]) -> List<Picture> {
     }
   }
 
-  var canvases = frames.map(frame => Canvas(grid, frame.width, frame.height))
+  last_layer = if strong.is_empty() { faint.layer } else { over_limit }
+  var canvases = frames.map(frame => Canvas(grid, frame.width, frame.height, last_layer + 1))
   for edit canvas in canvases {
     match light {
       :everywhere => canvas.paint(faint.layer, grid.whole(), grid.whole())

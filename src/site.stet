@@ -79,7 +79,16 @@ pub fn Site.fires(self) -> List<Fire> {
 // Something that a stack can't stand across or be moved through.
 pub data Barrier { name: Text, line: Segment }
 
-pub fn Site.barrier_lines(self) -> List<Segment> { @barriers().map(barrier => barrier.line) }
+// The lines of `barriers`, without the cost of their names.
+pub fn Site.barrier_lines(self) -> List<Segment> {
+  var lines = @walls.map(wall => wall.line)
+  for building in @buildings {
+    for glow in building.rectangles { lines.push(glow.line) }
+  }
+
+  for fence in @fences { lines.push(fence.line) }
+  lines
+}
 
 pub fn Site.barriers(self) -> List<Barrier> {
   var found = @walls.map(wall => Barrier { name: wall.name, line: wall.line })

@@ -33,7 +33,7 @@ pub fn shapes(site: Site, survey: Survey, width: Int, height: Int) -> Html {
 
 fn landmarks(site: Site, survey: Survey) -> List<Point> {
   var points = List<Point>()
-  for barrier in site.barriers() { points.extend([barrier.line.left, barrier.line.right]) }
+  for line in site.barrier_lines() { points.extend([line.left, line.right]) }
   for stack in site.stacks { points.extend(stack.outline.corners) }
   for finding in survey.findings {
     if finding.advice is some(:move(_, to)) { points.extend(to.corners) }

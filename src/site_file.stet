@@ -18,7 +18,7 @@ type Heat = F64 where 0.01 <= it <= 1000.0, "must be from 0.01 to 1,000 kW/m²"
 type Name = Text where is_name(it), "must be one line that isn't blank"
 
 fn is_name(text: Str) -> Bool {
-  not text.is_blank() and not text.char_list().any(c => c < ' ' or c.is_unsafe_to_print())
+  not text.is_blank() and not text.chars.any(c => c < ' ' or c.is_unsafe_to_print())
 }
 
 table Compass | toward: Point {
@@ -109,7 +109,7 @@ pub fn parse(source: Str) -> Site fails Mistake {
 }
 
 fn check_whole(whole: Site) {
-  fires = whole.fires().map(fire => copy fire.name())
+  fires = whole.stacks.map(stack => stack.name) + whole.buildings.map(building => building.name)
   if whole.walls.is_empty() { fail mistake("walls", "there has to be at least one") }
   if fires.is_empty() {
     fail mistake("stacks and buildings", "there has to be at least one")
@@ -119,11 +119,11 @@ fn check_whole(whole: Site) {
   check_names("stacks and buildings", fires)
 
   // The points of a wall that are inside a stack see only the backs of its sides, and would pass.
-  barriers = whole.barriers()
+  lines = whole.barrier_lines()
   for stack in whole.stacks {
-    if barriers.first_where(each => stack.outline.runs_into(each.line, point(0, 0))) is some(hit) {
-      fail mistake("stack \"{stack.name}\"", "it overlaps \"{hit.name}\", which it may only touch")
-    }
+    hit = lines.find_where(line => stack.outline.runs_into(line, point(0, 0))) else continue
+    name = copy whole.barriers()[hit].name
+    fail mistake("stack \"{stack.name}\"", "it overlaps \"{name}\", which it may only touch")
   }
 
   if whole.walls.sum(wall => grid.point_count(wall, whole.spacing)) > max_points {
