@@ -172,11 +172,11 @@ fn Slope.shape_over(
 simd fn Slope.find_edge(edit self, positions: [Int], strip: Strip, bar: F32) -> u16 {
   var hot = Marks { steps: [-1; lanes], heats: [F32.max_value(); lanes] }, cool = copy @cool
   inner = Marks { steps: [0; lanes], heats: @first_heats }
-  outer = Marks { steps: [@size -% 1; lanes], heats: @last_heats }
+  outer = Marks { steps: [@size - 1; lanes], heats: @last_heats }
   narrow(edit hot, edit cool, inner, bar)
   narrow(edit hot, edit cool, outer, bar)
   var before = copy hot, latest = copy cool, tries = 0
-  while masks.bitmask_x16(k => cool.steps[k] -% hot.steps[k] > 1) != 0 {
+  while masks.bitmask_x16(k => cool.steps[k] - hot.steps[k] > 1) != 0 {
     var steps = [i32(0); lanes], heights = [F32(0); lanes]
     for k in 0..lanes {
       guess = secant(before, latest, k, bar)
@@ -184,10 +184,10 @@ simd fn Slope.find_edge(edit self, positions: [Int], strip: Strip, bar: F32) -> 
       step = if is_fair {
         i32(guess.to_int_clamped(0, i32.max_value()))
       } else {
-        (hot.steps[k] +% cool.steps[k]) >> 1
+        (hot.steps[k] + cool.steps[k]) >> 1
       }
 
-      steps[k] = max(min(max(step, hot.steps[k] +% 1), cool.steps[k] -% 1), 0)
+      steps[k] = max(min(max(step, hot.steps[k] + 1), cool.steps[k] - 1), 0)
     }
 
     for k in 0..lanes {
@@ -261,7 +261,7 @@ simd fn Slope.shape(self, columns: Run, counts: Steps) -> Shape {
   start = i32(@start)
   var shape = Shape { columns, low: [0; lanes], high: [0; lanes] }
   for k in 0..lanes {
-    end = start +% (counts[k] -% 1) *% @direction
+    end = start + (counts[k] - 1) * @direction
     shape.low[k] = if counts[k] > 0 { min(start, end) } else { i32.max_value() }
     shape.high[k] = if counts[k] > 0 { max(start, end) } else { -1 }
   }

@@ -1,4 +1,3 @@
-import arrays
 import ./heat { heat_map }
 import ./plain
 import ./scenes { any_scene }
@@ -14,7 +13,9 @@ test "a strip has the full map's heat, to the last bit" (seed: u64, a: u16, b: u
   map = heat_map(grid, scene.rectangles)
   glare = Glare(grid, scene.rectangles)
   strip = Strip(glare, any_run(grid.whole().columns, a, b))
-  heats = strip.heats(arrays.filled_by(k => F32(grid.rows[k % grid.rows.size])))
+  var heights = [F32(0); lanes]
+  for k in 0..lanes { heights[k] = F32(grid.rows[k % grid.rows.size]) }
+  heats = strip.heats(heights)
   for k in 0..lanes {
     expect heats[k].bits() == map.at(strip.column(k), k % grid.rows.size).bits()
   }

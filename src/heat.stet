@@ -22,7 +22,8 @@ pub fn HeatMap.slice(self, column: Size, rows: Run) -> [F32] {
   @values[column * @stride + rows.first..column * @stride + rows.last + 1]
 }
 
-// The heat that the rectangles cast when they all glow at once.
+// The heat that the rectangles cast when they all glow at once. This defines every answer, and the
+// claims and tests go by it. The command itself works out only the points that can matter.
 pub fn heat_map(grid: Grid, rectangles: [Rectangle]) -> HeatMap {
   // A wall that faces away from a fire receives exactly zero from it.
   claim if every glow in rectangles { faces_away(grid.wall.line, glow.line) } {

@@ -13,8 +13,8 @@ const compass_points = 16
 // Most moves are short, so the search starts with only what's in the way within this distance.
 const first_reach = 8 * batch
 
-// The search's shortcuts aren't trusted: its answer is checked afresh, at every point of every
-// wall.
+// The search's witnesses and its narrowed room aren't trusted: its answer is checked afresh,
+// against every wall and the whole room.
 pub fn suggest(stack: Stack, grids: [Grid], room: Room) -> Point? {
   claim if result is some(offset) { exposure.passes(grids, stack.moved(offset).rectangles()) }
 

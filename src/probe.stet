@@ -57,7 +57,7 @@ data Bearing {
   north: Vec2<F64>,
   sources: List<Source>,  // of whole rectangles, even if they're behind the wall
   center: F64,            // how far along the wall the fire is
-  level: Int,             // the row that's level with the middle of its first rectangle
+  level: Int,             // the height of the row that's level with the first one's middle
 }
 
 // A sampled point of a bearing's wall. It's too hot if its heat is over the bar.

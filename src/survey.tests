@@ -2,7 +2,9 @@ import random
 import ./full_maps
 import ./plain
 import ./plan { point }
+import ./report { heat_text }
 import ./samples { glow, segment, span, stack, wall, window }
+import ./site_file
 import ./site { Barrier, Building, Stack, Wall }
 
 // An L of walls, with stacks at random in the fenced yard in front of them.
@@ -135,4 +137,53 @@ test "a wall's map has the worst of the fires, and not their sum" {
   }
 
   expect F64(found.peak(0)).to_fixed(1) == worst.to_fixed(1)
+}
+
+const depot: [u8] = embed "../examples/depot.json"
+
+// The end of a warehouse from test/estate.py. Its own windows cast nothing on it but rounding.
+const gable = `
+  {
+    "spacing": 0.05,
+    "materials": {"panel": 15, "glass": 10},
+    "walls": [
+      {"name": "East", "left": [451099.797, 286993.631], "right": [451102.345, 287033.55],
+       "facing": "east", "height": 12, "material": "panel", "parts": [
+        {"name": "Window", "along": 2, "sill": 1.05, "width": 2, "height": 1.5, "material": "glass"}
+      ]}
+    ],
+    "stacks": [
+      {"name": "Pallets", "flame_height": 7.3, "power": 100, "corners": [[451101.05, 286997.559],
+       [451101.368, 287002.549], [451105.36, 287002.294], [451105.042, 286997.304]]}
+    ],
+    "buildings": [
+      {"name": "Warehouse", "rectangles": [
+        {"left": [451099.924, 286995.627], "right": [451100.052, 286997.623], "facing": "east",
+         "base": 1.05, "height": 1.5, "power": 168},
+        {"left": [451101.155, 287014.908], "right": [451101.282, 287016.904], "facing": "east",
+         "base": 1.05, "height": 1.5, "power": 168}
+      ]}
+    ]
+  }
+  `
+
+test "real sites have the findings and the pictures that full maps give" {
+  set_time_limit(120s)
+  site = site_file.parse(each(depot.utf8() else "", gable))
+  found = Survey.of(site)
+  frame = Frame { width: 220, height: 70 }
+  for i, grid in found.grids {
+    for finding in found.findings {
+      expect (finding.harm_to(i).map(harm => copy harm.weaknesses) else [])
+        == full_maps.weaknesses(grid, finding.rectangles)
+      expect heat_text(finding.peaks[i]) == heat_text(full_maps.peak(grid, finding.rectangles))
+    }
+
+    expected = full_maps.pixels(grid, found.findings.map(finding => finding.rectangles), frame)
+    found.pictures(i, [frame])[0].each_stroke(stroke => {
+      expect expected[stroke.y][stroke.x..stroke.x + stroke.size].all(
+        pixel => pixel == stroke.pixel
+      )
+    })
+  }
 }
