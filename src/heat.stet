@@ -5,7 +5,7 @@
 // rectangle needn't be cut into pieces, and the answer is as good close up as it is far away.
 import math { pi }
 import ./grid { Grid, Run }
-import ./site { Rectangle }
+import ./site { Rectangle, Wall }
 import ./view { Sight, Upright, View, faces_away, views }
 
 pub const lanes = 16
@@ -42,6 +42,16 @@ pub fn heat_map(grid: Grid, rectangles: [Rectangle]) -> HeatMap {
   }
 
   HeatMap { values, stride }
+}
+
+// What `heat_map` gives for one point, to the last bit.
+pub fn heat_at(wall: Wall, rectangles: [Rectangle], along: Int, up: Int) -> F32 {
+  var total = F32(0)
+  for seen in views(wall, rectangles) {
+    if seen.sight_from(along) is some(sight) { total += heat_from(seen, sight, F32(up)) }
+  }
+
+  total
 }
 
 pub simd fn add_heat(seen: View, columns: [Int], heights: [F32], edit band: [F32]) {

@@ -2,7 +2,6 @@ import random
 import ./plain
 import ./plan { Segment, point }
 import ./samples { glow, segment, span, stack, wall }
-import ./site { Wall }
 
 // Faces south.
 fn long_wall() -> Grid { Grid(wall(segment(0, 0, 10_000, 0), 4000), 1000) }
@@ -14,6 +13,7 @@ fn expect_agreement(grid: Grid, rectangles: [Rectangle]) {
   for column, along in grid.columns {
     for row, up in grid.rows {
       expect map.at(column, row) >= 0.0
+      expect map.at(column, row) == heat_at(grid.wall, rectangles, along, up)
       expect F64(map.at(column, row))
         .is_near(plain.heat(grid.wall, rectangles, along, up), tolerance)
     }

@@ -8,7 +8,7 @@ import ./bounds { Source, least, most }
 import ./exposure { HotPoint, hot_point }
 import ./glare { Heats }
 import ./grid { Grid }
-import ./heat { heat_from, lanes }
+import ./heat { heat_at, heat_from, lanes }
 import ./plan { Point, point }
 import ./room { Access }
 import ./search { lanes_over, rounded_down }
@@ -102,7 +102,9 @@ pub fn Probe.first_pass(
       :closed => return :closed
       :refused => {}
       :allowed => {
-        witness = @find_witness(offset) else return :passes(first + lane * step)
+        moved = @rectangles.map(glow => glow.moved(offset))
+        if @is_latest_hot(moved) { continue }
+        witness = @find_witness(moved) else return :passes(first + lane * step)
         @witnesses.truncate(witness_count - 1)
         @witnesses.insert(0, witness)
         open &= ~@hot_lanes(witness, offsets)
@@ -195,9 +197,14 @@ inline fn in_front(end: Vec2<F64>, run: F64) -> Vec2<F64> {
   vec2(end.x - behind * run, end.y - behind)
 }
 
-// A point that's too hot with the fire at the offset. It looks first at the wall that failed last.
-fn Probe.find_witness(edit self, offset: Point) -> Witness? {
-  moved = @rectangles.map(glow => glow.moved(offset))
+// This has none of the floors' blind spots, so it can rule out a fire that's touching the wall.
+fn Probe.is_latest_hot(self, moved: [Rectangle]) -> Bool {
+  latest = @witnesses.first() else return false
+  heat_at(@grids[@bearings[latest.bearing].wall].wall, moved, latest.along, latest.up) > latest.bar
+}
+
+// A point that the moved fire makes too hot. It looks first at the wall that failed last.
+fn Probe.find_witness(edit self, moved: [Rectangle]) -> Witness? {
   first = @witnesses.first().map(latest => @bearings[latest.bearing].wall) else 0
   HotPoint { wall, spot, limit } = try hot_point(@grids, first, moved)
   Witness { bearing: @bearing_of(wall), along: spot.along, up: spot.up, bar: rounded_down(limit) }
