@@ -6,6 +6,9 @@
   as one.
 - **Is every fire and wall upright?** They're taken to be. Roofs, skylights and flames that lean in
   the wind can't be entered.
+- **Does every point's heat have to be worked out, or is a bound enough?** SPEC.md says that the
+  heat is estimated at every point. A bound is taken to be enough for a point that can't affect any
+  answer, including in the recheck of a move.
 
 ## Rules that must always hold
 1. A wall that faces away from a fire receives exactly zero from it.
@@ -18,6 +21,7 @@
 5. I'm never told to move a stack through a wall or a fence, or onto another stack.
 6. A site file that's malformed or contradicts itself is refused with a reason. It's never reported
    as a safe site.
+7. Every finding and every pixel is what working out the heat at every sampled point would give.
 
 ## Other rules
 - Lengths are rounded to millimeters as they're read.

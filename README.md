@@ -53,32 +53,50 @@ is the emissive power. A wall, a stack or a rectangle may have a `base`, if it i
 ## How it works, and how fast
 
 A point receives each rectangle's power times its view factor, which Lambert's formula gives from
-the rectangle's four edges. src/heat.stet works that out for 16 points at a time, on all cores.
+the rectangle's four edges. src/heat.stet works that out for 16 points at a time. With AVX-512, a
+point takes about 3 ns for each rectangle, and the plain version takes about 250.
 
-On one core with AVX-512, a point takes about 3 ns for each rectangle, and the plain version takes
-about 250. On four cores, the example takes under 10 ms. An estate of 40 walls, with 100 stacks that
-all have to move, takes under 3 s. So does a wall with the most points allowed, 200 million, which
-needs 1.6 GB.
+Every answer is the one that a full map would give, with the heat worked out at every sampled point.
+But most points can't affect any answer, so the command only bounds their heat, with room for
+rounding, and works out the rest.
+
+| To find | It | In src/ |
+|-|-|-|
+| how hot a point can be | limits how sharply the heat can bend between two that it has worked out | bounds, glare |
+| the hottest point of a surface | tries 16 columns, and looks between two only if a hotter point could be there | search, exposure |
+| a move or a separation | rules out 16 steps at a time by one likely hot point | probe, moves |
+| a map's bands | finds the row where the heat drops past each level, in 16 columns at a time | contours |
+| which pixels get any heat | tries one point in each, unless a bound settles it | faint |
+
+Fires and walls are shared among the cores. On four of them:
+
+| Site | Time | Memory |
+|-|-|-|
+| The example | 3 ms | 4 MB |
+| test/estate.py's 48 walls and 108 fires at 5 cm, with the maps and a 4 MB drawing | 30 ms | 7.5 MB |
+| A wall with the most points allowed, 200 million, with its drawing | 30 ms | 4 MB |
+
+About 6 ms of the estate's time is the wait for its drawing to reach the disk.
 
 ## What's proved, and what's tested
 
-**Proved**
-- If all of a fire's rectangles are behind a wall, every value in its heat map of that wall is
-  exactly zero.
-- Given a wall's heat map and sample points, each surface that has a point over its limit is listed
-  as vulnerable, and no other is.
+**Proved.** If all of a fire's rectangles are behind a wall, the peak heat that's found for that
+wall is exactly zero. So is every value in a full map of it.
 
-**Checked on every run.** Before a move is offered, the heat is mapped afresh on every wall, and has
-to pass at every sampled point. The move also has to be clear of walls, fences and other stacks.
-It's proved that the search can't return a move that fails those checks.
+**Checked on every run.** Before a move is offered, every wall is checked afresh, and every sampled
+point has to pass, by its own heat or by a bound on it. The move also has to be clear of walls,
+fences and other stacks. It's proved that the search can't return a move that fails those checks.
 
 **Only tested**
+- The bounds hold. So the vulnerable surfaces, their hottest points, the peaks, the check of a move
+  and the pixels are those that full maps give (src/full_maps.tests), on real and generated sites.
 - The SIMD heat agrees with a plain F64 version (src/plain.tests), to within 0.001% of the power of
   each rectangle, on sites from millimeters to kilometers across. It also matches published view
   factors, and the plain version matches a sum over small pieces.
 - The sample points cover every part, however small.
 - The geometry that decides whether a move is clear, and that the search is given every wall, fence
-  and stack. Suggested positions are also tested against the plain version.
+  and stack, and that two stacks aren't sent to the same ground. Suggested positions are also
+  tested against the plain version.
 - The search finds the shortest of the moves that it tries, and the separations match the textbook
   formula.
 - Reading the site file, the report and the drawings.

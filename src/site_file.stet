@@ -5,7 +5,7 @@ import ./grid
 import ./plan { Outline, Point, Segment, point }
 import ./site { Barrier, Building, Material, Part, Rectangle, Site, Span, Stack, Wall }
 
-// A point takes about 8 bytes, so this keeps a slip in `spacing` from using up all the memory.
+// This keeps a slip in `spacing` from using up all the time and memory.
 const max_points = 200_000_000
 
 // The coordinates of a national grid or of UTM fit.
