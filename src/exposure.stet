@@ -23,6 +23,11 @@ pub spec fn is_safe(surface: Surface, map: HeatMap) -> Bool {
   every patch in surface.patches { is_cool(patch, map, surface.material.limit) }
 }
 
+// The bounds only hold for what a site file may have.
+pub spec fn is_possible(grids: [Grid], rectangles: [Rectangle]) -> Bool {
+  (every grid in grids { grid.is_sound() }) and every glow in rectangles { glow.is_in_range() }
+}
+
 // The most heat on the wall, as nearly as a report gives it. The true peak is never less, and is
 // at most 0.1 more. It's zero only if every point's heat is.
 pub fn peak(grid: Grid, rectangles: [Rectangle]) -> F32 {
@@ -45,7 +50,7 @@ pub fn peak(grid: Grid, rectangles: [Rectangle]) -> F32 {
 pub fn may_exceed(found: F32, limit: F64) -> Bool { found > 0.0 and F64(found) + 0.1001 > limit }
 
 pub fn passes(grids: [Grid], rectangles: [Rectangle]) -> Bool {
-  tested claim if every grid in grids { grid.is_sound() } {
+  tested claim if is_possible(grids, rectangles) {
     result == every grid in grids {
       every surface in grid.surfaces { is_safe(surface, heat_map(grid, rectangles)) }
     }
@@ -86,14 +91,14 @@ fn hot_point_of(grids: [Grid], wall: Size, rectangles: [Rectangle]) -> HotPoint?
 
 pub fn weaknesses(grid: Grid, rectangles: [Rectangle]) -> List<Weakness> {
   // Each surface with a point that's too hot is named, and no other is.
-  tested claim if grid.is_sound() {
+  tested claim if is_possible([grid], rectangles) {
     every surface in grid.surfaces {
       is_safe(surface, heat_map(grid, rectangles))
         or any weak in result { weak.name == surface.name }
     }
   }
 
-  tested claim if grid.is_sound() {
+  tested claim if is_possible([grid], rectangles) {
     every weak in result {
       any surface in grid.surfaces {
         surface.name == weak.name and not is_safe(surface, heat_map(grid, rectangles))

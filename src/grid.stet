@@ -1,6 +1,6 @@
 // The points at which a wall is sampled. They're where its columns and rows cross. Every edge of a
 // part has a column or a row of its own, so no part is too small to be sampled.
-import ./site { Material, Span, Wall }
+import ./site { Material, Span, Wall, is_on_earth }
 
 // The indexes from `first` to `last`, including both.
 pub data Run { first: Size, last: Size } where first <= last
@@ -32,9 +32,10 @@ pub type Grid {
   pub readonly lowest_limit: F64,  // of any surface
 }
 
-// What the searches rely on. It's true of every Grid that `new` makes.
+// What the searches rely on. It's true of the Grid of any wall that a site file may have.
 pub spec fn Grid.is_sound(self) -> Bool {
-  rises_to(@columns, @wall.along().high)
+  is_on_earth(@wall.line, @wall.heights)
+    and rises_to(@columns, @wall.along().high)
     and rises_to(@rows, @wall.up().high)
     and every surface in @surfaces {
       0.0 < @lowest_limit <= surface.material.limit and every patch in surface.patches {

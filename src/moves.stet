@@ -18,7 +18,8 @@ const first_reach = 8 * batch
 pub fn suggest(stack: Stack, grids: [Grid], room: Room) -> Point? {
   claim if result is some(offset) { exposure.passes(grids, stack.moved(offset).rectangles()) }
 
-  tested claim if result is some(offset) and every grid in grids { grid.is_sound() } {
+  tested claim if result is some(offset)
+      and exposure.is_possible(grids, stack.moved(offset).rectangles()) {
     every grid in grids {
       every surface in grid.surfaces {
         exposure.is_safe(surface, heat_map(grid, stack.moved(offset).rectangles()))
