@@ -1,11 +1,12 @@
 // The points at which a wall is sampled. They're where its columns and rows cross. Every edge of a
 // part has a column or a row of its own, so no part is too small to be sampled.
-import ./site { Material, Span, Wall, is_on_earth }
+import ./site { Material, Part, Span, Wall, is_on_earth }
 
 // The indexes from `first` to `last`, including both.
 pub data Run { first: Size, last: Size } where first <= last
 
 pub fn Run.size(self) -> Int { @last - @first + 1 }
+pub spec fn Run.has(self, index: Int) -> Bool { @first <= index <= @last }
 
 pub fn Run.overlap(self, other: Run) -> Run? {
   (first, last) = (max(@first, other.first), min(@last, other.last))
@@ -20,6 +21,10 @@ pub fn Run.clamped_to(self, other: Run) -> Run {
 // A block of sample points.
 pub data Patch { columns: Run, rows: Run }
 
+pub spec fn Patch.has(self, column: Int, row: Int) -> Bool {
+  @columns.has(column) and @rows.has(row)
+}
+
 // A part, or else the rest of the wall, which has no name. A point on the edge between two surfaces
 // belongs to both, so it has to satisfy both materials.
 pub data Surface { name: Text?, material: Material, patches: List<Patch> }
@@ -31,28 +36,82 @@ pub type Grid {
   pub readonly surfaces: List<Surface>,
   pub readonly lowest_limit: F64,  // of any surface
 }
+  claim rises_from_zero(@columns) and rises_from_zero(@rows)
+  claim every surface in @surfaces {
+    every patch in surface.patches {
+      patch.columns.last < @columns.size and patch.rows.last < @rows.size
+    }
+  }
+  claim 0.01 <= @lowest_limit <= 1000.0
+  claim every surface in @surfaces { @lowest_limit <= surface.material.limit }
 
-// What the searches rely on. It's true of the Grid of any wall that a site file may have.
+// It's the Grid of a wall that a site file may have.
 pub spec fn Grid.is_sound(self) -> Bool {
   is_on_earth(@wall.line, @wall.heights)
-    and rises_to(@columns, @wall.along().high)
-    and rises_to(@rows, @wall.up().high)
-    and every surface in @surfaces {
-      0.0 < @lowest_limit <= surface.material.limit and every patch in surface.patches {
-        patch.columns.last < @columns.size and patch.rows.last < @rows.size
-      }
-    }
+    and @columns.last() == @wall.along().high
+    and @rows.last() == @wall.up().high
 }
 
-spec fn rises_to(positions: [Int], end: Int) -> Bool {
-  positions.first() == 0
-    and positions.last() == end
-    and every i in 1..positions.size { positions[i - 1] < positions[i] }
+spec fn rises_from_zero(positions: [Int]) -> Bool {
+  positions.size >= 2 and positions[0] == 0 and rises(positions)
+}
+
+spec fn rises(positions: [Int]) -> Bool {
+  every j in 0..positions.size {
+    every i in 0..j { positions[i] < positions[j] }
+  }
+}
+
+spec fn is_dense(positions: [Int], spacing: Int) -> Bool {
+  every i in 1..positions.size { positions[i] - positions[i - 1] <= spacing }
+}
+
+// The run goes from one edge of the span to the other.
+spec fn spans(run: Run, positions: [Int], span: Span) -> Bool {
+  run.last < positions.size
+    and positions[run.first] == span.low
+    and positions[run.last] == span.high
+}
+
+// The surface is the part, with points on all four of its edges and every point between them.
+spec fn Grid.samples(self, surface: Surface, part: Part) -> Bool {
+  surface.name == part.name
+    and surface.material == part.material
+    and surface.patches is [patch]
+    and spans(patch.columns, @columns, part.along)
+    and spans(patch.rows, @rows, part.up)
+}
+
+// One of the patches has this point, the next column's and the next row's.
+spec fn has_cell(patches: [Patch], column: Int, row: Int) -> Bool {
+  any patch in patches { patch.has(column, row) and patch.has(column + 1, row + 1) }
 }
 
 pub fn Grid.new(wall: Wall, spacing: Int) -> Grid {
   require spacing > 0
   require wall.parts.all(part => wall.along().contains(part.along) and wall.up().contains(part.up))
+
+  claim identical(result.wall, wall)
+
+  // The points reach the wall's far edges, and are never more than the spacing apart.
+  claim result.columns.last() == wall.along().high and is_dense(result.columns, spacing)
+  claim result.rows.last() == wall.up().high and is_dense(result.rows, spacing)
+
+  // Each part is sampled all over, however small it is.
+  claim every i, part in wall.parts {
+    i < result.surfaces.size and result.samples(result.surfaces[i], part)
+  }
+
+  // The rest is sampled as the wall itself, out to the edges of the parts.
+  claim every surface in result.surfaces[wall.parts.size..] {
+    surface.name is none and surface.material == wall.material
+  }
+
+  claim every column in 0..result.columns.size - 1 {
+    every row in 0..result.rows.size - 1 {
+      any surface in result.surfaces { has_cell(surface.patches, column, row) }
+    }
+  }
 
   columns = positions(upright_strips(wall), spacing)
   rows = positions(level_strips(wall), spacing)
@@ -65,10 +124,18 @@ pub fn Grid.new(wall: Wall, spacing: Int) -> Grid {
     surfaces.push(Surface { name: part.name, material: part.material, patches: [covered[i]] })
   }
 
-  bare =
-    upright_strips(wall).flat_map(strip => uncovered(run_of(columns, strip), rows.size, covered))
+  bare = bare_patches(upright_strips(wall), columns, rows.size, covered)
   if not bare.is_empty() {
     surfaces.push(Surface { name: none, material: wall.material, patches: bare })
+  }
+
+  prove every i in 0..covered.size { surfaces[i].patches == [covered[i]] }
+  prove every column in 0..columns.size - 1 {
+    every row in 0..rows.size - 1 {
+      any surface in surfaces { has_cell(surface.patches, column, row) }
+    }
+  } by {
+    cases has_cell(covered, column, row)
   }
 
   lowest_limit = surfaces.map(each => each.material.limit).min() else panic("a wall has a surface")
@@ -92,60 +159,177 @@ pub fn point_count(wall: Wall, spacing: Int) -> i128 {
 }
 
 fn upright_strips(wall: Wall) -> List<Span> {
-  cut_at_edges([wall.along()] + wall.parts.map(part => part.along))
+  cut_at_edges(wall.along(), wall.parts.map(part => part.along))
 }
 
 fn level_strips(wall: Wall) -> List<Span> {
-  cut_at_edges([wall.up()] + wall.parts.map(part => part.up))
+  cut_at_edges(wall.up(), wall.parts.map(part => part.up))
+}
+
+// The strips lie end to end, from 0.
+spec fn tiles(strips: [Span]) -> Bool {
+  strips.size > 0
+    and strips[0].low == 0
+    and every i in 1..strips.size { strips[i - 1].high == strips[i].low }
+}
+
+spec fn is_edge(strips: [Span], at: Int) -> Bool {
+  any strip in strips { strip.low == at or strip.high == at }
 }
 
 // The stretches between one edge of any span and the next, in order.
-fn cut_at_edges(spans: [Span]) -> List<Span> {
+fn cut_at_edges(whole: Span, spans: [Span]) -> List<Span> {
+  claim if whole.low == 0 and every span in spans { whole.contains(span) } {
+    tiles(result) and result[result.size - 1].high == whole.high
+  }
+
+  claim every span in spans { is_edge(result, span.low) and is_edge(result, span.high) }
+
   var edges = spans.map(span => span.low) + spans.map(span => span.high)
+  edges.push(whole.low)
+  edges.push(whole.high)
   edges.sort()
   edges.dedup()
-  List.filled_by(edges.size - 1, i => Span { low: edges[i], high: edges[i + 1] })
+  strips = List.filled_by(edges.size - 1, i => Span { low: edges[i], high: edges[i + 1] })
+  prove edges.has(whole.low) and edges.has(whole.high)
+  prove edges.size >= 2
+  prove if every span in spans { whole.contains(span) } {
+    every edge in edges { whole.low <= edge <= whole.high }
+  }
+
+  prove edges[0] <= whole.low and edges[edges.size - 1] >= whole.high
+  prove every span in spans { edges.has(span.low) and edges.has(span.high) }
+  prove every i in 0..edges.size { is_edge(strips, edges[i]) } by {
+    prove strips[min(i, strips.size - 1)].low == edges[i] or strips[i - 1].high == edges[i]
+  }
+
+  strips
 }
 
 // Divides each strip evenly.
 fn positions(strips: [Span], spacing: Int) -> List<Int> {
+  proved require tiles(strips), spacing > 0
+  claim rises_from_zero(result) and is_dense(result, spacing)
+  claim result.last() == strips[strips.size - 1].high
+  claim every strip in strips { result.has(strip.low) and result.has(strip.high) }
+
   var found = List<Int>()
   found.reserve(1 + strips.sum(strip => strip.size().ceil_div(spacing)))
   found.push(0)
-  for strip in strips {
-    // The nth point is at size * n / steps, which this works out with no more division.
-    steps = strip.size().ceil_div(spacing)
-    (stride, excess) = (strip.size() / steps, strip.size() % steps)
-    var at = strip.low, owed = 0
-    for _ in 1..steps {
-      owed += excess
-      carry = Int(owed >= steps)
-      owed -= carry * steps
-      at += stride + carry
-      found.push(at)
-    }
+  for i, strip in strips {
+    invariant found.size > i and found[0] == 0 and rises(found) and is_dense(found, spacing)
+    invariant found.last() == if i == 0 { 0 } else { strips[i - 1].high }
+    invariant every done in strips[..i] { found.has(done.low) and found.has(done.high) }
 
-    found.push(strip.high)
+    divide(strip, spacing, edit found)
   }
 
   found
 }
 
+// Adds the strip's points, apart from the one at its start.
+fn divide(strip: Span, spacing: Int, edit found: List<Int>) {
+  proved require spacing > 0, found.last() == strip.low, rises(found), is_dense(found, spacing)
+  claim (old found).is_prefix_of(found) and found.size > old found.size
+  claim found.last() == strip.high and rises(found) and is_dense(found, spacing)
+
+  // The nth point is at size * n / steps, which this works out with no more division.
+  steps = strip.size().ceil_div(spacing)
+  (stride, excess) = (strip.size() / steps, strip.size() % steps)
+  prove 1 <= stride <= spacing and (excess == 0 or stride < spacing)
+  var at = strip.low, owed = 0
+  for n in 1..steps {
+    invariant 0 <= owed < steps and (at - strip.low) * steps + owed == strip.size() * (n - 1)
+    invariant excess > 0 or owed == 0
+    invariant (old found).is_prefix_of(found)
+    invariant found.last() == at and rises(found) and is_dense(found, spacing)
+
+    owed += excess
+    carry = Int(owed >= steps)
+    owed -= carry * steps
+    at += stride + carry
+    found.push(at)
+  }
+
+  prove (strip.high - at) * steps == strip.size() + owed
+  prove 0 < strip.high - at <= spacing
+  found.push(strip.high)
+}
+
 fn run_of(positions: [Int], span: Span) -> Run {
+  claim if rises(positions) and positions.has(span.low) and positions.has(span.high) {
+    spans(result, positions, span)
+  }
+
   Run {
     first: positions.partition_point(at => at < span.low),
     last: positions.partition_point(at => at < span.high),
   }
 }
 
+// What the parts leave bare of the wall.
+fn bare_patches(strips: [Span], columns: [Int], row_count: Size, covered: [Patch]) -> List<Patch> {
+  proved require tiles(strips), rises_from_zero(columns)
+  proved require columns.last() == strips[strips.size - 1].high
+  proved require every strip in strips { columns.has(strip.low) and columns.has(strip.high) }
+  proved require every part in covered { part.rows.last < row_count }
+  claim every patch in result {
+    patch.columns.last < columns.size and patch.rows.last < row_count
+  }
+
+  claim every column in 0..columns.size - 1 {
+    every row in 0..row_count - 1 {
+      has_cell(covered, column, row) or has_cell(result, column, row)
+    }
+  }
+
+  var bare = List<Patch>()
+  spec var done = 0
+  for i, strip in strips {
+    invariant 0 <= done < columns.size
+      and columns[done] == if i == 0 { 0 } else { strips[i - 1].high }
+    invariant every patch in bare {
+      patch.columns.last < columns.size and patch.rows.last < row_count
+    }
+
+    invariant every column in 0..done {
+      every row in 0..row_count - 1 {
+        has_cell(covered, column, row) or has_cell(bare, column, row)
+      }
+    }
+
+    run = run_of(columns, strip)
+    prove run.first == done
+    bare.append(uncovered(run, row_count, covered))
+    spec done = run.last
+  }
+
+  bare
+}
+
 // What the parts leave bare of an upright strip. Each part covers all of its width or none.
 fn uncovered(strip: Run, row_count: Size, covered: [Patch]) -> List<Patch> {
+  proved require every part in covered { part.rows.last < row_count }
+  claim every patch in result { patch.columns == strip and patch.rows.last < row_count }
+  claim every column in strip.first..strip.last {
+    every row in 0..row_count - 1 {
+      has_cell(covered, column, row) or has_cell(result, column, row)
+    }
+  }
+
   crossing = covered.filter(part => {
     part.columns.first <= strip.first and strip.last <= part.columns.last
   })
 
   var bare = List<Patch>(), row: Size = 0
   for part in crossing.sorted_by(part => part.rows.first) {
+    invariant every patch in bare { patch.columns == strip and patch.rows.last < row_count }
+    invariant every column in strip.first..strip.last {
+      every below in 0..row {
+        has_cell(covered, column, below) or has_cell(bare, column, below)
+      }
+    }
+
     if row < part.rows.first {
       bare.push(Patch { columns: strip, rows: Run { first: row, last: part.rows.first } })
     }

@@ -10,7 +10,7 @@ pub fn Span.has(self, length: Int) -> Bool { @low <= length <= @high }
 pub fn Span.contains(self, other: Span) -> Bool { @low <= other.low and other.high <= @high }
 
 // `limit` is the most heat that it tolerates.
-pub data Material { name: Text, limit: F64 }
+pub data Material { name: Text, limit: F64 } where 0.01 <= limit <= 1000.0
 
 // A window, a door or a panel. It's measured from its wall's left end and from its wall's base.
 pub data Part { name: Text, along: Span, up: Span, material: Material }
