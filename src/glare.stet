@@ -2,12 +2,15 @@
 // lane of a vector, and says how hot the points between them can be.
 import ./bounds { Source, least, most, sag_per_bend }
 import ./grid { Grid, Run }
-import ./heat { add_heat, heat_from, lanes }
+import ./heat { add_heat, heat_from, lanes, plus, sampled_heat, total_heat }
 import ./plan { Segment }
 import ./site { Rectangle }
-import ./view { Sight, Upright, faces_away, view }
+import ./view { Sight, Upright, View, faces_away, view, views }
 
 pub type Heats = [F32; lanes]
+type Lane = Int where 0 <= it < lanes
+
+const minus_zero: u32 = 1 << 31  // the bits of the one value that adding zero would change
 
 // A rectangle's heat in a column is highest level with its middle, and only falls from there. So
 // the fire's heat only falls above and below its `core`, the rows that span all those middles.
@@ -16,16 +19,75 @@ pub type Glare {
   pub readonly sources: List<Source>,  // the rectangles that any column sees, in order
   pub readonly core: Run,
 }
+  claim @core.last < @grid.rows.size
+
+// The heat that the sources give a sampled point.
+pub spec fn Glare.heat(self, column: Int, row: Int) -> F32 {
+  opaque
+  (some(along), some(up)) = (@grid.columns.get(column), @grid.rows.get(row)) else return 0.0
+  heat_of(@sources, F64(along), F32(up))
+}
+
+spec fn heat_of(sources: [Source], along: F64, up: F32) -> F32 {
+  last = sources.last() else return 0.0
+  plus(heat_of(sources[..sources.size - 1], along, up), last.view, along, up)
+}
+
+// No column sees a rectangle that's passed over for having its back to the wall.
+pub spec fn backs_are_unseen(grid: Grid, rectangles: [Rectangle]) -> Bool {
+  every glow in rectangles {
+    if not faces_away(grid.wall.line, glow.line) and turns_its_back(glow.line, grid.wall.line) {
+      every along in grid.columns { not view(grid.wall, glow).is_seen_from(F64(along)) }
+    }
+  }
+}
+
+proof fn seen_from_an_end(seen: View, from: F64, along: F64, to: F64) {
+  require 0.0 <= from <= along <= to <= 1e19
+  claim if seen.is_seen_from(along) { seen.is_seen_from(from) or seen.is_seen_from(to) }
+}
 
 pub fn Glare.new(grid: Grid, rectangles: [Rectangle]) -> Glare {
+  claim identical(result.grid, grid)
+  claim if every glow in rectangles { faces_away(grid.wall.line, glow.line) } {
+    result.sources.is_empty()
+  }
+
+  // What it leaves out makes no difference to any point.
+  claim if backs_are_unseen(grid, rectangles) and views(grid.wall, rectangles) returns _ {
+    every column in 0..grid.columns.size {
+      every row in 0..grid.rows.size {
+        identical(result.heat(column, row), sampled_heat(grid, rectangles, column, row))
+      }
+    }
+  }
+
   length = F64(grid.columns[grid.columns.size - 1])
   var sources = List<Source>(), lowest = Int.max_value(), highest = Int.min_value()
-  for glow in rectangles {
+  for i, glow in rectangles {
+    invariant if backs_are_unseen(grid, rectangles)
+        and views.given(grid.wall, rectangles).reaches(i) {
+      every along in grid.columns {
+        every up: F32 {
+          identical(
+            heat_of(sources, F64(along), up),
+            total_heat(views.given(grid.wall, rectangles).after(i).seen, F64(along), up),
+          )
+        }
+      }
+    }
+
     if faces_away(grid.wall.line, glow.line) or turns_its_back(glow.line, grid.wall.line) {
       continue
     }
 
     seen = view(grid.wall, glow)
+    prove every along in grid.columns {
+      if seen.is_seen_from(F64(along)) { seen.is_seen_from(0.0) or seen.is_seen_from(length) }
+    } by {
+      seen_from_an_end(seen, 0.0, F64(along), length)
+    }
+
     if not seen.is_seen_from(0.0) and not seen.is_seen_from(length) { continue }
     sources.push(Source(seen, length, rectangles.size))
     (lowest, highest) = (min(lowest, seen.middle), max(highest, seen.middle))
@@ -74,7 +136,7 @@ pub fn Glare.column_heats(self, column: Size, rows: Run) -> List<F32> {
 
   var heats = List.filled(heights.size, F32(0))
   for source in @sources {
-    add_heat(source.view, [@grid.columns[column]], heights, edit heats)
+    add_heat(source.view, @grid.columns[column], heights, edit heats)
   }
 
   heats.truncate(rows.size())
@@ -95,6 +157,24 @@ data Sights {
 
 data Sighted { source: read Source, sights: Sights }
 
+inline fn Sighted.sight(self, lane: Lane) -> Sight {
+  Sight {
+    left: Upright { distance: @sights.left_distance[lane], lean: @sights.left_lean[lane] },
+    right: Upright { distance: @sights.right_distance[lane], lean: @sights.right_lean[lane] },
+    depth_squared: @sights.depth_squared[lane],
+    ends_product: @sights.ends_product[lane],
+    width: @sights.width[lane],
+    squareness: F32(-@source.view.direction.x),
+  }
+}
+
+spec fn lane_heat(sighted: [Sighted], lane: Lane, up: F32) -> F32 {
+  last = sighted.last() else return 0.0
+  before = lane_heat(sighted[..sighted.size - 1], lane, up)
+  if last.sights.is_seen[lane] == 0 { return before }
+  before + heat_from(last.source.view, last.sight(lane), up)
+}
+
 // Up to 16 evenly spaced columns, one in each lane. Spare lanes repeat the last column.
 //
 // Each lane answers for the columns from its own to the next lane's, or for just its own if the
@@ -107,14 +187,36 @@ pub type Strip {
   bend: Heats,
   sighted: List<Sighted>,
 }
+  claim @step >= 1 and @columns.last <= @columns.first + (lanes - 1) * @step
+  claim @step == 1 or @columns.first < @columns.last
+
+// Each lane has the glare's heat in its own column.
+pub spec fn Strip.shows(self, glare: Glare) -> Bool {
+  opaque
+  @columns.last < glare.grid.columns.size and every k in 0..lanes {
+    every up: F32 {
+      identical(
+        lane_heat(@sighted, k, up),
+        heat_of(glare.sources, F64(glare.grid.columns[@column(k)]), up),
+      )
+    }
+  }
+}
 
 // The columns are all taken if they fit. If they don't, the step is a multiple of 15, so that the
 // stretch from one lane to the next can be cut into full strips.
 pub simd fn Strip.new(glare: Glare, columns: Run) -> Strip {
+  claim result.columns == columns and result.shows(glare)
+
   gaps = lanes - 1
   step = if columns.size() <= lanes { 1 } else { (columns.size() - 1).ceil_div(gaps * gaps) * gaps }
   var from = [0.0; lanes], to = [0.0; lanes]
   for k in 0..lanes {
+    invariant every j in 0..k {
+      min(columns.first + j * step, columns.last) < glare.grid.columns.size
+        and identical(from[j], F64(glare.grid.columns[min(columns.first + j * step, columns.last)]))
+    }
+
     column = min(columns.first + k * step, columns.last)
     from[k] = F64(glare.grid.columns[column])
     to[k] = if step == 1 {
@@ -124,10 +226,23 @@ pub simd fn Strip.new(glare: Glare, columns: Run) -> Strip {
     }
   }
 
+  prove every k in 0..lanes { 0.0 <= from[0] <= from[k] <= from[gaps] <= 1e19 }
   var noise = [F32(0); lanes], bulge = noise, bend = noise, sighted = List<Sighted>()
   sighted.reserve(glare.sources.size)
-  for source in glare.sources {
+  for i, source in glare.sources {
+    invariant every k in 0..lanes {
+      every up: F32 {
+        identical(lane_heat(sighted, k, up), heat_of(glare.sources[..i], from[k], up))
+      }
+    }
+
     seen = source.view
+    prove every k in 0..lanes {
+      if seen.is_seen_from(from[k]) { seen.is_seen_from(from[0]) or seen.is_seen_from(from[gaps]) }
+    } by {
+      seen_from_an_end(seen, from[0], from[k], from[gaps])
+    }
+
     if not seen.is_seen_from(from[0]) and not seen.is_seen_from(from[gaps]) { continue }
 
     var sights = Sights {
@@ -142,6 +257,11 @@ pub simd fn Strip.new(glare: Glare, columns: Run) -> Strip {
     }
 
     for k in 0..lanes {
+      invariant every j in 0..k {
+        (sights.is_seen[j] != 0) == seen.is_seen_from(from[j])
+          and identical(Sighted { source, sights }.sight(j), seen.sight(from[j]))
+      }
+
       sight = seen.sight(from[k])
       sights.is_seen[k] = u32(seen.is_seen_from(from[k]))
       sights.left_distance[k] = sight.left.distance
@@ -170,21 +290,22 @@ pub fn Strip.column(self, lane: Int) -> Size { min(@columns.first + lane * @step
 
 // The heat in each lane's column, at that lane's height. It's what `heat_map` gives, to the bit.
 pub simd fn Strip.heats(self, heights: Heats) -> Heats {
+  claim every k in 0..lanes { identical(result[k], lane_heat(@sighted, k, heights[k])) }
+
   var total = [F32(0); lanes]
-  for each in @sighted {
-    (seen, sights) = (each.source.view, each.sights)
+  for i, each in @sighted {
+    invariant every k in 0..lanes {
+      identical(total[k], lane_heat(@sighted[..i], k, heights[k])) and total[k].bits() != minus_zero
+    }
+
     for k in 0..lanes {
-      sight = Sight {
-        left: Upright { distance: sights.left_distance[k], lean: sights.left_lean[k] },
-        right: Upright { distance: sights.right_distance[k], lean: sights.right_lean[k] },
-        depth_squared: sights.depth_squared[k],
-        ends_product: sights.ends_product[k],
-        width: sights.width[k],
-        squareness: F32(-seen.direction.x),
+      invariant every j in 0..lanes {
+        identical(total[j], lane_heat(@sighted[..if j < k { i + 1 } else { i }], j, heights[j]))
+          and total[j].bits() != minus_zero
       }
 
-      heat = heat_from(seen, sight, heights[k])
-      total[k] += if sights.is_seen[k] != 0 { heat } else { 0.0 }
+      heat = heat_from(each.source.view, each.sight(k), heights[k])
+      total[k] += if each.sights.is_seen[k] != 0 { heat } else { 0.0 }
     }
   }
 
@@ -195,6 +316,11 @@ pub simd fn Strip.heats(self, heights: Heats) -> Heats {
 pub data Row { index: Size, heats: Heats }
 
 pub fn Strip.row(self, grid: Grid, index: Size) -> Row {
+  claim result.index == index and index < grid.rows.size
+  claim every k in 0..lanes {
+    identical(result.heats[k], lane_heat(@sighted, k, F32(grid.rows[index])))
+  }
+
   Row { index, heats: @heats([F32(grid.rows[index]); lanes]) }
 }
 

@@ -10,8 +10,22 @@ import ./view { Sight, Upright, View, faces_away, views }
 
 pub const lanes = 16
 
-// A smaller piece of work than this isn't worth handing to another core.
-const points_per_job = 16_384
+// The heat at a sampled point when the rectangles all glow at once. The claims all go by this.
+pub spec fn sampled_heat(grid: Grid, rectangles: [Rectangle], column: Int, row: Int) -> F32 {
+  opaque
+  (some(along), some(up)) = (grid.columns.get(column), grid.rows.get(row)) else return 0.0
+  total_heat(views(grid.wall, rectangles), F64(along), F32(up))
+}
+
+pub spec fn total_heat(seen: [View], along: F64, up: F32) -> F32 {
+  last = seen.last() else return 0.0
+  plus(total_heat(seen[..seen.size - 1], along, up), last, along, up)
+}
+
+// Adds one rectangle's heat to a total, if the point sees it.
+pub spec fn plus(total: F32, seen: View, along: F64, up: F32) -> F32 {
+  if seen.is_seen_from(along) { total + heat_from(seen, seen.sight(along), up) } else { total }
+}
 
 // Heat in kW/m², a column after another. Each column is padded to a whole number of vectors.
 pub type HeatMap { pub readonly values: List<F32>, pub readonly stride: Size }
@@ -22,9 +36,15 @@ pub fn HeatMap.slice(self, column: Size, rows: Run) -> [F32] {
   @values[column * @stride + rows.first..column * @stride + rows.last + 1]
 }
 
-// The heat that the rectangles cast when they all glow at once. This defines every answer, and the
-// claims and tests go by it. The command itself works out only the points that can matter.
+// The heat at every point. The tests go by this, but the command works out only what can matter.
 pub fn heat_map(grid: Grid, rectangles: [Rectangle]) -> HeatMap {
+  claim every column in 0..grid.columns.size {
+    every row in 0..grid.rows.size {
+      result.values.get(column * result.stride + row) is some(heat)
+        and identical(heat, sampled_heat(grid, rectangles, column, row))
+    }
+  }
+
   // A wall that faces away from a fire receives exactly zero from it.
   claim if every glow in rectangles { faces_away(grid.wall.line, glow.line) } {
     every value in result.values { value == 0.0 }
@@ -35,10 +55,21 @@ pub fn heat_map(grid: Grid, rectangles: [Rectangle]) -> HeatMap {
   seen = views(grid.wall, rectangles)
   if not seen.is_empty() {
     heights = List.filled_by(stride, row => F32(grid.rows[min(row, grid.rows.size - 1)]))
-    values.parallel_chunks(points_per_job.ceil_div(stride) * stride, (start, edit band) => {
-      columns = grid.columns[start / stride..(start + band.size) / stride]
-      for each in seen { add_heat(each, columns, heights, edit band) }
-    })
+    for column, along in grid.columns {
+      invariant values.size == grid.columns.size * stride
+      invariant every at in column * stride..values.size { identical(values[at], 0.0) }
+      invariant every done in 0..column {
+        every row in 0..grid.rows.size {
+          done * stride + row < column * stride
+            and identical(
+              values[done * stride + row],
+              total_heat(seen, F64(grid.columns[done]), heights[row]),
+            )
+        }
+      }
+
+      fill_column(seen, along, heights, edit values[column * stride..(column + 1) * stride])
+    }
   }
 
   HeatMap { values, stride }
@@ -46,6 +77,8 @@ pub fn heat_map(grid: Grid, rectangles: [Rectangle]) -> HeatMap {
 
 // What `heat_map` gives for one point, to the last bit.
 pub fn heat_at(wall: Wall, rectangles: [Rectangle], along: Int, up: Int) -> F32 {
+  claim identical(result, total_heat(views(wall, rectangles), F64(along), F32(up)))
+
   var total = F32(0)
   for seen in views(wall, rectangles) {
     if seen.sight_from(along) is some(sight) { total += heat_from(seen, sight, F32(up)) }
@@ -54,17 +87,45 @@ pub fn heat_at(wall: Wall, rectangles: [Rectangle], along: Int, up: Int) -> F32 
   total
 }
 
-pub simd fn add_heat(seen: View, columns: [Int], heights: [F32], edit band: [F32]) {
-  for column, along in columns {
-    sight = seen.sight_from(along) else continue
-    edit values = band[column * heights.size..(column + 1) * heights.size]
-    var row: Size = 0
-    while row + lanes <= heights.size {
-      var heat = [F32(0); lanes]
-      for k in 0..lanes { heat[k] = heat_from(seen, sight, heights[row + k]) }
-      for k in 0..lanes { values[row + k] += heat[k] }
-      row += lanes
+fn fill_column(seen: [View], along: Int, heights: [F32], edit values: [F32]) {
+  proved require heights.size % lanes == 0, values.size == heights.size
+  proved require every value in values { identical(value, 0.0) }
+  claim every row in 0..values.size {
+    identical(values[row], total_heat(seen, F64(along), heights[row]))
+  }
+
+  for i, each in seen {
+    invariant every row in 0..values.size {
+      identical(values[row], total_heat(seen[..i], F64(along), heights[row]))
     }
+
+    add_heat(each, along, heights, edit values)
+  }
+}
+
+// Adds one rectangle's heat to a column.
+pub simd fn add_heat(seen: View, along: Int, heights: [F32], edit values: [F32]) {
+  require values.size == heights.size
+  claim if heights.size % lanes == 0 {
+    every row in 0..values.size {
+      identical(values[row], plus((old values)[row], seen, F64(along), heights[row]))
+    }
+  }
+
+  sight = seen.sight_from(along) else return
+  var row: Size = 0
+  while row + lanes <= heights.size {
+    invariant row % lanes == 0 and row <= values.size
+    invariant every i in 0..row {
+      identical(values[i], (old values)[i] + heat_from(seen, sight, heights[i]))
+    }
+
+    invariant every i in row..values.size { identical(values[i], (old values)[i]) }
+
+    var heat = [F32(0); lanes]
+    for k in 0..lanes { heat[k] = heat_from(seen, sight, heights[row + k]) }
+    for k in 0..lanes { values[row + k] += heat[k] }
+    row += lanes
   }
 }
 

@@ -97,8 +97,8 @@ test "SIMD agrees with the plain version at any scale" (seed: u64, is_far_from_o
   expect_agreement(Grid(heated, 1 + max(heated.along().high, heights.size()) / 4), rectangles)
 }
 
-test "SIMD agrees with the plain version across vectors and jobs" {
+test "SIMD agrees with the plain version across vectors" {
   grid = Grid(wall(segment(0, 0, 12_000, 5000), 1000), 30)
-  expect grid.rows.size > 2 * lanes and grid.columns.size * 3 * lanes > points_per_job
+  expect grid.rows.size > 2 * lanes
   expect_agreement(grid, stack(9000, 0, 3000, 600).rectangles())
 }
