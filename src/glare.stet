@@ -1,14 +1,14 @@
 // One fire as one wall sees it. This works out the heat at chosen points, with one column in each
 // lane of a vector, and says how hot the points between them can be.
 import ./bounds { Source, least, most, sag_per_bend }
-import ./grid { Grid, Run }
+import ./grid { Grid, Patch, Run }
 import ./heat { add_heat, heat_from, lanes, plus, sampled_heat, total_heat }
 import ./plan { Segment }
 import ./site { Rectangle }
 import ./view { Sight, Upright, View, faces_away, view, views }
 
 pub type Heats = [F32; lanes]
-type Lane = Int where 0 <= it < lanes
+pub type Lane = Int where 0 <= it < lanes
 
 const minus_zero: u32 = 1 << 31  // the bits of the one value that adding zero would change
 
@@ -26,6 +26,13 @@ pub spec fn Glare.heat(self, column: Int, row: Int) -> F32 {
   opaque
   (some(along), some(up)) = (@grid.columns.get(column), @grid.rows.get(row)) else return 0.0
   heat_of(@sources, F64(along), F32(up))
+}
+
+// No point of the patch has more heat than the level, or a heat that isn't a number.
+pub spec fn Glare.is_under(self, patch: Patch, level: F32) -> Bool {
+  every column in patch.columns.first..patch.columns.last + 1 {
+    every row in patch.rows.first..patch.rows.last + 1 { @heat(column, row) <= level }
+  }
 }
 
 spec fn heat_of(sources: [Source], along: F64, up: F32) -> F32 {
@@ -287,6 +294,11 @@ pub simd fn Strip.new(glare: Glare, columns: Run) -> Strip {
 }
 
 pub fn Strip.column(self, lane: Int) -> Size { min(@columns.first + lane * @step, @columns.last) }
+
+// The columns that a lane answers for.
+pub spec fn Strip.reach(self, lane: Lane) -> Run {
+  Run { first: @column(lane), last: @column(if @step == 1 { lane } else { lane + 1 }) }
+}
 
 // The heat in each lane's column, at that lane's height. It's what `heat_map` gives, to the bit.
 pub simd fn Strip.heats(self, heights: Heats) -> Heats {

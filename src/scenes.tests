@@ -21,6 +21,45 @@ pub fn any_scene(seed: u64, columns: Int, rows: Int) -> Scene {
   Scene { grid: Grid(wall, spacing), rectangles }
 }
 
+// Its sizes and distances are anywhere in the ranges that a site file allows, whatever the others
+// are. Its fire may have many rectangles, which face any way.
+pub fn extreme_scene(seed: u64, columns: Int, rows: Int) -> Scene {
+  var rng = random.new(seed)
+  spacing = any_size(edit rng, 10_000_000)
+  length = 2 + any_size(edit rng, spacing * columns)
+  height = any_size(edit rng, min(spacing * rows, 10_000_000))
+  base = one_of(edit rng, [0, 0, -10_000_000, 10_000_000])
+  wall = Wall { ..any_wall(edit rng, min(length, 600_000_000), height), heights: span(base, height) }
+  reach = one_of(edit rng, [length, length, height, any_size(edit rng, 50_000_000)])
+  rectangles = List.filled_by(any_size(edit rng, 24), _ => {
+    extreme_rectangle(edit rng, wall, min(reach, 50_000_000))
+  })
+
+  Scene { grid: Grid(wall, spacing), rectangles }
+}
+
+// Each power of two is about as likely as the next, and so is the top of the range.
+fn any_size(edit rng: random.Rng, most: Int) -> Int {
+  1 + rng.below(min(2 << rng.below(most.bit_width() + most.bit_width() / 2), most))
+}
+
+fn any_shift(edit rng: random.Rng, most: Int) -> Int {
+  (any_size(edit rng, most + 1) - 1) * one_of(edit rng, [-1, 1])
+}
+
+fn extreme_rectangle(edit rng: random.Rng, wall: Wall, reach: Int) -> Rectangle {
+  along = rng.below(wall.along().size()) + any_shift(edit rng, reach)
+  out = any_shift(edit rng, reach).abs()
+  left = place(wall, along, out)
+  right = place(wall, along + any_shift(edit rng, reach), out + any_shift(edit rng, reach))
+  base = wall.heights.low + rng.below(wall.heights.size()) + any_shift(edit rng, reach)
+  Rectangle {
+    line: Segment { left, right: if right == left { left.plus(point(1, 0)) } else { right } },
+    heights: span(base.clamp(-10_000_000, 10_000_000), any_size(edit rng, min(reach, 10_000_000))),
+    power: one_of(edit rng, [0.01, 15.0, 100.0, 1000.0]),
+  }
+}
+
 pub fn one_of<T: Copy>(edit rng: random.Rng, choices: [T]) -> T { choices[rng.below(choices.size)] }
 
 // Some limits are also the top of a band, or the power of a fire.

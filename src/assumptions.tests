@@ -1,0 +1,111 @@
+import random
+import ./heat { heat_map }
+import ./plan { Segment }
+import ./samples { glow, segment, span, wall }
+import ./scenes { Scene, any_scene, extreme_scene }
+
+fn scene_of(seed: u64, columns: Int, rows: Int) -> Scene {
+  if seed % 2 == 0 { any_scene(seed, columns, rows) } else { extreme_scene(seed, columns, rows) }
+}
+
+fn any_run(edit rng: random.Rng, size: Int) -> Run {
+  (one, other) = (rng.below(size), rng.below(size))
+  Run { first: min(one, other), last: max(one, other) }
+}
+
+// These two evaluate the very conditions that the proofs assume.
+test "all of the assumptions hold on a small wall" {
+  set_max_claim_steps(100_000_000)
+  Scene { grid, rectangles } = scene_of(u64(each(0..40)), 2, 2)
+  claim bounds_hold(grid, rectangles)
+}
+
+test "a lane's ceiling holds on a wall that's too long for one strip" {
+  set_max_claim_steps(100_000_000)
+  seed = u64(each(0..100))
+  Scene { grid, rectangles } = scene_of(seed, 60, 4)
+  var rng = random.new(seed)
+  glare = Glare(grid, rectangles)
+  (strip, between) =
+    (Strip(glare, any_run(edit rng, grid.columns.size)), any_run(edit rng, grid.rows.size))
+  claim lanes_hold(glare, strip, between)
+}
+
+// The rest take their heat from a full map, which is much quicker and is proved to be the same.
+fn peak(grid: Grid, rectangles: [Rectangle]) -> F32 {
+  heat_map(grid, rectangles).values.max() else panic("a wall has points")
+}
+
+// Between any two rows, and not only those that a search would choose.
+fn expect_ceilings(scene: Scene, edit rng: random.Rng) {
+  (grid, map) = (scene.grid, heat_map(scene.grid, scene.rectangles))
+  glare = Glare(grid, scene.rectangles)
+  ceiling = glare.ceiling()
+  expect map.values.all(heat => heat <= ceiling)
+  for _ in 0..8 {
+    strip = Strip(glare, any_run(edit rng, grid.columns.size))
+    between = any_run(edit rng, grid.rows.size)
+    (low, high) = strip.ends(grid, between)
+    ceilings = strip.ceilings(low.heats, high.heats, glare.rise(between))
+    var rows = copy between
+    if between.first <= glare.core.first { rows.first = 0 }
+    if between.last >= glare.core.last { rows.last = grid.rows.size - 1 }
+    for k in 0..lanes {
+      for column in strip.column(k)..=strip.column(if strip.step == 1 { k } else { k + 1 }) {
+        expect map.slice(column, rows).all(heat => heat <= ceilings[k])
+      }
+    }
+  }
+}
+
+test "no point is over the wall's ceiling or its lane's" (seed: u64, is_long: Bool) {
+  var rng = random.new(seed)
+  expect_ceilings(if is_long { scene_of(seed, 300, 8) } else { scene_of(seed, 20, 60) }, edit rng)
+}
+
+test "a fire isn't called harmless at a limit that's just under its peak" (seed: u64) {
+  Scene { grid, rectangles } = scene_of(seed, 8, 8)
+  limit = F64(peak(grid, rectangles)).nextafter(-1.0)
+  expect not Glimpse(rectangles).is_harmless(grid.wall.line, limit)
+}
+
+// Random fires seldom come near these bounds, but a small one that faces a point squarely does.
+test "the bounds on a whole wall are within 5% of a small fire's peak, and never under it" {
+  (distance, count) = (each(1000, 30_000, 2_000_000), each(1, 3))
+  size = distance / 10
+  grid = Grid(wall(segment(0, 0, size, 0), size), size / 2)
+  rectangles = List.filled(count, glow(segment(size, -distance, 0, -distance), span(0, size)))
+  highest = peak(grid, rectangles)
+  glimpse = Glimpse(rectangles)
+  expect not glimpse.is_harmless(grid.wall.line, F64(highest))
+  expect glimpse.is_harmless(grid.wall.line, 1.05 * F64(highest))
+  expect highest <= Glare(grid, rectangles).ceiling() <= 1.05 * highest
+}
+
+test "a glimpse goes by the nearest of a fire's rectangles" {
+  grid = Grid(wall(segment(0, 0, 1000, 0), 1000), 500)
+  near = glow(segment(1000, -3000, 0, -3000), span(0, 1000))
+  far = glow(segment(1000, -90_000, 0, -90_000), span(0, 1000))
+  rectangles = each([near, far], [far, near])
+  expect not Glimpse(rectangles).is_harmless(grid.wall.line, F64(peak(grid, rectangles)))
+}
+
+type Small = Int where -4 <= it <= 4
+
+// The gap that a touching rectangle is given can bring the wall out from behind it.
+test "no column sees a rectangle that has its back to the wall" (
+  left: (Small, Small),
+  right: (Small, Small),
+  slant: Small,
+) {
+  if left == right { return }
+  stretch = each(1, 1000)
+  grid = Grid(wall(segment(0, 0, 4 * stretch, slant), 1), stretch)
+  line: Segment = segment(left.0 * stretch, left.1, right.0 * stretch, right.1)
+  claim backs_are_unseen(grid, [glow(line, span(0, 1))])
+}
+
+test "nor at any scale" (seed: u64) {
+  Scene { grid, rectangles } = scene_of(seed, 8, 1)
+  claim backs_are_unseen(grid, rectangles)
+}
