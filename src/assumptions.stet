@@ -34,7 +34,9 @@ pub spec fn ceiling_holds(glare: Glare) -> Bool {
 pub spec fn strips_hold(glare: Glare) -> Bool {
   opaque
   every last in 0..glare.grid.columns.size {
-    every first in 0..last + 1 { strip_holds(glare, Strip(glare, Run { first, last })) }
+    every first in 0..last + 1 {
+      if Strip(glare, Run { first, last }) returns strip { strip_holds(glare, strip) }
+    }
   }
 }
 

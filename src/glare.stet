@@ -132,7 +132,17 @@ pub fn Glare.is_lit(self, from: F64, to: F64) -> Bool {
 
 // The distance from the first of the rows to the last, or 0 if there's none between them.
 pub fn Glare.rise(self, rows: Run) -> F32 {
-  if rows.size() > 2 { F32(@grid.rows[rows.last] - @grid.rows[rows.first]) } else { 0.0 }
+  claim (result > 0.0) == (rows.size() > 2)
+
+  if rows.size() <= 2 { return 0.0 }
+  distance = @grid.rows[rows.last] - @grid.rows[rows.first]
+  proof stays_positive(distance)
+  F32(distance)
+}
+
+proof fn stays_positive(distance: Int) {
+  require 1 <= distance <= Int.max_value()
+  claim F32(distance) > 0.0
 }
 
 // The heat at every point in part of one column, which is what `heat_map` gives, to the bit.
@@ -188,7 +198,7 @@ spec fn lane_heat(sighted: [Sighted], lane: Lane, up: F32) -> F32 {
 // step is 1.
 pub type Strip {
   pub readonly columns: Run,
-  pub readonly step: Int,
+  pub readonly step: Size,
   pub readonly noise: Heats,
   bulge: Heats,
   bend: Heats,
@@ -334,6 +344,13 @@ pub fn Strip.row(self, grid: Grid, index: Size) -> Row {
   }
 
   Row { index, heats: @heats([F32(grid.rows[index]); lanes]) }
+}
+
+pub proof fn row_is_exact(glare: Glare, strip: Strip, index: Size) {
+  require strip.shows(glare), index < glare.grid.rows.size
+  claim every k in 0..lanes {
+    identical(strip.row(glare.grid, index).heats[k], glare.heat(strip.column(k), index))
+  }
 }
 
 // The first and the last of the rows.

@@ -8,6 +8,8 @@ pub data Run { first: Size, last: Size } where first <= last
 pub fn Run.size(self) -> Int { @last - @first + 1 }
 pub spec fn Run.has(self, index: Int) -> Bool { @first <= index <= @last }
 
+pub spec fn Run.contains(self, other: Run) -> Bool { @first <= other.first and other.last <= @last }
+
 pub fn Run.overlap(self, other: Run) -> Run? {
   (first, last) = (max(@first, other.first), min(@last, other.last))
   if first <= last { Run { first, last } } else { none }

@@ -29,7 +29,11 @@ pub fn extreme_scene(seed: u64, columns: Int, rows: Int) -> Scene {
   length = 2 + any_size(edit rng, spacing * columns)
   height = any_size(edit rng, min(spacing * rows, 10_000_000))
   base = one_of(edit rng, [0, 0, -10_000_000, 10_000_000])
-  wall = Wall { ..any_wall(edit rng, min(length, 600_000_000), height), heights: span(base, height) }
+  wall = Wall {
+    ..any_wall(edit rng, min(length, 600_000_000), height),
+    heights: span(base, height),
+  }
+
   reach = one_of(edit rng, [length, length, height, any_size(edit rng, 50_000_000)])
   rectangles = List.filled_by(any_size(edit rng, 24), _ => {
     extreme_rectangle(edit rng, wall, min(reach, 50_000_000))
