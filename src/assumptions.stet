@@ -13,16 +13,17 @@ pub spec fn bounds_hold(grid: Grid, rectangles: [Rectangle]) -> Bool {
   views(grid.wall, rectangles) returns _
     and backs_are_unseen(grid, rectangles)
     and glimpse_holds(grid, rectangles, grid.lowest_limit)
-    and ceiling_holds(Glare(grid, rectangles))
-    and strips_hold(Glare(grid, rectangles))
+    and if Glare(grid, rectangles) returns glare { ceiling_holds(glare) and strips_hold(glare) }
 }
 
 // A fire that's called harmless heats no point past the limit.
 spec fn glimpse_holds(grid: Grid, rectangles: [Rectangle], limit: F64) -> Bool {
-  not Glimpse(rectangles).is_harmless(grid.wall.line, limit)
-    or every column in 0..grid.columns.size {
+  if Glimpse(rectangles) returns glimpse
+      and glimpse.is_harmless(grid.wall.line, limit) returns true {
+    every column in 0..grid.columns.size {
       every row in 0..grid.rows.size { F64(sampled_heat(grid, rectangles, column, row)) <= limit }
     }
+  }
 }
 
 // No point is over the whole wall's ceiling.

@@ -1,9 +1,10 @@
 // Compares the heat on a wall with what its materials tolerate.
+import ./assumptions { bounds_hold, ceiling_holds, strips_hold }
 import ./bounds { Glimpse }
 import ./glare { Glare }
 import ./grid { Grid, Patch, Surface }
-import ./heat { HeatMap, heat_map }
-import ./search { Precision, Profile, Spot, rounded_down, slight }
+import ./heat { sampled_heat }
+import ./search { Precision, Profile, Spot, is_spot_of, rounded_down, slight }
 import ./site { Material, Rectangle }
 import ./view { faces_away }
 
@@ -11,21 +12,41 @@ import ./view { faces_away }
 pub data Weakness { name: Text?, material: Material, hottest: Spot }
 
 // No point of the patch has more heat than the limit, or a heat that isn't a number.
-spec fn is_cool(patch: Patch, map: HeatMap, limit: F64) -> Bool {
+spec fn is_cool(grid: Grid, rectangles: [Rectangle], patch: Patch, limit: F64) -> Bool {
   every column in patch.columns.first..patch.columns.last + 1 {
-    every at in column * map.stride + patch.rows.first..column * map.stride + patch.rows.last + 1 {
-      map.values.get(at) is some(value) and F64(value) <= limit
+    every row in patch.rows.first..patch.rows.last + 1 {
+      F64(sampled_heat(grid, rectangles, column, row)) <= limit
     }
   }
 }
 
-pub spec fn is_safe(surface: Surface, map: HeatMap) -> Bool {
-  every patch in surface.patches { is_cool(patch, map, surface.material.limit) }
+pub spec fn is_safe(grid: Grid, rectangles: [Rectangle], surface: Surface) -> Bool {
+  every patch in surface.patches { is_cool(grid, rectangles, patch, surface.material.limit) }
 }
 
-// The bounds only hold for what a site file may have.
-pub spec fn is_possible(grids: [Grid], rectangles: [Rectangle]) -> Bool {
-  (every grid in grids { grid.is_sound() }) and every glow in rectangles { glow.is_in_range() }
+// Every sampled point of the wall is within the limit of each surface that it's on.
+pub spec fn is_wall_safe(grid: Grid, rectangles: [Rectangle]) -> Bool {
+  opaque
+  every surface in grid.surfaces { is_safe(grid, rectangles, surface) }
+}
+
+// The glare has the fire's heat at every point, and its ceilings can be trusted.
+spec fn is_faithful(glare: Glare, grid: Grid, rectangles: [Rectangle]) -> Bool {
+  identical(glare.grid, grid)
+    and ceiling_holds(glare)
+    and strips_hold(glare)
+    and every column in 0..grid.columns.size {
+      every row in 0..grid.rows.size {
+        identical(glare.heat(column, row), sampled_heat(grid, rectangles, column, row))
+      }
+    }
+}
+
+fn glare_on(grid: Grid, rectangles: [Rectangle]) -> Glare {
+  claim identical(result, Glare(grid, rectangles))
+  claim if bounds_hold(grid, rectangles) { is_faithful(result, grid, rectangles) }
+
+  Glare(grid, rectangles)
 }
 
 // The most heat on the wall, as nearly as a report gives it. The true peak is never less, and is
@@ -50,10 +71,16 @@ pub fn peak(grid: Grid, rectangles: [Rectangle]) -> F32 {
 pub fn may_exceed(found: F32, limit: F64) -> Bool { found > 0.0 and F64(found) + 0.1001 > limit }
 
 pub fn passes(grids: [Grid], rectangles: [Rectangle]) -> Bool {
-  tested claim if is_possible(grids, rectangles) {
-    result == every grid in grids {
-      every surface in grid.surfaces { is_safe(surface, heat_map(grid, rectangles)) }
+  claim if result {
+    every grid in grids {
+      if bounds_hold(grid, rectangles) { is_wall_safe(grid, rectangles) }
     }
+  }
+
+  claim if every grid in grids {
+    bounds_hold(grid, rectangles) and is_wall_safe(grid, rectangles)
+  } {
+    result
   }
 
   hot_point(grids, 0, rectangles) is none
@@ -64,54 +91,160 @@ pub data HotPoint { wall: Size, spot: Spot, limit: F64 }
 
 // Returns about the farthest over its limit, on the first wall that fails, counting from `first`.
 pub fn hot_point(grids: [Grid], first: Size, rectangles: [Rectangle]) -> HotPoint? {
+  require first <= grids.size
+  claim if result is none {
+    every grid in grids {
+      if bounds_hold(grid, rectangles) { is_wall_safe(grid, rectangles) }
+    }
+  }
+
+  claim if result is some(hot) {
+    hot.wall < grids.size
+      and if bounds_hold(grids[hot.wall], rectangles) {
+        not is_wall_safe(grids[hot.wall], rectangles)
+      }
+  }
+
   glimpse = Glimpse(rectangles)
   for i in first..first + grids.size {
+    invariant every j in 0..grids.size {
+      if (first <= j < i or j + grids.size < i) and bounds_hold(grids[j], rectangles) {
+        is_wall_safe(grids[j], rectangles)
+      }
+    }
+
     wall = if i < grids.size { i } else { i - grids.size }
-    if glimpse.is_harmless(grids[wall].wall.line, grids[wall].lowest_limit) { continue }
-    if hot_point_of(grids, wall, rectangles) is some(hot) { return hot }
+    if glimpse.is_harmless(grids[wall].wall.line, grids[wall].lowest_limit) {
+      prove if bounds_hold(grids[wall], rectangles) {
+        is_cool(grids[wall], rectangles, grids[wall].whole(), grids[wall].lowest_limit)
+      }
+
+      proof cool_wall_is_safe(grids[wall], rectangles)
+      continue
+    }
+
+    if hot_point_of(grids[wall], wall, rectangles) is some(hot) { return hot }
   }
 
   none
 }
 
-fn hot_point_of(grids: [Grid], wall: Size, rectangles: [Rectangle]) -> HotPoint? {
-  grid = grids[wall]
-  glare = Glare(grid, rectangles)
-  profile = try Profile.of(glare, rounded_down(grid.lowest_limit))
+proof fn cool_wall_is_safe(grid: Grid, rectangles: [Rectangle]) {
+  claim if is_cool(grid, rectangles, grid.whole(), grid.lowest_limit) {
+    is_wall_safe(grid, rectangles)
+  }
+}
+
+fn hot_point_of(grid: Grid, wall: Size, rectangles: [Rectangle]) -> HotPoint? {
+  claim if bounds_hold(grid, rectangles) { (result is none) == is_wall_safe(grid, rectangles) }
+  claim if result is some(hot) { hot.wall == wall }
+
+  glare = glare_on(grid, rectangles)
+  profile = try profile_of(glare, rectangles)
   var found: HotPoint? = none, excess = 1.0
-  for surface in grid.surfaces {
+  for i, surface in grid.surfaces {
+    invariant if found is some(hot) { hot.wall == wall }
+    invariant if bounds_hold(grid, rectangles) {
+      (found is none) == every done in grid.surfaces[..i] { is_safe(grid, rectangles, done) }
+    }
+
     limit = surface.material.limit
-    spot = hottest_spot(glare, profile, surface, limit * excess, :rough) else continue
-    found = HotPoint { wall, spot, limit }
-    excess = F64(spot.heat) / limit
+    spot = hottest_spot(
+      glare,
+      profile,
+      surface,
+      if found is none { limit } else { limit * excess },
+      :rough,
+    )
+    proof if bounds_hold(grid, rectangles) { same_verdict(glare, rectangles, surface) }
+    if spot is some(hot) {
+      found = HotPoint { wall, spot: hot, limit }
+      excess = F64(hot.heat) / limit
+    }
   }
 
   found
 }
 
-pub fn weaknesses(grid: Grid, rectangles: [Rectangle]) -> List<Weakness> {
-  // Each surface with a point that's too hot is named, and no other is.
-  tested claim if is_possible([grid], rectangles) {
-    every surface in grid.surfaces {
-      is_safe(surface, heat_map(grid, rectangles))
-        or any weak in result { weak.name == surface.name }
+// Returns none if it can tell that the whole wall is safe.
+fn profile_of(glare: Glare, rectangles: [Rectangle]) -> Profile? {
+  claim if is_faithful(glare, glare.grid, rectangles) {
+    if result is some(profile) {
+      fits(profile, glare)
+    } else {
+      is_wall_safe(glare.grid, rectangles)
     }
   }
 
-  tested claim if is_possible([grid], rectangles) {
-    every weak in result {
+  proof cool_wall_is_safe(glare.grid, rectangles)
+  Profile.of(glare, rounded_down(glare.grid.lowest_limit))
+}
+
+spec fn fits(profile: Profile, glare: Glare) -> Bool {
+  profile.caps(glare) and F64(profile.bar) <= glare.grid.lowest_limit
+}
+
+spec fn is_within(glare: Glare, surface: Surface, limit: F64) -> Bool {
+  every patch in surface.patches {
+    every column in patch.columns.first..patch.columns.last + 1 {
+      every row in patch.rows.first..patch.rows.last + 1 { F64(glare.heat(column, row)) <= limit }
+    }
+  }
+}
+
+spec fn is_on(grid: Grid, surface: Surface) -> Bool {
+  every patch in surface.patches {
+    patch.columns.last < grid.columns.size and patch.rows.last < grid.rows.size
+  }
+}
+
+proof fn same_verdict(glare: Glare, rectangles: [Rectangle], surface: Surface) {
+  require is_faithful(glare, glare.grid, rectangles), is_on(glare.grid, surface)
+  claim is_safe(glare.grid, rectangles, surface)
+    == is_within(glare, surface, surface.material.limit)
+}
+
+pub spec fn is_about(weak: Weakness, surface: Surface) -> Bool {
+  weak.name == surface.name and weak.material == surface.material
+}
+
+// Each surface with a point that's too hot is named, and no other is.
+pub spec fn names_the_unsafe(found: [Weakness], grid: Grid, rectangles: [Rectangle]) -> Bool {
+  (every surface in grid.surfaces {
+    is_safe(grid, rectangles, surface) or any weak in found { is_about(weak, surface) }
+  })
+    and every weak in found {
       any surface in grid.surfaces {
-        surface.name == weak.name and not is_safe(surface, heat_map(grid, rectangles))
+        is_about(weak, surface) and not is_safe(grid, rectangles, surface)
       }
     }
+}
+
+pub fn weaknesses(grid: Grid, rectangles: [Rectangle]) -> List<Weakness> {
+  claim if bounds_hold(grid, rectangles) { names_the_unsafe(result, grid, rectangles) }
+
+  glare = glare_on(grid, rectangles)
+  profile = profile_of(glare, rectangles) else return []
+  var found = List<Weakness>()
+  for i, surface in grid.surfaces {
+    invariant if bounds_hold(grid, rectangles) {
+      every done in grid.surfaces[..i] {
+        is_safe(grid, rectangles, done) or any weak in found { is_about(weak, done) }
+      }
+    }
+
+    invariant if bounds_hold(grid, rectangles) {
+      every weak in found {
+        any done in grid.surfaces { is_about(weak, done) and not is_safe(grid, rectangles, done) }
+      }
+    }
+
+    proof if bounds_hold(grid, rectangles) { same_verdict(glare, rectangles, surface) }
+    hottest = hottest_spot(glare, profile, surface, surface.material.limit, :exact) else continue
+    found.push(Weakness { name: surface.name, material: surface.material, hottest })
   }
 
-  glare = Glare(grid, rectangles)
-  profile = Profile.of(glare, rounded_down(grid.lowest_limit)) else return []
-  grid.surfaces.filter_map(surface => {
-    hottest = try hottest_spot(glare, profile, surface, surface.material.limit, :exact)
-    Weakness { name: surface.name, material: surface.material, hottest }
-  })
+  found
 }
 
 // Returns none unless a point has more heat than `over`. A tie goes to the earlier patch.
@@ -122,8 +255,20 @@ fn hottest_spot(
   over: F64,
   precision: Precision,
 ) -> Spot? {
+  spec is_sure =
+    strips_hold(glare) and fits(profile, glare) and glare.grid.lowest_limit <= over <= 1000.0
+  proved require is_on(glare.grid, surface)
+  claim if is_sure { (result is none) == is_within(glare, surface, over) }
+
   var found: Spot? = none, bar = rounded_down(over)
-  for patch in surface.patches {
+  spec first_bar = bar
+  for i, patch in surface.patches {
+    invariant if is_sure and found is none {
+      identical(bar, first_bar) and every done in surface.patches[..i] { glare.is_under(done, bar) }
+    }
+
+    invariant if is_sure and found is not none { not is_within(glare, surface, over) }
+
     columns = profile.suspects(patch.columns, bar) else continue
     spot = search.hottest(glare, Patch { ..patch, columns }, bar, precision) else continue
     (found, bar) = (spot, spot.heat)

@@ -1,6 +1,6 @@
 // The points at which a wall is sampled. They're where its columns and rows cross. Every edge of a
 // part has a column or a row of its own, so no part is too small to be sampled.
-import ./site { Material, Part, Span, Wall, is_on_earth }
+import ./site { Material, Part, Span, Wall }
 
 // The indexes from `first` to `last`, including both.
 pub data Run { first: Size, last: Size } where first <= last
@@ -46,13 +46,6 @@ pub type Grid {
   }
   claim 0.01 <= @lowest_limit <= 1000.0
   claim every surface in @surfaces { @lowest_limit <= surface.material.limit }
-
-// It's the Grid of a wall that a site file may have.
-pub spec fn Grid.is_sound(self) -> Bool {
-  is_on_earth(@wall.line, @wall.heights)
-    and @columns.last() == @wall.along().high
-    and @rows.last() == @wall.up().high
-}
 
 spec fn rises_from_zero(positions: [Int]) -> Bool {
   positions.size >= 2 and positions[0] == 0 and rises(positions)

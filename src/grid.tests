@@ -49,7 +49,6 @@ test "each square millimeter is sampled as the parts that cover it, or else as b
   parts = edges.filter_map(e => window(try between(e.0, e.1), try between(e.2, e.3)))
   sampled = wall(segment(0, 0, 12, 0), 12, parts: parts)
   grid = Grid(sampled, spacing)
-  claim grid.is_sound()
   expect point_count(sampled, spacing) == grid.columns.size * grid.rows.size
   for positions in [grid.columns, grid.rows] {
     expect positions[0] == 0 and positions.last() == 12

@@ -1,8 +1,8 @@
 // Finds the shortest move that makes a stack safe for every wall.
 import math { tau }
+import ./assumptions { bounds_hold }
 import ./exposure
 import ./grid { Grid }
-import ./heat { heat_map }
 import ./plan { Point, Segment, point }
 import ./probe { Probe, batch, offset_toward, step }
 import ./room { Room }
@@ -18,12 +18,11 @@ const first_reach = 8 * batch
 pub fn suggest(stack: Stack, grids: [Grid], room: Room) -> Point? {
   claim if result is some(offset) { exposure.passes(grids, stack.moved(offset).rectangles()) }
 
-  tested claim if result is some(offset)
-      and exposure.is_possible(grids, stack.moved(offset).rectangles()) {
+  // The position passes at every sampled point of every wall.
+  claim if result is some(offset) {
+    moved = stack.moved(offset).rectangles()
     every grid in grids {
-      every surface in grid.surfaces {
-        exposure.is_safe(surface, heat_map(grid, stack.moved(offset).rectangles()))
-      }
+      if bounds_hold(grid, moved) { exposure.is_wall_safe(grid, moved) }
     }
   }
 

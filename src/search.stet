@@ -370,42 +370,124 @@ simd fn highest_lane(heats: Heats) -> Lane {
   masks.first_set_bit(masks.bitmask_x16(k => heats[k] == top))
 }
 
-// Ceilings along the stretch of a wall that may have more than some heat. The rest has no more.
-pub type Profile { pub readonly columns: Run, start: Size, step: Int, ceilings: Heats }
+// Ceilings along the stretch of a wall that may have more heat than the bar. The rest has no more.
+pub type Profile {
+  pub readonly columns: Run,
+  pub readonly bar: F32,
+  start: Size,
+  step: Size,
+  ceilings: Heats,
+}
+  claim @step >= 1 and @start <= @columns.first and @columns.last <= @start + (lanes - 1) * @step
+
+pub spec fn Profile.ceiling(self, column: Int) -> F32 {
+  if @columns.has(column) { @ceilings[(column - @start) / @step] } else { @bar }
+}
+
+pub spec fn Profile.caps(self, glare: Glare) -> Bool {
+  every column in 0..glare.grid.columns.size { is_column_under(glare, column, @ceiling(column)) }
+}
+
+spec fn is_column_under(glare: Glare, column: Int, level: F32) -> Bool {
+  every row in 0..glare.grid.rows.size { glare.heat(column, row) <= level }
+}
 
 // Returns none if it can tell that no point is over the bar.
 pub fn Profile.of(glare: Glare, bar: F32) -> Profile? {
+  spec is_bounded = ceiling_holds(glare) and strips_hold(glare) and bar >= 0.0
+  claim if is_bounded and result is none { glare.is_under(glare.grid.whole(), bar) }
+  claim if is_bounded and result is some(profile) { profile.bar == bar and profile.caps(glare) }
+
   if glare.ceiling() <= bar { return none }
 
   var columns = glare.grid.whole().columns
   loop {
-    strip = Strip(glare, columns)
-    (low, high) = strip.ends(glare.grid, glare.core)
-    ceilings = strip.ceilings(low.heats, high.heats, glare.rise(glare.core))
-    hot = lanes_over(ceilings, bar)
-    if hot == 0 { return none }
-
-    // A second look at a much shorter stretch gives much closer ceilings.
-    narrowed = Run {
-      first: strip.column(hot.trailing_zeros()),
-      last: strip.column(hot.bit_width()),
+    invariant if is_bounded {
+      every column in 0..glare.grid.columns.size {
+        columns.has(column) or is_column_under(glare, column, bar)
+      }
     }
 
+    strip = Strip(glare, columns)
+    ceilings = column_ceilings(glare, strip)
+    prove if is_bounded { strip_holds(glare, strip) }
+    narrowed = hot_stretch(strip, ceilings, bar) else return none
+
+    // A second look at a much shorter stretch gives much closer ceilings.
     if strip.step < lanes or 2 * narrowed.size() > columns.size() {
-      return Profile { columns: narrowed, start: columns.first, step: strip.step, ceilings }
+      return Profile { columns: narrowed, bar, start: columns.first, step: strip.step, ceilings }
     }
 
     columns = narrowed
   }
 }
 
+// The lane that answers for one of a strip's columns.
+spec fn lane_of(strip: Strip, column: Int) -> Int {
+  require strip.columns.has(column)
+  claim 0 <= result < lanes and strip.reach(result).has(column)
+
+  (column - strip.columns.first) / strip.step
+}
+
+// The most that each lane's columns can get, at any height.
+fn column_ceilings(glare: Glare, strip: Strip) -> Heats {
+  claim if strip_holds(glare, strip) {
+    every column in strip.columns.first..strip.columns.last + 1 {
+      is_column_under(glare, column, result[lane_of(strip, column)])
+    }
+  }
+
+  (low, high) = strip.ends(glare.grid, glare.core)
+  ceilings = strip.ceilings(low.heats, high.heats, glare.rise(glare.core))
+  prove if strip_holds(glare, strip) { caps(glare, strip, glare.grid.whole().rows, ceilings) } by {
+    prove lanes_hold(glare, strip, glare.core)
+  }
+
+  ceilings
+}
+
+// From the first lane whose ceiling is over the bar to the last.
+fn hot_stretch(strip: Strip, ceilings: Heats, bar: F32) -> Run? {
+  claim if result is some(run) { strip.columns.contains(run) }
+  claim every column in strip.columns.first..strip.columns.last + 1 {
+    (result is some(run) and run.has(column)) or not (ceilings[lane_of(strip, column)] > bar)
+  }
+
+  hot = lanes_over(ceilings, bar)
+  if hot == 0 { return none }
+
+  (first, end) = (hot.trailing_zeros(), hot.bit_width())
+  prove every k in 0..lanes { first <= k < end or (hot >> k) & 1 == 0 }
+  Run { first: strip.column(first), last: strip.column(end) }
+}
+
 // The part of the run that may be over a bar, which is no lower than the profile's own.
 pub fn Profile.suspects(self, run: Run, bar: F32) -> Run? {
+  claim if result is some(part) { run.contains(part) }
+  claim if @bar <= bar {
+    every column in run.first..run.last + 1 {
+      (result is some(part) and part.has(column)) or @ceiling(column) <= bar
+    }
+  }
+
   inside = try run.overlap(@columns)
-  var first = (inside.first - @start) / @step, last = (inside.last - @start) / @step
-  while first <= last and @ceilings[first] <= bar { first += 1 }
+  (low, high) = ((inside.first - @start) / @step, (inside.last - @start) / @step)
+  var first = low, last = high
+  while first <= last and @ceilings[first] <= bar {
+    invariant low <= first <= high + 1 and every k in low..first { @ceilings[k] <= bar }
+
+    first += 1
+  }
+
+  prove every column in inside.first..inside.last + 1 { low <= (column - @start) / @step <= high }
   if first > last { return none }
 
-  while @ceilings[last] <= bar { last -= 1 }
+  while @ceilings[last] <= bar {
+    invariant first <= last <= high and every k in last + 1..high + 1 { @ceilings[k] <= bar }
+
+    last -= 1
+  }
+
   Run { first: @start + first * @step, last: @start + (last + 1) * @step - 1 }.clamped_to(inside)
 }

@@ -28,19 +28,6 @@ pub fn Wall.up(self) -> Span { Span { low: 0, high: @heights.size() } }
 // An upright rectangle that glows from its front, with an emissive power of `power`.
 pub data Rectangle { line: Segment, heights: Span, power: F64 }
 
-// It's within the ranges that a site file may have, with room for any move.
-pub spec fn Rectangle.is_in_range(self) -> Bool {
-  0.01 <= @power <= 1000.0 and is_on_earth(@line, @heights)
-}
-
-pub spec fn is_on_earth(line: Segment, heights: Span) -> Bool {
-  -10_000_000 <= heights.low
-    and heights.high <= 20_000_000
-    and every at in [line.left.x, line.left.y, line.right.x, line.right.y] {
-      -10_100_000_000 <= at <= 10_100_000_000
-    }
-}
-
 pub fn Rectangle.moved(self, offset: Point) -> Rectangle {
   Rectangle { ..self, line: @line.moved(offset) }
 }
