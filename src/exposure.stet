@@ -4,9 +4,9 @@ import ./bounds { Glimpse }
 import ./glare { Glare }
 import ./grid { Grid, Patch, Surface }
 import ./heat { sampled_heat }
-import ./search { Precision, Profile, Spot, is_spot_of, rounded_down, slight }
+import ./search { Precision, Profile, Spot, is_close, is_spot_of, rounded_down, slight }
 import ./site { Material, Rectangle }
-import ./view { faces_away }
+import ./view { faces_away, views }
 
 // A surface that gets too hot. If it has no name, it's the wall itself.
 pub data Weakness { name: Text?, material: Material, hottest: Spot }
@@ -55,7 +55,17 @@ pub fn peak(grid: Grid, rectangles: [Rectangle]) -> F32 {
   // A wall that faces away from a fire receives exactly zero from it.
   claim if every glow in rectangles { faces_away(grid.wall.line, glow.line) } { result == 0.0 }
 
-  glare = Glare(grid, rectangles)
+  // A wall isn't said to get no heat unless it gets none, or to get much less than it does.
+  claim if bounds_hold(grid, rectangles) and result <= 1000.0 {
+    is_cool(grid, rectangles, grid.whole(), if result == 0.0 { 0.0 } else { F64(result) + 0.1001 })
+  }
+
+  claim if bounds_hold(grid, rectangles) and not may_exceed(result, grid.lowest_limit) {
+    is_wall_safe(grid, rectangles)
+  }
+
+  proof cool_wall_is_safe(grid, rectangles)
+  glare = glare_on(grid, rectangles)
   if glare.sources.is_empty() { return 0.0 }
 
   // Most fires are too far from most walls to need a single point worked out.
@@ -64,7 +74,34 @@ pub fn peak(grid: Grid, rectangles: [Rectangle]) -> F32 {
     if glare.is_lit(middle, middle) { return F32.smallest_normal() }
   }
 
-  search.hottest(glare, grid.whole(), 0.0, :reported)?.heat else 0.0
+  spot = search.hottest(glare, grid.whole(), 0.0, :reported) else return 0.0
+  prove every level: F32 {
+    if bounds_hold(grid, rectangles)
+        and spot.heat <= 1000.0
+        and is_close(level, spot.heat, :reported)
+        and glare.is_under(grid.whole(), level) {
+      is_cool(grid, rectangles, grid.whole(), F64(spot.heat) + 0.1001)
+    }
+  } by {
+    prove spot.heat <= level
+    close_is_within_a_tenth(level, spot.heat)
+  }
+
+  spot.heat
+}
+
+proof fn close_is_within_a_tenth(level: F32, found: F32) {
+  require 0.0 <= found <= 1000.0, found <= level, is_close(level, found, :reported)
+  claim every heat: F32 {
+    if heat <= level { F64(heat) <= F64(found) + 0.1001 }
+  }
+
+  prove level <= 1001.0
+  prove every heat: F32 {
+    if heat <= level { F64(heat) <= F64(level) }
+  } by {
+    cases heat < 0.0
+  }
 }
 
 // Is false only if no point is over the limit, on a wall for which `peak` gave this.
@@ -130,7 +167,8 @@ pub fn hot_point(grids: [Grid], first: Size, rectangles: [Rectangle]) -> HotPoin
 }
 
 proof fn cool_wall_is_safe(grid: Grid, rectangles: [Rectangle]) {
-  claim if is_cool(grid, rectangles, grid.whole(), grid.lowest_limit) {
+  claim if views(grid.wall, rectangles) returns _
+      and is_cool(grid, rectangles, grid.whole(), grid.lowest_limit) {
     is_wall_safe(grid, rectangles)
   }
 }
@@ -141,26 +179,18 @@ fn hot_point_of(grid: Grid, wall: Size, rectangles: [Rectangle]) -> HotPoint? {
 
   glare = glare_on(grid, rectangles)
   profile = try profile_of(glare, rectangles)
-  var found: HotPoint? = none, excess = 1.0
+  var found: HotPoint? = none
   for i, surface in grid.surfaces {
     invariant if found is some(hot) { hot.wall == wall }
     invariant if bounds_hold(grid, rectangles) {
       (found is none) == every done in grid.surfaces[..i] { is_safe(grid, rectangles, done) }
     }
 
-    limit = surface.material.limit
-    spot = hottest_spot(
-      glare,
-      profile,
-      surface,
-      if found is none { limit } else { limit * excess },
-      :rough,
-    )
     proof if bounds_hold(grid, rectangles) { same_verdict(glare, rectangles, surface) }
-    if spot is some(hot) {
-      found = HotPoint { wall, spot: hot, limit }
-      excess = F64(hot.heat) / limit
-    }
+    limit = surface.material.limit
+    over = if found is some(hot) { limit * (F64(hot.spot.heat) / hot.limit) } else { limit }
+    spot = hottest_spot(glare, profile, surface, over, :rough) else continue
+    found = HotPoint { wall, spot, limit }
   }
 
   found
@@ -168,7 +198,7 @@ fn hot_point_of(grid: Grid, wall: Size, rectangles: [Rectangle]) -> HotPoint? {
 
 // Returns none if it can tell that the whole wall is safe.
 fn profile_of(glare: Glare, rectangles: [Rectangle]) -> Profile? {
-  claim if is_faithful(glare, glare.grid, rectangles) {
+  claim if bounds_hold(glare.grid, rectangles) and is_faithful(glare, glare.grid, rectangles) {
     if result is some(profile) {
       fits(profile, glare)
     } else {
@@ -208,15 +238,41 @@ pub spec fn is_about(weak: Weakness, surface: Surface) -> Bool {
   weak.name == surface.name and weak.material == surface.material
 }
 
+// The surface is too hot, and the weakness gives its hottest point.
+pub spec fn is_weakness(
+  weak: Weakness,
+  grid: Grid,
+  rectangles: [Rectangle],
+  surface: Surface,
+) -> Bool {
+  spot = weak.hottest
+  is_about(weak, surface)
+    and not is_safe(grid, rectangles, surface)
+    and (every patch in surface.patches {
+      every column in patch.columns.first..patch.columns.last + 1 {
+        every row in patch.rows.first..patch.rows.last + 1 {
+          sampled_heat(grid, rectangles, column, row) <= spot.heat
+        }
+      }
+    })
+    and any patch in surface.patches {
+      any column in patch.columns.first..patch.columns.last + 1 {
+        any row in patch.rows.first..patch.rows.last + 1 {
+          grid.columns.get(column) == spot.along
+            and grid.rows.get(row) == spot.up
+            and identical(spot.heat, sampled_heat(grid, rectangles, column, row))
+        }
+      }
+    }
+}
+
 // Each surface with a point that's too hot is named, and no other is.
 pub spec fn names_the_unsafe(found: [Weakness], grid: Grid, rectangles: [Rectangle]) -> Bool {
   (every surface in grid.surfaces {
     is_safe(grid, rectangles, surface) or any weak in found { is_about(weak, surface) }
   })
     and every weak in found {
-      any surface in grid.surfaces {
-        is_about(weak, surface) and not is_safe(grid, rectangles, surface)
-      }
+      any surface in grid.surfaces { is_weakness(weak, grid, rectangles, surface) }
     }
 }
 
@@ -235,13 +291,15 @@ pub fn weaknesses(grid: Grid, rectangles: [Rectangle]) -> List<Weakness> {
 
     invariant if bounds_hold(grid, rectangles) {
       every weak in found {
-        any done in grid.surfaces { is_about(weak, done) and not is_safe(grid, rectangles, done) }
+        any done in grid.surfaces { is_weakness(weak, grid, rectangles, done) }
       }
     }
 
     proof if bounds_hold(grid, rectangles) { same_verdict(glare, rectangles, surface) }
     hottest = hottest_spot(glare, profile, surface, surface.material.limit, :exact) else continue
-    found.push(Weakness { name: surface.name, material: surface.material, hottest })
+    weak = Weakness { name: surface.name, material: surface.material, hottest }
+    prove if bounds_hold(grid, rectangles) { is_weakness(weak, grid, rectangles, surface) }
+    found.push(weak)
   }
 
   found
@@ -259,12 +317,24 @@ fn hottest_spot(
     strips_hold(glare) and fits(profile, glare) and glare.grid.lowest_limit <= over <= 1000.0
   proved require is_on(glare.grid, surface)
   claim if is_sure { (result is none) == is_within(glare, surface, over) }
+  claim if result is some(spot) {
+    any patch in surface.patches { is_spot_of(glare, patch, spot) }
+  }
+
+  claim if is_sure and precision is :exact and result is some(spot) {
+    every patch in surface.patches { glare.is_under(patch, spot.heat) }
+  }
 
   var found: Spot? = none, bar = rounded_down(over)
   spec first_bar = bar
   for i, patch in surface.patches {
-    invariant if is_sure and found is none {
-      identical(bar, first_bar) and every done in surface.patches[..i] { glare.is_under(done, bar) }
+    invariant identical(bar, found?.heat else first_bar) and (not is_sure or first_bar <= bar)
+    invariant if found is some(spot) {
+      any done in surface.patches { is_spot_of(glare, done, spot) }
+    }
+
+    invariant if is_sure and (found is none or precision is :exact) {
+      every done in surface.patches[..i] { glare.is_under(done, bar) }
     }
 
     invariant if is_sure and found is not none { not is_within(glare, surface, over) }
