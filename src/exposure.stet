@@ -107,17 +107,18 @@ proof fn close_is_within_a_tenth(level: F32, found: F32) {
 // Is false only if no point is over the limit, on a wall for which `peak` gave this.
 pub fn may_exceed(found: F32, limit: F64) -> Bool { found > 0.0 and F64(found) + 0.1001 > limit }
 
-pub fn passes(grids: [Grid], rectangles: [Rectangle]) -> Bool {
-  claim if result {
-    every grid in grids {
-      if bounds_hold(grid, rectangles) { is_wall_safe(grid, rectangles) }
-    }
+// Each wall is safe at every sampled point, if the bounds hold for it.
+pub spec fn passes_all(grids: [Grid], rectangles: [Rectangle]) -> Bool {
+  opaque
+  every grid in grids {
+    if bounds_hold(grid, rectangles) { is_wall_safe(grid, rectangles) }
   }
+}
 
-  claim if every grid in grids {
+pub fn passes(grids: [Grid], rectangles: [Rectangle]) -> Bool {
+  claim if result { passes_all(grids, rectangles) }
+  claim result or not every grid in grids {
     bounds_hold(grid, rectangles) and is_wall_safe(grid, rectangles)
-  } {
-    result
   }
 
   hot_point(grids, 0, rectangles) is none
@@ -129,12 +130,7 @@ pub data HotPoint { wall: Size, spot: Spot, limit: F64 }
 // Returns about the farthest over its limit, on the first wall that fails, counting from `first`.
 pub fn hot_point(grids: [Grid], first: Size, rectangles: [Rectangle]) -> HotPoint? {
   require first <= grids.size
-  claim if result is none {
-    every grid in grids {
-      if bounds_hold(grid, rectangles) { is_wall_safe(grid, rectangles) }
-    }
-  }
-
+  claim if result is none { passes_all(grids, rectangles) }
   claim if result is some(hot) {
     hot.wall < grids.size
       and if bounds_hold(grids[hot.wall], rectangles) {

@@ -1,11 +1,10 @@
 // Finds the shortest move that makes a stack safe for every wall.
 import math { tau }
-import ./assumptions { bounds_hold }
 import ./exposure
 import ./grid { Grid }
 import ./plan { Point, Segment, point }
-import ./probe { Probe, batch, offset_toward, step }
-import ./room { Room }
+import ./probe { Probe, batch, step }
+import ./room { Room, stays_in_front }
 import ./site { Stack }
 
 const compass_points = 16
@@ -19,12 +18,7 @@ pub fn suggest(stack: Stack, grids: [Grid], room: Room) -> Point? {
   claim if result is some(offset) { exposure.passes(grids, stack.moved(offset).rectangles()) }
 
   // The position passes at every sampled point of every wall.
-  claim if result is some(offset) {
-    moved = stack.moved(offset).rectangles()
-    every grid in grids {
-      if bounds_hold(grid, moved) { exposure.is_wall_safe(grid, moved) }
-    }
-  }
+  claim if result is some(offset) { exposure.passes_all(grids, stack.moved(offset).rectangles()) }
 
   claim if result is some(offset) {
     every barrier in room.barriers { not stack.outline.runs_into(barrier, offset) }
@@ -32,6 +26,10 @@ pub fn suggest(stack: Stack, grids: [Grid], room: Room) -> Point? {
 
   claim if result is some(offset) {
     every other in room.taken { stack.outline.moved(offset).is_clear_of(other, room.aisle) }
+  }
+
+  claim if result is some(offset) {
+    every wall in room.overheated { stays_in_front(wall, stack.outline, offset) }
   }
 
   offset = try search(stack, grids, room)
@@ -54,7 +52,7 @@ fn search(stack: Stack, grids: [Grid], room: Room) -> Point? {
         :closed => is_open[i] = false
 
         // A later direction has to beat it.
-        :passes(distance) => (found, last) = (offset_toward(direction, distance), distance - step)
+        :passes(distance, offset) => (found, last) = (offset, distance - step)
       }
     }
 

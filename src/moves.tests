@@ -1,7 +1,7 @@
 import random
 import ./full_maps
 import ./plan { Outline }
-import ./samples { glass, segment, stack, wall }
+import ./samples { glass, offset_toward, segment, stack, wall }
 import ./scenes { any_stack, any_wall, place }
 
 // It faces south, and a 4 m stack has to be 6.8 m from it.

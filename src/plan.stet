@@ -125,6 +125,11 @@ inline fn Outline.side(self, i: Size) -> Segment {
 }
 
 pub fn Outline.moved(self, offset: Point) -> Outline {
+  claim result.corners.size == @corners.size
+  claim every i, corner in @corners {
+    result.corners[i].x == corner.x + offset.x and result.corners[i].y == corner.y + offset.y
+  }
+
   outline(@corners.map(corner => corner.plus(offset)))
 }
 

@@ -5,14 +5,14 @@
 import masks
 import vectors { Vec2, vec2 }
 import ./bounds { Source, least, most }
-import ./exposure { HotPoint, hot_point }
+import ./exposure { HotPoint, hot_point, passes_all }
 import ./glare { Heats }
 import ./grid { Grid }
 import ./heat { heat_at, heat_from, lanes }
 import ./plan { Point, point }
 import ./room { Access }
 import ./search { lanes_over, rounded_down }
-import ./site { Rectangle }
+import ./site { Rectangle, all_moved }
 import ./view { View, contact_gap, in_frame, whole_view }
 
 // Moving a fire can heat a point more before it heats it less, so searches try every step in turn.
@@ -23,19 +23,13 @@ pub const batch = lanes * step
 
 const witness_count = 4
 
-// The move that goes this far in a direction, in whole centimeters, which a surveyor can measure.
-pub fn offset_toward(direction: Point, distance: Int) -> Point {
-  scale = F64(distance) / direction.length()
-  point(whole(to_centimeter(direction.x, scale)), whole(to_centimeter(direction.y, scale)))
-}
-
 inline fn to_centimeter(length: Int, scale: F64) -> F64 {
   10.0 * (F64(length) * scale / 10.0).round()
 }
 
 fn whole(length: F64) -> Int { length.to_int() else panic("a direction has a length") }
 
-// What `offset_toward` gives for 16 steps in a row.
+// The moves for 16 steps in a row, in whole centimeters, which a surveyor can measure.
 data Offsets { x: [F64; lanes], y: [F64; lanes] }
 
 simd fn offsets_toward(direction: Point, first: Int) -> Offsets {
@@ -64,12 +58,15 @@ data Bearing {
 data Witness { bearing: Size, along: Int, up: Int, bar: F32 }
 
 pub type Probe {
-  grids: [Grid],
-  rectangles: [Rectangle],
+  pub readonly grids: [Grid],
+  pub readonly rectangles: [Rectangle],
   reach: Int,
   bearings: List<Bearing>,
   witnesses: List<Witness>,  // the one that was last of use comes first
 }
+  claim every method {
+    identical(@grids, old @grids) and identical(@rectangles, old @rectangles)
+  }
 
 // No move will be longer than `reach`.
 pub fn Probe.new(grids: [Grid], rectangles: [Rectangle], reach: Int) -> Probe {
@@ -77,7 +74,7 @@ pub fn Probe.new(grids: [Grid], rectangles: [Rectangle], reach: Int) -> Probe {
 }
 
 pub type Outcome =
-  | passes(distance: Int)
+  | passes(distance: Int, offset: Point)
   | none_yet
   | closed  // nothing farther along the line will be allowed either
 
@@ -90,11 +87,16 @@ pub fn Probe.first_pass(
   access: fn(Point) -> Access,
 ) -> Outcome {
   require 0 <= last - first < batch
+  claim if result is :passes(_, offset) {
+    passes_all(old @grids, all_moved(old @rectangles, offset))
+  }
 
   offsets = offsets_toward(direction, first)
   var open = u16.max_value() >> (lanes - 1 - (last - first) / step)
   open = @rule_out(offsets, open)
   while open != 0 {
+    invariant identical(@grids, old @grids) and identical(@rectangles, old @rectangles)
+
     lane = open.trailing_zeros()
     open &= open - 1
     offset = point(whole(offsets.x[lane]), whole(offsets.y[lane]))
@@ -102,9 +104,15 @@ pub fn Probe.first_pass(
       :closed => return :closed
       :refused => {}
       :allowed => {
-        moved = @rectangles.map(glow => glow.moved(offset))
+        moved = all_moved(@rectangles, offset)
         if @is_latest_hot(moved) { continue }
-        witness = @find_witness(moved) else return :passes(first + lane * step)
+        witness = @find_witness(moved) else {
+          prove identical(@grids, old @grids)
+          prove passes_all(old @grids, moved)
+          proof same_fire_passes(old @grids, moved, all_moved(old @rectangles, offset))
+          return :passes(first + lane * step, offset)
+        }
+
         @witnesses.truncate(witness_count - 1)
         @witnesses.insert(0, witness)
         open &= ~@hot_lanes(witness, offsets)
@@ -113,6 +121,11 @@ pub fn Probe.first_pass(
   }
 
   :none_yet
+}
+
+proof fn same_fire_passes(grids: [Grid], one: [Rectangle], other: [Rectangle]) {
+  require identical(one, other), passes_all(grids, one)
+  claim passes_all(grids, other)
 }
 
 // Returns the open lanes that no likely point rules out.
@@ -205,6 +218,8 @@ fn Probe.is_latest_hot(self, moved: [Rectangle]) -> Bool {
 
 // A point that the moved fire makes too hot. It looks first at the wall that failed last.
 fn Probe.find_witness(edit self, moved: [Rectangle]) -> Witness? {
+  claim if result is none { passes_all(@grids, moved) }
+
   first = @witnesses.first().map(latest => @bearings[latest.bearing].wall) else 0
   HotPoint { wall, spot, limit } = try hot_point(@grids, first, moved)
   Witness { bearing: @bearing_of(wall), along: spot.along, up: spot.up, bar: rounded_down(limit) }

@@ -1,4 +1,5 @@
 import ./heat { heat_map }
+import ./samples { offset_toward }
 import ./scenes { any_scene }
 
 test "a witness is never hotter than a full map has it" (seed: u64, east: i8, north: i8) {

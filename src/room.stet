@@ -1,5 +1,6 @@
 // What limits where one stack may go.
-import ./plan { Outline, Point, Segment, to_float }
+import ./plan { Outline, Point, Segment }
+import ./view { depth, depth_of }
 
 // A move is rounded to centimeters, so it's within 8 mm of its line. This is over twice that.
 const wobble = 20
@@ -13,6 +14,10 @@ pub data Room {
 }
 
 pub fn Room.allows(self, outline: Outline, offset: Point) -> Bool {
+  claim if result {
+    every wall in @overheated { stays_in_front(wall, outline, offset) }
+  }
+
   @find_crowded(outline.moved(offset)) is none and not @is_blocked(outline, offset, 0)
 }
 
@@ -20,18 +25,27 @@ fn Room.find_crowded(self, moved: Outline) -> Size? {
   @taken.find_where(other => not moved.is_clear_of(other, @aisle))
 }
 
-// Whether the move goes more than about `depth` into a barrier, or behind an overheated wall.
-fn Room.is_blocked(self, outline: Outline, offset: Point, depth: Int) -> Bool {
-  @overheated.any(wall => slips_behind(wall, outline, offset, depth))
-    or @barriers.any(barrier => outline.runs_into(barrier, offset, depth))
+// Whether the move goes more than about `slack` into a barrier, or behind an overheated wall.
+fn Room.is_blocked(self, outline: Outline, offset: Point, slack: Int) -> Bool {
+  @overheated.any(wall => slips_behind(wall, outline, offset, slack))
+    or @barriers.any(barrier => outline.runs_into(barrier, offset, slack))
+}
+
+// No corner that was in front of the wall's line, or on it, ends up behind it.
+pub spec fn stays_in_front(wall: Segment, outline: Outline, offset: Point) -> Bool {
+  every corner in outline.corners {
+    depth(wall, corner) < 0 or depth_of(wall, corner.x + offset.x, corner.y + offset.y) >= 0
+  }
 }
 
 // Around the end of a wall the heat on it is zero, but that may be inside the building.
-fn slips_behind(wall: Segment, outline: Outline, offset: Point, depth: Int) -> Bool {
-  outline.corners.any(corner => {
-    after = wall.side(corner.plus(offset))
-    after < 0 and wall.side(corner) >= 0 and to_float(-after) > F64(depth) * wall.length()
-  })
+fn slips_behind(wall: Segment, outline: Outline, offset: Point, slack: Int) -> Bool {
+  claim if slack == 0 { result == not stays_in_front(wall, outline, offset) }
+
+  allowance = i128(slack) * (wall.direction().x.abs() + wall.direction().y.abs())
+  outline.corners.any(
+    corner => wall.side(corner.plus(offset)) < -allowance and wall.side(corner) >= 0
+  )
 }
 
 pub type Access =

@@ -1,7 +1,7 @@
 import random
 import ./plan { point }
-import ./probe { offset_toward, step }
-import ./samples { segment, stack }
+import ./probe { step }
+import ./samples { offset_toward, segment, stack }
 
 fn any_place(edit rng: random.Rng) -> Int {
   rng.below(13) * 500 - 3000 + rng.below(2) * rng.below(30)

@@ -1,5 +1,5 @@
 // Short ways to describe walls and fires in tests. Lengths are in millimeters.
-import ./plan { Outline, Segment, point }
+import ./plan { Outline, Point, Segment, point }
 import ./site { Material, Part, Rectangle, Span, Stack, Wall }
 
 pub const brick = Material { name: "brick", limit: 30.0 }
@@ -24,4 +24,14 @@ pub fn stack(x: Int, y: Int, size: Int, flame_height: Int) -> Stack {
   corners = [point(x, y), point(x + size, y), point(x + size, y + size), point(x, y + size)]
   outline = Outline.of(corners) else panic("a square is convex")
   Stack { name: "stack", outline, heights: span(0, flame_height), power: 100.0 }
+}
+
+// The move that goes this far in a direction, in whole centimeters.
+pub fn offset_toward(direction: Point, distance: Int) -> Point {
+  scale = F64(distance) / direction.length()
+  point(to_centimeter(F64(direction.x) * scale), to_centimeter(F64(direction.y) * scale))
+}
+
+fn to_centimeter(length: F64) -> Int {
+  10 * ((length / 10.0).round().to_int() else panic("a direction has a length"))
 }

@@ -1,8 +1,9 @@
 // How far apart a fire and one wall have to be, whatever else is in the way.
+import ./exposure { passes_all }
 import ./grid { Grid }
 import ./plan { Gap, Point, Segment, point }
-import ./probe { Probe, batch, offset_toward, step }
-import ./site { Rectangle }
+import ./probe { Probe, batch, step }
+import ./site { Rectangle, all_moved }
 
 pub type Needed =
   | at(distance: Int, offset: Point)  // the wall passes with the fire moved by the offset
@@ -19,19 +20,30 @@ pub fn Separation.of(
   rectangles: [Rectangle],
   max_move: Int,
 ) -> Separation {
+  // The wall passes with the fire where it's said to be needed, which is that far from it.
+  claim if result.needed is :at(_, offset) {
+    passes_all([grids[wall]], all_moved(rectangles, offset))
+  }
+
+  claim if result.needed is :at(distance, offset) {
+    distance == whole(gap(grids[wall].wall.line, rectangles, offset).distance)
+  }
+
   line = grids[wall].wall.line
   start = gap(line, rectangles, point(0, 0))
   now = whole(start.distance)
   away = if start.distance == 0.0 { line.normal() } else { start.direction }
   var trial = Probe(grids[wall..wall + 1], rectangles, max_move)
   for first in step..=max_move by batch {
+    invariant identical(trial.grids, grids[wall..wall + 1])
+      and identical(trial.rectangles, rectangles)
+
     // A building that wraps around the wall may come closer to it before it gets farther.
     outcome = trial.first_pass(away, first, min(first + batch - step, max_move), offset => {
       if whole(gap(line, rectangles, offset).distance) > now { :allowed } else { :refused }
     })
 
-    :passes(move) = outcome else continue
-    offset = offset_toward(away, move)
+    :passes(_, offset) = outcome else continue
     return Separation { now, needed: :at(whole(gap(line, rectangles, offset).distance), offset) }
   }
 

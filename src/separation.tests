@@ -1,5 +1,5 @@
 import ./full_maps
-import ./samples { glass, glow, segment, span, stack, wall }
+import ./samples { glass, glow, offset_toward, segment, span, stack, wall }
 import ./scenes { any_scene }
 
 // By the textbook formula, a 4 m square of 100 kW/m² casts 10.15 at 6.7 m, and 9.88 at 6.8 m.

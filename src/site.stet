@@ -32,6 +32,10 @@ pub fn Rectangle.moved(self, offset: Point) -> Rectangle {
   Rectangle { ..self, line: @line.moved(offset) }
 }
 
+pub fn all_moved(rectangles: [Rectangle], offset: Point) -> List<Rectangle> {
+  rectangles.map(glow => glow.moved(offset))
+}
+
 pub data Building { name: Text, rectangles: List<Rectangle> }
 
 // `heights` reach from the stack's base to the top of its flames.

@@ -16,9 +16,11 @@ pub const contact_gap = 1.0
 pub const edge_on = 0.001
 
 // Is positive for a point on the right of someone who walks from the wall's left end to its right.
-pub spec fn depth(wall: Segment, at: Point) -> Int {
-  (at.x - wall.left.x) * (wall.right.y - wall.left.y)
-    - (at.y - wall.left.y) * (wall.right.x - wall.left.x)
+pub spec fn depth(wall: Segment, at: Point) -> Int { depth_of(wall, at.x, at.y) }
+
+pub spec fn depth_of(wall: Segment, x: Int, y: Int) -> Int {
+  (x - wall.left.x) * (wall.right.y - wall.left.y)
+    - (y - wall.left.y) * (wall.right.x - wall.left.x)
 }
 
 // Whether no part of the rectangle is in front of the wall, or pressed face to face against it.
