@@ -49,15 +49,17 @@ pub spec fn strip_holds(glare: Glare, strip: Strip) -> Bool {
 }
 
 pub spec fn lanes_hold(glare: Glare, strip: Strip, between: Run) -> Bool {
-  (low, high) = (strip.row(glare.grid, between.first), strip.row(glare.grid, between.last))
-
   // The ceilings also hold beyond either row, if that leads away from the core.
   rows = Run {
     first: if between.first <= glare.core.first { 0 } else { between.first },
     last: if between.last >= glare.core.last { glare.grid.rows.size - 1 } else { between.last },
   }
 
-  caps(glare, strip, rows, strip.ceilings(low.heats, high.heats, glare.rise(between)))
+  if strip.row(glare.grid, between.first) returns low
+      and strip.row(glare.grid, between.last) returns high
+      and glare.rise(between) returns rise {
+    caps(glare, strip, rows, strip.ceilings(low.heats, high.heats, rise))
+  }
 }
 
 pub spec fn caps(glare: Glare, strip: Strip, rows: Run, ceilings: Heats) -> Bool {

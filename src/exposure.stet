@@ -6,7 +6,7 @@ import ./grid { Grid, Patch, Surface }
 import ./heat { sampled_heat }
 import ./search { Precision, Profile, Spot, is_close, is_spot_of, rounded_down, slight }
 import ./site { Material, Rectangle }
-import ./view { faces_away, views }
+import ./view { faces_away }
 
 // A surface that gets too hot. If it has no name, it's the wall itself.
 pub data Weakness { name: Text?, material: Material, hottest: Spot }
@@ -107,12 +107,15 @@ proof fn close_is_within_a_tenth(level: F32, found: F32) {
 // Is false only if no point is over the limit, on a wall for which `peak` gave this.
 pub fn may_exceed(found: F32, limit: F64) -> Bool { found > 0.0 and F64(found) + 0.1001 > limit }
 
-// Each wall is safe at every sampled point, if the bounds hold for it.
+// The wall is safe at every sampled point, if the bounds hold for it.
+pub spec fn wall_passes(grid: Grid, rectangles: [Rectangle]) -> Bool {
+  opaque
+  if bounds_hold(grid, rectangles) { is_wall_safe(grid, rectangles) }
+}
+
 pub spec fn passes_all(grids: [Grid], rectangles: [Rectangle]) -> Bool {
   opaque
-  every grid in grids {
-    if bounds_hold(grid, rectangles) { is_wall_safe(grid, rectangles) }
-  }
+  every grid in grids { wall_passes(grid, rectangles) }
 }
 
 pub fn passes(grids: [Grid], rectangles: [Rectangle]) -> Bool {
@@ -163,8 +166,7 @@ pub fn hot_point(grids: [Grid], first: Size, rectangles: [Rectangle]) -> HotPoin
 }
 
 proof fn cool_wall_is_safe(grid: Grid, rectangles: [Rectangle]) {
-  claim if views(grid.wall, rectangles) returns _
-      and is_cool(grid, rectangles, grid.whole(), grid.lowest_limit) {
+  claim if is_cool(grid, rectangles, grid.whole(), grid.lowest_limit) {
     is_wall_safe(grid, rectangles)
   }
 }

@@ -43,8 +43,10 @@ spec fn heat_of(sources: [Source], along: F64, up: F32) -> F32 {
 // No column sees a rectangle that's passed over for having its back to the wall.
 pub spec fn backs_are_unseen(grid: Grid, rectangles: [Rectangle]) -> Bool {
   every glow in rectangles {
-    if not faces_away(grid.wall.line, glow.line) and turns_its_back(glow.line, grid.wall.line) {
-      every along in grid.columns { not view(grid.wall, glow).is_seen_from(F64(along)) }
+    if faces_away(grid.wall.line, glow.line) returns false
+        and turns_its_back(glow.line, grid.wall.line) returns true
+        and view(grid.wall, glow) returns seen {
+      every along in grid.columns { not seen.is_seen_from(F64(along)) }
     }
   }
 }

@@ -69,7 +69,7 @@ spec fn spans(run: Run, positions: [Int], span: Span) -> Bool {
 }
 
 // The surface is the part, with points on all four of its edges and every point between them.
-spec fn Grid.samples(self, surface: Surface, part: Part) -> Bool {
+spec fn Grid.samples_part(self, surface: Surface, part: Part) -> Bool {
   surface.name == part.name
     and surface.material == part.material
     and surface.patches is [patch]
@@ -82,31 +82,42 @@ spec fn has_cell(patches: [Patch], column: Int, row: Int) -> Bool {
   any patch in patches { patch.has(column, row) and patch.has(column + 1, row + 1) }
 }
 
+// The points reach the wall's far edges, and are never more than the spacing apart.
+spec fn Grid.fills(self, wall: Wall, spacing: Int) -> Bool {
+  (if wall.along() returns along { @columns.last() == along.high })
+    and @rows.last() == wall.heights.high - wall.heights.low
+    and is_dense(@columns, spacing)
+    and is_dense(@rows, spacing)
+}
+
+// Each part is sampled all over, however small it is. Any other surface is the wall itself.
+spec fn Grid.has_surfaces_of(self, wall: Wall) -> Bool {
+  @surfaces.size >= wall.parts.size
+    and (every i, part in wall.parts { @samples_part(@surfaces[i], part) })
+    and every i in wall.parts.size..@surfaces.size {
+      @surfaces[i].name is none and @surfaces[i].material == wall.material
+    }
+}
+
+// Every cell between four neighboring points is on a surface, along with those points.
+spec fn Grid.has_no_holes(self) -> Bool {
+  every column in 0..@columns.size - 1 {
+    every row in 0..@rows.size - 1 {
+      any surface in @surfaces { has_cell(surface.patches, column, row) }
+    }
+  }
+}
+
+pub spec fn Grid.samples(self, wall: Wall, spacing: Int) -> Bool {
+  opaque
+  identical(@wall, wall) and @fills(wall, spacing) and @has_surfaces_of(wall) and @has_no_holes()
+}
+
 pub fn Grid.new(wall: Wall, spacing: Int) -> Grid {
   require spacing > 0
   require wall.parts.all(part => wall.along().contains(part.along) and wall.up().contains(part.up))
 
-  claim identical(result.wall, wall)
-
-  // The points reach the wall's far edges, and are never more than the spacing apart.
-  claim result.columns.last() == wall.along().high and is_dense(result.columns, spacing)
-  claim result.rows.last() == wall.up().high and is_dense(result.rows, spacing)
-
-  // Each part is sampled all over, however small it is.
-  claim every i, part in wall.parts {
-    i < result.surfaces.size and result.samples(result.surfaces[i], part)
-  }
-
-  // The rest is sampled as the wall itself, out to the edges of the parts.
-  claim every surface in result.surfaces[wall.parts.size..] {
-    surface.name is none and surface.material == wall.material
-  }
-
-  claim every column in 0..result.columns.size - 1 {
-    every row in 0..result.rows.size - 1 {
-      any surface in result.surfaces { has_cell(surface.patches, column, row) }
-    }
-  }
+  claim result.samples(wall, spacing)
 
   columns = positions(upright_strips(wall), spacing)
   rows = positions(level_strips(wall), spacing)
@@ -134,7 +145,11 @@ pub fn Grid.new(wall: Wall, spacing: Int) -> Grid {
   }
 
   lowest_limit = surfaces.map(each => each.material.limit).min() else panic("a wall has a surface")
-  Grid { wall, columns, rows, surfaces, lowest_limit }
+  grid = Grid { wall, columns, rows, surfaces, lowest_limit }
+  prove grid.fills(wall, spacing)
+  prove grid.has_surfaces_of(wall)
+  prove grid.has_no_holes()
+  grid
 }
 
 pub fn Grid.whole(self) -> Patch {

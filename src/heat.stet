@@ -14,7 +14,8 @@ pub const lanes = 16
 pub spec fn sampled_heat(grid: Grid, rectangles: [Rectangle], column: Int, row: Int) -> F32 {
   opaque
   (some(along), some(up)) = (grid.columns.get(column), grid.rows.get(row)) else return 0.0
-  total_heat(views(grid.wall, rectangles), F64(along), F32(up))
+  if views(grid.wall, rectangles) returns seen { return total_heat(seen, F64(along), F32(up)) }
+  F32.nan()  // Only positions far beyond a site file's range can overflow.
 }
 
 pub spec fn total_heat(seen: [View], along: F64, up: F32) -> F32 {

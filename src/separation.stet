@@ -1,5 +1,5 @@
 // How far apart a fire and one wall have to be, whatever else is in the way.
-import ./exposure { passes_all }
+import ./exposure { wall_passes }
 import ./grid { Grid }
 import ./plan { Gap, Point, Segment, point }
 import ./probe { Probe, batch, step }
@@ -12,6 +12,13 @@ pub type Needed =
 // A distance is between the nearest points of the fire and the wall, as they're seen from above.
 pub data Separation { now: Int, needed: Needed }
 
+// The wall passes with the fire where it's said to be needed.
+pub spec fn Separation.is_enough(self, grid: Grid, rectangles: [Rectangle]) -> Bool {
+  if @needed is :at(_, offset) and all_moved(rectangles, offset) returns moved {
+    wall_passes(grid, moved)
+  }
+}
+
 // Moves the fire directly away from the wall's nearest point, which is straight out unless the fire
 // is beyond the wall's end.
 pub fn Separation.of(
@@ -20,11 +27,7 @@ pub fn Separation.of(
   rectangles: [Rectangle],
   max_move: Int,
 ) -> Separation {
-  // The wall passes with the fire where it's said to be needed, which is that far from it.
-  claim if result.needed is :at(_, offset) {
-    passes_all([grids[wall]], all_moved(rectangles, offset))
-  }
-
+  claim result.is_enough(grids[wall], rectangles)
   claim if result.needed is :at(distance, offset) {
     distance == whole(gap(grids[wall].wall.line, rectangles, offset).distance)
   }

@@ -77,14 +77,29 @@ pub data Site {
 }
 
 pub fn Site.fires(self) -> List<Fire> {
+  claim result.size == @stacks.size + @buildings.size
+  claim every i, stack in @stacks { identical(result[i], :stack(stack)) }
+  claim every i, building in @buildings { identical(result[@stacks.size + i], :building(building)) }
+
   @stacks.map(stack => Fire.stack(stack)) + @buildings.map(building => Fire.building(building))
 }
 
 // Something that a stack can't stand across or be moved through.
 pub data Barrier { name: Text, line: Segment }
 
+// Every wall, every fence and every rectangle of a building is among the lines.
+pub spec fn Site.is_fenced_by(self, lines: [Segment]) -> Bool {
+  (every wall in @walls { lines.has(wall.line) })
+    and (every fence in @fences { lines.has(fence.line) })
+    and every building in @buildings {
+      every glow in building.rectangles { lines.has(glow.line) }
+    }
+}
+
 // The lines of `barriers`, without the cost of their names.
 pub fn Site.barrier_lines(self) -> List<Segment> {
+  claim @is_fenced_by(result)
+
   var lines = @walls.map(wall => wall.line)
   for building in @buildings {
     for glow in building.rectangles { lines.push(glow.line) }

@@ -1,6 +1,7 @@
 // Sets each fire, one at a time, against every wall.
 import parallel
-import ./exposure { Weakness, weaknesses }
+import ./assumptions { bounds_hold }
+import ./exposure { Weakness, names_the_unsafe, wall_passes, weaknesses }
 import ./grid { Grid }
 import ./moves
 import ./picture { Frame, Lighting, Picture }
@@ -30,68 +31,141 @@ pub fn Finding.harm_to(self, wall: Size) -> read Harm? {
 
 pub data Survey { findings: List<Finding>, grids: List<Grid> }
 
-pub fn Survey.of(site: Site) -> Survey {
-  grids = parallel.map(site.walls, wall => Grid(wall, site.spacing))
-  barriers = site.barrier_lines()
-  var findings = parallel.map(site.fires(), fire => {
-    finding = assess(fire, grids, site.max_move)
-    Finding { ..finding, advice: advise(site, grids, barriers, finding, []) }
-  })
+// The wall passes where the fire stands, or else it has a harm. That names just the surfaces that
+// are too hot, and any separation that it gives is one at which the wall passes.
+spec fn Finding.judges(self, grids: [Grid]) -> Bool { are_all_harms(@harms, grids, @rectangles) }
 
-  // Promising ground to an earlier stack only takes moves away. So a move that was found without
-  // those promises is still the shortest, unless it breaks one.
-  var promised = List<Outline>()
-  for edit finding in findings {
-    if finding.advice is some(:move(_, to))
-        and not promised.all(other => to.is_clear_of(other, site.aisle)) {
-      finding.advice = advise(site, grids, barriers, finding, promised)
+spec fn are_all_harms(harms: [Harm], grids: [Grid], rectangles: [Rectangle]) -> Bool {
+  opaque
+  (every wall, grid in grids { passes_or_is_listed(harms, wall, grid, rectangles) })
+    and every harm in harms {
+      harm.wall < grids.size and harm.is_true_of(grids[harm.wall], rectangles)
     }
+}
 
-    if finding.advice is some(:move(_, to)) { promised.push(to) }
+spec fn passes_or_is_listed(harms: [Harm], wall: Int, grid: Grid, rectangles: [Rectangle]) -> Bool {
+  wall_passes(grid, rectangles) or any harm in harms { harm.wall == wall }
+}
+
+spec fn Harm.is_true_of(self, grid: Grid, rectangles: [Rectangle]) -> Bool {
+  opaque
+  not @weaknesses.is_empty()
+    and (if bounds_hold(grid, rectangles) { names_the_unsafe(@weaknesses, grid, rectangles) })
+    and @separation.is_enough(grid, rectangles)
+}
+
+pub fn Survey.of(site: Site) -> Survey {
+  claim result.grids.size == site.walls.size
+  claim every i, wall in site.walls { result.grids[i].samples(wall, site.spacing) }
+
+  // Every fire is judged against every wall.
+  claim result.findings.size == site.fires().size
+  claim every i, finding in result.findings {
+    finding.is_about(site.fires()[i]) and finding.judges(result.grids)
   }
 
+  grids = parallel.map(site.walls, wall => Grid(wall, site.spacing))
+  (fires, barriers) = (site.fires(), site.barrier_lines())
+  var findings = parallel.filled_by(fires.size, i => {
+    finding = assess(fires[i], grids, site.max_move)
+    Finding { ..finding, advice: advise(site, i, grids, barriers, finding.harms, []) }
+  })
+
+  prove every i, finding in findings { finding.is_about(fires[i]) }
+  prove every finding in findings { finding.judges(grids) }
+  keep_apart(edit findings, site, grids, barriers)
   Survey { findings, grids }
 }
 
+spec fn Finding.is_about(self, fire: Fire) -> Bool {
+  identical(@fire, fire)
+    and fire.rectangles() returns _
+    and identical(@rectangles, fire.rectangles())
+}
+
+spec fn Finding.has_facts_of(self, other: Finding) -> Bool {
+  identical(@fire, other.fire)
+    and identical(@rectangles, other.rectangles)
+    and identical(@peaks, other.peaks)
+    and identical(@harms, other.harms)
+}
+
+// Promising ground to an earlier stack only takes moves away. So a move that was found without
+// those promises is still the shortest, unless it breaks one.
+fn keep_apart(edit findings: [Finding], site: Site, grids: [Grid], barriers: [Segment]) {
+  claim every i, finding in findings { finding.has_facts_of((old findings)[i]) }
+
+  var promised = List<Outline>()
+  for i in 0..findings.size {
+    if findings[i].advice is some(:move(_, to))
+        and not promised.all(other => to.is_clear_of(other, site.aisle)) {
+      findings[i].advice = advise(site, i, grids, barriers, findings[i].harms, promised)
+    }
+
+    if findings[i].advice is some(:move(_, to)) { promised.push(to) }
+  }
+}
+
 fn assess(fire: Fire, grids: [Grid], max_move: Int) -> Finding {
+  claim result.is_about(fire) and result.judges(grids)
+
   rectangles = fire.rectangles()
-  peaks = grids.map(grid => exposure.peak(grid, rectangles))
-  var harms = List<Harm>()
-  for wall, grid in grids {
-    if not exposure.may_exceed(peaks[wall], grid.lowest_limit) { continue }
-    weak = weaknesses(grid, rectangles)
-    if weak.is_empty() { continue }
-    harms.push(Harm {
-      wall,
-      weaknesses: weak,
-      separation: Separation.of(grids, wall, rectangles, max_move),
-    })
+  var peaks = List<F32>(), harms = List<Harm>()
+  peaks.reserve(grids.size)
+  for wall in 0..grids.size {
+    invariant every done in 0..wall { passes_or_is_listed(harms, done, grids[done], rectangles) }
+    invariant every harm in harms {
+      harm.wall < grids.size and harm.is_true_of(grids[harm.wall], rectangles)
+    }
+
+    (peak, found) = assess_wall(grids, wall, rectangles, max_move)
+    peaks.push(peak)
+    if take found is some(harm) { harms.push(harm) }
   }
 
   Finding { fire, rectangles, peaks, harms, advice: none }
 }
 
+// Returns the wall's peak, and its harm unless it passes.
+fn assess_wall(grids: [Grid], wall: Size, rectangles: [Rectangle], max_move: Int) -> (F32, Harm?) {
+  claim if result.1 is none { wall_passes(grids[wall], rectangles) }
+  claim if result.1 is some(harm) {
+    harm.wall == wall and harm.is_true_of(grids[wall], rectangles)
+  }
+
+  grid = grids[wall]
+  peak = exposure.peak(grid, rectangles)
+  if not exposure.may_exceed(peak, grid.lowest_limit) { return (peak, none) }
+
+  weak = weaknesses(grid, rectangles)
+  if weak.is_empty() { return (peak, none) }
+
+  separation = Separation.of(grids, wall, rectangles, max_move)
+  (peak, Harm { wall, weaknesses: weak, separation })
+}
+
 // A stack keeps clear of where the others stand, and of where earlier ones were told to go. So the
-// owner can follow any of the suggestions, in any order.
+// owner can follow any of the suggestions, in any order. The stacks come first among the fires.
 fn advise(
   site: Site,
+  fire: Size,
   grids: [Grid],
   barriers: [Segment],
-  finding: Finding,
+  harms: [Harm],
   promised: [Outline],
 ) -> Advice? {
-  :stack(stack) = finding.fire else return none
-  if finding.is_safe() { return none }
+  stack = try site.stacks.get(fire)
+  if harms.is_empty() { return none }
 
   var taken = List<read Outline>()
-  for other in site.stacks {
-    if other.name != stack.name { taken.push(other.outline) }
+  for i, other in site.stacks {
+    if i != fire { taken.push(other.outline) }
   }
 
   for outline in promised { taken.push(outline) }
   room = Room {
     barriers,
-    overheated: finding.harms.map(harm => site.walls[harm.wall].line),
+    overheated: harms.map(harm => site.walls[harm.wall].line),
     taken,
     aisle: site.aisle,
     max_move: site.max_move,
