@@ -1,12 +1,12 @@
 // Sets each fire, one at a time, against every wall.
 import parallel
 import ./assumptions { bounds_hold }
-import ./exposure { Weakness, names_the_unsafe, wall_passes, weaknesses }
+import ./exposure { Weakness, names_the_unsafe, passes_all, wall_passes, weaknesses }
 import ./grid { Grid }
 import ./moves
 import ./picture { Frame, Lighting, Picture }
 import ./plan { Outline, Point, Segment }
-import ./room { Room }
+import ./room { Room, stays_in_front }
 import ./separation { Separation }
 import ./site { Fire, Rectangle, Site }
 
@@ -54,6 +54,55 @@ spec fn Harm.is_true_of(self, grid: Grid, rectangles: [Rectangle]) -> Bool {
     and @separation.is_enough(grid, rectangles)
 }
 
+// The move is safe for every wall, and can be made.
+spec fn is_good_move(
+  site: Site,
+  grids: [Grid],
+  fire: Size,
+  harms: [Harm],
+  offset: Point,
+  to: Outline,
+) -> Bool {
+  opaque
+  stack = site.stacks.get(fire) else return false
+  (if stack.moved(offset) returns moved and moved.rectangles() returns rectangles {
+    identical(to, moved.outline) and passes_all(grids, rectangles)
+  })
+    and (every wall in site.walls { misses(stack.outline, offset, wall.line) })
+    and (every fence in site.fences { misses(stack.outline, offset, fence.line) })
+    and (every building in site.buildings {
+      every glow in building.rectangles { misses(stack.outline, offset, glow.line) }
+    })
+    and (every i, other in site.stacks { i == fire or is_apart(to, other.outline, site.aisle) })
+    and every harm in harms {
+      site.walls.get(harm.wall) is some(wall) and stays_in_front(wall.line, stack.outline, offset)
+    }
+}
+
+spec fn misses(outline: Outline, offset: Point, line: Segment) -> Bool {
+  if outline.runs_into(line, offset) returns hits { not hits }
+}
+
+spec fn is_apart(one: Outline, other: Outline, aisle: Int) -> Bool {
+  opaque
+  if one.is_clear_of(other, aisle) returns is_clear { is_clear }
+}
+
+spec fn Finding.is_well_advised(self, site: Site, grids: [Grid], fire: Size) -> Bool {
+  if @advice is some(:move(offset, to)) { is_good_move(site, grids, fire, @harms, offset, to) }
+}
+
+// No two stacks are sent to the same ground, or within an aisle of each other.
+spec fn are_kept_apart(findings: [Finding], aisle: Int) -> Bool {
+  every j in 0..findings.size {
+    every i in 0..j {
+      if findings[j].advice is some(:move(_, to)) and findings[i].advice is some(:move(_, other)) {
+        is_apart(to, other, aisle)
+      }
+    }
+  }
+}
+
 pub fn Survey.of(site: Site) -> Survey {
   claim result.grids.size == site.walls.size
   claim every i, wall in site.walls { result.grids[i].samples(wall, site.spacing) }
@@ -63,6 +112,9 @@ pub fn Survey.of(site: Site) -> Survey {
   claim every i, finding in result.findings {
     finding.is_about(site.fires()[i]) and finding.judges(result.grids)
   }
+
+  claim every i, finding in result.findings { finding.is_well_advised(site, result.grids, i) }
+  claim are_kept_apart(result.findings, site.aisle)
 
   grids = parallel.map(site.walls, wall => Grid(wall, site.spacing))
   (fires, barriers) = (site.fires(), site.barrier_lines())
@@ -93,16 +145,36 @@ spec fn Finding.has_facts_of(self, other: Finding) -> Bool {
 // Promising ground to an earlier stack only takes moves away. So a move that was found without
 // those promises is still the shortest, unless it breaks one.
 fn keep_apart(edit findings: [Finding], site: Site, grids: [Grid], barriers: [Segment]) {
-  claim every i, finding in findings { finding.has_facts_of((old findings)[i]) }
+  proved require site.is_fenced_by(barriers)
+  proved require every i, finding in findings { finding.is_well_advised(site, grids, i) }
+  claim every i, finding in findings {
+    finding.has_facts_of((old findings)[i]) and finding.is_well_advised(site, grids, i)
+  }
+
+  claim are_kept_apart(findings, site.aisle)
 
   var promised = List<Outline>()
   for i in 0..findings.size {
+    invariant every j, finding in findings {
+      finding.has_facts_of((old findings)[j]) and finding.is_well_advised(site, grids, j)
+    }
+
+    invariant are_kept_apart(findings[..i], site.aisle)
+    invariant every j in 0..i {
+      if findings[j].advice is some(:move(_, to)) {
+        any other in promised { identical(other, to) }
+      }
+    }
+
     if findings[i].advice is some(:move(_, to))
         and not promised.all(other => to.is_clear_of(other, site.aisle)) {
       findings[i].advice = advise(site, i, grids, barriers, findings[i].harms, promised)
     }
 
-    if findings[i].advice is some(:move(_, to)) { promised.push(to) }
+    if findings[i].advice is some(:move(_, to)) {
+      prove every other in promised { is_apart(to, other, site.aisle) }
+      promised.push(to)
+    }
   }
 }
 
@@ -154,11 +226,22 @@ fn advise(
   harms: [Harm],
   promised: [Outline],
 ) -> Advice? {
+  proved require site.is_fenced_by(barriers)
+  claim (result is not none) == (fire < site.stacks.size and not harms.is_empty())
+  claim if result is some(:move(offset, to)) { is_good_move(site, grids, fire, harms, offset, to) }
+  claim if result is some(:move(_, to)) {
+    every other in promised { is_apart(to, other, site.aisle) }
+  }
+
   stack = try site.stacks.get(fire)
   if harms.is_empty() { return none }
 
   var taken = List<read Outline>()
   for i, other in site.stacks {
+    invariant every j in 0..i {
+      j == fire or any each in taken { identical(each, site.stacks[j].outline) }
+    }
+
     if i != fire { taken.push(other.outline) }
   }
 
