@@ -25,7 +25,7 @@ pub fn frame(wall: Wall) -> Frame {
 
 // A wall's part of the sheet. Most of its bytes are its pixels', so those are kept as a picture
 // until they're written.
-pub type Panel { before: Text, picture: Picture, after: Text }
+pub type Panel { before: Text, pub readonly picture: Picture, after: Text }
 
 // Everything that comes before the walls' panels.
 pub fn top(site: Site, survey: Survey) -> Text {
@@ -86,6 +86,8 @@ fn legend() -> Html {
 }
 
 pub fn Panel.new(wall: Wall, peak: F32, take picture: Picture) -> Panel {
+  claim identical(result.picture, picture)
+
   (length, rise) = (wall.along().size(), wall.up().size())
   Frame { width, height } = picture.frame
   var shapes = List<Html>()

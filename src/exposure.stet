@@ -6,7 +6,7 @@ import ./grid { Grid, Patch, Surface }
 import ./heat { sampled_heat }
 import ./search { Precision, Profile, Spot, is_close, is_spot_of, rounded_down, slight }
 import ./site { Material, Rectangle }
-import ./view { faces_away }
+import ./view { is_all_behind }
 
 // A surface that gets too hot. If it has no name, it's the wall itself.
 pub data Weakness { name: Text?, material: Material, hottest: Spot }
@@ -53,7 +53,7 @@ fn glare_on(grid: Grid, rectangles: [Rectangle]) -> Glare {
 // at most 0.1 more. It's zero only if every point's heat is.
 pub fn peak(grid: Grid, rectangles: [Rectangle]) -> F32 {
   // A wall that faces away from a fire receives exactly zero from it.
-  claim if every glow in rectangles { faces_away(grid.wall.line, glow.line) } { result == 0.0 }
+  claim if is_all_behind(grid.wall, rectangles) { result == 0.0 }
 
   // A wall isn't said to get no heat unless it gets none, or to get much less than it does.
   claim if bounds_hold(grid, rectangles) and result <= 1000.0 {

@@ -5,7 +5,7 @@ import ./grid { Grid, Patch, Run }
 import ./heat { add_heat, heat_from, lanes, plus, sampled_heat, total_heat }
 import ./plan { Segment }
 import ./site { Rectangle }
-import ./view { Sight, Upright, View, faces_away, view, views }
+import ./view { Sight, Upright, View, faces_away, is_all_behind, view, views }
 
 pub type Heats = [F32; lanes]
 pub type Lane = Int where 0 <= it < lanes
@@ -58,9 +58,7 @@ proof fn seen_from_an_end(seen: View, from: F64, along: F64, to: F64) {
 
 pub fn Glare.new(grid: Grid, rectangles: [Rectangle]) -> Glare {
   claim identical(result.grid, grid)
-  claim if every glow in rectangles { faces_away(grid.wall.line, glow.line) } {
-    result.sources.is_empty()
-  }
+  claim if is_all_behind(grid.wall, rectangles) { result.sources.is_empty() }
 
   // What it leaves out makes no difference to any point.
   claim if backs_are_unseen(grid, rectangles) and views(grid.wall, rectangles) returns _ {

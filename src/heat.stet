@@ -6,7 +6,7 @@
 import math { pi }
 import ./grid { Grid, Run }
 import ./site { Rectangle, Wall }
-import ./view { Sight, Upright, View, faces_away, views }
+import ./view { Sight, Upright, View, is_all_behind, views }
 
 pub const lanes = 16
 
@@ -47,7 +47,7 @@ pub fn heat_map(grid: Grid, rectangles: [Rectangle]) -> HeatMap {
   }
 
   // A wall that faces away from a fire receives exactly zero from it.
-  claim if every glow in rectangles { faces_away(grid.wall.line, glow.line) } {
+  claim if is_all_behind(grid.wall, rectangles) {
     every value in result.values { value == 0.0 }
   }
 

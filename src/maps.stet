@@ -97,6 +97,12 @@ fn Progress.add(edit self, piece: Piece) {
 data Maps { text: Text? = none, panel: Panel? = none }
 
 fn draw(survey: Survey, index: Size, wants_text: Bool, wants_panel: Bool) -> Maps {
+  // A wall that faces away from every fire is left off the terminal, and is blank on the sheet.
+  claim if survey.faces_away_from_all(index) {
+    result.text is none
+      and if wants_panel { result.panel is some(panel) and panel.picture.is_blank() }
+  }
+
   (wall, peak) = (survey.grids[index].wall, survey.peak(index))
   has_text = wants_text and peak > 0.0
   var frames = List<Frame>(), maps = Maps {}

@@ -43,14 +43,19 @@ pub data Stroke { x: Int, y: Int, size: Int, pixel: Pixel }
 pub inline fn Picture.each_stroke<E>(self, visit: fn(Stroke) fails E) {
   for i, change in @changes {
     end = if @changes.get(i + 1) is some(next) and next.x > 0 { Int(next.x) } else { @frame.width }
-    is_over_limit = change.layers >> over_limit != 0
-    band = Band.all[change.layers.count_ones() - Int(is_over_limit)]
-    visit(Stroke {
-      x: change.x,
-      y: change.y,
-      size: end - change.x,
-      pixel: Pixel { band, is_over_limit },
-    })
+    visit(Stroke { x: change.x, y: change.y, size: end - change.x, pixel: pixel_of(change.layers) })
+  }
+}
+
+inline fn pixel_of(layers: u8) -> Pixel {
+  is_over_limit = layers >> over_limit != 0
+  Pixel { band: Band.all[layers.count_ones() - Int(is_over_limit)], is_over_limit }
+}
+
+// Each row is one stroke, of no heat at all.
+pub spec fn Picture.is_blank(self) -> Bool {
+  @changes.size == @frame.height and every y, change in @changes {
+    change.x == 0 and change.y == y and pixel_of(change.layers) == Pixel { band: :zero }
   }
 }
 
@@ -59,6 +64,28 @@ pub data Lighting { rectangles: [Rectangle], peak: F32 }
 
 // Draws the most that any one of the fires casts on each point, in each of the frames.
 pub fn draw(grid: Grid, fires: [Lighting], frames: [Frame]) -> List<Picture> {
+  claim result.size == frames.size
+  claim if every fire in fires { fire.peak == 0.0 } {
+    every each in result { each.is_blank() }
+  }
+
+  draw_lit(grid, fires.filter(fire => fire.peak != 0.0), frames)
+}
+
+// Among other fires too, one whose peak is zero changes no pixel.
+pub proof fn dark_fire_is_not_drawn(grid: Grid, fires: [Lighting], dark: Size, frames: [Frame]) {
+  require dark < fires.size, fires[dark].peak == 0.0
+  claim if draw(grid, fires, frames) returns pictures {
+    identical(pictures, draw(grid, fires.without(dark), frames))
+  }
+}
+
+fn draw_lit(grid: Grid, fires: [Lighting], frames: [Frame]) -> List<Picture> {
+  claim result.size == frames.size
+  claim if fires.is_empty() {
+    every each in result { each.is_blank() }
+  }
+
   lowest = min(F64(Band.faint.ceiling), grid.lowest_limit)
   strong = fires.filter(fire => may_exceed(fire.peak, lowest))
   light = find_light(grid, fires)
@@ -87,6 +114,8 @@ pub fn draw(grid: Grid, fires: [Lighting], frames: [Frame]) -> List<Picture> {
 }
 
 fn plain(frame: Frame, layers: u8) -> Picture {
+  claim if layers == 0 { result.is_blank() }
+
   Picture { frame, changes: List.filled_by(frame.height, y => Change { x: 0, y: u16(y), layers }) }
 }
 
@@ -97,7 +126,6 @@ fn find_light(grid: Grid, fires: [Lighting]) -> Light {
   length = F64(grid.wall.along().size())
   var sources = List<Source>()
   for fire in fires {
-    if fire.peak == 0.0 { continue }
     glare = Glare(grid, fire.rectangles)
     if glare.is_lit(0.0, length) { return :everywhere }
     sources.extend(glare.sources)

@@ -9,6 +9,7 @@ import ./plan { Outline, Point, Segment }
 import ./room { Room, stays_in_front }
 import ./separation { Separation }
 import ./site { Fire, Rectangle, Site }
+import ./view { is_all_behind }
 
 // What a fire does to the wall with this index, which is vulnerable to it.
 pub data Harm { wall: Size, weaknesses: List<Weakness>, separation: Separation }
@@ -29,7 +30,20 @@ pub fn Finding.harm_to(self, wall: Size) -> read Harm? {
   @harms.first_where(harm => harm.wall == wall)
 }
 
-pub data Survey { findings: List<Finding>, grids: List<Grid> }
+pub type Survey { pub readonly findings: List<Finding>, pub readonly grids: List<Grid> }
+  claim every finding in @findings { finding.spares_walls_facing_away(@grids) }
+
+// A wall that faces away from the fire receives exactly zero from it.
+spec fn Finding.spares_walls_facing_away(self, grids: [Grid]) -> Bool {
+  @peaks.size == grids.size and every wall, grid in grids {
+    if is_all_behind(grid.wall, @rectangles) { @peaks[wall] == 0.0 }
+  }
+}
+
+pub spec fn Survey.faces_away_from_all(self, wall: Size) -> Bool {
+  @grids.get(wall) is some(grid)
+    and every finding in @findings { is_all_behind(grid.wall, finding.rectangles) }
+}
 
 // The wall passes where the fire stands, or else it has a harm. That names just the surfaces that
 // are too hot, and any separation that it gives is one at which the wall passes.
@@ -125,6 +139,7 @@ pub fn Survey.of(site: Site) -> Survey {
 
   prove every i, finding in findings { finding.is_about(fires[i]) }
   prove every finding in findings { finding.judges(grids) }
+  prove every finding in findings { finding.spares_walls_facing_away(grids) }
   keep_apart(edit findings, site, grids, barriers)
   Survey { findings, grids }
 }
@@ -179,12 +194,16 @@ fn keep_apart(edit findings: [Finding], site: Site, grids: [Grid], barriers: [Se
 }
 
 fn assess(fire: Fire, grids: [Grid], max_move: Int) -> Finding {
-  claim result.is_about(fire) and result.judges(grids)
+  claim result.is_about(fire) and result.judges(grids) and result.spares_walls_facing_away(grids)
 
   rectangles = fire.rectangles()
   var peaks = List<F32>(), harms = List<Harm>()
   peaks.reserve(grids.size)
   for wall in 0..grids.size {
+    invariant peaks.size == wall and every done in 0..wall {
+      if is_all_behind(grids[done].wall, rectangles) { peaks[done] == 0.0 }
+    }
+
     invariant every done in 0..wall { passes_or_is_listed(harms, done, grids[done], rectangles) }
     invariant every harm in harms {
       harm.wall < grids.size and harm.is_true_of(grids[harm.wall], rectangles)
@@ -200,6 +219,7 @@ fn assess(fire: Fire, grids: [Grid], max_move: Int) -> Finding {
 
 // Returns the wall's peak, and its harm unless it passes.
 fn assess_wall(grids: [Grid], wall: Size, rectangles: [Rectangle], max_move: Int) -> (F32, Harm?) {
+  claim if is_all_behind(grids[wall].wall, rectangles) { result.0 == 0.0 }
   claim if result.1 is none { wall_passes(grids[wall], rectangles) }
   claim if result.1 is some(harm) {
     harm.wall == wall and harm.is_true_of(grids[wall], rectangles)
@@ -262,11 +282,18 @@ pub fn Survey.is_safe(self) -> Bool { @findings.all(finding => finding.is_safe()
 
 // The most that any one fire casts on the wall with this index, as closely as a report gives it.
 pub fn Survey.peak(self, wall: Size) -> F32 {
+  claim if @faces_away_from_all(wall) { result == 0.0 }
+
   @findings.map(finding => finding.peaks[wall]).max() else 0.0
 }
 
 // They show the most that any one fire casts on each point, with the stacks where they stand now.
 pub fn Survey.pictures(self, wall: Size, frames: [Frame]) -> List<Picture> {
+  claim result.size == frames.size
+  claim if @faces_away_from_all(wall) {
+    every each in result { each.is_blank() }
+  }
+
   fires =
     @findings.map(finding => Lighting { rectangles: finding.rectangles, peak: finding.peaks[wall] })
   picture.draw(@grids[wall], fires, frames)

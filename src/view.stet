@@ -23,11 +23,26 @@ pub spec fn depth_of(wall: Segment, x: Int, y: Int) -> Int {
     - (y - wall.left.y) * (wall.right.x - wall.left.x)
 }
 
-// Whether no part of the rectangle is in front of the wall, or pressed face to face against it.
+// Whether the two face the same way, given that they're parallel.
+spec fn face_alike(a: Segment, b: Segment) -> Bool {
+  (a.left.x < a.right.x) == (b.left.x < b.right.x)
+    and (a.left.y < a.right.y) == (b.left.y < b.right.y)
+}
+
+// No part of the rectangle is in front of the wall. If it lies in the wall's line, as a window of
+// the same building does, it glows outward and not at the wall.
+pub spec fn is_behind(wall: Segment, glow: Segment) -> Bool {
+  opaque
+  (left, right) = (depth(wall, glow.left), depth(wall, glow.right))
+  if left == 0 and right == 0 { face_alike(wall, glow) } else { left <= 0 and right <= 0 }
+}
+
+pub spec fn is_all_behind(wall: Wall, rectangles: [Rectangle]) -> Bool {
+  every glow in rectangles { is_behind(wall.line, glow.line) }
+}
+
 pub fn faces_away(wall: Segment, glow: Segment) -> Bool {
-  claim if depth(wall, glow.left) < 0 and depth(wall, glow.right) <= 0 { result }
-  claim if depth(wall, glow.left) <= 0 and depth(wall, glow.right) < 0 { result }
-  claim if depth(wall, glow.left) > 0 or depth(wall, glow.right) > 0 { not result }
+  claim result == is_behind(wall, glow)
 
   (left, right) = (wall.side(glow.left), wall.side(glow.right))
   is_face_to_face = left == 0 and right == 0 and wall.direction().dot(glow.direction()) < 0
@@ -48,7 +63,7 @@ pub data View {
 
 // The rectangles that the wall can see, in order.
 pub fn views(wall: Wall, rectangles: [Rectangle]) -> List<View> {
-  claim result.is_empty() == every glow in rectangles { faces_away(wall.line, glow.line) }
+  claim result.is_empty() == is_all_behind(wall, rectangles)
 
   var seen = List<View>()
   for glow in rectangles {
