@@ -2,11 +2,7 @@ import random
 import ./heat { heat_map }
 import ./plan { Segment }
 import ./samples { glow, segment, span, wall }
-import ./scenes { Scene, any_scene, extreme_scene }
-
-fn scene_of(seed: u64, columns: Int, rows: Int) -> Scene {
-  if seed % 2 == 0 { any_scene(seed, columns, rows) } else { extreme_scene(seed, columns, rows) }
-}
+import ./scenes { Scene, any_scene }
 
 fn any_run(edit rng: random.Rng, size: Int) -> Run {
   (one, other) = (rng.below(size), rng.below(size))
@@ -16,14 +12,14 @@ fn any_run(edit rng: random.Rng, size: Int) -> Run {
 // These two evaluate the very conditions that the proofs assume.
 test "all of the assumptions hold on a small wall" {
   set_max_claim_steps(100_000_000)
-  Scene { grid, rectangles } = scene_of(u64(each(0..40)), 2, 2)
+  Scene { grid, rectangles } = any_scene(u64(each(0..40)), 2, 2)
   claim bounds_hold(grid, rectangles)
 }
 
 test "a lane's ceiling holds on a wall that's too long for one strip" {
   set_max_claim_steps(100_000_000)
   seed = u64(each(0..100))
-  Scene { grid, rectangles } = scene_of(seed, 60, 4)
+  Scene { grid, rectangles } = any_scene(seed, 60, 4)
   var rng = random.new(seed)
   glare = Glare(grid, rectangles)
   (strip, between) =
@@ -60,11 +56,11 @@ fn expect_ceilings(scene: Scene, edit rng: random.Rng) {
 
 test "no point is over the wall's ceiling or its lane's" (seed: u64, is_long: Bool) {
   var rng = random.new(seed)
-  expect_ceilings(if is_long { scene_of(seed, 300, 8) } else { scene_of(seed, 20, 60) }, edit rng)
+  expect_ceilings(if is_long { any_scene(seed, 300, 8) } else { any_scene(seed, 20, 60) }, edit rng)
 }
 
 test "a fire isn't called harmless at a limit that's just under its peak" (seed: u64) {
-  Scene { grid, rectangles } = scene_of(seed, 8, 8)
+  Scene { grid, rectangles } = any_scene(seed, 8, 8)
   limit = F64(peak(grid, rectangles)).nextafter(-1.0)
   expect not Glimpse(rectangles).is_harmless(grid.wall.line, limit)
 }
@@ -106,6 +102,6 @@ test "no column sees a rectangle that has its back to the wall" (
 }
 
 test "nor at any scale" (seed: u64) {
-  Scene { grid, rectangles } = scene_of(seed, 8, 1)
+  Scene { grid, rectangles } = any_scene(seed, 8, 1)
   claim backs_are_unseen(grid, rectangles)
 }

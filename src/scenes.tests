@@ -7,8 +7,17 @@ import ./site { Material, Part, Rectangle, Span, Stack, Wall }
 
 pub data Scene { grid: Grid, rectangles: List<Rectangle> }
 
-// A wall of up to about `columns` by `rows` points, from centimeters to kilometers long.
+// A wall of up to about `columns` by `rows` points, and a fire.
 pub fn any_scene(seed: u64, columns: Int, rows: Int) -> Scene {
+  if seed % 2 == 0 {
+    likely_scene(seed / 2, columns, rows)
+  } else {
+    extreme_scene(seed / 2, columns, rows)
+  }
+}
+
+// The wall is from centimeters to kilometers long, and the fire is in proportion to it.
+pub fn likely_scene(seed: u64, columns: Int, rows: Int) -> Scene {
   var rng = random.new(seed)
   spacing = one_of(edit rng, [1, 7, 50, 50, 200, 200, 1000, 30_000])
   wall = any_wall(edit rng, spacing * (2 + rng.below(columns)), spacing * (1 + rng.below(rows)))
@@ -23,7 +32,7 @@ pub fn any_scene(seed: u64, columns: Int, rows: Int) -> Scene {
 
 // Its sizes and distances are anywhere in the ranges that a site file allows, whatever the others
 // are. Its fire may have many rectangles, which face any way.
-pub fn extreme_scene(seed: u64, columns: Int, rows: Int) -> Scene {
+fn extreme_scene(seed: u64, columns: Int, rows: Int) -> Scene {
   var rng = random.new(seed)
   spacing = any_size(edit rng, 10_000_000)
   length = 2 + any_size(edit rng, spacing * columns)
