@@ -78,6 +78,34 @@ test "the bounds on a whole wall are within 5% of a small fire's peak, and never
   expect highest <= Glare(grid, rectangles).ceiling() <= 1.05 * highest
 }
 
+// The heat bends most sharply opposite a small fire, so that's where the ceilings have least to
+// spare.
+test "a ceiling between two columns or two rows has little to spare opposite a small fire" {
+  grid = Grid(wall(segment(0, 0, 300_000, 0), 200_000), 1000)
+  fire = [glow(segment(162_500, -300_000, 152_500, -300_000), span(152_500, 10_000))]
+  (glare, highest) = (Glare(grid, fire), peak(grid, fire))
+  (columns, rows) = each(
+    (Run { first: 150, last: 300 }, Run { first: 157, last: 158 }),
+    (Run { first: 157, last: 158 }, Run { first: 150, last: 165 }),
+  )
+
+  strip = Strip(glare, columns)
+  (low, high) = strip.ends(grid, rows)
+  ceiling = strip.ceilings(low.heats, high.heats, glare.rise(rows))[0]
+  tried = max(low.heats[0], high.heats[0])
+  expect tried < highest <= ceiling
+  expect ceiling - tried < 1.5 * (highest - tried)
+}
+
+// From far enough away, what a sliver seems to cast is mostly rounding.
+test "a glimpse allows for rounding" {
+  distance = 100_000_000 + 7919 * each(0..20)
+  grid = Grid(wall(segment(0, 0, 9_000_000, 0), 1), 1_000_000)
+  sliver = [glow(segment(1, -distance, 0, -distance), span(0, 10_000_000))]
+  limit = F64(peak(grid, sliver)).nextafter(-1.0)
+  expect not Glimpse(sliver).is_harmless(grid.wall.line, limit)
+}
+
 test "a glimpse goes by the nearest of a fire's rectangles" {
   grid = Grid(wall(segment(0, 0, 1000, 0), 1000), 500)
   near = glow(segment(1000, -3000, 0, -3000), span(0, 1000))

@@ -1,5 +1,6 @@
 import ./heat { heat_map }
 import ./plain
+import ./samples { glow, segment, span, wall }
 import ./scenes { any_scene }
 
 fn any_run(within: Run, a: u16, b: u16) -> Run {
@@ -51,6 +52,16 @@ test "no point between two rows is under its lane's floor" (seed: u64, a: u16, c
   for k in 0..lanes {
     expect map.slice(strip.column(k), rows).all(heat => heat >= floors[k])
   }
+}
+
+test "a floor holds where the heat sags most, between two small fires" {
+  grid = Grid(wall(segment(0, 0, 100, 0), 6000), 100)
+  fire = [700, 5300].map(up => glow(segment(10, -3000, -10, -3000), span(up - 10, 20)))
+  (glare, rows) = (Glare(grid, fire), Run { first: 25, last: 35 })
+  strip = Strip(glare, grid.whole().columns)
+  (low, high) = strip.ends(grid, rows)
+  lowest = heat_map(grid, fire).at(0, 30)
+  expect strip.floors(low.heats, high.heats, glare.rise(rows))[0] <= lowest < low.heats[0]
 }
 
 test "a rectangle's heat is within its limits, and its noise has room to spare" (seed: u64) {

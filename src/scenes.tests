@@ -17,7 +17,7 @@ pub fn any_scene(seed: u64, columns: Int, rows: Int) -> Scene {
 }
 
 // The wall is from centimeters to kilometers long, and the fire is in proportion to it.
-pub fn likely_scene(seed: u64, columns: Int, rows: Int) -> Scene {
+fn likely_scene(seed: u64, columns: Int, rows: Int) -> Scene {
   var rng = random.new(seed)
   spacing = one_of(edit rng, [1, 7, 50, 50, 200, 200, 1000, 30_000])
   wall = any_wall(edit rng, spacing * (2 + rng.below(columns)), spacing * (1 + rng.below(rows)))
@@ -34,21 +34,17 @@ pub fn likely_scene(seed: u64, columns: Int, rows: Int) -> Scene {
 // are. Its fire may have many rectangles, which face any way.
 fn extreme_scene(seed: u64, columns: Int, rows: Int) -> Scene {
   var rng = random.new(seed)
-  spacing = any_size(edit rng, 10_000_000)
-  length = 2 + any_size(edit rng, spacing * columns)
+  length = 2 + any_size(edit rng, 9_000_000_000)
+  spacing = length.ceil_div(1 + rng.below(columns))
   height = any_size(edit rng, min(spacing * rows, 10_000_000))
   base = one_of(edit rng, [0, 0, -10_000_000, 10_000_000])
-  wall = Wall {
-    ..any_wall(edit rng, min(length, 600_000_000), height),
-    heights: span(base, height),
-  }
-
+  grid = Grid(Wall { ..any_wall(edit rng, length, height), heights: span(base, height) }, spacing)
   reach = one_of(edit rng, [length, length, height, any_size(edit rng, 50_000_000)])
   rectangles = List.filled_by(any_size(edit rng, 24), _ => {
-    extreme_rectangle(edit rng, wall, min(reach, 50_000_000))
+    extreme_rectangle(edit rng, grid, min(reach, 50_000_000))
   })
 
-  Scene { grid: Grid(wall, spacing), rectangles }
+  Scene { grid, rectangles }
 }
 
 // Each power of two is about as likely as the next, and so is the top of the range.
@@ -60,12 +56,14 @@ fn any_shift(edit rng: random.Rng, most: Int) -> Int {
   (any_size(edit rng, most + 1) - 1) * one_of(edit rng, [-1, 1])
 }
 
-fn extreme_rectangle(edit rng: random.Rng, wall: Wall, reach: Int) -> Rectangle {
-  along = rng.below(wall.along().size()) + any_shift(edit rng, reach)
+// It's often very close to a sampled point, however far apart those are.
+fn extreme_rectangle(edit rng: random.Rng, grid: Grid, reach: Int) -> Rectangle {
+  wall = grid.wall
+  along = one_of(edit rng, grid.columns) + any_shift(edit rng, reach)
   out = any_shift(edit rng, reach).abs()
   left = place(wall, along, out)
   right = place(wall, along + any_shift(edit rng, reach), out + any_shift(edit rng, reach))
-  base = wall.heights.low + rng.below(wall.heights.size()) + any_shift(edit rng, reach)
+  base = wall.heights.low + one_of(edit rng, grid.rows) + any_shift(edit rng, reach)
   Rectangle {
     line: Segment { left, right: if right == left { left.plus(point(1, 0)) } else { right } },
     heights: span(base.clamp(-10_000_000, 10_000_000), any_size(edit rng, min(reach, 10_000_000))),
@@ -117,8 +115,8 @@ pub fn place(wall: Wall, along: Int, out: Int) -> Point {
   (direction, normal, length) = (wall.line.direction(), wall.line.normal(), wall.line.length())
   wall.line.left.plus(
     point(
-      whole(F64(along * direction.x + out * normal.x) / length),
-      whole(F64(along * direction.y + out * normal.y) / length),
+      whole(F64(point(along, out).dot(point(direction.x, normal.x))) / length),
+      whole(F64(point(along, out).dot(point(direction.y, normal.y))) / length),
     )
   )
 }
