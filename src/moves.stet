@@ -21,7 +21,9 @@ pub fn suggest(stack: Stack, grids: [Grid], room: Room) -> Point? {
   claim if result is some(offset) { exposure.passes_all(grids, stack.moved(offset).rectangles()) }
 
   claim if result is some(offset) {
-    every barrier in room.barriers { not stack.outline.runs_into(barrier, offset) }
+    every barrier in room.barriers {
+      not stack.outline.runs_into(barrier, offset) and stack.outline.misses(barrier, offset)
+    }
   }
 
   claim if result is some(offset) {

@@ -100,8 +100,15 @@ fn Segment.gap_to_point(self, at: Point) -> Gap {
 
 // A stack's footprint: a convex polygon with some area, whose sides face outward.
 pub type Outline { pub readonly corners: List<Point>, box: Extent }
+  claim every corner in @corners { @box.has(corner) }
+
+spec fn Extent.has(self, at: Point) -> Bool {
+  @low.x <= at.x <= @high.x and @low.y <= at.y <= @high.y
+}
 
 fn outline(take corners: List<Point>) -> Outline {
+  claim result.corners == corners
+
   var box = Extent { low: corners[0], high: corners[0] }
   for at in corners { box = box.joined(Extent { low: at, high: at }) }
   Outline { corners, box }
@@ -118,7 +125,14 @@ pub fn Outline.of(corners: [Point]) -> Outline? {
   })
 }
 
-pub fn Outline.sides(self) -> List<Segment> { List.filled_by(@corners.size, i => @side(i)) }
+pub fn Outline.sides(self) -> List<Segment> {
+  claim result.size == @corners.size
+  claim every i, side in result {
+    side.left == @corners[i] and side.right == @corners[(i + 1) % @corners.size]
+  }
+
+  List.filled_by(@corners.size, i => @side(i))
+}
 
 inline fn Outline.side(self, i: Size) -> Segment {
   Segment { left: @corners[i], right: @corners[if i + 1 < @corners.size { i + 1 } else { 0 }] }
@@ -154,14 +168,39 @@ pub inline fn Outline.is_near(self, barrier: Segment, reach: Int) -> Bool {
   @box.swept(point(reach, reach)).swept(point(-reach, -reach)).meets(barrier.box())
 }
 
+// A straight line has the whole barrier on one side, and every corner on the other, both before the
+// slide and after it. They may touch the line, but the outline can't have crossed the barrier.
+pub spec fn Outline.misses(self, barrier: Segment, offset: Point) -> Bool {
+  opaque
+  any axis: Point { axis != point(0, 0) and @is_divided(barrier, offset, axis) }
+}
+
+// The line is at right angles to the axis.
+spec fn Outline.is_divided(self, barrier: Segment, offset: Point, axis: Point) -> Bool {
+  (left, right, travel) =
+    (reach(barrier.left, axis), reach(barrier.right, axis), reach(offset, axis))
+  (every corner in @corners { reach(corner, axis) + max(travel, 0) <= min(left, right) })
+    or every corner in @corners { reach(corner, axis) + min(travel, 0) >= max(left, right) }
+}
+
+spec fn reach(at: Point, axis: Point) -> Int { at.x * axis.x + at.y * axis.y }
+
 // Whether any of the barrier is inside the outline at any time while it slides by the offset.
 // Touching doesn't count, so a stack that's against a wall can slide along it or away from it.
 // With a `depth`, it's only true if it would stay so with the barrier shifted by up to that much.
 pub inline fn Outline.runs_into(self, barrier: Segment, offset: Point, depth: Int = 0) -> Bool {
-  @box.swept(offset).meets(barrier.box()) and @cuts_into(barrier, offset, depth)
+  claim if depth == 0 and not result { @misses(barrier, offset) }
+
+  is_near = @box.swept(offset).meets(barrier.box())
+  prove is_near
+    or @is_divided(barrier, offset, point(1, 0))
+    or @is_divided(barrier, offset, point(0, 1))
+  is_near and @cuts_into(barrier, offset, depth)
 }
 
 fn Outline.cuts_into(self, barrier: Segment, offset: Point, depth: Int) -> Bool {
+  claim if depth == 0 and not result { @misses(barrier, offset) }
+
   // Two convex shapes are apart if a line that's parallel to a side of one of them runs between.
   if @stays_apart(barrier, offset, barrier.normal(), depth) { return false }
   if offset != point(0, 0) and @stays_apart(barrier, offset, point(offset.y, -offset.x), depth) {
@@ -176,6 +215,8 @@ fn Outline.cuts_into(self, barrier: Segment, offset: Point, depth: Int) -> Bool 
 }
 
 fn Outline.stays_apart(self, barrier: Segment, offset: Point, axis: Point, depth: Int) -> Bool {
+  claim if depth == 0 { result == @is_divided(barrier, offset, axis) }
+
   start = shadow(@corners, axis)
   travel = offset.dot(axis)
   swept = Shadow { low: start.low + min(travel, 0), high: start.high + max(travel, 0) }
@@ -187,6 +228,10 @@ fn Outline.stays_apart(self, barrier: Segment, offset: Point, axis: Point, depth
 data Shadow { low: i128, high: i128 }
 
 fn shadow(corners: [Point], axis: Point) -> Shadow {
+  claim every corner in corners { result.low <= reach(corner, axis) <= result.high }
+  claim any corner in corners { reach(corner, axis) == result.low }
+  claim any corner in corners { reach(corner, axis) == result.high }
+
   var low = corners[0].dot(axis), high = low
   for corner in corners[1..] {
     low = min(low, corner.dot(axis))

@@ -1,3 +1,5 @@
+import random
+
 fn square(x: Int, y: Int, size: Int) -> Outline {
   corners = [point(x, y), point(x + size, y), point(x + size, y + size), point(x, y + size)]
   Outline.of(corners) else panic("a square is convex")
@@ -88,4 +90,67 @@ test "the slightest graze counts as running into a barrier" {
   barrier = Segment { left: point(-6, 4), right: point(3, -6) }
   expect square(0, 0, 3).runs_into(barrier, point(2, -5))
   expect is_ever_inside(barrier, 3, point(2, -5), 600)
+}
+
+// Three or more of the corners of a stretched octagon.
+fn any_outline(edit rng: random.Rng) -> Outline {
+  octagon = [(1, 0), (2, 0), (3, 1), (3, 2), (2, 3), (1, 3), (0, 2), (0, 1)]
+  (start, skew, scale) = (any_point(edit rng), rng.below(3) - 1, 1 + rng.below(3))
+  loop {
+    kept = octagon.filter(_ => rng.below(3) > 0)
+    corners = kept.map(((x, y)) => start.plus(point(scale * x + skew * y, 2 * y)))
+    if Outline.of(corners) is some(found) { return found }
+  }
+}
+
+fn any_point(edit rng: random.Rng) -> Point { point(rng.below(21) - 10, rng.below(21) - 10) }
+
+// Whether some of the line is strictly inside the convex hull of the points. It cuts the line down
+// by each edge of the hull. Equal fractions of such small numbers are equal as floats too.
+fn enters_hull(line: Segment, points: [Point]) -> Bool {
+  var from = 0.0, to = 1.0
+  for left in points {
+    for right in points {
+      if left == right { continue }
+      edge = Segment { left, right }
+      if points.any(each => edge.side(each) > 0) { continue }
+      (start, end) = (F64(edge.side(line.left)), F64(edge.side(line.right)))
+      if start >= 0.0 and end >= 0.0 { return false }
+      if start >= 0.0 { from = max(from, start / (start - end)) }
+      if end >= 0.0 { to = min(to, start / (start - end)) }
+    }
+  }
+
+  from < to
+}
+
+test "any outline runs into a barrier just if that enters the ground that it sweeps" (seed: u64) {
+  var rng = random.new(seed)
+  moving = any_outline(edit rng)
+  (left, right, offset) = (any_point(edit rng), any_point(edit rng), any_point(edit rng))
+  if left == right { return }
+  barrier = Segment { left, right }
+  swept = moving.corners + moving.corners.map(corner => corner.plus(offset))
+  expect moving.runs_into(barrier, offset) == enters_hull(barrier, swept)
+}
+
+// The distance from a point to the nearest place on a side.
+fn distance_to(side: Segment, at: Point) -> F64 {
+  (run, to_point) = (side.direction(), at.minus(side.left))
+  share = (F64(to_point.dot(run)) / F64(run.dot(run))).clamp(0.0, 1.0)
+  (F64(to_point.x) - share * F64(run.x)).hypot(F64(to_point.y) - share * F64(run.y))
+}
+
+test "any outlines that are clear of each other have the whole gap between them" (seed: u64) {
+  var rng = random.new(seed)
+  (one, other, gap) = (any_outline(edit rng), any_outline(edit rng), rng.below(8))
+  if not one.is_clear_of(other, gap) { return }
+  for (a, b) in [(one, other), (other, one)] {
+    for side in a.sides() {
+      expect not enters_hull(side, b.corners)
+      for corner in b.corners { expect distance_to(side, corner) >= F64(gap) - 1e-9 }
+    }
+  }
+
+  expect not one.is_clear_of(one, 0)
 }

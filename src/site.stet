@@ -43,6 +43,11 @@ pub data Stack { name: Text, outline: Outline, heights: Span, power: F64 }
 
 // Each side of a burning stack is a glowing rectangle.
 pub fn Stack.rectangles(self) -> List<Rectangle> {
+  claim result.size == @outline.corners.size
+  claim every i, glow in result {
+    glow.line == @outline.sides()[i] and glow.heights == @heights and identical(glow.power, @power)
+  }
+
   @outline.sides().map(line => Rectangle { line, heights: @heights, power: @power })
 }
 

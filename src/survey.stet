@@ -82,19 +82,15 @@ spec fn is_good_move(
   (if stack.moved(offset) returns moved and moved.rectangles() returns rectangles {
     identical(to, moved.outline) and passes_all(grids, rectangles)
   })
-    and (every wall in site.walls { misses(stack.outline, offset, wall.line) })
-    and (every fence in site.fences { misses(stack.outline, offset, fence.line) })
+    and (every wall in site.walls { stack.outline.misses(wall.line, offset) })
+    and (every fence in site.fences { stack.outline.misses(fence.line, offset) })
     and (every building in site.buildings {
-      every glow in building.rectangles { misses(stack.outline, offset, glow.line) }
+      every glow in building.rectangles { stack.outline.misses(glow.line, offset) }
     })
     and (every i, other in site.stacks { i == fire or is_apart(to, other.outline, site.aisle) })
     and every harm in harms {
       site.walls.get(harm.wall) is some(wall) and stays_in_front(wall.line, stack.outline, offset)
     }
-}
-
-spec fn misses(outline: Outline, offset: Point, line: Segment) -> Bool {
-  if outline.runs_into(line, offset) returns hits { not hits }
 }
 
 spec fn is_apart(one: Outline, other: Outline, aisle: Int) -> Bool {
