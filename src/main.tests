@@ -74,6 +74,36 @@ test "a safe site exits with 0" with scenarios {
   })
 }
 
+test "it exits with 1 if only a later fire does harm" with scenarios {
+  with_tool(() => {
+    swapped = yard.replace(`"power": 100`, `"power": 10`).replace(`"power": 84`, `"power": 840`)
+    ran = run_command("-", input: swapped)
+    expect ran.exit_code == 1 and ran.stdout.ends_with("Fires that would overheat a wall: 1 of 2\n")
+  })
+}
+
+test "every vulnerable part is printed, however many there are" with scenarios {
+  vents = List.filled_by(30, i => {
+    `{"name": "Vent N", "along": 3, "sill": 2, "width": 0.001, "height": 0.001, "material": "glass"},`.replace(
+      "N",
+      "{i}",
+    )
+  })
+
+  with_tool(() => {
+    ran = run_command("-", input: yard.replace(`"parts": [`, `"parts": [` + vents.join("")))
+    for i in 0..30 { expect ran.stdout.contains("    Vent {i} ") }
+    expect ran.stdout.contains("    Window ") and ran.stdout.contains("    (the wall itself) ")
+  })
+}
+
+test "a separation is rounded down, and the one that's needed is rounded up" with scenarios {
+  with_tool(() => {
+    ran = run_command("-", input: yard.replace("[[2, -2], [6, -2]", "[[2, -2.006], [6, -2.006]"))
+    expect ran.stdout.contains("The separation is 2 m. It needs 6.81 m, with the fire 4.8 m south")
+  })
+}
+
 test "the search for a separation stops at max_move" with scenarios {
   with_tool(() => {
     ran = run_command("-", input: yard.replace(`"spacing"`, `"max_move": 4.7, "spacing"`))

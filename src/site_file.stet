@@ -88,7 +88,18 @@ pub data Mistake { message: Text }
 
 fn mistake(place: Str, problem: Str) -> Mistake { Mistake { message: "{place}: {problem}" } }
 
+// There's something to survey, and no wall is inside a stack, where it would seem to get no heat.
+spec fn can_be_surveyed(whole: Site) -> Bool {
+  not whole.walls.is_empty()
+    and whole.stacks.size + whole.buildings.size > 0
+    and every stack in whole.stacks {
+      every wall in whole.walls { stack.outline.misses(wall.line, point(0, 0)) }
+    }
+}
+
 pub fn parse(source: Str) -> Site fails Mistake {
+  claim if succeeds { can_be_surveyed(result) }
+
   entry = json.decode_strict<SiteEntry>(source) catch e {
     offset = e.offset else fail Mistake { message: "{e}" }
     fail mistake("line {scan.position(source, offset).line}", "{e}")
@@ -109,6 +120,8 @@ pub fn parse(source: Str) -> Site fails Mistake {
 }
 
 fn check_whole(whole: Site) {
+  claim if succeeds { can_be_surveyed(whole) }
+
   fires = whole.stacks.map(stack => stack.name) + whole.buildings.map(building => building.name)
   if whole.walls.is_empty() { fail mistake("walls", "there has to be at least one") }
   if fires.is_empty() {

@@ -44,6 +44,21 @@ test "a site is read in millimeters" {
   ]
 }
 
+test "the bases of the fires and the settings are read, or take their defaults" {
+  plain = parse(sample.replace(`"spacing": 0.25,`, ""))
+  expect (plain.spacing, plain.aisle, plain.max_move) == (100, 2000, 100_000)
+  expect plain.stacks[0].heights == Span { low: 0, high: 5000 }
+
+  read = parse(
+    sample
+      .replace(`"spacing"`, `"aisle": 1.5, "max_move": 7, "spacing"`)
+      .replace(`"power"`, `"base": -2.5, "power"`)
+  )
+  expect (read.aisle, read.max_move) == (1500, 7000)
+  expect read.stacks[0].heights == Span { low: -2500, high: 2500 }
+  expect read.buildings[0].rectangles[0].heights == Span { low: -2500, high: 500 }
+}
+
 fn refusal(source: Str) -> Text {
   _ = parse(source) catch e { return e.message }
   "accepted"
@@ -96,6 +111,16 @@ test "other mistakes are named" {
   expect refusal(`{"materials": {}, "walls": []}`) == "walls: there has to be at least one"
   expect refusal(sample.cut_text(",\n  \"stacks\"").0 + "}")
     == "stacks and buildings: there has to be at least one"
+}
+
+test "two walls or two parts can't share a name, and a building needs a rectangle" {
+  wall = `{"name": "Front", "left": [9, 9], "right": [0, 9], "facing": "north", "height": 1, "material": "brick"}`
+  part = `{"name": "Window", "along": 9, "sill": 1, "width": 1, "height": 1, "material": "glass"}`
+  expect refusal_with(`"walls": [`, `"walls": [` + wall + ",") == `walls: two are named "Front"`
+  expect refusal_with(`"parts": [`, `"parts": [` + part + ",")
+    == `the parts of wall "Front": two are named "Window"`
+  expect refusal_with(`"buildings": [`, `"buildings": [{"name": "Barn", "rectangles": []},`)
+    == `building "Barn": it has no rectangles`
 }
 
 test "a fence runs from each post to the next" {

@@ -274,7 +274,11 @@ fn advise(
   :move(offset, stack.outline.moved(offset))
 }
 
-pub fn Survey.is_safe(self) -> Bool { @findings.all(finding => finding.is_safe()) }
+pub fn Survey.is_safe(self) -> Bool {
+  claim result == every finding in @findings { finding.harms.is_empty() }
+
+  @findings.all(finding => finding.is_safe())
+}
 
 // The most that any one fire casts on the wall with this index, as closely as a report gives it.
 pub fn Survey.peak(self, wall: Size) -> F32 {
