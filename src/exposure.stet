@@ -95,13 +95,6 @@ proof fn close_is_within_a_tenth(level: F32, found: F32) {
   claim every heat: F32 {
     if heat <= level { F64(heat) <= F64(found) + 0.1001 }
   }
-
-  prove level <= 1001.0
-  prove every heat: F32 {
-    if heat <= level { F64(heat) <= F64(level) }
-  } by {
-    cases heat < 0.0
-  }
 }
 
 // Is false only if no point is over the limit, on a wall for which `peak` gave this.
@@ -151,10 +144,6 @@ pub fn hot_point(grids: [Grid], first: Size, rectangles: [Rectangle]) -> HotPoin
 
     wall = if i < grids.size { i } else { i - grids.size }
     if glimpse.is_harmless(grids[wall].wall.line, grids[wall].lowest_limit) {
-      prove if bounds_hold(grids[wall], rectangles) {
-        is_cool(grids[wall], rectangles, grids[wall].whole(), grids[wall].lowest_limit)
-      }
-
       proof cool_wall_is_safe(grids[wall], rectangles)
       continue
     }
@@ -179,7 +168,6 @@ fn hot_point_of(grid: Grid, wall: Size, rectangles: [Rectangle]) -> HotPoint? {
   profile = try profile_of(glare, rectangles)
   var found: HotPoint? = none
   for i, surface in grid.surfaces {
-    invariant if found is some(hot) { hot.wall == wall }
     invariant if bounds_hold(grid, rectangles) {
       (found is none) == every done in grid.surfaces[..i] { is_safe(grid, rectangles, done) }
     }

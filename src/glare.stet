@@ -316,10 +316,6 @@ pub simd fn Strip.heats(self, heights: Heats) -> Heats {
 
   var total = [F32(0); lanes]
   for i, each in @sighted {
-    invariant every k in 0..lanes {
-      identical(total[k], lane_heat(@sighted[..i], k, heights[k])) and total[k].bits() != minus_zero
-    }
-
     for k in 0..lanes {
       invariant every j in 0..lanes {
         identical(total[j], lane_heat(@sighted[..if j < k { i + 1 } else { i }], j, heights[j]))

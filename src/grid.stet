@@ -201,17 +201,13 @@ fn cut_at_edges(whole: Span, spans: [Span]) -> List<Span> {
   edges.sort()
   edges.dedup()
   strips = List.filled_by(edges.size - 1, i => Span { low: edges[i], high: edges[i + 1] })
-  prove edges.has(whole.low) and edges.has(whole.high)
   prove edges.size >= 2
   prove if every span in spans { whole.contains(span) } {
     every edge in edges { whole.low <= edge <= whole.high }
   }
 
-  prove edges[0] <= whole.low and edges[edges.size - 1] >= whole.high
   prove every span in spans { edges.has(span.low) and edges.has(span.high) }
-  prove every i in 0..edges.size { is_edge(strips, edges[i]) } by {
-    prove strips[min(i, strips.size - 1)].low == edges[i] or strips[i - 1].high == edges[i]
-  }
+  prove every i in 0..edges.size { is_edge(strips, edges[i]) }
 
   strips
 }
@@ -228,8 +224,6 @@ fn positions(strips: [Span], spacing: Int) -> List<Int> {
   found.push(0)
   for i, strip in strips {
     invariant found.size > i and found[0] == 0 and rises(found) and is_dense(found, spacing)
-    invariant found.last() == if i == 0 { 0 } else { strips[i - 1].high }
-    invariant every done in strips[..i] { found.has(done.low) and found.has(done.high) }
 
     divide(strip, spacing, edit found)
   }
@@ -250,8 +244,6 @@ fn divide(strip: Span, spacing: Int, edit found: List<Int>) {
   var at = strip.low, owed = 0
   for n in 1..steps {
     invariant 0 <= owed < steps and (at - strip.low) * steps + owed == strip.size() * (n - 1)
-    invariant excess > 0 or owed == 0
-    invariant (old found).is_prefix_of(found)
     invariant found.last() == at and rises(found) and is_dense(found, spacing)
 
     owed += excess
@@ -261,7 +253,6 @@ fn divide(strip: Span, spacing: Int, edit found: List<Int>) {
     found.push(at)
   }
 
-  prove (strip.high - at) * steps == strip.size() + owed
   prove 0 < strip.high - at <= spacing
   found.push(strip.high)
 }
@@ -298,9 +289,6 @@ fn bare_patches(strips: [Span], columns: [Int], row_count: Size, covered: [Patch
   for i, strip in strips {
     invariant 0 <= done < columns.size
       and columns[done] == if i == 0 { 0 } else { strips[i - 1].high }
-    invariant every patch in bare {
-      patch.columns.last < columns.size and patch.rows.last < row_count
-    }
 
     invariant every column in 0..done {
       every row in 0..row_count - 1 {
@@ -309,7 +297,6 @@ fn bare_patches(strips: [Span], columns: [Int], row_count: Size, covered: [Patch
     }
 
     run = run_of(columns, strip)
-    prove run.first == done
     bare.append(uncovered(run, row_count, covered))
     spec done = run.last
   }
@@ -333,7 +320,6 @@ fn uncovered(strip: Run, row_count: Size, covered: [Patch]) -> List<Patch> {
 
   var bare = List<Patch>(), row: Size = 0
   for part in crossing.sorted_by(part => part.rows.first) {
-    invariant every patch in bare { patch.columns == strip and patch.rows.last < row_count }
     invariant every column in strip.first..strip.last {
       every below in 0..row {
         has_cell(covered, column, below) or has_cell(bare, column, below)

@@ -57,7 +57,6 @@ pub fn heat_map(grid: Grid, rectangles: [Rectangle]) -> HeatMap {
   if not seen.is_empty() {
     heights = List.filled_by(stride, row => F32(grid.rows[min(row, grid.rows.size - 1)]))
     for column, along in grid.columns {
-      invariant values.size == grid.columns.size * stride
       invariant every at in column * stride..values.size { identical(values[at], 0.0) }
       invariant every done in 0..column {
         every row in 0..grid.rows.size {
@@ -95,13 +94,7 @@ fn fill_column(seen: [View], along: Int, heights: [F32], edit values: [F32]) {
     identical(values[row], total_heat(seen, F64(along), heights[row]))
   }
 
-  for i, each in seen {
-    invariant every row in 0..values.size {
-      identical(values[row], total_heat(seen[..i], F64(along), heights[row]))
-    }
-
-    add_heat(each, along, heights, edit values)
-  }
+  for each in seen { add_heat(each, along, heights, edit values) }
 }
 
 // Adds one rectangle's heat to a column.
@@ -117,9 +110,6 @@ pub simd fn add_heat(seen: View, along: Int, heights: [F32], edit values: [F32])
   var row: Size = 0
   while row + lanes <= heights.size {
     invariant row % lanes == 0 and row <= values.size
-    invariant every i in 0..row {
-      identical(values[i], (old values)[i] + heat_from(seen, sight, heights[i]))
-    }
 
     invariant every i in row..values.size { identical(values[i], (old values)[i]) }
 

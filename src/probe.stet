@@ -95,8 +95,6 @@ pub fn Probe.first_pass(
   var open = u16.max_value() >> (lanes - 1 - (last - first) / step)
   open = @rule_out(offsets, open)
   while open != 0 {
-    invariant identical(@grids, old @grids) and identical(@rectangles, old @rectangles)
-
     lane = open.trailing_zeros()
     open &= open - 1
     offset = point(whole(offsets.x[lane]), whole(offsets.y[lane]))
@@ -107,9 +105,7 @@ pub fn Probe.first_pass(
         moved = all_moved(@rectangles, offset)
         if @is_latest_hot(moved) { continue }
         witness = @find_witness(moved) else {
-          prove identical(@grids, old @grids)
           prove passes_all(old @grids, moved)
-          proof same_fire_passes(old @grids, moved, all_moved(old @rectangles, offset))
           return :passes(first + lane * step, offset)
         }
 
@@ -121,11 +117,6 @@ pub fn Probe.first_pass(
   }
 
   :none_yet
-}
-
-proof fn same_fire_passes(grids: [Grid], one: [Rectangle], other: [Rectangle]) {
-  require identical(one, other), passes_all(grids, one)
-  claim passes_all(grids, other)
 }
 
 // Returns the open lanes that no likely point rules out.

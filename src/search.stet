@@ -52,7 +52,6 @@ pub fn hottest(glare: Glare, patch: Patch, over: F32, precision: Precision) -> S
 
   var search = Search { goal: Goal { glare, patch, over, precision }, bar: over, best: none }
   search.cover(patch)
-  prove if search.best is some(spot) { is_close(search.level(), spot.heat, precision) }
   search.best
 }
 
@@ -123,7 +122,6 @@ fn Search.cover(edit self, patch: Patch) {
   claim if strips_hold(@goal.glare) { @has_covered(patch.columns, patch.rows) }
 
   strip = Strip(@goal.glare, patch.columns)
-  prove if strips_hold(@goal.glare) { strip_holds(@goal.glare, strip) }
   core = @goal.glare.core.clamped_to(patch.rows)
   low = @visit(strip, core.first)
   high = if core.size() == 1 { low } else { @visit(strip, core.last) }
@@ -161,7 +159,7 @@ fn Search.cover_rows(edit self, strip: Strip, rows: Run, low: Row, high: Row) {
     @cover_rows(strip, upper, middle, high)
     if not is_lower_first { @cover_rows(strip, lower, low, middle) }
   } else if strip.step == 1 {
-    prove high.index <= low.index + 1
+    prove high.index <= low.index + 1  // So no row lies between the two slopes.
     @follow_slope(strip, low, rows.first)
     @follow_slope(strip, high, rows.last)
   } else {
@@ -177,22 +175,6 @@ proof fn lanes_span_strip(glare: Glare, strip: Strip, rows: Run, level: F32) {
   } {
     glare.is_under(Patch { columns: strip.columns, rows }, level)
   }
-
-  prove every column in strip.columns.first..strip.columns.last + 1 {
-    any k in 0..lanes {
-      strip.reach(k).has(column) and (strip.step == 1 or strip.reach(k).first < strip.reach(k).last)
-    }
-  } by {
-    k = if strip.step == 1 {
-      column - strip.columns.first
-    } else {
-      (min(column, strip.columns.last - 1) - strip.columns.first) / strip.step
-    }
-
-    prove 0 <= k < lanes
-    prove strip.reach(k).has(column)
-      and (strip.step == 1 or strip.reach(k).first < strip.reach(k).last)
-  }
 }
 
 proof fn capped_strip_is_under(glare: Glare, strip: Strip, rows: Run, ceilings: Heats, level: F32) {
@@ -201,13 +183,7 @@ proof fn capped_strip_is_under(glare: Glare, strip: Strip, rows: Run, ceilings: 
     glare.is_under(Patch { columns: strip.columns, rows }, level)
   }
 
-  if caps(glare, strip, rows, ceilings) {
-    prove every k in 0..lanes {
-      glare.is_under(Patch { columns: strip.reach(k), rows }, level)
-    }
-
-    lanes_span_strip(glare, strip, rows, level)
-  }
+  if caps(glare, strip, rows, ceilings) { lanes_span_strip(glare, strip, rows, level) }
 }
 
 spec fn rows_between(one: Size, other: Size) -> Run {
@@ -226,7 +202,6 @@ fn Search.follow_slope(edit self, strip: Strip, start: Row, end: Size) {
   var row = start
   proof visited_is_covered(self, strip, row)
   while row.index != end {
-    invariant identical(@goal, old @goal) and (old self).level() <= @level()
     invariant rows_between(start.index, end).has(row.index) and @has_visited(strip, row)
     invariant if @can_trust(strip) {
       @has_covered(strip.columns, rows_between(start.index, row.index))
@@ -251,7 +226,6 @@ fn Search.follow_slope(edit self, strip: Strip, start: Row, end: Size) {
     }
 
     row = @visit(strip, if end > row.index { row.index + 1 } else { row.index - 1 })
-    proof visited_is_covered(self, strip, row)
   }
 }
 
@@ -308,7 +282,6 @@ fn Search.visit(edit self, strip: Strip, index: Size) -> Row {
     (along, up) = (@goal.glare.grid.columns[strip.column(lane)], @goal.glare.grid.rows[index])
     spot = Spot { along, up, heat: row.heats[lane] }
     proof row_is_exact(@goal.glare, strip, index)
-    prove identical(spot.heat, @goal.glare.heat(strip.column(lane), index))
     @offer(spot)
   }
 
@@ -410,7 +383,6 @@ pub fn Profile.of(glare: Glare, bar: F32) -> Profile? {
 
     strip = Strip(glare, columns)
     ceilings = column_ceilings(glare, strip)
-    prove if is_bounded { strip_holds(glare, strip) }
     narrowed = hot_stretch(strip, ceilings, bar) else return none
 
     // A second look at a much shorter stretch gives much closer ceilings.
@@ -440,9 +412,7 @@ fn column_ceilings(glare: Glare, strip: Strip) -> Heats {
 
   (low, high) = strip.ends(glare.grid, glare.core)
   ceilings = strip.ceilings(low.heats, high.heats, glare.rise(glare.core))
-  prove if strip_holds(glare, strip) { caps(glare, strip, glare.grid.whole().rows, ceilings) } by {
-    prove lanes_hold(glare, strip, glare.core)
-  }
+  prove if strip_holds(glare, strip) { caps(glare, strip, glare.grid.whole().rows, ceilings) }
 
   ceilings
 }

@@ -38,9 +38,6 @@ pub fn Separation.of(
   away = if start.distance == 0.0 { line.normal() } else { start.direction }
   var trial = Probe(grids[wall..wall + 1], rectangles, max_move)
   for first in step..=max_move by batch {
-    invariant identical(trial.grids, grids[wall..wall + 1])
-      and identical(trial.rectangles, rectangles)
-
     // A building that wraps around the wall may come closer to it before it gets farther.
     outcome = trial.first_pass(away, first, min(first + batch - step, max_move), offset => {
       if whole(gap(line, rectangles, offset).distance) > now { :allowed } else { :refused }
