@@ -10,6 +10,10 @@ pub fn Point.minus(self, other: Point) -> Point { point(@x - other.x, @y - other
 pub fn Point.dot(self, other: Point) -> i128 { i128(@x) * other.x + i128(@y) * other.y }
 pub fn Point.length(self) -> F64 { to_float(@dot(self)).sqrt() }
 
+pub spec fn Point.is_at(self, start: Point, offset: Point) -> Bool {
+  @x == start.x + offset.x and @y == start.y + offset.y
+}
+
 // Gives what F64(n) does, but in one instruction if n fits in an Int.
 pub inline fn to_float(n: i128) -> F64 {
   if Int.of(n) is some(small) { F64(small) } else { F64(n) }
@@ -140,9 +144,7 @@ inline fn Outline.side(self, i: Size) -> Segment {
 
 pub fn Outline.moved(self, offset: Point) -> Outline {
   claim result.corners.size == @corners.size
-  claim every i, corner in @corners {
-    result.corners[i].x == corner.x + offset.x and result.corners[i].y == corner.y + offset.y
-  }
+  claim every i, corner in @corners { result.corners[i].is_at(corner, offset) }
 
   outline(@corners.map(corner => corner.plus(offset)))
 }

@@ -33,6 +33,14 @@ pub fn Rectangle.moved(self, offset: Point) -> Rectangle {
 }
 
 pub fn all_moved(rectangles: [Rectangle], offset: Point) -> List<Rectangle> {
+  claim result.size == rectangles.size
+  claim every i, glow in rectangles {
+    result[i].line.left.is_at(glow.line.left, offset)
+      and result[i].line.right.is_at(glow.line.right, offset)
+      and result[i].heights == glow.heights
+      and identical(result[i].power, glow.power)
+  }
+
   rectangles.map(glow => glow.moved(offset))
 }
 
@@ -52,6 +60,9 @@ pub fn Stack.rectangles(self) -> List<Rectangle> {
 }
 
 pub fn Stack.moved(self, offset: Point) -> Stack {
+  claim identical(result.outline, @outline.moved(offset))
+  claim result.heights == @heights and identical(result.power, @power)
+
   Stack { ..self, outline: @outline.moved(offset) }
 }
 
@@ -65,6 +76,9 @@ pub fn Fire.name(self) -> Str {
 }
 
 pub fn Fire.rectangles(self) -> List<Rectangle> {
+  claim if self is :stack(stack) { identical(result, stack.rectangles()) }
+  claim if self is :building(building) { identical(result, building.rectangles) }
+
   match self {
     :stack(stack) => stack.rectangles()
     :building(building) => building.rectangles
