@@ -5,6 +5,8 @@
 // front of the wall, d is the point's distance in front of the rectangle, and r is the distance
 // between the two. If no r is under R, then ∫ dA / (π r⁴) is at most min(A / (π R²), 1) / R². Each
 // limit here is that, times the most that the rest of the integrand or of its derivative can be.
+//
+// None of them is proved. assumptions.stet says what the proofs of the searches assume of them.
 import math { pi, tau }
 import ./plan { Extent, Segment, point }
 import ./site { Rectangle }
