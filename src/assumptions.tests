@@ -1,6 +1,6 @@
 import random
 import ./heat { heat_map }
-import ./plan { Segment }
+import ./plan { Segment, point }
 import ./samples { glow, segment, span, wall }
 import ./scenes { Scene, any_scene }
 
@@ -127,6 +127,17 @@ test "no column sees a rectangle that has its back to the wall" (
   grid = Grid(wall(segment(0, 0, 4 * stretch, slant), 1), stretch)
   line: Segment = segment(left.0 * stretch, left.1, right.0 * stretch, right.1)
   claim backs_are_unseen(grid, [glow(line, span(0, 1))])
+}
+
+test "nor if it's anywhere within two millimeters of a slanted wall's line" {
+  set_max_claim_steps(100_000_000)
+  grid = Grid(wall(segment(0, 0, 700, each(1, 2, 3)), 1), 700)
+  places = List.filled_by(60, i => point(300 * (i / 6) - 900, i % 6 - 2))
+  rectangles = places.flat_map(left => {
+    places.filter(right => right != left).map(right => glow(Segment { left, right }, span(0, 1)))
+  })
+
+  claim backs_are_unseen(grid, rectangles)
 }
 
 test "nor at any scale" (seed: u64) {

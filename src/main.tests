@@ -66,6 +66,15 @@ test "each wall that receives heat is drawn, above the findings" with scenarios 
   })
 }
 
+test "a wall is drawn however little heat it receives" with scenarios {
+  with_tool(() => {
+    dim = yard.replace(`"power": 100`, `"power": 0.01`).replace(`"power": 84`, `"power": 0.01`)
+    printed = run_command("-", input: dim).stdout
+    expect printed.lines()[5] == "|{".".repeat(76)}|"
+    expect printed.contains("Front passes, with under 0.1 kW/m².")
+  })
+}
+
 test "a safe site exits with 0" with scenarios {
   with_tool(() => {
     ran = run_command("-", input: yard.replace(`"power": 100`, `"power": 10`))
