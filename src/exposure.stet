@@ -49,17 +49,20 @@ fn glare_on(grid: Grid, rectangles: [Rectangle]) -> Glare {
   Glare(grid, rectangles)
 }
 
+// A wall isn't said to get no heat unless it gets none, or to get much less than it does.
+pub spec fn is_near_peak(found: F32, grid: Grid, rectangles: [Rectangle]) -> Bool {
+  opaque
+  if bounds_hold(grid, rectangles) and found <= 1000.0 {
+    is_cool(grid, rectangles, grid.whole(), if found == 0.0 { 0.0 } else { F64(found) + 0.1001 })
+  }
+}
+
 // The most heat on the wall, as nearly as a report gives it. The true peak is never less, and is
 // at most 0.1 more. It's zero only if every point's heat is.
 pub fn peak(grid: Grid, rectangles: [Rectangle]) -> F32 {
   // A wall that faces away from a fire receives exactly zero from it.
   claim if is_all_behind(grid.wall, rectangles) { result == 0.0 }
-
-  // A wall isn't said to get no heat unless it gets none, or to get much less than it does.
-  claim if bounds_hold(grid, rectangles) and result <= 1000.0 {
-    is_cool(grid, rectangles, grid.whole(), if result == 0.0 { 0.0 } else { F64(result) + 0.1001 })
-  }
-
+  claim is_near_peak(result, grid, rectangles)
   claim if bounds_hold(grid, rectangles) and not may_exceed(result, grid.lowest_limit) {
     is_wall_safe(grid, rectangles)
   }

@@ -3,7 +3,7 @@ part survey_rules
 
 import parallel
 import ./assumptions { bounds_hold }
-import ./exposure { Weakness, names_the_unsafe, passes_all, wall_passes, weaknesses }
+import ./exposure { Weakness, is_near_peak, names_the_unsafe, passes_all, wall_passes, weaknesses }
 import ./grid { Grid }
 import ./moves
 import ./picture { Frame, Lighting, Picture }
@@ -33,7 +33,7 @@ pub fn Finding.harm_to(self, wall: Size) -> read Harm? {
 }
 
 pub type Survey { pub readonly findings: List<Finding>, pub readonly grids: List<Grid> }
-  claim every finding in @findings { finding.spares_walls_facing_away(@grids) }
+  claim every finding in @findings { finding.has_true_peaks(@grids) }
 
 pub fn Survey.of(site: Site) -> Survey {
   claim result.grids.size == site.walls.size
@@ -57,7 +57,7 @@ pub fn Survey.of(site: Site) -> Survey {
 
   prove every i, finding in findings { finding.is_about(fires[i]) }
   prove every finding in findings { finding.judges(grids) }
-  prove every finding in findings { finding.spares_walls_facing_away(grids) }
+  prove every finding in findings { finding.has_true_peaks(grids) }
   keep_apart(edit findings, site, grids, barriers)
   Survey { findings, grids }
 }
@@ -92,15 +92,14 @@ fn keep_apart(edit findings: [Finding], site: Site, grids: [Grid], barriers: [Se
 }
 
 fn assess(fire: Fire, grids: [Grid], max_move: Int) -> Finding {
-  claim result.is_about(fire) and result.judges(grids) and result.spares_walls_facing_away(grids)
+  claim result.is_about(fire) and result.judges(grids) and result.has_true_peaks(grids)
 
   rectangles = fire.rectangles()
   var peaks = List<F32>(), harms = List<Harm>()
   peaks.reserve(grids.size)
   for wall in 0..grids.size {
-    invariant peaks.size == wall and every done in 0..wall {
-      if is_all_behind(grids[done].wall, rectangles) { peaks[done] == 0.0 }
-    }
+    invariant peaks.size == wall
+      and every done in 0..wall { is_true_peak(peaks[done], grids[done], rectangles) }
 
     invariant every done in 0..wall { passes_or_is_listed(harms, done, grids[done], rectangles) }
     invariant every harm in harms {
@@ -117,7 +116,7 @@ fn assess(fire: Fire, grids: [Grid], max_move: Int) -> Finding {
 
 // Returns the wall's peak, and its harm unless it passes.
 fn assess_wall(grids: [Grid], wall: Size, rectangles: [Rectangle], max_move: Int) -> (F32, Harm?) {
-  claim if is_all_behind(grids[wall].wall, rectangles) { result.0 == 0.0 }
+  claim is_true_peak(result.0, grids[wall], rectangles)
   claim if result.1 is none { wall_passes(grids[wall], rectangles) }
   claim if result.1 is some(harm) {
     harm.wall == wall and harm.is_true_of(grids[wall], rectangles)
@@ -192,11 +191,19 @@ pub fn Survey.peak(self, wall: Size) -> F32 {
 // They show the most that any one fire casts on each point, with the stacks where they stand now.
 pub fn Survey.pictures(self, wall: Size, frames: [Frame]) -> List<Picture> {
   claim result.size == frames.size
+  claim identical(result, picture.draw(@grids[wall], @lightings(wall), frames))
   claim if @faces_away_from_all(wall) {
     every each in result { each.is_blank() }
   }
 
-  fires =
-    @findings.map(finding => Lighting { rectangles: finding.rectangles, peak: finding.peaks[wall] })
-  picture.draw(@grids[wall], fires, frames)
+  picture.draw(@grids[wall], @lightings(wall), frames)
+}
+
+// A fire that the wall faces away from has a peak of zero, so it isn't drawn.
+fn Survey.lightings(self, wall: Size) -> List<Lighting> {
+  claim every fire in result {
+    if is_all_behind(@grids[wall].wall, fire.rectangles) { fire.peak == 0.0 }
+  }
+
+  @findings.map(finding => Lighting { rectangles: finding.rectangles, peak: finding.peaks[wall] })
 }

@@ -15,11 +15,14 @@ spec fn Finding.has_facts_of(self, other: Finding) -> Bool {
     and identical(@harms, other.harms)
 }
 
+spec fn Finding.has_true_peaks(self, grids: [Grid]) -> Bool {
+  @peaks.size == grids.size
+    and every wall, grid in grids { is_true_peak(@peaks[wall], grid, @rectangles) }
+}
+
 // A wall that faces away from the fire receives exactly zero from it.
-spec fn Finding.spares_walls_facing_away(self, grids: [Grid]) -> Bool {
-  @peaks.size == grids.size and every wall, grid in grids {
-    if is_all_behind(grid.wall, @rectangles) { @peaks[wall] == 0.0 }
-  }
+spec fn is_true_peak(peak: F32, grid: Grid, rectangles: [Rectangle]) -> Bool {
+  is_near_peak(peak, grid, rectangles) and if is_all_behind(grid.wall, rectangles) { peak == 0.0 }
 }
 
 pub spec fn Survey.faces_away_from_all(self, wall: Size) -> Bool {
