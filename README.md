@@ -80,25 +80,54 @@ About 6 ms of the estate's time is the wait for its drawing to reach the disk.
 
 ## What's proved, and what's tested
 
-**Proved.** If all of a fire's rectangles are behind a wall, the peak heat that's found for that
-wall is exactly zero. So is every value in a full map of it.
+The proofs are about the heat as the program works it out, at the sampled points. That this is the
+real heat is only tested. They cover the survey of a site and its pictures, and stop before those
+are written out as text or SVG. They say nothing of a run that panics.
 
-**Checked on every run.** Before a move is offered, every wall is checked afresh, and every sampled
-point has to pass, by its own heat or by a bound on it. The move also has to be clear of walls,
-fences and other stacks. It's proved that the search can't return a move that fails those checks.
+**Proved**
+- A wall that faces away from a fire has a peak of exactly zero from it, and that fire changes no
+  pixel of its map. If it faces away from every fire, its map is blank. Facing away means that each
+  of the fire's rectangles is behind the wall's line, or lies in it and faces as the wall does.
+- The sample points reach every edge of a wall and of each part, and are never more than `spacing`
+  apart. Each part is judged at all of its points, and what no part covers is judged as the wall.
+- A suggested move takes the stack through no wall, fence or building's rectangle. No corner that
+  was in front of a wall that it overheats ends up behind that wall's line.
+- A site that's accepted has a wall and a fire, and no wall inside a stack.
+
+**Proved, if four bounds hold.** These are assumed, and are in src/assumptions.stet:
+
+1. A wall that's at least 2 mm behind a rectangle doesn't see it.
+2. A distant fire casts no more than its glimpse allows.
+3. No point is over the ceiling for its whole wall.
+4. No point is over the ceiling for the columns and rows that it lies between.
+
+Given those, for every fire and every wall:
+- A suggested position passes at every sampled point of every wall.
+- Each window, panel or bare wall with a point that's too hot is named, and no other surface is. The
+  point that's given for it is its hottest.
+- A wall passes at every sampled point with the fire where its separation is said to be needed.
+- A peak of up to 1,000 kW/m² is at most 0.1001 under the hottest point, and is zero only if no
+  point gets any heat.
+
+**Checked on every run.** The search for a move isn't itself proved. The claims about a move hold
+because its answer is checked afresh, and isn't offered if that fails. It's proved that this check
+is given every wall, fence and building, and that what it passes is safe as above. It's also proved
+that every move passes the test for an aisle from each other stack, and from where any other was
+sent.
 
 **Only tested**
-- The bounds hold. So the vulnerable surfaces, their hottest points, the peaks, the check of a move
-  and the pixels are those that full maps give (src/full_maps.tests), on real and generated sites.
+- The four bounds (src/assumptions.tests). They're tried on generated sites from millimeters to
+  thousands of kilometers across, and in the cases where each has least to spare.
 - The SIMD heat agrees with a plain F64 version (src/plain.tests), to within 0.001% of the power of
   each rectangle, on sites from millimeters to kilometers across. It also matches published view
   factors, and the plain version matches a sum over small pieces.
-- The sample points cover every part, however small.
-- The geometry that decides whether a move is clear, and that the search is given every wall, fence
-  and stack, and that two stacks aren't sent to the same ground. Suggested positions are also
-  tested against the plain version.
-- The search finds the shortest of the moves that it tries, and the separations match the textbook
-  formula.
-- Reading the site file, the report and the drawings.
+- The pixels of a wall that does get heat are those that full maps give (src/full_maps.tests). So
+  are the last digit of a peak, and the choice among points that are equally hot.
+- Two outlines that pass the test for an aisle really have one between them. A stack's outline is
+  convex with its sides facing outward, and a move that's refused does run into something.
+- The bare wall has no points inside a part.
+- The search finds a move if it tries one that passes, and finds the shortest. A separation is the
+  first that passes, its distance is measured correctly, and it matches the textbook formula.
+- The rest of reading the site file, and the report, the drawings and the exit codes.
 
 Nothing is checked between the sample points, so keep `spacing` well under the size of the fires.
