@@ -42,6 +42,14 @@ cat plain.svg report | cmp - both
 expect_exit 1 "$PROGRAM" site.json --svg /dev/fd/3 3> third
 cmp third plain.svg
 
+# The site file is never drawn over, even if it comes by standard input.
+cp site.json kept.json
+expect_exit 2 "$PROGRAM" - --svg site.json < site.json
+expect_text err 'would overwrite the site file'
+cmp site.json kept.json
+expect_exit 1 "$PROGRAM" - --svg plain.svg < site.json
+cmp out report
+
 expect_exit 2 "$PROGRAM" missing
 expect_text err 'no such file or folder'
 
