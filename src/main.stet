@@ -24,8 +24,7 @@ type Failure = bad_input(Text) | write_failed(Text)
 
 // Returns whether every wall passes.
 fn run(options: Options) -> Bool {
-  check_paths(options)
-  site = read_site(options.site)
+  site = read_site(options)
   found = Survey.of(site)
 
   // This comes first, since a reader that goes away, as `head` does, ends the program.
@@ -47,18 +46,26 @@ fn run(options: Options) -> Bool {
   found.is_safe()
 }
 
-fn read_site(file: cli.FileOrDash) -> Site {
-  bytes = io.reader_or_stdin(file.path()).read_all() catch e { fail Failure.bad_input("{e}") }
+fn read_site(options: Options) -> Site {
+  bytes = read_bytes(options) catch io.Error(e) { fail Failure.bad_input("{e}") }
   source = bytes.utf8() else fail Failure.bad_input("the site file isn't UTF-8")
   site_file.parse(source) catch e { fail Failure.bad_input(e.message) }
 }
 
-fn check_paths(options: Options) {
-  (some(site), some(svg)) = (options.site.path(), options.svg) else return
-  is_same = io.is_same_file(site, svg.path()) catch e { fail Failure.bad_input("{e}") }
-  if is_same {
+// Standard input may be a file too, which the drawing mustn't replace either.
+fn read_bytes(options: Options) -> List<u8> {
+  file = match options.site.path() {
+    some(path) => io.open(path)
+    none => io.open_stdin() else return io.read_stdin()
+  }
+
+  if options.svg is some(svg)
+      and io.stat(svg.path()) is some(drawing)
+      and drawing.is_same_file(file.stat()) {
     fail Failure.bad_input("--svg would overwrite the site file")
   }
+
+  file.read_all()
 }
 
 // Prints the message on standard error, with any control characters escaped, and returns the code.
