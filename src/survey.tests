@@ -187,3 +187,21 @@ test "real sites have the findings and the pictures that full maps give" {
     })
   }
 }
+
+// The lean-to's ends are on the wall, until they're rounded to millimeters.
+const lean_to = `
+  {
+    "materials": {"glass": 10},
+    "walls": [{"name": "Front", "left": [0, 0], "right": [21, 7], "facing": "south", "height": 4,
+               "material": "glass"}],
+    "buildings": [{"name": "Lean-to", "rectangles": [
+      {"left": [11, 3.6666667], "right": [5, 1.6666667], "facing": "north", "height": 3,
+       "power": 100}
+    ]}]
+  }
+  `
+
+test "a building that's built against a slanted wall casts its full power on it" {
+  found = Survey.of(site_file.parse(lean_to))
+  expect heat_text(found.peak(0)) == "up to 100.0 kW/m²" and not found.is_safe()
+}
