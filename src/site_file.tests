@@ -133,3 +133,16 @@ test "a fence runs from each post to the next" {
   expect refusal(fenced.replace("POSTS", "[[5, 0], [5, -9]]"))
     == `stack "Pallets": it overlaps "Mesh", which it may only touch`
 }
+
+test "a building's rectangle is only moved if it faces a wall and is under 2 mm into it" {
+  (y, read_as) = each((-0.001, -1), (0.0, 0), (0.001, -1), (0.002, 2))
+  line = parse(sample.replace("-9]", "{y}]")).buildings[0].rectangles[0].line
+  expect line == segment(18_000, read_as, 12_000, read_as)
+
+  window = sample.replace(
+    `[18, -9], "right": [12, -9], "facing": "north"`,
+    `[12, 0.001], "right": [18, 0.001], "facing": "south"`,
+  )
+
+  expect parse(window).buildings[0].rectangles[0].line == segment(12_000, 1, 18_000, 1)
+}
