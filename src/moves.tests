@@ -53,6 +53,15 @@ test "a stack isn't tucked behind the end of the wall that it overheats" {
   expect offset.y <= 500
 }
 
+test "nor slid into the building, if it already reaches back past the wall's end" {
+  corners = [point(40_000, 100), point(44_000, -3800), point(48_000, 100), point(44_000, 4000)]
+  outline = Outline.of(corners) else panic("it's convex")
+  fence = segment(35_000, 13_100, 55_000, -6900)
+  offset = move(Stack { ..pallets(), outline, power: 168.0 }, [front], fences: [fence])
+    else panic("the yard is open to the south")
+  expect outline.moved(offset).corners.all(corner => corner.x >= 40_000 or corner.y <= 0)
+}
+
 test "a stack in a slanted alley is moved out along it" {
   (one, other) = (segment(0, 0, 9600, 2800), segment(11_280, -2960, 1680, -5760))
   room = Room {
