@@ -31,10 +31,10 @@ fn Room.is_blocked(self, outline: Outline, offset: Point, slack: Int) -> Bool {
     or @barriers.any(barrier => outline.runs_into(barrier, offset, slack))
 }
 
-// No corner that was in front of the wall's line, or on it, ends up behind it.
+// No corner ends up behind the wall's line, unless it started at least as far behind.
 pub spec fn stays_in_front(wall: Segment, outline: Outline, offset: Point) -> Bool {
   every corner in outline.corners {
-    depth(wall, corner) < 0 or depth_of(wall, corner.x + offset.x, corner.y + offset.y) >= 0
+    depth_of(wall, corner.x + offset.x, corner.y + offset.y) >= min(depth(wall, corner), 0)
   }
 }
 
