@@ -44,7 +44,7 @@
   straight out from each overheated wall, along each, and toward 16 compass points. The shortest
   wins, with ties in that order. So a position may exist where none is found.
 - No corner of a stack is moved behind the line of a wall that it overheats, even past the wall's
-  end, since that may be inside the building. A corner that's already behind it may stay there.
+  end, since that may be inside the building. A corner that's already behind it goes no farther back.
 - Stacks are placed in the file's order. Each keeps an aisle from where the others stand and from
   where earlier ones were sent, so any of the suggestions can be followed without the rest. Other
   stacks may be in its path, since it can be carried around them.

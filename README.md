@@ -90,8 +90,8 @@ are written out as text or SVG. They say nothing of a run that panics.
   of the fire's rectangles is behind the wall's line, or lies in it and faces as the wall does.
 - The sample points reach every edge of a wall and of each part, and are never more than `spacing`
   apart. Each part is judged at all of its points, and what no part covers is judged as the wall.
-- A suggested move takes the stack through no wall, fence or building's rectangle. No corner that
-  was in front of a wall that it overheats ends up behind that wall's line.
+- A suggested move takes the stack through no wall, fence or building's rectangle. No corner ends
+  up behind the line of a wall that it overheats, unless it started at least as far behind.
 - A site that's accepted has a wall and a fire, and no wall inside a stack.
 
 **Proved, if four bounds hold.** These are assumed, and are in src/assumptions.stet:

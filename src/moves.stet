@@ -4,7 +4,7 @@ import ./exposure
 import ./grid { Grid }
 import ./plan { Point, Segment, point }
 import ./probe { Probe, batch, step }
-import ./room { Room, stays_in_front }
+import ./room { Room, goes_no_farther_behind }
 import ./site { Stack }
 
 const compass_points = 16
@@ -31,7 +31,7 @@ pub fn suggest(stack: Stack, grids: [Grid], room: Room) -> Point? {
   }
 
   claim if result is some(offset) {
-    every wall in room.overheated { stays_in_front(wall, stack.outline, offset) }
+    every wall in room.overheated { goes_no_farther_behind(wall, stack.outline, offset) }
   }
 
   offset = try search(stack, grids, room)

@@ -15,7 +15,7 @@ pub data Room {
 
 pub fn Room.allows(self, outline: Outline, offset: Point) -> Bool {
   claim if result {
-    every wall in @overheated { stays_in_front(wall, outline, offset) }
+    every wall in @overheated { goes_no_farther_behind(wall, outline, offset) }
   }
 
   @find_crowded(outline.moved(offset)) is none and not @is_blocked(outline, offset, 0)
@@ -32,7 +32,7 @@ fn Room.is_blocked(self, outline: Outline, offset: Point, slack: Int) -> Bool {
 }
 
 // No corner ends up behind the wall's line, unless it started at least as far behind.
-pub spec fn stays_in_front(wall: Segment, outline: Outline, offset: Point) -> Bool {
+pub spec fn goes_no_farther_behind(wall: Segment, outline: Outline, offset: Point) -> Bool {
   every corner in outline.corners {
     depth_of(wall, corner.x + offset.x, corner.y + offset.y) >= min(depth(wall, corner), 0)
   }
@@ -40,11 +40,11 @@ pub spec fn stays_in_front(wall: Segment, outline: Outline, offset: Point) -> Bo
 
 // Around the end of a wall the heat on it is zero, but that may be inside the building.
 fn slips_behind(wall: Segment, outline: Outline, offset: Point, slack: Int) -> Bool {
-  claim if slack == 0 { result == not stays_in_front(wall, outline, offset) }
+  claim if slack == 0 { result == not goes_no_farther_behind(wall, outline, offset) }
 
   allowance = i128(slack) * (wall.direction().x.abs() + wall.direction().y.abs())
   outline.corners.any(
-    corner => wall.side(corner.plus(offset)) < -allowance and wall.side(corner) >= 0
+    corner => wall.side(corner.plus(offset)) < min(wall.side(corner), 0) - allowance
   )
 }
 

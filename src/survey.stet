@@ -8,7 +8,7 @@ import ./grid { Grid }
 import ./moves
 import ./picture { Frame, Lighting, Picture }
 import ./plan { Outline, Point, Segment }
-import ./room { Room, stays_in_front }
+import ./room { Room, goes_no_farther_behind }
 import ./separation { Separation }
 import ./site { Fire, Rectangle, Site }
 import ./view { is_all_behind }

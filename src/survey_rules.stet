@@ -74,7 +74,8 @@ spec fn is_good_move(
     })
     and (every i, other in site.stacks { i == fire or is_apart(to, other.outline, site.aisle) })
     and every harm in harms {
-      site.walls.get(harm.wall) is some(wall) and stays_in_front(wall.line, stack.outline, offset)
+      site.walls.get(harm.wall) is some(wall)
+        and goes_no_farther_behind(wall.line, stack.outline, offset)
     }
 }
 
