@@ -32,6 +32,13 @@ test "a long building beside the wall's end is moved sideways, and not along its
   expect offset.y == 0 and 0 < offset.x < 2000 and distance == 1000 + offset.x
 }
 
+test "so is one that's touching the wall's end" {
+  grid = Grid(wall(segment(0, 0, 20_000, 0), 4000, glass), 500)
+  fire = [glow(segment(20_000, 150_000, 20_000, -10_000), span(0, 4000))]
+  expect Separation.of([grid], 0, fire, 100_000)
+    == Separation { now: 0, needed: :at(4900, point(4900, 0)) }
+}
+
 test "the separation is the first step at which a full map passes" (seed: u64) {
   scene = any_scene(seed, 12, 8)
   (grid, fire, line) = (scene.grid, scene.rectangles, scene.grid.wall.line)
