@@ -1,6 +1,8 @@
+import random
 import ./full_maps
 import ./samples { glass, glow, offset_toward, segment, span, stack, wall }
-import ./scenes { any_scene }
+import ./scenes { any_scene, any_wall, place }
+import ./site { Wall }
 
 // By the textbook formula, a 4 m square of 100 kW/m² casts 10.15 at 6.7 m, and 9.88 at 6.8 m.
 test "the separation is the first step at which the textbook formula passes" {
@@ -37,6 +39,28 @@ test "so is one that's touching the wall's end" {
   fire = [glow(segment(20_000, 150_000, 20_000, -10_000), span(0, 4000))]
   expect Separation.of([grid], 0, fire, 100_000)
     == Separation { now: 0, needed: :at(4900, point(4900, 0)) }
+}
+
+// It goes through one of the wall's ends, at any angle, or a millimeter to either side of it.
+test "a fire at a wall's end is taken away from it, and not slid along it" (
+  seed: u64,
+  is_at_left: Bool,
+) {
+  var rng = random.new(seed)
+  heated = Wall { ..any_wall(edit rng, 5000, 2000), material: glass, parts: [] }
+  end = if is_at_left { 0 } else { heated.along().high }
+  (along, lean) = (end + rng.below(2) * (rng.below(3) - 1), rng.below(2) * (rng.below(61) - 30))
+  (ahead, behind) = (100 + rng.below(500), 100 + rng.below(5000))
+  ends = [-behind, ahead].map(reach => place(heated, along + reach * lean, reach * 10))
+  line = if is_at_left {
+    Segment { left: ends[1], right: ends[0] }
+  } else {
+    Segment { left: ends[0], right: ends[1] }
+  }
+
+  found = Separation.of([Grid(heated, 500)], 0, [glow(line, span(0, 2000))], 20_000)
+  :at(distance, offset) = found.needed else panic("20 m is plenty")
+  expect F64(distance) >= 0.45 * offset.length()
 }
 
 test "the separation is the first step at which a full map passes" (seed: u64) {
