@@ -29,7 +29,13 @@ inline fn to_centimeter(length: Int, scale: F64) -> F64 {
 
 fn whole(length: F64) -> Int { length.to_int() else panic("a direction has a length") }
 
-// The moves for 16 steps in a row, in whole centimeters, which a surveyor can measure.
+// The move that goes this far in a direction, in whole centimeters, which a surveyor can measure.
+pub fn offset_at(direction: Point, distance: Int) -> Point {
+  scale = F64(distance) / direction.length()
+  point(whole(to_centimeter(direction.x, scale)), whole(to_centimeter(direction.y, scale)))
+}
+
+// The same for 16 steps in a row.
 data Offsets { x: [F64; lanes], y: [F64; lanes] }
 
 simd fn offsets_toward(direction: Point, first: Int) -> Offsets {

@@ -2,7 +2,7 @@
 import ./exposure { wall_passes }
 import ./grid { Grid }
 import ./plan { Gap, Point, Segment, point }
-import ./probe { Probe, batch, step }
+import ./probe { Probe, batch, offset_at, step }
 import ./site { Rectangle, all_moved }
 
 pub type Needed =
@@ -19,8 +19,6 @@ pub spec fn Separation.is_enough(self, grid: Grid, rectangles: [Rectangle]) -> B
   }
 }
 
-// Moves the fire directly away from the wall's nearest point, which is straight out unless the fire
-// is beyond the wall's end.
 pub fn Separation.of(
   grids: [Grid],
   wall: Size,
@@ -33,9 +31,8 @@ pub fn Separation.of(
   }
 
   line = grids[wall].wall.line
-  start = gap(line, rectangles, point(0, 0))
-  now = whole(start.distance)
-  away = if start.distance == 0.0 { line.normal() } else { start.direction }
+  now = whole(gap(line, rectangles, point(0, 0)).distance)
+  away = way_apart(line, rectangles)
   var trial = Probe(grids[wall..wall + 1], rectangles, max_move)
   for first in step..=max_move by batch {
     // A building that wraps around the wall may come closer to it before it gets farther.
@@ -48,6 +45,20 @@ pub fn Separation.of(
   }
 
   Separation { now, needed: :beyond(max_move / step * step) }
+}
+
+// Directly away from the wall's nearest point, which is straight out unless the fire is beyond the
+// wall's end.
+fn way_apart(wall: Segment, rectangles: [Rectangle]) -> Point {
+  start = gap(wall, rectangles, point(0, 0))
+  if start.distance > 0.0 { return start.direction }
+
+  // Going straight out would only slide a rectangle past the end that it's touching, so that one
+  // backs away instead. If a building wraps around the wall, there may be no way to open a gap.
+  touching = rectangles.filter(glow => wall.gap_to(glow.line).distance == 0.0)
+  ways = [wall.normal()] + touching.map(glow => point(0, 0).minus(glow.line.normal()))
+  ways.first_where(way => gap(wall, rectangles, offset_at(way, step)).distance > 0.6 * F64(step))
+    else wall.normal()
 }
 
 fn gap(wall: Segment, rectangles: [Rectangle], offset: Point) -> Gap {

@@ -67,7 +67,7 @@ test "the separation is the first step at which a full map passes" (seed: u64) {
   scene = any_scene(seed, 12, 8)
   (grid, fire, line) = (scene.grid, scene.rectangles, scene.grid.wall.line)
   start = gap(line, fire, point(0, 0))
-  away = if start.distance == 0.0 { line.normal() } else { start.direction }
+  away = if start.distance == 0.0 { way_apart(line, fire) } else { start.direction }
   first_safe = List.filled_by(35, i => offset_toward(away, (i + 1) * step)).first_where(offset => {
     whole(gap(line, fire, offset).distance) > whole(start.distance)
       and full_maps.passes(grid, fire.map(each => each.moved(offset)))
