@@ -1,8 +1,8 @@
 import random
 import ./full_maps
-import ./samples { glass, glow, offset_toward, segment, span, stack, wall }
+import ./samples { glass, glow, offset_toward, segment, span, stack, wall, window }
 import ./scenes { any_scene, any_wall, place }
-import ./site { Wall }
+import ./site { Material, Wall }
 
 // By the textbook formula, a 4 m square of 100 kW/m² casts 10.15 at 6.7 m, and 9.88 at 6.8 m.
 test "the separation is the first step at which the textbook formula passes" {
@@ -10,6 +10,20 @@ test "the separation is the first step at which the textbook formula passes" {
   gap = each(0, 2000, 6700)
   expect Separation.of([grid], 0, stack(2000, -4000 - gap, 4000, 4000).rectangles(), 100_000)
     == Separation { now: gap, needed: :at(6800, point(0, gap - 6800)) }
+}
+
+// From 3.2 m the brick passes, but from 4.1 to 6.5 m the window has a better view of the flames.
+test "a separation isn't enough if a high window is too hot farther out" {
+  brick = Material { name: "brick", limit: 50.0 }
+  high = window(span(8000, 2000), span(7000, 1500))
+  grid = Grid(wall(segment(0, 0, 20_000, 0), 10_000, brick, [high]), 500)
+  fire = [glow(segment(14_000, -1000, 4000, -1000), span(0, 4000))]
+  passes = [3200, 4100, 6500, 6600].map(gap => {
+    full_maps.passes(grid, all_moved(fire, point(0, 1000 - gap)))
+  })
+
+  expect passes == [true, false, false, true]
+  expect Separation.of([grid], 0, fire, 100_000).needed == :at(6600, point(0, -5600))
 }
 
 test "a slanted wall needs the same separation" {
