@@ -12,9 +12,29 @@ pub type Needed =
 // A distance is between the nearest points of the fire and the wall, as they're seen from above.
 pub data Separation { now: Int, needed: Needed }
 
-// The wall passes with the fire where it's said to be needed.
-pub spec fn Separation.is_enough(self, grid: Grid, rectangles: [Rectangle]) -> Bool {
-  if @needed is :at(_, offset) and all_moved(rectangles, offset) returns moved {
+// The wall passes with the fire where it's said to be needed, and at every step up to `max_move`
+// that leaves at least as much between them.
+pub spec fn Separation.is_enough(self, grid: Grid, rectangles: [Rectangle], max_move: Int) -> Bool {
+  :at(distance, offset) = @needed else return true
+  (if all_moved(rectangles, offset) returns moved { wall_passes(grid, moved) })
+    and if way_apart(grid.wall.line, rectangles) returns away {
+      every n in 1..max_move / step + 1 {
+        passes_unless_nearer(grid, rectangles, away, n, distance)
+      }
+    }
+}
+
+spec fn passes_unless_nearer(
+  grid: Grid,
+  rectangles: [Rectangle],
+  away: Point,
+  steps: Int,
+  distance: Int,
+) -> Bool {
+  if offset_at(away, steps * step) returns offset
+      and distance_at(grid.wall.line, rectangles, offset) returns apart
+      and apart >= distance
+      and all_moved(rectangles, offset) returns moved {
     wall_passes(grid, moved)
   }
 }
@@ -25,23 +45,23 @@ pub fn Separation.of(
   rectangles: [Rectangle],
   max_move: Int,
 ) -> Separation {
-  claim result.is_enough(grids[wall], rectangles)
+  claim result.is_enough(grids[wall], rectangles, max_move)
   claim if result.needed is :at(distance, offset) {
-    distance == whole(gap(grids[wall].wall.line, rectangles, offset).distance)
+    distance == distance_at(grids[wall].wall.line, rectangles, offset)
   }
 
   line = grids[wall].wall.line
-  now = whole(gap(line, rectangles, point(0, 0)).distance)
+  now = distance_at(line, rectangles, point(0, 0))
   away = way_apart(line, rectangles)
   var trial = Probe(grids[wall..wall + 1], rectangles, max_move)
   for first in step..=max_move by batch {
     // A building that wraps around the wall may come closer to it before it gets farther.
     outcome = trial.first_pass(away, first, min(first + batch - step, max_move), offset => {
-      if whole(gap(line, rectangles, offset).distance) > now { :allowed } else { :refused }
+      if distance_at(line, rectangles, offset) > now { :allowed } else { :refused }
     })
 
     :passes(_, offset) = outcome else continue
-    return Separation { now, needed: :at(whole(gap(line, rectangles, offset).distance), offset) }
+    return Separation { now, needed: :at(distance_at(line, rectangles, offset), offset) }
   }
 
   Separation { now, needed: :beyond(max_move / step * step) }
@@ -59,6 +79,10 @@ fn way_apart(wall: Segment, rectangles: [Rectangle]) -> Point {
   ways = [wall.normal()] + touching.map(glow => point(0, 0).minus(glow.line.normal()))
   ways.first_where(way => gap(wall, rectangles, offset_at(way, step)).distance > 0.6 * F64(step))
     else wall.normal()
+}
+
+fn distance_at(wall: Segment, rectangles: [Rectangle], offset: Point) -> Int {
+  whole(gap(wall, rectangles, offset).distance)
 }
 
 fn gap(wall: Segment, rectangles: [Rectangle], offset: Point) -> Gap {

@@ -42,7 +42,7 @@ pub fn Survey.of(site: Site) -> Survey {
   // Every fire is judged against every wall.
   claim result.findings.size == site.fires().size
   claim every i, finding in result.findings {
-    finding.is_about(site.fires()[i]) and finding.judges(result.grids)
+    finding.is_about(site.fires()[i]) and finding.judges(result.grids, site.max_move)
   }
 
   claim every i, finding in result.findings { finding.is_well_advised(site, result.grids, i) }
@@ -56,7 +56,7 @@ pub fn Survey.of(site: Site) -> Survey {
   })
 
   prove every i, finding in findings { finding.is_about(fires[i]) }
-  prove every finding in findings { finding.judges(grids) }
+  prove every finding in findings { finding.judges(grids, site.max_move) }
   prove every finding in findings { finding.has_true_peaks(grids) }
   keep_apart(edit findings, site, grids, barriers)
   Survey { findings, grids }
@@ -92,7 +92,7 @@ fn keep_apart(edit findings: [Finding], site: Site, grids: [Grid], barriers: [Se
 }
 
 fn assess(fire: Fire, grids: [Grid], max_move: Int) -> Finding {
-  claim result.is_about(fire) and result.judges(grids) and result.has_true_peaks(grids)
+  claim result.is_about(fire) and result.judges(grids, max_move) and result.has_true_peaks(grids)
 
   rectangles = fire.rectangles()
   var peaks = List<F32>(), harms = List<Harm>()
@@ -103,7 +103,7 @@ fn assess(fire: Fire, grids: [Grid], max_move: Int) -> Finding {
 
     invariant every done in 0..wall { passes_or_is_listed(harms, done, grids[done], rectangles) }
     invariant every harm in harms {
-      harm.wall < grids.size and harm.is_true_of(grids[harm.wall], rectangles)
+      harm.wall < grids.size and harm.is_true_of(grids[harm.wall], rectangles, max_move)
     }
 
     (peak, found) = assess_wall(grids, wall, rectangles, max_move)
@@ -119,7 +119,7 @@ fn assess_wall(grids: [Grid], wall: Size, rectangles: [Rectangle], max_move: Int
   claim is_true_peak(result.0, grids[wall], rectangles)
   claim if result.1 is none { wall_passes(grids[wall], rectangles) }
   claim if result.1 is some(harm) {
-    harm.wall == wall and harm.is_true_of(grids[wall], rectangles)
+    harm.wall == wall and harm.is_true_of(grids[wall], rectangles, max_move)
   }
 
   grid = grids[wall]

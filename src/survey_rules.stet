@@ -31,14 +31,21 @@ pub spec fn Survey.faces_away_from_all(self, wall: Size) -> Bool {
 }
 
 // The wall passes where the fire stands, or else it has a harm. That names just the surfaces that
-// are too hot, and any separation that it gives is one at which the wall passes.
-spec fn Finding.judges(self, grids: [Grid]) -> Bool { are_all_harms(@harms, grids, @rectangles) }
+// are too hot, and any separation that it gives is one from which the wall passes.
+spec fn Finding.judges(self, grids: [Grid], max_move: Int) -> Bool {
+  are_all_harms(@harms, grids, @rectangles, max_move)
+}
 
-spec fn are_all_harms(harms: [Harm], grids: [Grid], rectangles: [Rectangle]) -> Bool {
+spec fn are_all_harms(
+  harms: [Harm],
+  grids: [Grid],
+  rectangles: [Rectangle],
+  max_move: Int,
+) -> Bool {
   opaque
   (every wall, grid in grids { passes_or_is_listed(harms, wall, grid, rectangles) })
     and every harm in harms {
-      harm.wall < grids.size and harm.is_true_of(grids[harm.wall], rectangles)
+      harm.wall < grids.size and harm.is_true_of(grids[harm.wall], rectangles, max_move)
     }
 }
 
@@ -46,11 +53,11 @@ spec fn passes_or_is_listed(harms: [Harm], wall: Int, grid: Grid, rectangles: [R
   wall_passes(grid, rectangles) or any harm in harms { harm.wall == wall }
 }
 
-spec fn Harm.is_true_of(self, grid: Grid, rectangles: [Rectangle]) -> Bool {
+spec fn Harm.is_true_of(self, grid: Grid, rectangles: [Rectangle], max_move: Int) -> Bool {
   opaque
   not @weaknesses.is_empty()
     and (if bounds_hold(grid, rectangles) { names_the_unsafe(@weaknesses, grid, rectangles) })
-    and @separation.is_enough(grid, rectangles)
+    and @separation.is_enough(grid, rectangles, max_move)
 }
 
 // The move is safe for every wall, and can be made.
