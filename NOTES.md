@@ -37,9 +37,11 @@
   is moved out by 2 or 3 mm as it's read.
 - A stack may touch a wall, a fence or a building's rectangle. One that overlaps any of them, as seen
   from above, is refused, whatever their heights.
-- A separation is between the nearest points of the fire and the wall, as seen from above. The one
-  that's needed is the first that passes as the fire moves directly away in steps of 0.1 m. It
-  considers that wall alone, and ignores whatever is in the way.
+- A separation is between the nearest points of the fire and the wall, as seen from above. The fire
+  is moved directly away in steps of 0.1 m, as far as `max_move`, and the separation that's needed is
+  the first that's wider than every one that fails. It considers that wall alone, and ignores
+  whatever is in the way. A fire that's touching the wall goes straight out, or backs away from the
+  wall's end if it would otherwise slide past it.
 - A move is a straight slide without turning, in steps of 0.1 m, rounded to centimeters. It's tried
   straight out from each overheated wall, along each, and toward 16 compass points. The shortest
   wins, with ties in that order. So a position may exist where none is found.

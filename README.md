@@ -25,6 +25,10 @@ The findings begin:
 It exits with 0 if everything passes, 1 if anything is vulnerable, 2 for bad input and 3 if its
 output couldn't be written.
 
+A separation that's needed is a minimum: the wall also passes with the fire farther out, as far as
+`max_move`. A move is only checked for the very position that it gives. It can be shorter, since a
+window that's above the flames may pass with the stack close in, and fail with it farther out.
+
 **Each fire is judged alone.** Enter stacks that would burn together as one. Only radiation is
 counted, and not flame contact, wind or flying embers. Nothing casts a shadow, which errs on the
 safe side.
@@ -44,7 +48,7 @@ examples. Lengths are in meters, heat is in kW/m², and a position is `[east, no
 | `fences` | Lines that a stack can't be moved across. Each has a `name` and `posts`. Enter one around anything else that a stack should stay out of. |
 | `spacing` | The most that a wall's sample points may be apart. The default is 0.1. |
 | `aisle` | The gap that a moved stack leaves beside any other. The default is 2. |
-| `max_move` | How far to look for a position that passes. The default is 100. |
+| `max_move` | How far to look for a position that passes, and for a separation. The default is 100. |
 
 `left` and `right` are the two ends, as they're seen by someone who stands in front. `facing` is one
 of the eight compass directions, such as `south` or `northwest`, and has to agree with them. `power`
@@ -64,7 +68,8 @@ rounding, and works out the rest.
 |-|-|-|
 | how hot a point can be | limits how sharply the heat can bend between two that it has worked out | bounds, glare |
 | the hottest point of a surface | tries 16 columns, and looks between two only if a hotter point could be there | search, exposure |
-| a move or a separation | rules out 16 steps at a time by one likely hot point | probe, moves |
+| a move | rules out 16 steps at a time by one likely hot point | probe, moves |
+| a separation | comes in from `max_move`, and passes the far steps by a bound on the whole fire | separation |
 | a map's bands | finds the row where the heat drops past each level, in 16 columns at a time | contours |
 | which pixels get any heat | tries one point in each, unless a bound settles it | faint |
 
@@ -73,7 +78,7 @@ Fires and walls are shared among the cores. On four of them:
 | Site | Time | Memory |
 |-|-|-|
 | The example | 3 ms | 4 MB |
-| test/estate.py's 48 walls and 108 fires at 5 cm, with the maps and a 4 MB drawing | 30 ms | 7.5 MB |
+| test/estate.py's 48 walls and 108 fires at 5 cm, with the maps and a 4 MB drawing | 35 ms | 7.5 MB |
 | A wall with the most points allowed, 200 million, with its drawing | 30 ms | 4 MB |
 
 About 6 ms of the estate's time is the wait for its drawing to reach the disk.
@@ -105,7 +110,8 @@ Given those, for every fire and every wall:
 - A suggested position passes at every sampled point of every wall.
 - Each window, panel or bare wall with a point that's too hot is named, and no other surface is. The
   point that's given for it is its hottest.
-- A wall passes at every sampled point with the fire where its separation is said to be needed.
+- A wall passes at every sampled point with the fire where its separation is said to be needed, and
+  at every step up to `max_move` that's at least as far from the wall.
 - A peak of up to 1,000 kW/m² is at most 0.1001 under the hottest point, and is zero only if no
   point gets any heat.
 
@@ -127,7 +133,8 @@ sent.
   convex with its sides facing outward, and a move that's refused does run into something.
 - The bare wall has no points inside a part.
 - The search finds a move if it tries one that passes, and finds the shortest. A separation is the
-  first that passes, its distance is measured correctly, and it matches the textbook formula.
+  least that's enough, its steps lead away from the wall, its distance is measured correctly, and it
+  matches the textbook formula.
 - The rest of reading the site file, and the report, the drawings and the exit codes.
 
 Nothing is checked between the sample points, so keep `spacing` well under the size of the fires.

@@ -1,8 +1,8 @@
 // How far apart a fire and one wall have to be, whatever else is in the way.
-import ./exposure { wall_passes }
+import ./exposure { passes, wall_passes }
 import ./grid { Grid }
 import ./plan { Gap, Point, Segment, point }
-import ./probe { Probe, batch, offset_at, step }
+import ./probe { offset_at, step }
 import ./site { Rectangle, all_moved }
 
 pub type Needed =
@@ -46,6 +46,7 @@ pub fn Separation.of(
   max_move: Int,
 ) -> Separation {
   claim result.is_enough(grids[wall], rectangles, max_move)
+  claim if result.needed is :at(distance, _) { distance > result.now }
   claim if result.needed is :at(distance, offset) {
     distance == distance_at(grids[wall].wall.line, rectangles, offset)
   }
@@ -53,18 +54,49 @@ pub fn Separation.of(
   line = grids[wall].wall.line
   now = distance_at(line, rectangles, point(0, 0))
   away = way_apart(line, rectangles)
-  var trial = Probe(grids[wall..wall + 1], rectangles, max_move)
-  for first in step..=max_move by batch {
+  too_near = widest_failure(grids[wall..wall + 1], rectangles, away, max_move, now)
+  for n in 1..max_move / step + 1 {
     // A building that wraps around the wall may come closer to it before it gets farther.
-    outcome = trial.first_pass(away, first, min(first + batch - step, max_move), offset => {
-      if distance_at(line, rectangles, offset) > now { :allowed } else { :refused }
-    })
-
-    :passes(_, offset) = outcome else continue
-    return Separation { now, needed: :at(distance_at(line, rectangles, offset), offset) }
+    offset = offset_at(away, n * step)
+    distance = distance_at(line, rectangles, offset)
+    if distance > too_near { return Separation { now, needed: :at(distance, offset) } }
   }
 
   Separation { now, needed: :beyond(max_move / step * step) }
+}
+
+// The greatest distance at which a step fails, or `now` if that's more. The first step that passes
+// isn't enough, since a window that's above the flames sees more of them from farther out.
+fn widest_failure(
+  grids: [Grid],
+  rectangles: [Rectangle],
+  away: Point,
+  max_move: Int,
+  now: Int,
+) -> Int {
+  proved require grids.size == 1
+  claim result >= now
+  claim every n in 1..max_move / step + 1 {
+    passes_unless_nearer(grids[0], rectangles, away, n, result + 1)
+  }
+
+  line = grids[0].wall.line
+  var widest = now
+  for n in reverse 1..max_move / step + 1 {
+    invariant widest >= now and every done in n..max_move / step + 1 {
+      passes_unless_nearer(grids[0], rectangles, away, done, widest + 1)
+    }
+
+    offset = offset_at(away, n * step)
+
+    // Until a step has failed, it's quicker to see that one passes than to measure it.
+    if widest > now and distance_at(line, rectangles, offset) <= widest { continue }
+    if not passes(grids, all_moved(rectangles, offset)) {
+      widest = max(widest, distance_at(line, rectangles, offset))
+    }
+  }
+
+  widest
 }
 
 // Directly away from the wall's nearest point, which is straight out unless the fire is beyond the

@@ -2,7 +2,7 @@ import random
 import ./full_maps
 import ./samples { glass, glow, offset_toward, segment, span, stack, wall, window }
 import ./scenes { any_scene, any_wall, place }
-import ./site { Material, Wall }
+import ./site { Material, Part, Wall }
 
 // By the textbook formula, a 4 m square of 100 kW/m² casts 10.15 at 6.7 m, and 9.88 at 6.8 m.
 test "the separation is the first step at which the textbook formula passes" {
@@ -18,11 +18,11 @@ test "a separation isn't enough if a high window is too hot farther out" {
   high = window(span(8000, 2000), span(7000, 1500))
   grid = Grid(wall(segment(0, 0, 20_000, 0), 10_000, brick, [high]), 500)
   fire = [glow(segment(14_000, -1000, 4000, -1000), span(0, 4000))]
-  passes = [3200, 4100, 6500, 6600].map(gap => {
+  verdicts = [3200, 4100, 6500, 6600].map(gap => {
     full_maps.passes(grid, all_moved(fire, point(0, 1000 - gap)))
   })
 
-  expect passes == [true, false, false, true]
+  expect verdicts == [true, false, false, true]
   expect Separation.of([grid], 0, fire, 100_000).needed == :at(6600, point(0, -5600))
 }
 
@@ -77,16 +77,40 @@ test "a fire at a wall's end is taken away from it, and not slid along it" (
   expect F64(distance) >= 0.45 * offset.length()
 }
 
-test "the separation is the first step at which a full map passes" (seed: u64) {
-  scene = any_scene(seed, 12, 8)
-  (grid, fire, line) = (scene.grid, scene.rectangles, scene.grid.wall.line)
+// By full maps, at every step.
+fn expect_least_that_is_enough(grid: Grid, fire: [Rectangle]) {
+  line = grid.wall.line
   start = gap(line, fire, point(0, 0))
   away = if start.distance == 0.0 { way_apart(line, fire) } else { start.direction }
-  first_safe = List.filled_by(35, i => offset_toward(away, (i + 1) * step)).first_where(offset => {
-    whole(gap(line, fire, offset).distance) > whole(start.distance)
-      and full_maps.passes(grid, fire.map(each => each.moved(offset)))
+  offsets = List.filled_by(35, i => offset_toward(away, (i + 1) * step))
+  unsafe = offsets
+    .filter(offset => not full_maps.passes(grid, fire.map(each => each.moved(offset))))
+    .map(offset => whole(gap(line, fire, offset).distance))
+  first_enough = offsets.first_where(offset => {
+    distance = whole(gap(line, fire, offset).distance)
+    distance > whole(start.distance) and unsafe.all(other => other < distance)
   })
 
   needed = Separation.of([grid], 0, fire, 3500).needed
-  expect (if needed is :at(_, offset) { offset } else { none }) == first_safe
+  expect (if needed is :at(_, offset) { offset } else { none }) == first_enough
+}
+
+test "the separation is the first step from which full maps pass" (seed: u64) {
+  scene = any_scene(seed, 12, 8)
+  expect_least_that_is_enough(scene.grid, scene.rectangles)
+}
+
+type Tenths = Int where 30 <= it <= 120
+
+// The window's heat rises for about a meter before it falls, and its limit is often under the top.
+test "so it is for a window that's above the flames" (tenths: Tenths, sill: u8) {
+  fire = [glow(segment(2000, -10, 0, -10), span(0, 1000))]
+  line = segment(0, 0, 2000, 0)
+  high = window(span(500, 1000), span(1400 + 2 * Int(sill), 300))
+  limit = F64(tenths) / 10.0
+  part = Part { ..high, material: Material { name: "glass", limit } }
+  expect_least_that_is_enough(
+    Grid(wall(line, 3000, Material { name: "brick", limit: 90.0 }, [part]), 500),
+    fire,
+  )
 }
