@@ -1,4 +1,4 @@
-import ./heat { heat_map }
+import ./heat { heat_at, heat_map }
 import ./plain
 import ./samples { glow, segment, span, wall }
 import ./scenes { any_scene }
@@ -82,4 +82,32 @@ test "a rectangle's heat is within its limits, and its noise has room to spare" 
       }
     }
   }
+}
+
+// Equal heats round the same way at each addition, so the errors of a long sum don't cancel.
+test "the noise covers the rounding of a fire's total" {
+  grid = Grid(wall(segment(0, 0, 1500, 0), 1000), 100)
+  one = glow(segment(1500, -500, 0, -500), span(0, 1000))
+  count = 4000
+  strip = Strip(Glare(grid, List.filled(count, one)), grid.whole().columns)
+  heats = strip.heats([F32(500); lanes])
+  for k, along in grid.columns {
+    exact = F64(count) * plain.heat(grid.wall, [one], along, 500)
+    expect F64(heats[k]).is_near(exact, F64(strip.noise[k]))
+  }
+}
+
+// The wall runs at a slope of 200 in 9,999, so it passes a whole millimeter every 10,001 mm. The
+// rectangle ends 0.02 mm off it, where a nanometer's error changes the heat.
+test "the noise covers the rounding of a position, thousands of kilometers along a wall" {
+  [near, far] = [1, 900_000].map(n => {
+    (x, y) = (9999 * n, 200 * n)
+    grid = Grid(wall(segment(0, 0, x + 9999, y + 200), 1000), 10_001 * (n + 1))
+    fire = [glow(segment(x + 1, y, x + 1 - 3000, y - 300), span(0, 1000))]
+    along = 10_001 * n + 1
+    noise = Glare(grid, fire).sources[0].limits(F64(along), F64(along)).noise
+    (heat_at(grid.wall, fire, along, 500), noise)
+  }) else panic("there are two")
+
+  expect near.0 > 10.0 and far.0.is_near(near.0, near.1 + far.1)
 }
