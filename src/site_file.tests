@@ -146,3 +146,14 @@ test "a building's rectangle is only moved if it faces a wall and is under 2 mm 
 
   expect parse(window).buildings[0].rectangles[0].line == segment(12_000, 1, 18_000, 1)
 }
+
+test "nor if it only meets the end of a slanted wall, at an angle" {
+  cornered = sample
+    .replace(`[0, 0], "right": [20, 0]`, `[-6, 0], "right": [3, 2]`)
+    .replace(
+      `[18, -9], "right": [12, -9], "facing": "north"`,
+      `[6, 5], "right": [3, 2], "facing": "northwest"`,
+    )
+
+  expect parse(cornered).buildings[0].rectangles[0].line == segment(6000, 5000, 3000, 2000)
+}
