@@ -33,8 +33,8 @@
 - A point on the edge between two surfaces has to satisfy both. Parts may overlap, and each is judged
   over its whole rectangle.
 - A rectangle that's face to face with a wall, within a millimeter, counts as a millimeter off it.
-  A building's rectangle that faces a wall and is less than 2 mm into it, as rounding can leave it,
-  is moved out by 2 or 3 mm as it's read.
+  A building's rectangle that runs along a wall, facing it, and is less than 2 mm into it, as
+  rounding can leave it, is moved out by 2 or 3 mm as it's read.
 - A stack may touch a wall, a fence or a building's rectangle. One that overlaps any of them, as seen
   from above, is refused, whatever their heights.
 - A separation is between the nearest points of the fire and the wall, as seen from above. The fire

@@ -220,11 +220,13 @@ fn is_rounded_into(wall: Segment, glow: Segment) -> Bool {
   start = in_frame(wall, glow.right.minus(wall.left))
   end = in_frame(wall, glow.left.minus(wall.left))
   (from, to) = (max(start.x, 0.0), min(end.x, wall.length()))
-  if from >= to { return false }
+  if to - from <= rounding_depth { return false }
 
   slope = (end.y - start.y) / (end.x - start.x)
   depth = -min(start.y + slope * (from - start.x), end.y - slope * (end.x - to))
-  0.0 < depth < rounding_depth
+
+  // It doesn't count if just a sliver of it is behind, as where it meets the wall at an angle.
+  rounding_depth * slope.abs() < depth < rounding_depth
 }
 
 // A move of at least `rounding_depth`, out from the wall's front.
