@@ -33,6 +33,9 @@ window that's above the flames may pass with the stack close in, and fail with i
 counted, and not flame contact, wind or flying embers. Nothing casts a shadow, which errs on the
 safe side.
 
+**Enter every wall of a building, or a fence around it.** Only what's entered is in a stack's way, so
+it could otherwise be sent indoors, or between two of a burning building's windows.
+
 ## The site file
 
 It's JSON, like [examples/depot.json](examples/depot.json), whose limits and powers are only
@@ -125,8 +128,9 @@ sent.
 - The four bounds (src/assumptions.tests). They're tried on generated sites from millimeters to
   thousands of kilometers across, and in the cases where each has least to spare.
 - The SIMD heat agrees with a plain F64 version (src/plain.tests), to within 0.001% of the power of
-  each rectangle, on sites from millimeters to kilometers across. It also matches published view
-  factors, and the plain version matches a sum over small pieces.
+  each rectangle, on sites from millimeters to kilometers across. It can be about twice as far off
+  for thousands of rectangles in one place, or thousands of kilometers along a wall. It also matches
+  published view factors, and the plain version matches a sum over small pieces.
 - The pixels of a wall that does get heat are those that full maps give (src/full_maps.tests). So
   are the last digit of a peak, and the choice among points that are equally hot.
 - Two outlines that pass the test for an aisle really have one between them. A stack's outline is
@@ -135,6 +139,8 @@ sent.
 - The search finds a move if it tries one that passes, and finds the shortest. A separation is the
   least that's enough, its steps lead away from the wall, its distance is measured correctly, and it
   matches the textbook formula.
+- A building's rectangle that's against a slanted wall isn't left behind it by rounding. The proofs
+  start from the site as it has been read.
 - The rest of reading the site file, and the report, the drawings and the exit codes.
 
 Nothing is checked between the sample points, so keep `spacing` well under the size of the fires.
