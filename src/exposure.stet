@@ -147,6 +147,7 @@ pub fn hot_point(grids: [Grid], first: Size, rectangles: [Rectangle]) -> HotPoin
 
     wall = if i < grids.size { i } else { i - grids.size }
     if glimpse.is_harmless(grids[wall].wall.line, grids[wall].lowest_limit) {
+      // No point is over the lowest limit, so none is over its own.
       proof cool_wall_is_safe(grids[wall], rectangles)
       continue
     }

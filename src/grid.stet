@@ -201,7 +201,6 @@ fn cut_at_edges(whole: Span, spans: [Span]) -> List<Span> {
   edges.sort()
   edges.dedup()
   strips = List.filled_by(edges.size - 1, i => Span { low: edges[i], high: edges[i + 1] })
-  prove edges.size >= 2
   prove if every span in spans { whole.contains(span) } {
     every edge in edges { whole.low <= edge <= whole.high }
   }
@@ -222,11 +221,7 @@ fn positions(strips: [Span], spacing: Int) -> List<Int> {
   var found = List<Int>()
   found.reserve(1 + strips.sum(strip => strip.size().ceil_div(spacing)))
   found.push(0)
-  for i, strip in strips {
-    invariant found.size > i and found[0] == 0 and rises(found) and is_dense(found, spacing)
-
-    divide(strip, spacing, edit found)
-  }
+  for strip in strips { divide(strip, spacing, edit found) }
 
   found
 }

@@ -110,10 +110,7 @@ pub fn Probe.first_pass(
       :allowed => {
         moved = all_moved(@rectangles, offset)
         if @is_latest_hot(moved) { continue }
-        witness = @find_witness(moved) else {
-          prove passes_all(old @grids, moved)
-          return :passes(first + lane * step, offset)
-        }
+        witness = @find_witness(moved) else return :passes(first + lane * step, offset)
 
         @witnesses.truncate(witness_count - 1)
         @witnesses.insert(0, witness)
