@@ -192,3 +192,69 @@ test "a reader that goes away ends the tool with 141, after the drawing is saved
     expect read_file("maps.svg") is not none
   })
 }
+
+// Few places on this wall are a whole number of centimeters east and north.
+const slanted = `
+  {
+    "spacing": 10, "max_move": 1, "materials": {"concrete": 200, "glass": 10},
+    "walls": [
+      {"name": "Front", "left": [0, 0], "right": [30, 10], "facing": "south", "height": 6,
+       "material": "concrete", "parts": [
+        {"name": "Window", "along": 20, "sill": 3, "width": 4, "height": 2, "material": "glass"}
+      ]}
+    ],
+    FIRES
+  }
+  `
+
+fn expect_findings(site: Str, findings: Str) {
+  with_tool(() => {
+    expect run_command("- --no-maps", input: site)
+      == CommandResult { exit_code: 1, stdout: findings }
+  })
+}
+
+test "a building that's against a wall to the centimeter casts its full power" with scenarios {
+  joinery = `
+    "buildings": [{"name": "Joinery", "rectangles": [
+      {"left": [20, 6.67], "right": [5, 1.67], "facing": "north", "height": 4, "power": 168}
+    ]}]
+    `
+  expected = """
+    If Joinery burns:
+      Front is VULNERABLE:
+        Window  glass  168.0 kW/m²  limit 10  at 20 m along, 3 m up
+        The separation is 0 m. Even 1 m more wouldn't be enough.
+
+    Fires that would overheat a wall: 1 of 1
+
+    """
+  expect_findings(slanted.replace("FIRES", joinery), expected)
+}
+
+test "a building that's 5 cm into a wall touches it, and a deeper one is behind it" with scenarios {
+  site = slanted.replace("[30, 10]", "[20, 0]").replace(`"along": 20`, `"along": 14`)
+  buildings = `
+    "buildings": [
+      {"name": "Near", "rectangles": [
+        {"left": [15, 0.05], "right": [5, 0.05], "facing": "north", "height": 4, "power": 168}
+      ]},
+      {"name": "Behind", "rectangles": [
+        {"left": [15, 0.051], "right": [5, 0.051], "facing": "north", "height": 4, "power": 168}
+      ]}
+    ]
+    `
+  expected = """
+    If Near burns:
+      Front is VULNERABLE:
+        Window  glass  168.0 kW/m²  limit 10  at 14 m along, 3 m up
+        The separation is 0 m. Even 1 m more wouldn't be enough.
+
+    If Behind burns:
+      Front passes, with no heat at all.
+
+    Fires that would overheat a wall: 1 of 2
+
+    """
+  expect_findings(site.replace("FIRES", buildings), expected)
+}
