@@ -1,0 +1,86 @@
+// Lays things out against each other at any angle, and enters them as a surveyor would.
+import math { tau }
+import random
+import vectors { Vec2, vec2 }
+import ./plain
+import ./scenes { one_of }
+import ./site { Site }
+import ./site_file
+
+// A place in meters: how far along a line it is, and how far in front of it.
+type Place = (F64, F64)
+
+// Where that line really is.
+data Ground { start: Vec2<F64>, angle: F64 }
+
+fn any_ground(edit rng: random.Rng) -> Ground {
+  Ground {
+    start: vec2(one_of(edit rng, [1.0, 451_000.0, -9_000_000.0]) * rng.float(), rng.float()),
+    angle: tau * one_of(edit rng, [rng.float(), rng.float(), 0.001 * rng.float(), 0.25]),
+  }
+}
+
+// Its position, to the centimeter.
+fn Ground.position(self, place: Place) -> Text {
+  (along, out) = place
+  east = @start.x + along * @angle.cos() + out * @angle.sin()
+  north = @start.y + along * @angle.sin() - out * @angle.cos()
+  "[{east.to_fixed(2)}, {north.to_fixed(2)}]"
+}
+
+fn Ground.ends(self, left: Place, right: Place) -> Text {
+  angle = @angle + (left.1 - right.1).atan2(right.0 - left.0)
+  eighth = (8.0 * angle / tau).round().to_int() else panic("it's finite")
+  compass = ["south", "southeast", "east", "northeast", "north", "northwest", "west", "southwest"]
+  facing = compass[eighth.floor_mod(8)]
+  "\"left\": {@position(left)}, \"right\": {@position(right)}, \"facing\": \"{facing}\""
+}
+
+fn Ground.wall(self, left: Place, right: Place) -> Text {
+  `{"name": "Front", ` + @ends(left, right) + `, "height": 4, "material": "glass"}`
+}
+
+fn Ground.building(self, left: Place, right: Place) -> Text {
+  `{"name": "Shed", "rectangles": [{` + @ends(left, right) + `, "height": 4, "power": 100}]}`
+}
+
+fn read(wall: Str, buildings: Str = "") -> Site {
+  site_file.parse(
+    `{"materials": {"glass": 10}, "walls": [` + wall + `], "buildings": [` + buildings + "]}"
+  )
+}
+
+// The stretches of one line that a wall and a fire take up. They share it from 0 to `shared`, and
+// at each end either of them may go on a long way.
+data Stretches { shared: F64, wall: (F64, F64), fire: (F64, F64) }
+
+fn any_stretches(edit rng: random.Rng) -> Stretches {
+  shared = 0.2 + one_of(edit rng, [0.1, 3.0, 100.0]) * rng.float()
+  overhangs = List.filled_by(2, _ => one_of(edit rng, [0.0, 0.1, 3.0, 1000.0]) * rng.float())
+  (before, after) = (F64(rng.below(2)) * overhangs[0], F64(rng.below(2)) * overhangs[1])
+  Stretches {
+    shared,
+    wall: (-before, shared + after),
+    fire: (before - overhangs[0], shared + overhangs[1] - after),
+  }
+}
+
+// Centimeters can leave a gap that keeps the ends of the stretch a little under the full power.
+fn expect_full_power(site: Site, stretches: Stretches) {
+  for tenth in 3..=7 {
+    meters = stretches.shared * F64(tenth) / 10.0 - stretches.wall.0
+    along = (1000.0 * meters).to_int() else panic("it's finite")
+    expect plain.heat(site.walls[0], site.fires()[0].rectangles(), along, 2000) > 90.0
+  }
+}
+
+test "a rectangle that's against a wall to the centimeter heats all that it covers" (seed: u64) {
+  var rng = random.new(seed)
+  (ground, stretches) = (any_ground(edit rng), any_stretches(edit rng))
+  site = read(
+    ground.wall((stretches.wall.0, 0.0), (stretches.wall.1, 0.0)),
+    buildings: ground.building((stretches.fire.1, 0.0), (stretches.fire.0, 0.0)),
+  )
+
+  expect_full_power(site, stretches)
+}
