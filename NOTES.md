@@ -4,21 +4,6 @@
 - **Do the fires burn one at a time, or all at once?** SPEC.md calls them "possible fires", so each
   is judged alone, and their heat isn't added up. Stacks that would burn together have to be entered
   as one.
-- **Is every fire and wall upright?** They're taken to be. Roofs, skylights and flames that lean in
-  the wind can't be entered.
-- **Does every point's heat have to be worked out, or is a bound enough?** SPEC.md says that the
-  heat is estimated at every point. A bound is taken to be enough for a point that can't affect any
-  answer, including in the recheck of a move.
-- **Should a building have a footprint?** Only its walls and glowing rectangles are entered, so a
-  stack can be sent into it through a side that wasn't, or between two of its windows. For now the
-  surveyor has to enter every wall or a fence. A footprint would let such moves be refused.
-- **How exact are a surveyor's positions?** They're taken to be right to the millimeter. So a
-  building's rectangle that's 2 mm or more into a wall is behind it, and casts nothing on it. On a
-  slanted wall, rounding also gets most stacks that touch it refused, and half of the parts that run
-  its whole length. A tolerance of a few centimeters would treat all of these as touching.
-- **May a move stop short of the separation that's needed?** It may, since it passes at that very
-  position, though a stack that's put a little farther out may not. The alternative is a longer move,
-  or none in a small yard.
 
 ## Rules that must always hold
 1. A wall that faces away from a fire receives exactly zero from it.
@@ -33,8 +18,11 @@
    as a safe site.
 7. Every finding and every pixel is what working out the heat at every sampled point would give.
 8. A wall never fails at a step that's farther out than the separation that it's said to need.
+9. A fire that's against a wall, with positions right to the centimeter, is never refused for that or
+   read as behind it, whatever the wall's angle.
 
 ## Other rules
+- Walls and fires are upright. A building has no footprint, since a fence does that job.
 - Lengths are rounded to millimeters as they're read.
 - Positions are within 10,000 km of 0, other lengths are at most 10 km, and a power or a limit is
   from 0.01 to 1,000 kW/m². A site has at most 200 million sample points.
@@ -44,9 +32,10 @@
   equals its power.
 - A point on the edge between two surfaces has to satisfy both. Parts may overlap, and each is judged
   over its whole rectangle.
-- A rectangle that's face to face with a wall, within a millimeter, counts as a millimeter off it. A
-  building's rectangle that runs along a wall, facing it, and is less than 2 mm into it, as rounding
-  can leave it, is moved out by 2 or 3 mm as it's read.
+- A rectangle that's face to face with a wall, within a millimeter, counts as a millimeter off it.
+- A building's rectangle runs along a wall if they're side by side for over 2 cm, and drift apart by
+  no more than 10 cm in 2 m, or in the length of the shorter if that's less. Its depth is the
+  greatest on the stretch that they share. It may end up to 3 mm clear of a slanted wall.
 - A stack may touch a wall, a fence or a building's rectangle. One that overlaps any of them, as seen
   from above, is refused, whatever their heights.
 - A separation is between the nearest points of the fire and the wall, as seen from above. The fire

@@ -57,6 +57,14 @@ examples. Lengths are in meters, heat is in kW/m², and a position is `[east, no
 of the eight compass directions, such as `south` or `northwest`, and has to agree with them. `power`
 is the emissive power. A wall, a stack or a rectangle may have a `base`, if it isn't at level 0.
 
+**Where things touch, give their positions to the centimeter.** Up to 5 cm of overlap, including
+exactly 5 cm, counts as touching. It's put right as the site is read, and the heat, separations,
+moves, corners and drawings all start from there.
+
+- A building's rectangle that runs along a wall, facing it, is moved straight out until it touches.
+  One that's deeper is behind the wall, and casts nothing on it. One that only meets the wall at an
+  angle, or at its end, stays put.
+
 ## How it works, and how fast
 
 A point receives each rectangle's power times its view factor, which Lambert's formula gives from
@@ -139,7 +147,7 @@ sent.
 - The search finds a move if it tries one that passes, and finds the shortest. A separation is the
   least that's enough, its steps lead away from the wall, its distance is measured correctly, and it
   matches the textbook formula.
-- A building's rectangle that's against a slanted wall isn't left behind it by rounding. The proofs
+- A building's rectangle that's against a wall to the centimeter isn't read as behind it. The proofs
   start from the site as it has been read.
 - The rest of reading the site file, and the report, the drawings and the exit codes.
 

@@ -3,7 +3,8 @@ import math { tau }
 import random
 import vectors { Vec2, vec2 }
 import ./plain
-import ./scenes { one_of }
+import ./samples { segment }
+import ./scenes { one_of, place }
 import ./site { Site }
 import ./site_file
 
@@ -21,8 +22,8 @@ fn any_ground(edit rng: random.Rng) -> Ground {
 }
 
 // Its position, to the centimeter.
-fn Ground.position(self, place: Place) -> Text {
-  (along, out) = place
+fn Ground.position(self, at: Place) -> Text {
+  (along, out) = at
   east = @start.x + along * @angle.cos() + out * @angle.sin()
   north = @start.y + along * @angle.sin() - out * @angle.cos()
   "[{east.to_fixed(2)}, {north.to_fixed(2)}]"
@@ -83,4 +84,58 @@ test "a rectangle that's against a wall to the centimeter heats all that it cove
   )
 
   expect_full_power(site, stretches)
+}
+
+fn moved_out(glow: Segment, walls: [Segment]) -> Point {
+  out_of_walls(glow, walls.map(line => samples.wall(line, 1))).left.minus(glow.left)
+}
+
+const front = segment(0, 0, 20_000, 0)
+
+test "a rectangle that runs along a wall is moved out by its depth where they're side by side" {
+  expect moved_out(segment(15_000, 40, 5000, -200), [front]) == point(0, -40)
+  expect moved_out(segment(15_000, 10, 5000, 50), [front]) == point(0, -50)
+  expect moved_out(segment(15_000, -10, 5000, 51), [front]) == point(0, 0)
+  expect moved_out(segment(100_000, 200, 0, 0), [front]) == point(0, -40)
+  expect moved_out(segment(5010, 10, 5000, 20), [front]) == point(0, -20)
+  expect moved_out(segment(25_000, 30, 19_970, 30), [front]) == point(0, -30)
+}
+
+test "one that only meets a wall at an angle, or at its end, stays put" {
+  glow = each(
+    segment(5000, 30, 5000, -3000),
+    segment(8000, 30, 5000, -3000),
+    segment(15_000, -1000, 5000, 30),
+    segment(25_000, 30, 20_000, 30),
+    segment(10, 30, -5000, 30),
+  )
+  expect moved_out(glow, [front]) == point(0, 0)
+}
+
+test "5 cm is measured straight into a slanted wall" {
+  (slanted, glow) = (segment(0, 0, 16_000, 12_000), segment(12_000, 9000, 4000, 3000))
+  expect moved_out(glow.moved(point(-30, 40)), [slanted]) == point(30, -40)
+  expect moved_out(glow.moved(point(-30, 41)), [slanted]) == point(0, 0)
+}
+
+test "a rectangle along two walls is judged where it was entered, whichever comes first" {
+  (depth, moved) = each((20, -30), (45, -45), (60, -30))
+  next = segment(20_000, 30 - depth, 40_000, 30 - depth)
+  glow = segment(25_000, 30, 15_000, 30)
+  expect moved_out(glow, each([front, next], [next, front])) == point(0, moved)
+}
+
+type Depth = Int where 0 <= it <= 48
+
+test "at any angle, a rectangle ends up out of the wall and within 3 mm of it" (
+  seed: u64,
+  depth: Depth,
+) {
+  var rng = random.new(seed)
+  wall = scenes.any_wall(edit rng, 20_000, 1)
+  entered = Segment { left: place(wall, 15_000, -depth), right: place(wall, 5000, -depth) }
+  glow = out_of_walls(entered, [wall])
+  expect glow.direction() == entered.direction()
+  expect wall.line.side(glow.left) >= 0 and wall.line.side(glow.right) >= 0
+  expect wall.line.gap_to(glow).distance <= 3.0
 }

@@ -1,16 +1,13 @@
 // Reads a site from JSON, in meters, and refuses one that doesn't make sense.
 import json { Json }
 import scan
+import ./contact
 import ./grid
 import ./plan { Outline, Point, Segment, point }
 import ./site { Barrier, Building, Material, Part, Rectangle, Site, Span, Stack, Wall }
-import ./view { in_frame }
 
 // This keeps a slip in `spacing` from using up all the time and memory.
 const max_points = 200_000_000
-
-// Rounding can shift a point by 0.71 mm, so it can't put one line this far into another.
-const rounding_depth = 2.0
 
 // The coordinates of a national grid or of UTM fit.
 type Coordinate = F64 where -1e7 <= it <= 1e7, "must be within 10,000 km of 0"
@@ -200,43 +197,12 @@ fn read_building(entry: BuildingEntry, walls: [Wall]) -> Building {
   if entry.rectangles.is_empty() { fail mistake(place, "it has no rectangles") }
   var rectangles = List<Rectangle>()
   for i, each in entry.rectangles {
-    var line = read_line("{place}, rectangle {i + 1}", each.left, each.right, each.facing)
-    for wall in walls {
-      if is_rounded_into(wall.line, line) { line = line.moved(way_out(wall.line)) }
-    }
-
+    entered = read_line("{place}, rectangle {i + 1}", each.left, each.right, each.facing)
+    line = contact.out_of_walls(entered, walls)
     rectangles.push(Rectangle { line, heights: span(each.base, each.height), power: each.power })
   }
 
   Building { name: entry.name, rectangles }
-}
-
-// Rounding can leave a rectangle that's against a slanted wall just behind it, where it would cast
-// nothing. Only the stretch that they share counts, since their lines drift apart beyond it.
-fn is_rounded_into(wall: Segment, glow: Segment) -> Bool {
-  if wall.direction().dot(glow.direction()) >= 0 { return false }
-
-  // They face each other, so the rectangle's right end comes first along the wall.
-  start = in_frame(wall, glow.right.minus(wall.left))
-  end = in_frame(wall, glow.left.minus(wall.left))
-  (from, to) = (max(start.x, 0.0), min(end.x, wall.length()))
-  if to - from <= rounding_depth { return false }
-
-  slope = (end.y - start.y) / (end.x - start.x)
-  depth = -min(start.y + slope * (from - start.x), end.y - slope * (end.x - to))
-
-  // It doesn't count if just a sliver of it is behind, as where it meets the wall at an angle.
-  rounding_depth * slope.abs() < depth < rounding_depth
-}
-
-// A move of at least `rounding_depth`, out from the wall's front.
-fn way_out(wall: Segment) -> Point {
-  legs = [wall.normal().x, wall.normal().y].map(leg => {
-    length = (rounding_depth * F64(leg.abs()) / wall.length()).ceil()
-    leg.sign() * (length.to_int() else panic("a wall has a length"))
-  })
-
-  point(legs[0], legs[1])
 }
 
 fn read_fence(entry: FenceEntry) -> List<Barrier> {

@@ -134,8 +134,8 @@ test "a fence runs from each post to the next" {
     == `stack "Pallets": it overlaps "Mesh", which it may only touch`
 }
 
-test "a building's rectangle is only moved if it faces a wall and is under 2 mm into it" {
-  (y, read_as) = each((-0.001, -1), (0.0, 0), (0.001, -1), (0.002, 2))
+test "a building's rectangle is only moved if it faces a wall and is up to 5 cm into it" {
+  (y, read_as) = each((-0.001, -1), (0.0, 0), (0.001, 0), (0.002, 0), (0.05, 0), (0.051, 51))
   line = parse(sample.replace("-9]", "{y}]")).buildings[0].rectangles[0].line
   expect line == segment(18_000, read_as, 12_000, read_as)
 
