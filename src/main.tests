@@ -258,3 +258,68 @@ test "a building that's 5 cm into a wall touches it, and a deeper one is behind 
     """
   expect_findings(site.replace("FIRES", buildings), expected)
 }
+
+test "a stack that's against a wall to the centimeter is surveyed" with scenarios {
+  pallets = `
+    "stacks": [{"name": "Pallets", "corners": [[20, 6.67], [5, 1.67], [6, -1.33], [21, 3.67]],
+                "flame_height": 4, "power": 100}]
+    `
+  expected = """
+    If Pallets burns:
+      Front is VULNERABLE:
+        Window  glass  100.0 kW/m²  limit 10  at 20 m along, 3 m up
+        The separation is 0 m. Even 1 m more wouldn't be enough.
+      NO POSITION was found within 1 m that's free and passes.
+
+    Fires that would overheat a wall: 1 of 1
+
+    """
+  expect_findings(slanted.replace("FIRES", pallets), expected)
+}
+
+const cornered = `
+  {
+    "spacing": 2, "materials": {"concrete": 200, "glass": 10},
+    "walls": [
+      {"name": "Front", "left": [0, 0], "right": [20, 0], "facing": "south", "height": 6,
+       "material": "concrete", "parts": [
+        {"name": "Window", "along": 2, "sill": 2, "width": 2, "height": 2, "material": "glass"}
+      ]}
+    ],
+    "stacks": [{"name": "Pallets", "flame_height": 3, "power": 100,
+                "corners": [[-0.03, 0.05], [2.97, 0.05], [2.97, -1.95], [-0.03, -1.95]]}],
+    "fences": [{"name": "Mesh", "posts": [[0, 0], [0, -30], [20, -30]]}]
+  }
+  `
+
+test "a stack in a corner is slid out of both, and its move starts from there" with scenarios {
+  expected = """
+    If Pallets burns:
+      Front is VULNERABLE:
+        Window  glass  100.0 kW/m²  limit 10  at 2 m along, 2 m up
+        The separation is 0 m. It needs 5 m, with the fire 5 m south of where it is.
+      MOVE it 5 m south. Rechecked there, every sampled point passes.
+        Its corners would be [[0, -7], [3, -7], [3, -5], [0, -5]]
+
+    Fires that would overheat a wall: 1 of 1
+
+    """
+  expect_findings(cornered, expected)
+}
+
+fn expect_refusal(site: Str, reason: Str) {
+  with_tool(() => {
+    expect run_command("- --no-maps", input: site)
+      == CommandResult { exit_code: 2, stderr: "firespread: {reason}\n" }
+  })
+}
+
+test "a stack that's over 5 cm into a wall is refused" with scenarios {
+  expect_refusal(
+    cornered.replace(
+      "[[-0.03, 0.05], [2.97, 0.05], [2.97, -1.95], [-0.03, -1.95]]",
+      "[[5, 0.051], [8, 0.051], [8, -2], [5, -2]]",
+    ),
+    `stack "Pallets": it overlaps "Front", which it may only touch`,
+  )
+}
