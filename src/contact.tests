@@ -5,7 +5,7 @@ import vectors { Vec2, vec2 }
 import ./plain
 import ./samples { segment }
 import ./scenes { one_of, place }
-import ./site { Site }
+import ./site { Site, Stack }
 import ./site_file
 
 // A place in meters: how far along a line it is, and how far in front of it.
@@ -45,10 +45,19 @@ fn Ground.building(self, left: Place, right: Place) -> Text {
   `{"name": "Shed", "rectangles": [{` + @ends(left, right) + `, "height": 4, "power": 100}]}`
 }
 
-fn read(wall: Str, buildings: Str = "") -> Site {
-  site_file.parse(
-    `{"materials": {"glass": 10}, "walls": [` + wall + `], "buildings": [` + buildings + "]}"
-  )
+fn Ground.stack(self, corners: [Place]) -> Text {
+  positions = corners.map(corner => @position(corner)).join(", ")
+  `{"name": "Pallets", "corners": [` + positions + `], "flame_height": 4, "power": 100}`
+}
+
+fn Ground.fence(self, posts: [Place]) -> Text {
+  `{"name": "Mesh", "posts": [` + posts.map(post => @position(post)).join(", ") + "]}"
+}
+
+fn read(wall: Str, buildings: Str = "", stacks: Str = "", fences: Str = "") -> Site {
+  lists = [("walls", wall), ("buildings", buildings), ("stacks", stacks), ("fences", fences)]
+  fields = lists.map(((name, items)) => "\"{name}\": [{items}]").join(", ")
+  site_file.parse(`{"materials": {"glass": 10}, ` + fields + "}")
 }
 
 // The stretches of one line that a wall and a fire take up. They share it from 0 to `shared`, and
@@ -84,6 +93,52 @@ test "a rectangle that's against a wall to the centimeter heats all that it cove
   )
 
   expect_full_power(site, stretches)
+}
+
+test "a stack that's against a wall to the centimeter heats all that it covers" (seed: u64) {
+  var rng = random.new(seed)
+  (ground, stretches) = (any_ground(edit rng), any_stretches(edit rng))
+  ((from, to), depth) = (stretches.fire, one_of(edit rng, [0.03, 0.5, 4.0]))
+  corners = [(from, 0.0), (to, 0.0), (to, depth), (from, depth)]
+  wall = ground.wall((stretches.wall.0, 0.0), (stretches.wall.1, 0.0))
+  site = read(wall, stacks: ground.stack(corners))
+  expect_full_power(site, stretches)
+}
+
+fn distance_between(line: Segment, stack: Stack) -> F64 {
+  stack.outline.sides().map(side => line.gap_to(side).distance).min() else panic("it has sides")
+}
+
+// The corner is from 6 to 170 degrees, and its other side is a building or a fence of many posts.
+test "a stack that fills a corner to the centimeter is still against both sides" (seed: u64) {
+  var rng = random.new(seed)
+  (ground, angle) = (any_ground(edit rng), (6.0 + 164.0 * rng.float()).to_radians())
+  side = List.filled_by(6, i => (F64(2 * i) * angle.cos(), F64(2 * i) * angle.sin()))
+  is_fence = rng.below(2) == 0
+  site = read(
+    ground.wall((0.0, 0.0), (20.0, 0.0)),
+    buildings: if is_fence { "" } else { ground.building(side[5], side[0]) },
+    stacks: ground.stack([side[0], (6.0, 0.0), side[3]]),
+    fences: if is_fence { ground.fence(side) } else { "" },
+  )
+
+  for line in site.barrier_lines().first_items(2) {
+    expect distance_between(line, site.stacks[0]) < 30.0
+  }
+
+  expect plain.heat(site.walls[0], site.stacks[0].rectangles(), 3000, 2000) > 99.0
+}
+
+test "a stack may be against a wall's end, or have just a corner against its face" (seed: u64) {
+  var rng = random.new(seed)
+  (ground, lean) = (any_ground(edit rng), 4.0 * rng.float() - 2.0)
+  corners = one_of(edit rng, [
+    [(20.0 - lean, 1.0), (20.0 + lean, -1.0), (25.0, 0.0)],
+    [(9.0, 0.0), (12.0, 3.0 + lean), (6.0, 3.0)],
+  ])
+
+  site = read(ground.wall((0.0, 0.0), (20.0, 0.0)), stacks: ground.stack(corners))
+  expect distance_between(site.walls[0].line, site.stacks[0]) < 15.0
 }
 
 fn moved_out(glow: Segment, walls: [Segment]) -> Point {
