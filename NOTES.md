@@ -4,6 +4,10 @@
 - **Do the fires burn one at a time, or all at once?** SPEC.md calls them "possible fires", so each
   is judged alone, and their heat isn't added up. Stacks that would burn together have to be entered
   as one.
+- **How far may a stack be slid out of a sharp corner?** Up to 0.5 m, which frees one that's 5 cm
+  into both sides of a 12 degree corner. Beyond that it's refused as wedged, since the survey would
+  be of somewhere else. So is a stack that fills a passage and is measured as wider than it, even by
+  a centimeter, which rule 9 is taken not to cover.
 
 ## Rules that must always hold
 1. A wall that faces away from a fire receives exactly zero from it.
@@ -20,6 +24,8 @@
 8. A wall never fails at a step that's farther out than the separation that it's said to need.
 9. A fire that's against a wall, with positions right to the centimeter, is never refused for that or
    read as behind it, whatever the wall's angle.
+10. No site is surveyed with a wall inside a stack, and a position that I'm given passes when I enter
+    its corners as they're printed.
 
 ## Other rules
 - Walls and fires are upright. A building has no footprint, since a fence does that job.
@@ -36,8 +42,11 @@
 - A building's rectangle runs along a wall if they're side by side for over 2 cm, and drift apart by
   no more than 10 cm in 2 m, or in the length of the shorter if that's less. Its depth is the
   greatest on the stretch that they share. It may end up to 3 mm clear of a slanted wall.
-- A stack may touch a wall, a fence or a building's rectangle. One that overlaps any of them, as seen
-  from above, is refused, whatever their heights.
+- A stack's overlap with a wall, a fence or a building's rectangle is as seen from above, whatever
+  their heights. It's the shortest slide that would part them, so it may be past an end. Rectangles
+  are moved first. A stack takes the shortest slide that frees it from everything, except that one
+  that's thin enough to leave a wall by either face leaves by the front. It may end up to 3 mm clear
+  of a slanted line.
 - A separation is between the nearest points of the fire and the wall, as seen from above. The fire
   is moved directly away in steps of 0.1 m, as far as `max_move`, and the separation that's needed is
   the first that's wider than every one that fails. It considers that wall alone, and ignores

@@ -64,6 +64,9 @@ moves, corners and drawings all start from there.
 - A building's rectangle that runs along a wall, facing it, is moved straight out until it touches.
   One that's deeper is behind the wall, and casts nothing on it. One that only meets the wall at an
   angle, or at its end, stays put.
+- A stack is slid straight back out of a wall, a fence or a building's rectangle, and in a corner out
+  of both. One that's deeper is refused, and so is one that's wedged, so that no slide of up to
+  0.5 m frees it.
 
 ## How it works, and how fast
 
@@ -109,6 +112,7 @@ are written out as text or SVG. They say nothing of a run that panics.
 - A suggested move takes the stack through no wall, fence or building's rectangle. No corner ends
   up behind the line of a wall that it overheats, unless it started at least as far behind.
 - A site that's accepted has a wall and a fire, and no wall inside a stack.
+- A stack that overlaps nothing isn't slid.
 
 **Proved, if four bounds hold.** These are assumed, and are in src/assumptions.stet:
 
@@ -147,8 +151,9 @@ sent.
 - The search finds a move if it tries one that passes, and finds the shortest. A separation is the
   least that's enough, its steps lead away from the wall, its distance is measured correctly, and it
   matches the textbook formula.
-- A building's rectangle that's against a wall to the centimeter isn't read as behind it. The proofs
-  start from the site as it has been read.
+- A fire that's against a wall to the centimeter is accepted, isn't read as behind it, and is moved
+  no farther than it has to be (src/contact.tests). The survey's proofs start from the site as it
+  has been read.
 - The rest of reading the site file, and the report, the drawings and the exit codes.
 
 Nothing is checked between the sample points, so keep `spacing` well under the size of the fires.

@@ -1,11 +1,10 @@
 // Lays things out against each other at any angle, and enters them as a surveyor would.
 import math { tau }
 import random
-import vectors { Vec2, vec2 }
 import ./plain
 import ./samples { segment }
 import ./scenes { one_of, place }
-import ./site { Site, Stack }
+import ./site { Site }
 import ./site_file
 
 // A place in meters: how far along a line it is, and how far in front of it.
@@ -193,4 +192,109 @@ test "at any angle, a rectangle ends up out of the wall and within 3 mm of it" (
   expect glow.direction() == entered.direction()
   expect wall.line.side(glow.left) >= 0 and wall.line.side(glow.right) >= 0
   expect wall.line.gap_to(glow).distance <= 3.0
+}
+
+// How far it's slid, or none if it's left in something.
+fn slid(entered: Stack, walls: [Segment], fences: [Segment] = []) -> Point? {
+  freed = out_of_barriers(entered, walls.map(line => samples.wall(line, 1)), walls + fences)
+  offset = freed.outline.corners[0].minus(entered.outline.corners[0])
+  expect freed.outline.corners == entered.outline.moved(offset).corners
+  if is_free(freed.outline, walls + fences) { offset } else { none }
+}
+
+fn square(x: Int, y: Int, size: Int = 3000) -> Stack { samples.stack(x, y, size, 1) }
+
+test "a stack is slid back by exactly its overlap, from either face or either end" {
+  (depth, is_fence) = (each(0, 1, 50, 51), each(false, true))
+  (entered, offset) = each(
+    (square(5000, depth - 3000), point(0, -depth)),
+    (square(5000, -depth), point(0, depth)),
+    (square(depth - 3000, -1000), point(-depth, 0)),
+    (square(20_000 - depth, -1000), point(depth, 0)),
+  )
+
+  found = if is_fence { slid(entered, [], [front]) } else { slid(entered, [front]) }
+  expect found == if depth <= 50 { offset } else { none }
+}
+
+test "a stack may be exactly 5 cm into a slanted line" {
+  slanted = segment(0, 0, 16_000, 12_000)
+  expect slid(square(4000 - 30, 40), [slanted]) == point(30, -40)
+  expect slid(square(4000 - 30, 41), [slanted]) is none
+}
+
+test "a post in a straight fence doesn't push a stack sideways" {
+  fence = [segment(0, 0, 5010, 0), segment(5010, 0, 20_000, 0)]
+  expect slid(square(5000, 30 - 3000), [], fence) == point(0, -30)
+}
+
+test "a thin stack comes out of a wall's front, but takes the shorter way out of a fence" {
+  expect slid(square(5000, -10, 50), [front]) == point(0, -40)
+  expect slid(square(5000, -10, 50), [], [front]) == point(0, 10)
+  expect slid(square(5000, -10, 70), [front]) == point(0, 10)
+}
+
+test "a stack is kept out of what it would be slid into, and is exact beside a line due east" {
+  leaning = segment(0, 0, 9000, -9000)
+  expect slid(square(2970, 30 - 3000), [front], [leaning]) == point(30, -30)
+
+  sharp = segment(0, 0, 30_000, -10_001)
+  expect slid(square(8970, 30 - 3000), [front], [sharp]) == point(30, -30)
+}
+
+test "a stack is wedged unless there's room for it nearby" {
+  entered = square(5000, 30 - 3000)
+  expect slid(entered, [front], [segment(0, -3000, 20_000, -3000)]) == point(0, -30)
+  expect slid(entered, [front], [segment(0, -2999, 20_000, -2999)]) is none
+  expect slid(entered, [front], [segment(0, -2990, 20_000, -3010)]) is none
+  expect slid(entered, [front], [segment(0, -2460, 20_000, -4460)]) == point(400, -30)
+}
+
+test "at any angle, a stack goes straight out and ends within 3 mm of the wall" (
+  seed: u64,
+  depth: Depth,
+) {
+  var rng = random.new(seed)
+  wall = scenes.any_wall(edit rng, 20_000, 1)
+  corners = [(5000, -depth), (8000, rng.below(3) * 10 - depth), (7000, 3000)]
+  outline = Outline.of(corners.map(at => place(wall, at.0, at.1))) else panic("it's a triangle")
+  entered = Stack { ..square(0, 0), outline }
+  offset = slid(entered, [wall.line]) else panic("it's within 5 cm")
+  expect distance_between(wall.line, entered.moved(offset)) <= 3.0
+  expect in_frame(wall.line, offset).x.abs() <= 1.5
+}
+
+// Tries every slide that's within the tolerance.
+fn shortest_by_trial(outline: Outline, lines: [Segment]) -> F64? {
+  var lengths = List<F64>()
+  for x in -tolerance..=tolerance {
+    for y in -tolerance..=tolerance {
+      offset = point(x, y)
+      if offset.length() <= F64(tolerance) and is_free(outline.moved(offset), lines) {
+        lengths.push(offset.length())
+      }
+    }
+  }
+
+  lengths.min()
+}
+
+test "among fences, a stack is freed if a short slide can free it, and goes no farther" (
+  seed: u64,
+) {
+  var rng = random.new(seed)
+  entered = square(0, 0, 1000)
+  fences = List.filled_by(1 + rng.below(4), _ => {
+    side = one_of(edit rng, entered.outline.sides())
+    wall = samples.wall(side, 1)
+    from = rng.below(1500) - 500
+    Segment {
+      left: place(wall, from, rng.below(90) - 45),
+      right: place(wall, from + 1 + rng.below(1500), rng.below(one_of(edit rng, [90, 2000])) - 45),
+    }
+  })
+
+  shortest = shortest_by_trial(entered.outline, fences) else return
+  offset = slid(entered, [], fences) else panic("it could be freed")
+  expect offset.length() <= shortest + 3.0
 }

@@ -107,7 +107,7 @@ pub fn parse(source: Str) -> Site fails Mistake {
   }
 
   walls = entry.walls.map(wall => read_wall(wall, entry.materials))
-  found = Site {
+  var found = Site {
     walls,
     stacks: entry.stacks.map(read_stack),
     buildings: entry.buildings.map(building => read_building(building, walls)),
@@ -117,6 +117,8 @@ pub fn parse(source: Str) -> Site fails Mistake {
     max_move: millimeters(entry.max_move),
   }
 
+  barriers = found.barrier_lines()
+  found.stacks = found.stacks.map(stack => contact.out_of_barriers(stack, walls, barriers))
   check_whole(found)
   found
 }
@@ -137,7 +139,8 @@ fn check_whole(whole: Site) {
   lines = whole.barrier_lines()
   for stack in whole.stacks {
     hit = lines.find_where(line => stack.outline.runs_into(line, point(0, 0))) else continue
-    name = copy whole.barriers()[hit].name
+    blamed = lines.find_where(line => contact.is_too_deep(stack.outline, line)) else hit
+    name = copy whole.barriers()[blamed].name
     fail mistake("stack \"{stack.name}\"", "it overlaps \"{name}\", which it may only touch")
   }
 

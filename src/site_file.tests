@@ -75,11 +75,17 @@ test "a wall or a rectangle whose ends are swapped is refused" {
   expect refusal_with("[20, 0]", "[0, 0.0004]") == `wall "Front": its ends are at the same place`
 }
 
-test "a stack may touch a wall but not overlap it" {
+test "a stack may touch a wall but not overlap it by over 5 cm" {
   expect refusal_with("[6, -1]", "[6, 0]") == "accepted"
-  expect refusal_with("[6, -1]", "[6, 0.001]")
+  expect refusal_with("[6, -1]", "[6, 0.05]") == "accepted"
+  expect refusal_with("[6, -1]", "[6, 0.051]")
     == `stack "Pallets": it overlaps "Front", which it may only touch`
   expect refusal_with("[6, -4]", "[15, -10]")
+    == `stack "Pallets": it overlaps "Shed", which it may only touch`
+}
+
+test "a refusal names what a stack is too far into, and not what it's only touching" {
+  expect refusal_with("[6, -1], [6, -4]", "[6, 0.01], [15, -10]")
     == `stack "Pallets": it overlaps "Shed", which it may only touch`
 }
 
