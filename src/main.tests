@@ -323,3 +323,40 @@ test "a stack that's over 5 cm into a wall is refused" with scenarios {
     `stack "Pallets": it overlaps "Front", which it may only touch`,
   )
 }
+
+// The wall is 31.6228 m long.
+const clad = `
+  {
+    "spacing": 1, "max_move": 0.5, "materials": {"concrete": 200, "foam-cored panel": 15},
+    "walls": [
+      {"name": "Front", "left": [0, 0], "right": [30, 10], "facing": "south", "height": 6,
+       "material": "concrete", "parts": [
+        {"name": "Cladding", "along": 0, "sill": 3, "width": 31.63, "height": 3,
+         "material": "foam-cored panel"}
+      ]}
+    ],
+    "stacks": [{"name": "Pallets", "corners": [[31, 7], [34, 8], [35, 5], [32, 4]],
+                "flame_height": 5, "power": 100}]
+  }
+  `
+
+test "cladding that's as long as its wall to the centimeter is judged to the end" with scenarios {
+  expected = """
+    If Pallets burns:
+      Front is VULNERABLE:
+        Cladding  foam-cored panel  24.2 kW/m²  limit 15  at 31.622 m along, 3 m up
+        The separation is 3.16 m. Even 0.5 m more wouldn't be enough.
+      NO POSITION was found within 0.5 m that's free and passes.
+
+    Fires that would overheat a wall: 1 of 1
+
+    """
+  expect_findings(clad, expected)
+}
+
+test "cladding that's over 5 cm longer than its wall is refused" with scenarios {
+  expect_refusal(
+    clad.replace("31.63", "31.68"),
+    `wall "Front", part "Cladding": it reaches past the edge of the wall`,
+  )
+}
