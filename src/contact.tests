@@ -36,8 +36,9 @@ fn Ground.ends(self, left: Place, right: Place) -> Text {
   "\"left\": {@position(left)}, \"right\": {@position(right)}, \"facing\": \"{facing}\""
 }
 
-fn Ground.wall(self, left: Place, right: Place) -> Text {
-  `{"name": "Front", ` + @ends(left, right) + `, "height": 4, "material": "glass"}`
+fn Ground.wall(self, left: Place, right: Place, parts: Str = "") -> Text {
+  fields = `"name": "Front", "height": 4, "material": "glass", "parts": [` + parts + "]"
+  "\{{fields}, {@ends(left, right)}}"
 }
 
 fn Ground.building(self, left: Place, right: Place) -> Text {
@@ -138,6 +139,22 @@ test "a stack may be against a wall's end, or have just a corner against its fac
 
   site = read(ground.wall((0.0, 0.0), (20.0, 0.0)), stacks: ground.stack(corners))
   expect distance_between(site.walls[0].line, site.stacks[0]) < 15.0
+}
+
+test "a part that reaches its wall's end to the centimeter ends with the wall" (seed: u64) {
+  var rng = random.new(seed)
+  (ground, length) = (any_ground(edit rng), 1.0 + 100.0 * rng.float())
+  along = one_of(edit rng, [0.0, 0.9 * length * rng.float()])
+  sizes = "\"along\": {along.to_fixed(2)}, \"width\": {(length - along).to_fixed(2)}"
+  part = `{"name": "Cladding", "sill": 1, "height": 3, "material": "glass", ` + sizes + "}"
+  site = read(
+    ground.wall((0.0, 0.0), (length, 0.0), part),
+    buildings: ground.building((1.0, 5.0), (0.0, 5.0)),
+  )
+
+  (face, cladding) = (site.walls[0].along(), site.walls[0].parts[0].along)
+  expect F64(cladding.low).is_near(1000.0 * along, 5.0)
+  expect 0 <= face.high - cladding.high <= 25
 }
 
 fn moved_out(glow: Segment, walls: [Segment]) -> Point {
