@@ -67,6 +67,8 @@ moves, corners and drawings all start from there.
 - A stack is slid straight back out of a wall, a fence or a building's rectangle, and in a corner out
   of both. One that's deeper is refused, and so is one that's wedged, so that no slide of up to
   0.5 m frees it.
+- A part that reaches past its wall's right end is cut off there. One that reaches farther, would
+  have nothing left, or reaches past the top is refused.
 
 ## How it works, and how fast
 

@@ -159,7 +159,7 @@ fn check_names(place: Str, names: [Text]) {
 
 fn read_wall(entry: WallEntry, materials: Map<Name, Heat>) -> Wall {
   place = "wall \"{entry.name}\""
-  wall = Wall {
+  var wall = Wall {
     name: entry.name,
     line: read_line(place, entry.left, entry.right, entry.facing),
     heights: span(entry.base, entry.height),
@@ -173,8 +173,13 @@ fn read_wall(entry: WallEntry, materials: Map<Name, Heat>) -> Wall {
   }
 
   check_names("the parts of {place}", wall.parts.map(part => part.name))
-  for part in wall.parts {
-    if not wall.along().contains(part.along) or not wall.up().contains(part.up) {
+  (along, up) = (wall.along(), wall.up())
+  for edit part in wall.parts {
+    if part.along.low < along.high < part.along.high <= along.high + contact.tolerance {
+      part.along.high = along.high
+    }
+
+    if not along.contains(part.along) or not up.contains(part.up) {
       fail mistake("{place}, part \"{part.name}\"", "it reaches past the edge of the wall")
     }
   }

@@ -92,8 +92,15 @@ test "a refusal names what a stack is too far into, and not what it's only touch
 test "a part has to fit in its wall" {
   too_large = `wall "Front", part "Window": it reaches past the edge of the wall`
   expect refusal_with(`"along": 4`, `"along": 18`) == "accepted"
-  expect refusal_with(`"along": 4`, `"along": 18.001`) == too_large
+  expect refusal_with(`"along": 4`, `"along": 18.051`) == too_large
+  expect refusal_with(`4, "sill": 1, "width": 2.0004`, `20, "sill": 1, "width": 0.01`) == too_large
   expect refusal_with(`"sill": 1`, `"sill": 4.501`) == too_large
+}
+
+test "a part that's up to 5 cm past its wall's right end is cut off there" {
+  (along, width, low) = each((18.001, 2.0, 18_001), (18.05, 2.0, 18_050), (19.999, 0.051, 19_999))
+  source = sample.replace(`"along": 4`, "\"along\": {along}").replace("2.0004", "{width}")
+  expect parse(source).walls[0].parts[0].along == Span { low, high: 20_000 }
 }
 
 test "a bad number or a misspelled field is refused with its line" {
