@@ -360,3 +360,9 @@ test "cladding that's over 5 cm longer than its wall is refused" with scenarios 
     `wall "Front", part "Cladding": it reaches past the edge of the wall`,
   )
 }
+
+test "a wall that's over 10 km long is refused" with scenarios {
+  end = each("[10000.001, 0]", "[9000000, 0]", "[8000, 6000.001]")
+  site = clad.replace("[30, 10]", end).replace(`"spacing": 1,`, `"spacing": 1000,`)
+  expect_refusal(site, `wall "Front": it's over 10 km long`)
+}
