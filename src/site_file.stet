@@ -98,8 +98,16 @@ spec fn can_be_surveyed(whole: Site) -> Bool {
     }
 }
 
+spec fn is_at_most_10_km(line: Segment) -> Bool {
+  (east, north) = (line.right.x - line.left.x, line.right.y - line.left.y)
+  east * east + north * north <= 10_000_000 * 10_000_000
+}
+
 pub fn parse(source: Str) -> Site fails Mistake {
   claim if succeeds { can_be_surveyed(result) }
+  claim if succeeds {
+    every wall in result.walls { is_at_most_10_km(wall.line) }
+  }
 
   entry = json.decode_strict<SiteEntry>(source) catch e {
     offset = e.offset else fail Mistake { message: "{e}" }
