@@ -44,7 +44,7 @@ examples. Lengths are in meters, heat is in kW/m², and a position is `[east, no
 | Field | What it holds |
 |-|-|
 | `materials` | Each material's name, and the most heat that it tolerates. |
-| `walls` | Each has a `name`, `left`, `right`, `facing`, `height` and `material`, and may have `parts`. |
+| `walls` | Each has a `name`, `left`, `right`, `facing`, `height` and `material`, and may have `parts`. It's at most 10 km long. |
 | a wall's `parts` | Windows, doors and panels. Each has a `name`, `along` (from the wall's left end), `sill` (above its base), `width`, `height` and `material`. |
 | `stacks` | Fires that can be moved. Each has a `name`, the `corners` of a convex footprint, a `flame_height` (from its base to the top of the flames) and a `power`. Each side is a glowing rectangle. |
 | `buildings` | Fires that can't. Each has a `name` and glowing `rectangles`, such as its windows, which have a `left`, `right`, `facing`, `height` and `power`. |
@@ -113,7 +113,7 @@ are written out as text or SVG. They say nothing of a run that panics.
   apart. Each part is judged at all of its points, and what no part covers is judged as the wall.
 - A suggested move takes the stack through no wall, fence or building's rectangle. No corner ends
   up behind the line of a wall that it overheats, unless it started at least as far behind.
-- A site that's accepted has a wall and a fire, and no wall inside a stack.
+- A site that's accepted has a wall and a fire, no wall over 10 km long, and no wall inside a stack.
 - A stack that overlaps nothing isn't slid.
 
 **Proved, if four bounds hold.** These are assumed, and are in src/assumptions.stet:

@@ -9,6 +9,8 @@ import ./site { Barrier, Building, Material, Part, Rectangle, Site, Span, Stack,
 // This keeps a slip in `spacing` from using up all the time and memory.
 const max_points = 200_000_000
 
+const longest_wall = 10_000_000
+
 // The coordinates of a national grid or of UTM fit.
 type Coordinate = F64 where -1e7 <= it <= 1e7, "must be within 10,000 km of 0"
 type Position = [Coordinate; 2]
@@ -166,10 +168,17 @@ fn check_names(place: Str, names: [Text]) {
 }
 
 fn read_wall(entry: WallEntry, materials: Map<Name, Heat>) -> Wall {
+  claim if succeeds { is_at_most_10_km(result.line) }
+
   place = "wall \"{entry.name}\""
+  line = read_line(place, entry.left, entry.right, entry.facing)
+  if line.direction().dot(line.direction()) > longest_wall * longest_wall {
+    fail mistake(place, "it's over 10 km long")
+  }
+
   var wall = Wall {
     name: entry.name,
-    line: read_line(place, entry.left, entry.right, entry.facing),
+    line,
     heights: span(entry.base, entry.height),
     material: find_material(place, entry.material, materials),
     parts: entry.parts.map(part => Part {

@@ -89,6 +89,10 @@ test "a refusal names what a stack is too far into, and not what it's only touch
     == `stack "Pallets": it overlaps "Shed", which it may only touch`
 }
 
+test "a wall may be exactly 10 km long" {
+  expect refusal_with("[20, 0]", each("[10000, 0]", "[8000, 6000]")) == "accepted"
+}
+
 test "a part has to fit in its wall" {
   too_large = `wall "Front", part "Window": it reaches past the edge of the wall`
   expect refusal_with(`"along": 4`, `"along": 18`) == "accepted"
