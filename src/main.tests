@@ -366,3 +366,28 @@ test "a wall that's over 10 km long is refused" with scenarios {
   site = clad.replace("[30, 10]", end).replace(`"spacing": 1,`, `"spacing": 1000,`)
   expect_refusal(site, `wall "Front": it's over 10 km long`)
 }
+
+// South of the equator, UTM's northings end at 10,000 km, as a site file's positions do.
+const equator = `
+  {
+    "spacing": 1, "materials": {"glass": 10},
+    "walls": [{"name": "Back", "left": [20, 9999992], "right": [0, 9999992], "facing": "north",
+               "height": 4, "material": "glass"}],
+    "stacks": [{"name": "Pallets", "flame_height": 4, "power": 100,
+                "corners": [[16, 9999993], [20, 9999993], [20, 9999997], [16, 9999997]]}]
+  }
+  `
+
+test "a suggested position can be entered, even at the edge of the map" with scenarios {
+  with_tool(() => {
+    printed = run_command("- --no-maps", input: equator).stdout
+    corners = printed.cut_text("Its corners would be ").1 else panic("there's room to the east")
+    moved = equator.replace(
+      "[[16, 9999993], [20, 9999993], [20, 9999997], [16, 9999997]]",
+      corners.lines()[0],
+    )
+
+    ran = run_command("-", input: moved)
+    expect (ran.exit_code, ran.stderr) == (0, "")
+  })
+}
