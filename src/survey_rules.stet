@@ -60,6 +60,11 @@ spec fn Harm.is_true_of(self, grid: Grid, rectangles: [Rectangle], max_move: Int
     and @separation.is_enough(grid, rectangles, max_move)
 }
 
+// A site file can hold it.
+spec fn can_be_entered(at: Point) -> Bool {
+  at.x.abs() <= 10_000_000_000 and at.y.abs() <= 10_000_000_000
+}
+
 // The move is safe for every wall, and can be made.
 spec fn is_good_move(
   site: Site,
@@ -74,6 +79,7 @@ spec fn is_good_move(
   (if stack.moved(offset) returns moved and moved.rectangles() returns rectangles {
     identical(to, moved.outline) and passes_all(grids, rectangles)
   })
+    and (every corner in to.corners { can_be_entered(corner) })
     and (every wall in site.walls { stack.outline.misses(wall.line, offset) })
     and (every fence in site.fences { stack.outline.misses(fence.line, offset) })
     and (every building in site.buildings {
