@@ -56,6 +56,7 @@
 - A move is a straight slide without turning, in steps of 0.1 m, rounded to centimeters. It's tried
   straight out from each overheated wall, along each, and toward 16 compass points. The shortest
   wins, with ties in that order. So a position may exist where none is found.
+- A stack isn't sent past 10,000 km from 0, where its corners couldn't be entered.
 - No corner of a stack is moved behind the line of a wall that it overheats, even past the wall's
   end, since that may be inside the building. A corner that's already behind it goes no farther back.
 - Stacks are placed in the file's order. Each keeps an aisle from where the others stand and from

@@ -112,7 +112,8 @@ are written out as text or SVG. They say nothing of a run that panics.
 - The sample points reach every edge of a wall and of each part, and are never more than `spacing`
   apart. Each part is judged at all of its points, and what no part covers is judged as the wall.
 - A suggested move takes the stack through no wall, fence or building's rectangle. No corner ends
-  up behind the line of a wall that it overheats, unless it started at least as far behind.
+  up behind the line of a wall that it overheats, unless it started at least as far behind. Every
+  corner is within the 10,000 km that a site file allows.
 - A site that's accepted has a wall and a fire, no wall over 10 km long, and no wall inside a stack.
 - A stack that overlaps nothing isn't slid.
 

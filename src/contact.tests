@@ -2,10 +2,12 @@
 import math { tau }
 import random
 import ./plain
+import ./report { meters }
 import ./samples { segment }
 import ./scenes { one_of, place }
 import ./site { Site }
 import ./site_file
+import ./survey { Survey }
 
 // A place in meters: how far along a line it is, and how far in front of it.
 type Place = (F64, F64)
@@ -45,9 +47,10 @@ fn Ground.building(self, left: Place, right: Place) -> Text {
   `{"name": "Shed", "rectangles": [{` + @ends(left, right) + `, "height": 4, "power": 100}]}`
 }
 
-fn Ground.stack(self, corners: [Place]) -> Text {
-  positions = corners.map(corner => @position(corner)).join(", ")
-  `{"name": "Pallets", "corners": [` + positions + `], "flame_height": 4, "power": 100}`
+fn Ground.stack(self, corners: [Place]) -> Text { pallets(corners.map(at => @position(at))) }
+
+fn pallets(corners: [Text]) -> Text {
+  `{"name": "Pallets", "corners": [` + corners.join(", ") + `], "flame_height": 4, "power": 100}`
 }
 
 fn Ground.fence(self, posts: [Place]) -> Text {
@@ -78,8 +81,8 @@ fn any_stretches(edit rng: random.Rng) -> Stretches {
 // Centimeters can leave a gap that keeps the ends of the stretch a little under the full power.
 fn expect_full_power(site: Site, stretches: Stretches) {
   for tenth in 3..=7 {
-    meters = stretches.shared * F64(tenth) / 10.0 - stretches.wall.0
-    along = (1000.0 * meters).to_int() else panic("it's finite")
+    from_left = stretches.shared * F64(tenth) / 10.0 - stretches.wall.0
+    along = (1000.0 * from_left).to_int() else panic("it's finite")
     expect plain.heat(site.walls[0], site.fires()[0].rectangles(), along, 2000) > 90.0
   }
 }
@@ -139,6 +142,19 @@ test "a stack may be against a wall's end, or have just a corner against its fac
 
   site = read(ground.wall((0.0, 0.0), (20.0, 0.0)), stacks: ground.stack(corners))
   expect distance_between(site.walls[0].line, site.stacks[0]) < 15.0
+}
+
+test "a stack that's moved along a fence passes when its printed corners are entered" (seed: u64) {
+  var rng = random.new(seed)
+  ground = any_ground(edit rng)
+  (wall, fence) = (ground.wall((0.0, 0.0), (3.0, 0.0)), ground.fence([(0.0, 0.0), (0.0, 9.0)]))
+  entered = ground.stack([(0.0, 0.0), (1.0, 0.0), (1.0, 1.0), (0.0, 1.0)])
+  site = Site { ..read(wall, stacks: entered, fences: fence), spacing: 1000, max_move: 9000 }
+  some(:move(_, to)) = Survey.of(site).findings[0].advice else panic("the yard is open")
+
+  printed = pallets(to.corners.map(at => "[{meters(at.x)}, {meters(at.y)}]"))
+  again = Site { ..read(wall, stacks: printed, fences: fence), spacing: 1000 }
+  expect again.stacks[0].outline.corners == to.corners and Survey.of(again).is_safe()
 }
 
 test "a part that reaches its wall's end to the centimeter ends with the wall" (seed: u64) {

@@ -1,5 +1,6 @@
 // What limits where one stack may go.
 import ./plan { Outline, Point, Segment }
+import ./site { max_coordinate }
 import ./view { depth, depth_of }
 
 // A move is rounded to centimeters, so it's within 8 mm of its line. This is over twice that.
@@ -18,7 +19,13 @@ pub fn Room.allows(self, outline: Outline, offset: Point) -> Bool {
     every wall in @overheated { goes_no_farther_behind(wall, outline, offset) }
   }
 
-  @find_crowded(outline.moved(offset)) is none and not @is_blocked(outline, offset, 0)
+  moved = outline.moved(offset)
+  is_on_the_map(moved) and @find_crowded(moved) is none and not @is_blocked(outline, offset, 0)
+}
+
+// A site file has to be able to hold the corners that are suggested.
+fn is_on_the_map(outline: Outline) -> Bool {
+  outline.corners.all(at => at.x.abs() <= max_coordinate and at.y.abs() <= max_coordinate)
 }
 
 fn Room.find_crowded(self, moved: Outline) -> Size? {
@@ -55,12 +62,16 @@ pub type Access =
 
 // The stack that refused one move usually refuses the next, so it's put first.
 pub fn Room.access(edit self, outline: Outline, offset: Point) -> Access {
-  if @find_crowded(outline.moved(offset)) is some(i) {
+  moved = outline.moved(offset)
+  if @find_crowded(moved) is some(i) {
     @taken.swap(0, i)
     return :refused
   }
 
-  if not @is_blocked(outline, offset, 0) { return :allowed }
+  if not @is_blocked(outline, offset, 0) {
+    return if is_on_the_map(moved) { :allowed } else { :refused }
+  }
+
   if @is_blocked(outline, offset, wobble) { :closed } else { :refused }
 }
 

@@ -2,6 +2,9 @@
 // millimeters, and heat is in kW/m².
 import ./plan { Outline, Point, Segment }
 
+// How far from 0 a site file's positions may be. Those of a national grid or of UTM fit.
+pub const max_coordinate = 10_000_000_000
+
 // The lengths from `low` to `high`, including both.
 pub data Span { low: Int, high: Int } where low < high
 

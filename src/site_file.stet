@@ -4,15 +4,18 @@ import scan
 import ./contact
 import ./grid
 import ./plan { Outline, Point, Segment, point }
-import ./site { Barrier, Building, Material, Part, Rectangle, Site, Span, Stack, Wall }
+import ./site {
+  Barrier, Building, Material, Part, Rectangle, Site, Span, Stack, Wall, max_coordinate,
+}
 
 // This keeps a slip in `spacing` from using up all the time and memory.
 const max_points = 200_000_000
 
 const longest_wall = 10_000_000
 
-// The coordinates of a national grid or of UTM fit.
-type Coordinate = F64 where -1e7 <= it <= 1e7, "must be within 10,000 km of 0"
+const max_meters = F64(max_coordinate / 1000)
+
+type Coordinate = F64 where -max_meters <= it <= max_meters, "must be within 10,000 km of 0"
 type Position = [Coordinate; 2]
 type Level = F64 where -10_000.0 <= it <= 10_000.0, "must be within 10 km of 0"
 type Length = F64 where 0.001 <= it <= 10_000.0, "must be from 0.001 to 10,000 m"
