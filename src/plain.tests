@@ -1,5 +1,5 @@
 // The plain version of the heat at a point: Lambert's formula for any polygon, in three dimensions
-// and in F64. It works in the site's own directions, and shares no code with the SIMD version.
+// and in F64. It shares no code with the SIMD version.
 import math { tau }
 import vectors { Vec3, vec3 }
 import ./site { Rectangle, Wall }
@@ -9,42 +9,50 @@ type Vector = Vec3<F64>
 // A glowing rectangle, as it's seen from a point at the origin.
 pub data Scene { wall_normal: Vector, glow_normal: Vector, corners: List<Vector> }
 
+// The site is turned so that the wall faces south. That's done with exact products, so a corner
+// that's kilometers away is still on the right side of the wall.
 pub fn scene(wall: Wall, glow: Rectangle, along: Int, up: Int) -> Scene {
   (start, end) = (wall.line.left, wall.line.right)
-  direction = vec3(F64(end.x - start.x), F64(end.y - start.y), 0.0).normalize_or_zero()
-  eye = direction * F64(along) + vec3(0.0, 0.0, F64(wall.heights.low + up))
+  (east, north) = (i128(end.x - start.x), i128(end.y - start.y))
+  length = F64(east * east + north * north).sqrt()
+  eye = vec3(F64(along), 0.0, F64(wall.heights.low + up))
   (left, right, heights) = (glow.line.left, glow.line.right, glow.heights)
   corners = [
     (left, heights.low),
     (right, heights.low),
     (right, heights.high),
     (left, heights.high),
-  ].map(((at, z)) => vec3(F64(at.x - start.x), F64(at.y - start.y), F64(z)) - eye)
+  ].map(((at, z)) => {
+    (x, y) = (i128(at.x - start.x), i128(at.y - start.y))
+    vec3(F64(x * east + y * north) / length, F64(y * east - x * north) / length, F64(z)) - eye
+  })
+
   Scene {
-    wall_normal: direction.cross(vec3(0.0, 0.0, 1.0)),
+    wall_normal: vec3(0.0, -1.0, 0.0),
     glow_normal: (corners[1] - corners[0]).cross(corners[3] - corners[0]).normalize_or_zero(),
     corners,
   }
 }
 
-pub fn heat(wall: Wall, rectangles: [Rectangle], along: Int, up: Int) -> F64 {
+// A point that's within `edge_on` of a rectangle's plane gets nothing from it.
+pub fn heat(wall: Wall, rectangles: [Rectangle], along: Int, up: Int, edge_on: F64 = 0.001) -> F64 {
   var total = 0.0
   for glow in rectangles {
-    total += glow.power * view_factor(scene(wall, glow, along, up))
+    total += glow.power * view_factor(scene(wall, glow, along, up), edge_on)
   }
 
   total
 }
 
-fn view_factor(seen: Scene) -> F64 {
+fn view_factor(seen: Scene, edge_on: F64) -> F64 {
   normal = seen.wall_normal
 
-  // A rectangle that's touching the wall counts as a millimeter off it. Rounding blurs the plane.
+  // A rectangle that's touching the wall counts as a millimeter off it.
   depths = seen.corners.map(corner => corner.dot(normal))
-  is_behind = depths.all(depth => depth < 1e-9) and depths.any(depth => depth < -1e-9)
-  is_touching = not is_behind and depths.all(depth => depth.abs() < 1.0 - 1e-9)
+  is_behind = depths.all(depth => depth <= 0.0) and depths.any(depth => depth < 0.0)
+  is_touching = not is_behind and depths.all(depth => depth.abs() < 1.0)
   corners = seen.corners.map(corner => if is_touching { corner + normal } else { corner })
-  if -corners[0].dot(seen.glow_normal) < 0.001 { return 0.0 }
+  if -corners[0].dot(seen.glow_normal) < edge_on { return 0.0 }
 
   polygon = part_in_front(corners, normal)
   var sum = 0.0
