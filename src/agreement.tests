@@ -6,10 +6,13 @@ import ./plan { Point, Segment, point }
 import ./samples { glow, segment, span, wall }
 import ./scenes { one_of, place }
 import ./site { Rectangle, Wall, max_coordinate }
+import ./site_file
 
 const ten_km = 10_000_000
 
-fn tolerance(rectangles: [Rectangle]) -> F64 { 1e-5 * rectangles.sum(each => each.power) }
+fn tolerance(rectangles: [Rectangle]) -> F64 {
+  1e-5 * rectangles.sum(each => each.power) * max(F64(rectangles.size) / 400.0, 1.0)
+}
 
 fn expect_agreement(heated: Wall, rectangles: [Rectangle], along: Int, up: Int) {
   expect F64(heat_at(heated, rectangles, along, up))
@@ -106,4 +109,41 @@ test "only a point that's a micron from a rectangle's plane can fall on either s
   expect [0.00098, 0.00102].any(edge_on => {
     heat.is_near(plain.heat(heated, fire, step, 500, edge_on), tolerance(fire))
   })
+}
+
+// A rectangle that's 2 m square, and this many meters in front of the wall.
+data Window { distance: F64, power: F64 }
+
+// It goes by the site file, since the order in which the heats are added is part of the rule.
+fn expect_building_agrees(windows: [Window]) {
+  entries = windows.map(each => {
+    ends = "\"left\": [2, {-each.distance}], \"right\": [0, {-each.distance}]"
+    "\{{ends}, \"facing\": \"north\", \"height\": 2, \"power\": {each.power}}"
+  })
+
+  site = site_file.parse(facing_building.replace("RECTANGLES", entries.join(", ")))
+  rectangles = site.fires()[0].rectangles()
+  expect rectangles.size == windows.size
+  for along in [0, 700, 1000] { expect_agreement(site.walls[0], rectangles, along, 1000) }
+}
+
+const facing_building = `
+  {
+    "materials": {"glass": 10},
+    "walls": [{"name": "Front", "left": [0, 0], "right": [2, 0], "facing": "south", "height": 2,
+               "material": "glass"}],
+    "buildings": [{"name": "Mill", "rectangles": [RECTANGLES]}]
+  }
+  `
+
+// Equal heats round the same way at each addition, so their errors don't cancel.
+test "SIMD agrees for up to 4,000 rectangles in one place" {
+  (count, distance, power) = (each(400, 4000), each(0.0, 0.05, 0.5), each(100.0, 168.0, 777.7))
+  expect_building_agrees(List.filled(count, Window { distance, power }))
+}
+
+// Each faint one casts just under half of the last bit of the bright one's heat.
+test "SIMD agrees for a bright rectangle and hundreds of faint ones" {
+  faint = List.filled(each(149, 150, 299, 399), Window { distance: 20.5, power: 0.01 })
+  expect_building_agrees([Window { distance: 0.0, power: 512.5 }] + faint)
 }
