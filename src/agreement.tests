@@ -1,4 +1,5 @@
 // Rule 3 of NOTES.md, at the limits of what a site file accepts.
+import math { pi }
 import random
 import ./heat { heat_at }
 import ./plain
@@ -146,4 +147,21 @@ test "SIMD agrees for up to 4,000 rectangles in one place" {
 test "SIMD agrees for a bright rectangle and hundreds of faint ones" {
   faint = List.filled(each(149, 150, 299, 399), Window { distance: 20.5, power: 0.01 })
   expect_building_agrees([Window { distance: 0.0, power: 512.5 }] + faint)
+}
+
+// Additions lose most when each heat is about half of the total's last bit, so those are drawn
+// often.
+test "SIMD agrees for any mix of bright and faint rectangles, in any order" (seed: u64) {
+  var rng = random.new(seed)
+  bright = one_of(edit rng, [128.0, 256.0, 512.0]) * (1.0 + 0.3 * rng.float())
+  half_bit = bright * F64(F32.epsilon()) / 2.0
+  var windows = List<Window>()
+  for _ in 0..1 + rng.below(2) {
+    power = one_of(edit rng, [0.01, 0.01, 0.01 * 1e5.pow(rng.float())])
+    distance = (4.0 * power / (pi * half_bit)).sqrt() * (0.8 + 0.4 * rng.float())
+    windows.grow_by(100 + rng.below(300), Window { distance, power })
+  }
+
+  windows.insert(rng.below(2) * rng.below(windows.size), Window { distance: 0.0, power: bright })
+  expect_building_agrees(windows)
 }
