@@ -8,13 +8,19 @@
   into both sides of a 12 degree corner. Beyond that it's refused as wedged, since the survey would
   be of somewhere else. So is a stack that fills a passage and is measured as wider than it, even by
   a centimeter, which rule 9 is taken not to cover.
+- **May rule 3 allow for the step at a rectangle's plane?** It's taken to. The heat drops to zero
+  there at once, so a point that's right on the step can be rounded to one side by SIMD and to the
+  other by the plain version. The one case that's known has a rectangle that's kilometers long, and a
+  millimeter out of line with the wall that it touches.
 
 ## Rules that must always hold
 1. A wall that faces away from a fire receives exactly zero from it.
 2. A position that I'm told to move a stack to passes at every sampled point of every wall. If no
    such position is found, none is offered.
-3. The SIMD heat values agree with a plain version, to within 0.001% of each glowing rectangle's
-   emissive power, for fires of up to a few hundred rectangles on sites up to kilometers across.
+3. On every site that's accepted, the SIMD heat values agree with a plain version, to within 0.001% of
+   each glowing rectangle's emissive power. For a fire of over 400 rectangles that grows in
+   proportion to their number, so it's 0.01% for 4,000. The micron within which a rectangle is seen
+   edge on may be taken as anything from 0.98 to 1.02.
 4. Every window, panel or stretch of wall that gets more heat than its material tolerates at a
    sampled point is named, however small it is, and even if the stack is touching it.
 5. I'm never told to move a stack through a wall or a fence, or onto another stack.
@@ -39,7 +45,8 @@
   equals its power.
 - A point on the edge between two surfaces has to satisfy both. Parts may overlap, and each is judged
   over its whole rectangle.
-- A rectangle that's face to face with a wall, within a millimeter, counts as a millimeter off it.
+- A rectangle that's face to face with a wall, within a millimeter, counts as a millimeter off it. A
+  point that's within a micron of a rectangle's plane sees it edge on, and gets nothing from it.
 - A building's rectangle runs along a wall if they're side by side for over 2 cm, and drift apart by
   no more than 10 cm in 2 m, or in the length of the shorter if that's less. Its depth is the
   greatest on the stretch that they share. It may end up to 3 mm clear of a slanted wall.

@@ -143,9 +143,11 @@ sent.
 - The four bounds (src/assumptions.tests). They're tried on generated sites from millimeters to
   thousands of kilometers across, and in the cases where each has least to spare.
 - The SIMD heat agrees with a plain F64 version (src/plain.tests), to within 0.001% of the power of
-  each rectangle, on sites from millimeters to kilometers across. It can be about twice as far off
-  for thousands of rectangles in one place, or thousands of kilometers along a wall. It also matches
-  published view factors, and the plain version matches a sum over small pieces.
+  each rectangle, on any site that's accepted. For a fire of over 400 rectangles that grows in
+  proportion, to 0.01% for 4,000. It's tried with that many, along 10 km walls, and from one corner of
+  the map to the other (src/agreement.tests). The heat steps to zero a micron from a rectangle's
+  plane, and a point that's right on that step may fall on either side. SIMD also matches published
+  view factors, and the plain version matches a sum over small pieces.
 - The pixels of a wall that does get heat are those that full maps give (src/full_maps.tests). So
   are the last digit of a peak, and the choice among points that are equally hot.
 - Two outlines that pass the test for an aisle really have one between them. A stack's outline is

@@ -78,12 +78,23 @@ pub fn Fire.name(self) -> Str {
   }
 }
 
+// Heats are added in F32, and each addition can be off by 6e-8 of the total so far. Up to this many
+// stay within 0.001% in any order. Up to 400 do if the weakest come first.
+const most_in_any_order = 150
+
+// They're in the order in which their heats are added.
 pub fn Fire.rectangles(self) -> List<Rectangle> {
   claim if self is :stack(stack) { identical(result, stack.rectangles()) }
-  claim if self is :building(building) { identical(result, building.rectangles) }
+  claim if self is :building(building) {
+    is_permutation(result, building.rectangles)
+      and (building.rectangles.size > most_in_any_order or identical(result, building.rectangles))
+  }
 
   match self {
     :stack(stack) => stack.rectangles()
+    :building(building) if building.rectangles.size > most_in_any_order => {
+      building.rectangles.sorted_by(glow => glow.power)
+    }
     :building(building) => building.rectangles
   }
 }
