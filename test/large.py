@@ -68,3 +68,14 @@ assert ran.returncode == 1
 
 # The textbook formula gives 69.54 kW/m² at 2 m, 15.07 at 7.3 m and 14.73 at 7.4 m.
 assert " 69.5 kW/m²" in ran.stdout and "MOVE it 5.4 m south." in ran.stdout
+
+# The longest wall, with 4,000 of a building's rectangles and 2,000 stacks, all 3 cm into it.
+glowing = [{"left": [2.5 * i + 2, 0.03], "right": [2.5 * i, 0.03], "facing": "north", "height": 3,
+            "power": 50 + i % 100} for i in range(4000)]
+longest = {"materials": MATERIALS, "spacing": 5, "max_move": 1,
+           "walls": [wall("Wall", [0, 0], [10_000, 0], "south", 6)],
+           "buildings": [{"name": "Mill", "rectangles": glowing}],
+           "stacks": [stack(f"Stack {i}", 5 * i - 1, 0.03) for i in range(2000)]}
+ran = survey("a 10 km wall with 6,000 things against it", longest, "--no-maps")
+assert ran.returncode == 1 and ran.stdout.endswith("a wall: 2001 of 2001\n")
+assert ran.stdout.count("The separation is 0 m.") == 2001
