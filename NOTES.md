@@ -10,15 +10,15 @@
   a centimeter, which rule 9 is taken not to cover.
 - **May rule 3 allow for the step at a rectangle's plane?** It's taken to. The heat drops to zero
   there at once, so a point that's right on the step can be rounded to one side by SIMD and to the
-  other by the plain version. The one case that's known has a rectangle that's kilometers long, and a
-  millimeter out of line with the wall that it touches.
+  other by the plain version. The one case that's known has a rectangle that's kilometers long, and
+  a millimeter out of line with the wall that it touches.
 
 ## Rules that must always hold
 1. A wall that faces away from a fire receives exactly zero from it.
 2. A position that I'm told to move a stack to passes at every sampled point of every wall. If no
    such position is found, none is offered.
-3. On every site that's accepted, the SIMD heat values agree with a plain version, to within 0.001% of
-   each glowing rectangle's emissive power. For a fire of over 400 rectangles that grows in
+3. On every site that's accepted, the SIMD heat values agree with a plain version, to within 0.001%
+   of each glowing rectangle's emissive power. For a fire of over 400 rectangles that grows in
    proportion to their number, so it's 0.01% for 4,000. The micron within which a rectangle is seen
    edge on may be taken as anything from 0.98 to 1.02.
 4. Every window, panel or stretch of wall that gets more heat than its material tolerates at a
@@ -28,17 +28,17 @@
    as a safe site.
 7. Every finding and every pixel is what working out the heat at every sampled point would give.
 8. A wall never fails at a step that's farther out than the separation that it's said to need.
-9. A fire that's against a wall, with positions right to the centimeter, is never refused for that or
-   read as behind it, whatever the wall's angle.
-10. No site is surveyed with a wall inside a stack, and a position that I'm given passes when I enter
-    its corners as they're printed.
+9. A fire that's against a wall, with positions right to the centimeter, is never refused for that
+   or read as behind it, whatever the wall's angle.
+10. No site is surveyed with a wall inside a stack, and a position that I'm given passes when I
+    enter its corners as they're printed.
 
 ## Other rules
 - Walls and fires are upright. A building has no footprint, since a fence does that job.
 - Lengths are rounded to millimeters as they're read.
 - Positions are within 10,000 km of 0, other lengths are at most 10 km, and a power or a limit is
-  from 0.01 to 1,000 kW/m². A site has at most 200 million sample points. A fence or a fire's side is
-  limited only by its positions.
+  from 0.01 to 1,000 kW/m². A site has at most 200 million sample points. A fence or a fire's side
+  is limited only by its positions.
 - A site needs a wall and a fire. Names are unique among walls, among fires and among a wall's parts.
 - `facing` may be up to about 45 degrees from the way that the ends say.
 - Heat that equals a limit passes. But rounding can put a touching fire just over a limit that

@@ -64,8 +64,8 @@ moves, corners and drawings all start from there.
 - A building's rectangle that runs along a wall, facing it, is moved straight out until it touches.
   One that's deeper is behind the wall, and casts nothing on it. One that only meets the wall at an
   angle, or at its end, stays put.
-- A stack is slid straight back out of a wall, a fence or a building's rectangle, and in a corner out
-  of both. One that's deeper is refused, and so is one that's wedged, so that no slide of up to
+- A stack is slid straight back out of a wall, a fence or a building's rectangle, and in a corner
+  out of both. One that's deeper is refused, and so is one that's wedged, so that no slide of up to
   0.5 m frees it.
 - A part that reaches past its wall's right end is cut off there. One that reaches farther, would
   have nothing left, or reaches past the top is refused.
@@ -115,7 +115,6 @@ are written out as text or SVG. They say nothing of a run that panics.
   up behind the line of a wall that it overheats, unless it started at least as far behind. Every
   corner is within the 10,000 km that a site file allows.
 - A site that's accepted has a wall and a fire, no wall over 10 km long, and no wall inside a stack.
-- A stack that overlaps nothing isn't slid.
 
 **Proved, if four bounds hold.** These are assumed, and are in src/assumptions.stet:
 
@@ -144,8 +143,8 @@ sent.
   thousands of kilometers across, and in the cases where each has least to spare.
 - The SIMD heat agrees with a plain F64 version (src/plain.tests), to within 0.001% of the power of
   each rectangle, on any site that's accepted. For a fire of over 400 rectangles that grows in
-  proportion, to 0.01% for 4,000. It's tried with that many, along 10 km walls, and from one corner of
-  the map to the other (src/agreement.tests). The heat steps to zero a micron from a rectangle's
+  proportion, to 0.01% for 4,000. It's tried with that many, along 10 km walls, and from one corner
+  of the map to the other (src/agreement.tests). The heat steps to zero a micron from a rectangle's
   plane, and a point that's right on that step may fall on either side. SIMD also matches published
   view factors, and the plain version matches a sum over small pieces.
 - The pixels of a wall that does get heat are those that full maps give (src/full_maps.tests). So
@@ -157,8 +156,9 @@ sent.
   least that's enough, its steps lead away from the wall, its distance is measured correctly, and it
   matches the textbook formula.
 - A fire that's against a wall to the centimeter is accepted, isn't read as behind it, and is moved
-  no farther than it has to be (src/contact.tests). The survey's proofs start from the site as it
-  has been read.
+  no farther than it has to be (src/contact.tests). A position's printed corners are read back
+  unchanged, and pass. Of that, it's only proved that a stack that passes the test for overlap isn't
+  slid. The survey's proofs start from the site as it has been read.
 - The rest of reading the site file, and the report, the drawings and the exit codes.
 
 Nothing is checked between the sample points, so keep `spacing` well under the size of the fires.
