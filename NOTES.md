@@ -1,19 +1,15 @@
 # Notes
 
 ## Open questions
-- **Do the fires burn one at a time, or all at once?** SPEC.md calls them "possible fires", so each
-  is judged alone, and their heat isn't added up. Stacks that would burn together have to be entered
-  as one.
-- **How far may a stack be slid out of a sharp corner?** Up to 0.5 m, which frees one that's 5 cm
-  into both sides of a 12 degree corner. Beyond that it's refused as wedged, since the survey would
-  be of somewhere else. So is a stack that fills a passage and is measured as wider than it, even by
-  a centimeter, which rule 9 is taken not to cover.
-- **May rule 3 allow for the step at a rectangle's plane?** It's taken to. The heat drops to zero
-  there at once, so a point that's right on the step can be rounded to one side by SIMD and to the
-  other by the plain version. The one case that's known has a rectangle that's kilometers long, and
-  a millimeter out of line with the wall that it touches.
+- **Do two stacks touch if there's a sliver between them?** They're taken not to. The 5 cm that
+  counts as touching is of overlap, so any gap, even a millimeter that rounding leaves along a
+  slanted side, leaves it to the heat. That only matters to a material that tolerates about the
+  whole power of its neighbor's flames.
 
 ## Rules that must always hold
+A fire is all that burns together: the stack or building where it starts, and every stack that it
+spreads to.
+
 1. A wall that faces away from a fire receives exactly zero from it.
 2. A position that I'm told to move a stack to passes at every sampled point of every wall. If no
    such position is found, none is offered.
@@ -32,17 +28,26 @@
    or read as behind it, whatever the wall's angle.
 10. No site is surveyed with a wall inside a stack, and a position that I'm given passes when I
     enter its corners as they're printed.
+11. Every stack that would catch is named and its heat is counted, and no other is. Which stacks
+    catch doesn't depend on their order in the file.
+12. Whichever of the moves I follow, each stack that I moved passes every wall, lights no other, and
+    is lit by no fire.
+13. If I follow every move, and no stack got NO POSITION, the only fires that still overheat a wall
+    are buildings that burn alone.
 
 ## Other rules
 - Walls and fires are upright. A building has no footprint, since a fence does that job.
 - Lengths are rounded to millimeters as they're read.
 - Positions are within 10,000 km of 0, other lengths are at most 10 km, and a power or a limit is
-  from 0.01 to 1,000 kW/m². A site has at most 200 million sample points. A fence or a fire's side
-  is limited only by its positions.
+  from 0.01 to 1,000 kW/m². A site has at most 200 million sample points, counting those on the
+  sides of stacks that have a material. A fence or a fire's side is limited only by its positions.
 - A site needs a wall and a fire. Names are unique among walls, among fires and among a wall's parts.
 - `facing` may be up to about 45 degrees from the way that the ends say.
 - Heat that equals a limit passes. But rounding can put a touching fire just over a limit that
-  equals its power.
+  equals its power. Both go for a stack's material too.
+- A stack's goods may be exactly as high as its flames.
+- Whether two stacks touch is as seen from above, whatever their heights, and once they've been slid
+  out of any walls. A corner is enough. A building lights a stack only by its heat.
 - A point on the edge between two surfaces has to satisfy both. Parts may overlap, and each is judged
   over its whole rectangle.
 - A rectangle that's face to face with a wall, within a millimeter, counts as a millimeter off it. A
@@ -54,7 +59,8 @@
   their heights. It's the shortest slide that would part them, so it may be past an end. Rectangles
   are moved first. A stack takes the shortest slide that frees it from everything, except that one
   that's thin enough to leave a wall by either face leaves by the front. It may end up to 3 mm clear
-  of a slanted line.
+  of a slanted line. One that takes over 0.5 m to free is refused, and so is one that's measured as
+  wider than its passage, even by a centimeter, which rule 9 doesn't cover.
 - A separation is between the nearest points of the fire and the wall, as seen from above. The fire
   is moved directly away in steps of 0.1 m, as far as `max_move`, and the separation that's needed is
   the first that's wider than every one that fails. It considers that wall alone, and ignores
@@ -63,6 +69,8 @@
 - A move is a straight slide without turning, in steps of 0.1 m, rounded to centimeters. It's tried
   straight out from each overheated wall, along each, and toward 16 compass points. The shortest
   wins, with ties in that order. So a position may exist where none is found.
+- For a move, the walls that a stack overheats are those that any fire that it burns in does. Each
+  is taken once, in the order of the file's walls.
 - A stack isn't sent past 10,000 km from 0, where its corners couldn't be entered.
 - No corner of a stack is moved behind the line of a wall that it overheats, even past the wall's
   end, since that may be inside the building. A corner that's already behind it goes no farther back.
