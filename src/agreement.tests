@@ -30,12 +30,11 @@ fn on_the_map(at: Point) -> Point {
   point(at.x.clamp(-max_coordinate, max_coordinate), at.y.clamp(-max_coordinate, max_coordinate))
 }
 
-// It's up to 10 km long. Its direction is in whole millimeters, so that things can lie exactly in
-// it.
-fn any_long_wall(edit rng: random.Rng) -> (Wall, Point) {
+// Its direction is in whole millimeters, so that things can lie exactly in it.
+fn any_long_wall(edit rng: random.Rng, longest: Int) -> (Wall, Point) {
   unit = point(1 + any_shift(edit rng, 5000).abs(), any_shift(edit rng, 5000))
-  count = (F64(ten_km) / unit.length()).to_int() else panic("it's finite")
-  room = max_coordinate - ten_km
+  count = (F64(longest) / unit.length()).to_int() else panic("it's finite")
+  room = max_coordinate - longest
   left = point(any_shift(edit rng, room), any_shift(edit rng, room))
   line = Segment { left, right: left.plus(times(unit, count)) }
   heights = span(any_shift(edit rng, ten_km), 1 + any_shift(edit rng, ten_km - 1).abs())
@@ -45,8 +44,16 @@ fn any_long_wall(edit rng: random.Rng) -> (Wall, Point) {
 fn times(offset: Point, count: Int) -> Point { point(offset.x * count, offset.y * count) }
 
 test "SIMD agrees along a 10 km wall, with a rectangle of any size at any distance" (seed: u64) {
+  expect_agreement_along(ten_km, seed)
+}
+
+test "it does along a stack's side too, which only its positions limit" (seed: u64) {
+  expect_agreement_along(max_coordinate, seed)
+}
+
+fn expect_agreement_along(longest: Int, seed: u64) {
   var rng = random.new(seed)
-  (heated, unit) = any_long_wall(edit rng)
+  (heated, unit) = any_long_wall(edit rng, longest)
   posts = (heated.line.length() / unit.length()).round().to_int() else panic("it's finite")
   post = one_of(edit rng, [posts, rng.below(posts)])
   spot = heated.line.left.plus(times(unit, post))

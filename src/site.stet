@@ -49,8 +49,20 @@ pub fn all_moved(rectangles: [Rectangle], offset: Point) -> List<Rectangle> {
 
 pub data Building { name: Text, rectangles: List<Rectangle> }
 
-// `heights` reach from the stack's base to the top of its flames.
-pub data Stack { name: Text, outline: Outline, heights: Span, power: F64 }
+// What a stack is made of, and how far that reaches above its base.
+pub data Goods { material: Material, height: Int } where height > 0
+
+// `heights` reach from the stack's base to the top of its flames. Without goods, it never catches.
+pub data Stack { name: Text, outline: Outline, heights: Span, power: F64, goods: Goods? = none }
+
+// The sides of its goods, as walls that face outward.
+pub fn Stack.faces(self) -> List<Wall> {
+  goods = @goods else return []
+  heights = Span { low: @heights.low, high: @heights.low + goods.height }
+  @outline.sides().map(line => {
+    Wall { name: @name, line, heights, material: goods.material, parts: [] }
+  })
+}
 
 // Each side of a burning stack is a glowing rectangle.
 pub fn Stack.rectangles(self) -> List<Rectangle> {

@@ -5,7 +5,7 @@ import ./contact
 import ./grid
 import ./plan { Outline, Point, Segment, point }
 import ./site {
-  Barrier, Building, Material, Part, Rectangle, Site, Span, Stack, Wall, max_coordinate,
+  Barrier, Building, Goods, Material, Part, Rectangle, Site, Span, Stack, Wall, max_coordinate,
 }
 
 // This keeps a slip in `spacing` from using up all the time and memory.
@@ -75,6 +75,8 @@ data StackEntry {
   base: Level = 0.0,
   flame_height: Length,
   power: Heat,
+  material: Name?,
+  height: Length?,
 }
 
 data BuildingEntry { name: Name, rectangles: List<RectangleEntry> }
@@ -122,7 +124,7 @@ pub fn parse(source: Str) -> Site fails Mistake {
   walls = entry.walls.map(wall => read_wall(wall, entry.materials))
   var found = Site {
     walls,
-    stacks: entry.stacks.map(read_stack),
+    stacks: entry.stacks.map(stack => read_stack(stack, entry.materials)),
     buildings: entry.buildings.map(building => read_building(building, walls)),
     fences: entry.fences.flat_map(read_fence),
     aisle: millimeters(entry.aisle),
@@ -157,7 +159,8 @@ fn check_whole(whole: Site) {
     fail mistake("stack \"{stack.name}\"", "it overlaps \"{name}\", which it may only touch")
   }
 
-  if whole.walls.sum(wall => grid.point_count(wall, whole.spacing)) > max_points {
+  sampled = whole.walls + whole.stacks.flat_map(stack => stack.faces())
+  if sampled.sum(wall => grid.point_count(wall, whole.spacing)) > max_points {
     fail mistake("spacing", "it gives over {max_points.with_commas()} points, so make it wider")
   }
 }
@@ -212,12 +215,26 @@ fn find_material(place: Str, name: Name, materials: Map<Name, Heat>) -> Material
   Material { name, limit }
 }
 
-fn read_stack(entry: StackEntry) -> Stack {
+fn read_stack(entry: StackEntry, materials: Map<Name, Heat>) -> Stack {
+  place = "stack \"{entry.name}\""
   outline = Outline.of(entry.corners.map(read_point))
-    else fail mistake("stack \"{entry.name}\"", "its corners have to go once around a convex shape")
+    else fail mistake(place, "its corners have to go once around a convex shape")
 
   heights = span(entry.base, entry.flame_height)
-  Stack { name: entry.name, outline, heights, power: entry.power }
+  goods = read_goods(place, entry, materials)
+  Stack { name: entry.name, outline, heights, power: entry.power, goods }
+}
+
+fn read_goods(place: Str, entry: StackEntry, materials: Map<Name, Heat>) -> Goods? {
+  if entry.material is none and entry.height is none { return none }
+
+  (some(material), some(height)) =
+    (entry.material, entry.height) else fail mistake(place, "it needs both a material and a height")
+  if millimeters(height) > millimeters(entry.flame_height) {
+    fail mistake(place, "it's higher than its flames")
+  }
+
+  Goods { material: find_material(place, material, materials), height: millimeters(height) }
 }
 
 fn read_building(entry: BuildingEntry, walls: [Wall]) -> Building {

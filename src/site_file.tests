@@ -174,3 +174,36 @@ test "nor if it only meets the end of a slanted wall, at an angle" {
 
   expect parse(cornered).buildings[0].rectangles[0].line == segment(6000, 5000, 3000, 2000)
 }
+
+fn with_goods(fields: Str) -> Text {
+  sample.replace(`"flame_height"`, "{fields}, \"flame_height\"")
+}
+
+test "a stack's goods stand on its base, and have a face on each side" {
+  read = parse(with_goods(`"material": "glass", "height": 3, "base": 1`)).stacks[0]
+  glass = Material { name: "glass", limit: 10.0 }
+  expect read.goods == Goods { material: glass, height: 3000 }
+  expect read.faces().map(face => (face.line, face.heights, face.material))
+    == read.outline.sides().map(side => (side, Span { low: 1000, high: 4000 }, glass))
+  expect parse(sample).stacks[0].faces().is_empty()
+}
+
+test "goods need a known material and a height that's within their flames" {
+  expect refusal(with_goods(each(`"material": "glass"`, `"height": 3`)))
+    == `stack "Pallets": it needs both a material and a height`
+  expect refusal(with_goods(`"material": "oak", "height": 3`))
+    == `stack "Pallets": "oak" isn't one of the materials`
+  expect refusal(with_goods(`"material": "glass", "height": 5.001`))
+    == `stack "Pallets": it's higher than its flames`
+  expect refusal(with_goods(`"material": "glass", "height": 5`)) == "accepted"
+}
+
+// The wall has 20,001 by 6,001 points, and the stack's three sides have 12,003 columns.
+test "the points on a stack's goods count toward the limit" {
+  fine = with_goods(`"material": "glass", "height": HEIGHT`)
+    .replace("0.25", "0.001")
+    .replace(`"flame_height": 5`, `"flame_height": 9`)
+  expect refusal(fine.replace("HEIGHT", "6.661")) == "accepted"
+  expect refusal(fine.replace("HEIGHT", "6.662"))
+    == "spacing: it gives over 200,000,000 points, so make it wider"
+}
