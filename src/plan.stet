@@ -165,6 +165,15 @@ fn Outline.has_in_front(self, other: Outline, gap: Int) -> Bool {
   false
 }
 
+// Whether the two share any ground, even if it's only a corner.
+pub fn Outline.touches(self, other: Outline) -> Bool {
+  @box.meets(other.box) and not @has_beyond(other) and not other.has_beyond(self)
+}
+
+fn Outline.has_beyond(self, other: Outline) -> Bool {
+  @sides().any(side => other.corners.all(corner => side.side(corner) > 0))
+}
+
 // Is true if a move of up to `reach` could bring the outline to the barrier, and may be if not.
 pub inline fn Outline.is_near(self, barrier: Segment, reach: Int) -> Bool {
   @box.swept(point(reach, reach)).swept(point(-reach, -reach)).meets(barrier.box())

@@ -154,3 +154,14 @@ test "any outlines that are clear of each other have the whole gap between them"
 
   expect not one.is_clear_of(one, 0)
 }
+
+test "outlines touch just if their sides meet, or one has a corner of the other" (seed: u64) {
+  var rng = random.new(seed)
+  (one, other) = (any_outline(edit rng), any_outline(edit rng))
+  do_sides_meet = one.sides().any(a => other.sides().any(b => a.gap_to(b).distance == 0.0))
+  is_inside = [(one, other), (other, one)].any(((outer, inner)) => {
+    outer.sides().all(side => side.side(inner.corners[0]) <= 0)
+  })
+
+  expect one.touches(other) == (do_sides_meet or is_inside)
+}

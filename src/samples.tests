@@ -1,6 +1,6 @@
 // Short ways to describe walls and fires in tests. Lengths are in millimeters.
 import ./plan { Outline, Point, Segment, point }
-import ./site { Material, Part, Rectangle, Span, Stack, Wall }
+import ./site { Goods, Material, Part, Rectangle, Span, Stack, Wall }
 
 pub const brick = Material { name: "brick", limit: 30.0 }
 pub const glass = Material { name: "glass", limit: 10.0 }
@@ -24,6 +24,10 @@ pub fn stack(x: Int, y: Int, size: Int, flame_height: Int) -> Stack {
   corners = [point(x, y), point(x + size, y), point(x + size, y + size), point(x, y + size)]
   outline = Outline.of(corners) else panic("a square is convex")
   Stack { name: "stack", outline, heights: span(0, flame_height), power: 100.0 }
+}
+
+pub fn with_goods(bare: Stack, limit: F64, height: Int) -> Stack {
+  Stack { ..bare, goods: Goods { material: Material { name: "goods", limit }, height } }
 }
 
 // The move that goes this far in a direction, in whole centimeters.
