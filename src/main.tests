@@ -207,10 +207,9 @@ const slanted = `
   }
   `
 
-fn expect_findings(site: Str, findings: Str) {
+fn expect_findings(site: Str, findings: Str, exit_code: u8 = 1) {
   with_tool(() => {
-    expect run_command("- --no-maps", input: site)
-      == CommandResult { exit_code: 1, stdout: findings }
+    expect run_command("- --no-maps", input: site) == CommandResult { exit_code, stdout: findings }
   })
 }
 
@@ -390,4 +389,99 @@ test "a suggested position can be entered, even at the edge of the map" with sce
     ran = run_command("-", input: moved)
     expect (ran.exit_code, ran.stderr) == (0, "")
   })
+}
+
+const skip = `
+  {
+    "materials": {"brick": 50, "timber": 12.6}, "spacing": 1,
+    "walls": [
+      {"name": "Front", "left": [0, 0], "right": [30, 0], "facing": "south", "height": 6,
+       "material": "brick"}
+    ],
+    "stacks": [
+      {"name": "Far", "corners": [[18.5, -23], [21.5, -23], [21.5, -20], [18.5, -20]],
+       "flame_height": 4, "power": 100, "material": "timber", "height": 3},
+      {"name": "Skip", "corners": [[6, -23], [9, -23], [9, -20], [6, -20]], "flame_height": 4,
+       "power": 100},
+      {"name": "Left", "corners": [[10, -23], [13, -23], [13, -20], [10, -20]], "flame_height": 4,
+       "power": 100, "material": "timber", "height": 3},
+      {"name": "Behind", "corners": [[10, -27], [13, -27], [13, -24], [10, -24]],
+       "flame_height": 4, "power": 100, "material": "timber", "height": 3}
+    ]
+  }
+  `
+
+test "each round of a fire gets a line, and spreading alone isn't a failure" with scenarios {
+  expected = """
+    If Far burns:
+      Front passes, with up to 1.0 kW/m².
+
+    If Skip burns:
+      It spreads to Left, Behind.
+      Then it spreads to Far.
+      Front passes, with up to 3.5 kW/m².
+
+    If Left burns:
+      It spreads to Behind.
+      Then it spreads to Far.
+      Front passes, with up to 2.6 kW/m².
+
+    If Behind burns:
+      It spreads to Left.
+      Then it spreads to Far.
+      Front passes, with up to 2.6 kW/m².
+
+    Fires that would overheat a wall: 0 of 4
+
+    """
+  expect_findings(skip, expected, exit_code: 0)
+}
+
+const drums = `
+  {
+    "materials": {"brick": 50, "steel": 120}, "spacing": 1,
+    "walls": [
+      {"name": "Front", "left": [0, 0], "right": [30, 0], "facing": "south", "height": 6,
+       "material": "brick"}
+    ],
+    "stacks": [
+      {"name": "Drums", "corners": [[5, -15], [8, -15], [8, -12], [5, -12]], "flame_height": 4,
+       "power": 100, "material": "steel", "height": 3},
+      {"name": "Cages", "corners": [[7.98, -15], [10.98, -15], [10.98, -12], [7.98, -12]],
+       "flame_height": 4, "power": 100, "material": "steel", "height": 3},
+      {"name": "Bins", "corners": [[11.5, -15], [14.5, -15], [14.5, -12], [11.5, -12]],
+       "flame_height": 4, "power": 100, "material": "steel", "height": 3}
+    ]
+  }
+  `
+
+test "a stack that overlaps a burning one catches, whatever it tolerates" with scenarios {
+  expected = """
+    If Drums burns:
+      It spreads to Cages.
+      Front passes, with up to 5.1 kW/m².
+
+    If Cages burns:
+      It spreads to Drums.
+      Front passes, with up to 5.1 kW/m².
+
+    If Bins burns:
+      Front passes, with up to 2.6 kW/m².
+
+    Fires that would overheat a wall: 0 of 3
+
+    """
+  expect_findings(drums, expected, exit_code: 0)
+}
+
+test "a stack with half of its goods, or goods over its flames, is refused" with scenarios {
+  expect_refusal(
+    cornered.replace(`"power"`, `"material": "glass", "power"`),
+    `stack "Pallets": it needs both a material and a height`,
+  )
+
+  expect_refusal(
+    cornered.replace(`"power"`, `"material": "glass", "height": 3.001, "power"`),
+    `stack "Pallets": it's higher than its flames`,
+  )
 }

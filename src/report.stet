@@ -16,6 +16,11 @@ pub fn write<E>(survey: Survey, add: fn([u8]) fails E) {
 
 fn finding_text(survey: Survey, finding: Finding) -> Text {
   var out = "If {finding.fire.name()} burns:\n"
+  for i, round in finding.spread.rounds {
+    names = round.map(stack => survey.findings[stack].fire.name()).join(", ")
+    out.add("  {if i == 0 { "It" } else { "Then it" }} spreads to {names}.\n")
+  }
+
   for i, grid in survey.grids {
     if finding.harm_to(i) is some(harm) {
       add_harm(edit out, grid.wall.name, harm)

@@ -1,4 +1,4 @@
-// Sets each fire, one at a time, against every wall.
+// Sets each fire, with all that it spreads to, against every wall.
 part survey_rules
 
 import parallel
@@ -11,6 +11,7 @@ import ./plan { Outline, Point, Segment }
 import ./room { Room, goes_no_farther_behind }
 import ./separation { Separation }
 import ./site { Fire, Rectangle, Site }
+import ./spread { Spread, Yard }
 import ./view { is_all_behind }
 
 // What a fire does to the wall with this index, which is vulnerable to it.
@@ -19,11 +20,12 @@ pub data Harm { wall: Size, weaknesses: List<Weakness>, separation: Separation }
 pub type Advice = move(offset: Point, to: Outline) | no_position(within: Int)
 
 pub data Finding {
-  fire: Fire,
-  rectangles: List<Rectangle>,
-  peaks: List<F32>,   // what `exposure.peak` gives for each wall
-  harms: List<Harm>,  // in the walls' order
-  advice: Advice?,    // only for a stack that overheats a wall
+  fire: Fire,  // where it starts
+  spread: Spread,
+  rectangles: List<Rectangle>,  // of all that ends up burning
+  peaks: List<F32>,             // what `exposure.peak` gives for each wall
+  harms: List<Harm>,            // in the walls' order
+  advice: Advice?,              // only for a stack that overheats a wall
 }
 
 pub fn Finding.is_safe(self) -> Bool { @harms.is_empty() }
@@ -49,9 +51,10 @@ pub fn Survey.of(site: Site) -> Survey {
   claim are_kept_apart(result.findings, site.aisle)
 
   grids = parallel.map(site.walls, wall => Grid(wall, site.spacing))
-  (fires, barriers) = (site.fires(), site.barrier_lines())
+  (yard, barriers) = (Yard.of(site), site.barrier_lines())
+  (fires, spreads) = (yard.fires, yard.spreads())
   var findings = parallel.filled_by(fires.size, i => {
-    finding = assess(fires[i], grids, site.max_move)
+    finding = assess(yard, i, spreads[i], grids, site.max_move)
     Finding { ..finding, advice: advise(site, i, grids, barriers, finding.harms, []) }
   })
 
@@ -91,10 +94,11 @@ fn keep_apart(edit findings: [Finding], site: Site, grids: [Grid], barriers: [Se
   }
 }
 
-fn assess(fire: Fire, grids: [Grid], max_move: Int) -> Finding {
-  claim result.is_about(fire) and result.judges(grids, max_move) and result.has_true_peaks(grids)
+fn assess(yard: Yard, start: Size, spread: Spread, grids: [Grid], max_move: Int) -> Finding {
+  claim result.is_about(yard.fires[start])
+  claim result.judges(grids, max_move) and result.has_true_peaks(grids)
 
-  rectangles = fire.rectangles()
+  rectangles = yard.rectangles(spread.burning)
   var peaks = List<F32>(), harms = List<Harm>()
   peaks.reserve(grids.size)
   for wall in 0..grids.size {
@@ -111,7 +115,7 @@ fn assess(fire: Fire, grids: [Grid], max_move: Int) -> Finding {
     if take found is some(harm) { harms.push(harm) }
   }
 
-  Finding { fire, rectangles, peaks, harms, advice: none }
+  Finding { fire: yard.fires[start], spread, rectangles, peaks, harms, advice: none }
 }
 
 // Returns the wall's peak, and its harm unless it passes.

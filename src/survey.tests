@@ -5,6 +5,7 @@ import ./plan { point }
 import ./report { heat_text }
 import ./samples { glow, segment, span, stack, wall, window }
 import ./site_file
+import ./slow_spread { any_yard }
 import ./site { Barrier, Building, Stack, Wall }
 
 // An L of walls, with stacks at random in the fenced yard in front of them.
@@ -170,8 +171,10 @@ const gable = `
 test "real sites have the findings and the pictures that full maps give" {
   set_time_limit(120s)
   site = site_file.parse(each(depot.utf8() else "", gable))
-  found = Survey.of(site)
-  frame = Frame { width: 220, height: 70 }
+  expect_full_maps(Survey.of(site), Frame { width: 220, height: 70 })
+}
+
+fn expect_full_maps(found: Survey, frame: Frame) {
   for i, grid in found.grids {
     for finding in found.findings {
       expect (finding.harm_to(i).map(harm => copy harm.weaknesses) else [])
@@ -247,4 +250,17 @@ test "at any angle, a rectangle that's against a wall heats all that it covers" 
   }
 
   expect not Survey.of(site).is_safe()
+}
+
+test "a wall's findings and its map are those of all that ends up burning" (seed: u64) {
+  site = any_yard(seed)
+  found = Survey.of(site)
+  for finding in found.findings {
+    burning = slow_spread.burning(finding.fire, site.stacks, site.spacing)
+    expected = burning.flat_map(fire => fire.rectangles())
+    expect finding.rectangles.size == expected.size
+    expect expected.all(each => finding.rectangles.has(each))
+  }
+
+  expect_full_maps(found, Frame { width: 12, height: 4 })
 }
