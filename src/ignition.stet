@@ -1,7 +1,7 @@
 // Whether what's burning sets one stack alight.
 import ./exposure
 import ./grid { Grid }
-import ./plan { Outline }
+import ./plan { Outline, Point }
 import ./site { Fire, Rectangle, Stack }
 
 // Some stacks and buildings that burn at once. `outlines` are those of the stacks.
@@ -20,16 +20,42 @@ pub fn Flames.of(fires: [Fire], burning: [Size]) -> Flames {
   Flames { outlines, rectangles: rectangles.sorted_by(glow => glow.power) }
 }
 
-// A stack, with the sample points on the sides of any goods that it has.
-pub type Fuel { pub readonly stack: Stack, pub readonly faces: List<Grid> }
+// A stack, with the sample points on the sides of any goods that it has, and its own flames.
+pub type Fuel {
+  pub readonly stack: Stack,
+  pub readonly faces: List<Grid>,
+  pub readonly flames: Flames,
+  spacing: Int,
+}
 
 pub fn Fuel.new(stack: Stack, spacing: Int) -> Fuel {
-  Fuel { stack, faces: stack.faces().map(face => Grid(face, spacing)) }
+  Fuel {
+    stack,
+    faces: stack.faces().map(face => Grid(face, spacing)),
+    flames: Flames { outlines: [stack.outline], rectangles: stack.rectangles() },
+    spacing,
+  }
 }
+
+pub fn Fuel.moved(self, offset: Point) -> Fuel { Fuel(@stack.moved(offset), @spacing) }
 
 pub fn Fuel.catches(self, flames: Flames) -> Bool {
   if @stack.goods is none { return false }
 
   flames.outlines.any(other => @stack.outline.touches(other))
     or not exposure.passes(@faces, flames.rectangles)
+}
+
+// The stacks that a moved one mustn't light, and the fires that mustn't light it.
+pub data Neighbors { stacks: List<read Fuel> = [], fires: List<Flames> = [] }
+
+pub fn Neighbors.allow(self, moved: Fuel) -> Bool {
+  not @stacks.any(other => other.catches(moved.flames))
+    and not @fires.any(flames => moved.catches(flames))
+}
+
+// Whether they'd refuse a stack with this outline, whatever the heat.
+pub fn Neighbors.touch(self, outline: Outline) -> Bool {
+  @stacks.any(other => outline.touches(other.stack.outline))
+    or @fires.any(flames => flames.outlines.any(other => outline.touches(other)))
 }

@@ -1,11 +1,11 @@
-// Finds the shortest move that makes a stack safe for every wall.
+// Finds the shortest move that makes a stack safe for every wall, and for its neighbors.
 import math { tau }
 import ./exposure
 import ./grid { Grid }
-import ./plan { Point, Segment, point }
-import ./probe { Probe, batch, step }
-import ./room { Room, goes_no_farther_behind }
-import ./site { Stack }
+import ./ignition { Fuel, Neighbors }
+import ./plan { Outline, Point, Segment, point }
+import ./probe { Outcome, Probe, batch, step }
+import ./room { Access, Room, goes_no_farther_behind }
 
 const compass_points = 16
 
@@ -13,36 +13,43 @@ const compass_points = 16
 const first_reach = 8 * batch
 
 // The search's witnesses and its narrowed room aren't trusted: its answer is checked afresh,
-// against every wall and the whole room.
-pub fn suggest(stack: Stack, grids: [Grid], room: Room) -> Point? {
-  claim if result is some(offset) { exposure.passes(grids, stack.moved(offset).rectangles()) }
+// against every wall, the whole room and all of the neighbors.
+pub fn suggest(fuel: Fuel, grids: [Grid], room: Room, neighbors: Neighbors) -> Point? {
+  claim if result is some(offset) {
+    exposure.passes(grids, fuel.stack.moved(offset).rectangles())
+  }
 
   // The position passes at every sampled point of every wall.
-  claim if result is some(offset) { exposure.passes_all(grids, stack.moved(offset).rectangles()) }
+  claim if result is some(offset) {
+    exposure.passes_all(grids, fuel.stack.moved(offset).rectangles())
+  }
 
   claim if result is some(offset) {
     every barrier in room.barriers {
-      not stack.outline.runs_into(barrier, offset) and stack.outline.misses(barrier, offset)
+      not fuel.stack.outline.runs_into(barrier, offset)
+        and fuel.stack.outline.misses(barrier, offset)
     }
   }
 
   claim if result is some(offset) {
-    every other in room.taken { stack.outline.moved(offset).is_clear_of(other, room.aisle) }
+    every other in room.taken {
+      fuel.stack.outline.moved(offset).is_clear_of(other, room.aisle)
+    }
   }
 
   claim if result is some(offset) {
-    every wall in room.overheated { goes_no_farther_behind(wall, stack.outline, offset) }
+    every wall in room.overheated { goes_no_farther_behind(wall, fuel.stack.outline, offset) }
   }
 
-  offset = try search(stack, grids, room)
-  passes = exposure.passes(grids, stack.moved(offset).rectangles())
-  if passes and room.allows(stack.outline, offset) { offset } else { none }
+  offset = try search(fuel, grids, room, neighbors)
+  is_safe = exposure.passes(grids, fuel.stack.moved(offset).rectangles())
+    and neighbors.allow(fuel.moved(offset))
+  if is_safe and room.allows(fuel.stack.outline, offset) { offset } else { none }
 }
 
-fn search(stack: Stack, grids: [Grid], room: Room) -> Point? {
-  ways = directions(room.overheated)
-  rectangles = stack.rectangles()
-  var trial = Probe(grids, rectangles, room.max_move), is_open = ways.map(_ => true)
+fn search(fuel: Fuel, grids: [Grid], room: Room, neighbors: Neighbors) -> Point? {
+  (stack, ways) = (fuel.stack, directions(room.overheated))
+  var trial = Trial(fuel, grids, neighbors, room.max_move), is_open = ways.map(_ => true)
   var near = room.near(stack.outline, first_reach)
   for first in step..=room.max_move by batch {
     var last = min(first + batch - step, room.max_move), found: Point? = none
@@ -62,6 +69,71 @@ fn search(stack: Stack, grids: [Grid], room: Room) -> Point? {
   }
 
   none
+}
+
+// A probe of the heat between the stack and a neighbor. If the stack is the one that's heated, it
+// stays put, and the fire is moved the opposite way.
+data NeighborProbe { probe: Probe, is_reversed: Bool }
+
+// All that a position has to pass. Of the `others`, the one that last refused one comes first.
+type Trial {
+  outline: read Outline,
+  neighbors: read Neighbors,
+  walls: Probe,
+  others: List<NeighborProbe>,
+}
+
+fn Trial.new(fuel: Fuel, grids: [Grid], neighbors: Neighbors, reach: Int) -> Trial {
+  own = fuel.flames.rectangles
+  var others = List<NeighborProbe>()
+  for other in neighbors.stacks {
+    others.push(NeighborProbe { probe: Probe(other.faces, own, reach), is_reversed: false })
+  }
+
+  for flames in neighbors.fires {
+    others.push(NeighborProbe {
+      probe: Probe(fuel.faces, flames.rectangles, reach),
+      is_reversed: true,
+    })
+  }
+
+  Trial { outline: fuel.stack.outline, neighbors, walls: Probe(grids, own, reach), others }
+}
+
+// Finds the first step from `first` to `last` that `access` allows and that every probe passes.
+fn Trial.first_pass(
+  edit self,
+  direction: Point,
+  first: Int,
+  last: Int,
+  access: fn(Point) -> Access,
+) -> Outcome {
+  var from = first
+  while from <= last {
+    outcome = @walls.first_pass(direction, from, last, access)
+    :passes(distance, offset) = outcome else return outcome
+    from = @next_hope(direction, distance, last) else return :none_yet
+    if from > distance { continue }
+    if not @neighbors.touch(@outline.moved(offset)) { return outcome }
+    from += step
+  }
+
+  :none_yet
+}
+
+// Returns `first` if all of the others pass it, or else the next step that one that doesn't would.
+fn Trial.next_hope(edit self, direction: Point, first: Int, last: Int) -> Int? {
+  for i in 0..@others.size {
+    way = if @others[i].is_reversed { point(0, 0).minus(direction) } else { direction }
+    outcome = @others[i].probe.first_pass(way, first, last, _ => :allowed)
+    next = if outcome is :passes(distance, _) { distance } else { none }
+    if next != first {
+      @others.swap(0, i)
+      return next
+    }
+  }
+
+  first
 }
 
 // In order of preference: straight out from the walls, along them, and then around the compass.

@@ -1,8 +1,10 @@
 import random
 import ./full_maps
-import ./plan { Outline }
-import ./samples { glass, offset_toward, segment, stack, wall }
+import ./ignition { Flames }
+import ./samples { glass, offset_toward, segment, stack, wall, with_goods }
 import ./scenes { any_stack, any_wall, place }
+import ./site { Fire, Stack }
+import ./slow_spread { any_yard }
 
 // It faces south, and a 4 m stack has to be 6.8 m from it.
 const front = Segment { left: Point { x: 0, y: 0 }, right: Point { x: 40_000, y: 0 } }
@@ -16,7 +18,11 @@ fn move(moving: Stack, walls: [Segment], fences: [Segment] = [], taken: [Outline
     max_move: 15_000,
   }
 
-  suggest(moving, walls.map(line => Grid(wall(line, 4000, glass), 1000)), room)
+  suggest_alone(moving, walls.map(line => Grid(wall(line, 4000, glass), 1000)), room)
+}
+
+fn suggest_alone(moving: Stack, grids: [Grid], room: Room) -> Point? {
+  suggest(Fuel(moving, 1000), grids, room, Neighbors {})
 }
 
 fn pallets() -> Stack { stack(18_000, -4000, 4000, 4000) }
@@ -73,7 +79,8 @@ test "a stack in a slanted alley is moved out along it" {
   }
 
   grids = [one, other].map(line => Grid(wall(line, 4000, glass), 1000))
-  offset = suggest(stack(5000, -3000, 3000, 4000), grids, room) else panic("both ends are open")
+  offset =
+    suggest_alone(stack(5000, -3000, 3000, 4000), grids, room) else panic("both ends are open")
   expect F64(offset.dot(one.direction())).abs() > 0.9 * offset.length() * one.length()
 }
 
@@ -84,7 +91,7 @@ test "the search finds what trying every move in full would" (x: Place, y: Place
   grids = lines.map(line => Grid(wall(line, 1000, glass), 1000))
   moving = stack(x * 300, y * 100 - 1800, 1000, 2000)
   room = Room { barriers: [], overheated: [lines[0]], taken: [], aisle: 0, max_move: 1200 }
-  expect suggest(moving, grids, room) == first_safe_move(moving, grids, room)
+  expect suggest_alone(moving, grids, room) == first_safe_move(moving, grids, room)
 }
 
 test "it does so among fences, other stacks and walls at any angle" (seed: u64) {
@@ -106,15 +113,72 @@ test "it does so among fences, other stacks and walls at any angle" (seed: u64) 
     max_move: 2050,
   }
 
-  expect suggest(moving, grids, room) == first_safe_move(moving, grids, room)
+  expect suggest_alone(moving, grids, room) == first_safe_move(moving, grids, room)
 }
 
-fn first_safe_move(moving: Stack, grids: [Grid], room: Room) -> Point? {
+// `is_cool` says whether the stack and its neighbors leave each other unlit.
+fn first_move(moving: Stack, grids: [Grid], room: Room, is_cool: fn(Stack) -> Bool) -> Point? {
   every_move = List
     .filled_by(room.max_move / step, i => (i + 1) * step)
     .flat_map(distance => directions(room.overheated).map(way => offset_toward(way, distance)))
   every_move.first_where(offset => {
     room.allows(moving.outline, offset)
       and grids.all(grid => full_maps.passes(grid, moving.moved(offset).rectangles()))
+      and is_cool(moving.moved(offset))
   })
+}
+
+fn first_safe_move(moving: Stack, grids: [Grid], room: Room) -> Point? {
+  first_move(moving, grids, room, _ => true)
+}
+
+test "it does so where the stack mustn't light the others, or be lit by them" (seed: u64) {
+  site = any_yard(seed)
+  (moving, others) = (site.stacks[0], site.stacks[1..])
+  (fuels, fires) = (others.map(other => Fuel(other, 1000)), site.fires())
+  groups: List<List<Size>> = if moving.goods is none { [] } else { [[1, 2], [3, 5], [4]] }
+  var neighbors = Neighbors { fires: groups.map(group => Flames.of(fires, group)) }
+  for fuel in fuels {
+    if fuel.stack.goods is not none { neighbors.stacks.push(fuel) }
+  }
+
+  grids = site.walls.map(each => Grid(each, 1000))
+  room = Room {
+    barriers: site.barrier_lines(),
+    overheated: [site.walls[0].line],
+    taken: others.map(other => other.outline),
+    aisle: site.aisle,
+    max_move: site.max_move,
+  }
+
+  expect suggest(Fuel(moving, 1000), grids, room, neighbors)
+    == first_move(moving, grids, room, to => {
+      not others.any(other => slow_spread.catches(other, [Fire.stack(to)], 1000))
+        and not groups.any(group => slow_spread.catches(to, group.map(i => copy fires[i]), 1000))
+    })
+}
+
+test "with no aisle, a stack may touch another only if neither would catch" {
+  other = stack(18_000, -14_800, 4000, 4000)
+  room = Room {
+    barriers: [front],
+    overheated: [front],
+    taken: [other.outline],
+    aisle: 0,
+    max_move: 15_000,
+  }
+
+  grids = [Grid(wall(front, 4000, glass), 1000)]
+  expect suggest_alone(pallets(), grids, room) == point(0, -6800)
+
+  steel = Fuel(with_goods(other, 1000.0, 1000), 1000)
+  moving = Fuel(with_goods(pallets(), 1000.0, 1000), 1000)
+  neighbors = if each(true, false) {
+    Neighbors { stacks: [steel] }
+  } else {
+    Neighbors { fires: [steel.flames] }
+  }
+
+  offset = suggest(moving, grids, room, neighbors) else panic("the yard is open")
+  expect moving.stack.outline.moved(offset).is_clear_of(other.outline, 1)
 }

@@ -5,6 +5,7 @@ import parallel
 import ./assumptions { bounds_hold }
 import ./exposure { Weakness, is_near_peak, names_the_unsafe, passes_all, wall_passes, weaknesses }
 import ./grid { Grid }
+import ./ignition { Fuel, Neighbors }
 import ./moves
 import ./picture { Frame, Lighting, Picture }
 import ./plan { Outline, Point, Segment }
@@ -175,7 +176,8 @@ fn advise(
     max_move: site.max_move,
   }
 
-  offset = moves.suggest(stack, grids, room) else return :no_position(site.max_move)
+  offset = moves.suggest(Fuel(stack, site.spacing), grids, room, Neighbors {})
+    else return :no_position(site.max_move)
   :move(offset, stack.outline.moved(offset))
 }
 
