@@ -59,3 +59,8 @@ pub fn Neighbors.touch(self, outline: Outline) -> Bool {
   @stacks.any(other => outline.touches(other.stack.outline))
     or @fires.any(flames => flames.outlines.any(other => outline.touches(other)))
 }
+
+// Whether neither of the two would light the other.
+pub fn Fuel.spares(self, other: Fuel) -> Bool {
+  not @catches(other.flames) and not other.catches(@flames)
+}

@@ -485,3 +485,172 @@ test "a stack with half of its goods, or goods over its flames, is refused" with
     `stack "Pallets": it's higher than its flames`,
   )
 }
+
+const row_of_three = `
+  {
+    "materials": {"timber": 12.6, "panel": 15}, "spacing": 1, "max_move": 30,
+    "walls": [
+      {"name": "Front", "left": [0, 0], "right": [30, 0], "facing": "south", "height": 6,
+       "material": "panel"}
+    ],
+    "stacks": [
+      {"name": "West", "corners": [[8.5, -11], [12.5, -11], [12.5, -7], [8.5, -7]],
+       "flame_height": 6, "power": 100, "material": "timber", "height": 3},
+      {"name": "Middle", "corners": [[13, -11], [17, -11], [17, -7], [13, -7]], "flame_height": 6,
+       "power": 100, "material": "timber", "height": 3},
+      {"name": "East", "corners": [[17.5, -11], [21.5, -11], [21.5, -7], [17.5, -7]],
+       "flame_height": 6, "power": 100, "material": "timber", "height": 3}
+    ]
+  }
+  `
+
+test "stacks that pass alone are judged together, and each is moved" with scenarios {
+  expected = """
+    If West burns:
+      It spreads to Middle, East.
+      Front is VULNERABLE:
+        (the wall itself)  panel  32.6 kW/m²  limit 15  at 15 m along, 3 m up
+        The separation is 7 m. It needs 11.6 m, with the fire 4.6 m south of where it is.
+      MOVE it 8.5 m west. Rechecked there, every sampled point passes.
+        Its corners would be [[0, -11], [4, -11], [4, -7], [0, -7]]
+
+    If Middle burns:
+      It spreads to West, East.
+      Front is VULNERABLE:
+        (the wall itself)  panel  32.6 kW/m²  limit 15  at 15 m along, 3 m up
+        The separation is 7 m. It needs 11.6 m, with the fire 4.6 m south of where it is.
+      MOVE it 13.8 m south. Rechecked there, every sampled point passes.
+        Its corners would be [[13, -24.8], [17, -24.8], [17, -20.8], [13, -20.8]]
+
+    If East burns:
+      It spreads to West, Middle.
+      Front is VULNERABLE:
+        (the wall itself)  panel  32.6 kW/m²  limit 15  at 15 m along, 3 m up
+        The separation is 7 m. It needs 11.6 m, with the fire 4.6 m south of where it is.
+      MOVE it 8.5 m east. Rechecked there, every sampled point passes.
+        Its corners would be [[26, -11], [30, -11], [30, -7], [26, -7]]
+
+    Fires that would overheat a wall: 3 of 3
+
+    """
+  expect_findings(row_of_three, expected)
+}
+
+const joinery_yard = `
+  {
+    "materials": {"brick": 50, "glass": 10, "timber": 12.6}, "spacing": 1, "max_move": 30,
+    "walls": [
+      {"name": "Front", "left": [0, 0], "right": [30, 0], "facing": "south", "height": 6,
+       "material": "brick", "parts": [
+        {"name": "Window", "along": 11, "sill": 1, "width": 2, "height": 1.5, "material": "glass"}
+      ]}
+    ],
+    "stacks": [
+      {"name": "Pallets", "corners": [[10, -11], [14, -11], [14, -8], [10, -8]], "flame_height": 5,
+       "power": 100, "material": "timber", "height": 3}
+    ],
+    "buildings": [
+      {"name": "Joinery", "rectangles": [
+        {"left": [15, -17], "right": [7, -17], "facing": "north", "height": 4, "power": 168}
+      ]}
+    ]
+  }
+  `
+
+test "a stack that would carry a building's fire to a wall is moved" with scenarios {
+  expected = """
+    If Pallets burns:
+      Front passes, with up to 9.0 kW/m².
+      It would catch if Joinery burns, and that fire overheats a wall.
+      MOVE it 2.6 m north and 6.28 m east. Rechecked there, every sampled point passes.
+        Its corners would be [[16.28, -8.4], [20.28, -8.4], [20.28, -5.4], [16.28, -5.4]]
+
+    If Joinery burns:
+      It spreads to Pallets.
+      Front is VULNERABLE:
+        Window  glass  14.6 kW/m²  limit 10  at 12 m along, 2.5 m up
+        The separation is 8 m. It needs 10.4 m, with the fire 2.4 m south of where it is.
+
+    Fires that would overheat a wall: 1 of 2
+
+    """
+  expect_findings(joinery_yard, expected)
+}
+
+const crates = `
+  {
+    "materials": {"brick": 50, "glass": 10, "timber": 12.6}, "spacing": 1, "max_move": 30,
+    "walls": [
+      {"name": "Front", "left": [0, 0], "right": [30, 0], "facing": "south", "height": 6,
+       "material": "brick", "parts": [
+        {"name": "Window", "along": 11, "sill": 1, "width": 2, "height": 1.5, "material": "glass"}
+      ]}
+    ],
+    "stacks": [
+      {"name": "Pallets", "corners": [[10.4, -5], [13.4, -5], [13.4, -2], [10.4, -2]],
+       "flame_height": 5, "power": 100},
+      {"name": "Crates", "corners": [[9, -16], [13, -16], [13, -13], [9, -13]], "flame_height": 4,
+       "power": 100, "material": "timber", "height": 3}
+    ]
+  }
+  `
+
+test "a stack isn't sent to where it would light another" with scenarios {
+  expected = """
+    If Pallets burns:
+      Front is VULNERABLE:
+        Window             glass  51.7 kW/m²  limit 10  at 12 m along, 2.5 m up
+        (the wall itself)  brick  51.7 kW/m²  limit 50  at 12 m along, 2.5 m up
+        The separation is 2 m. It needs 6.5 m, with the fire 4.5 m south of where it is.
+      MOVE it 2.3 m south and 5.54 m west. Rechecked there, every sampled point passes.
+        Its corners would be [[4.86, -7.3], [7.86, -7.3], [7.86, -4.3], [4.86, -4.3]]
+
+    If Crates burns:
+      Front passes, with up to 2.9 kW/m².
+
+    Fires that would overheat a wall: 1 of 2
+
+    """
+  expect_findings(crates, expected)
+}
+
+const small_yard = `
+  {
+    "materials": {"timber": 12.6, "panel": 15}, "spacing": 1, "max_move": 20,
+    "walls": [
+      {"name": "Front", "left": [0, 0], "right": [16, 0], "facing": "south", "height": 6,
+       "material": "panel"}
+    ],
+    "stacks": [
+      {"name": "Pallets", "corners": [[3, -10], [7, -10], [7, -7], [3, -7]], "flame_height": 6,
+       "power": 100, "material": "timber", "height": 3},
+      {"name": "Crates", "corners": [[8, -10], [11, -10], [11, -7], [8, -7]], "flame_height": 6,
+       "power": 100, "material": "timber", "height": 3}
+    ],
+    "fences": [
+      {"name": "Yard", "posts": [[0, 0], [0, -11], [14, -11], [14, 0]]}
+    ]
+  }
+  `
+
+test "stacks that can't be parted get no position" with scenarios {
+  expected = """
+    If Pallets burns:
+      It spreads to Crates.
+      Front is VULNERABLE:
+        (the wall itself)  panel  21.3 kW/m²  limit 15  at 6 m along, 3 m up
+        The separation is 7 m. It needs 8.8 m, with the fire 1.8 m south of where it is.
+      NO POSITION was found within 20 m that's free and passes.
+
+    If Crates burns:
+      It spreads to Pallets.
+      Front is VULNERABLE:
+        (the wall itself)  panel  21.3 kW/m²  limit 15  at 6 m along, 3 m up
+        The separation is 7 m. It needs 8.8 m, with the fire 1.8 m south of where it is.
+      NO POSITION was found within 20 m that's free and passes.
+
+    Fires that would overheat a wall: 2 of 2
+
+    """
+  expect_findings(small_yard, expected)
+}

@@ -9,12 +9,16 @@ import ./survey { Advice, Finding, Harm, Survey }
 
 // Passes the report to `add` a fire at a time.
 pub fn write<E>(survey: Survey, add: fn([u8]) fails E) {
-  for text in parallel.map(survey.findings, finding => finding_text(survey, finding)) { add(text) }
+  for text in parallel.filled_by(survey.findings.size, fire => finding_text(survey, fire)) {
+    add(text)
+  }
+
   unsafe = survey.findings.count(finding => not finding.is_safe())
   add("Fires that would overheat a wall: {unsafe} of {survey.findings.size}\n")
 }
 
-fn finding_text(survey: Survey, finding: Finding) -> Text {
+fn finding_text(survey: Survey, fire: Size) -> Text {
+  finding = survey.findings[fire]
   var out = "If {finding.fire.name()} burns:\n"
   for i, round in finding.spread.rounds {
     names = round.map(stack => survey.findings[stack].fire.name()).join(", ")
@@ -29,7 +33,15 @@ fn finding_text(survey: Survey, finding: Finding) -> Text {
     }
   }
 
-  if finding.advice is some(advice) { add_advice(edit out, advice) }
+  if finding.advice is some(advice) {
+    if finding.is_safe() {
+      cause = survey.first_harmful_fire(fire) else panic("only such a fire leads to advice")
+      out.add("  It would catch if {cause.fire.name()} burns, and that fire overheats a wall.\n")
+    }
+
+    add_advice(edit out, advice)
+  }
+
   out.add("\n")
   out
 }

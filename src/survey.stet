@@ -5,7 +5,7 @@ import parallel
 import ./assumptions { bounds_hold }
 import ./exposure { Weakness, is_near_peak, names_the_unsafe, passes_all, wall_passes, weaknesses }
 import ./grid { Grid }
-import ./ignition { Fuel, Neighbors }
+import ./ignition { Fuel }
 import ./moves
 import ./picture { Frame, Lighting, Picture }
 import ./plan { Outline, Point, Segment }
@@ -26,7 +26,7 @@ pub data Finding {
   rectangles: List<Rectangle>,  // of all that ends up burning
   peaks: List<F32>,             // what `exposure.peak` gives for each wall
   harms: List<Harm>,            // in the walls' order
-  advice: Advice?,              // only for a stack that overheats a wall
+  advice: Advice?,              // only for a stack that burns in any fire that overheats a wall
 }
 
 pub fn Finding.is_safe(self) -> Bool { @harms.is_empty() }
@@ -52,23 +52,42 @@ pub fn Survey.of(site: Site) -> Survey {
   claim are_kept_apart(result.findings, site.aisle)
 
   grids = parallel.map(site.walls, wall => Grid(wall, site.spacing))
-  (yard, barriers) = (Yard.of(site), site.barrier_lines())
-  (fires, spreads) = (yard.fires, yard.spreads())
-  var findings = parallel.filled_by(fires.size, i => {
-    finding = assess(yard, i, spreads[i], grids, site.max_move)
-    Finding { ..finding, advice: advise(site, i, grids, barriers, finding.harms, []) }
+  yard = Yard.of(site)
+  spreads = yard.spreads()
+  var findings =
+    parallel.filled_by(spreads.size, i => { assess(yard, i, spreads[i], grids, site.max_move) })
+
+  (barriers, overheated) = (site.barrier_lines(), overheated_walls(findings))
+  findings.parallel_each((i, edit finding) => {
+    finding.advice = advise(site, yard, i, grids, barriers, overheated[i], [])
   })
 
-  prove every i, finding in findings { finding.is_about(fires[i]) }
-  prove every finding in findings { finding.judges(grids, site.max_move) }
-  prove every finding in findings { finding.has_true_peaks(grids) }
-  keep_apart(edit findings, site, grids, barriers)
+  keep_apart(edit findings, site, yard, grids, barriers, overheated)
   Survey { findings, grids }
+}
+
+// For each stack and building, the walls that any fire that it burns in overheats, in order.
+fn overheated_walls(findings: [Finding]) -> List<List<Size>> {
+  var walls = findings.map(_ => List<Size>())
+  for finding in findings {
+    for i in finding.spread.burning {
+      for harm in finding.harms { walls[i].push_unique(harm.wall) }
+    }
+  }
+
+  walls.map(each => each.sorted())
 }
 
 // Promising ground to an earlier stack only takes moves away. So a move that was found without
 // those promises is still the shortest, unless it breaks one.
-fn keep_apart(edit findings: [Finding], site: Site, grids: [Grid], barriers: [Segment]) {
+fn keep_apart(
+  edit findings: [Finding],
+  site: Site,
+  yard: Yard,
+  grids: [Grid],
+  barriers: [Segment],
+  overheated: [List<Size>],
+) {
   proved require site.is_fenced_by(barriers)
   proved require every i, finding in findings { finding.is_well_advised(site, grids, i) }
   claim every i, finding in findings {
@@ -77,21 +96,24 @@ fn keep_apart(edit findings: [Finding], site: Site, grids: [Grid], barriers: [Se
 
   claim are_kept_apart(findings, site.aisle)
 
-  var promised = List<Outline>()
+  var promised = List<Fuel>()
   for i in 0..findings.size {
     invariant are_kept_apart(findings[..i], site.aisle)
     invariant every j in 0..i {
       if findings[j].advice is some(:move(_, to)) {
-        any other in promised { identical(other, to) }
+        any other in promised { identical(other.stack.outline, to) }
       }
     }
 
-    if findings[i].advice is some(:move(_, to))
-        and not promised.all(other => to.is_clear_of(other, site.aisle)) {
-      findings[i].advice = advise(site, i, grids, barriers, findings[i].harms, promised)
+    some(:move(offset, to)) = findings[i].advice else continue
+    moved = yard.fuels[i].moved(offset)
+    if not promised.all(
+      other => to.is_clear_of(other.stack.outline, site.aisle) and moved.spares(other)
+    ) {
+      findings[i].advice = advise(site, yard, i, grids, barriers, overheated[i], promised)
     }
 
-    if findings[i].advice is some(:move(_, to)) { promised.push(to) }
+    if findings[i].advice is some(:move(final, _)) { promised.push(yard.fuels[i].moved(final)) }
   }
 }
 
@@ -142,21 +164,25 @@ fn assess_wall(grids: [Grid], wall: Size, rectangles: [Rectangle], max_move: Int
 // owner can follow any of the suggestions, in any order. The stacks come first among the fires.
 fn advise(
   site: Site,
+  yard: Yard,
   fire: Size,
   grids: [Grid],
   barriers: [Segment],
-  harms: [Harm],
-  promised: [Outline],
+  overheated: [Size],
+  promised: [Fuel],
 ) -> Advice? {
   proved require site.is_fenced_by(barriers)
-  claim (result is not none) == (fire < site.stacks.size and not harms.is_empty())
-  claim if result is some(:move(offset, to)) { is_good_move(site, grids, fire, harms, offset, to) }
+  claim (result is not none) == (fire < site.stacks.size and not overheated.is_empty())
+  claim if result is some(:move(offset, to)) {
+    is_good_move(site, grids, fire, overheated, offset, to)
+  }
+
   claim if result is some(:move(_, to)) {
-    every other in promised { is_apart(to, other, site.aisle) }
+    every other in promised { is_apart(to, other.stack.outline, site.aisle) }
   }
 
   stack = try site.stacks.get(fire)
-  if harms.is_empty() { return none }
+  if overheated.is_empty() { return none }
 
   var taken = List<read Outline>()
   for i, other in site.stacks {
@@ -167,16 +193,16 @@ fn advise(
     if i != fire { taken.push(other.outline) }
   }
 
-  for outline in promised { taken.push(outline) }
+  for other in promised { taken.push(other.stack.outline) }
   room = Room {
     barriers,
-    overheated: harms.map(harm => site.walls[harm.wall].line),
+    overheated: overheated.map(wall => site.walls[wall].line),
     taken,
     aisle: site.aisle,
     max_move: site.max_move,
   }
 
-  offset = moves.suggest(Fuel(stack, site.spacing), grids, room, Neighbors {})
+  offset = moves.suggest(yard.fuels[fire], grids, room, yard.neighbors(fire, promised))
     else return :no_position(site.max_move)
   :move(offset, stack.outline.moved(offset))
 }
@@ -185,6 +211,11 @@ pub fn Survey.is_safe(self) -> Bool {
   claim result == every finding in @findings { finding.harms.is_empty() }
 
   @findings.all(finding => finding.is_safe())
+}
+
+// The first fire that overheats a wall, of those that the stack with this index burns in.
+pub fn Survey.first_harmful_fire(self, stack: Size) -> read Finding? {
+  @findings.first_where(finding => not finding.is_safe() and finding.spread.burning.has(stack))
 }
 
 // The most that any one fire casts on the wall with this index, as closely as a report gives it.

@@ -70,7 +70,7 @@ spec fn is_good_move(
   site: Site,
   grids: [Grid],
   fire: Size,
-  harms: [Harm],
+  overheated: [Size],
   offset: Point,
   to: Outline,
 ) -> Bool {
@@ -86,8 +86,8 @@ spec fn is_good_move(
       every glow in building.rectangles { stack.outline.misses(glow.line, offset) }
     })
     and (every i, other in site.stacks { i == fire or is_apart(to, other.outline, site.aisle) })
-    and every harm in harms {
-      site.walls.get(harm.wall) is some(wall)
+    and every index in overheated {
+      site.walls.get(index) is some(wall)
         and goes_no_farther_behind(wall.line, stack.outline, offset)
     }
 }
@@ -98,7 +98,9 @@ spec fn is_apart(one: Outline, other: Outline, aisle: Int) -> Bool {
 }
 
 spec fn Finding.is_well_advised(self, site: Site, grids: [Grid], fire: Size) -> Bool {
-  if @advice is some(:move(offset, to)) { is_good_move(site, grids, fire, @harms, offset, to) }
+  if @advice is some(:move(offset, to)) {
+    is_good_move(site, grids, fire, @harms.map(harm => harm.wall), offset, to)
+  }
 }
 
 // No two stacks are sent to the same ground, or within an aisle of each other.
