@@ -1,0 +1,146 @@
+// The moves on sites where fires spread: against a slow model, and rules 12 and 13 of NOTES.md.
+import math { tau }
+import ./full_maps
+import ./grid { Grid }
+import ./plan { Point, Segment, point }
+import ./room { Room }
+import ./samples { offset_toward }
+import ./site { Fire, Site, Stack }
+import ./slow_spread { any_yard, catches }
+import ./survey { Survey }
+
+fn passes(grid: Grid, burning: [Fire]) -> Bool {
+  full_maps.passes(grid, burning.flat_map(fire => fire.rectangles()))
+}
+
+fn grids_of(site: Site) -> List<Grid> { site.walls.map(wall => Grid(wall, site.spacing)) }
+
+// All that burns in each fire.
+fn all_fires(site: Site) -> List<List<Fire>> {
+  site.fires().map(start => slow_spread.burning(start, site.stacks, site.spacing))
+}
+
+fn burns_in(stack: Stack, burning: [Fire]) -> Bool {
+  burning.any(fire => fire.name() == stack.name)
+}
+
+fn every_move(walls: [Segment], max_move: Int) -> List<Point> {
+  compass = List.filled_by(16, i => {
+    bearing = tau * F64(i) / 16.0
+    [east, north] = [bearing.sin(), bearing.cos()].map(leg => (leg * 1e9).round().to_int() else 0)
+      else panic("there are two")
+    point(east, north)
+  })
+
+  ways = walls.map(wall => wall.normal())
+    + walls.map(wall => wall.right.minus(wall.left))
+    + walls.map(wall => wall.left.minus(wall.right))
+    + compass
+  List
+    .filled_by(max_move / 100, i => 100 * (i + 1))
+    .flat_map(distance => ways.map(way => offset_toward(way, distance)))
+}
+
+type Verdict = stays | stuck | goes(Point)
+
+fn slow_verdicts(site: Site) -> List<Verdict> {
+  (grids, fires) = (grids_of(site), all_fires(site))
+  var verdicts = List<Verdict>(), sent = List<Stack>()
+  for stack in site.stacks {
+    overheated = grids
+      .filter(grid => fires.any(burning => burns_in(stack, burning) and not passes(grid, burning)))
+      .map(grid => grid.wall.line)
+    if overheated.is_empty() {
+      verdicts.push(:stays)
+    } else if slow_move(site, stack, overheated, sent) is some(offset) {
+      verdicts.push(:goes(offset))
+      sent.push(stack.moved(offset))
+    } else {
+      verdicts.push(:stuck)
+    }
+  }
+
+  verdicts
+}
+
+fn slow_move(site: Site, stack: Stack, overheated: [Segment], sent: [Stack]) -> Point? {
+  rest = Site { ..site, stacks: site.stacks.filter(other => other.name != stack.name) }
+  (grids, others) = (grids_of(site), rest.stacks + sent)
+  var threats = all_fires(rest)
+  for other in sent { threats.push([Fire.stack(other)]) }
+  room = Room {
+    barriers: site.barrier_lines(),
+    overheated,
+    taken: others.map(other => other.outline),
+    aisle: site.aisle,
+    max_move: site.max_move,
+  }
+
+  every_move(overheated, site.max_move).first_where(offset => {
+    moved = stack.moved(offset)
+    room.allows(stack.outline, offset)
+      and grids.all(grid => passes(grid, [Fire.stack(moved)]))
+      and not others.any(other => catches(other, [Fire.stack(moved)], site.spacing))
+      and not threats.any(burning => catches(moved, burning, site.spacing))
+  })
+}
+
+fn verdicts_of(site: Site) -> List<Verdict> {
+  Survey.of(site).findings[..site.stacks.size].map(finding => match finding.advice {
+    none => Verdict.stays
+    some(:no_position(_)) => :stuck
+    some(:move(offset, _)) => :goes(offset)
+  })
+}
+
+test "the moves are those that trying every one against every fire would give" (seed: u64) {
+  set_time_limit(120s)
+  site = any_yard(seed)
+  expect verdicts_of(site) == slow_verdicts(site)
+}
+
+// Makes the moves of the stacks that have a bit in `chosen`.
+fn after_moves(site: Site, verdicts: [Verdict], chosen: Int) -> Site {
+  stacks = List.filled_by(site.stacks.size, i => match verdicts[i] {
+    :goes(offset) if (chosen >> i) & 1 != 0 => site.stacks[i].moved(offset)
+    else => site.stacks[i]
+  })
+
+  Site { ..site, stacks }
+}
+
+test "whichever moves are made, a moved stack burns alone and passes every wall" (seed: u64) {
+  set_time_limit(120s)
+  site = Site { ..any_yard(seed), max_move: 8000 }
+  (grids, verdicts) = (grids_of(site), verdicts_of(site))
+  for chosen in 1..1 << site.stacks.size {
+    after = after_moves(site, verdicts, chosen)
+    fires = all_fires(after)
+    for i, stack in after.stacks {
+      if stack == site.stacks[i] { continue }
+      expect fires[i].size == 1 and grids.all(grid => passes(grid, fires[i]))
+      expect fires.count(burning => burns_in(stack, burning)) == 1
+    }
+  }
+}
+
+test "after every move, only a building that burns alone overheats a wall" (seed: u64) {
+  site = Site { ..any_yard(seed), max_move: 30_000 }
+  verdicts = verdicts_of(site)
+  if verdicts.has(:stuck) { return }
+
+  for burning in all_fires(after_moves(site, verdicts, -1)) {
+    expect burning is [:building(_)] or grids_of(site).all(grid => passes(grid, burning))
+  }
+}
+
+test "those yards have stacks that stay, that can't move, and that move for another's fire" {
+  findings =
+    List.filled_by(30, seed => any_yard(u64(seed))).flat_map(site => Survey.of(site).findings)
+  expect findings.count(each => each.fire is :stack(_) and each.advice is none) >= 10
+  expect findings.count(each => each.advice is some(:no_position(_))) >= 10
+  expect findings.count(each => each.advice is some(:move(_, _)) and each.is_safe()) >= 5
+
+  open = List.filled_by(30, seed => verdicts_of(Site { ..any_yard(u64(seed)), max_move: 30_000 }))
+  expect open.count(all => not all.has(:stuck) and all.any(each => each is :goes(_))) >= 10
+}
