@@ -41,6 +41,18 @@ fn Yard.spread(self, start: Size, absent: Size?) -> Spread {
   Spread { rounds, burning: burning.sorted() }
 }
 
+// The starts of the fires that aren't a part of another. A fire whose start burns in another is.
+pub fn widest_first(spreads: [Spread]) -> List<Size> {
+  var found = List<Size>(), is_covered = List.filled(spreads.size, false)
+  for start in List.filled_by(spreads.size, i => Size(i)).sorted_by(i => -spreads[i].burning.size) {
+    if is_covered[start] { continue }
+    for i in spreads[start].burning { is_covered[i] = true }
+    found.push(start)
+  }
+
+  found
+}
+
 // What the walls are judged against. A fire that doesn't spread keeps its own order.
 pub fn Yard.rectangles(self, burning: [Size]) -> List<Rectangle> {
   if burning is [only] { return @fires[only].rectangles() }

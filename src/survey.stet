@@ -12,7 +12,7 @@ import ./plan { Outline, Point, Segment }
 import ./room { Room, goes_no_farther_behind }
 import ./separation { Separation }
 import ./site { Fire, Rectangle, Site }
-import ./spread { Spread, Yard }
+import ./spread { Spread, Yard, widest_first }
 import ./view { is_all_behind }
 
 // What a fire does to the wall with this index, which is vulnerable to it.
@@ -35,7 +35,11 @@ pub fn Finding.harm_to(self, wall: Size) -> read Harm? {
   @harms.first_where(harm => harm.wall == wall)
 }
 
-pub type Survey { pub readonly findings: List<Finding>, pub readonly grids: List<Grid> }
+pub type Survey {
+  pub readonly findings: List<Finding>,
+  pub readonly grids: List<Grid>,
+  widest: List<Size>,  // the fires that aren't a part of another, and so can show on a map
+}
   claim every finding in @findings { finding.has_true_peaks(@grids) }
 
 pub fn Survey.of(site: Site) -> Survey {
@@ -54,16 +58,14 @@ pub fn Survey.of(site: Site) -> Survey {
   grids = parallel.map(site.walls, wall => Grid(wall, site.spacing))
   yard = Yard.of(site)
   spreads = yard.spreads()
-  var findings =
-    parallel.filled_by(spreads.size, i => { assess(yard, i, spreads[i], grids, site.max_move) })
-
+  var findings = assess_all(yard, spreads, grids, site.max_move)
   (barriers, overheated) = (site.barrier_lines(), overheated_walls(findings))
   findings.parallel_each((i, edit finding) => {
     finding.advice = advise(site, yard, i, grids, barriers, overheated[i], [])
   })
 
   keep_apart(edit findings, site, yard, grids, barriers, overheated)
-  Survey { findings, grids }
+  Survey { findings, grids, widest: widest_first(spreads) }
 }
 
 // For each stack and building, the walls that any fire that it burns in overheats, in order.
@@ -117,27 +119,36 @@ fn keep_apart(
   }
 }
 
+// Fires that end up burning the same stacks are judged only once.
+fn assess_all(yard: Yard, spreads: [Spread], grids: [Grid], max_move: Int) -> List<Finding> {
+  var judged = parallel.filled_by(spreads.size, i => {
+    if find_twin(spreads, i) is none { assess(yard, i, spreads[i], grids, max_move) } else { none }
+  })
+
+  var findings = List<Finding>()
+  for i, spread in spreads {
+    findings.push(match find_twin(spreads, i) {
+      some(twin) => Finding { ..findings[twin], fire: yard.fires[i], spread }
+      none => judged[i].take() else panic("it has no twin, so it was judged")
+    })
+  }
+
+  findings
+}
+
+// An earlier fire that ends up burning just what this one does.
+fn find_twin(spreads: [Spread], fire: Size) -> Size? {
+  burning = spreads[fire].burning
+  burning.first_where(other => other < fire and spreads[other].burning == burning)
+}
+
 fn assess(yard: Yard, start: Size, spread: Spread, grids: [Grid], max_move: Int) -> Finding {
   claim result.is_about(yard.fires[start])
   claim result.judges(grids, max_move) and result.has_true_peaks(grids)
 
   rectangles = yard.rectangles(spread.burning)
-  var peaks = List<F32>(), harms = List<Harm>()
-  peaks.reserve(grids.size)
-  for wall in 0..grids.size {
-    invariant peaks.size == wall
-      and every done in 0..wall { is_true_peak(peaks[done], grids[done], rectangles) }
-
-    invariant every done in 0..wall { passes_or_is_listed(harms, done, grids[done], rectangles) }
-    invariant every harm in harms {
-      harm.wall < grids.size and harm.is_true_of(grids[harm.wall], rectangles, max_move)
-    }
-
-    (peak, found) = assess_wall(grids, wall, rectangles, max_move)
-    peaks.push(peak)
-    if take found is some(harm) { harms.push(harm) }
-  }
-
+  walls = parallel.filled_by(grids.size, wall => assess_wall(grids, wall, rectangles, max_move))
+  (peaks, harms) = (walls.map(each => each.0), walls.filter_map(each => each.1))
   Finding { fire: yard.fires[start], spread, rectangles, peaks, harms, advice: none }
 }
 
@@ -242,5 +253,5 @@ fn Survey.lightings(self, wall: Size) -> List<Lighting> {
     if is_all_behind(@grids[wall].wall, fire.rectangles) { fire.peak == 0.0 }
   }
 
-  @findings.map(finding => Lighting { rectangles: finding.rectangles, peak: finding.peaks[wall] })
+  @widest.map(i => Lighting { rectangles: @findings[i].rectangles, peak: @findings[i].peaks[wall] })
 }
