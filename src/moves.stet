@@ -13,8 +13,15 @@ const compass_points = 16
 const first_reach = 8 * batch
 
 // The search's witnesses and its narrowed room aren't trusted: its answer is checked afresh,
-// against every wall, the whole room and all of the neighbors.
-pub fn suggest(fuel: Fuel, grids: [Grid], room: Room, neighbors: Neighbors) -> Point? {
+// against every wall, the whole room and all of the neighbors. A move under `shortest` needn't be
+// tried.
+pub fn suggest(
+  fuel: Fuel,
+  grids: [Grid],
+  room: Room,
+  neighbors: Neighbors,
+  shortest: Int = 0,
+) -> Point? {
   claim if result is some(offset) {
     exposure.passes(grids, fuel.stack.moved(offset).rectangles())
   }
@@ -41,17 +48,18 @@ pub fn suggest(fuel: Fuel, grids: [Grid], room: Room, neighbors: Neighbors) -> P
     every wall in room.overheated { goes_no_farther_behind(wall, fuel.stack.outline, offset) }
   }
 
-  offset = try search(fuel, grids, room, neighbors)
+  offset = try search(fuel, grids, room, neighbors, shortest)
   is_safe = exposure.passes(grids, fuel.stack.moved(offset).rectangles())
     and neighbors.allow(fuel.moved(offset))
   if is_safe and room.allows(fuel.stack.outline, offset) { offset } else { none }
 }
 
-fn search(fuel: Fuel, grids: [Grid], room: Room, neighbors: Neighbors) -> Point? {
+fn search(fuel: Fuel, grids: [Grid], room: Room, neighbors: Neighbors, shortest: Int) -> Point? {
   (stack, ways) = (fuel.stack, directions(room.overheated))
   var trial = Trial(fuel, grids, neighbors, room.max_move), is_open = ways.map(_ => true)
-  var near = room.near(stack.outline, first_reach)
-  for first in step..=room.max_move by batch {
+  start = max(shortest / step, 1) * step
+  var near = room.near(stack.outline, start - step + first_reach)
+  for first in start..=room.max_move by batch {
     var last = min(first + batch - step, room.max_move), found: Point? = none
     if last > near.max_move { near = room.near(stack.outline, 4 * near.max_move) }
     for i, direction in ways {

@@ -61,7 +61,7 @@ pub fn Survey.of(site: Site) -> Survey {
   var findings = assess_all(yard, spreads, grids, site.max_move)
   (barriers, overheated) = (site.barrier_lines(), overheated_walls(findings))
   findings.parallel_each((i, edit finding) => {
-    finding.advice = advise(site, yard, i, grids, barriers, overheated[i], [])
+    finding.advice = advise(site, yard, i, grids, barriers, overheated[i], [], 0)
   })
 
   keep_apart(edit findings, site, yard, grids, barriers, overheated)
@@ -112,7 +112,9 @@ fn keep_apart(
     if not promised.all(
       other => to.is_clear_of(other.stack.outline, site.aisle) and moved.spares(other)
     ) {
-      findings[i].advice = advise(site, yard, i, grids, barriers, overheated[i], promised)
+      // A move is within a centimeter of its step, so this is no farther than that step.
+      shortest = offset.length().to_int() else panic("a length is finite")
+      findings[i].advice = advise(site, yard, i, grids, barriers, overheated[i], promised, shortest)
     }
 
     if findings[i].advice is some(:move(final, _)) { promised.push(yard.fuels[i].moved(final)) }
@@ -181,6 +183,7 @@ fn advise(
   barriers: [Segment],
   overheated: [Size],
   promised: [Fuel],
+  shortest: Int,
 ) -> Advice? {
   proved require site.is_fenced_by(barriers)
   claim (result is not none) == (fire < site.stacks.size and not overheated.is_empty())
@@ -213,7 +216,7 @@ fn advise(
     max_move: site.max_move,
   }
 
-  offset = moves.suggest(yard.fuels[fire], grids, room, yard.neighbors(fire, promised))
+  offset = moves.suggest(yard.fuels[fire], grids, room, yard.neighbors(fire, promised), shortest)
     else return :no_position(site.max_move)
   :move(offset, stack.outline.moved(offset))
 }
