@@ -1,7 +1,9 @@
 // Whether what's burning sets one stack alight.
 import ./exposure
+import ./glare { Glare }
 import ./grid { Grid }
 import ./plan { Outline, Point }
+import ./search { slight }
 import ./site { Fire, Rectangle, Stack }
 
 // Some stacks and buildings that burn at once. `outlines` are those of the stacks.
@@ -44,6 +46,24 @@ pub fn Fuel.catches(self, flames: Flames) -> Bool {
 
   flames.outlines.any(other => @stack.outline.touches(other))
     or not exposure.passes(@faces, flames.rectangles)
+}
+
+// Whether some flames light a stack by themselves, or else the most heat that they add to it.
+pub type Threat = lights | adds(F32)
+
+pub fn Fuel.threat_from(self, flames: Flames) -> Threat {
+  if @catches(flames) { return :lights }
+
+  ceilings = @faces.map(face => {
+    ceiling = Glare(face, flames.rectangles).ceiling()
+    if ceiling < slight {
+      ceiling
+    } else {
+      min(ceiling, exposure.peak(face, flames.rectangles) + slight)
+    }
+  })
+
+  :adds(ceilings.max() else 0.0)
 }
 
 // The stacks that a moved one mustn't light, and the fires that mustn't light it.
