@@ -1,5 +1,6 @@
 // Whether what's burning sets one stack alight.
-import ./exposure
+import ./assumptions { bounds_hold }
+import ./exposure { is_wall_safe, passes_all }
 import ./glare { Glare }
 import ./grid { Grid }
 import ./plan { Outline, Point }
@@ -13,13 +14,29 @@ pub type Flames { pub readonly outlines: List<Outline>, pub readonly rectangles:
 // file's, has the weakest first for rule 3's sake, and is the same whatever else burns. So a fire
 // never casts less on a point than a part of it does, even in the last bit.
 pub fn Flames.of(fires: [Fire], burning: [Size]) -> Flames {
-  var outlines = List<Outline>(), rectangles = List<Rectangle>()
-  for i in burning.sorted_by(each => fires[each].name()) {
-    if fires[i] is :stack(stack) { outlines.push(stack.outline) }
-    rectangles.append(fires[i].rectangles())
+  // It has all that burns, and nothing else.
+  claim any order: List<Size> {
+    is_permutation(order, burning)
+      and is_permutation(result.rectangles, order.flat_map(i => fires[i].rectangles()))
   }
 
-  Flames { outlines, rectangles: rectangles.sorted_by(glow => glow.power) }
+  claim every i in burning {
+    if fires[i] is :stack(stack) {
+      any outline in result.outlines { identical(outline, stack.outline) }
+    }
+  }
+
+  claim every outline in result.outlines {
+    any i in burning {
+      fires[i] is :stack(stack) and identical(outline, stack.outline)
+    }
+  }
+
+  by_name = burning.sorted_by(i => fires[i].name())
+  Flames {
+    outlines: burning.filter_map(i => if fires[i] is :stack(stack) { stack.outline } else { none }),
+    rectangles: by_name.flat_map(i => fires[i].rectangles()).sorted_by(glow => glow.power),
+  }
 }
 
 // A stack, with the sample points on the sides of any goods that it has, and its own flames.
@@ -27,10 +44,24 @@ pub type Fuel {
   pub readonly stack: Stack,
   pub readonly faces: List<Grid>,
   pub readonly flames: Flames,
-  spacing: Int,
+  pub readonly spacing: Int,
+}
+
+pub spec fn Fuel.is_of(self, stack: Stack, spacing: Int) -> Bool {
+  opaque
+  identical(@stack, stack)
+    and @spacing == spacing
+    and identical(@flames.outlines, [stack.outline])
+    and stack.rectangles() returns _
+    and identical(@flames.rectangles, stack.rectangles())
+    and stack.faces() returns _
+    and @faces.size == stack.faces().size
+    and every i, face in stack.faces() { @faces[i].samples(face, spacing) }
 }
 
 pub fn Fuel.new(stack: Stack, spacing: Int) -> Fuel {
+  claim result.is_of(stack, spacing) and identical(result.stack, stack)
+
   Fuel {
     stack,
     faces: stack.faces().map(face => Grid(face, spacing)),
@@ -39,19 +70,60 @@ pub fn Fuel.new(stack: Stack, spacing: Int) -> Fuel {
   }
 }
 
-pub fn Fuel.moved(self, offset: Point) -> Fuel { Fuel(@stack.moved(offset), @spacing) }
+pub fn Fuel.moved(self, offset: Point) -> Fuel {
+  claim result.is_of(@stack.moved(offset), @spacing)
+  claim identical(result.stack, @stack.moved(offset))
+
+  Fuel(@stack.moved(offset), @spacing)
+}
+
+spec fn is_touching(one: Outline, other: Outline) -> Bool {
+  if one.touches(other) returns does_touch { does_touch }
+}
+
+// It has goods, and touches a burning stack or has a point that's too hot, if the bounds hold.
+pub spec fn Fuel.is_lit_by(self, flames: Flames) -> Bool {
+  opaque
+  @stack.goods is not none
+    and ((any other in flames.outlines { is_touching(@stack.outline, other) })
+      or not every face in @faces {
+        bounds_hold(face, flames.rectangles) and is_wall_safe(face, flames.rectangles)
+      })
+}
+
+// It has no goods, or else it touches no burning stack and passes at every point.
+pub spec fn Fuel.is_spared_by(self, flames: Flames) -> Bool {
+  @stack.goods is none
+    or ((every other in flames.outlines { not is_touching(@stack.outline, other) })
+      and passes_all(@faces, flames.rectangles))
+}
 
 pub fn Fuel.catches(self, flames: Flames) -> Bool {
+  claim if result { @is_lit_by(flames) } else { @is_spared_by(flames) }
+
   if @stack.goods is none { return false }
 
   flames.outlines.any(other => @stack.outline.touches(other))
     or not exposure.passes(@faces, flames.rectangles)
 }
 
+pub spec fn Fuel.is_unlit_with(self, other: Fuel) -> Bool {
+  @is_spared_by(other.flames) and other.is_spared_by(@flames)
+}
+
+// Whether neither of the two would light the other.
+pub fn Fuel.spares(self, other: Fuel) -> Bool {
+  claim if result { @is_unlit_with(other) }
+
+  not @catches(other.flames) and not other.catches(@flames)
+}
+
 // Whether some flames light a stack by themselves, or else the most heat that they add to it.
 pub type Threat = lights | adds(F32)
 
 pub fn Fuel.threat_from(self, flames: Flames) -> Threat {
+  claim if result is :lights { @is_lit_by(flames) }
+
   if @catches(flames) { return :lights }
 
   ceilings = @faces.map(face => {
@@ -69,7 +141,14 @@ pub fn Fuel.threat_from(self, flames: Flames) -> Threat {
 // The stacks that a moved one mustn't light, and the fires that mustn't light it.
 pub data Neighbors { stacks: List<read Fuel> = [], fires: List<Flames> = [] }
 
+pub spec fn Neighbors.are_safe_with(self, moved: Fuel) -> Bool {
+  (every other in @stacks { other.is_spared_by(moved.flames) })
+    and every flames in @fires { moved.is_spared_by(flames) }
+}
+
 pub fn Neighbors.allow(self, moved: Fuel) -> Bool {
+  claim if result { @are_safe_with(moved) }
+
   not @stacks.any(other => other.catches(moved.flames))
     and not @fires.any(flames => moved.catches(flames))
 }
@@ -78,9 +157,4 @@ pub fn Neighbors.allow(self, moved: Fuel) -> Bool {
 pub fn Neighbors.touch(self, outline: Outline) -> Bool {
   @stacks.any(other => outline.touches(other.stack.outline))
     or @fires.any(flames => flames.outlines.any(other => outline.touches(other)))
-}
-
-// Whether neither of the two would light the other.
-pub fn Fuel.spares(self, other: Fuel) -> Bool {
-  not @catches(other.flames) and not other.catches(@flames)
 }

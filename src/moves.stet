@@ -48,6 +48,8 @@ pub fn suggest(
     every wall in room.overheated { goes_no_farther_behind(wall, fuel.stack.outline, offset) }
   }
 
+  claim if result is some(offset) { neighbors.are_safe_with(fuel.moved(offset)) }
+
   offset = try search(fuel, grids, room, neighbors, shortest)
   is_safe = exposure.passes(grids, fuel.stack.moved(offset).rectangles())
     and neighbors.allow(fuel.moved(offset))

@@ -57,6 +57,16 @@ pub data Stack { name: Text, outline: Outline, heights: Span, power: F64, goods:
 
 // The sides of its goods, as walls that face outward.
 pub fn Stack.faces(self) -> List<Wall> {
+  claim result.size == if @goods is none { 0 } else { @outline.corners.size }
+  claim every i, face in result {
+    @goods is some(goods)
+      and face.line == @outline.sides()[i]
+      and face.heights.low == @heights.low
+      and face.heights.high == @heights.low + goods.height
+      and identical(face.material, goods.material)
+      and face.parts.is_empty()
+  }
+
   goods = @goods else return []
   heights = Span { low: @heights.low, high: @heights.low + goods.height }
   @outline.sides().map(line => {
@@ -77,6 +87,7 @@ pub fn Stack.rectangles(self) -> List<Rectangle> {
 pub fn Stack.moved(self, offset: Point) -> Stack {
   claim identical(result.outline, @outline.moved(offset))
   claim result.heights == @heights and identical(result.power, @power)
+  claim identical(result.goods, @goods)
 
   Stack { ..self, outline: @outline.moved(offset) }
 }

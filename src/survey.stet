@@ -46,89 +46,73 @@ pub fn Survey.of(site: Site) -> Survey {
   claim result.grids.size == site.walls.size
   claim every i, wall in site.walls { result.grids[i].samples(wall, site.spacing) }
 
-  // Every fire is judged against every wall.
+  // Every fire is followed as far as it spreads, and is then judged against every wall.
+  spec spreading = Yard.of(site)
   claim result.findings.size == site.fires().size
   claim every i, finding in result.findings {
-    finding.is_about(site.fires()[i]) and finding.judges(result.grids, site.max_move)
+    identical(finding.fire, site.fires()[i])
+      and finding.is_about(spreading, i)
+      and finding.judges(result.grids, site.max_move)
   }
 
-  claim every i, finding in result.findings { finding.is_well_advised(site, result.grids, i) }
-  claim are_kept_apart(result.findings, site.aisle)
+  claim every i, finding in result.findings {
+    any walls: List<Size> {
+      lists_overheated(walls, result.findings, i)
+        and is_good_advice(site, spreading, result.grids, i, walls, finding.advice)
+    }
+  }
+
+  claim are_kept_apart(result.findings.map(finding => finding.advice), spreading, site.aisle)
 
   grids = parallel.map(site.walls, wall => Grid(wall, site.spacing))
   yard = Yard.of(site)
   spreads = yard.spreads()
   var findings = assess_all(yard, spreads, grids, site.max_move)
-  (barriers, overheated) = (site.barrier_lines(), overheated_walls(findings))
-  findings.parallel_each((i, edit finding) => {
-    finding.advice = advise(site, yard, i, grids, barriers, overheated[i], [], 0)
-  })
+  spec assessed = findings
+  planner = Planner {
+    site,
+    yard,
+    grids,
+    barriers: site.barrier_lines(),
+    overheated: overheated_walls(findings),
+  }
 
-  keep_apart(edit findings, site, yard, grids, barriers, overheated)
+  advice = planner.advise_all()
+  for i, each in advice {
+    invariant findings.size == assessed.size and every j, finding in findings {
+      finding.has_facts_of(assessed[j]) and (j >= i or identical(finding.advice, advice[j]))
+    }
+
+    findings[i].advice = each
+  }
+
+  prove every i in 0..findings.size { lists_overheated(planner.overheated[i], findings, i) }
   Survey { findings, grids, widest: widest_first(spreads) }
-}
-
-// For each stack and building, the walls that any fire that it burns in overheats, in order.
-fn overheated_walls(findings: [Finding]) -> List<List<Size>> {
-  var walls = findings.map(_ => List<Size>())
-  for finding in findings {
-    for i in finding.spread.burning {
-      for harm in finding.harms { walls[i].push_unique(harm.wall) }
-    }
-  }
-
-  walls.map(each => each.sorted())
-}
-
-// Promising ground to an earlier stack only takes moves away. So a move that was found without
-// those promises is still the shortest, unless it breaks one.
-fn keep_apart(
-  edit findings: [Finding],
-  site: Site,
-  yard: Yard,
-  grids: [Grid],
-  barriers: [Segment],
-  overheated: [List<Size>],
-) {
-  proved require site.is_fenced_by(barriers)
-  proved require every i, finding in findings { finding.is_well_advised(site, grids, i) }
-  claim every i, finding in findings {
-    finding.has_facts_of((old findings)[i]) and finding.is_well_advised(site, grids, i)
-  }
-
-  claim are_kept_apart(findings, site.aisle)
-
-  var promised = List<Fuel>()
-  for i in 0..findings.size {
-    invariant are_kept_apart(findings[..i], site.aisle)
-    invariant every j in 0..i {
-      if findings[j].advice is some(:move(_, to)) {
-        any other in promised { identical(other.stack.outline, to) }
-      }
-    }
-
-    some(:move(offset, to)) = findings[i].advice else continue
-    moved = yard.fuels[i].moved(offset)
-    if not promised.all(
-      other => to.is_clear_of(other.stack.outline, site.aisle) and moved.spares(other)
-    ) {
-      // A move is within a centimeter of its step, so this is no farther than that step.
-      shortest = offset.length().to_int() else panic("a length is finite")
-      findings[i].advice = advise(site, yard, i, grids, barriers, overheated[i], promised, shortest)
-    }
-
-    if findings[i].advice is some(:move(final, _)) { promised.push(yard.fuels[i].moved(final)) }
-  }
 }
 
 // Fires that end up burning the same stacks are judged only once.
 fn assess_all(yard: Yard, spreads: [Spread], grids: [Grid], max_move: Int) -> List<Finding> {
+  proved require spreads.size == yard.fires.size
+  proved require every i, spread in spreads { yard.is_true_spread(spread, i) }
+  claim result.size == spreads.size
+  claim every i, finding in result { finding.is_true(yard, i, grids, max_move) }
+
   var judged = parallel.filled_by(spreads.size, i => {
     if find_twin(spreads, i) is none { assess(yard, i, spreads[i], grids, max_move) } else { none }
   })
 
   var findings = List<Finding>()
   for i, spread in spreads {
+    invariant findings.size == i and every j, finding in findings {
+      finding.is_true(yard, j, grids, max_move) and finding.spread == spreads[j]
+    }
+
+    invariant judged.size == spreads.size and every j in i..judged.size {
+      if judged[j] is some(finding) {
+        finding.is_true(yard, j, grids, max_move) and finding.spread == spreads[j]
+      }
+    }
+
     findings.push(match find_twin(spreads, i) {
       some(twin) => Finding { ..findings[twin], fire: yard.fires[i], spread }
       none => judged[i].take() else panic("it has no twin, so it was judged")
@@ -145,8 +129,8 @@ fn find_twin(spreads: [Spread], fire: Size) -> Size? {
 }
 
 fn assess(yard: Yard, start: Size, spread: Spread, grids: [Grid], max_move: Int) -> Finding {
-  claim result.is_about(yard.fires[start])
-  claim result.judges(grids, max_move) and result.has_true_peaks(grids)
+  proved require yard.is_true_spread(spread, start)
+  claim result.is_true(yard, start, grids, max_move) and result.spread == spread
 
   rectangles = yard.rectangles(spread.burning)
   walls = parallel.filled_by(grids.size, wall => assess_wall(grids, wall, rectangles, max_move))
@@ -173,35 +157,110 @@ fn assess_wall(grids: [Grid], wall: Size, rectangles: [Rectangle], max_move: Int
   (peak, Harm { wall, weaknesses: weak, separation })
 }
 
+// For each stack and building, the walls that any fire that it burns in overheats, in order.
+fn overheated_walls(findings: [Finding]) -> List<List<Size>> {
+  claim result.size == findings.size
+  claim every i, walls in result { lists_overheated(walls, findings, i) }
+
+  var walls = findings.map(_ => List<Size>())
+  for n, finding in findings {
+    invariant walls.size == findings.size
+      and every i, each in walls { lists_overheated(each, findings[..n], i) }
+
+    add_walls(edit walls, finding.spread.burning, finding.harms.map(harm => harm.wall))
+  }
+
+  walls.map(each => each.sorted())
+}
+
+fn add_walls(edit walls: [List<Size>], burning: [Size], harmed: [Size]) {
+  claim every i, each in walls {
+    every wall: Size {
+      each.has(wall) == ((old walls)[i].has(wall) or (burning.has(i) and harmed.has(wall)))
+    }
+  }
+
+  for n, fire in burning {
+    invariant every i, each in walls {
+      every wall: Size {
+        each.has(wall) == ((old walls)[i].has(wall) or (burning[..n].has(i) and harmed.has(wall)))
+      }
+    }
+
+    added = harmed.filter(wall => not walls[fire].has(wall))
+    walls[fire].extend(added)
+  }
+}
+
+// What the moves depend on. `overheated` has the indexes of some walls for each stack and building.
+data Planner {
+  site: read Site,
+  yard: read Yard,
+  grids: [Grid],
+  barriers: List<Segment>,
+  overheated: List<List<Size>>,
+}
+
+// Promising ground to an earlier stack only takes moves away. So a move that was found without
+// those promises is still the shortest, unless it breaks one.
+fn Planner.advise_all(self) -> List<Advice?> {
+  proved require @is_whole()
+  claim result.size == @overheated.size and every i, each in result { @is_sound(i, each) }
+  claim are_kept_apart(result, @yard, @site.aisle)
+
+  var advice = parallel.filled_by(@overheated.size, i => @advise(i, [], 0))
+  var promised = List<Fuel>()
+  for i in 0..advice.size {
+    invariant advice.size == @overheated.size and every j, each in advice { @is_sound(j, each) }
+    invariant are_kept_apart(advice[..i], @yard, @site.aisle)
+    invariant every j in 0..i {
+      if advice[j] is some(:move(offset, to)) {
+        any other in promised {
+          is_sent(@yard, j, offset, other) and identical(other.stack.outline, to)
+        }
+      }
+    }
+
+    some(:move(offset, _)) = advice[i] else continue
+    if not @keeps_away(@yard.fuels[i].moved(offset), promised) {
+      // A move is within a centimeter of its step, so this doesn't skip that step.
+      advice[i] = @advise(i, promised, offset.length().to_int() else panic("a length is finite"))
+    }
+
+    if advice[i] is some(:move(final, _)) { promised.push(@yard.fuels[i].moved(final)) }
+  }
+
+  advice
+}
+
+fn Planner.keeps_away(self, moved: Fuel, promised: [Fuel]) -> Bool {
+  claim if result {
+    every other in promised { are_apart(moved, other, @site.aisle) }
+  }
+
+  promised.all(other => {
+    moved.stack.outline.is_clear_of(other.stack.outline, @site.aisle) and moved.spares(other)
+  })
+}
+
 // A stack keeps clear of where the others stand, and of where earlier ones were told to go. So the
 // owner can follow any of the suggestions, in any order. The stacks come first among the fires.
-fn advise(
-  site: Site,
-  yard: Yard,
-  fire: Size,
-  grids: [Grid],
-  barriers: [Segment],
-  overheated: [Size],
-  promised: [Fuel],
-  shortest: Int,
-) -> Advice? {
-  proved require site.is_fenced_by(barriers)
-  claim (result is not none) == (fire < site.stacks.size and not overheated.is_empty())
-  claim if result is some(:move(offset, to)) {
-    is_good_move(site, grids, fire, overheated, offset, to)
+fn Planner.advise(self, fire: Size, promised: [Fuel], shortest: Int) -> Advice? {
+  proved require @is_whole(), fire < @overheated.size
+  claim @is_sound(fire, result)
+  claim if result is some(:move(offset, _)) {
+    every other in promised {
+      are_apart(@yard.fuels[fire].moved(offset), other, @site.aisle)
+    }
   }
 
-  claim if result is some(:move(_, to)) {
-    every other in promised { is_apart(to, other.stack.outline, site.aisle) }
-  }
-
-  stack = try site.stacks.get(fire)
-  if overheated.is_empty() { return none }
+  stack = try @site.stacks.get(fire)
+  if @overheated[fire].is_empty() { return none }
 
   var taken = List<read Outline>()
-  for i, other in site.stacks {
+  for i, other in @site.stacks {
     invariant every j in 0..i {
-      j == fire or any each in taken { identical(each, site.stacks[j].outline) }
+      j == fire or any each in taken { identical(each, @site.stacks[j].outline) }
     }
 
     if i != fire { taken.push(other.outline) }
@@ -209,15 +268,15 @@ fn advise(
 
   for other in promised { taken.push(other.stack.outline) }
   room = Room {
-    barriers,
-    overheated: overheated.map(wall => site.walls[wall].line),
+    barriers: @barriers,
+    overheated: @overheated[fire].map(wall => @site.walls[wall].line),
     taken,
-    aisle: site.aisle,
-    max_move: site.max_move,
+    aisle: @site.aisle,
+    max_move: @site.max_move,
   }
 
-  offset = moves.suggest(yard.fuels[fire], grids, room, yard.neighbors(fire, promised), shortest)
-    else return :no_position(site.max_move)
+  offset = moves.suggest(@yard.fuels[fire], @grids, room, @yard.neighbors(fire, promised), shortest)
+    else return :no_position(@site.max_move)
   :move(offset, stack.outline.moved(offset))
 }
 

@@ -1,15 +1,23 @@
 // What the claims in survey.stet mean.
 part of survey
 
-spec fn Finding.is_about(self, fire: Fire) -> Bool {
-  identical(@fire, fire)
-    and fire.rectangles() returns _
-    and identical(@rectangles, fire.rectangles())
+// It has all that the fire with this index ends up burning.
+spec fn Finding.is_about(self, yard: Yard, start: Size) -> Bool {
+  yard.fires.get(start) is some(fire)
+    and identical(@fire, fire)
+    and yard.is_true_spread(@spread, start)
+    and yard.rectangles(@spread.burning) returns _
+    and identical(@rectangles, yard.rectangles(@spread.burning))
+}
+
+spec fn Finding.is_true(self, yard: Yard, start: Size, grids: [Grid], max_move: Int) -> Bool {
+  @is_about(yard, start) and @judges(grids, max_move) and @has_true_peaks(grids)
 }
 
 // They differ in nothing but their advice.
 spec fn Finding.has_facts_of(self, other: Finding) -> Bool {
   identical(@fire, other.fire)
+    and identical(@spread, other.spread)
     and identical(@rectangles, other.rectangles)
     and identical(@peaks, other.peaks)
     and identical(@harms, other.harms)
@@ -97,18 +105,65 @@ spec fn is_apart(one: Outline, other: Outline, aisle: Int) -> Bool {
   if one.is_clear_of(other, aisle) returns is_clear { is_clear }
 }
 
-spec fn Finding.is_well_advised(self, site: Site, grids: [Grid], fire: Size) -> Bool {
-  if @advice is some(:move(offset, to)) {
-    is_good_move(site, grids, fire, @harms.map(harm => harm.wall), offset, to)
+// They're just the walls that are overheated by the fires that this stack or building burns in.
+spec fn lists_overheated(walls: [Size], findings: [Finding], fire: Int) -> Bool {
+  every wall: Size {
+    walls.has(wall) == any finding in findings { finding.overheats(wall, fire) }
   }
 }
 
-// No two stacks are sent to the same ground, or within an aisle of each other.
-spec fn are_kept_apart(findings: [Finding], aisle: Int) -> Bool {
-  every j in 0..findings.size {
+spec fn Finding.overheats(self, wall: Size, fire: Int) -> Bool {
+  (any i in @spread.burning { i == fire }) and any harm in @harms { harm.wall == wall }
+}
+
+// Just the stacks that overheat a wall get advice. A move leaves the stack to burn alone.
+spec fn is_good_advice(
+  site: Site,
+  yard: Yard,
+  grids: [Grid],
+  fire: Size,
+  overheated: [Size],
+  advice: Advice?,
+) -> Bool {
+  (advice is not none) == (fire < site.stacks.size and not overheated.is_empty())
+    and if advice is some(:move(offset, to)) {
+      is_good_move(site, grids, fire, overheated, offset, to) and any moved: Fuel {
+        is_sent(yard, fire, offset, moved)
+          and identical(moved.stack.outline, to)
+          and yard.is_isolated(fire, moved)
+      }
+    }
+}
+
+spec fn is_sent(yard: Yard, stack: Int, offset: Point, moved: Fuel) -> Bool {
+  yard.fuels.get(stack) is some(fuel)
+    and fuel.moved(offset) returns _
+    and identical(moved, fuel.moved(offset))
+}
+
+spec fn Planner.is_whole(self) -> Bool { @site.is_fenced_by(@barriers) and @yard.is_of(@site) }
+
+spec fn Planner.is_sound(self, fire: Size, advice: Advice?) -> Bool {
+  @overheated.get(fire) is some(walls) and is_good_advice(@site, @yard, @grids, fire, walls, advice)
+}
+
+spec fn are_apart(one: Fuel, other: Fuel, aisle: Int) -> Bool {
+  opaque
+  is_apart(one.stack.outline, other.stack.outline, aisle) and one.is_unlit_with(other)
+}
+
+// No two stacks are sent to the same ground, within an aisle of each other, or to where either
+// would light the other.
+spec fn are_kept_apart(advice: [Advice?], yard: Yard, aisle: Int) -> Bool {
+  every j in 0..advice.size {
     every i in 0..j {
-      if findings[j].advice is some(:move(_, to)) and findings[i].advice is some(:move(_, other)) {
-        is_apart(to, other, aisle)
+      if advice[j] is some(:move(offset, _))
+          and advice[i] is some(:move(earlier, _))
+          and yard.fuels.get(j) is some(one)
+          and yard.fuels.get(i) is some(other)
+          and one.moved(offset) returns moved
+          and other.moved(earlier) returns sent {
+        are_apart(moved, sent, aisle)
       }
     }
   }
