@@ -2,11 +2,12 @@
 import math { pi }
 import random
 import ./heat { heat_at }
+import ./ignition { Flames }
 import ./plain
 import ./plan { Point, Segment, point }
-import ./samples { glow, segment, span, wall }
+import ./samples { glow, segment, span, stack, wall }
 import ./scenes { one_of, place }
-import ./site { Rectangle, Wall, max_coordinate }
+import ./site { Building, Fire, Rectangle, Stack, Wall, max_coordinate }
 import ./site_file
 
 const ten_km = 10_000_000
@@ -171,4 +172,18 @@ test "SIMD agrees for any mix of bright and faint rectangles, in any order" (see
 
   windows.insert(rng.below(2) * rng.below(windows.size), Window { distance: 0.0, power: bright })
   expect_building_agrees(windows)
+}
+
+test "SIMD agrees for a bright stack that burns together with hundreds of faint rectangles" {
+  faint = Rectangle { ..glow(segment(2000, -20_500, 0, -20_500), span(0, 2000)), power: 0.01 }
+  fires = [
+    Fire.stack(Stack { ..stack(0, -2000, 2000, 2000), name: each("A", "Z"), power: 512.5 }),
+    Fire.building(Building { name: "Mill", rectangles: List.filled(each(149, 396, 3996), faint) }),
+  ]
+
+  // The stack's other sides cast nothing here, so they aren't left to widen the tolerance.
+  seen = Flames.of(fires, [0, 1]).rectangles.filter(each => each.line.normal().y > 0)
+  for along in [0, 700, 1000] {
+    expect_agreement(wall(segment(0, 0, 2000, 0), 2000), seen, along, 1000)
+  }
 }

@@ -654,3 +654,20 @@ test "stacks that can't be parted get no position" with scenarios {
     """
   expect_findings(small_yard, expected)
 }
+
+test "a moved stack's line names the first fire that it burns in and that does harm"
+    with scenarios {
+  sheds = ["Bin", "Kiln"].map(name => {
+    `{"name": "NAME", "rectangles": [{"left": [15, -12], "right": [7, -12], "facing": "north", "height": 4, "power": POWER}]},`
+      .replace("NAME", name)
+      .replace("POWER", if name == "Bin" { "1" } else { "168" })
+  })
+
+  site = joinery_yard.replace(`"buildings": [`, `"buildings": [` + sheds.join(""))
+  with_tool(() => {
+    printed = run_command("- --no-maps", input: site).stdout
+    expect printed.lines().filter(line => line.contains("would catch"))
+      == ["  It would catch if Kiln burns, and that fire overheats a wall."]
+    expect printed.count("MOVE it") + printed.count("NO POSITION") == 1
+  })
+}

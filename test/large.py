@@ -79,3 +79,39 @@ longest = {"materials": MATERIALS, "spacing": 5, "max_move": 1,
 ran = survey("a 10 km wall with 6,000 things against it", longest, "--no-maps")
 assert ran.returncode == 1 and ran.stdout.endswith("a wall: 2001 of 2001\n")
 assert ran.stdout.count("The separation is 0 m.") == 2001
+
+
+def timber(name, x, y):
+    return {**stack(name, x, y), "material": "timber", "height": 3}
+
+
+def terrace(stacks):
+    """Fifty walls in a line, at 5 cm."""
+    return {"materials": {**MATERIALS, "timber": 12.6}, "spacing": 0.05, "stacks": stacks,
+            "walls": [wall(f"Wall {i}", [14 * i, 0], [14 * i + 14, 0], "south", 10, 2)
+                      for i in range(50)]}
+
+
+# Every fire in this row burns all of it. Once the moves are made, no fire spreads or does harm.
+row = terrace([timber(f"Stack {i}", 7 * i, -5) for i in range(100)])
+ran = survey("100 timber stacks in a row, along 50 walls", row, "--svg", "row.svg")
+assert ran.returncode == 1 and ran.stdout.endswith("a wall: 100 of 100\n")
+assert ran.stdout.count("It spreads to") == 100 and ran.stdout.count("is VULNERABLE") == 5000
+moved = re.findall(r"Its corners would be (.*)", ran.stdout)
+assert len(moved) == 100
+for each, corners in zip(row["stacks"], moved):
+    each["corners"] = json.loads(corners)
+ran = survey("the same, after the moves", row)
+assert ran.returncode == 0 and "spreads" not in ran.stdout
+
+block = terrace([timber(f"Stack {i}", 300 + 6 * (i % 10), -5 - 5 * (i // 10)) for i in range(100)])
+ran = survey("100 timber stacks in a block", block, "--svg", "block.svg")
+assert ran.returncode == 1 and ran.stdout.endswith("a wall: 100 of 100\n")
+assert ran.stdout.count("MOVE it") + ran.stdout.count("NO POSITION") == 100
+
+# Nearly all of the 200 million points are on the sides of two stacks.
+tall = {"materials": {**MATERIALS, "timber": 12.6}, "spacing": 0.001,
+        "walls": [wall("Wall", [9, 0], [11, 0], "south", 1)],
+        "stacks": [{**timber(name, x, -2), "height": 5.49} for name, x in [("A", 4), ("B", 11)]]}
+ran = survey("200 million points on stacks", tall, "--no-maps")
+assert ran.returncode == 1 and ran.stdout.count("It spreads to") == ran.stdout.count("MOVE it") == 2
