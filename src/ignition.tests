@@ -1,6 +1,8 @@
+import ./heat { heat_map }
 import ./plain
 import ./samples { glow, segment, span, stack, with_goods }
 import ./site { Building }
+import ./slow_spread { any_yard }
 
 fn is_lit(target: Stack, fires: [Fire]) -> Bool {
   Fuel(target, 500).catches(Flames.of(fires, List.filled_by(fires.size, i => i)))
@@ -45,4 +47,21 @@ test "the rectangles are added up in one order, with the weakest first" {
   expected = [2, 0, 1, 3].flat_map(i => fires[i].rectangles())
   expect Flames.of(fires, [3, 1, 2, 0]).rectangles == expected
   expect Flames.of(fires.reversed(), [0, 1, 2, 3]).rectangles == expected
+}
+
+// The moves and the maps leave out a fire that's a part of another, so they rely on this.
+test "a part of a fire never casts more than the whole, even in the last bit" (
+  seed: u64,
+  kept: u8,
+) {
+  site = any_yard(seed)
+  whole = List.filled_by(site.fires().size, i => Size(i))
+  part = whole.filter(i => (kept >> i) & 1 != 0)
+  for wall in site.walls + site.stacks.flat_map(each => each.faces()) {
+    maps = [part, whole].map(burning => {
+      heat_map(Grid(wall, 500), Flames.of(site.fires(), burning).rectangles)
+    })
+
+    for i, value in maps[0].values { expect value <= maps[1].values[i] }
+  }
 }
