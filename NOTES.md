@@ -5,6 +5,10 @@
   counts as touching is of overlap, so any gap, even a millimeter that rounding leaves along a
   slanted side, leaves it to the heat. That only matters to a material that tolerates about the
   whole power of its neighbor's flames.
+- **Should a stack that's behind a wall count in that wall's separation?** It does, since the fire
+  all moves together, directly away from its nearest point. Walls cast no shadow, so a stack indoors
+  can catch. If it's the nearest, the separation that's given takes the whole fire to the back of
+  the wall. The moves are of single stacks, and aren't affected.
 
 ## Rules that must always hold
 A fire is all that burns together: the stack or building where it starts, and every stack that it

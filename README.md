@@ -1,8 +1,8 @@
 # firespread
 
-Maps the radiant heat that a burning building or yard stack would cast on nearby walls. It names the
-windows and panels that would get too hot, works out the separation that's needed, and suggests
-where to move each stack.
+Maps the radiant heat that a burning building or yard stack would cast on nearby walls. It follows
+each fire from stack to stack, names the windows and panels that would get too hot, works out the
+separation that's needed, and suggests where to move each stack.
 
     stet build -o tmp/firespread
     tmp/firespread examples/depot.json                        # heat maps, and then the findings
@@ -29,12 +29,40 @@ A separation that's needed is a minimum: the wall also passes with the fire fart
 `max_move`. A move is only checked for the very position that it gives. It can be shorter, since a
 window that's above the flames may pass with the stack close in, and fail with it farther out.
 
-**Each fire is judged alone.** Enter stacks that would burn together as one. Only radiation is
-counted, and not flame contact, wind or flying embers. Nothing casts a shadow, which errs on the
-safe side.
+**Give each stack a `material` and a `height`,** or it never catches. Only radiation and touching
+stacks are counted, and not leaning flames, wind or flying embers.
+
+**Nothing casts a shadow, so a deep block's heat is overstated.** The stacks at the back count as if
+those in front weren't there. That errs on the safe side, as does heat that passes through a wall.
 
 **Enter every wall of a building, or a fence around it.** Only what's entered is in a stack's way, so
 it could otherwise be sent indoors, or between two of a burning building's windows.
+
+## How a fire spreads
+
+Each stack and building starts a fire of its own, which spreads in rounds until nothing more
+catches.
+
+    If Skip burns:
+      It spreads to Left, Behind.
+      Then it spreads to Far.
+
+The sides of a stack with a material are sampled like walls, from its base to its `height`. It
+catches if all that's burning, added up, casts more than its material tolerates on any of those
+points. It also catches if it touches or overlaps a burning stack, as seen from above. It burns from
+the next round. Nothing burns out, and buildings never catch.
+
+Walls are judged against all that ends up burning, as one fire, and for a separation it all moves
+together. Spreading alone isn't a failure.
+
+Every stack that burns in a fire that overheats a wall gets one MOVE or NO POSITION, under its own
+heading. If its own fire passes, it's told which one doesn't:
+
+      It would catch if Joinery burns, and that fire overheats a wall.
+
+A stack is moved alone, to where it passes every wall, lights no other stack and is lit by no fire.
+That holds whichever of the other moves you make. If you make them all, and no stack got NO
+POSITION, only a building that burns alone can still overheat a wall.
 
 ## The site file
 
@@ -46,7 +74,7 @@ examples. Lengths are in meters, heat is in kW/m², and a position is `[east, no
 | `materials` | Each material's name, and the most heat that it tolerates. |
 | `walls` | Each has a `name`, `left`, `right`, `facing`, `height` and `material`, and may have `parts`. It's at most 10 km long. |
 | a wall's `parts` | Windows, doors and panels. Each has a `name`, `along` (from the wall's left end), `sill` (above its base), `width`, `height` and `material`. |
-| `stacks` | Fires that can be moved. Each has a `name`, the `corners` of a convex footprint, a `flame_height` (from its base to the top of the flames) and a `power`. Each side is a glowing rectangle. |
+| `stacks` | Fires that can be moved. Each has a `name`, the `corners` of a convex footprint, a `flame_height` (from its base to the top of the flames) and a `power`. Each side is a glowing rectangle. One that can catch also has a `material`, and the `height` of its goods above its base, which is at most its `flame_height`. |
 | `buildings` | Fires that can't. Each has a `name` and glowing `rectangles`, such as its windows, which have a `left`, `right`, `facing`, `height` and `power`. |
 | `fences` | Lines that a stack can't be moved across. Each has a `name` and `posts`. Enter one around anything else that a stack should stay out of. |
 | `spacing` | The most that a wall's sample points may be apart. The default is 0.1. |
@@ -84,6 +112,7 @@ rounding, and works out the rest.
 |-|-|-|
 | how hot a point can be | limits how sharply the heat can bend between two that it has worked out | bounds, glare |
 | the hottest point of a surface | tries 16 columns, and looks between two only if a hotter point could be there | search, exposure |
+| which stacks catch | adds up the most that each burning thing can cast, and tries those that could be over their limit | spread, ignition |
 | a move | rules out 16 steps at a time by one likely hot point | probe, moves |
 | a separation | comes in from `max_move`, and passes the far steps by a bound on the whole fire | separation |
 | a map's bands | finds the row where the heat drops past each level, in 16 columns at a time | contours |
@@ -96,8 +125,11 @@ Fires and walls are shared among the cores. On four of them:
 | The example | 3 ms | 4 MB |
 | test/estate.py's 48 walls and 108 fires at 5 cm, with the maps and a 4 MB drawing | 35 ms | 7.5 MB |
 | A wall with the most points allowed, 200 million, with its drawing | 30 ms | 4 MB |
+| 100 timber stacks that all burn together, in a row or a block, along 50 walls at 5 cm | 1.5 to 2.5 s | 14 MB |
 
-About 6 ms of the estate's time is the wait for its drawing to reach the disk.
+About 6 ms of the estate's time is the wait for its drawing to reach the disk. Fires that end up
+burning the same stacks are judged once. Many large fires that differ take longer, mostly for their
+separations: 7 s for 50 of them, and 14 s for 100, with 2,600 vulnerable walls in the report.
 
 ## What's proved, and what's tested
 
@@ -111,6 +143,7 @@ are written out as text or SVG. They say nothing of a run that panics.
   of the fire's rectangles is behind the wall's line, or lies in it and faces as the wall does.
 - The sample points reach every edge of a wall and of each part, and are never more than `spacing`
   apart. Each part is judged at all of its points, and what no part covers is judged as the wall.
+  The same goes for each side of a stack's goods.
 - A suggested move takes the stack through no wall, fence or building's rectangle. No corner ends
   up behind the line of a wall that it overheats, unless it started at least as far behind. Every
   corner is within the 10,000 km that a site file allows.
@@ -124,7 +157,14 @@ are written out as text or SVG. They say nothing of a run that panics.
 4. No point is over the ceiling for the columns and rows that it lies between.
 
 Given those, for every fire and every wall:
-- A suggested position passes at every sampled point of every wall.
+- Each stack that a fire is said to spread to would catch from what was burning before its round,
+  and no other stack would catch from all that ends up burning. The walls are judged against the
+  rectangles of just those stacks and the fire's start.
+- A stack gets a MOVE or NO POSITION just if it burns in a fire that overheats a wall.
+- A suggested position passes at every sampled point of every wall. There the stack lights no other,
+  where that stands or where it was sent. It isn't lit by one that was sent somewhere. And every
+  other stack and building is in a fire that has spread as far as it can among those that stand, and
+  that doesn't light it. That a part of such a fire doesn't either is only tested.
 - Each window, panel or bare wall with a point that's too hot is named, and no other surface is. The
   point that's given for it is its hottest.
 - A wall passes at every sampled point with the fire where its separation is said to be needed, and
@@ -134,9 +174,9 @@ Given those, for every fire and every wall:
 
 **Checked on every run.** The search for a move isn't itself proved. The claims about a move hold
 because its answer is checked afresh, and isn't offered if that fails. It's proved that this check
-is given every wall, fence and building, and that what it passes is safe as above. It's also proved
-that every move passes the test for an aisle from each other stack, and from where any other was
-sent.
+is given every wall, fence, building and stack, and that what it passes is safe as above. It's also
+proved that every move passes the test for an aisle from each other stack, and from where any other
+was sent.
 
 **Only tested**
 - The four bounds (src/assumptions.tests). They're tried on generated sites from millimeters to
@@ -151,6 +191,11 @@ sent.
   are the last digit of a peak, and the choice among points that are equally hot.
 - Two outlines that pass the test for an aisle really have one between them. A stack's outline is
   convex with its sides facing outward, and a move that's refused does run into something.
+- The test of whether two stacks touch. A stack is named in the first round in which it would catch,
+  and the file's order changes neither what catches nor any bit of its heat (src/spread.tests).
+- A part of a fire never casts more than the whole. So any choice of the moves leaves each moved
+  stack to burn alone, and all of them leave no wall overheated but by a building alone. Both are
+  tried against a slow model, which also has to give the same moves (src/moving.tests).
 - The bare wall has no points inside a part.
 - The search finds a move if it tries one that passes, and finds the shortest. A separation is the
   least that's enough, its steps lead away from the wall, its distance is measured correctly, and it
