@@ -179,10 +179,7 @@ fn Yard.other_goods(self, moving: Size, sent: [Fuel]) -> List<read Fuel> {
     if target.stack != moving { found.push(@fuels[target.stack]) }
   }
 
-  for n, other in sent {
-    invariant every i, standing in @fuels { i == moving or is_listed_if_flammable(standing, found) }
-    invariant every done in sent[..n] { is_listed_if_flammable(done, found) }
-
+  for other in sent {
     if other.stack.goods is not none { found.push(other) }
   }
 

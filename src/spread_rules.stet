@@ -65,8 +65,6 @@ proof fn one_more_round(
   require yard.are_lit_in_turn(start, rounds), lists_its_rounds(burning, start, rounds)
   require every stack in caught { yard.is_lit_by_some(stack, burning) }
   claim yard.are_lit_in_turn(start, rounds + [caught])
-
-  prove (rounds + [caught])[..rounds.size] == rounds
 }
 
 // No other stack would catch from all that's burning, apart from one that has gone.

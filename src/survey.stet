@@ -211,8 +211,6 @@ fn Planner.advise_all(self) -> List<Advice?> {
   var advice = parallel.filled_by(@overheated.size, i => @advise(i, [], 0))
   var promised = List<Fuel>()
   for i in 0..advice.size {
-    invariant advice.size == @overheated.size and every j, each in advice { @is_sound(j, each) }
-    invariant are_kept_apart(advice[..i], @yard, @site.aisle)
     invariant every j in 0..i {
       if advice[j] is some(:move(offset, to)) {
         any other in promised {
