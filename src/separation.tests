@@ -1,8 +1,11 @@
 import random
 import ./full_maps
-import ./samples { glass, glow, offset_toward, segment, span, stack, wall, window }
-import ./scenes { any_scene, any_wall, place }
-import ./site { Material, Part, Wall }
+import ./ignition { Flames }
+import ./plan { Outline }
+import ./samples { glass, glow, offset_toward, segment, span, stack, wall, window, with_goods }
+import ./scenes { any_scene, any_wall, one_of, place }
+import ./site { Building, Fire, Material, Part, Site, Stack, Wall }
+import ./survey { Survey }
 
 // By the textbook formula, a 4 m square of 100 kW/m² casts 10.15 at 6.7 m, and 9.88 at 6.8 m.
 test "the separation is the first step at which the textbook formula passes" {
@@ -113,4 +116,128 @@ test "so it is for a window that's above the flames" (tenths: Tenths, sill: u8) 
     Grid(wall(line, 3000, Material { name: "brick", limit: 90.0 }, [part]), 500),
     fire,
   )
+}
+
+// A wall at any angle, with stacks in front of it, past its ends and behind it. Its own building
+// has a window in it, and may have a wing that faces it from the side.
+fn surrounded_wall(seed: u64) -> Site {
+  var rng = random.new(seed)
+  heated = any_wall(edit rng, 3000, 2000)
+  ends = [((500, 0), (2500, 0)), ((3300, -1000), (3300, 1 + rng.below(2000)))]
+  rectangles = ends[..1 + rng.below(2)].map(((left, right)) => {
+    line = Segment { left: place(heated, left.0, left.1), right: place(heated, right.0, right.1) }
+    glow(line, span(0, 2000))
+  })
+
+  stacks = List.filled_by(2 + rng.below(6), i => any_stack_around(edit rng, heated, "stack {i}"))
+  barriers = [heated.line] + rectangles.map(each => each.line)
+  Site {
+    walls: [heated],
+    stacks: stacks.filter(
+      each => not barriers.any(line => each.outline.runs_into(line, point(0, 0)))
+    ),
+    buildings: [Building { name: "warehouse", rectangles }],
+    spacing: 1000,
+    max_move: 5000,
+  }
+}
+
+// Some are so faint that they cast about 0.1 kW/m², and some catch from that little.
+fn any_stack_around(edit rng: random.Rng, heated: Wall, name: Str) -> Stack {
+  (along, out) = (250 * rng.below(25) - 2000, 250 * rng.below(17) - 2000)
+  corners = [(0, 0), (1000, 0), (1000, 1000), (0, 1000)].map(at => {
+    place(heated, along + at.0, out + at.1)
+  })
+
+  bare = Stack {
+    name,
+    outline: Outline.of(corners) else panic("it's convex"),
+    heights: span(0, 1000 + rng.below(1500)),
+    power: one_of(edit rng, [0.2, 0.5, 1.0, 40.0, 100.0]),
+  }
+
+  with_goods(bare, one_of(edit rng, [0.01, 3.0, 12.6]), 1000)
+}
+
+// All that burns in a fire that overheats the wall, and the separation that the survey gives it.
+data Case { grid: Grid, burning: List<Fire>, found: Separation }
+
+fn cases_of(site: Site) -> List<Case> {
+  (found, fires) = (Survey.of(site), site.fires())
+  found.findings.filter_map(finding => {
+    harm = try finding.harm_to(0)
+    burning = finding.spread.burning.map(i => fires[i])
+    Case { grid: found.grids[0], burning, found: harm.separation }
+  })
+}
+
+fn Case.heating(self) -> List<Fire> {
+  @burning.filter(fire => F64(full_maps.peak(@grid, fire.rectangles())) >= 0.1)
+}
+
+fn Case.shifted(self) -> List<Fire> {
+  if @heating().is_empty() { @burning } else { @heating() }
+}
+
+fn moved_fire(fire: Fire, offset: Point) -> Fire {
+  match fire {
+    :stack(each) => :stack(each.moved(offset))
+    :building(each) =>
+      :building(Building { ..each, rectangles: all_moved(each.rectangles, offset) })
+  }
+}
+
+// Enters the fire afresh at every step, and makes a full map of it.
+fn Case.slow_separation(self, max_move: Int) -> Separation {
+  (line, shifted) = (@grid.wall.line, @shifted())
+  rectangles = shifted.flat_map(fire => fire.rectangles())
+  away = if shifted.size == 1 { way_apart(line, rectangles) } else { line.normal() }
+  steps = List.filled_by(max_move / 100 + 1, n => {
+    offset = offset_toward(away, 100 * n)
+    fires = @burning.map(fire => if shifted.has(fire) { moved_fire(fire, offset) } else { fire })
+    flames = Flames.of(fires, List.filled_by(fires.size, i => Size(i)))
+    Step {
+      offset,
+      distance: whole(gap(line, rectangles, offset).distance),
+      passes: full_maps.passes(@grid, flames.rectangles),
+    }
+  })
+
+  enough =
+    steps.first_where(one => steps.all(other => other.passes or other.distance < one.distance))
+  Separation {
+    now: steps[0].distance,
+    needed: if enough is some(first) {
+      :at(first.distance, first.offset)
+    } else {
+      :beyond(max_move)
+    },
+  }
+}
+
+data Step { offset: Point, distance: Int, passes: Bool }
+
+test "a separation shifts just what heats the wall, while the rest burns on" (seed: u64) {
+  site = surrounded_wall(seed)
+  for case in cases_of(site) { expect case.found == case.slow_separation(site.max_move) }
+}
+
+test "several things are never shifted toward the back of the wall" (seed: u64) {
+  for case in cases_of(surrounded_wall(seed)) {
+    :at(_, offset) = case.found.needed else continue
+    line = case.grid.wall.line
+    expect case.shifted().size == 1 or line.side(line.left.plus(offset)) > 0
+  }
+}
+
+test "those sites have spread fires of which none, one, some and all heat the wall" {
+  cases = List
+    .filled_by(400, seed => cases_of(surrounded_wall(u64(seed))))
+    .flat_map(all => all)
+    .filter(case => case.burning.size > 1 and case.slow_separation(5000).needed is :at(_, _))
+  expect cases.count(case => case.heating().is_empty()) >= 3
+  expect cases.count(case => case.heating() is [:stack(_)]) >= 10
+  expect cases.count(case => case.heating() is [:building(_)]) >= 3
+  expect cases.count(case => 1 < case.heating().size < case.burning.size) >= 10
+  expect cases.count(case => case.heating().size == case.burning.size) >= 10
 }
