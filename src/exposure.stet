@@ -4,7 +4,7 @@ import ./bounds { Glimpse }
 import ./glare { Glare }
 import ./grid { Grid, Patch, Surface }
 import ./heat { sampled_heat }
-import ./search { Precision, Profile, Spot, is_close, is_spot_of, rounded_down, slight }
+import ./search { Precision, Profile, Spot, is_close, is_spot_of, just_under, rounded_down, slight }
 import ./site { Material, Rectangle }
 import ./view { is_all_behind }
 
@@ -102,6 +102,13 @@ proof fn close_is_within_a_tenth(level: F32, found: F32) {
 
 // Is false only if no point is over the limit, on a wall for which `peak` gave this.
 pub fn may_exceed(found: F32, limit: F64) -> Bool { found > 0.0 and F64(found) + 0.1001 > limit }
+
+// Whether every sampled point gets less than 0.1 kW/m².
+pub fn is_slight(grid: Grid, rectangles: [Rectangle]) -> Bool {
+  glare = glare_on(grid, rectangles)
+  glare.ceiling() < slight
+    or search.hottest(glare, grid.whole(), just_under(slight), :rough) is none
+}
 
 // The wall is safe at every sampled point, if the bounds hold for it.
 pub spec fn wall_passes(grid: Grid, rectangles: [Rectangle]) -> Bool {

@@ -10,9 +10,6 @@ import ./site { Fire, Rectangle, Stack }
 // Some stacks and buildings that burn at once. `outlines` are those of the stacks.
 pub type Flames { pub readonly outlines: List<Outline>, pub readonly rectangles: List<Rectangle> }
 
-// Heats are rounded as they're added, so their order matters. This one doesn't depend on the
-// file's, has the weakest first for rule 3's sake, and is the same whatever else burns. So a fire
-// never casts less on a point than a part of it does, even in the last bit.
 pub fn Flames.of(fires: [Fire], burning: [Size]) -> Flames {
   // It has all that burns, and nothing else.
   claim any order: List<Size> {
@@ -32,11 +29,23 @@ pub fn Flames.of(fires: [Fire], burning: [Size]) -> Flames {
     }
   }
 
-  by_name = burning.sorted_by(i => fires[i].name())
   Flames {
     outlines: burning.filter_map(i => if fires[i] is :stack(stack) { stack.outline } else { none }),
-    rectangles: by_name.flat_map(i => fires[i].rectangles()).sorted_by(glow => glow.power),
+    rectangles: in_heat_order(fires, burning).map(each => each.glow),
   }
+}
+
+// A rectangle of the stack or building with this index.
+pub data Owned { owner: Size, glow: Rectangle }
+
+// Heats are rounded as they're added, so their order matters. This one doesn't depend on the
+// file's, has the weakest first for rule 3's sake, and is the same whatever else burns. So a fire
+// never casts less on a point than a part of it does, even in the last bit.
+pub fn in_heat_order(fires: [Fire], burning: [Size]) -> List<Owned> {
+  burning
+    .sorted_by(i => fires[i].name())
+    .flat_map(owner => fires[owner].rectangles().map(glow => Owned { owner, glow }))
+    .sorted_by(each => each.glow.power)
 }
 
 // A stack, with the sample points on the sides of any goods that it has, and its own flames.

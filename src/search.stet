@@ -67,7 +67,7 @@ pub fn rounded_down(limit: F64) -> F32 {
   if F64(nearest) > limit { just_under(nearest) } else { nearest }
 }
 
-fn just_under(heat: F32) -> F32 {
+pub fn just_under(heat: F32) -> F32 {
   claim if heat > 0.0 { 0.0 <= result < heat }
   claim if heat > 0.0 {
     every other: F32 { (other > result) == (other >= heat) }

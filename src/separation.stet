@@ -1,64 +1,97 @@
 // How far apart a fire and one wall have to be, whatever else is in the way.
-import ./exposure { passes, wall_passes }
+import ./exposure { is_slight, passes, wall_passes }
 import ./grid { Grid }
+import ./ignition { in_heat_order }
 import ./plan { Gap, Point, Segment, point }
 import ./probe { offset_at, step }
-import ./site { Rectangle, all_moved }
+import ./site { Fire, Rectangle }
+
+data Piece { glow: Rectangle, is_shifted: Bool }
+
+// What's taken away from one wall for its separation, and which way. The rest of the fire keeps
+// burning where it stands.
+pub type Shift {
+  pieces: List<Piece>,  // all that burns, in the order in which the heats are added
+  shifted: List<Rectangle>,
+  away: Point,
+}
+
+pub fn Shift.of(grid: Grid, fires: [Fire], burning: [Size]) -> Shift {
+  wall = grid.wall.line
+  if burning is [only] { return Shift.alone(wall, fires[only].rectangles()) }
+
+  chosen = choose_shifted(grid, fires, burning)
+  shifted = chosen.flat_map(i => fires[i].rectangles())
+  pieces = in_heat_order(fires, burning).map(each => {
+    Piece { glow: each.glow, is_shifted: chosen.has(each.owner) }
+  })
+
+  // The way that leads directly away for one of several could take another through the wall.
+  Shift {
+    pieces,
+    shifted,
+    away: if chosen.size == 1 { way_apart(wall, shifted) } else { wall.normal() },
+  }
+}
+
+// For a fire that doesn't spread.
+fn Shift.alone(wall: Segment, rectangles: [Rectangle]) -> Shift {
+  Shift {
+    pieces: rectangles.map(glow => Piece { glow, is_shifted: true }),
+    shifted: rectangles,
+    away: way_apart(wall, rectangles),
+  }
+}
+
+// The stacks and buildings that each cast more than a slight heat on the wall, or else all of them.
+fn choose_shifted(grid: Grid, fires: [Fire], burning: [Size]) -> List<Size> {
+  heating = burning.filter(i => not is_slight(grid, fires[i].rectangles()))
+  if heating.is_empty() { burning } else { heating }
+}
+
+// All that burns, with what's shifted moved by the offset.
+fn Shift.fire_at(self, offset: Point) -> List<Rectangle> {
+  @pieces.map(piece => if piece.is_shifted { piece.glow.moved(offset) } else { piece.glow })
+}
 
 pub type Needed =
-  | at(distance: Int, offset: Point)  // the wall passes with the fire moved by the offset
-  | beyond(move: Int)                 // it doesn't pass at any step up to this
+  | at(distance: Int, offset: Point)  // the wall passes with what's shifted moved by the offset
+  | beyond(move: Int)                 // no step up to this leaves a gap that's wide enough
 
-// A distance is between the nearest points of the fire and the wall, as they're seen from above.
+// A distance is between the nearest points of what's shifted and the wall, as seen from above.
 pub data Separation { now: Int, needed: Needed }
 
 // The wall passes with the fire where it's said to be needed, and at every step up to `max_move`
 // that leaves at least as much between them.
-pub spec fn Separation.is_enough(self, grid: Grid, rectangles: [Rectangle], max_move: Int) -> Bool {
+pub spec fn Separation.is_enough(self, grid: Grid, shift: Shift, max_move: Int) -> Bool {
   :at(distance, offset) = @needed else return true
-  (if all_moved(rectangles, offset) returns moved { wall_passes(grid, moved) })
-    and if way_apart(grid.wall.line, rectangles) returns away {
-      every n in 1..max_move / step + 1 {
-        passes_unless_nearer(grid, rectangles, away, n, distance)
-      }
-    }
+  (if shift.fire_at(offset) returns moved { wall_passes(grid, moved) })
+    and every n in 1..max_move / step + 1 { passes_unless_nearer(grid, shift, n, distance) }
 }
 
-spec fn passes_unless_nearer(
-  grid: Grid,
-  rectangles: [Rectangle],
-  away: Point,
-  steps: Int,
-  distance: Int,
-) -> Bool {
-  if offset_at(away, steps * step) returns offset
-      and distance_at(grid.wall.line, rectangles, offset) returns apart
+spec fn passes_unless_nearer(grid: Grid, shift: Shift, steps: Int, distance: Int) -> Bool {
+  if offset_at(shift.away, steps * step) returns offset
+      and distance_at(grid.wall.line, shift.shifted, offset) returns apart
       and apart >= distance
-      and all_moved(rectangles, offset) returns moved {
+      and shift.fire_at(offset) returns moved {
     wall_passes(grid, moved)
   }
 }
 
-pub fn Separation.of(
-  grids: [Grid],
-  wall: Size,
-  rectangles: [Rectangle],
-  max_move: Int,
-) -> Separation {
-  claim result.is_enough(grids[wall], rectangles, max_move)
+pub fn Separation.of(grids: [Grid], wall: Size, shift: Shift, max_move: Int) -> Separation {
+  claim result.is_enough(grids[wall], shift, max_move)
   claim if result.needed is :at(distance, _) { distance > result.now }
   claim if result.needed is :at(distance, offset) {
-    distance == distance_at(grids[wall].wall.line, rectangles, offset)
+    distance == distance_at(grids[wall].wall.line, shift.shifted, offset)
   }
 
   line = grids[wall].wall.line
-  now = distance_at(line, rectangles, point(0, 0))
-  away = way_apart(line, rectangles)
-  too_near = widest_failure(grids[wall..wall + 1], rectangles, away, max_move, now)
+  now = distance_at(line, shift.shifted, point(0, 0))
+  too_near = widest_failure(grids[wall..wall + 1], shift, max_move, now)
   for n in 1..max_move / step + 1 {
     // A building that wraps around the wall may come closer to it before it gets farther.
-    offset = offset_at(away, n * step)
-    distance = distance_at(line, rectangles, offset)
+    offset = offset_at(shift.away, n * step)
+    distance = distance_at(line, shift.shifted, offset)
     if distance > too_near { return Separation { now, needed: :at(distance, offset) } }
   }
 
@@ -67,32 +100,24 @@ pub fn Separation.of(
 
 // The greatest distance at which a step fails, or `now` if that's more. The first step that passes
 // isn't enough, since a window that's above the flames sees more of them from farther out.
-fn widest_failure(
-  grids: [Grid],
-  rectangles: [Rectangle],
-  away: Point,
-  max_move: Int,
-  now: Int,
-) -> Int {
+fn widest_failure(grids: [Grid], shift: Shift, max_move: Int, now: Int) -> Int {
   proved require grids.size == 1
   claim result >= now
-  claim every n in 1..max_move / step + 1 {
-    passes_unless_nearer(grids[0], rectangles, away, n, result + 1)
-  }
+  claim every n in 1..max_move / step + 1 { passes_unless_nearer(grids[0], shift, n, result + 1) }
 
   line = grids[0].wall.line
   var widest = now
   for n in reverse 1..max_move / step + 1 {
     invariant widest >= now and every done in n..max_move / step + 1 {
-      passes_unless_nearer(grids[0], rectangles, away, done, widest + 1)
+      passes_unless_nearer(grids[0], shift, done, widest + 1)
     }
 
-    offset = offset_at(away, n * step)
+    offset = offset_at(shift.away, n * step)
 
     // Until a step has failed, it's quicker to see that one passes than to measure it.
-    if widest > now and distance_at(line, rectangles, offset) <= widest { continue }
-    if not passes(grids, all_moved(rectangles, offset)) {
-      widest = max(widest, distance_at(line, rectangles, offset))
+    if widest > now and distance_at(line, shift.shifted, offset) <= widest { continue }
+    if not passes(grids, shift.fire_at(offset)) {
+      widest = max(widest, distance_at(line, shift.shifted, offset))
     }
   }
 

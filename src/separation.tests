@@ -4,14 +4,18 @@ import ./ignition { Flames }
 import ./plan { Outline }
 import ./samples { glass, glow, offset_toward, segment, span, stack, wall, window, with_goods }
 import ./scenes { any_scene, any_wall, one_of, place }
-import ./site { Building, Fire, Material, Part, Site, Stack, Wall }
+import ./site { Building, Fire, Material, Part, Site, Stack, Wall, all_moved }
 import ./survey { Survey }
+
+fn alone(grid: Grid, fire: [Rectangle], max_move: Int) -> Separation {
+  Separation.of([grid], 0, Shift.alone(grid.wall.line, fire), max_move)
+}
 
 // By the textbook formula, a 4 m square of 100 kW/m² casts 10.15 at 6.7 m, and 9.88 at 6.8 m.
 test "the separation is the first step at which the textbook formula passes" {
   grid = Grid(wall(segment(0, 0, 20_000, 0), 4000, glass), 500)
   gap = each(0, 2000, 6700)
-  expect Separation.of([grid], 0, stack(2000, -4000 - gap, 4000, 4000).rectangles(), 100_000)
+  expect alone(grid, stack(2000, -4000 - gap, 4000, 4000).rectangles(), 100_000)
     == Separation { now: gap, needed: :at(6800, point(0, gap - 6800)) }
 }
 
@@ -26,36 +30,35 @@ test "a separation isn't enough if a high window is too hot farther out" {
   })
 
   expect verdicts == [true, false, false, true]
-  expect Separation.of([grid], 0, fire, 100_000).needed == :at(6600, point(0, -5600))
+  expect alone(grid, fire, 100_000).needed == :at(6600, point(0, -5600))
 }
 
 test "a slanted wall needs the same separation" {
   grid = Grid(wall(segment(0, 0, 16_000, 12_000), 4000, glass), 500)
   fire = [glow(segment(6000, 2000, 2800, -400), span(0, 4000))]
-  expect Separation.of([grid], 0, fire, 100_000)
+  expect alone(grid, fire, 100_000)
     == Separation { now: 2000, needed: :at(6800, point(2880, -3840)) }
 }
 
 test "the last step that's tried is the last that fits in max_move" {
   grid = Grid(wall(segment(0, 0, 20_000, 0), 4000, glass), 500)
   fire = stack(2000, -6000, 4000, 4000).rectangles()
-  expect Separation.of([grid], 0, fire, 4800).needed == :at(6800, point(0, -4800))
-  expect Separation.of([grid], 0, fire, 4799).needed == :beyond(4700)
-  expect Separation.of([grid], 0, fire, 0).needed == :beyond(0)
+  expect alone(grid, fire, 4800).needed == :at(6800, point(0, -4800))
+  expect alone(grid, fire, 4799).needed == :beyond(4700)
+  expect alone(grid, fire, 0).needed == :beyond(0)
 }
 
 test "a long building beside the wall's end is moved sideways, and not along its own length" {
   grid = Grid(wall(segment(0, 0, 20_000, 0), 4000, glass), 500)
   fire = [glow(segment(21_000, 90_000, 21_000, -2000), span(0, 3000))]
-  :at(distance, offset) = Separation.of([grid], 0, fire, 100_000).needed else panic("it's in reach")
+  :at(distance, offset) = alone(grid, fire, 100_000).needed else panic("it's in reach")
   expect offset.y == 0 and 0 < offset.x < 2000 and distance == 1000 + offset.x
 }
 
 test "so is one that's touching the wall's end" {
   grid = Grid(wall(segment(0, 0, 20_000, 0), 4000, glass), 500)
   fire = [glow(segment(20_000, 150_000, 20_000, -10_000), span(0, 4000))]
-  expect Separation.of([grid], 0, fire, 100_000)
-    == Separation { now: 0, needed: :at(4900, point(4900, 0)) }
+  expect alone(grid, fire, 100_000) == Separation { now: 0, needed: :at(4900, point(4900, 0)) }
 }
 
 // It goes through one of the wall's ends, at any angle, or a millimeter to either side of it.
@@ -75,7 +78,7 @@ test "a fire at a wall's end is taken away from it, and not slid along it" (
     Segment { left: ends[0], right: ends[1] }
   }
 
-  found = Separation.of([Grid(heated, 500)], 0, [glow(line, span(0, 2000))], 20_000)
+  found = alone(Grid(heated, 500), [glow(line, span(0, 2000))], 20_000)
   :at(distance, offset) = found.needed else panic("20 m is plenty")
   expect F64(distance) >= 0.45 * offset.length()
 }
@@ -94,7 +97,7 @@ fn expect_least_that_is_enough(grid: Grid, fire: [Rectangle]) {
     distance > whole(start.distance) and unsafe.all(other => other < distance)
   })
 
-  needed = Separation.of([grid], 0, fire, 3500).needed
+  needed = alone(grid, fire, 3500).needed
   expect (if needed is :at(_, offset) { offset } else { none }) == first_enough
 }
 

@@ -10,7 +10,7 @@ import ./moves
 import ./picture { Frame, Lighting, Picture }
 import ./plan { Outline, Point, Segment }
 import ./room { Room, goes_no_farther_behind }
-import ./separation { Separation }
+import ./separation { Separation, Shift }
 import ./site { Fire, Rectangle, Site }
 import ./spread { Spread, Yard, widest_first }
 import ./view { is_all_behind }
@@ -52,7 +52,7 @@ pub fn Survey.of(site: Site) -> Survey {
   claim every i, finding in result.findings {
     identical(finding.fire, site.fires()[i])
       and finding.is_about(spreading, i)
-      and finding.judges(result.grids, site.max_move)
+      and finding.judges(spreading.fires, result.grids, site.max_move)
   }
 
   claim every i, finding in result.findings {
@@ -133,17 +133,28 @@ fn assess(yard: Yard, start: Size, spread: Spread, grids: [Grid], max_move: Int)
   claim result.is_true(yard, start, grids, max_move) and result.spread == spread
 
   rectangles = yard.rectangles(spread.burning)
-  walls = parallel.filled_by(grids.size, wall => assess_wall(grids, wall, rectangles, max_move))
+  walls = parallel.filled_by(grids.size, wall => {
+    assess_wall(grids, wall, yard.fires, spread.burning, rectangles, max_move)
+  })
+
   (peaks, harms) = (walls.map(each => each.0), walls.filter_map(each => each.1))
   Finding { fire: yard.fires[start], spread, rectangles, peaks, harms, advice: none }
 }
 
-// Returns the wall's peak, and its harm unless it passes.
-fn assess_wall(grids: [Grid], wall: Size, rectangles: [Rectangle], max_move: Int) -> (F32, Harm?) {
+// Returns the wall's peak, and its harm unless it passes. The rectangles are those of all that
+// burns.
+fn assess_wall(
+  grids: [Grid],
+  wall: Size,
+  fires: [Fire],
+  burning: [Size],
+  rectangles: [Rectangle],
+  max_move: Int,
+) -> (F32, Harm?) {
   claim is_true_peak(result.0, grids[wall], rectangles)
   claim if result.1 is none { wall_passes(grids[wall], rectangles) }
   claim if result.1 is some(harm) {
-    harm.wall == wall and harm.is_true_of(grids[wall], rectangles, max_move)
+    harm.wall == wall and harm.is_true_of(grids[wall], fires, burning, rectangles, max_move)
   }
 
   grid = grids[wall]
@@ -153,7 +164,7 @@ fn assess_wall(grids: [Grid], wall: Size, rectangles: [Rectangle], max_move: Int
   weak = weaknesses(grid, rectangles)
   if weak.is_empty() { return (peak, none) }
 
-  separation = Separation.of(grids, wall, rectangles, max_move)
+  separation = Separation.of(grids, wall, Shift.of(grid, fires, burning), max_move)
   (peak, Harm { wall, weaknesses: weak, separation })
 }
 

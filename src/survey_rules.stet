@@ -11,7 +11,7 @@ spec fn Finding.is_about(self, yard: Yard, start: Size) -> Bool {
 }
 
 spec fn Finding.is_true(self, yard: Yard, start: Size, grids: [Grid], max_move: Int) -> Bool {
-  @is_about(yard, start) and @judges(grids, max_move) and @has_true_peaks(grids)
+  @is_about(yard, start) and @judges(yard.fires, grids, max_move) and @has_true_peaks(grids)
 }
 
 // They differ in nothing but their advice.
@@ -40,20 +40,23 @@ pub spec fn Survey.faces_away_from_all(self, wall: Size) -> Bool {
 
 // The wall passes where the fire stands, or else it has a harm. That names just the surfaces that
 // are too hot, and any separation that it gives is one from which the wall passes.
-spec fn Finding.judges(self, grids: [Grid], max_move: Int) -> Bool {
-  are_all_harms(@harms, grids, @rectangles, max_move)
+spec fn Finding.judges(self, fires: [Fire], grids: [Grid], max_move: Int) -> Bool {
+  are_all_harms(@harms, grids, fires, @spread.burning, @rectangles, max_move)
 }
 
 spec fn are_all_harms(
   harms: [Harm],
   grids: [Grid],
+  fires: [Fire],
+  burning: [Size],
   rectangles: [Rectangle],
   max_move: Int,
 ) -> Bool {
   opaque
   (every wall, grid in grids { passes_or_is_listed(harms, wall, grid, rectangles) })
     and every harm in harms {
-      harm.wall < grids.size and harm.is_true_of(grids[harm.wall], rectangles, max_move)
+      harm.wall < grids.size
+        and harm.is_true_of(grids[harm.wall], fires, burning, rectangles, max_move)
     }
 }
 
@@ -61,11 +64,19 @@ spec fn passes_or_is_listed(harms: [Harm], wall: Int, grid: Grid, rectangles: [R
   wall_passes(grid, rectangles) or any harm in harms { harm.wall == wall }
 }
 
-spec fn Harm.is_true_of(self, grid: Grid, rectangles: [Rectangle], max_move: Int) -> Bool {
+spec fn Harm.is_true_of(
+  self,
+  grid: Grid,
+  fires: [Fire],
+  burning: [Size],
+  rectangles: [Rectangle],
+  max_move: Int,
+) -> Bool {
   opaque
   not @weaknesses.is_empty()
     and (if bounds_hold(grid, rectangles) { names_the_unsafe(@weaknesses, grid, rectangles) })
-    and @separation.is_enough(grid, rectangles, max_move)
+    and Shift.of(grid, fires, burning) returns _
+    and @separation.is_enough(grid, Shift.of(grid, fires, burning), max_move)
 }
 
 // A site file can hold it.
