@@ -2,7 +2,7 @@ import random
 import ./heat { heat_map }
 import ./plan { Segment, point }
 import ./samples { glow, segment, span, wall }
-import ./scenes { Scene, any_scene }
+import ./scenes { Scene, any_scene, any_stack, any_wall, one_of, place }
 
 fn any_run(edit rng: random.Rng, size: Int) -> Run {
   (one, other) = (rng.below(size), rng.below(size))
@@ -59,6 +59,26 @@ test "no point is over the wall's ceiling or its lane's" (seed: u64, is_long: Bo
   expect_ceilings(if is_long { any_scene(seed, 300, 8) } else { any_scene(seed, 20, 60) }, edit rng)
 }
 
+// They cross the wall's line or nearly do, at angles on both sides of what counts as a trace.
+test "nor is it beside windows that are a little askew in the wall" (seed: u64, has_stack: Bool) {
+  var rng = random.new(seed)
+  spacing = one_of(edit rng, [1, 10, 50, 1000])
+  heated = any_wall(edit rng, spacing * (2 + rng.below(100)), spacing * (1 + rng.below(30)))
+  var rectangles = List.filled_by(1 + rng.below(3), _ => {
+    width = 10 + rng.below(one_of(edit rng, [200, 4000, 100_000]))
+    (along, play) =
+      (rng.below(heated.along().size() + width) - width, 1 + rng.below(width / 20 + 1))
+    ends = [along, along + width].map(x => place(heated, x, rng.below(2 * play + 1) - play))
+    glow(
+      Segment { left: ends[0], right: ends[1] },
+      span(rng.below(heated.up().size()), 1 + rng.below(3000)),
+    )
+  })
+
+  if has_stack { rectangles.extend(any_stack(edit rng, heated).rectangles()) }
+  expect_ceilings(Scene { grid: Grid(heated, spacing), rectangles }, edit rng)
+}
+
 test "a fire isn't called harmless at a limit that's just under its peak" (seed: u64) {
   Scene { grid, rectangles } = any_scene(seed, 8, 8)
   limit = F64(peak(grid, rectangles)).nextafter(-1.0)
@@ -76,6 +96,22 @@ test "the bounds on a whole wall are within 5% of a small fire's peak, and never
   expect not glimpse.is_harmless(grid.wall.line, F64(highest))
   expect glimpse.is_harmless(grid.wall.line, 1.05 * F64(highest))
   expect highest <= Glare(grid, rectangles).ceiling() <= 1.05 * highest
+}
+
+// A rectangle that passes just by the wall's end fills nearly all of the view that its plane does.
+test "the ceiling for a rectangle that's turned away is about twice its peak, plus rounding" {
+  (x, y) = (100_000, each(500, 1000, 1900, 2100, 10_000, 100_000, 1_000_000))
+  grid = Grid(wall(segment(0, 0, 10, 0), 10), 5)
+  rectangles = [glow(segment(-x, -y, x, y), span(-100_000, 200_000))]
+  highest = peak(grid, rectangles)
+  expect highest <= Glare(grid, rectangles).ceiling() <= 2.1 * highest + 0.00021
+}
+
+// Otherwise each step of a separation would search the wall, while its building burns in place.
+test "a window that's in its wall to the centimeter has a slight ceiling" {
+  grid = Grid(wall(segment(0, 0, 30_000, 0), 6000), 50)
+  rectangles = [glow(segment(10_000, each(-7..8), 12_000, each(-7..8)), span(0, 3000))]
+  expect peak(grid, rectangles) <= Glare(grid, rectangles).ceiling() < 0.01
 }
 
 // The heat bends most sharply opposite a small fire, so that's where the ceilings have least to

@@ -22,6 +22,10 @@ const position_error = 2e-15  // how far F64 can misplace an end, for each unit 
 
 const margin: F32 = 1.01  // covers the rounding of the limits themselves
 
+// A window that's in its wall to the centimeter usually casts less than this on it. Counting more
+// as noise would slow the searches of a finely sampled wall.
+const max_trace: F32 = 0.02
+
 // A View, with what the limits need to know of it.
 pub type Source {
   pub readonly view: View,
@@ -34,6 +38,7 @@ pub type Source {
   power: F32,
   area: F32,  // divided by π
   perimeter: F32,
+  plane_share: F32,
   error: F32,
   blur: F32,
 }
@@ -58,6 +63,7 @@ pub fn Source.new(view: View, wall_length: F64, count: Int) -> Source {
     power: view.scale * F32(tau),
     area: width * view.height * F32(1.0 / pi),
     perimeter: 2.0 * (width + view.height),
+    plane_share: plane_share(view),
     error: F32(term_error + sum_error * F64(count)),
     blur: F32(
       position_error * (most(x_high, -x_low) + most(y_high, -least(left.y, right.y)) + wall_length)
@@ -66,7 +72,7 @@ pub fn Source.new(view: View, wall_length: F64, count: Int) -> Source {
 }
 
 // What holds at every height, over a stretch of the wall. All are zero if none of it sees the
-// rectangle.
+// rectangle. A trace of heat may be left out of what's called true here, and be counted as noise.
 pub data Limits {
   heat: F32,   // the most that the true heat can be
   noise: F32,  // the most that a computed heat can differ from the true one
@@ -91,12 +97,27 @@ pub inline fn Source.limits(self, from: F64, to: F64) -> Limits {
 
   // The heat drops to zero where the rectangle is seen edge on, a little before it truly would.
   drop = power * wall_cosine * F32(2.0 * edge_on) * closeness
+  noise = if start <= end { @noise(closeness) } else { 0.0 }
+
+  // Close to a rectangle that faces as the wall does, the heat bends sharply but is only a trace.
+  // Counting all of it as noise saves a search around each of a building's own windows.
+  from_plane = power * @plane_share
+  is_trace = from_plane < least(head_on * glow_cosine, max_trace)
+  counted = if is_trace { 0.0 } else { head_on }
   Limits {
-    heat: head_on * glow_cosine,
-    noise: if start <= end { @noise(closeness) } else { 0.0 },
-    bulge: head_on * (F32(@view.direction.y.abs()) + glow_cosine / 2.0) * reach * reach + drop,
-    bend: head_on * glow_cosine / 2.0 * closeness * closeness,
+    heat: least(counted * glow_cosine, from_plane),
+    noise: if is_trace { noise + from_plane } else { noise },
+    bulge: counted * (F32(@view.direction.y.abs()) + glow_cosine / 2.0) * reach * reach + drop,
+    bend: counted * glow_cosine / 2.0 * closeness * closeness,
   }
+}
+
+// The most of a point's view that the rectangle can fill, however close it is. If it's turned by θ
+// from facing as the wall does, its whole plane fills (1 - cos θ) / 2, which is at most sin² θ / 2
+// up to a right angle.
+fn plane_share(view: View) -> F32 {
+  (cosine, sine) = (view.direction.x, view.direction.y)
+  if cosine > 0.0 { F32(sine * sine / 2.0) } else { 1.0 }
 }
 
 // The noise at any point that's at least 1 / `closeness` from the rectangle.
