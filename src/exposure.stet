@@ -103,8 +103,17 @@ proof fn close_is_within_a_tenth(level: F32, found: F32) {
 // Is false only if no point is over the limit, on a wall for which `peak` gave this.
 pub fn may_exceed(found: F32, limit: F64) -> Bool { found > 0.0 and F64(found) + 0.1001 > limit }
 
-// Whether every sampled point gets less than 0.1 kW/m².
+// Every sampled point gets less than 0.1 kW/m².
+pub spec fn is_under_a_tenth(grid: Grid, rectangles: [Rectangle]) -> Bool {
+  opaque
+  every column in 0..grid.columns.size {
+    every row in 0..grid.rows.size { F64(sampled_heat(grid, rectangles, column, row)) < 0.1 }
+  }
+}
+
 pub fn is_slight(grid: Grid, rectangles: [Rectangle]) -> Bool {
+  claim if bounds_hold(grid, rectangles) { result == is_under_a_tenth(grid, rectangles) }
+
   glare = glare_on(grid, rectangles)
   glare.ceiling() < slight
     or search.hottest(glare, grid.whole(), just_under(slight), :rough) is none

@@ -38,14 +38,40 @@ pub fn Flames.of(fires: [Fire], burning: [Size]) -> Flames {
 // A rectangle of the stack or building with this index.
 pub data Owned { owner: Size, glow: Rectangle }
 
+spec fn Owned.is_among(self, fires: [Fire]) -> Bool {
+  fires.get(@owner) is some(fire)
+    and if fire.rectangles() returns rectangles {
+      any glow in rectangles { identical(glow, @glow) }
+    }
+}
+
 // Heats are rounded as they're added, so their order matters. This one doesn't depend on the
 // file's, has the weakest first for rule 3's sake, and is the same whatever else burns. So a fire
 // never casts less on a point than a part of it does, even in the last bit.
 pub fn in_heat_order(fires: [Fire], burning: [Size]) -> List<Owned> {
-  burning
-    .sorted_by(i => fires[i].name())
-    .flat_map(owner => fires[owner].rectangles().map(glow => Owned { owner, glow }))
-    .sorted_by(each => each.glow.power)
+  claim any order: List<Size> {
+    is_permutation(order, burning)
+      and is_permutation(result.map(each => each.glow), order.flat_map(i => fires[i].rectangles()))
+  }
+
+  claim every each in result { burning.has(each.owner) and each.is_among(fires) }
+
+  by_name = burning.sorted_by(i => fires[i].name())
+  var owned = List<Owned>()
+  for n, owner in by_name {
+    invariant identical(
+      owned.map(each => each.glow),
+      by_name[..n].flat_map(i => fires[i].rectangles()),
+    )
+    invariant every each in owned { burning.has(each.owner) and each.is_among(fires) }
+
+    owned.extend(fires[owner].rectangles().map(glow => Owned { owner, glow }))
+  }
+
+  spec unsorted = owned
+  ordered = owned.sorted_by(each => each.glow.power)
+  proof permutation_map(ordered, unsorted, each => each.glow)
+  ordered
 }
 
 // A stack, with the sample points on the sides of any goods that it has, and its own flames.

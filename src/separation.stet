@@ -1,9 +1,12 @@
 // How far apart a fire and one wall have to be, whatever else is in the way.
-import ./exposure { is_slight, passes, wall_passes }
+part separation_rules
+
+import ./assumptions { bounds_hold }
+import ./exposure { is_slight, is_under_a_tenth, passes, wall_passes }
 import ./grid { Grid }
 import ./ignition { in_heat_order }
 import ./plan { Gap, Point, Segment, point }
-import ./probe { offset_at, step }
+import ./probe { is_within_10_km, offset_at, step }
 import ./site { Fire, Rectangle }
 
 data Piece { glow: Rectangle, is_shifted: Bool }
@@ -17,11 +20,13 @@ pub type Shift {
 }
 
 pub fn Shift.of(grid: Grid, fires: [Fire], burning: [Size]) -> Shift {
+  claim result.is_for(grid, fires, burning)
+
   wall = grid.wall.line
   if burning is [only] { return Shift.alone(wall, fires[only].rectangles()) }
 
   chosen = choose_shifted(grid, fires, burning)
-  shifted = chosen.flat_map(i => fires[i].rectangles())
+  shifted = rectangles_of(fires, chosen)
   pieces = in_heat_order(fires, burning).map(each => {
     Piece { glow: each.glow, is_shifted: chosen.has(each.owner) }
   })
@@ -32,6 +37,10 @@ pub fn Shift.of(grid: Grid, fires: [Fire], burning: [Size]) -> Shift {
     shifted,
     away: if chosen.size == 1 { way_apart(wall, shifted) } else { wall.normal() },
   }
+}
+
+fn rectangles_of(fires: [Fire], chosen: [Size]) -> List<Rectangle> {
+  chosen.flat_map(i => fires[i].rectangles())
 }
 
 // For a fire that doesn't spread.
@@ -45,12 +54,23 @@ fn Shift.alone(wall: Segment, rectangles: [Rectangle]) -> Shift {
 
 // The stacks and buildings that each cast more than a slight heat on the wall, or else all of them.
 fn choose_shifted(grid: Grid, fires: [Fire], burning: [Size]) -> List<Size> {
+  claim are_chosen(result, grid, fires, burning)
+
   heating = burning.filter(i => not is_slight(grid, fires[i].rectangles()))
   if heating.is_empty() { burning } else { heating }
 }
 
 // All that burns, with what's shifted moved by the offset.
 fn Shift.fire_at(self, offset: Point) -> List<Rectangle> {
+  claim result.size == @pieces.size
+  claim every i, piece in @pieces {
+    travel = if piece.is_shifted { offset } else { point(0, 0) }
+    result[i].line.left.is_at(piece.glow.line.left, travel)
+      and result[i].line.right.is_at(piece.glow.line.right, travel)
+      and result[i].heights == piece.glow.heights
+      and identical(result[i].power, piece.glow.power)
+  }
+
   @pieces.map(piece => if piece.is_shifted { piece.glow.moved(offset) } else { piece.glow })
 }
 
@@ -61,25 +81,9 @@ pub type Needed =
 // A distance is between the nearest points of what's shifted and the wall, as seen from above.
 pub data Separation { now: Int, needed: Needed }
 
-// The wall passes with the fire where it's said to be needed, and at every step up to `max_move`
-// that leaves at least as much between them.
-pub spec fn Separation.is_enough(self, grid: Grid, shift: Shift, max_move: Int) -> Bool {
-  :at(distance, offset) = @needed else return true
-  (if shift.fire_at(offset) returns moved { wall_passes(grid, moved) })
-    and every n in 1..max_move / step + 1 { passes_unless_nearer(grid, shift, n, distance) }
-}
-
-spec fn passes_unless_nearer(grid: Grid, shift: Shift, steps: Int, distance: Int) -> Bool {
-  if offset_at(shift.away, steps * step) returns offset
-      and distance_at(grid.wall.line, shift.shifted, offset) returns apart
-      and apart >= distance
-      and shift.fire_at(offset) returns moved {
-    wall_passes(grid, moved)
-  }
-}
-
 pub fn Separation.of(grids: [Grid], wall: Size, shift: Shift, max_move: Int) -> Separation {
   claim result.is_enough(grids[wall], shift, max_move)
+  claim result.keeps_course(shift)
   claim if result.needed is :at(distance, _) { distance > result.now }
   claim if result.needed is :at(distance, offset) {
     distance == distance_at(grids[wall].wall.line, shift.shifted, offset)

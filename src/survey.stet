@@ -134,27 +134,27 @@ fn assess(yard: Yard, start: Size, spread: Spread, grids: [Grid], max_move: Int)
 
   rectangles = yard.rectangles(spread.burning)
   walls = parallel.filled_by(grids.size, wall => {
-    assess_wall(grids, wall, yard.fires, spread.burning, rectangles, max_move)
+    assess_wall(grids, wall, yard, spread.burning, rectangles, max_move)
   })
 
   (peaks, harms) = (walls.map(each => each.0), walls.filter_map(each => each.1))
   Finding { fire: yard.fires[start], spread, rectangles, peaks, harms, advice: none }
 }
 
-// Returns the wall's peak, and its harm unless it passes. The rectangles are those of all that
-// burns.
+// Returns the wall's peak, and its harm unless it passes.
 fn assess_wall(
   grids: [Grid],
   wall: Size,
-  fires: [Fire],
+  yard: Yard,
   burning: [Size],
   rectangles: [Rectangle],
   max_move: Int,
 ) -> (F32, Harm?) {
+  proved require yard.rectangles(burning) returns _, identical(rectangles, yard.rectangles(burning))
   claim is_true_peak(result.0, grids[wall], rectangles)
   claim if result.1 is none { wall_passes(grids[wall], rectangles) }
   claim if result.1 is some(harm) {
-    harm.wall == wall and harm.is_true_of(grids[wall], fires, burning, rectangles, max_move)
+    harm.wall == wall and harm.is_true_of(grids[wall], yard.fires, burning, rectangles, max_move)
   }
 
   grid = grids[wall]
@@ -164,7 +164,7 @@ fn assess_wall(
   weak = weaknesses(grid, rectangles)
   if weak.is_empty() { return (peak, none) }
 
-  separation = Separation.of(grids, wall, Shift.of(grid, fires, burning), max_move)
+  separation = Separation.of(grids, wall, Shift.of(grid, yard.fires, burning), max_move)
   (peak, Harm { wall, weaknesses: weak, separation })
 }
 

@@ -75,8 +75,12 @@ spec fn Harm.is_true_of(
   opaque
   not @weaknesses.is_empty()
     and (if bounds_hold(grid, rectangles) { names_the_unsafe(@weaknesses, grid, rectangles) })
-    and Shift.of(grid, fires, burning) returns _
-    and @separation.is_enough(grid, Shift.of(grid, fires, burning), max_move)
+    and any shift: Shift {
+      shift.is_for(grid, fires, burning)
+        and identical(shift.rectangles(), rectangles)
+        and @separation.is_enough(grid, shift, max_move)
+        and @separation.keeps_course(shift)
+    }
 }
 
 // A site file can hold it.
