@@ -2,7 +2,7 @@ import ./full_maps
 import ./report { heat_text }
 import ./samples { brick, segment, span, stack, wall, window }
 import ./scenes { any_scene }
-import ./site { Part }
+import ./site { Part, Stack }
 
 fn names(parts: [Part], distance: Int, spacing: Int = 250) -> List<Text?> {
   grid = Grid(wall(segment(0, 0, 20_000, 0), 4000, parts: parts), spacing)
@@ -49,5 +49,19 @@ test "the searches find what a full map shows" (seed: u64, is_long: Bool) {
 
   (found, highest) = (peak(grid, fire), full_maps.peak(grid, fire))
   expect heat_text(found) == heat_text(highest)
+  expect is_slight(grid, fire) == (F64(highest) < 0.1)
   expect found <= highest and may_exceed(found, F64(highest)) == (highest > 0.0)
+}
+
+test "heat is slight up to the last bit under 0.1, as a full map has it" {
+  grid = Grid(wall(segment(0, 0, 20_000, 0), 4000), 250)
+  bright = stack(2000, -6000, 4000, 4000)
+  power = 0.1 * bright.power / F64(full_maps.peak(grid, bright.rectangles()))
+  fires = List.filled_by(
+    41,
+    i => Stack { ..bright, power: power * (1.0 + 2e-8 * F64(i - 20)) }.rectangles(),
+  )
+  peaks = fires.map(fire => full_maps.peak(grid, fire))
+  expect peaks.has(slight) and peaks.has(just_under(slight))
+  expect fires.map(fire => is_slight(grid, fire)) == peaks.map(heat => F64(heat) < 0.1)
 }

@@ -244,3 +244,27 @@ test "those sites have spread fires of which none, one, some and all heat the wa
   expect cases.count(case => 1 < case.heating().size < case.burning.size) >= 10
   expect cases.count(case => case.heating().size == case.burning.size) >= 10
 }
+
+// Its wings are equally near, and the one that's listed first has its heat added last.
+test "a building that's the only thing shifted goes the way that it would alone" {
+  grid = Grid(wall(segment(0, 0, 20_000, 0), 4000, glass), 500)
+  wings = [
+    glow(segment(6000, -2000, 2000, -2000), span(0, 4000)),
+    Rectangle { ..glow(segment(22_000, 0, 22_000, -1000), span(0, 1000)), power: 1.0 },
+  ]
+
+  fires = [
+    Fire.stack(stack(2000, 1000, 2000, 4000)),
+    :building(Building { name: "mill", rectangles: wings }),
+  ]
+  expect Separation.of([grid], 0, Shift.of(grid, fires, [0, 1]), 100_000)
+    == alone(grid, wings, 100_000)
+}
+
+test "no shift is enough if what stays overheats the wall by itself" {
+  grid = Grid(wall(segment(0, 0, 20_000, 0), 4000, Material { name: "film", limit: 0.05 }), 500)
+  faint = Stack { ..stack(12_000, -5000, 4000, 4000), name: "faint", power: 0.1 }
+  fires = [Fire.stack(stack(2000, -6000, 4000, 4000)), :stack(faint)]
+  expect Separation.of([grid], 0, Shift.of(grid, fires, [0, 1]), 500_000)
+    == Separation { now: 2000, needed: :beyond(500_000) }
+}

@@ -60,6 +60,19 @@ assert ran.returncode == 1 and ran.stdout.endswith("a wall: 96 of 108\n")
 assert (ran.stdout.count("MOVE it"), ran.stdout.count("NO POSITION")) == (69, 27)
 xml.etree.ElementTree.parse("fenced.svg")
 
+# Now each warehouse's own windows light its stacks. They stay in their wall, to the centimeter.
+lit = fenced_estate()
+lit["materials"]["timber"] = 12.6
+for each in lit["stacks"]:
+    each.update(material="timber", height=3)
+for building in lit["buildings"]:
+    for each in building["rectangles"]:
+        each.update({end: [round(n, 2) for n in each[end]] for end in ["left", "right"]})
+ran = survey("the same, with timber stacks", lit, "--no-maps")
+assert ran.returncode == 1 and ran.stdout.endswith("a wall: 108 of 108\n")
+assert "The separation is 0 m" not in ran.stdout
+assert len(re.findall(r"with the fire [\d.]+ m south", ran.stdout)) == 108
+
 # 20,000 columns by 10,000 rows.
 largest = {"materials": MATERIALS, "spacing": 0.001, "stacks": [stack("Stack", 7, -2)],
            "walls": [wall("Wall", [0, 0], [19.999, 0], "south", 9.999)]}
