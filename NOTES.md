@@ -1,14 +1,10 @@
 # Notes
 
 ## Open questions
-- **Do two stacks touch if there's a sliver between them?** They're taken not to. The 5 cm that
-  counts as touching is of overlap, so any gap, even a millimeter that rounding leaves along a
-  slanted side, leaves it to the heat. That only matters to a material that tolerates about the
-  whole power of its neighbor's flames.
-- **Should a stack that's behind a wall count in that wall's separation?** It does, since the fire
-  all moves together, directly away from its nearest point. Walls cast no shadow, so a stack indoors
-  can catch. If it's the nearest, the separation that's given takes the whole fire to the back of
-  the wall. The moves are of single stacks, and aren't affected.
+- **Should a long building beside a wall's end hold back the separation?** If it's shifted with a
+  stack, it goes straight out, and so slides past the end at the same gap. A separation has to be
+  wider than every gap that fails. So if the building reaches farther back than `max_move`, the
+  report can say "Even 100 m more wouldn't be enough", though the wall passes after a few meters.
 
 ## Rules that must always hold
 A fire is all that burns together: the stack or building where it starts, and every stack that it
@@ -27,7 +23,8 @@ spreads to.
 6. A site file that's malformed or contradicts itself is refused with a reason. It's never reported
    as a safe site.
 7. Every finding and every pixel is what working out the heat at every sampled point would give.
-8. A wall never fails at a step that's farther out than the separation that it's said to need.
+8. With everything in the fire still burning, a wall passes at the separation that it's said to
+   need, and at every step that leaves at least as wide a gap.
 9. A fire that's against a wall, with positions right to the centimeter, is never refused for that
    or read as behind it, whatever the wall's angle.
 10. No site is surveyed with a wall inside a stack, and a position that I'm given passes when I
@@ -38,6 +35,7 @@ spreads to.
     is lit by no fire.
 13. If I follow every move, and no stack got NO POSITION, the only fires that still overheat a wall
     are buildings that burn alone.
+14. A separation never shifts two or more things toward the back of the wall.
 
 ## Other rules
 - Walls and fires are upright. A building has no footprint, since a fence does that job.
@@ -51,7 +49,8 @@ spreads to.
   equals its power. Both go for a stack's material too.
 - A stack's goods may be exactly as high as its flames.
 - Whether two stacks touch is as seen from above, whatever their heights, and once they've been slid
-  out of any walls. A corner is enough. A building lights a stack only by its heat.
+  out of any walls. A corner is enough, but with any gap, even a millimeter, they don't touch. A
+  building lights a stack only by its heat.
 - A point on the edge between two surfaces has to satisfy both. Parts may overlap, and each is judged
   over its whole rectangle.
 - A rectangle that's face to face with a wall, within a millimeter, counts as a millimeter off it. A
@@ -65,11 +64,13 @@ spreads to.
   that's thin enough to leave a wall by either face leaves by the front. It may end up to 3 mm clear
   of a slanted line. One that takes over 0.5 m to free is refused, and so is one that's measured as
   wider than its passage, even by a centimeter, which rule 9 doesn't cover.
-- A separation is between the nearest points of the fire and the wall, as seen from above. The fire
-  is moved directly away in steps of 0.1 m, as far as `max_move`, and the separation that's needed is
-  the first that's wider than every one that fails. It considers that wall alone, and ignores
-  whatever is in the way. A fire that's touching the wall goes straight out, or backs away from the
-  wall's end if it would otherwise slide past it.
+- A separation is as seen from above. What's shifted goes in steps of 0.1 m, as far as `max_move`,
+  and the separation that's needed is the first that's wider than every one that fails. It considers
+  that wall alone, and ignores whatever is in the way. If one thing is shifted and it's touching the
+  wall, it goes straight out, or backs away from the wall's end if it would otherwise slide past it.
+- The 0.1 kW/m² that gets a thing shifted is before any rounding. A building's rectangles are added
+  up for it, and are all shifted or all stay. If what stays overheats the wall by itself, no
+  separation is enough.
 - A move is a straight slide without turning, in steps of 0.1 m, rounded to centimeters. It's tried
   straight out from each overheated wall, along each, and toward 16 compass points. The shortest
   wins, with ties in that order. So a position may exist where none is found.

@@ -25,9 +25,10 @@ The findings begin:
 It exits with 0 if everything passes, 1 if anything is vulnerable, 2 for bad input and 3 if its
 output couldn't be written.
 
-A separation that's needed is a minimum: the wall also passes with the fire farther out, as far as
-`max_move`. A move is only checked for the very position that it gives. It can be shorter, since a
-window that's above the flames may pass with the stack close in, and fail with it farther out.
+A separation that's needed is a minimum: the wall also passes at every step that leaves at least as
+wide a gap, as far as `max_move`. A move is only checked for the very position that it gives. It can
+be shorter, since a window that's above the flames may pass with the stack close in, and fail with
+it farther out.
 
 **Give each stack a `material` and a `height`,** or it never catches. Only radiation and touching
 stacks are counted, and not leaning flames, wind or flying embers.
@@ -52,8 +53,19 @@ catches if all that's burning, added up, casts more than its material tolerates 
 points. It also catches if it touches or overlaps a burning stack, as seen from above. It burns from
 the next round. Nothing burns out, and buildings never catch.
 
-Walls are judged against all that ends up burning, as one fire, and for a separation it all moves
-together. Spreading alone isn't a failure.
+Walls are judged against all that ends up burning, as one fire. Spreading alone isn't a failure.
+
+Each wall that the fire overheats gets its own separation:
+
+- Only the burning stacks and buildings that each cast at least 0.1 kW/m² on some sampled point of
+  that wall, from where they stand, are shifted. If none does, all are.
+- Both distances are to the nearest point of what's shifted.
+- The rest keep burning where they stand, and their heat counts at every step.
+- If one is shifted, it goes directly away, as it would alone. Two or more go together, straight out
+  from the wall's face.
+
+**When several are shifted, the distance holds only with the whole shift.** It isn't a safe gap for
+each of them. The nearest may be past the wall's end, while one in front needs much more.
 
 Every stack that burns in a fire that overheats a wall gets one MOVE or NO POSITION, under its own
 heading. If its own fire passes, it's told which one doesn't:
@@ -167,8 +179,10 @@ Given those, for every fire and every wall:
   that doesn't light it. That a part of such a fire doesn't either is only tested.
 - Each window, panel or bare wall with a point that's too hot is named, and no other surface is. The
   point that's given for it is its hottest.
-- A wall passes at every sampled point with the fire where its separation is said to be needed, and
-  at every step up to `max_move` that's at least as far from the wall.
+- A separation shifts just the stacks and buildings that each cast at least 0.1 kW/m² on the wall, or
+  all if none does. Two or more are never shifted toward the back of the wall.
+- With all of the fire still burning, a wall passes at every sampled point after the shift that it's
+  said to need, and at every step up to `max_move` that leaves at least as wide a gap.
 - A peak of up to 1,000 kW/m² is at most 0.1001 under the hottest point, and is zero only if no
   point gets any heat.
 
@@ -198,8 +212,9 @@ was sent.
   tried against a slow model, which also has to give the same moves (src/moving.tests).
 - The bare wall has no points inside a part.
 - The search finds a move if it tries one that passes, and finds the shortest. A separation is the
-  least that's enough, its steps lead away from the wall, its distance is measured correctly, and it
-  matches the textbook formula.
+  least that's enough, a lone thing's steps lead directly away from the wall, its distances are
+  measured correctly, and it matches the textbook formula. Those of spread fires are tried against a
+  slow model (src/separation.tests).
 - A fire that's against a wall to the centimeter is accepted, isn't read as behind it, and is moved
   no farther than it has to be (src/contact.tests). A position's printed corners are read back
   unchanged, and pass. Of that, it's only proved that a stack that passes the test for overlap isn't
