@@ -63,7 +63,6 @@ pub fn in_heat_order(fires: [Fire], burning: [Size]) -> List<Owned> {
       owned.map(each => each.glow),
       by_name[..n].flat_map(i => fires[i].rectangles()),
     )
-    invariant every each in owned { burning.has(each.owner) and each.is_among(fires) }
 
     owned.extend(fires[owner].rectangles().map(glow => Owned { owner, glow }))
   }

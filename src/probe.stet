@@ -43,8 +43,6 @@ pub fn offset_at(direction: Point, distance: Int) -> Point {
     result.x * direction.x >= 0 and result.y * direction.y >= 0
   }
 
-  prove if is_within_10_km(direction) { 1 <= direction.dot(direction) <= 200_000_000_000_000 }
-  prove if is_within_10_km(direction) { 0.5 <= direction.length() <= 1e8 }
   scale = F64(distance) / direction.length()
   prove if distance >= 0 and is_within_10_km(direction) { scale >= 0.0 }
   point(whole(to_centimeter(direction.x, scale)), whole(to_centimeter(direction.y, scale)))

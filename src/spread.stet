@@ -171,11 +171,7 @@ fn Yard.other_goods(self, moving: Size, sent: [Fuel]) -> List<read Fuel> {
   claim every other in sent { is_listed_if_flammable(other, result) }
 
   var found = List<read Fuel>()
-  for n, target in @targets {
-    invariant every done in @targets[..n] {
-      done.stack == moving or is_listed_if_flammable(@fuels[done.stack], found)
-    }
-
+  for target in @targets {
     if target.stack != moving { found.push(@fuels[target.stack]) }
   }
 

@@ -14,15 +14,6 @@ spec fn Finding.is_true(self, yard: Yard, start: Size, grids: [Grid], max_move: 
   @is_about(yard, start) and @judges(yard.fires, grids, max_move) and @has_true_peaks(grids)
 }
 
-// They differ in nothing but their advice.
-spec fn Finding.has_facts_of(self, other: Finding) -> Bool {
-  identical(@fire, other.fire)
-    and identical(@spread, other.spread)
-    and identical(@rectangles, other.rectangles)
-    and identical(@peaks, other.peaks)
-    and identical(@harms, other.harms)
-}
-
 spec fn Finding.has_true_peaks(self, grids: [Grid]) -> Bool {
   @peaks.size == grids.size
     and every wall, grid in grids { is_true_peak(@peaks[wall], grid, @rectangles) }
