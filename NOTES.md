@@ -1,10 +1,10 @@
 # Notes
 
 ## Open questions
-- **Should a long building beside a wall's end hold back the separation?** If it's shifted with a
-  stack, it goes straight out, and so slides past the end at the same gap. A separation has to be
-  wider than every gap that fails. So if the building reaches farther back than `max_move`, the
-  report can say "Even 100 m more wouldn't be enough", though the wall passes after a few meters.
+- **What should a stack be told if its rounded move isn't safe?** Rounding up can take it through a
+  fence, into an aisle or too near another wall. Rules 2, 5, 10 and 12 outrank the rounding, so it
+  gets another move in round figures, which may go another way. If none is found it gets NO POSITION,
+  in the usual words, which don't say that a finer `round_to` would find one.
 
 ## Rules that must always hold
 A fire is all that burns together: the stack or building where it starts, and every stack that it
@@ -36,6 +36,9 @@ spreads to.
 13. If I follow every move, and no stack got NO POSITION, the only fires that still overheat a wall
     are buildings that burn alone.
 14. A separation never shifts two or more things toward the back of the wall.
+15. With `round_to`, every leg of every MOVE is a whole multiple of it, and the corners are just
+    where that move puts the stack.
+16. An accepted `round_to` changes no heat, no separation and no exit code.
 
 ## Other rules
 - Walls and fires are upright. A building has no footprint, since a fence does that job.
@@ -82,5 +85,9 @@ spreads to.
 - Stacks are placed in the file's order. Each keeps an aisle from where the others stand and from
   where earlier ones were sent, so any of the suggestions can be followed without the rest. Other
   stacks may be in its path, since it can be carried around them.
+- With `round_to`, the moves are first found as they would be without it, and a NO POSITION stays.
+  Then, in the file's order, each is rounded up and rechecked, with the earlier stacks at their
+  rounded positions. If it fails, the search starts again with each step rounded before it's tried.
+  The shortest before rounding wins, and only the rounded move has to pass.
 - A wall's map shows the worst that any one fire casts on each point, before any move. A pixel shows
   the hottest point in or beside it. The terminal leaves out a wall that receives nothing.
