@@ -67,6 +67,12 @@ Each wall that the fire overheats gets its own separation:
 **When several are shifted, the distance holds only with the whole shift.** It isn't a safe gap for
 each of them. The nearest may be past the wall's end, while one in front needs much more.
 
+**A long building beside a wall's end may hold back a separation.** If it's shifted with a stack, it
+slides past the end at the same gap, and a separation has to be wider than every gap that fails. So
+the shift may be longer than the wall needs. If the building reaches farther back than `max_move`,
+the report can say "Even 100 m more wouldn't be enough", though the wall passes after a few meters.
+That errs on the safe side.
+
 Every stack that burns in a fire that overheats a wall gets one MOVE or NO POSITION, under its own
 heading. If its own fire passes, it's told which one doesn't:
 
