@@ -58,7 +58,7 @@ pub fn suggest(
 
 fn search(fuel: Fuel, grids: [Grid], room: Room, neighbors: Neighbors, shortest: Int) -> Point? {
   (stack, ways) = (fuel.stack, directions(room.overheated))
-  var trial = Trial(fuel, grids, neighbors, room.max_move), is_open = ways.map(_ => true)
+  var trial = Trial(fuel, grids, neighbors, room), is_open = ways.map(_ => true)
   start = max(shortest / step, 1) * step
   var near = room.near(stack.outline, start - step + first_reach)
   for first in start..=room.max_move by batch {
@@ -93,21 +93,30 @@ type Trial {
   others: List<NeighborProbe>,
 }
 
-fn Trial.new(fuel: Fuel, grids: [Grid], neighbors: Neighbors, reach: Int) -> Trial {
+fn Trial.new(fuel: Fuel, grids: [Grid], neighbors: Neighbors, room: Room) -> Trial {
   own = fuel.flames.rectangles
+  (reach, round_to) = (room.reach(room.max_move), room.round_to)
   var others = List<NeighborProbe>()
   for other in neighbors.stacks {
-    others.push(NeighborProbe { probe: Probe(other.faces, own, reach), is_reversed: false })
+    others.push(NeighborProbe {
+      probe: Probe(other.faces, own, reach, round_to),
+      is_reversed: false,
+    })
   }
 
   for flames in neighbors.fires {
     others.push(NeighborProbe {
-      probe: Probe(fuel.faces, flames.rectangles, reach),
+      probe: Probe(fuel.faces, flames.rectangles, reach, round_to),
       is_reversed: true,
     })
   }
 
-  Trial { outline: fuel.stack.outline, neighbors, walls: Probe(grids, own, reach), others }
+  Trial {
+    outline: fuel.stack.outline,
+    neighbors,
+    walls: Probe(grids, own, reach, round_to),
+    others,
+  }
 }
 
 // Finds the first step from `first` to `last` that `access` allows and that every probe passes.

@@ -1,8 +1,10 @@
 import random
 import ./full_maps
 import ./ignition { Flames }
-import ./samples { glass, offset_toward, segment, stack, wall, with_goods }
-import ./scenes { any_stack, any_wall, place }
+import ./samples {
+  glass, in_round_figures, offset_toward, roundings, segment, stack, wall, with_goods,
+}
+import ./scenes { any_stack, any_wall, one_of, place }
 import ./site { Fire, Stack }
 import ./slow_spread { any_yard }
 
@@ -114,6 +116,9 @@ test "it does so among fences, other stacks and walls at any angle" (seed: u64) 
   }
 
   expect suggest_alone(moving, grids, room) == first_safe_move(moving, grids, room)
+
+  coarse = Room { ..room, round_to: one_of(edit rng, roundings) }
+  expect suggest_alone(moving, grids, coarse) == first_safe_move(moving, grids, coarse)
 }
 
 // `is_cool` says whether the stack and its neighbors leave each other unlit.
@@ -121,6 +126,7 @@ fn first_move(moving: Stack, grids: [Grid], room: Room, is_cool: fn(Stack) -> Bo
   every_move = List
     .filled_by(room.max_move / step, i => (i + 1) * step)
     .flat_map(distance => directions(room.overheated).map(way => offset_toward(way, distance)))
+    .map(offset => in_round_figures(offset, room.round_to))
   every_move.first_where(offset => {
     room.allows(moving.outline, offset)
       and grids.all(grid => full_maps.passes(grid, moving.moved(offset).rectangles()))

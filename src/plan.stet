@@ -14,6 +14,11 @@ pub spec fn Point.is_at(self, start: Point, offset: Point) -> Bool {
   @x == start.x + offset.x and @y == start.y + offset.y
 }
 
+// Lengthens each leg of an offset to a whole multiple of `unit`.
+pub fn Point.rounded_up(self, unit: Int) -> Point {
+  point(@x.sign() * @x.abs().round_up(unit), @y.sign() * @y.abs().round_up(unit))
+}
+
 // Gives what F64(n) does, but in one instruction if n fits in an Int.
 pub inline fn to_float(n: i128) -> F64 {
   if Int.of(n) is some(small) { F64(small) } else { F64(n) }

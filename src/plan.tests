@@ -165,3 +165,9 @@ test "outlines touch just if their sides meet, or one has a corner of the other"
 
   expect one.touches(other) == (do_sides_meet or is_inside)
 }
+
+test "each leg is rounded up in length, unless it's a multiple already" {
+  expect point(2040, 2720).rounded_up(250) == point(2250, 2750)
+  expect point(0, -6100).rounded_up(500) == point(0, -6500)
+  expect point(-6000, 10).rounded_up(1000) == point(-6000, 1000)
+}

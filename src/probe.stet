@@ -48,19 +48,24 @@ pub fn offset_at(direction: Point, distance: Int) -> Point {
   point(whole(to_centimeter(direction.x, scale)), whole(to_centimeter(direction.y, scale)))
 }
 
-// The same for 16 steps in a row.
+// The same for 16 steps in a row, with their legs rounded up.
 data Offsets { x: [F64; lanes], y: [F64; lanes] }
 
-simd fn offsets_toward(direction: Point, first: Int) -> Offsets {
+simd fn offsets_toward(direction: Point, first: Int, round_to: Int) -> Offsets {
   length = direction.length()
   var offsets = Offsets { x: [0.0; lanes], y: [0.0; lanes] }
   for k in 0..lanes {
     scale = (F64(first) + F64(k * step)) / length
-    offsets.x[k] = to_centimeter(direction.x, scale)
-    offsets.y[k] = to_centimeter(direction.y, scale)
+    offsets.x[k] = rounded_up(to_centimeter(direction.x, scale), F64(round_to))
+    offsets.y[k] = rounded_up(to_centimeter(direction.y, scale), F64(round_to))
   }
 
   offsets
+}
+
+inline fn rounded_up(leg: F64, unit: F64) -> F64 {
+  count = leg / unit
+  unit * if leg < 0.0 { count.floor() } else { count.ceil() }
 }
 
 // The fire, where it stands, in the frame of the wall with this index.
@@ -80,6 +85,7 @@ pub type Probe {
   pub readonly grids: [Grid],
   pub readonly rectangles: [Rectangle],
   reach: Int,
+  round_to: Int,
   bearings: List<Bearing>,
   witnesses: List<Witness>,  // the one that was last of use comes first
 }
@@ -87,9 +93,9 @@ pub type Probe {
     identical(@grids, old @grids) and identical(@rectangles, old @rectangles)
   }
 
-// No move will be longer than `reach`.
-pub fn Probe.new(grids: [Grid], rectangles: [Rectangle], reach: Int) -> Probe {
-  Probe { grids, rectangles, reach, bearings: [], witnesses: [] }
+// No move will be longer than `reach`, once its legs are rounded up to multiples of `round_to`.
+pub fn Probe.new(grids: [Grid], rectangles: [Rectangle], reach: Int, round_to: Int) -> Probe {
+  Probe { grids, rectangles, reach, round_to, bearings: [], witnesses: [] }
 }
 
 pub type Outcome =
@@ -110,7 +116,7 @@ pub fn Probe.first_pass(
     passes_all(old @grids, all_moved(old @rectangles, offset))
   }
 
-  offsets = offsets_toward(direction, first)
+  offsets = offsets_toward(direction, first, @round_to)
   var open = u16.max_value() >> (lanes - 1 - (last - first) / step)
   open = @rule_out(offsets, open)
   while open != 0 {

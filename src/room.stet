@@ -1,6 +1,6 @@
 // What limits where one stack may go.
 import ./plan { Outline, Point, Segment }
-import ./site { max_coordinate }
+import ./site { centimeter, max_coordinate }
 import ./view { depth, depth_of }
 
 // A move is rounded to centimeters, so it's within 8 mm of its line. This is over twice that.
@@ -11,8 +11,12 @@ pub data Room {
   overheated: List<Segment>,  // the walls that it overheats where it stands
   taken: List<read Outline>,  // where other stacks are, or have been told to go
   aisle: Int,
-  max_move: Int,
+  max_move: Int,               // before the rounding
+  round_to: Int = centimeter,  // each leg of a move is rounded up to a multiple of this
 }
+
+// No move of up to this distance is any longer, once it's rounded.
+pub fn Room.reach(self, distance: Int) -> Int { distance + wobble + 2 * @round_to }
 
 pub fn Room.allows(self, outline: Outline, offset: Point) -> Bool {
   claim if result {
@@ -72,17 +76,19 @@ pub fn Room.access(edit self, outline: Outline, offset: Point) -> Access {
     return if is_on_the_map(moved) { :allowed } else { :refused }
   }
 
-  if @is_blocked(outline, offset, wobble) { :closed } else { :refused }
+  // Rounding up only lengthens a leg, so it parts two moves along a line by less than `round_to`.
+  if @is_blocked(outline, offset, wobble + @round_to) { :closed } else { :refused }
 }
 
 // Allows the same moves of up to `max_move`, and leaves out what's too far away to affect them.
 pub fn Room.near(self, outline: Outline, max_move: Int) -> Room {
-  reach = max_move + wobble
+  reach = @reach(max_move)
   Room {
     barriers: @barriers.filter(barrier => outline.is_near(barrier, reach)),
     overheated: @overheated,
     taken: @taken.filter(other => not outline.is_clear_of(other, @aisle + reach)),
     aisle: @aisle,
     max_move,
+    round_to: @round_to,
   }
 }

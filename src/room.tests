@@ -1,7 +1,7 @@
 import random
 import ./plan { point }
 import ./probe { step }
-import ./samples { offset_toward, segment, stack }
+import ./samples { in_round_figures, offset_toward, roundings, segment, stack }
 
 fn any_place(edit rng: random.Rng) -> Int {
   rng.below(13) * 500 - 3000 + rng.below(2) * rng.below(30)
@@ -34,9 +34,16 @@ test "nothing is allowed beyond a closed step, and a nearer room allows the same
   others = List.filled_by(rng.below(3), _ => any_outline(edit rng))
   (room, outline) = (any_room(edit rng, others), any_outline(edit rng))
   direction = (room.barriers + [any_segment(edit rng)])[0].direction()
+  expect_true_access(room, outline, direction)
+  for round_to in roundings {
+    expect_true_access(Room { ..room, round_to }, outline, direction)
+  }
+}
+
+fn expect_true_access(room: Room, outline: Outline, direction: Point) {
   var is_closed = false
   for distance in step..=room.max_move by step {
-    offset = offset_toward(direction, distance)
+    offset = in_round_figures(offset_toward(direction, distance), room.round_to)
     is_allowed = room.allows(outline, offset)
     var near = room.near(outline, distance)
     access = near.access(outline, offset)

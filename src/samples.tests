@@ -39,3 +39,20 @@ pub fn offset_toward(direction: Point, distance: Int) -> Point {
 fn to_centimeter(length: F64) -> Int {
   10 * ((length / 10.0).round().to_int() else panic("a direction has a length"))
 }
+
+// Counts out each leg of a move in whole units, until it's covered.
+pub fn in_round_figures(offset: Point, unit: Int) -> Point {
+  var rounded = point(0, 0)
+  while rounded.x.abs() < offset.x.abs() {
+    rounded.x += if offset.x < 0 { -unit } else { unit }
+  }
+
+  while rounded.y.abs() < offset.y.abs() {
+    rounded.y += if offset.y < 0 { -unit } else { unit }
+  }
+
+  rounded
+}
+
+// Values of `round_to`, from under a step of the search to over a whole batch of steps.
+pub const roundings = [30, 250, 500, 1000, 2000, 10_000]

@@ -5,6 +5,9 @@ import ./plan { Outline, Point, Segment }
 // How far from 0 a site file's positions may be. Those of a national grid or of UTM fit.
 pub const max_coordinate = 10_000_000_000
 
+// Every move is in whole centimeters, so rounding one to this changes nothing.
+pub const centimeter = 10
+
 // The lengths from `low` to `high`, including both.
 pub data Span { low: Int, high: Int } where low < high
 
