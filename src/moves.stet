@@ -12,15 +12,19 @@ const compass_points = 16
 // Most moves are short, so the search starts with only what's in the way within this distance.
 const first_reach = 8 * batch
 
-// The search's witnesses and its narrowed room aren't trusted: its answer is checked afresh,
-// against every wall, the whole room and all of the neighbors. A move under `shortest` needn't be
-// tried.
+// What an earlier search has found out.
+pub type Hint =
+  | at_least(distance: Int)   // no shorter move need be tried
+  | unrounded(offset: Point)  // this is the move to give, if it's still safe once it's rounded up
+
+// The hint, the search's witnesses and its narrowed room aren't trusted: the answer is checked
+// afresh, against every wall, the whole room and all of the neighbors.
 pub fn suggest(
   fuel: Fuel,
   grids: [Grid],
   room: Room,
   neighbors: Neighbors,
-  shortest: Int = 0,
+  hint: Hint = :at_least(0),
 ) -> Point? {
   claim if result is some(offset) {
     exposure.passes(grids, fuel.stack.moved(offset).rectangles())
@@ -50,7 +54,24 @@ pub fn suggest(
 
   claim if result is some(offset) { neighbors.are_safe_with(fuel.moved(offset)) }
 
-  offset = try search(fuel, grids, room, neighbors, shortest)
+  if hint is :unrounded(found)
+      and round_and_check(fuel, grids, room, neighbors, found) is some(offset) {
+    return offset
+  }
+
+  shortest = if hint is :at_least(distance) { distance } else { 0 }
+  round_and_check(fuel, grids, room, neighbors, try search(fuel, grids, room, neighbors, shortest))
+}
+
+// A longer move isn't always a safer one, so the check has to come after the rounding.
+fn round_and_check(
+  fuel: Fuel,
+  grids: [Grid],
+  room: Room,
+  neighbors: Neighbors,
+  found: Point,
+) -> Point? {
+  offset = found.rounded_up(room.round_to)
   is_safe = exposure.passes(grids, fuel.stack.moved(offset).rectangles())
     and neighbors.allow(fuel.moved(offset))
   if is_safe and room.allows(fuel.stack.outline, offset) { offset } else { none }

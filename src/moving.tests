@@ -1,13 +1,13 @@
-// The moves on sites where fires spread: against a slow model, and rules 12 and 13 of NOTES.md.
+// The moves on sites where fires spread: against a slow model, and rules 12, 13 and 16 of NOTES.md.
 import math { tau }
 import ./full_maps
 import ./grid { Grid }
 import ./plan { Point, Segment, point }
 import ./room { Room }
-import ./samples { offset_toward }
+import ./samples { in_round_figures, offset_toward, roundings }
 import ./site { Fire, Site, Stack }
 import ./slow_spread { any_yard, catches }
-import ./survey { Survey }
+import ./survey { Finding, Survey }
 
 fn passes(grid: Grid, burning: [Fire]) -> Bool {
   full_maps.passes(grid, burning.flat_map(fire => fire.rectangles()))
@@ -44,15 +44,31 @@ fn every_move(walls: [Segment], max_move: Int) -> List<Point> {
 type Verdict = stays | stuck | goes(Point)
 
 fn slow_verdicts(site: Site) -> List<Verdict> {
+  place_in_turn(site, (_, overheated) => every_move(overheated, site.max_move))
+}
+
+// Each stack tries its own move rounded up, and then every other.
+fn slow_rounded_verdicts(site: Site) -> List<Verdict> {
+  unrounded = slow_verdicts(site)
+  place_in_turn(site, (stack, overheated) => {
+    :goes(own) = unrounded[stack] else return []
+    var tries = every_move(overheated, site.max_move)
+    tries.insert(0, own)
+    Set.of(tries.map(offset => in_round_figures(offset, site.round_to))).keys()
+  })
+}
+
+// `tries` gives the moves for the stack with an index, from the walls that it overheats.
+fn place_in_turn(site: Site, tries: fn(Size, [Segment]) -> List<Point>) -> List<Verdict> {
   (grids, fires) = (grids_of(site), all_fires(site))
   var verdicts = List<Verdict>(), sent = List<Stack>()
-  for stack in site.stacks {
+  for i, stack in site.stacks {
     overheated = grids
       .filter(grid => fires.any(burning => burns_in(stack, burning) and not passes(grid, burning)))
       .map(grid => grid.wall.line)
     if overheated.is_empty() {
       verdicts.push(:stays)
-    } else if slow_move(site, stack, overheated, sent) is some(offset) {
+    } else if slow_move(site, stack, overheated, sent, tries(i, overheated)) is some(offset) {
       verdicts.push(:goes(offset))
       sent.push(stack.moved(offset))
     } else {
@@ -63,7 +79,13 @@ fn slow_verdicts(site: Site) -> List<Verdict> {
   verdicts
 }
 
-fn slow_move(site: Site, stack: Stack, overheated: [Segment], sent: [Stack]) -> Point? {
+fn slow_move(
+  site: Site,
+  stack: Stack,
+  overheated: [Segment],
+  sent: [Stack],
+  tries: [Point],
+) -> Point? {
   rest = Site { ..site, stacks: site.stacks.filter(other => other.name != stack.name) }
   (grids, others) = (grids_of(site), rest.stacks + sent)
   var threats = all_fires(rest)
@@ -76,7 +98,7 @@ fn slow_move(site: Site, stack: Stack, overheated: [Segment], sent: [Stack]) -> 
     max_move: site.max_move,
   }
 
-  every_move(overheated, site.max_move).first_where(offset => {
+  tries.first_where(offset => {
     moved = stack.moved(offset)
     room.allows(stack.outline, offset)
       and grids.all(grid => passes(grid, [Fire.stack(moved)]))
@@ -99,6 +121,24 @@ test "the moves are those that trying every one against every fire would give" (
   expect verdicts_of(site) == slow_verdicts(site)
 }
 
+fn any_rounded_yard(seed: u64) -> Site {
+  Site { ..any_yard(seed), round_to: roundings[Int(seed % u64(roundings.size))] }
+}
+
+test "so are the moves in round figures" (seed: u64) {
+  set_time_limit(120s)
+  site = any_rounded_yard(seed)
+  expect verdicts_of(site) == slow_rounded_verdicts(site)
+}
+
+fn without_advice(site: Site) -> List<Finding> {
+  Survey.of(site).findings.map(finding => Finding { ..finding, advice: none })
+}
+
+test "rounding changes nothing but the advice" (seed: u64) {
+  expect without_advice(any_rounded_yard(seed)) == without_advice(any_yard(seed))
+}
+
 // Makes the moves of the stacks that have a bit in `chosen`.
 fn after_moves(site: Site, verdicts: [Verdict], chosen: Int) -> Site {
   stacks = List.filled_by(site.stacks.size, i => match verdicts[i] {
@@ -111,7 +151,15 @@ fn after_moves(site: Site, verdicts: [Verdict], chosen: Int) -> Site {
 
 test "whichever moves are made, a moved stack burns alone and passes every wall" (seed: u64) {
   set_time_limit(120s)
-  site = Site { ..any_yard(seed), max_move: 8000 }
+  expect_any_choice_is_safe(Site { ..any_yard(seed), max_move: 8000 })
+}
+
+test "and so it does if the moves are rounded" (seed: u64) {
+  set_time_limit(120s)
+  expect_any_choice_is_safe(Site { ..any_rounded_yard(seed), max_move: 8000 })
+}
+
+fn expect_any_choice_is_safe(site: Site) {
   (grids, verdicts) = (grids_of(site), verdicts_of(site))
   for chosen in 1..1 << site.stacks.size {
     after = after_moves(site, verdicts, chosen)
@@ -143,4 +191,22 @@ test "those yards have stacks that stay, that can't move, and that move for anot
 
   open = List.filled_by(30, seed => verdicts_of(Site { ..any_yard(u64(seed)), max_move: 30_000 }))
   expect open.count(all => not all.has(:stuck) and all.any(each => each is :goes(_))) >= 10
+}
+
+test "those yards have moves that are safe once rounded, that are replaced, and that are lost" {
+  var kept = 0, replaced = 0, lost = 0
+  for seed in 0..60 {
+    site = any_rounded_yard(u64(seed))
+    rounded = verdicts_of(site)
+    for i, verdict in verdicts_of(any_yard(u64(seed))) {
+      :goes(own) = verdict else continue
+      match rounded[i] {
+        :goes(offset) if offset == in_round_figures(own, site.round_to) => kept += 1
+        :goes(_) => replaced += 1
+        else => lost += 1
+      }
+    }
+  }
+
+  expect kept >= 10 and replaced >= 10 and lost >= 3
 }

@@ -130,9 +130,10 @@ pub data Site {
   stacks: List<Stack> = [],
   buildings: List<Building> = [],
   fences: List<Barrier> = [],
-  aisle: Int = 2000,        // what a moved stack leaves between itself and any other
-  spacing: Int = 100,       // the most that neighboring sample points may be apart
-  max_move: Int = 100_000,  // how far to look for a position that passes
+  aisle: Int = 2000,           // what a moved stack leaves between itself and any other
+  spacing: Int = 100,          // the most that neighboring sample points may be apart
+  max_move: Int = 100_000,     // how far to look for a position that passes
+  round_to: Int = centimeter,  // each leg of a move is rounded up to a multiple of this
 }
 
 pub fn Site.fires(self) -> List<Fire> {

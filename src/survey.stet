@@ -11,7 +11,7 @@ import ./picture { Frame, Lighting, Picture }
 import ./plan { Outline, Point, Segment }
 import ./room { Room, goes_no_farther_behind }
 import ./separation { Separation, Shift }
-import ./site { Fire, Rectangle, Site }
+import ./site { Fire, Rectangle, Site, centimeter }
 import ./spread { Spread, Yard, widest_first }
 import ./view { is_all_behind }
 
@@ -76,7 +76,7 @@ pub fn Survey.of(site: Site) -> Survey {
     overheated: overheated_walls(findings),
   }
 
-  advice = planner.advise_all()
+  advice = planner.advise_in_round_figures()
   for i, each in advice { findings[i].advice = each }
 
   Survey { findings, grids, widest: widest_first(spreads) }
@@ -202,6 +202,17 @@ data Planner {
   grids: [Grid],
   barriers: List<Segment>,
   overheated: List<List<Size>>,
+  round_to: Int = centimeter,
+  unrounded: List<Advice?> = [],  // the advice that's being rounded, if any is
+}
+
+// The moves that are rounded are those that the site would get without `round_to`. A search that
+// rounded every step from the start would often end at a different one.
+fn Planner.advise_in_round_figures(self) -> List<Advice?> {
+  unrounded = @advise_all()
+  if @site.round_to == @round_to { return unrounded }
+
+  Planner { ..self, round_to: @site.round_to, unrounded }.advise_all()
 }
 
 // Promising ground to an earlier stack only takes moves away. So a move that was found without
@@ -258,6 +269,12 @@ fn Planner.advise(self, fire: Size, promised: [Fuel], shortest: Int) -> Advice? 
   stack = try @site.stacks.get(fire)
   if @overheated[fire].is_empty() { return none }
 
+  hint: moves.Hint = match @unrounded.get(fire) else none {
+    none => :at_least(shortest)
+    some(:move(offset, _)) => :unrounded(offset)
+    some(:no_position(within)) => return :no_position(within)
+  }
+
   var taken = List<read Outline>()
   for i, other in @site.stacks {
     invariant every j in 0..i {
@@ -274,9 +291,10 @@ fn Planner.advise(self, fire: Size, promised: [Fuel], shortest: Int) -> Advice? 
     taken,
     aisle: @site.aisle,
     max_move: @site.max_move,
+    round_to: @round_to,
   }
 
-  offset = moves.suggest(@yard.fuels[fire], @grids, room, @yard.neighbors(fire, promised), shortest)
+  offset = moves.suggest(@yard.fuels[fire], @grids, room, @yard.neighbors(fire, promised), hint)
     else return :no_position(@site.max_move)
   :move(offset, stack.outline.moved(offset))
 }
