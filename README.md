@@ -82,6 +82,20 @@ A stack is moved alone, to where it passes every wall, lights no other stack and
 That holds whichever of the other moves you make. If you make them all, and no stack got NO
 POSITION, only a building that burns alone can still overheat a wall.
 
+## Moves in round figures
+
+Give the site a `round_to` for moves that are easy to set out. With 0.5, "6.1 m south" becomes "6.5 m
+south". With 0.25, "2.72 m north and 2.04 m east" becomes "2.75 m north and 2.25 m east".
+
+- Each leg is rounded up in length, unless it's a multiple already.
+- The corners aren't rounded. They and the drawing show where the rounded move puts the stack.
+- `max_move` applies before the rounding, which may take a move past it.
+- The heat, the separations and the exit code stay as they are.
+
+**A rounded move is rechecked like any other.** Going farther can take a stack through a fence, into
+an aisle, or too near another wall or fire. Then it gets another move in round figures, which may go
+another way, or else NO POSITION. A finer `round_to` may still find it a place.
+
 ## The site file
 
 It's JSON, like [examples/depot.json](examples/depot.json), whose limits and powers are only
@@ -98,6 +112,7 @@ examples. Lengths are in meters, heat is in kW/m², and a position is `[east, no
 | `spacing` | The most that a wall's sample points may be apart. The default is 0.1. |
 | `aisle` | The gap that a moved stack leaves beside any other. The default is 2. |
 | `max_move` | How far to look for a position that passes, and for a separation. The default is 100. |
+| `round_to` | Each leg of a MOVE is rounded up to a whole multiple of this. Once it's read to the millimeter, it has to be a whole number of centimeters, from 0.01 to 10. Without it, moves are to the centimeter. |
 
 `left` and `right` are the two ends, as they're seen by someone who stands in front. `facing` is one
 of the eight compass directions, such as `south` or `northwest`, and has to agree with them. `power`

@@ -5,7 +5,8 @@ import ./contact
 import ./grid
 import ./plan { Outline, Point, Segment, point }
 import ./site {
-  Barrier, Building, Goods, Material, Part, Rectangle, Site, Span, Stack, Wall, max_coordinate,
+  Barrier, Building, Goods, Material, Part, Rectangle, Site, Span, Stack, Wall, centimeter,
+  max_coordinate,
 }
 
 // This keeps a slip in `spacing` from using up all the time and memory.
@@ -23,8 +24,18 @@ type Distance = F64 where 0.0 <= it <= 10_000.0, "must be from 0 to 10,000 m"
 type Heat = F64 where 0.01 <= it <= 1000.0, "must be from 0.01 to 1,000 kW/m²"
 type Name = Text where is_name(it), "must be one line that isn't blank"
 
+type Rounding = F64
+  where is_rounding(it), "must be a whole number of centimeters, from 0.01 to 10 m"
+
 fn is_name(text: Str) -> Bool {
   not text.is_blank() and not text.chars.any(c => c < ' ' or c.is_unsafe_to_print())
+}
+
+// It's judged once it's read to the millimeter.
+fn is_rounding(meters: F64) -> Bool {
+  checked_millimeters(meters) is some(length)
+    and centimeter <= length <= 10_000
+    and length % centimeter == 0
 }
 
 table Compass | toward: Point {
@@ -47,6 +58,7 @@ data SiteEntry is Json {
   aisle: Distance = 2.0,
   spacing: Length = 0.1,
   max_move: Distance = 100.0,
+  round_to: Rounding = 0.01,
 }
 
 data WallEntry {
@@ -130,6 +142,7 @@ pub fn parse(source: Str) -> Site fails Mistake {
     aisle: millimeters(entry.aisle),
     spacing: millimeters(entry.spacing),
     max_move: millimeters(entry.max_move),
+    round_to: millimeters(entry.round_to),
   }
 
   barriers = found.barrier_lines()
@@ -291,5 +304,7 @@ fn span(start: F64, size: Length) -> Span {
 }
 
 fn millimeters(meters: F64) -> Int {
-  (meters * 1000.0).round().to_int() else panic("every length in the file has a range")
+  checked_millimeters(meters) else panic("every length in the file has a range")
 }
+
+fn checked_millimeters(meters: F64) -> Int? { (meters * 1000.0).round().to_int() }

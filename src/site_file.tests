@@ -207,3 +207,31 @@ test "the points on a stack's goods count toward the limit" {
   expect refusal(fine.replace("HEIGHT", "6.662"))
     == "spacing: it gives over 200,000,000 points, so make it wider"
 }
+
+fn with_round_to(value: Str) -> Text {
+  sample.replace(`"spacing"`, "\"round_to\": {value}, \"spacing\"")
+}
+
+test "round_to is read to the millimeter before it's judged" {
+  (value, read_as) = each(
+    ("0.01", 10),
+    ("0.0096", 10),
+    ("0.07", 70),
+    ("0.2504", 250),
+    ("10", 10_000),
+    ("10.0004", 10_000),
+  )
+  expect parse(with_round_to(value)).round_to == read_as
+  expect parse(sample).round_to == 10
+}
+
+test "any other round_to is refused by its name" {
+  for value in ["0", "0.0094", "-0.5", "0.125", "0.2506", "10.001", "10.01", "1e300", "-1e308"] {
+    expect refusal(with_round_to(value))
+      == `line 2: "round_to": must be a whole number of centimeters, from 0.01 to 10 m`
+  }
+
+  for value in [`"0.5"`, "null", "true", "[1]", "1e999"] {
+    expect refusal(with_round_to(value)).contains("round_to")
+  }
+}
