@@ -1176,3 +1176,41 @@ test "every stack's move is rounded, in a fire that spreads too" with scenarios 
     """
   expect_findings(stores_yard, expected)
 }
+
+fn expect_advice(site: Str, advice: Str) {
+  with_tool(() => {
+    ran = run_command("- --no-maps", input: site)
+    expect ran.exit_code == 1 and ran.stdout.contains(advice)
+  })
+}
+
+test "rounding doesn't make up for a max_move that's too short" with scenarios {
+  expect_advice(open_yard_with(`"round_to": 5, "max_move": 6`), "NO POSITION was found within 6 m")
+}
+
+// The stack passes from 6.1 m south, and meets the fence at 6.4.
+test "rounding never takes a stack through a fence" with scenarios {
+  pen = `"fences": [{"name": "Pen", "posts": [[11, 0], [11, -12.4], [19, -12.4], [19, 0]]}]`
+  (round_to, advice) = each((0.4, "MOVE it 6.4 m south."), (0.5, "NO POSITION"))
+  expect_advice(open_yard_with("\"round_to\": {round_to}, {pen}"), advice)
+}
+
+// The stack passes between the walls from 6.1 to 6.4 m south.
+test "a stack that rounding would take too near another wall goes another way" with scenarios {
+  opposite = `{"name": "Mill", "left": [30, -20.5], "right": [0, -20.5], "facing": "north", "height": 7, "material": "panel"},`
+  (round_to, advice) =
+    each((0.4, "MOVE it 6.4 m south."), (0.5, "MOVE it 6.5 m south and 16 m east."))
+  site = open_yard_with("\"round_to\": {round_to}").replace(`"walls": [`, `"walls": [` + opposite)
+  expect_advice(site, advice)
+}
+
+test "--svg draws a stack where its rounded move puts it" with scenarios {
+  with_tool(() => {
+    _ = run_command("- --svg maps.svg", input: open_yard)
+    drawn = read_file("maps.svg") else panic("it was saved")
+
+    // The wall's 30 m fill 680 pixels, from x = 100 at y = 50.
+    expect drawn.contains(`<polygon points="372,333.3 508,333.3 508,242.7 372,242.7"`)
+    expect drawn.contains("<title>Pallets, moved 6.5 m south</title>")
+  })
+}

@@ -19,6 +19,25 @@ def survey(title, site, *options):
     return ran
 
 
+def survey_rounded(site, unrounded, round_to):
+    """Checks the report against the `unrounded` one, and returns a site of the moved stacks."""
+    ran = survey(f"the same, rounded to {round_to} m", {**site, "round_to": round_to})
+    advice = r"  (MOVE it|NO POSITION|  Its corners).*\n"
+    assert ran.returncode == unrounded.returncode
+    assert re.sub(advice, "", ran.stdout) == re.sub(advice, "", unrounded.stdout)
+    stacks = []
+    for each, finding in zip(site["stacks"], ran.stdout.split(" burns:\n")[1:]):
+        if move := re.search(r"MOVE it (.*)\n +Its corners would be (.*)", finding):
+            legs = {way: round(100 * float(n)) for n, way in re.findall(r"(\S+) m (\w+)", move[1])}
+            assert all(leg % round(100 * round_to) == 0 for leg in legs.values())
+            east = (legs.get("east", 0) - legs.get("west", 0)) / 100
+            north = (legs.get("north", 0) - legs.get("south", 0)) / 100
+            corners = [[round(x + east, 3), round(y + north, 3)] for x, y in each["corners"]]
+            assert sorted(json.loads(move[2])) == sorted(corners)
+            stacks.append({**each, "corners": corners})
+    return {**site, "stacks": stacks}
+
+
 def wall(name, left, right, facing, height, window_count=0):
     windows = [{"name": f"Window {i}", "along": 2 + 4.83 * i, "sill": 1.05, "width": 2,
                 "height": 1.5, "material": "glass"} for i in range(window_count)]
@@ -59,6 +78,9 @@ ran = survey("12 warehouses with fenced yards", fenced_estate(), "--svg", "fence
 assert ran.returncode == 1 and ran.stdout.endswith("a wall: 96 of 108\n")
 assert (ran.stdout.count("MOVE it"), ran.stdout.count("NO POSITION")) == (69, 27)
 xml.etree.ElementTree.parse("fenced.svg")
+for round_to in [0.01, 0.5, 10]:
+    after = survey_rounded(fenced_estate(), ran, round_to)
+    assert survey("the stacks that moved", after).returncode == 0
 
 # Now each warehouse's own windows light its stacks. They stay in their wall, to the centimeter.
 lit = fenced_estate()
@@ -110,6 +132,10 @@ row = terrace([timber(f"Stack {i}", 7 * i, -5) for i in range(100)])
 ran = survey("100 timber stacks in a row, along 50 walls", row, "--svg", "row.svg")
 assert ran.returncode == 1 and ran.stdout.endswith("a wall: 100 of 100\n")
 assert ran.stdout.count("It spreads to") == 100 and ran.stdout.count("is VULNERABLE") == 5000
+after = survey_rounded(row, ran, 1)
+assert len(after["stacks"]) == 100
+cleared = survey("the stacks that moved", after)
+assert cleared.returncode == 0 and "spreads" not in cleared.stdout
 moved = re.findall(r"Its corners would be (.*)", ran.stdout)
 assert len(moved) == 100
 for each, corners in zip(row["stacks"], moved):
