@@ -51,6 +51,11 @@ pub fn offset_at(direction: Point, distance: Int) -> Point {
 // The same for 16 steps in a row, with their legs rounded up.
 data Offsets { x: [F64; lanes], y: [F64; lanes] }
 
+// Many steps in a row can round to the same move, which only has to be tried once.
+fn Offsets.is_repeat(self, lane: Int) -> Bool {
+  lane > 0 and @x[lane] == @x[lane - 1] and @y[lane] == @y[lane - 1]
+}
+
 simd fn offsets_toward(direction: Point, first: Int, round_to: Int) -> Offsets {
   length = direction.length()
   var offsets = Offsets { x: [0.0; lanes], y: [0.0; lanes] }
@@ -122,6 +127,7 @@ pub fn Probe.first_pass(
   while open != 0 {
     lane = open.trailing_zeros()
     open &= open - 1
+    if offsets.is_repeat(lane) { continue }
     offset = point(whole(offsets.x[lane]), whole(offsets.y[lane]))
     match access(offset) {
       :closed => return :closed

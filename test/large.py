@@ -82,6 +82,10 @@ for round_to in [0.01, 0.5, 10]:
     after = survey_rounded(fenced_estate(), ran, round_to)
     assert survey("the stacks that moved", after).returncode == 0
 
+# With the coarsest rounding, a fence seldom ends the search along a line.
+farthest = {**fenced_estate(), "max_move": 10_000}
+survey_rounded(farthest, survey("the fenced yards, searched for 10 km", farthest), 10)
+
 # Now each warehouse's own windows light its stacks. They stay in their wall, to the centimeter.
 lit = fenced_estate()
 lit["materials"]["timber"] = 12.6
