@@ -53,6 +53,7 @@ pub fn suggest(
   }
 
   claim if result is some(offset) { neighbors.are_safe_with(fuel.moved(offset)) }
+  claim if result is some(offset) { offset.is_multiple_of(room.round_to) }
 
   if hint is :unrounded(found)
       and round_and_check(fuel, grids, room, neighbors, found) is some(offset) {

@@ -16,7 +16,22 @@ pub spec fn Point.is_at(self, start: Point, offset: Point) -> Bool {
 
 // Lengthens each leg of an offset to a whole multiple of `unit`.
 pub fn Point.rounded_up(self, unit: Int) -> Point {
+  claim result.is_rounding_of(self, unit)
+
   point(@x.sign() * @x.abs().round_up(unit), @y.sign() * @y.abs().round_up(unit))
+}
+
+pub spec fn Point.is_multiple_of(self, unit: Int) -> Bool {
+  unit > 0 and @x.abs() % unit == 0 and @y.abs() % unit == 0
+}
+
+// Each leg is the shortest multiple that goes at least as far as the offset's, the same way.
+pub spec fn Point.is_rounding_of(self, offset: Point, unit: Int) -> Bool {
+  @is_multiple_of(unit) and just_covers(@x, offset.x, unit) and just_covers(@y, offset.y, unit)
+}
+
+spec fn just_covers(rounded: Int, leg: Int, unit: Int) -> Bool {
+  if leg < 0 { leg - unit < rounded <= leg } else { leg <= rounded < leg + unit }
 }
 
 // Gives what F64(n) does, but in one instruction if n fits in an Int.

@@ -125,6 +125,10 @@ spec fn is_at_most_10_km(line: Segment) -> Bool {
 pub fn parse(source: Str) -> Site fails Mistake {
   claim if succeeds { can_be_surveyed(result) }
   claim if succeeds {
+    10 <= result.round_to <= 10_000 and result.round_to % 10 == 0
+  }
+
+  claim if succeeds {
     every wall in result.walls { is_at_most_10_km(wall.line) }
   }
 

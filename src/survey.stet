@@ -63,6 +63,7 @@ pub fn Survey.of(site: Site) -> Survey {
   }
 
   claim are_kept_apart(result.findings.map(finding => finding.advice), spreading, site.aisle)
+  claim every i, finding in result.findings { is_round(site, i, finding.advice, site.round_to) }
 
   grids = parallel.map(site.walls, wall => Grid(wall, site.spacing))
   yard = Yard.of(site)
@@ -209,6 +210,11 @@ data Planner {
 // The moves that are rounded are those that the site would get without `round_to`. A search that
 // rounded every step from the start would often end at a different one.
 fn Planner.advise_in_round_figures(self) -> List<Advice?> {
+  proved require @is_whole()
+  claim result.size == @overheated.size and every i, each in result { @is_sound(i, each) }
+  claim are_kept_apart(result, @yard, @site.aisle)
+  claim every i, each in result { is_round(@site, i, each, @site.round_to) }
+
   unrounded = @advise_all()
   if @site.round_to == @round_to { return unrounded }
 
@@ -221,6 +227,7 @@ fn Planner.advise_all(self) -> List<Advice?> {
   proved require @is_whole()
   claim result.size == @overheated.size and every i, each in result { @is_sound(i, each) }
   claim are_kept_apart(result, @yard, @site.aisle)
+  claim every i, each in result { is_round(@site, i, each, @round_to) }
 
   var advice = parallel.filled_by(@overheated.size, i => @advise(i, [], 0))
   var promised = List<Fuel>()
@@ -259,7 +266,7 @@ fn Planner.keeps_away(self, moved: Fuel, promised: [Fuel]) -> Bool {
 // owner can follow any of the suggestions, in any order. The stacks come first among the fires.
 fn Planner.advise(self, fire: Size, promised: [Fuel], shortest: Int) -> Advice? {
   proved require @is_whole(), fire < @overheated.size
-  claim @is_sound(fire, result)
+  claim @is_sound(fire, result) and is_round(@site, fire, result, @round_to)
   claim if result is some(:move(offset, _)) {
     every other in promised {
       are_apart(@yard.fuels[fire].moved(offset), other, @site.aisle)

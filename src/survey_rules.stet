@@ -141,6 +141,16 @@ spec fn is_good_advice(
     }
 }
 
+// Each leg of a move is a whole multiple of the unit, and the corners are just where it puts them.
+spec fn is_round(site: Site, fire: Int, advice: Advice?, unit: Int) -> Bool {
+  opaque
+  some(:move(offset, to)) = advice else return true
+  stack = site.stacks.get(fire) else return false
+  offset.is_multiple_of(unit)
+    and to.corners.size == stack.outline.corners.size
+    and every i, corner in stack.outline.corners { to.corners[i].is_at(corner, offset) }
+}
+
 spec fn is_sent(yard: Yard, stack: Int, offset: Point, moved: Fuel) -> Bool {
   yard.fuels.get(stack) is some(fuel)
     and fuel.moved(offset) returns _
