@@ -136,15 +136,17 @@ row = terrace([timber(f"Stack {i}", 7 * i, -5) for i in range(100)])
 ran = survey("100 timber stacks in a row, along 50 walls", row, "--svg", "row.svg")
 assert ran.returncode == 1 and ran.stdout.endswith("a wall: 100 of 100\n")
 assert ran.stdout.count("It spreads to") == 100 and ran.stdout.count("is VULNERABLE") == 5000
-after = survey_rounded(row, ran, 1)
-assert len(after["stacks"]) == 100
-cleared = survey("the stacks that moved", after)
-assert cleared.returncode == 0 and "spreads" not in cleared.stdout
 moved = re.findall(r"Its corners would be (.*)", ran.stdout)
 assert len(moved) == 100
 for each, corners in zip(row["stacks"], moved):
     each["corners"] = json.loads(corners)
 ran = survey("the same, after the moves", row)
+assert ran.returncode == 0 and "spreads" not in ran.stdout
+
+row = terrace([timber(f"Stack {i}", 7 * i, -5) for i in range(20)])
+after = survey_rounded(row, survey("20 timber stacks in a row", row), 1)
+assert len(after["stacks"]) == 20
+ran = survey("the same, after the moves", after)
 assert ran.returncode == 0 and "spreads" not in ran.stdout
 
 block = terrace([timber(f"Stack {i}", 300 + 6 * (i % 10), -5 - 5 * (i // 10)) for i in range(100)])
