@@ -180,7 +180,10 @@ are written out as text or SVG. They say nothing of a run that panics.
 - A suggested move takes the stack through no wall, fence or building's rectangle. No corner ends
   up behind the line of a wall that it overheats, unless it started at least as far behind. Every
   corner is within the 10,000 km that a site file allows.
+- Each leg of a suggested move is a whole multiple of `round_to`, and the corners are just where that
+  move puts the stack. All that's said here of a move goes for the rounded one.
 - A site that's accepted has a wall and a fire, no wall over 10 km long, and no wall inside a stack.
+  Its `round_to` is a whole number of centimeters, from 0.01 to 10 m.
 
 **Proved, if four bounds hold.** These are assumed, and are in src/assumptions.stet:
 
@@ -208,10 +211,10 @@ Given those, for every fire and every wall:
   point gets any heat.
 
 **Checked on every run.** The search for a move isn't itself proved. The claims about a move hold
-because its answer is checked afresh, and isn't offered if that fails. It's proved that this check
-is given every wall, fence, building and stack, and that what it passes is safe as above. It's also
-proved that every move passes the test for an aisle from each other stack, and from where any other
-was sent.
+because its answer is rounded and then checked afresh, and isn't offered if that fails. It's proved
+that this check is given every wall, fence, building and stack, and that what it passes is safe as
+above. It's also proved that every move passes the test for an aisle from each other stack, and from
+where any other was sent.
 
 **Only tested**
 - The four bounds (src/assumptions.tests). They're tried on generated sites from millimeters to
@@ -236,7 +239,9 @@ was sent.
   least that's enough, a lone thing's steps lead directly away from the wall, its distances are
   measured correctly, and it matches the textbook formula. Those of spread fires are tried against a
   slow model (src/separation.tests).
-- A fire that's against a wall to the centimeter is accepted, isn't read as behind it, and is moved
+- With `round_to`, a stack gets the move that it would get without it, rounded up, whenever that's
+  safe. No heat, separation or exit code changes (src/moving.tests and test/large.py).
+, isn't read as behind it, and is moved
   no farther than it has to be (src/contact.tests). A position's printed corners are read back
   unchanged, and pass. Of that, it's only proved that a stack that passes the test for overlap isn't
   slid. The survey's proofs start from the site as it has been read.
