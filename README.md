@@ -25,10 +25,10 @@ The findings begin:
 It exits with 0 if everything passes, 1 if anything is vulnerable, 2 for bad input and 3 if its
 output couldn't be written.
 
-A separation that's needed is a minimum: the wall also passes at every step that leaves at least as
-wide a gap, as far as `max_move`. A move is only checked for the very position that it gives. It can
-be shorter, since a window that's above the flames may pass with the stack close in, and fail with
-it farther out.
+A separation that's needed is a minimum in the direction that's given: the wall also passes at every
+step that way that leaves at least as wide a gap, as far as `max_move`. A move is only checked for
+the very position that it gives. It can be shorter, or even go toward the wall, since a window
+that's above the flames may pass with the stack close in, and fail with it farther out.
 
 **Give each stack a `material` and a `height`,** or it never catches. Only radiation and touching
 stacks are counted, and not leaning flames, wind or flying embers.
@@ -167,8 +167,11 @@ separations: 7 s for 50 of them, and 14 s for 100, with 2,600 vulnerable walls i
 ## What's proved, and what's tested
 
 The proofs are about the heat as the program works it out, at the sampled points. That this is the
-real heat is only tested. They cover the survey of a site and its pictures, and stop before those
-are written out as text or SVG. They say nothing of a run that panics.
+real heat is only tested. The proofs start from the site as it has been read, and stop before the
+findings and maps are written out as text or SVG. They say nothing of a run that panics.
+
+They say that a move or a separation is safe if one is given. They don't say that one will be found,
+so NO POSITION isn't proof that there's none.
 
 **Proved**
 - A wall that faces away from a fire has a peak of exactly zero from it, and that fire changes no
@@ -180,35 +183,42 @@ are written out as text or SVG. They say nothing of a run that panics.
 - A suggested move takes the stack through no wall, fence or building's rectangle. No corner ends
   up behind the line of a wall that it overheats, unless it started at least as far behind. Every
   corner is within the 10,000 km that a site file allows.
-- Each leg of a suggested move is a whole multiple of `round_to`, and the corners are just where that
-  move puts the stack. All that's said here of a move goes for the rounded one.
+- Each leg of a suggested move is a whole multiple of `round_to`, and the corners are just where
+  that move puts the stack. All that's said here of a move goes for the rounded one.
 - A site that's accepted has a wall and a fire, no wall over 10 km long, and no wall inside a stack.
   Its `round_to` is a whole number of centimeters, from 0.01 to 10 m.
 
-**Proved, if four bounds hold.** These are assumed, and are in src/assumptions.stet:
+**Proved, if four bounds hold.** The program skips most points by working out the most heat that
+they could get. The proofs assume that those bounds are right (src/assumptions.stet):
 
-1. A wall that's at least 2 mm behind a rectangle doesn't see it.
-2. A distant fire casts no more than its glimpse allows.
-3. No point is over the ceiling for its whole wall.
-4. No point is over the ceiling for the columns and rows that it lies between.
+1. A wall that's at least 2 mm behind a rectangle gets nothing from it.
+2. A fire that's passed over as too far from a wall doesn't overheat it.
+3. No point is hotter than the bound for its whole wall.
+4. No point is hotter than the bound for the patch of wall that it's in.
 
 Given those, for every fire and every wall:
 - Each stack that a fire is said to spread to would catch from what was burning before its round,
   and no other stack would catch from all that ends up burning. The walls are judged against the
   rectangles of just those stacks and the fire's start.
-- A stack gets a MOVE or NO POSITION just if it burns in a fire that overheats a wall.
-- A suggested position passes at every sampled point of every wall. There the stack lights no other,
-  where that stands or where it was sent. It isn't lit by one that was sent somewhere. And every
-  other stack and building is in a fire that has spread as far as it can among those that stand, and
-  that doesn't light it. That a part of such a fire doesn't either is only tested.
+- Each stack that burns in a fire that overheats a wall gets a MOVE or NO POSITION, and no other
+  does.
+- A suggested position passes at every sampled point of every wall.
+- A moved stack lights no other, where that stands or where it was sent. It isn't lit by another
+  moved stack, or by a fire that has spread as far as it can with the others where they stand. That
+  this holds for any choice of the moves is only tested.
 - Each window, panel or bare wall with a point that's too hot is named, and no other surface is. The
   point that's given for it is its hottest.
-- A separation shifts just the stacks and buildings that each cast at least 0.1 kW/m² on the wall, or
-  all if none does. Two or more are never shifted toward the back of the wall.
+- A separation shifts just the burning stacks and buildings that each cast at least 0.1 kW/m² on the
+  wall, or all if none does. Two or more are never shifted toward the back of the wall. Nothing is
+  proved of the way that one alone goes, and a building that reaches around the wall's corner can be
+  shifted through the wall (REVIEWS.md).
 - With all of the fire still burning, a wall passes at every sampled point after the shift that it's
-  said to need, and at every step up to `max_move` that leaves at least as wide a gap.
-- A peak of up to 1,000 kW/m² is at most 0.1001 under the hottest point, and is zero only if no
-  point gets any heat.
+  said to need. It also passes at every step in that direction, up to `max_move`, that leaves at
+  least as wide a gap. The same gap in another direction may not be safe, and measuring the gap is
+  only tested.
+- The peak heat that's found for a wall, if it's up to 1,000 kW/m², is at most 0.1001 under that of
+  its hottest point. It's zero only if no point gets any heat. That it's never too high is only
+  tested.
 
 **Checked on every run.** The search for a move isn't itself proved. The claims about a move hold
 because its answer is rounded and then checked afresh, and isn't offered if that fails. It's proved
@@ -235,16 +245,15 @@ where any other was sent.
   stack to burn alone, and all of them leave no wall overheated but by a building alone. Both are
   tried against a slow model, which also has to give the same moves (src/moving.tests).
 - The bare wall has no points inside a part.
-- The search finds a move if it tries one that passes, and finds the shortest. A separation is the
-  least that's enough, a lone thing's steps lead directly away from the wall, its distances are
-  measured correctly, and it matches the textbook formula. Those of spread fires are tried against a
-  slow model (src/separation.tests).
+- The search finds a move if it tries one that passes, and finds the shortest of those.
+- A separation is the least that's enough, its distances are measured correctly, and it matches the
+  textbook formula. One thing alone is shifted so that its nearest point goes directly away from the
+  wall. The separations of spread fires are tried against a slow model (src/separation.tests).
 - With `round_to`, a stack gets the move that it would get without it, rounded up, whenever that's
   safe. No heat, separation or exit code changes (src/moving.tests and test/large.py).
-, isn't read as behind it, and is moved
-  no farther than it has to be (src/contact.tests). A position's printed corners are read back
-  unchanged, and pass. Of that, it's only proved that a stack that passes the test for overlap isn't
-  slid. The survey's proofs start from the site as it has been read.
+- A fire that's against a wall to the centimeter is accepted, isn't read as behind it, and is moved
+  no farther than it has to be (src/contact.tests).
+- A position's printed corners are read back unchanged, and pass.
 - The rest of reading the site file, and the report, the drawings and the exit codes.
 
 Nothing is checked between the sample points, so keep `spacing` well under the size of the fires.
