@@ -1214,3 +1214,51 @@ test "--svg draws a stack where its rounded move puts it" with scenarios {
     expect drawn.contains("<title>Pallets, moved 6.5 m south</title>")
   })
 }
+
+const mill = `
+  {
+    "materials": {"panel": 15}, "spacing": 1, "max_move": 40,
+    "walls": [
+      {"name": "Front", "left": [0, 0], "right": [30, 0], "facing": "south", "height": 8,
+       "material": "panel"}
+    ],
+    "buildings": [
+      {"name": "Mill", "rectangles": [
+        {"left": [28, -6], "right": [20, -6], "facing": "north", "height": 4, "power": 168},
+        {WING, "height": 4, "power": 168}
+      ]}
+    ]
+  }
+  `
+
+test "a window around the corner, or in the wall itself, doesn't set a separation" with scenarios {
+  wing = each(
+    `"left": [33, 8], "right": [33, 4], "facing": "west"`,
+    `"left": [2, 0], "right": [5, -0.01], "facing": "south"`,
+  )
+
+  expected = """
+    If Mill burns:
+      Front is VULNERABLE:
+        (the wall itself)  panel  35.1 kW/m²  limit 15  at 24 m along, 2 m up
+        The separation is 6 m. It needs 10.1 m, with the fire 4.1 m south of where it is.
+
+    Fires that would overheat a wall: 1 of 1
+
+    """
+  expect_findings(mill.replace("WING", wing), expected)
+}
+
+test "a building that's both beside a wall and in front of it goes straight out" with scenarios {
+  wing = `"left": [35, 3], "right": [35, -1], "facing": "west"`
+  expected = """
+    If Mill burns:
+      Front is VULNERABLE:
+        (the wall itself)  panel  35.2 kW/m²  limit 15  at 24 m along, 2 m up
+        The separation is 5 m. It needs 6 m, with the fire 6.3 m south of where it is.
+
+    Fires that would overheat a wall: 1 of 1
+
+    """
+  expect_findings(mill.replace("WING", wing), expected)
+}
