@@ -6,6 +6,7 @@ import ./samples { glass, glow, offset_toward, segment, span, stack, wall, windo
 import ./scenes { any_scene, any_wall, one_of, place }
 import ./site { Building, Fire, Material, Part, Site, Stack, Wall, all_moved }
 import ./survey { Survey }
+import ./view
 
 fn alone(grid: Grid, fire: [Rectangle], max_move: Int) -> Separation {
   Separation.of([grid], 0, Shift.alone(grid.wall.line, fire), max_move)
@@ -267,4 +268,59 @@ test "no shift is enough if what stays overheats the wall by itself" {
   fires = [Fire.stack(stack(2000, -6000, 4000, 4000)), :stack(faint)]
   expect Separation.of([grid], 0, Shift.of(grid, fires, [0, 1]), 500_000)
     == Separation { now: 2000, needed: :beyond(500_000) }
+}
+
+// One end is this far along the wall and in front of it, and the other is no farther out.
+fn any_glow(edit rng: random.Rng, heated: Wall, along: Int, out: Int) -> Rectangle {
+  start = place(heated, along, out)
+  end = place(heated, along + 500 * rng.below(6) - 1250, out - rng.below(2) * rng.below(1500))
+  (left, right) = one_of(edit rng, [(start, end), (end, start)])
+  glow(Segment { left, right }, span(0, 2000))
+}
+
+// The same wall and some of its stacks, with a mill that has a window facing the wall. Its others
+// are in front of the wall's line, in it or behind it, and most are near the wall's ends.
+fn wall_and_mill(seed: u64) -> Site {
+  var rng = random.new(~seed), site = surrounded_wall(seed)
+  heated = copy site.walls[0]
+  (along, out) = (1000 * rng.below(7) - 2000, 500 + rng.below(2000))
+  front = Segment { left: place(heated, along + 1000, out), right: place(heated, along, out) }
+  wings = List.filled_by(rng.below(4), _ => {
+    beside = one_of(edit rng, [-1500, -500, 1500, 3500, 4500])
+    ahead = one_of(edit rng, [-500, 0, 50, 51, 200, 200, 1000])
+    any_glow(edit rng, heated, beside, ahead)
+  })
+
+  site.buildings = [Building { name: "mill", rectangles: wings + [glow(front, span(0, 2000))] }]
+  site.stacks.truncate(rng.below(3))
+  site
+}
+
+test "windows that a wall can't see, behind its line, never change its separation" (seed: u64) {
+  var rng = random.new(seed), site = wall_and_mill(seed)
+  grid = Grid(site.walls[0], site.spacing)
+  before = all_burning(grid, site.fires(), site.max_move)
+  for _ in 0..3 {
+    (along, out) = (rng.below(7000) - 2000, -2 - rng.below(2) * rng.below(2000))
+    site.buildings[0].rectangles.push(any_glow(edit rng, grid.wall, along, out))
+    expect all_burning(grid, site.fires(), site.max_move) == before
+  }
+}
+
+fn all_burning(grid: Grid, fires: [Fire], max_move: Int) -> Separation {
+  burning = List.filled_by(fires.size, i => Size(i))
+  Separation.of([grid], 0, Shift.of(grid, fires, burning), max_move)
+}
+
+test "a separation takes every window that's right in front of the wall farther out" (seed: u64) {
+  site = wall_and_mill(seed)
+  (line, mill) = (site.walls[0].line, site.buildings[0])
+  found = all_burning(Grid(site.walls[0], site.spacing), [Fire.building(mill)], 20_000)
+  :at(_, offset) = found.needed else return
+  is_in_front = mill.rectangles.any(each => [each.line.left, each.line.right].all(end => {
+    at = view.in_frame(line, end.minus(line.left))
+    0.0 < at.x < line.length() - 1.0 and at.y > 100.0
+  }))
+
+  expect not is_in_front or line.side(line.left.plus(offset)) > 0
 }
