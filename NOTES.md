@@ -39,6 +39,8 @@ spreads to.
 15. With `round_to`, every leg of every MOVE is a whole multiple of it, and the corners are just
     where that move puts the stack.
 16. An accepted `round_to` changes no heat, no separation and no exit code.
+17. A window that a wall can't see, behind its line, never sets that wall's separation, unless
+    nothing else is left to shift.
 
 ## Other rules
 - Walls and fires are upright. A building has no footprint, since a fence does that job.
@@ -72,8 +74,12 @@ spreads to.
   that wall alone, and ignores whatever is in the way. If one thing is shifted and it's touching the
   wall, it goes straight out, or backs away from the wall's end if it would otherwise slide past it.
 - The 0.1 kW/m² that gets a thing shifted is before any rounding. A building's rectangles are added
-  up for it, and are all shifted or all stay. If what stays overheats the wall by itself, no
-  separation is enough.
+  up for it, and then each is judged alone for whether it stays put. If what stays overheats the
+  wall by itself, no separation is enough.
+- "Nothing would be left to shift" is about the whole fire. A building whose rectangles all stay put
+  doesn't count as shifted, so one stack beside it goes directly away.
+- For whether a building goes straight out, "another rectangle" is any but the nearest, or the first
+  of those that are equally near. "That end" is the one that its way leans toward.
 - A move is a straight slide without turning, in steps of 0.1 m, rounded to centimeters. It's tried
   straight out from each overheated wall, along each, and toward 16 compass points. The shortest
   wins, with ties in that order. So a position may exist where none is found.

@@ -59,10 +59,18 @@ Each wall that the fire overheats gets its own separation:
 
 - Only the burning stacks and buildings that each cast at least 0.1 kW/m² on some sampled point of
   that wall, from where they stand, are shifted. If none does, all are.
+- A building's rectangle stays put if the wall can't see it: neither end is over 5 cm in front of the
+  wall's line, and it casts under 0.1 kW/m² on every sampled point. If nothing would be left to
+  shift, none stays.
 - Both distances are to the nearest point of what's shifted.
 - The rest keep burning where they stand, and their heat counts at every step.
-- If one is shifted, it goes directly away, as it would alone. Two or more go together, straight out
-  from the wall's face.
+- If one stack or building is shifted, its nearest point goes directly away from the wall. Two or
+  more go together, straight out from the wall's face.
+- A building goes straight out too, if directly away is over 45 degrees from that, and another of its
+  shifted rectangles isn't wholly at or past that end of the wall.
+
+**Around a corner, a building's distance holds only with the whole shift.** It may be measured to a
+wing beside the wall, while a window in front needs much more.
 
 **When several are shifted, the distance holds only with the whole shift.** It isn't a safe gap for
 each of them. The nearest may be past the wall's end, while one in front needs much more.
@@ -209,9 +217,9 @@ Given those, for every fire and every wall:
 - Each window, panel or bare wall with a point that's too hot is named, and no other surface is. The
   point that's given for it is its hottest.
 - A separation shifts just the burning stacks and buildings that each cast at least 0.1 kW/m² on the
-  wall, or all if none does. Two or more are never shifted toward the back of the wall. Nothing is
-  proved of the way that one alone goes, and a building that reaches around the wall's corner can be
-  shifted through the wall (REVIEWS.md).
+  wall, or all if none does. It leaves out just those of a building's rectangles that the wall can't
+  see, unless nothing else is left. Two or more things are never shifted toward the back of the wall.
+  The way that one alone goes is only tested.
 - With all of the fire still burning, a wall passes at every sampled point after the shift that it's
   said to need. It also passes at every step in that direction, up to `max_move`, that leaves at
   least as wide a gap. The same gap in another direction may not be safe, and measuring the gap is
@@ -247,8 +255,9 @@ where any other was sent.
 - The bare wall has no points inside a part.
 - The search finds a move if it tries one that passes, and finds the shortest of those.
 - A separation is the least that's enough, its distances are measured correctly, and it matches the
-  textbook formula. One thing alone is shifted so that its nearest point goes directly away from the
-  wall. The separations of spread fires are tried against a slow model (src/separation.tests).
+  textbook formula. Windows behind a wall's line don't change it, and a building's window that's
+  right in front of the wall is taken farther out. The separations of buildings and of spread fires
+  are tried against a slow model (src/separation.tests).
 - With `round_to`, a stack gets the move that it would get without it, rounded up, whenever that's
   safe. No heat, separation or exit code changes (src/moving.tests and test/large.py).
 - A fire that's against a wall to the centimeter is accepted, isn't read as behind it, and is moved

@@ -9,7 +9,11 @@ import ./survey { Survey }
 import ./view
 
 fn alone(grid: Grid, fire: [Rectangle], max_move: Int) -> Separation {
-  Separation.of([grid], 0, Shift.alone(grid.wall.line, fire), max_move)
+  all_burning(grid, [building(fire)], max_move)
+}
+
+fn building(rectangles: [Rectangle]) -> Fire {
+  :building(Building { name: "building", rectangles })
 }
 
 // By the textbook formula, a 4 m square of 100 kW/m² casts 10.15 at 6.7 m, and 9.88 at 6.8 m.
@@ -86,16 +90,16 @@ test "a fire at a wall's end is taken away from it, and not slid along it" (
 
 // By full maps, at every step.
 fn expect_least_that_is_enough(grid: Grid, fire: [Rectangle]) {
-  line = grid.wall.line
-  start = gap(line, fire, point(0, 0))
-  away = if start.distance == 0.0 { way_apart(line, fire) } else { start.direction }
+  case = Case { grid, burning: [building(fire)] }
+  (line, shifted, away) = (grid.wall.line, case.shifted()[0].rectangles(), case.way())
   offsets = List.filled_by(35, i => offset_toward(away, (i + 1) * step))
   unsafe = offsets
-    .filter(offset => not full_maps.passes(grid, fire.map(each => each.moved(offset))))
-    .map(offset => whole(gap(line, fire, offset).distance))
+    .filter(offset => not full_maps.passes(grid, moved_among(fire, shifted, offset)))
+    .map(offset => whole(gap(line, shifted, offset).distance))
+  now = whole(gap(line, shifted, point(0, 0)).distance)
   first_enough = offsets.first_where(offset => {
-    distance = whole(gap(line, fire, offset).distance)
-    distance > whole(start.distance) and unsafe.all(other => other < distance)
+    distance = whole(gap(line, shifted, offset).distance)
+    distance > now and unsafe.all(other => other < distance)
   })
 
   needed = alone(grid, fire, 3500).needed
@@ -163,8 +167,8 @@ fn any_stack_around(edit rng: random.Rng, heated: Wall, name: Str) -> Stack {
   with_goods(bare, one_of(edit rng, [0.01, 3.0, 12.6]), 1000)
 }
 
-// All that burns in a fire that overheats the wall, and the separation that the survey gives it.
-data Case { grid: Grid, burning: List<Fire>, found: Separation }
+// All that burns in a fire that overheats the wall, and any separation that a survey gave it.
+data Case { grid: Grid, burning: List<Fire>, found: Separation? = none }
 
 fn cases_of(site: Site) -> List<Case> {
   (found, fires) = (Survey.of(site), site.fires())
@@ -179,15 +183,62 @@ fn Case.heating(self) -> List<Fire> {
   @burning.filter(fire => F64(full_maps.peak(@grid, fire.rectangles())) >= 0.1)
 }
 
+// Each building has only those of its rectangles that don't stay put.
 fn Case.shifted(self) -> List<Fire> {
-  if @heating().is_empty() { @burning } else { @heating() }
+  chosen = if @heating().is_empty() { @burning } else { @heating() }
+  left = chosen
+    .map(fire => match fire {
+      :stack(_) => copy fire
+      :building(each) =>
+        :building(Building { ..each, rectangles: each.rectangles.filter(one => not @stays(one)) })
+    })
+    .filter(fire => not fire.rectangles().is_empty())
+  if left.is_empty() { chosen } else { left }
 }
 
-fn moved_fire(fire: Fire, offset: Point) -> Fire {
+fn Case.stays(self, one: Rectangle) -> Bool {
+  seen = view.whole_view(@grid.wall, one)
+  max(seen.left.y, seen.right.y) <= 50.0 and F64(full_maps.peak(@grid, [one])) < 0.1
+}
+
+fn Case.way(self) -> Point {
+  (line, shifted) = (@grid.wall.line, @shifted())
+  [only] = shifted else return line.normal()
+  rectangles = only.rectangles()
+  start = gap(line, rectangles, point(0, 0))
+  (nearest, direct) = if start.distance == 0.0 {
+    way_apart(line, rectangles)
+  } else {
+    first = rectangles.find_where(each => line.gap_to(each.line) == start) else panic("it's one's")
+    (first, start.direction)
+  }
+
+  lean = view.in_frame(line, direct)
+  if only is :stack(_) or lean.y >= lean.x.abs() { return direct }
+
+  for i, each in rectangles {
+    for end in [each.line.left, each.line.right] {
+      is_past = (lean.x < 0.0 and view.in_frame(line, end.minus(line.left)).x <= 0.0)
+        or (lean.x > 0.0 and view.in_frame(line, end.minus(line.right)).x >= 0.0)
+      if i != nearest and not is_past { return line.normal() }
+    }
+  }
+
+  direct
+}
+
+fn moved_among(rectangles: [Rectangle], shifted: [Rectangle], offset: Point) -> List<Rectangle> {
+  rectangles.map(each => if shifted.has(each) { each.moved(offset) } else { each })
+}
+
+fn moved_fire(fire: Fire, shifted: [Fire], offset: Point) -> Fire {
+  moving = shifted.first_where(each => each.name() == fire.name()) else return fire
   match fire {
     :stack(each) => :stack(each.moved(offset))
-    :building(each) =>
-      :building(Building { ..each, rectangles: all_moved(each.rectangles, offset) })
+    :building(each) => {
+      rectangles = moved_among(each.rectangles, moving.rectangles(), offset)
+      :building(Building { ..each, rectangles })
+    }
   }
 }
 
@@ -195,10 +246,10 @@ fn moved_fire(fire: Fire, offset: Point) -> Fire {
 fn Case.slow_separation(self, max_move: Int) -> Separation {
   (line, shifted) = (@grid.wall.line, @shifted())
   rectangles = shifted.flat_map(fire => fire.rectangles())
-  away = if shifted.size == 1 { way_apart(line, rectangles) } else { line.normal() }
+  away = @way()
   steps = List.filled_by(max_move / 100 + 1, n => {
     offset = offset_toward(away, 100 * n)
-    fires = @burning.map(fire => if shifted.has(fire) { moved_fire(fire, offset) } else { fire })
+    fires = @burning.map(fire => moved_fire(fire, shifted, offset))
     flames = Flames.of(fires, List.filled_by(fires.size, i => Size(i)))
     Step {
       offset,
@@ -228,7 +279,7 @@ test "a separation shifts just what heats the wall, while the rest burns on" (se
 
 test "several things are never shifted toward the back of the wall" (seed: u64) {
   for case in cases_of(surrounded_wall(seed)) {
-    :at(_, offset) = case.found.needed else continue
+    some(:at(_, offset)) = case.found?.needed else continue
     line = case.grid.wall.line
     expect case.shifted().size == 1 or line.side(line.left.plus(offset)) > 0
   }
@@ -323,4 +374,82 @@ test "a separation takes every window that's right in front of the wall farther 
   }))
 
   expect not is_in_front or line.side(line.left.plus(offset)) > 0
+}
+
+test "a mill is shifted without what the wall can't see, which burns on" (seed: u64) {
+  site = wall_and_mill(seed)
+  for case in cases_of(site) { expect case.found == case.slow_separation(site.max_move) }
+}
+
+test "those mills are shifted in part, alone and with stacks, and some are turned straight out" {
+  var in_part = 0, with_stacks = 0, turned = 0, sideways = 0
+  for case in List.filled_by(400, seed => cases_of(wall_and_mill(u64(seed)))).flat_map(all => all) {
+    (line, shifted) = (case.grid.wall.line, case.shifted())
+    mill = shifted.first_where(fire => fire is :building(_)) else continue
+    if not case.burning.has(mill) {
+      if shifted.size == 1 { in_part += 1 } else { with_stacks += 1 }
+    }
+
+    if shifted.size > 1 or mill.rectangles().size == 1 { continue }
+    if case.way() != way_apart(line, mill.rectangles()).1 { turned += 1 }
+    if case.way().dot(line.direction()).abs() > case.way().dot(line.normal()) { sideways += 1 }
+  }
+
+  expect in_part >= 10 and with_stacks >= 10 and turned >= 3 and sideways >= 3
+}
+
+fn front_wall() -> Grid { Grid(wall(segment(0, 0, 20_000, 0), 4000, glass), 500) }
+
+// It's 6 m in front of the wall, and needs 6.8.
+fn hot_window() -> Rectangle { glow(segment(6000, -6000, 2000, -6000), span(0, 4000)) }
+
+test "a rectangle that casts nothing stays put if both ends are within 5 cm of the line" {
+  (left, right, now) = each((-50, -50, 6000), (-51, 0, 0), (0, -51, 0))
+  outward = glow(segment(10_000, left, 14_000, right), span(9000, 1000))
+  expect alone(front_wall(), [hot_window(), outward], 10_000).now == now
+}
+
+test "one that's in the line is shifted if it casts 0.1 kW/m², and otherwise burns on" {
+  (power, expected) = each(
+    (0.09, Separation { now: 6000, needed: :at(6900, point(0, -900)) }),
+    (0.11, Separation { now: 0, needed: :at(800, point(0, -800)) }),
+  )
+
+  against = Rectangle { ..glow(segment(4100, 0, 3900, 0), span(0, 4000)), power }
+  expect alone(front_wall(), [hot_window(), against, against], 10_000) == expected
+}
+
+// By the textbook formula, a 4 m square casts 55.4% of its power from 2 m.
+test "if nothing would be left to shift, none stays" {
+  grid = Grid(wall(segment(0, 0, 20_000, 0), 4000, Material { name: "film", limit: 0.05 }), 500)
+  faint = Rectangle { ..hot_window().moved(point(0, 6000)), power: 0.09 }
+  expect alone(grid, [faint], 10_000) == Separation { now: 0, needed: :at(2000, point(0, -2000)) }
+}
+
+test "a stack goes directly away if all of the building that burns with it stays put" {
+  faint = Rectangle { ..hot_window().moved(point(0, 6000)), power: 0.09 }
+  beside = Fire.stack(stack(21_000, -5000, 4000, 4000))
+  found = all_burning(front_wall(), [beside, building([faint, faint])], 10_000)
+  expect found == all_burning(front_wall(), [beside], 10_000)
+  expect found.needed is :at(_, offset) and offset.x > 0
+}
+
+// The near rectangle starts 2 m past the wall's end, and the far one ends `short` of that end.
+test "a building goes straight out only over 45 degrees, with a rectangle short of the end" {
+  (out, short, is_straight) = each((2000, 1, false), (1999, 0, false), (1999, 1, true))
+  lines = if each(true, false) {
+    [segment(26_000, -out, 22_000, -out), segment(24_000, -5000, 20_000 - short, -5000)]
+  } else {
+    [segment(-2000, -out, -6000, -out), segment(short, -5000, -4000, -5000)]
+  }
+
+  found = alone(front_wall(), lines.map(line => glow(line, span(0, 4000))), 10_000)
+  expect found.needed is :at(_, offset) and (offset.x == 0) == is_straight
+}
+
+test "the nearest rectangle may itself reach in front of the wall" {
+  slanted = glow(segment(23_000, 1000, 19_000, -7000), span(0, 4000))
+  beyond = glow(segment(29_000, -7000, 25_000, -7000), span(0, 4000))
+  found = alone(front_wall(), [beyond, slanted], 10_000)
+  expect found.needed is :at(_, offset) and offset.x > -offset.y > 0
 }

@@ -1,23 +1,53 @@
 // What the claims in separation.stet mean.
 part of separation
 
-// It shifts the rectangles of just the chosen stacks and buildings, and several go straight out.
+// It shifts just the chosen rectangles, and those of several things go straight out.
 pub spec fn Shift.is_for(self, grid: Grid, fires: [Fire], burning: [Size]) -> Bool {
   opaque
-  if burning.size == 1 {
-    return identical(@shifted, @rectangles()) and every piece in @pieces { piece.is_shifted }
-  }
-
-  any chosen: List<Size> {
-    are_chosen(chosen, grid, fires, burning)
-      and (chosen.size == 1 or if grid.wall.line.normal() returns normal { @away == normal })
-      and (if rectangles_of(fires, chosen) returns shifted { identical(@shifted, shifted) })
-      and if in_heat_order(fires, burning) returns owned {
+  any choice: Choice {
+    choice.is_for(grid, fires, burning)
+      and (if choice.rectangles(grid, fires) returns shifted {
+        identical(@shifted, shifted.map(each => each.glow))
+          and (have_one_owner(shifted)
+            or if grid.wall.line.normal() returns normal { @away == normal })
+      })
+      and if whole_fire(fires, burning) returns owned {
         owned.size == @pieces.size and every i, each in owned {
-          identical(@pieces[i].glow, each.glow) and @pieces[i].is_shifted == chosen.has(each.owner)
+          identical(@pieces[i].glow, each.glow)
+            and @pieces[i].is_shifted == choice.has(grid, fires, each)
         }
       }
   }
+}
+
+spec fn Choice.is_for(self, grid: Grid, fires: [Fire], burning: [Size]) -> Bool {
+  opaque
+  are_chosen(@owners, grid, fires, burning)
+    and (burning.size != 1 or @owners == burning)
+    and if rectangles_of(fires, @owners) returns owned {
+      @is_any_seen == any each in owned { is_seen(grid, fires, each) }
+    }
+}
+
+// A rectangle that the wall can't see is only among them if it can't see any.
+spec fn Choice.has(self, grid: Grid, fires: [Fire], owned: Owned) -> Bool {
+  @owners.has(owned.owner) and (is_seen(grid, fires, owned) or not @is_any_seen)
+}
+
+spec fn is_seen(grid: Grid, fires: [Fire], owned: Owned) -> Bool {
+  opaque
+  if is_unseen(grid, fires, owned) returns is_hidden { not is_hidden }
+}
+
+// A depth is the distance in front of the wall's line, times the wall's length.
+spec fn is_over_5_cm_out(wall: Segment, at: Point) -> Bool {
+  (east, north) = (wall.right.x - wall.left.x, wall.right.y - wall.left.y)
+  depth(wall, at) > 0
+    and depth(wall, at) * depth(wall, at) > 50 * 50 * (east * east + north * north)
+}
+
+spec fn have_one_owner(owned: [Owned]) -> Bool {
+  every each in owned { each.owner == owned[0].owner }
 }
 
 // They're those that each cast at least 0.1 kW/m² on a point of the wall, or all if none does.
