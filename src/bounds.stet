@@ -39,7 +39,7 @@ pub type Source {
   area: F32,  // divided by π
   perimeter: F32,
   plane_share: F32,
-  error: F32,
+  total_error: F32,  // the share of its heat that rounding the fire's total may add or lose
   blur: F32,
 }
 
@@ -64,7 +64,7 @@ pub fn Source.new(view: View, wall_length: F64, count: Int) -> Source {
     area: width * view.height * F32(1.0 / pi),
     perimeter: 2.0 * (width + view.height),
     plane_share: plane_share(view),
-    error: F32(term_error + sum_error * F64(count)),
+    total_error: F32(sum_error * F64(count)),
     blur: F32(
       position_error * (most(x_high, -x_low) + most(y_high, -least(left.y, right.y)) + wall_length)
     ),
@@ -122,8 +122,9 @@ fn plane_share(view: View) -> F32 {
 
 // The noise at any point that's at least 1 / `closeness` from the rectangle.
 pub inline fn Source.noise(self, closeness: F32) -> F32 {
-  angles = least(@perimeter * closeness, F32(tau))
-  @power * margin * (@error * angles * F32(1.0 / tau) + @blur * closeness)
+  turns = least(@perimeter * closeness * F32(1.0 / tau), 1.0)
+  in_total = @total_error * least(turns, @plane_share + F32(term_error))
+  @power * margin * (F32(term_error) * turns + in_total + @blur * closeness)
 }
 
 // The least that the computed heat can be over a stretch of a wall. It may be negative.

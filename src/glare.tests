@@ -88,6 +88,10 @@ test "a rectangle's heat is within its limits, and its noise has room to spare" 
 test "the noise covers the rounding of a fire's total" {
   grid = Grid(wall(segment(0, 0, 1500, 0), 1000), 100)
   one = glow(segment(1500, -500, 0, -500), span(0, 1000))
+  expect_noise_covers_total(grid, one)
+}
+
+fn expect_noise_covers_total(grid: Grid, one: Rectangle) {
   count = 4000
   strip = Strip(Glare(grid, List.filled(count, one)), grid.whole().columns)
   heats = strip.heats([F32(500); lanes])
@@ -95,6 +99,12 @@ test "the noise covers the rounding of a fire's total" {
     exact = F64(count) * plain.heat(grid.wall, [one], along, 500)
     expect F64(heats[k]).is_near(exact, F64(strip.noise[k]))
   }
+}
+
+test "it does for rectangles that face almost as the wall does, and so cast little" {
+  grid = Grid(wall(segment(0, 0, 1500, 0), 1000), 100)
+  one = glow(segment(1500, 0, 21_500, -each(100, 1000, 10_000)), span(-9000, 19_000))
+  expect_noise_covers_total(grid, one)
 }
 
 // The wall runs at a slope of 200 in 9,999, so it passes a whole millimeter every 10,001 mm. The

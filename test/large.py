@@ -119,6 +119,24 @@ ran = survey("a 10 km wall with 6,000 things against it", longest, "--no-maps")
 assert ran.returncode == 1 and ran.stdout.endswith("a wall: 2001 of 2001\n")
 assert ran.stdout.count("The separation is 0 m.") == 2001
 
+# A slanted wall has 2,000 of a mill's windows in it, to the centimeter. They burn on at every step.
+lines = [((28, -6), (20, -6), "north", 0, 4)]
+lines += [((2.5 * i, 0), (2.5 * i + 1.5, 0), "south", 2 * floor, 1.5)
+          for i in range(40) for floor in range(50)]
+
+
+def slanted(x, y):
+    return [round((40 * x - 9 * y) / 41, 2), round((9 * x + 40 * y) / 41, 2)]
+
+
+glowing = [{"left": slanted(*left), "right": slanted(*right), "facing": facing, "base": base,
+            "height": height, "power": 168} for left, right, facing, base, height in lines]
+tower = {"materials": MATERIALS, "buildings": [{"name": "Mill", "rectangles": glowing}],
+         "walls": [wall("Wall", slanted(0, 0), slanted(100, 0), "south", 100)]}
+ran = survey("2,000 windows that stay put", tower, "--no-maps")
+assert "with the fire 4 m south and 0.9 m east" in ran.stdout
+assert "The separation is 0 m" not in ran.stdout
+
 
 def timber(name, x, y):
     return {**stack(name, x, y), "material": "timber", "height": 3}
