@@ -1262,3 +1262,34 @@ test "a building that's both beside a wall and in front of it goes straight out"
     """
   expect_findings(mill.replace("WING", wing), expected)
 }
+
+const high_window = `
+  {
+    "materials": {"concrete": 100, "glass": 10}, "spacing": 0.5, "max_move": 40,
+    "walls": [
+      {"name": "Front", "left": [0, 0], "right": [30, 0], "facing": "south", "height": 8,
+       "material": "concrete", "parts": [
+        {"name": "Window", "along": 11, "sill": 4.5, "width": 3, "height": 1.5, "material": "glass"}
+      ]}
+    ],
+    "stacks": [
+      {"name": "Pallets", "corners": [[10, -6], [15, -6], [15, -2], [10, -2]], "flame_height": 4,
+       "power": 80}
+    ]
+  }
+  `
+
+test "a stack isn't tucked under the window that it overheats" with scenarios {
+  expected = """
+    If Pallets burns:
+      Front is VULNERABLE:
+        Window  glass  21.3 kW/m²  limit 10  at 12.5 m along, 4.5 m up
+        The separation is 2 m. It needs 5.7 m, with the fire 3.7 m south of where it is.
+      MOVE it 3.7 m south. Rechecked there, every sampled point passes.
+        Its corners would be [[10, -9.7], [15, -9.7], [15, -5.7], [10, -5.7]]
+
+    Fires that would overheat a wall: 1 of 1
+
+    """
+  expect_findings(high_window, expected)
+}
