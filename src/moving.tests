@@ -1,11 +1,14 @@
-// The moves on sites where fires spread: against a slow model, and rules 12, 13 and 16 of NOTES.md.
+// The moves on sites where fires spread: against a slow model, and rules 12, 13, 16 and 18 of
+// NOTES.md.
 import math { tau }
+import random
 import ./full_maps
 import ./grid { Grid }
 import ./plan { Point, Segment, point }
 import ./room { Room }
-import ./samples { in_round_figures, offset_toward, roundings }
-import ./site { Fire, Site, Stack }
+import ./samples { in_round_figures, offset_toward, roundings, segment, span, window }
+import ./scenes { one_of }
+import ./site { Fire, Material, Site, Stack }
 import ./slow_spread { any_yard, catches }
 import ./survey { Finding, Survey }
 
@@ -209,4 +212,59 @@ test "those yards have moves that are safe once rounded, that are replaced, and 
   }
 
   expect kept >= 10 and replaced >= 10 and lost >= 3
+}
+
+// A slanted wall's window is above the flames, so it's spared by a stack that's close in.
+fn under_a_window(seed: u64) -> Site {
+  var rng = random.new(seed)
+  (line, concrete) = (
+    segment(0, 0, 8000, rng.below(2) * rng.below(900)),
+    Material { name: "concrete", limit: 500.0 },
+  )
+  high = window(span(1000, 6000), span(2200 + rng.below(300), 1000))
+  stacks = List.filled_by(2, i => {
+    bare = samples.stack(1000 + 3000 * i + rng.below(900), -2200 - rng.below(1500), 2000, 2000)
+    named = Stack { ..bare, name: "stack {i}", power: F64(30 + rng.below(90)) }
+    if rng.below(2) == 0 { named } else { samples.with_goods(named, 12.6, 1000) }
+  })
+
+  Site {
+    walls: [samples.wall(line, 4000, concrete, [high])],
+    stacks,
+    aisle: 0,
+    spacing: 1000,
+    max_move: 3000,
+    round_to: one_of(edit rng, [10, 10, 30, 250, 500]),
+  }
+}
+
+fn distance_from(line: Segment, at: Point) -> F64 {
+  (run, to_point) = (line.direction(), at.minus(line.left))
+  share = (F64(to_point.dot(run)) / F64(run.dot(run))).clamp(0.0, 1.0)
+  (F64(to_point.x) - share * F64(run.x)).hypot(F64(to_point.y) - share * F64(run.y))
+}
+
+fn distance_between(line: Segment, stack: Stack) -> F64 {
+  var least = F64.infinity()
+  for side in stack.outline.sides() {
+    to_an_end = min(distance_from(side, line.left), distance_from(side, line.right))
+    least = min(least, min(to_an_end, distance_from(line, side.left)))
+  }
+
+  least
+}
+
+test "no move ends over 1 cm nearer to a wall that the stack overheats by itself" (seed: u64) {
+  for site in [under_a_window(seed), any_rounded_yard(seed)] {
+    after = after_moves(site, verdicts_of(site), -1)
+    for i, stack in site.stacks {
+      for line in overheated_alone(site, stack) {
+        expect distance_between(line, after.stacks[i]) > distance_between(line, stack) - 10.001
+      }
+    }
+  }
+}
+
+fn overheated_alone(site: Site, stack: Stack) -> List<Segment> {
+  grids_of(site).filter(grid => not passes(grid, [Fire.stack(stack)])).map(grid => grid.wall.line)
 }

@@ -194,6 +194,11 @@ fn Outline.has_beyond(self, other: Outline) -> Bool {
   @sides().any(side => other.corners.all(corner => side.side(corner) > 0))
 }
 
+// Between their nearest points, for a line that isn't inside the outline.
+pub fn Outline.distance_to(self, line: Segment) -> F64 {
+  @sides().map(side => line.gap_to(side).distance).min() else panic("an outline has sides")
+}
+
 // Is true if a move of up to `reach` could bring the outline to the barrier, and may be if not.
 pub inline fn Outline.is_near(self, barrier: Segment, reach: Int) -> Bool {
   @box.swept(point(reach, reach)).swept(point(-reach, -reach)).meets(barrier.box())

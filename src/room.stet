@@ -59,6 +59,16 @@ fn slips_behind(wall: Segment, outline: Outline, offset: Point, slack: Int) -> B
   )
 }
 
+// It ends at most 1 cm nearer to the wall, with a nanometer for the rounding of the distances.
+pub spec fn comes_no_nearer(wall: Segment, outline: Outline, offset: Point) -> Bool {
+  opaque
+  if outline.distance_to(wall) returns before
+      and outline.moved(offset) returns moved
+      and moved.distance_to(wall) returns after {
+    before - after <= 10.000001
+  }
+}
+
 pub type Access =
   | allowed
   | refused

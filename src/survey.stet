@@ -9,7 +9,7 @@ import ./ignition { Fuel }
 import ./moves
 import ./picture { Frame, Lighting, Picture }
 import ./plan { Outline, Point, Segment }
-import ./room { Room, goes_no_farther_behind }
+import ./room { Room, comes_no_nearer, goes_no_farther_behind }
 import ./separation { Separation, Shift }
 import ./site { Fire, Rectangle, Site, centimeter }
 import ./spread { Spread, Yard, widest_first }

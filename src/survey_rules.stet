@@ -100,6 +100,11 @@ spec fn is_good_move(
       every glow in building.rectangles { stack.outline.misses(glow.line, offset) }
     })
     and (every i, other in site.stacks { i == fire or is_apart(to, other.outline, site.aisle) })
+    and (if stack.rectangles() returns alone {
+      every grid in grids {
+        wall_passes(grid, alone) or comes_no_nearer(grid.wall.line, stack.outline, offset)
+      }
+    })
     and every index in overheated {
       site.walls.get(index) is some(wall)
         and goes_no_farther_behind(wall.line, stack.outline, offset)
