@@ -41,6 +41,7 @@ spreads to.
 16. An accepted `round_to` changes no heat, no separation and no exit code.
 17. A window that a wall can't see, behind its line, never sets that wall's separation, unless
     nothing else is left to shift.
+18. No MOVE, rounded or not, leaves a stack over 1 cm nearer to a wall that it overheats by itself.
 
 ## Other rules
 - Walls and fires are upright. A building has no footprint, since a fence does that job.

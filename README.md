@@ -27,8 +27,9 @@ output couldn't be written.
 
 A separation that's needed is a minimum in the direction that's given: the wall also passes at every
 step that way that leaves at least as wide a gap, as far as `max_move`. A move is only checked for
-the very position that it gives. It can be shorter, or even go toward the wall, since a window
-that's above the flames may pass with the stack close in, and fail with it farther out.
+the very position that it gives, and may stop short of the separation. But it never ends over 1 cm
+nearer to a wall that the stack overheats, burning alone where it stands. That's measured between
+their nearest points, as seen from above.
 
 **Give each stack a `material` and a `height`,** or it never catches. Only radiation and touching
 stacks are counted, and not leaning flames, wind or flying embers.
@@ -211,6 +212,8 @@ Given those, for every fire and every wall:
 - Each stack that burns in a fire that overheats a wall gets a MOVE or NO POSITION, and no other
   does.
 - A suggested position passes at every sampled point of every wall.
+- No move, rounded or not, leaves a stack over 1 cm nearer to a wall that it overheats by itself.
+  Measuring the two distances is only tested.
 - A moved stack lights no other, where that stands or where it was sent. It isn't lit by another
   moved stack, or by a fire that has spread as far as it can with the others where they stand. That
   this holds for any choice of the moves is only tested.

@@ -5,7 +5,7 @@ import ./grid { Grid }
 import ./ignition { Fuel, Neighbors }
 import ./plan { Outline, Point, Segment, point }
 import ./probe { Outcome, Probe, batch, step }
-import ./room { Access, Room, goes_no_farther_behind }
+import ./room { Access, Room, comes_no_nearer, goes_no_farther_behind }
 
 const compass_points = 16
 
@@ -50,6 +50,10 @@ pub fn suggest(
 
   claim if result is some(offset) {
     every wall in room.overheated { goes_no_farther_behind(wall, fuel.stack.outline, offset) }
+  }
+
+  claim if result is some(offset) {
+    every wall in room.overheated_alone { comes_no_nearer(wall, fuel.stack.outline, offset) }
   }
 
   claim if result is some(offset) { neighbors.are_safe_with(fuel.moved(offset)) }

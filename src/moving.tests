@@ -101,9 +101,13 @@ fn slow_move(
     max_move: site.max_move,
   }
 
+  scorched = overheated_alone(site, stack)
   tries.first_where(offset => {
     moved = stack.moved(offset)
     room.allows(stack.outline, offset)
+      and scorched.all(
+        line => distance_between(line, stack) - distance_between(line, moved) < 10.000001
+      )
       and grids.all(grid => passes(grid, [Fire.stack(moved)]))
       and not others.any(other => catches(other, [Fire.stack(moved)], site.spacing))
       and not threats.any(burning => catches(moved, burning, site.spacing))
@@ -263,6 +267,11 @@ test "no move ends over 1 cm nearer to a wall that the stack overheats by itself
       }
     }
   }
+}
+
+test "a stack under a window still gets the first move that's allowed" (seed: u64) {
+  site = Site { ..under_a_window(seed), round_to: 10 }
+  expect verdicts_of(site) == slow_verdicts(site)
 }
 
 fn overheated_alone(site: Site, stack: Stack) -> List<Segment> {

@@ -6,10 +6,15 @@ import ./view { depth, depth_of }
 // A move is rounded to centimeters, so it's within 8 mm of its line. This is over twice that.
 const wobble = 20
 
+// How much nearer a stack may end to a wall that it overheats alone. The hair is for F64's
+// rounding.
+const max_approach = 10.000001
+
 pub data Room {
-  barriers: List<Segment>,    // what it can't stand across or be moved through
-  overheated: List<Segment>,  // the walls that it overheats where it stands
-  taken: List<read Outline>,  // where other stacks are, or have been told to go
+  barriers: List<Segment>,               // what it can't stand across or be moved through
+  overheated: List<Segment>,             // the walls that any fire that it burns in overheats
+  overheated_alone: List<Segment> = [],  // those that it overheats by itself, where it stands
+  taken: List<read Outline>,             // where other stacks are, or have been told to go
   aisle: Int,
   max_move: Int,               // before the rounding
   round_to: Int = centimeter,  // each leg of a move is rounded up to a multiple of this
@@ -23,8 +28,19 @@ pub fn Room.allows(self, outline: Outline, offset: Point) -> Bool {
     every wall in @overheated { goes_no_farther_behind(wall, outline, offset) }
   }
 
+  claim if result {
+    every wall in @overheated_alone { comes_no_nearer(wall, outline, offset) }
+  }
+
   moved = outline.moved(offset)
-  is_on_the_map(moved) and @find_crowded(moved) is none and not @is_blocked(outline, offset, 0)
+  is_on_the_map(moved)
+    and @find_crowded(moved) is none
+    and not @is_blocked(outline, offset, 0)
+    and @keeps_its_distance(outline, moved)
+}
+
+fn Room.keeps_its_distance(self, outline: Outline, moved: Outline) -> Bool {
+  @overheated_alone.all(wall => outline.distance_to(wall) - moved.distance_to(wall) <= max_approach)
 }
 
 // A site file has to be able to hold the corners that are suggested.
@@ -83,7 +99,9 @@ pub fn Room.access(edit self, outline: Outline, offset: Point) -> Access {
   }
 
   if not @is_blocked(outline, offset, 0) {
-    return if is_on_the_map(moved) { :allowed } else { :refused }
+    // A line that comes nearer to a wall may lead away again, past its end.
+    is_allowed = is_on_the_map(moved) and @keeps_its_distance(outline, moved)
+    return if is_allowed { :allowed } else { :refused }
   }
 
   // Rounding up only lengthens a leg, so it parts two moves along a line by less than `round_to`.
@@ -96,6 +114,7 @@ pub fn Room.near(self, outline: Outline, max_move: Int) -> Room {
   Room {
     barriers: @barriers.filter(barrier => outline.is_near(barrier, reach)),
     overheated: @overheated,
+    overheated_alone: @overheated_alone,
     taken: @taken.filter(other => not outline.is_clear_of(other, @aisle + reach)),
     aisle: @aisle,
     max_move,

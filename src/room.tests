@@ -23,6 +23,7 @@ fn any_room(edit rng: random.Rng, others: [Outline]) -> Room {
   Room {
     barriers: List.filled_by(rng.below(3), _ => any_segment(edit rng)),
     overheated: List.filled_by(rng.below(2), _ => any_segment(edit rng)),
+    overheated_alone: List.filled_by(rng.below(2), _ => any_segment(edit rng)),
     taken: others.map(other => other),
     aisle: rng.below(2) * 300,
     max_move: 4000,
@@ -65,4 +66,20 @@ test "a line is closed once the stack is well into a fence" {
   outline = stack(0, 0, 1000, 1).outline
   expect [500, 510, 600].map(x => room.access(outline, point(x, 0)))
     == [:allowed, :refused, :closed]
+}
+
+test "a stack may come 1 cm nearer to a wall that it overheats alone, or go on past its end" {
+  var room = Room {
+    barriers: [],
+    overheated: [],
+    overheated_alone: [segment(0, 0, 5000, 0)],
+    taken: [],
+    aisle: 0,
+    max_move: 20_000,
+  }
+
+  (in_front, beside) = (stack(2000, -3000, 1000, 1).outline, stack(-2000, -3000, 1000, 1).outline)
+  expect [10, 11].map(y => room.access(in_front, point(0, y))) == [:allowed, :refused]
+  expect [4000, 7900, 8000].map(x => room.access(beside, point(x, 0)))
+    == [:refused, :refused, :allowed]
 }

@@ -295,6 +295,7 @@ fn Planner.advise(self, fire: Size, promised: [Fuel], shortest: Int) -> Advice? 
   room = Room {
     barriers: @barriers,
     overheated: @overheated[fire].map(wall => @site.walls[wall].line),
+    overheated_alone: overheated_by(stack.rectangles(), @grids),
     taken,
     aisle: @site.aisle,
     max_move: @site.max_move,
@@ -304,6 +305,17 @@ fn Planner.advise(self, fire: Size, promised: [Fuel], shortest: Int) -> Advice? 
   offset = moves.suggest(@yard.fuels[fire], @grids, room, @yard.neighbors(fire, promised), hint)
     else return :no_position(@site.max_move)
   :move(offset, stack.outline.moved(offset))
+}
+
+fn overheated_by(rectangles: [Rectangle], grids: [Grid]) -> List<Segment> {
+  claim every grid in grids { wall_passes(grid, rectangles) or result.has(grid.wall.line) }
+
+  var lines = List<Segment>()
+  for i, grid in grids {
+    if not exposure.passes(grids[i..i + 1], rectangles) { lines.push(grid.wall.line) }
+  }
+
+  lines
 }
 
 pub fn Survey.is_safe(self) -> Bool {
