@@ -1293,3 +1293,60 @@ test "a stack isn't tucked under the window that it overheats" with scenarios {
     """
   expect_findings(high_window, expected)
 }
+
+const both_sides = `
+  {
+    "materials": {"panel": 15, "timber": 12.6}, "spacing": 1, "max_move": 30,
+    "walls": [
+      {"name": "Front", "left": [0, 0], "right": [60, 0], "facing": "south", "height": 8,
+       "material": "panel"},
+      {"name": "Back", "left": [60, 20], "right": [0, 20], "facing": "north", "height": 8,
+       "material": "panel"}
+    ],
+    "stacks": [
+      {"name": "Pallets", "corners": [[28, -7], [32, -7], [32, -3], [28, -3]], "flame_height": 6,
+       "power": 100, "material": "timber", "height": 3},
+      {"name": "Crates", "corners": [[28, 23], [32, 23], [32, 27], [28, 27]], "flame_height": 6,
+       "power": 100, "material": "timber", "height": 3}
+    ],
+    "buildings": [
+      {"name": "Warehouse", "rectangles": [
+        {"left": [28, 0], "right": [32, 0], "facing": "south", "height": 4, "power": 168},
+        {"left": [32, 20], "right": [28, 20], "facing": "north", "height": 4, "power": 168}
+      ]}
+    ]
+  }
+  `
+
+test "stacks on opposite sides of a warehouse each go straight out" with scenarios {
+  expected = """
+    If Pallets burns:
+      Front is VULNERABLE:
+        (the wall itself)  panel  44.3 kW/m²  limit 15  at 30 m along, 3 m up
+        The separation is 3 m. It needs 6.6 m, with the fire 3.6 m south of where it is.
+      Back passes, with no heat at all.
+      MOVE it 5.2 m south. Rechecked there, every sampled point passes.
+        Its corners would be [[28, -12.2], [32, -12.2], [32, -8.2], [28, -8.2]]
+
+    If Crates burns:
+      Front passes, with no heat at all.
+      Back is VULNERABLE:
+        (the wall itself)  panel  44.3 kW/m²  limit 15  at 30 m along, 3 m up
+        The separation is 3 m. It needs 6.6 m, with the fire 3.6 m north of where it is.
+      MOVE it 5.2 m north. Rechecked there, every sampled point passes.
+        Its corners would be [[28, 28.2], [32, 28.2], [32, 32.2], [28, 32.2]]
+
+    If Warehouse burns:
+      It spreads to Pallets, Crates.
+      Front is VULNERABLE:
+        (the wall itself)  panel  44.3 kW/m²  limit 15  at 30 m along, 3 m up
+        The separation is 3 m. It needs 6.6 m, with the fire 3.6 m south of where it is.
+      Back is VULNERABLE:
+        (the wall itself)  panel  44.3 kW/m²  limit 15  at 30 m along, 3 m up
+        The separation is 3 m. It needs 6.6 m, with the fire 3.6 m north of where it is.
+
+    Fires that would overheat a wall: 3 of 3
+
+    """
+  expect_findings(both_sides, expected)
+}
