@@ -4,11 +4,11 @@ import math { tau }
 import random
 import ./full_maps
 import ./grid { Grid }
-import ./plan { Point, Segment, point }
+import ./plan { Outline, Point, Segment, point }
 import ./room { Room }
 import ./samples { in_round_figures, offset_toward, roundings, segment, span, window }
-import ./scenes { one_of }
-import ./site { Fire, Material, Site, Stack }
+import ./scenes { any_wall, one_of, place }
+import ./site { Building, Fire, Material, Site, Stack }
 import ./slow_spread { any_yard, catches }
 import ./survey { Finding, Survey }
 
@@ -276,4 +276,38 @@ test "a stack under a window still gets the first move that's allowed" (seed: u6
 
 fn overheated_alone(site: Site, stack: Stack) -> List<Segment> {
   grids_of(site).filter(grid => not passes(grid, [Fire.stack(stack)])).map(grid => grid.wall.line)
+}
+
+// A warehouse at any angle, in an empty yard. Some of its walls have a door that lights a stack.
+fn around_a_warehouse(seed: u64) -> Site {
+  var rng = random.new(seed)
+  (length, depth) = (20_000 + rng.below(20_000), 20_000 + rng.below(20_000))
+  front = any_wall(edit rng, length, 2000)
+  corners = [(0, 0), (length, 0), (length, -depth), (0, -depth)].map(at => place(front, at.0, at.1))
+  footprint = Outline.of(corners) else panic("it's convex")
+  walls = footprint.sides().map(line => samples.wall(line, 2000, samples.glass))
+  var stacks = List<Stack>(), warehouse = Building { name: "warehouse", rectangles: [] }
+  for i, wall in walls {
+    if i > 0 and rng.below(3) == 0 { continue }
+    (along, out) = (7000 + rng.below(4000), 100 + rng.below(1500))
+    door = Segment { left: place(wall, along, 0), right: place(wall, along + 2000, 0) }
+    warehouse.rectangles.push(samples.glow(door, span(0, 2000)))
+    square = [(0, 0), (2000, 0), (2000, 2000), (0, 2000)]
+    outline =
+      Outline.of(square.map(at => place(wall, along + at.0, out + at.1))) else panic("it's convex")
+    bare = Stack { name: "stack {i}", outline, heights: span(0, 2000), power: 100.0 }
+    stacks.push(samples.with_goods(bare, 12.6, 1000))
+  }
+
+  Site { walls, stacks, buildings: [warehouse], spacing: 1000, max_move: 5000 }
+}
+
+// By the textbook formula, a 2 m square of 100 kW/m² casts 9.88 at 3.4 m.
+test "in an empty yard, no stack goes farther than its own wall needs" (seed: u64) {
+  site = around_a_warehouse(seed)
+  for i, verdict in verdicts_of(site) {
+    [own] = overheated_alone(site, site.stacks[i]) else panic("the others face away")
+    needed = 3400.0 - distance_between(own, site.stacks[i])
+    expect verdict is :goes(offset) and offset.length() < needed + 110.0
+  }
 }
