@@ -87,8 +87,9 @@ spreads to.
 - For a move, the walls that a stack overheats are those that any fire that it burns in does. Each
   is taken once, in the order of the file's walls.
 - A stack isn't sent past 10,000 km from 0, where its corners couldn't be entered.
-- No corner of a stack is moved behind the line of a wall that it overheats, even past the wall's
-  end, since that may be inside the building. A corner that's already behind it goes no farther back.
+- If a stack starts with a corner in front of the line of a wall that it overheats, no corner is moved
+  behind that line, even past the wall's end, since that may be inside the building. A corner that's
+  already behind it goes no farther back. One that's exactly on the line isn't in front.
 - Stacks are placed in the file's order. Each keeps an aisle from where the others stand and from
   where earlier ones were sent, so any of the suggestions can be followed without the rest. Other
   stacks may be in its path, since it can be carried around them.

@@ -189,9 +189,10 @@ so NO POSITION isn't proof that there's none.
 - The sample points reach every edge of a wall and of each part, and are never more than `spacing`
   apart. Each part is judged at all of its points, and what no part covers is judged as the wall.
   The same goes for each side of a stack's goods.
-- A suggested move takes the stack through no wall, fence or building's rectangle. No corner ends
-  up behind the line of a wall that it overheats, unless it started at least as far behind. Every
-  corner is within the 10,000 km that a site file allows.
+- A suggested move takes the stack through no wall, fence or building's rectangle. If the stack
+  starts with a corner in front of the line of a wall that it overheats, no corner ends up behind
+  that line, unless it started at least as far behind. Every corner is within the 10,000 km that a
+  site file allows.
 - Each leg of a suggested move is a whole multiple of `round_to`, and the corners are just where
   that move puts the stack. All that's said here of a move goes for the rounded one.
 - A site that's accepted has a wall and a fire, no wall over 10 km long, and no wall inside a stack.

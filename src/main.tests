@@ -703,8 +703,8 @@ test "a stack that catches around the corner isn't shifted" with scenarios {
       Front is VULNERABLE:
         (the wall itself)  panel  63.5 kW/m²  limit 15  at 29 m along, 3 m up
         The separation is 2 m. It needs 6.6 m, with the fire 4.6 m south of where it is.
-      MOVE it 5.3 m east. Rechecked there, every sampled point passes.
-        Its corners would be [[35.8, 1], [38.8, 1], [38.8, 4], [35.8, 4]]
+      MOVE it 3.42 m north and 1.42 m east. Rechecked there, every sampled point passes.
+        Its corners would be [[31.92, 4.42], [34.92, 4.42], [34.92, 7.42], [31.92, 7.42]]
 
     Fires that would overheat a wall: 2 of 2
 
@@ -741,8 +741,8 @@ test "a stack that catches behind the wall isn't shifted" with scenarios {
     If Racks burns:
       Front passes, with no heat at all.
       It would catch if Pallets burns, and that fire overheats a wall.
-      MOVE it 8.8 m east. Rechecked there, every sampled point passes.
-        Its corners would be [[18.8, 1], [22.8, 1], [22.8, 3], [18.8, 3]]
+      MOVE it 4.3 m north. Rechecked there, every sampled point passes.
+        Its corners would be [[10, 5.3], [14, 5.3], [14, 7.3], [10, 7.3]]
 
     Fires that would overheat a wall: 1 of 2
 
@@ -949,8 +949,8 @@ test "a stack that only heats another wall isn't shifted for this one" with scen
       Front passes, with no heat at all.
       Side passes, with up to 93.3 kW/m².
       It would catch if Pallets burns, and that fire overheats a wall.
-      MOVE it 9.9 m east. Rechecked there, every sampled point passes.
-        Its corners would be [[40.4, 0.5], [43.4, 0.5], [43.4, 3.5], [40.4, 3.5]]
+      MOVE it 4.7 m north. Rechecked there, every sampled point passes.
+        Its corners would be [[30.5, 5.2], [33.5, 5.2], [33.5, 8.2], [30.5, 8.2]]
 
     Fires that would overheat a wall: 1 of 2
 

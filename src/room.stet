@@ -58,16 +58,21 @@ fn Room.is_blocked(self, outline: Outline, offset: Point, slack: Int) -> Bool {
     or @barriers.any(barrier => outline.runs_into(barrier, offset, slack))
 }
 
-// No corner ends up behind the wall's line, unless it started at least as far behind.
+// If a corner starts in front of the wall's line, none ends up behind that line, unless it started
+// at least as far behind.
 pub spec fn goes_no_farther_behind(wall: Segment, outline: Outline, offset: Point) -> Bool {
-  every corner in outline.corners {
-    depth_of(wall, corner.x + offset.x, corner.y + offset.y) >= min(depth(wall, corner), 0)
-  }
+  (every corner in outline.corners { depth(wall, corner) <= 0 })
+    or every corner in outline.corners {
+      depth_of(wall, corner.x + offset.x, corner.y + offset.y) >= min(depth(wall, corner), 0)
+    }
 }
 
-// Around the end of a wall the heat on it is zero, but that may be inside the building.
+// Around the end of a wall the heat on it is zero, but that may be inside the building. A stack
+// that's wholly behind the line already may be in the yard on the building's other side.
 fn slips_behind(wall: Segment, outline: Outline, offset: Point, slack: Int) -> Bool {
   claim if slack == 0 { result == not goes_no_farther_behind(wall, outline, offset) }
+
+  if outline.corners.all(corner => wall.side(corner) <= 0) { return false }
 
   allowance = i128(slack) * (wall.direction().x.abs() + wall.direction().y.abs())
   outline.corners.any(

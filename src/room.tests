@@ -83,3 +83,16 @@ test "a stack may come 1 cm nearer to a wall that it overheats alone, or go on p
   expect [4000, 7900, 8000].map(x => room.access(beside, point(x, 0)))
     == [:refused, :refused, :allowed]
 }
+
+test "a stack may go farther behind a wall's line only if no corner starts in front of it" {
+  room = Room {
+    barriers: [],
+    overheated: [segment(0, 0, 5000, 0)],
+    taken: [],
+    aisle: 0,
+    max_move: 4000,
+  }
+
+  expect [-1, 0, 1].map(y => room.allows(stack(6000, y, 1000, 1).outline, point(0, 100)))
+    == [false, true, true]
+}
