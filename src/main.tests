@@ -1350,3 +1350,44 @@ test "stacks on opposite sides of a warehouse each go straight out" with scenari
     """
   expect_findings(both_sides, expected)
 }
+
+const two_floors = `
+  {
+    "materials": {"glass": 10, "brick": 50}, "spacing": 0.5, "max_move": 40,
+    "walls": [
+      {"name": "Ground floor", "left": [0, 0], "right": [40, 0], "facing": "south", "height": 3,
+       "material": "brick", "parts": [
+        {"name": "Office window", "along": 11, "sill": 2, "width": 3, "height": 0.65,
+         "material": "glass"}
+      ]},
+      {"name": "Upper floor", "left": [0, 0], "right": [40, 0], "facing": "south", "height": 5,
+       "material": "brick", "base": 3}
+    ],
+    "stacks": [
+      {"name": "Pallets", "corners": [[10, -10], [15, -10], [15, -6], [10, -6]], "flame_height": 6,
+       "power": 100}
+    ]
+  }
+  `
+
+test "the plan shows a vulnerable floor in red, though the one above passes" with scenarios {
+  expected = """
+    If Pallets burns:
+      Ground floor is VULNERABLE:
+        Office window  glass  20.7 kW/m²  limit 10  at 12.5 m along, 2.65 m up
+        The separation is 6 m. It needs 9.3 m, with the fire 3.3 m south of where it is.
+      Upper floor passes, with up to 20.7 kW/m².
+      MOVE it 3.3 m south. Rechecked there, every sampled point passes.
+        Its corners would be [[10, -13.3], [15, -13.3], [15, -9.3], [10, -9.3]]
+
+    Fires that would overheat a wall: 1 of 1
+
+    """
+  with_tool(() => {
+    expect run_command("- --no-maps --svg site.svg", input: two_floors)
+      == CommandResult { exit_code: 1, stdout: expected }
+    drawn = read_file("site.svg") else panic("it was saved")
+    floors = drawn.split('<').filter(tag => tag.starts_with(`line x1="100" y1="50" x2="780"`))
+    expect floors.size == 2 and floors[1].contains(`stroke="#c4122f"`)
+  })
+}
