@@ -42,6 +42,8 @@ spreads to.
 17. A window that a wall can't see, behind its line, never sets that wall's separation, unless
     nothing else is left to shift.
 18. No MOVE, rounded or not, leaves a stack over 1 cm nearer to a wall that it overheats by itself.
+19. The plan shows a vulnerable wall in red along its whole length, whatever the file's order. A fire
+    that's against it shows too.
 
 ## Other rules
 - Walls and fires are upright. A building has no footprint, since a fence does that job.
@@ -99,3 +101,4 @@ spreads to.
   The shortest before rounding wins, and only the rounded move has to pass.
 - A wall's map shows the worst that any one fire casts on each point, before any move. A pixel shows
   the hottest point in or beside it. The terminal leaves out a wall that receives nothing.
+- On the plan, a fire that a red wall would cover gets an orange rim, so it looks larger than it is.

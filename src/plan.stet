@@ -108,7 +108,7 @@ fn Segment.divides(self, other: Segment) -> Bool {
   @side(other.left).sign() * @side(other.right).sign() < 0
 }
 
-fn Segment.gap_to_point(self, at: Point) -> Gap {
+pub fn Segment.gap_to_point(self, at: Point) -> Gap {
   (from_left, from_right) = (at.minus(@left), at.minus(@right))
   if from_left.dot(@direction()) < 0 {
     return Gap { distance: from_left.length(), direction: from_left }

@@ -2,13 +2,14 @@
 import markup
 import ./plan { Outline, Point, Segment }
 import ./report { meters }
-import ./site { Site }
+import ./site { Fire, Site }
 import ./survey { Finding, Survey }
 
 const padding = 50.0  // room for the names
 const safe_color = "#2e7d32"
 const unsafe_color = "#c4122f"
 const fire_color = "#fd8d3c"
+const wall_width = 4
 
 // Places the site's points in a drawing. `scale` is in pixels per millimeter.
 data Frame { top_left: Point, origin_x: F64, scale: F64 }
@@ -16,19 +17,52 @@ data Frame { top_left: Point, origin_x: F64, scale: F64 }
 fn Frame.x(self, at: Point) -> F64 { (@origin_x + F64(at.x - @top_left.x) * @scale).round_to(1) }
 fn Frame.y(self, at: Point) -> F64 { (padding + F64(@top_left.y - at.y) * @scale).round_to(1) }
 
+// Only the names are drawn over a vulnerable wall.
 pub fn shapes(site: Site, survey: Survey, width: Int, height: Int) -> Html {
   frame = fit(landmarks(site, survey), F64(width), F64(height))
   var drawn = site.fences.map(fence => stroke(frame, fence.line, "#888888", 1))
-  var names = List<Html>()
+  var names = List<Html>(), vulnerable = List<Segment>()
   for i, wall in site.walls {
-    passes = survey.findings.all(finding => finding.harm_to(i) is none)
-    drawn.push(stroke(frame, wall.line, if passes { safe_color } else { unsafe_color }, 4))
+    if survey.findings.all(finding => finding.harm_to(i) is none) {
+      drawn.push(stroke(frame, wall.line, safe_color, wall_width))
+    } else {
+      vulnerable.push(wall.line)
+    }
+
     names.push(name_behind(frame, wall.line, wall.name))
   }
 
   for finding in survey.findings { add_fire(edit drawn, edit names, frame, finding) }
+  for line in vulnerable { drawn.push(stroke(frame, line, unsafe_color, wall_width)) }
   drawn.push(scale_bar(frame, height))
-  "<rect width='{width}' height='{height}' fill='#f7f7f5' stroke='#555555'/>{drawn}{names}"
+  rims = survey.findings
+    .flat_map(finding => covered_lines(frame, finding.fire, vulnerable))
+    .map(line => rim(frame, line))
+  "<rect width='{width}' height='{height}' fill='#f7f7f5' stroke='#555555'/>{rims}{drawn}{names}"
+}
+
+// The rectangles of a building that are under the walls as they're drawn, or the sides of a stack
+// whose middle is.
+fn covered_lines(frame: Frame, fire: Fire, walls: [Segment]) -> List<Segment> {
+  // Positions are drawn to a tenth of a pixel, which can bring the two a little closer.
+  reach = (F64(wall_width) / 2.0 + 0.2) / frame.scale
+  match fire {
+    :building(building) => building.rectangles
+      .map(glow => glow.line)
+      .filter(line => walls.any(wall => wall.gap_to(line).distance <= reach))
+    :stack(stack) => {
+      middle = center(stack.outline)
+      is_covered = walls.any(wall => wall.gap_to_point(middle).distance <= reach)
+      if is_covered { stack.outline.sides() } else { [] }
+    }
+  }
+}
+
+// Widens a fire, so that it shows around the wall that covers it.
+fn rim(frame: Frame, line: Segment) -> Html {
+  """
+    <line x1="{frame.x(line.left)}" y1="{frame.y(line.left)}" x2="{frame.x(line.right)}" y2="{frame.y(line.right)}" stroke="{fire_color}" stroke-width="{wall_width + 6}" stroke-linecap="round"/>
+    """
 }
 
 fn landmarks(site: Site, survey: Survey) -> List<Point> {

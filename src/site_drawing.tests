@@ -38,7 +38,7 @@ fn Frame.along(self, line: Segment, share: F64) -> Vec2<F64> {
 test "a vulnerable wall is red from end to end, and the fires against it show" (seed: u64) {
   site = crowded_wall(seed)
   (found, line) = (Survey.of(site), site.walls[0].line)
-  drawn = svg_shapes.parse(shapes(site, found, 880, 480).xml())
+  var drawn = svg_shapes.parse(shapes(site, found, 880, 480).xml())
   frame = fit(landmarks(site, found), 880.0, 480.0)
   outward = vec2(F64(line.normal().x), -F64(line.normal().y)) / line.length()
   for i in 0..20 {
@@ -46,6 +46,8 @@ test "a vulnerable wall is red from end to end, and the fires against it show" (
     expect [-1.5, 0.0, 1.5].all(out => color_at(drawn, on_wall + outward * out) == unsafe_color)
   }
 
+  // The thin line to a suggested position starts at the very point that's looked at below.
+  drawn.retain(shape => shape.attributes.get("stroke-width") != "1")
   for fire in site.fires() {
     middles = fire.rectangles().map(each => frame.along(each.line, 0.5))
     middle = vec2(middles.sum(at => at.x), middles.sum(at => at.y)) / F64(middles.size)
