@@ -1391,3 +1391,13 @@ test "the plan shows a vulnerable floor in red, though the one above passes" wit
     expect floors.size == 2 and floors[1].contains(`stroke="#c4122f"`)
   })
 }
+
+test "a window's name is written with nothing behind it to hide its hatching" with scenarios {
+  with_tool(() => {
+    _ = run_command("- --no-maps --svg site.svg", input: two_floors)
+    drawn = read_file("site.svg") else panic("it was saved")
+    map = drawn.cut_text("Ground floor</tspan>").1 else panic("every wall has a map")
+    expect map.contains("url(#over)") and map.contains(">Office window</text>")
+    expect not map.split('<').any(tag => tag.starts_with("rect") and tag.contains("#ffffff"))
+  })
+}
