@@ -44,6 +44,7 @@ spreads to.
 18. No MOVE, rounded or not, leaves a stack over 1 cm nearer to a wall that it overheats by itself.
 19. The plan shows a vulnerable wall in red along its whole length, whatever the file's order. A fire
     that's against it shows too.
+20. A part's name hides no hatching but what's under its letters and their thin white edge.
 
 ## Other rules
 - Walls and fires are upright. A building has no footprint, since a fence does that job.
@@ -102,3 +103,5 @@ spreads to.
 - A wall's map shows the worst that any one fire casts on each point, before any move. A pixel shows
   the hottest point in or beside it. The terminal leaves out a wall that receives nothing.
 - On the plan, a fire that a red wall would cover gets an orange rim, so it looks larger than it is.
+- On a map, a name that would be written over another drops to the first free line, if there is one,
+  even below its part. The name of the part that's least tall stays in place.

@@ -14,6 +14,7 @@ const min_map_size = 20
 const site_height = 480
 const heading_height = 24
 const legend_height = 18
+const label_height = 12.0
 const legend_top = margin + heading_height + site_height + margin
 const walls_top = legend_top + legend_height + margin
 
@@ -90,10 +91,11 @@ pub fn Panel.new(wall: Wall, peak: F32, take picture: Picture) -> Panel {
 
   (length, rise) = (wall.along().size(), wall.up().size())
   Frame { width, height } = picture.frame
-  var shapes = List<Html>()
+  var shapes = List<Html>(), labels = List<Label>()
   scale = (F64(width) / F64(length), F64(height) / F64(rise))
-  for part in wall.parts { add_part(edit shapes, part, rise, scale) }
+  for part in wall.parts { add_part(edit shapes, edit labels, part, rise, scale) }
   shapes.push("<rect width='{width}' height='{height}' fill='none' stroke='#000000'/>")
+  add_labels(edit shapes, labels, F64(height + margin))
 
   detail = "{meters(length)} m by {meters(rise)} m: {report.heat_text(peak)} from any one fire"
   outlines: Html = "{shapes}"
@@ -104,8 +106,17 @@ pub fn Panel.new(wall: Wall, peak: F32, take picture: Picture) -> Panel {
   }
 }
 
-// Its name shows under the pointer, and is also written in it if there's room.
-fn add_part(edit shapes: List<Html>, part: Part, wall_height: Int, scale: (F64, F64)) {
+// `x` and `y` are its top left corner.
+data Label { name: Text, x: F64, y: F64, width: F64, part_height: F64 }
+
+// Its name shows under the pointer, and it also gets a label if there's room.
+fn add_part(
+  edit shapes: List<Html>,
+  edit labels: List<Label>,
+  part: Part,
+  wall_height: Int,
+  scale: (F64, F64),
+) {
   (x, y) = (F64(part.along.low) * scale.0, F64(wall_height - part.up.high) * scale.1)
   (width, height) = (F64(part.along.size()) * scale.0, F64(part.up.size()) * scale.1)
   shapes.push("""
@@ -114,11 +125,37 @@ fn add_part(edit shapes: List<Html>, part: Part, wall_height: Int, scale: (F64, 
 
   label_width = 4.8 * F64(part.name.char_count())
   if label_width + 2.0 <= width and height >= 14.0 {
+    labels.push(Label { name: part.name, x, y, width: label_width, part_height: height })
+  }
+}
+
+// A white edge keeps the letters readable on any band, and lets the hatching show around them.
+// Where parts overlap, the taller one's name drops to the first free line that's above the bottom.
+fn add_labels(edit shapes: List<Html>, labels: [Label], bottom: F64) {
+  var placed = List<Label>()
+  for label in labels.sorted_by(each => each.part_height) {
+    free = label.first_free_line(placed, bottom)
+    if free is some(y) { placed.push(Label { ..label, y }) }
     shapes.push("""
-      <rect x="{tenths(x + 1.0)}" y="{tenths(y + 1.0)}" width="{tenths(label_width)}" height="12" fill="#ffffff"/>
-      <text x="{tenths(x + 2.0)}" y="{tenths(y + 10.0)}" font-size="9" textLength="{tenths(label_width - 2.0)}" lengthAdjust="spacingAndGlyphs" fill="#0b3d91">{part.name}</text>
+      <text x="{tenths(label.x + 2.0)}" y="{tenths((free else label.y) + 10.0)}" font-size="9" textLength="{tenths(label.width - 2.0)}" lengthAdjust="spacingAndGlyphs" fill="#0b3d91" stroke="#ffffff" stroke-width="1.5" stroke-linejoin="round" paint-order="stroke">{label.name}</text>
       """)
   }
+}
+
+fn Label.first_free_line(self, placed: [Label], bottom: F64) -> F64? {
+  var y = @y
+  while y + label_height <= bottom {
+    in_the_way = placed.first_where(other => {
+      other.x < @x + @width
+        and @x < other.x + other.width
+        and other.y < y + label_height
+        and y < other.y + label_height
+    }) else return y
+
+    y = in_the_way.y + label_height
+  }
+
+  none
 }
 
 fn tenths(length: F64) -> F64 { length.round_to(1) }
