@@ -1401,3 +1401,11 @@ test "a window's name is written with nothing behind it to hide its hatching" wi
     expect not map.split('<').any(tag => tag.starts_with("rect") and tag.contains("#ffffff"))
   })
 }
+
+test "an unknown field is named, with its line given once" with scenarios {
+  expect_refusal(open_yard_with(`"rounding": 0.5`), `line 2: "rounding": isn't allowed here`)
+  expect_refusal(
+    open_yard.replace(`"power": 100`, `"power": 100, "contents": "timber"`),
+    `line 9: "stacks[0].contents": isn't allowed here`,
+  )
+}
