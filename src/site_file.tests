@@ -235,3 +235,40 @@ test "any other round_to is refused by its name" {
     expect refusal(with_round_to(value)).contains("round_to")
   }
 }
+
+test "an unknown field in any object is named with its own line, wherever its value is" {
+  source = sample.replace(`"spacing"`, `"fences": [{"name": "Mesh", "posts": []}], "spacing"`)
+  (next_field, path) = each(
+    (`"fences"`, ""),
+    (`"posts"`, "fences[0]."),
+    (`"parts"`, "walls[0]."),
+    (`"sill"`, "walls[0].parts[0]."),
+    (`"corners"`, "stacks[0]."),
+    (`"rectangles"`, "buildings[0]."),
+    (`"power": 84`, "buildings[0].rectangles[0]."),
+  )
+
+  line = source.cut_text(next_field).0.count("\n") + 1
+  for name in [
+    "comment",
+    "surveyor's note",
+    "größe",
+    "line 9: isn't allowed here",
+    "z".repeat(60),
+  ] {
+    for value in ["1", "\n\nnull", `{"name": []}`] {
+      expect refusal(source.replace(next_field, "\"{name}\": {value}, {next_field}"))
+        == "line {line}: \"{path}{name}\": isn't allowed here"
+    }
+  }
+}
+
+test "a misspelled field is also told what it may have meant" {
+  expect refusal_with(`"sill"`, `"cill"`)
+    == `line 7: "walls[0].parts[0].cill": isn't allowed here. Did you mean sill?`
+}
+
+test "an unknown field is named without the escapes that JSON doesn't need" {
+  expect refusal_with(`"spacing"`, `"\"gr\u00f6\u00dfe\""`)
+    == `line 2: "\"größe\"": isn't allowed here`
+}
