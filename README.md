@@ -108,7 +108,8 @@ another way, or else NO POSITION. A finer `round_to` may still find it a place.
 ## The site file
 
 It's JSON, like [examples/depot.json](examples/depot.json), whose limits and powers are only
-examples. Lengths are in meters, heat is in kW/m², and a position is `[east, north]`.
+examples. Lengths are in meters, heat is in kW/m², and a position is `[east, north]`. An unknown
+field is refused, with its name and its line.
 
 | Field | What it holds |
 |-|-|

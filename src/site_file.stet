@@ -132,11 +132,7 @@ pub fn parse(source: Str) -> Site fails Mistake {
     every wall in result.walls { is_at_most_10_km(wall.line) }
   }
 
-  entry = json.decode_strict<SiteEntry>(source) catch e {
-    offset = e.offset else fail Mistake { message: "{e}" }
-    fail mistake("line {scan.position(source, offset).line}", "{e}")
-  }
-
+  entry = json.decode_strict<SiteEntry>(source) catch e { fail json_mistake(source, e) }
   walls = entry.walls.map(wall => read_wall(wall, entry.materials))
   var found = Site {
     walls,
@@ -153,6 +149,21 @@ pub fn parse(source: Str) -> Site fails Mistake {
   found.stacks = found.stacks.map(stack => contact.out_of_barriers(stack, walls, barriers))
   check_whole(found)
   found
+}
+
+const not_allowed = "isn't allowed here"
+
+// The library words an unknown field for a log: it begins with the name's line, and often leaves
+// the name itself out. That's only in the path, just as the file spells it.
+fn json_mistake(source: Str, e: json.Error) -> Mistake {
+  reason = "{e.reason}"
+  if reason.cut_text(not_allowed) is (start, some(hint)) {
+    field = json.unquote("\"{e.path}\"") else e.path
+    return mistake(start.cut(':').0, "{json.quote(field)}: {not_allowed}{hint}")
+  }
+
+  offset = e.offset else return Mistake { message: "{e}" }
+  mistake("line {scan.position(source, offset).line}", "{e}")
 }
 
 fn check_whole(whole: Site) {
