@@ -1,10 +1,7 @@
 # Notes
 
 ## Open questions
-- **What should a stack be told if its rounded move isn't safe?** Rounding up can take it through a
-  fence, into an aisle or too near another wall. Rules 2, 5, 10 and 12 outrank the rounding, so it
-  gets another move in round figures, which may go another way. If none is found it gets NO POSITION,
-  in the usual words, which don't say that a finer `round_to` would find one.
+None.
 
 ## Rules that must always hold
 A fire is all that burns together: the stack or building where it starts, and every stack that it

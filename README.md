@@ -37,6 +37,12 @@ stacks are counted, and not leaning flames, wind or flying embers.
 **Nothing casts a shadow, so a deep block's heat is overstated.** The stacks at the back count as if
 those in front weren't there. That errs on the safe side, as does heat that passes through a wall.
 
+**A stack's top neither glows nor catches.** Only its sides do. So a window just above its flames may
+pass, and a stack that's right under a burning window may not catch.
+
+**A forgotten `base` gets no warning.** The thing is then at level 0, and a fire that's far below a
+wall casts almost nothing on it.
+
 **Enter every wall of a building, or a fence around it.** Only what's entered is in a stack's way, so
 it could otherwise be sent indoors, or between two of a burning building's windows.
 
@@ -80,7 +86,7 @@ each of them. The nearest may be past the wall's end, while one in front needs m
 slides past the end at the same gap, and a separation has to be wider than every gap that fails. So
 the shift may be longer than the wall needs. If the building reaches farther back than `max_move`,
 the report can say "Even 100 m more wouldn't be enough", though the wall passes after a few meters.
-That errs on the safe side.
+That errs on the safe side. A long stack can hold back a separation in the same way.
 
 Every stack that burns in a fire that overheats a wall gets one MOVE or NO POSITION, under its own
 heading. If its own fire passes, it's told which one doesn't:
@@ -173,6 +179,8 @@ Fires and walls are shared among the cores. On four of them:
 About 6 ms of the estate's time is the wait for its drawing to reach the disk. Fires that end up
 burning the same stacks are judged once. Many large fires that differ take longer, mostly for their
 separations: 7 s for 50 of them, and 14 s for 100, with 2,600 vulnerable walls in the report.
+Windows that stay put in a slanted wall count at every step of its separation, which takes about
+0.2 s with 400 of them, and up to 7 s with 4,000.
 
 ## What's proved, and what's tested
 
@@ -268,6 +276,8 @@ where any other was sent.
 - A fire that's against a wall to the centimeter is accepted, isn't read as behind it, and is moved
   no farther than it has to be (src/contact.tests).
 - A position's printed corners are read back unchanged, and pass.
+- The plan shows a vulnerable wall in red from end to end, and the fires against it. Only outlines
+  and letters are painted over a map (src/site_drawing.tests and src/drawing.tests).
 - The rest of reading the site file, and the report, the drawings and the exit codes.
 
 Nothing is checked between the sample points, so keep `spacing` well under the size of the fires.
