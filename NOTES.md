@@ -1,7 +1,9 @@
 # Notes
 
 ## Open questions
-None.
+- **Should a vulnerable part that's only a few pixels across be marked in some other way?** Its own
+  outline covers it on the SVG map, and it's smaller than the gap between hatch lines. The report
+  names it as usual.
 
 ## Rules that must always hold
 A fire is all that burns together: the stack or building where it starts, and every stack that it
@@ -39,8 +41,8 @@ spreads to.
 17. A window that a wall can't see, behind its line, never sets that wall's separation, unless
     nothing else is left to shift.
 18. No MOVE, rounded or not, leaves a stack over 1 cm nearer to a wall that it overheats by itself.
-19. The plan shows a vulnerable wall in red along its whole length, whatever the file's order. A fire
-    that's against it shows too.
+19. The plan shows a vulnerable wall in red along its whole length, whatever the file's order. A
+    fire that's against it shows too.
 20. A part's name hides no hatching but what's under its letters and their thin white edge.
 
 ## Other rules
@@ -87,9 +89,9 @@ spreads to.
 - For a move, the walls that a stack overheats are those that any fire that it burns in does. Each
   is taken once, in the order of the file's walls.
 - A stack isn't sent past 10,000 km from 0, where its corners couldn't be entered.
-- If a stack starts with a corner in front of the line of a wall that it overheats, no corner is moved
-  behind that line, even past the wall's end, since that may be inside the building. A corner that's
-  already behind it goes no farther back. One that's exactly on the line isn't in front.
+- If a stack starts with a corner in front of the line of a wall that it overheats, no corner is
+  moved behind that line, even past the wall's end, since that may be inside the building. A corner
+  that's already behind it goes no farther back. One that's exactly on the line isn't in front.
 - Stacks are placed in the file's order. Each keeps an aisle from where the others stand and from
   where earlier ones were sent, so any of the suggestions can be followed without the rest. Other
   stacks may be in its path, since it can be carried around them.

@@ -37,8 +37,8 @@ stacks are counted, and not leaning flames, wind or flying embers.
 **Nothing casts a shadow, so a deep block's heat is overstated.** The stacks at the back count as if
 those in front weren't there. That errs on the safe side, as does heat that passes through a wall.
 
-**A stack's top neither glows nor catches.** Only its sides do. So a window just above its flames may
-pass, and a stack that's right under a burning window may not catch.
+**A stack's top neither glows nor catches.** Only its sides do. So a window just above its flames
+may pass, and a stack that's right under a burning window may not catch.
 
 **A forgotten `base` gets no warning.** The thing is then at level 0, and a fire that's far below a
 wall casts almost nothing on it.
@@ -66,15 +66,15 @@ Each wall that the fire overheats gets its own separation:
 
 - Only the burning stacks and buildings that each cast at least 0.1 kW/m² on some sampled point of
   that wall, from where they stand, are shifted. If none does, all are.
-- A building's rectangle stays put if the wall can't see it: neither end is over 5 cm in front of the
-  wall's line, and it casts under 0.1 kW/m² on every sampled point. If nothing would be left to
+- A building's rectangle stays put if the wall can't see it: neither end is over 5 cm in front of
+  the wall's line, and it casts under 0.1 kW/m² on every sampled point. If nothing would be left to
   shift, none stays.
 - Both distances are to the nearest point of what's shifted.
 - The rest keep burning where they stand, and their heat counts at every step.
 - If one stack or building is shifted, its nearest point goes directly away from the wall. Two or
   more go together, straight out from the wall's face.
-- A building goes straight out too, if directly away is over 45 degrees from that, and another of its
-  shifted rectangles isn't wholly at or past that end of the wall.
+- A building goes straight out too, if directly away is over 45 degrees from that, and another of
+  its shifted rectangles isn't wholly at or past that end of the wall.
 
 **Around a corner, a building's distance holds only with the whole shift.** It may be measured to a
 wing beside the wall, while a window in front needs much more.
@@ -180,7 +180,7 @@ About 6 ms of the estate's time is the wait for its drawing to reach the disk. F
 burning the same stacks are judged once. Many large fires that differ take longer, mostly for their
 separations: 7 s for 50 of them, and 14 s for 100, with 2,600 vulnerable walls in the report.
 Windows that stay put in a slanted wall count at every step of its separation, which takes about
-0.2 s with 400 of them, and up to 7 s with 4,000.
+0.2 s with 400 of them, and 7 s with 4,000.
 
 ## What's proved, and what's tested
 
@@ -231,8 +231,8 @@ Given those, for every fire and every wall:
   point that's given for it is its hottest.
 - A separation shifts just the burning stacks and buildings that each cast at least 0.1 kW/m² on the
   wall, or all if none does. It leaves out just those of a building's rectangles that the wall can't
-  see, unless nothing else is left. Two or more things are never shifted toward the back of the wall.
-  The way that one alone goes is only tested.
+  see, unless nothing else is left. Two or more things are never shifted toward the back of the
+  wall. The way that one alone goes is only tested.
 - With all of the fire still burning, a wall passes at every sampled point after the shift that it's
   said to need. It also passes at every step in that direction, up to `max_move`, that leaves at
   least as wide a gap. The same gap in another direction may not be safe, and measuring the gap is
