@@ -1,4 +1,4 @@
-// The moves on sites where fires spread: against a slow model, and rules 12, 13, 16 and 18 of
+// The moves on sites where fires spread: against a slow model, and rules 2, 5, 9 and 10 of
 // NOTES.md.
 import math { tau }
 import random
