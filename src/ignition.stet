@@ -35,8 +35,16 @@ pub fn Flames.of(fires: [Fire], burning: [Size]) -> Flames {
   }
 }
 
-// A rectangle of the stack or building with this index.
-pub data Owned { owner: Size, glow: Rectangle }
+// A rectangle of one of the stacks and buildings. `index` is its place among its owner's.
+pub data Owned { owner: Size, index: Size, glow: Rectangle }
+
+fn owned_by(fires: [Fire], owner: Size) -> List<Owned> {
+  claim identical(result.map(each => each.glow), fires[owner].rectangles())
+  claim every each in result { each.owner == owner and each.is_among(fires) }
+
+  rectangles = fires[owner].rectangles()
+  List.filled_by(rectangles.size, i => Owned { owner, index: i, glow: rectangles[i] })
+}
 
 spec fn Owned.is_among(self, fires: [Fire]) -> Bool {
   fires.get(@owner) is some(fire)
@@ -48,7 +56,7 @@ spec fn Owned.is_among(self, fires: [Fire]) -> Bool {
 // Heats are rounded as they're added, so their order matters. This one doesn't depend on the
 // file's, has the weakest first for rule 3's sake, and is the same whatever else burns. So a fire
 // never casts less on a point than a part of it does, even in the last bit.
-pub fn in_heat_order(fires: [Fire], burning: [Size]) -> List<Owned> {
+fn in_heat_order(fires: [Fire], burning: [Size]) -> List<Owned> {
   claim any order: List<Size> {
     is_permutation(order, burning)
       and is_permutation(result.map(each => each.glow), order.flat_map(i => fires[i].rectangles()))
@@ -64,13 +72,27 @@ pub fn in_heat_order(fires: [Fire], burning: [Size]) -> List<Owned> {
       by_name[..n].flat_map(i => fires[i].rectangles()),
     )
 
-    owned.extend(fires[owner].rectangles().map(glow => Owned { owner, glow }))
+    owned.extend(owned_by(fires, owner))
   }
 
   spec unsorted = owned
   ordered = owned.sorted_by(each => each.glow.power)
   proof permutation_map(ordered, unsorted, each => each.glow)
   ordered
+}
+
+// What the walls are judged against, in the order in which the heats are added. A fire that doesn't
+// spread keeps its own order.
+pub fn whole_fire(fires: [Fire], burning: [Size]) -> List<Owned> {
+  claim if burning is [only] {
+    identical(result.map(each => each.glow), fires[only].rectangles())
+  } else {
+    identical(result, in_heat_order(fires, burning))
+  }
+
+  claim every each in result { burning.has(each.owner) and each.is_among(fires) }
+
+  if burning is [only] { owned_by(fires, only) } else { in_heat_order(fires, burning) }
 }
 
 // A stack, with the sample points on the sides of any goods that it has, and its own flames.

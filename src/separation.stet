@@ -5,88 +5,62 @@ import ./assumptions { bounds_hold }
 import ./contact
 import ./exposure { is_slight, is_under_a_tenth, passes, wall_passes }
 import ./grid { Grid }
-import ./ignition { Owned, in_heat_order }
+import ./ignition { Owned, whole_fire }
 import ./plan { Gap, Point, Segment, point }
 import ./probe { is_within_10_km, offset_at, step }
 import ./site { Fire, Rectangle }
 import ./view { depth }
 
-data Piece { glow: Rectangle, is_shifted: Bool }
-
 // What's taken away from one wall for its separation, and which way. The rest of the fire keeps
 // burning where it stands.
 pub type Shift {
-  pieces: List<Piece>,  // all that burns, in the order in which the heats are added
-  shifted: List<Rectangle>,
+  pub readonly rectangles: List<Rectangle>,  // all that burns, as the wall is judged against it
+  shifted: List<Size>,                       // the indexes of those that are taken away
   away: Point,
 }
 
 pub fn Shift.of(grid: Grid, fires: [Fire], burning: [Size]) -> Shift {
   claim result.is_for(grid, fires, burning)
-  claim identical(result.rectangles(), whole_fire(fires, burning).map(each => each.glow))
+  claim identical(result.rectangles, whole_fire(fires, burning).map(each => each.glow))
 
-  choice = Choice.of(grid, fires, burning)
-  shifted = choice.rectangles(grid, fires)
+  fire = whole_fire(fires, burning)
+  shifted = choose_rectangles(grid, fires, fire, choose_owners(grid, fires, burning))
   Shift {
-    pieces: whole_fire(fires, burning).map(each => {
-      Piece { glow: each.glow, is_shifted: choice.shifts(grid, fires, each) }
-    }),
-    shifted: shifted.map(each => each.glow),
-    away: choose_way(grid.wall.line, fires, shifted),
+    rectangles: fire.map(each => each.glow),
+    shifted,
+    away: choose_way(grid.wall.line, fires, shifted.map(i => fire[i])),
   }
-}
-
-// In the order in which the heats are added. A fire that doesn't spread keeps its own.
-fn whole_fire(fires: [Fire], burning: [Size]) -> List<Owned> {
-  claim if burning is [only] {
-    identical(result.map(each => each.glow), fires[only].rectangles())
-  } else {
-    identical(result, in_heat_order(fires, burning))
-  }
-
-  if burning is [only] { owned_by(fires, only) } else { in_heat_order(fires, burning) }
-}
-
-fn rectangles_of(fires: [Fire], chosen: [Size]) -> List<Owned> {
-  chosen.flat_map(owner => owned_by(fires, owner))
-}
-
-fn owned_by(fires: [Fire], owner: Size) -> List<Owned> {
-  fires[owner].rectangles().map(glow => Owned { owner, glow })
-}
-
-// The stacks and buildings that are shifted, and whether the wall sees any of their rectangles.
-data Choice { owners: List<Size>, is_any_seen: Bool }
-
-fn Choice.of(grid: Grid, fires: [Fire], burning: [Size]) -> Choice {
-  claim result.is_for(grid, fires, burning)
-
-  owners = choose_shifted(grid, fires, burning)
-  is_any_seen = rectangles_of(fires, owners).any(each => not is_unseen(grid, fires, each))
-  Choice { owners, is_any_seen }
-}
-
-// What the wall can't see stays put, unless that would leave nothing to shift.
-fn Choice.shifts(self, grid: Grid, fires: [Fire], owned: Owned) -> Bool {
-  claim result == @has(grid, fires, owned)
-
-  @owners.has(owned.owner) and not (@is_any_seen and is_unseen(grid, fires, owned))
-}
-
-fn Choice.rectangles(self, grid: Grid, fires: [Fire]) -> List<Owned> {
-  claim identical(result, rectangles_of(fires, @owners).filter(each => @has(grid, fires, each)))
-
-  rectangles_of(fires, @owners).filter(each => @shifts(grid, fires, each))
 }
 
 // The stacks and buildings that each cast more than a slight heat on the wall, or else all of them.
-fn choose_shifted(grid: Grid, fires: [Fire], burning: [Size]) -> List<Size> {
-  claim are_chosen(result, grid, fires, burning)
+fn choose_owners(grid: Grid, fires: [Fire], burning: [Size]) -> List<Size> {
+  claim are_chosen(result, grid, fires, burning) and (burning.size != 1 or result == burning)
 
+  // This isn't a rule. One alone is chosen whatever it casts, so it only saves a search of the
+  // wall.
   if burning.size == 1 { return burning }
 
   heating = burning.filter(i => not is_slight(grid, fires[i].rectangles()))
   if heating.is_empty() { burning } else { heating }
+}
+
+// The indexes of the owners' rectangles that the wall can see, or else of all of theirs.
+fn choose_rectangles(grid: Grid, fires: [Fire], fire: [Owned], owners: [Size]) -> List<Size> {
+  claim are_shifted(result, grid, fires, fire, owners)
+
+  var theirs = List<Size>(), seen = List<Size>()
+  for i, each in fire {
+    invariant every j: Size {
+      theirs.has(j) == (j < i and owners.has(fire[j].owner))
+        and seen.has(j) == (theirs.has(j) and is_seen(grid, fires, fire[j]))
+    }
+
+    if not owners.has(each.owner) { continue }
+    theirs.push(i)
+    if not is_unseen(grid, fires, each) { seen.push(i) }
+  }
+
+  if seen.is_empty() { theirs } else { seen }
 }
 
 // Whether it's a building's rectangle that's in or behind the wall's line, and hardly heats the
@@ -117,12 +91,12 @@ fn stands_out(wall: Segment, at: Point) -> Bool {
 
 // The way that leads directly away for the nearest rectangle could take another through the wall.
 fn choose_way(wall: Segment, fires: [Fire], shifted: [Owned]) -> Point {
-  claim have_one_owner(shifted) or result == wall.normal()
+  claim (every each in shifted { each.owner == shifted[0].owner }) or result == wall.normal()
 
   owner = shifted[0].owner
   if shifted.any(each => each.owner != owner) { return wall.normal() }
 
-  var rectangles = shifted.map(each => each.glow)
+  var rectangles = shifted.sorted_by(each => each.index).map(each => each.glow)
   (nearest, way) = way_apart(wall, rectangles)
   is_within_45_degrees = way.dot(wall.normal()) >= way.dot(wall.direction()).abs()
   if fires[owner] is :stack(_) or is_within_45_degrees { return way }
@@ -140,17 +114,22 @@ fn is_past_the_end(wall: Segment, way: Point, line: Segment) -> Bool {
 
 // All that burns, with what's shifted moved by the offset.
 fn Shift.fire_at(self, offset: Point) -> List<Rectangle> {
-  claim result.size == @pieces.size
-  claim every i, piece in @pieces {
-    travel = if piece.is_shifted { offset } else { point(0, 0) }
-    result[i].line.left.is_at(piece.glow.line.left, travel)
-      and result[i].line.right.is_at(piece.glow.line.right, travel)
-      and result[i].heights == piece.glow.heights
-      and identical(result[i].power, piece.glow.power)
+  claim result.size == @rectangles.size
+  claim every i, glow in @rectangles {
+    travel = if @shifted.has(i) { offset } else { point(0, 0) }
+    result[i].line.left.is_at(glow.line.left, travel)
+      and result[i].line.right.is_at(glow.line.right, travel)
+      and result[i].heights == glow.heights
+      and identical(result[i].power, glow.power)
   }
 
-  @pieces.map(piece => if piece.is_shifted { piece.glow.moved(offset) } else { piece.glow })
+  var fire = copy @rectangles
+  for i in @shifted { fire[i].line = @rectangles[i].line.moved(offset) }
+  fire
 }
+
+// Where what's shifted stands, before it's moved.
+fn Shift.lines(self) -> List<Segment> { @shifted.map(i => @rectangles[i].line) }
 
 pub type Needed =
   | at(distance: Int, offset: Point)  // the wall passes with what's shifted moved by the offset
@@ -164,16 +143,16 @@ pub fn Separation.of(grids: [Grid], wall: Size, shift: Shift, max_move: Int) -> 
   claim result.keeps_course(shift)
   claim if result.needed is :at(distance, _) { distance > result.now }
   claim if result.needed is :at(distance, offset) {
-    distance == distance_at(grids[wall].wall.line, shift.shifted, offset)
+    distance == distance_at(grids[wall].wall.line, shift.lines(), offset)
   }
 
-  line = grids[wall].wall.line
-  now = distance_at(line, shift.shifted, point(0, 0))
+  (line, shifted) = (grids[wall].wall.line, shift.lines())
+  now = distance_at(line, shifted, point(0, 0))
   too_near = widest_failure(grids[wall..wall + 1], shift, max_move, now)
   for n in 1..max_move / step + 1 {
     // A building that wraps around the wall may come closer to it before it gets farther.
     offset = offset_at(shift.away, n * step)
-    distance = distance_at(line, shift.shifted, offset)
+    distance = distance_at(line, shifted, offset)
     if distance > too_near { return Separation { now, needed: :at(distance, offset) } }
   }
 
@@ -187,7 +166,7 @@ fn widest_failure(grids: [Grid], shift: Shift, max_move: Int, now: Int) -> Int {
   claim result >= now
   claim every n in 1..max_move / step + 1 { passes_unless_nearer(grids[0], shift, n, result + 1) }
 
-  line = grids[0].wall.line
+  (line, shifted) = (grids[0].wall.line, shift.lines())
   var widest = now
   for n in reverse 1..max_move / step + 1 {
     invariant widest >= now and every done in n..max_move / step + 1 {
@@ -197,9 +176,9 @@ fn widest_failure(grids: [Grid], shift: Shift, max_move: Int, now: Int) -> Int {
     offset = offset_at(shift.away, n * step)
 
     // Until a step has failed, it's quicker to see that one passes than to measure it.
-    if widest > now and distance_at(line, shift.shifted, offset) <= widest { continue }
+    if widest > now and distance_at(line, shifted, offset) <= widest { continue }
     if not passes(grids, shift.fire_at(offset)) {
-      widest = max(widest, distance_at(line, shift.shifted, offset))
+      widest = max(widest, distance_at(line, shifted, offset))
     }
   }
 
@@ -225,15 +204,15 @@ fn way_apart(wall: Segment, rectangles: [Rectangle]) -> (Size, Point) {
 }
 
 fn opens_a_gap(wall: Segment, rectangles: [Rectangle], way: Point) -> Bool {
-  gap(wall, rectangles, offset_at(way, step)).distance > 0.6 * F64(step)
+  gap(wall, rectangles.map(glow => glow.line), offset_at(way, step)).distance > 0.6 * F64(step)
 }
 
-fn distance_at(wall: Segment, rectangles: [Rectangle], offset: Point) -> Int {
-  whole(gap(wall, rectangles, offset).distance)
+fn distance_at(wall: Segment, lines: [Segment], offset: Point) -> Int {
+  whole(gap(wall, lines, offset).distance)
 }
 
-fn gap(wall: Segment, rectangles: [Rectangle], offset: Point) -> Gap {
-  rectangles.map(glow => wall.gap_to(glow.line.moved(offset))).min_by(each => each.distance)
+fn gap(wall: Segment, lines: [Segment], offset: Point) -> Gap {
+  lines.map(line => wall.gap_to(line.moved(offset))).min_by(each => each.distance)
     else panic("a fire has a rectangle")
 }
 

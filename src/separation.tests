@@ -88,6 +88,10 @@ test "a fire at a wall's end is taken away from it, and not slid along it" (
   expect F64(distance) >= 0.45 * offset.length()
 }
 
+fn distance_to(line: Segment, rectangles: [Rectangle], offset: Point) -> Int {
+  whole(gap(line, rectangles.map(each => each.line), offset).distance)
+}
+
 // By full maps, at every step.
 fn expect_least_that_is_enough(grid: Grid, fire: [Rectangle]) {
   case = Case { grid, burning: [building(fire)] }
@@ -95,10 +99,10 @@ fn expect_least_that_is_enough(grid: Grid, fire: [Rectangle]) {
   offsets = List.filled_by(35, i => offset_toward(away, (i + 1) * step))
   unsafe = offsets
     .filter(offset => not full_maps.passes(grid, moved_among(fire, shifted, offset)))
-    .map(offset => whole(gap(line, shifted, offset).distance))
-  now = whole(gap(line, shifted, point(0, 0)).distance)
+    .map(offset => distance_to(line, shifted, offset))
+  now = distance_to(line, shifted, point(0, 0))
   first_enough = offsets.first_where(offset => {
-    distance = whole(gap(line, shifted, offset).distance)
+    distance = distance_to(line, shifted, offset)
     distance > now and unsafe.all(other => other < distance)
   })
 
@@ -205,7 +209,7 @@ fn Case.way(self) -> Point {
   (line, shifted) = (@grid.wall.line, @shifted())
   [only] = shifted else return line.normal()
   rectangles = only.rectangles()
-  start = gap(line, rectangles, point(0, 0))
+  start = gap(line, rectangles.map(each => each.line), point(0, 0))
   (nearest, direct) = if start.distance == 0.0 {
     way_apart(line, rectangles)
   } else {
@@ -253,7 +257,7 @@ fn Case.slow_separation(self, max_move: Int) -> Separation {
     flames = Flames.of(fires, List.filled_by(fires.size, i => Size(i)))
     Step {
       offset,
-      distance: whole(gap(line, rectangles, offset).distance),
+      distance: distance_to(line, rectangles, offset),
       passes: full_maps.passes(@grid, flames.rectangles),
     }
   })

@@ -4,34 +4,35 @@ part of separation
 // It shifts just the chosen rectangles, and those of several things go straight out.
 pub spec fn Shift.is_for(self, grid: Grid, fires: [Fire], burning: [Size]) -> Bool {
   opaque
-  any choice: Choice {
-    choice.is_for(grid, fires, burning)
-      and (if choice.rectangles(grid, fires) returns shifted {
-        identical(@shifted, shifted.map(each => each.glow))
-          and (have_one_owner(shifted)
-            or if grid.wall.line.normal() returns normal { @away == normal })
-      })
-      and if whole_fire(fires, burning) returns owned {
-        owned.size == @pieces.size and every i, each in owned {
-          identical(@pieces[i].glow, each.glow)
-            and @pieces[i].is_shifted == choice.has(grid, fires, each)
-        }
-      }
+  if whole_fire(fires, burning) returns fire {
+    (any owners: List<Size> {
+      are_chosen(owners, grid, fires, burning)
+        and (burning.size != 1 or owners == burning)
+        and are_shifted(@shifted, grid, fires, fire, owners)
+    })
+      and identical(@rectangles, fire.map(each => each.glow))
+      and (have_one_owner(@shifted, fire)
+        or if grid.wall.line.normal() returns normal { @away == normal })
   }
 }
 
-spec fn Choice.is_for(self, grid: Grid, fires: [Fire], burning: [Size]) -> Bool {
+// They're the owners' rectangles. One that the wall can't see is only among them if it can't see
+// any.
+spec fn are_shifted(
+  shifted: [Size],
+  grid: Grid,
+  fires: [Fire],
+  fire: [Owned],
+  owners: [Size],
+) -> Bool {
   opaque
-  are_chosen(@owners, grid, fires, burning)
-    and (burning.size != 1 or @owners == burning)
-    and if rectangles_of(fires, @owners) returns owned {
-      @is_any_seen == any each in owned { is_seen(grid, fires, each) }
-    }
-}
-
-// A rectangle that the wall can't see is only among them if it can't see any.
-spec fn Choice.has(self, grid: Grid, fires: [Fire], owned: Owned) -> Bool {
-  @owners.has(owned.owner) and (is_seen(grid, fires, owned) or not @is_any_seen)
+  is_any_seen = any each in fire { owners.has(each.owner) and is_seen(grid, fires, each) }
+  every i: Size {
+    shifted.has(i)
+      == (i < fire.size
+        and owners.has(fire[i].owner)
+        and (is_seen(grid, fires, fire[i]) or not is_any_seen))
+  }
 }
 
 spec fn is_seen(grid: Grid, fires: [Fire], owned: Owned) -> Bool {
@@ -46,8 +47,10 @@ spec fn is_over_5_cm_out(wall: Segment, at: Point) -> Bool {
     and depth(wall, at) * depth(wall, at) > 50 * 50 * (east * east + north * north)
 }
 
-spec fn have_one_owner(owned: [Owned]) -> Bool {
-  every each in owned { each.owner == owned[0].owner }
+spec fn have_one_owner(shifted: [Size], fire: [Owned]) -> Bool {
+  every i in shifted {
+    every j in shifted { fire.get(i)?.owner == fire.get(j)?.owner }
+  }
 }
 
 // They're those that each cast at least 0.1 kW/m² on a point of the wall, or all if none does.
@@ -74,9 +77,6 @@ spec fn is_bounded(grid: Grid, fires: [Fire], index: Size) -> Bool {
   }
 }
 
-// All that burns, where it stands.
-pub spec fn Shift.rectangles(self) -> [Rectangle] { @pieces.map(piece => piece.glow) }
-
 // The wall passes with the fire where it's said to be needed, and at every step up to `max_move`
 // that leaves at least as much between them.
 pub spec fn Separation.is_enough(self, grid: Grid, shift: Shift, max_move: Int) -> Bool {
@@ -94,7 +94,8 @@ pub spec fn Separation.keeps_course(self, shift: Shift) -> Bool {
 
 spec fn passes_unless_nearer(grid: Grid, shift: Shift, steps: Int, distance: Int) -> Bool {
   if offset_at(shift.away, steps * step) returns offset
-      and distance_at(grid.wall.line, shift.shifted, offset) returns apart
+      and shift.lines() returns lines
+      and distance_at(grid.wall.line, lines, offset) returns apart
       and apart >= distance
       and shift.fire_at(offset) returns moved {
     wall_passes(grid, moved)

@@ -3,7 +3,7 @@
 part spread_rules
 
 import parallel
-import ./ignition { Flames, Fuel, Neighbors, Threat }
+import ./ignition { Flames, Fuel, Neighbors, Threat, whole_fire }
 import ./site { Fire, Rectangle, Site }
 
 // Covers the rounding of a sum of heats.
@@ -138,17 +138,15 @@ pub fn widest_first(spreads: [Spread]) -> List<Size> {
   found
 }
 
-// What the walls are judged against. A fire that doesn't spread keeps its own order.
+// What the walls are judged against.
 pub fn Yard.rectangles(self, burning: [Size]) -> List<Rectangle> {
   claim if burning is [only] {
     identical(result, @fires[only].rectangles())
   } else {
-    identical(result, Flames.of(@fires, burning).rectangles)
+    if Flames.of(@fires, burning) returns flames { identical(result, flames.rectangles) }
   }
 
-  if burning is [only] { return @fires[only].rectangles() }
-
-  Flames.of(@fires, burning).rectangles
+  whole_fire(@fires, burning).map(each => each.glow)
 }
 
 // What a stack has to allow for when it's moved: the others where they stand, and those that have

@@ -68,7 +68,7 @@ spec fn Harm.is_true_of(
     and (if bounds_hold(grid, rectangles) { names_the_unsafe(@weaknesses, grid, rectangles) })
     and any shift: Shift {
       shift.is_for(grid, fires, burning)
-        and identical(shift.rectangles(), rectangles)
+        and identical(shift.rectangles, rectangles)
         and @separation.is_enough(grid, shift, max_move)
         and @separation.keeps_course(shift)
     }
