@@ -6,7 +6,7 @@ import ./contact
 import ./exposure { is_slight, is_under_a_tenth, passes, wall_passes }
 import ./grid { Grid }
 import ./ignition { Owned, whole_fire }
-import ./plan { Gap, Point, Segment, point }
+import ./plan { Point, Segment, point }
 import ./probe { is_within_10_km, offset_at, step }
 import ./site { Fire, Rectangle }
 import ./view { depth }
@@ -89,20 +89,57 @@ fn stands_out(wall: Segment, at: Point) -> Bool {
   side > 0 and side * side > contact.tolerance * contact.tolerance * run.dot(run)
 }
 
-// The way that leads directly away for the nearest rectangle could take another through the wall.
+// Several things go straight out. One goes directly away, unless it's a building that this could
+// take through the wall.
 fn choose_way(wall: Segment, fires: [Fire], shifted: [Owned]) -> Point {
   claim (every each in shifted { each.owner == shifted[0].owner }) or result == wall.normal()
 
   owner = shifted[0].owner
   if shifted.any(each => each.owner != owner) { return wall.normal() }
 
-  var rectangles = shifted.sorted_by(each => each.index).map(each => each.glow)
-  (nearest, way) = way_apart(wall, rectangles)
-  is_within_45_degrees = way.dot(wall.normal()) >= way.dot(wall.direction()).abs()
-  if fires[owner] is :stack(_) or is_within_45_degrees { return way }
+  // A tie goes by the owner's own order, so that it goes the same way whatever else burns.
+  var lines = shifted.sorted_by(each => each.index).map(each => each.glow.line)
+  leader = lines.remove(find_leader(wall, lines) else return wall.normal())
+  way = directly_away(wall, leader)
+  if fires[owner] is :building(_) and could_cross(wall, way, lines) { wall.normal() } else { way }
+}
 
-  _ = rectangles.remove(nearest)
-  if rectangles.all(other => is_past_the_end(wall, way, other.line)) { way } else { wall.normal() }
+// The index of the line that the rest follow: the nearest, or one that has to back away from the
+// wall. It's none if they touch the wall and go straight out.
+fn find_leader(wall: Segment, lines: [Segment]) -> Size? {
+  nearest =
+    lines.find_min_by(line => wall.gap_to(line).distance) else panic("a fire has a rectangle")
+  if not touches(wall, lines[nearest]) { return nearest }
+  if opens_a_gap(wall, lines, wall.normal()) { return none }
+
+  // Going straight out would only slide a line past the end that it's touching. If a building wraps
+  // around the wall, there may be no way to open a gap.
+  lines.find_where(
+    line => touches(wall, line) and opens_a_gap(wall, lines, directly_away(wall, line))
+  )
+}
+
+fn touches(wall: Segment, line: Segment) -> Bool { wall.gap_to(line).distance == 0.0 }
+
+// Away from the wall's nearest point, or backward if the line is touching it.
+fn directly_away(wall: Segment, line: Segment) -> Point {
+  if touches(wall, line) { point(0, 0).minus(line.normal()) } else { wall.gap_to(line).direction }
+}
+
+// A way has to open most of a step's gap, or it would mainly slide the fire past the wall's end.
+// This is the cosine of 53 degrees, so a way that's within 45 of the best one is enough, even once
+// its step is rounded to centimeters.
+const least_opening = 0.6
+
+fn opens_a_gap(wall: Segment, lines: [Segment], way: Point) -> Bool {
+  gap(wall, lines, offset_at(way, step)) > least_opening * F64(step)
+}
+
+// Whether a way that suits the leader could take one of the other lines through the wall: it's over
+// 45 degrees from straight out, and that line isn't past the end that it leans toward.
+fn could_cross(wall: Segment, way: Point, others: [Segment]) -> Bool {
+  is_sideways = way.dot(wall.normal()) < way.dot(wall.direction()).abs()
+  is_sideways and not others.all(line => is_past_the_end(wall, way, line))
 }
 
 // Whether all of the line is at or past the end of the wall that the way leans toward.
@@ -185,34 +222,12 @@ fn widest_failure(grids: [Grid], shift: Shift, max_move: Int, now: Int) -> Int {
   widest
 }
 
-// Directly away from the wall's nearest point, which is straight out unless the fire is beyond the
-// wall's end. It also returns the index of the rectangle that sets that way.
-fn way_apart(wall: Segment, rectangles: [Rectangle]) -> (Size, Point) {
-  gaps = rectangles.map(glow => wall.gap_to(glow.line))
-  nearest = gaps.find_min_by(each => each.distance) else panic("a fire has a rectangle")
-  if gaps[nearest].distance > 0.0 { return (nearest, gaps[nearest].direction) }
-  if opens_a_gap(wall, rectangles, wall.normal()) { return (nearest, wall.normal()) }
-
-  // Going straight out would only slide a rectangle past the end that it's touching, so that one
-  // backs away instead. If a building wraps around the wall, there may be no way to open a gap.
-  for i, glow in rectangles {
-    back = point(0, 0).minus(glow.line.normal())
-    if gaps[i].distance == 0.0 and opens_a_gap(wall, rectangles, back) { return (i, back) }
-  }
-
-  (nearest, wall.normal())
-}
-
-fn opens_a_gap(wall: Segment, rectangles: [Rectangle], way: Point) -> Bool {
-  gap(wall, rectangles.map(glow => glow.line), offset_at(way, step)).distance > 0.6 * F64(step)
-}
-
 fn distance_at(wall: Segment, lines: [Segment], offset: Point) -> Int {
-  whole(gap(wall, lines, offset).distance)
+  whole(gap(wall, lines, offset))
 }
 
-fn gap(wall: Segment, lines: [Segment], offset: Point) -> Gap {
-  lines.map(line => wall.gap_to(line.moved(offset))).min_by(each => each.distance)
+fn gap(wall: Segment, lines: [Segment], offset: Point) -> F64 {
+  lines.map(line => wall.gap_to(line.moved(offset)).distance).min()
     else panic("a fire has a rectangle")
 }
 

@@ -89,7 +89,7 @@ test "a fire at a wall's end is taken away from it, and not slid along it" (
 }
 
 fn distance_to(line: Segment, rectangles: [Rectangle], offset: Point) -> Int {
-  whole(gap(line, rectangles.map(each => each.line), offset).distance)
+  whole(gap(line, rectangles.map(each => each.line), offset))
 }
 
 // By full maps, at every step.
@@ -209,14 +209,7 @@ fn Case.way(self) -> Point {
   (line, shifted) = (@grid.wall.line, @shifted())
   [only] = shifted else return line.normal()
   rectangles = only.rectangles()
-  start = gap(line, rectangles.map(each => each.line), point(0, 0))
-  (nearest, direct) = if start.distance == 0.0 {
-    way_apart(line, rectangles)
-  } else {
-    first = rectangles.find_where(each => line.gap_to(each.line) == start) else panic("it's one's")
-    (first, start.direction)
-  }
-
+  (nearest, direct) = way_apart(line, rectangles)
   lean = view.in_frame(line, direct)
   if only is :stack(_) or lean.y >= lean.x.abs() { return direct }
 
@@ -229,6 +222,17 @@ fn Case.way(self) -> Point {
   }
 
   direct
+}
+
+// The index of the rectangle that sets the way, and that way. Only for a fire that's touching the
+// wall does it ask the code which that is.
+fn way_apart(line: Segment, rectangles: [Rectangle]) -> (Size, Point) {
+  gaps = rectangles.map(each => line.gap_to(each.line))
+  first = gaps.find_min_by(each => each.distance) else panic("a fire has a rectangle")
+  if gaps[first].distance > 0.0 { return (first, gaps[first].direction) }
+
+  backing = find_leader(line, rectangles.map(each => each.line)) else return (first, line.normal())
+  (backing, point(0, 0).minus(rectangles[backing].line.normal()))
 }
 
 fn moved_among(rectangles: [Rectangle], shifted: [Rectangle], offset: Point) -> List<Rectangle> {
