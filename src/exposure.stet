@@ -139,8 +139,18 @@ pub fn passes(grids: [Grid], rectangles: [Rectangle]) -> Bool {
   hot_point(grids, 0, rectangles) is none
 }
 
-// A sampled point of the wall with this index, which is over the limit that applies there.
-pub data HotPoint { wall: Size, spot: Spot, limit: F64 }
+pub fn passes_one(grid: Grid, rectangles: [Rectangle]) -> Bool {
+  claim if result { wall_passes(grid, rectangles) }
+  claim result or not (bounds_hold(grid, rectangles) and is_wall_safe(grid, rectangles))
+
+  find_excess(grid, Glimpse(rectangles), rectangles) is none
+}
+
+// A sampled point that's over the limit that applies there.
+pub data Excess { spot: Spot, limit: F64 }
+
+// One that's on the wall with this index.
+pub data HotPoint { wall: Size, excess: Excess }
 
 // Returns about the farthest over its limit, on the first wall that fails, counting from `first`.
 pub fn hot_point(grids: [Grid], first: Size, rectangles: [Rectangle]) -> HotPoint? {
@@ -162,13 +172,9 @@ pub fn hot_point(grids: [Grid], first: Size, rectangles: [Rectangle]) -> HotPoin
     }
 
     wall = if i < grids.size { i } else { i - grids.size }
-    if glimpse.is_harmless(grids[wall].wall.line, grids[wall].lowest_limit) {
-      // No point is over the lowest limit, so none is over its own.
-      proof cool_wall_is_safe(grids[wall], rectangles)
-      continue
+    if find_excess(grids[wall], glimpse, rectangles) is some(excess) {
+      return HotPoint { wall, excess }
     }
-
-    if hot_point_of(grids[wall], wall, rectangles) is some(hot) { return hot }
   }
 
   none
@@ -180,13 +186,25 @@ proof fn cool_wall_is_safe(grid: Grid, rectangles: [Rectangle]) {
   }
 }
 
-fn hot_point_of(grid: Grid, wall: Size, rectangles: [Rectangle]) -> HotPoint? {
+inline fn find_excess(grid: Grid, glimpse: Glimpse, rectangles: [Rectangle]) -> Excess? {
+  proved require Glimpse(rectangles) returns _, identical(glimpse, Glimpse(rectangles))
   claim if bounds_hold(grid, rectangles) { (result is none) == is_wall_safe(grid, rectangles) }
-  claim if result is some(hot) { hot.wall == wall }
+
+  if glimpse.is_harmless(grid.wall.line, grid.lowest_limit) {
+    // No point is over the lowest limit, so none is over its own.
+    proof cool_wall_is_safe(grid, rectangles)
+    return none
+  }
+
+  search_for_excess(grid, rectangles)
+}
+
+fn search_for_excess(grid: Grid, rectangles: [Rectangle]) -> Excess? {
+  claim if bounds_hold(grid, rectangles) { (result is none) == is_wall_safe(grid, rectangles) }
 
   glare = glare_on(grid, rectangles)
   profile = try profile_of(glare, rectangles)
-  var found: HotPoint? = none
+  var found: Excess? = none
   for i, surface in grid.surfaces {
     invariant if bounds_hold(grid, rectangles) {
       (found is none) == every done in grid.surfaces[..i] { is_safe(grid, rectangles, done) }
@@ -196,7 +214,7 @@ fn hot_point_of(grid: Grid, wall: Size, rectangles: [Rectangle]) -> HotPoint? {
     limit = surface.material.limit
     over = if found is some(hot) { limit * (F64(hot.spot.heat) / hot.limit) } else { limit }
     spot = hottest_spot(glare, profile, surface, over, :rough) else continue
-    found = HotPoint { wall, spot, limit }
+    found = Excess { spot, limit }
   }
 
   found

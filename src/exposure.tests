@@ -46,6 +46,7 @@ test "the searches find what a full map shows" (seed: u64, is_long: Bool) {
   weak = full_maps.weaknesses(grid, fire)
   expect weaknesses(grid, fire) == weak
   expect passes([grid], fire) == weak.is_empty()
+  expect passes_one(grid, fire) == weak.is_empty()
 
   (found, highest) = (peak(grid, fire), full_maps.peak(grid, fire))
   expect heat_text(found) == heat_text(highest)

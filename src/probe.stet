@@ -5,7 +5,7 @@
 import masks
 import vectors { Vec2, vec2 }
 import ./bounds { Source, least, most }
-import ./exposure { HotPoint, hot_point, passes_all }
+import ./exposure { Excess, HotPoint, hot_point, passes_all }
 import ./glare { Heats }
 import ./grid { Grid }
 import ./heat { heat_at, heat_from, lanes }
@@ -240,7 +240,8 @@ fn Probe.find_witness(edit self, moved: [Rectangle]) -> Witness? {
   claim if result is none { passes_all(@grids, moved) }
 
   first = @witnesses.first().map(latest => @bearings[latest.bearing].wall) else 0
-  HotPoint { wall, spot, limit } = try hot_point(@grids, first, moved)
+  HotPoint { wall, excess } = try hot_point(@grids, first, moved)
+  Excess { spot, limit } = excess
   Witness { bearing: @bearing_of(wall), along: spot.along, up: spot.up, bar: rounded_down(limit) }
 }
 

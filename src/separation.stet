@@ -3,7 +3,7 @@ part separation_rules
 
 import ./assumptions { bounds_hold }
 import ./contact
-import ./exposure { is_slight, is_under_a_tenth, passes, wall_passes }
+import ./exposure { is_slight, is_under_a_tenth, passes_one, wall_passes }
 import ./grid { Grid }
 import ./ignition { Owned, whole_fire }
 import ./plan { Point, Segment, point }
@@ -175,17 +175,17 @@ pub type Needed =
 // A distance is between the nearest points of what's shifted and the wall, as seen from above.
 pub data Separation { now: Int, needed: Needed }
 
-pub fn Separation.of(grids: [Grid], wall: Size, shift: Shift, max_move: Int) -> Separation {
-  claim result.is_enough(grids[wall], shift, max_move)
+pub fn Separation.of(grid: Grid, shift: Shift, max_move: Int) -> Separation {
+  claim result.is_enough(grid, shift, max_move)
   claim result.keeps_course(shift)
   claim if result.needed is :at(distance, _) { distance > result.now }
   claim if result.needed is :at(distance, offset) {
-    distance == distance_at(grids[wall].wall.line, shift.lines(), offset)
+    distance == distance_at(grid.wall.line, shift.lines(), offset)
   }
 
-  (line, shifted) = (grids[wall].wall.line, shift.lines())
+  (line, shifted) = (grid.wall.line, shift.lines())
   now = distance_at(line, shifted, point(0, 0))
-  too_near = widest_failure(grids[wall..wall + 1], shift, max_move, now)
+  too_near = widest_failure(grid, shift, max_move, now)
   for n in 1..max_move / step + 1 {
     // A building that wraps around the wall may come closer to it before it gets farther.
     offset = offset_at(shift.away, n * step)
@@ -198,23 +198,22 @@ pub fn Separation.of(grids: [Grid], wall: Size, shift: Shift, max_move: Int) -> 
 
 // The greatest distance at which a step fails, or `now` if that's more. The first step that passes
 // isn't enough, since a window that's above the flames sees more of them from farther out.
-fn widest_failure(grids: [Grid], shift: Shift, max_move: Int, now: Int) -> Int {
-  proved require grids.size == 1
+fn widest_failure(grid: Grid, shift: Shift, max_move: Int, now: Int) -> Int {
   claim result >= now
-  claim every n in 1..max_move / step + 1 { passes_unless_nearer(grids[0], shift, n, result + 1) }
+  claim every n in 1..max_move / step + 1 { passes_unless_nearer(grid, shift, n, result + 1) }
 
-  (line, shifted) = (grids[0].wall.line, shift.lines())
+  (line, shifted) = (grid.wall.line, shift.lines())
   var widest = now
   for n in reverse 1..max_move / step + 1 {
     invariant widest >= now and every done in n..max_move / step + 1 {
-      passes_unless_nearer(grids[0], shift, done, widest + 1)
+      passes_unless_nearer(grid, shift, done, widest + 1)
     }
 
     offset = offset_at(shift.away, n * step)
 
     // Until a step has failed, it's quicker to see that one passes than to measure it.
     if widest > now and distance_at(line, shifted, offset) <= widest { continue }
-    if not passes(grids, shift.fire_at(offset)) {
+    if not passes_one(grid, shift.fire_at(offset)) {
       widest = max(widest, distance_at(line, shifted, offset))
     }
   }

@@ -317,15 +317,14 @@ test "a building that's the only thing shifted goes the way that it would alone"
     Fire.stack(stack(2000, 1000, 2000, 4000)),
     :building(Building { name: "mill", rectangles: wings }),
   ]
-  expect Separation.of([grid], 0, Shift.of(grid, fires, [0, 1]), 100_000)
-    == alone(grid, wings, 100_000)
+  expect Separation.of(grid, Shift.of(grid, fires, [0, 1]), 100_000) == alone(grid, wings, 100_000)
 }
 
 test "no shift is enough if what stays overheats the wall by itself" {
   grid = Grid(wall(segment(0, 0, 20_000, 0), 4000, Material { name: "film", limit: 0.05 }), 500)
   faint = Stack { ..stack(12_000, -5000, 4000, 4000), name: "faint", power: 0.1 }
   fires = [Fire.stack(stack(2000, -6000, 4000, 4000)), :stack(faint)]
-  expect Separation.of([grid], 0, Shift.of(grid, fires, [0, 1]), 500_000)
+  expect Separation.of(grid, Shift.of(grid, fires, [0, 1]), 500_000)
     == Separation { now: 2000, needed: :beyond(500_000) }
 }
 
@@ -368,7 +367,7 @@ test "windows that a wall can't see, behind its line, never change its separatio
 
 fn all_burning(grid: Grid, fires: [Fire], max_move: Int) -> Separation {
   burning = List.filled_by(fires.size, i => Size(i))
-  Separation.of([grid], 0, Shift.of(grid, fires, burning), max_move)
+  Separation.of(grid, Shift.of(grid, fires, burning), max_move)
 }
 
 test "a separation takes every window that's right in front of the wall farther out" (seed: u64) {

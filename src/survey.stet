@@ -157,7 +157,7 @@ fn assess_wall(
   weak = weaknesses(grid, rectangles)
   if weak.is_empty() { return (peak, none) }
 
-  separation = Separation.of(grids, wall, Shift.of(grid, yard.fires, burning), max_move)
+  separation = Separation.of(grid, Shift.of(grid, yard.fires, burning), max_move)
   (peak, Harm { wall, weaknesses: weak, separation })
 }
 
@@ -311,8 +311,8 @@ fn overheated_by(rectangles: [Rectangle], grids: [Grid]) -> List<Segment> {
   claim every grid in grids { wall_passes(grid, rectangles) or result.has(grid.wall.line) }
 
   var lines = List<Segment>()
-  for i, grid in grids {
-    if not exposure.passes(grids[i..i + 1], rectangles) { lines.push(grid.wall.line) }
+  for grid in grids {
+    if not exposure.passes_one(grid, rectangles) { lines.push(grid.wall.line) }
   }
 
   lines
