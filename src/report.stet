@@ -1,11 +1,12 @@
 // Writes a survey's findings as text.
 import parallel
 import unicode
+import ./advice { Advice }
 import ./exposure { Weakness }
 import ./plan { Point }
 import ./search { slight }
 import ./separation { Separation }
-import ./survey { Advice, Finding, Harm, Survey }
+import ./survey { Finding, Harm, Survey }
 
 // Passes the report to `add` a fire at a time.
 pub fn write<E>(survey: Survey, add: fn([u8]) fails E) {

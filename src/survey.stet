@@ -2,23 +2,18 @@
 part survey_rules
 
 import parallel
+import ./advice { Advice, advise, are_kept_apart, is_good_advice, is_round }
 import ./assumptions { bounds_hold }
-import ./exposure { Weakness, is_near_peak, names_the_unsafe, passes_all, wall_passes, weaknesses }
+import ./exposure { Weakness, is_near_peak, names_the_unsafe, wall_passes, weaknesses }
 import ./grid { Grid }
-import ./ignition { Fuel }
-import ./moves
 import ./picture { Frame, Lighting, Picture }
-import ./plan { Outline, Point, Segment }
-import ./room { Room, comes_no_nearer, goes_no_farther_behind }
 import ./separation { Separation, Shift }
-import ./site { Fire, Rectangle, Site, centimeter }
+import ./site { Fire, Rectangle, Site }
 import ./spread { Spread, Yard, widest_first }
 import ./view { is_all_behind }
 
 // What a fire does to the wall with this index, which is vulnerable to it.
 pub data Harm { wall: Size, weaknesses: List<Weakness>, separation: Separation }
-
-pub type Advice = move(offset: Point, to: Outline) | no_position(within: Int)
 
 pub data Finding {
   fire: Fire,  // where it starts
@@ -69,16 +64,7 @@ pub fn Survey.of(site: Site) -> Survey {
   yard = Yard.of(site)
   spreads = yard.spreads()
   var findings = assess_all(yard, spreads, grids, site.max_move)
-  planner = Planner {
-    site,
-    yard,
-    grids,
-    barriers: site.barrier_lines(),
-    overheated: overheated_walls(findings),
-  }
-
-  advice = planner.advise_in_round_figures()
-  for i, each in advice { findings[i].advice = each }
+  for i, each in advise(site, yard, grids, overheated_walls(findings)) { findings[i].advice = each }
 
   Survey { findings, grids, widest: widest_first(spreads) }
 }
@@ -194,128 +180,6 @@ fn add_walls(edit walls: [List<Size>], burning: [Size], harmed: [Size]) {
     added = harmed.filter(wall => not walls[fire].has(wall))
     walls[fire].extend(added)
   }
-}
-
-// What the moves depend on. `overheated` has the indexes of some walls for each stack and building.
-data Planner {
-  site: read Site,
-  yard: read Yard,
-  grids: [Grid],
-  barriers: List<Segment>,
-  overheated: List<List<Size>>,
-  round_to: Int = centimeter,
-  unrounded: List<Advice?> = [],  // the advice that's being rounded, if any is
-}
-
-// The moves that are rounded are those that the site would get without `round_to`. A search that
-// rounded every step from the start would often end at a different one.
-fn Planner.advise_in_round_figures(self) -> List<Advice?> {
-  proved require @is_whole()
-  claim result.size == @overheated.size and every i, each in result { @is_sound(i, each) }
-  claim are_kept_apart(result, @yard, @site.aisle)
-  claim every i, each in result { is_round(@site, i, each, @site.round_to) }
-
-  unrounded = @advise_all()
-  if @site.round_to == @round_to { return unrounded }
-
-  Planner { ..self, round_to: @site.round_to, unrounded }.advise_all()
-}
-
-// Promising ground to an earlier stack only takes moves away. So a move that was found without
-// those promises is still the shortest, unless it breaks one.
-fn Planner.advise_all(self) -> List<Advice?> {
-  proved require @is_whole()
-  claim result.size == @overheated.size and every i, each in result { @is_sound(i, each) }
-  claim are_kept_apart(result, @yard, @site.aisle)
-  claim every i, each in result { is_round(@site, i, each, @round_to) }
-
-  var advice = parallel.filled_by(@overheated.size, i => @advise(i, [], 0))
-  var promised = List<Fuel>()
-  for i in 0..advice.size {
-    invariant every j in 0..i {
-      if advice[j] is some(:move(offset, to)) {
-        any other in promised {
-          is_sent(@yard, j, offset, other) and identical(other.stack.outline, to)
-        }
-      }
-    }
-
-    some(:move(offset, _)) = advice[i] else continue
-    if not @keeps_away(@yard.fuels[i].moved(offset), promised) {
-      // A move is within a centimeter of its step, so this doesn't skip that step.
-      advice[i] = @advise(i, promised, offset.length().to_int() else panic("a length is finite"))
-    }
-
-    if advice[i] is some(:move(final, _)) { promised.push(@yard.fuels[i].moved(final)) }
-  }
-
-  advice
-}
-
-fn Planner.keeps_away(self, moved: Fuel, promised: [Fuel]) -> Bool {
-  claim if result {
-    every other in promised { are_apart(moved, other, @site.aisle) }
-  }
-
-  promised.all(other => {
-    moved.stack.outline.is_clear_of(other.stack.outline, @site.aisle) and moved.spares(other)
-  })
-}
-
-// A stack keeps clear of where the others stand, and of where earlier ones were told to go. So the
-// owner can follow any of the suggestions, in any order. The stacks come first among the fires.
-fn Planner.advise(self, fire: Size, promised: [Fuel], shortest: Int) -> Advice? {
-  proved require @is_whole(), fire < @overheated.size
-  claim @is_sound(fire, result) and is_round(@site, fire, result, @round_to)
-  claim if result is some(:move(offset, _)) {
-    every other in promised {
-      are_apart(@yard.fuels[fire].moved(offset), other, @site.aisle)
-    }
-  }
-
-  stack = try @site.stacks.get(fire)
-  if @overheated[fire].is_empty() { return none }
-
-  hint: moves.Hint = match @unrounded.get(fire) else none {
-    none => :at_least(shortest)
-    some(:move(offset, _)) => :unrounded(offset)
-    some(:no_position(within)) => return :no_position(within)
-  }
-
-  var taken = List<read Outline>()
-  for i, other in @site.stacks {
-    invariant every j in 0..i {
-      j == fire or any each in taken { identical(each, @site.stacks[j].outline) }
-    }
-
-    if i != fire { taken.push(other.outline) }
-  }
-
-  for other in promised { taken.push(other.stack.outline) }
-  room = Room {
-    barriers: @barriers,
-    overheated: @overheated[fire].map(wall => @site.walls[wall].line),
-    overheated_alone: overheated_by(stack.rectangles(), @grids),
-    taken,
-    aisle: @site.aisle,
-    max_move: @site.max_move,
-    round_to: @round_to,
-  }
-
-  offset = moves.suggest(@yard.fuels[fire], @grids, room, @yard.neighbors(fire, promised), hint)
-    else return :no_position(@site.max_move)
-  :move(offset, stack.outline.moved(offset))
-}
-
-fn overheated_by(rectangles: [Rectangle], grids: [Grid]) -> List<Segment> {
-  claim every grid in grids { wall_passes(grid, rectangles) or result.has(grid.wall.line) }
-
-  var lines = List<Segment>()
-  for grid in grids {
-    if not exposure.passes_one(grid, rectangles) { lines.push(grid.wall.line) }
-  }
-
-  lines
 }
 
 pub fn Survey.is_safe(self) -> Bool {

@@ -1,7 +1,7 @@
 import random
 import ./full_maps
 import ./plain
-import ./plan { point }
+import ./plan { Outline, Segment, point }
 import ./report { heat_text }
 import ./samples { glow, segment, span, stack, wall, window }
 import ./site_file
