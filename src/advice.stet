@@ -5,9 +5,9 @@ import parallel
 import ./exposure { passes_all, wall_passes }
 import ./grid { Grid }
 import ./ignition { Fuel }
-import ./moves
+import ./moves { Hint }
 import ./plan { Outline, Point, Segment }
-import ./room { Room, comes_no_nearer, goes_no_farther_behind }
+import ./room { Room, can_be_entered, comes_no_nearer, goes_no_farther_behind }
 import ./site { Rectangle, Site, centimeter }
 import ./spread { Yard }
 
@@ -22,13 +22,20 @@ pub fn advise(site: Site, yard: Yard, grids: [Grid], overheated: [List<Size>]) -
   claim are_kept_apart(result, yard, site.aisle)
   claim every i, each in result { is_round(site, i, each, site.round_to) }
 
-  Planner {
-    site,
-    yard,
-    grids,
-    barriers: site.barrier_lines(),
-    overheated,
-  }.advise_in_round_figures()
+  planner = Planner { site, yard, grids, barriers: site.barrier_lines(), overheated }
+
+  // The first pass finds the moves that the site would get without `round_to`.
+  unrounded = planner.place_all(overheated.map(_ => some(Hint.at_least(0))), centimeter)
+  if site.round_to == centimeter { return unrounded }
+
+  // The second rounds them. A search that rounded every step from the start would often end at
+  // different ones.
+  planner.place_all(unrounded.map(hint_for_rounding), site.round_to)
+}
+
+// A stack that had no move before the rounding doesn't get one.
+fn hint_for_rounding(unrounded: Advice?) -> Hint? {
+  if unrounded is some(:move(offset, _)) { :unrounded(offset) } else { none }
 }
 
 // What the moves depend on.
@@ -38,33 +45,17 @@ data Planner {
   grids: [Grid],
   barriers: List<Segment>,
   overheated: [List<Size>],
-  round_to: Int = centimeter,
-  unrounded: List<Advice?> = [],  // the advice that's being rounded, if any is
-}
-
-// The moves that are rounded are those that the site would get without `round_to`. A search that
-// rounded every step from the start would often end at a different one.
-fn Planner.advise_in_round_figures(self) -> List<Advice?> {
-  proved require @is_whole()
-  claim result.size == @overheated.size and every i, each in result { @is_sound(i, each) }
-  claim are_kept_apart(result, @yard, @site.aisle)
-  claim every i, each in result { is_round(@site, i, each, @site.round_to) }
-
-  unrounded = @advise_all()
-  if @site.round_to == @round_to { return unrounded }
-
-  Planner { ..self, round_to: @site.round_to, unrounded }.advise_all()
 }
 
 // Promising ground to an earlier stack only takes moves away. So a move that was found without
 // those promises is still the shortest, unless it breaks one.
-fn Planner.advise_all(self) -> List<Advice?> {
+fn Planner.place_all(self, hints: [Hint?], round_to: Int) -> List<Advice?> {
   proved require @is_whole()
   claim result.size == @overheated.size and every i, each in result { @is_sound(i, each) }
   claim are_kept_apart(result, @yard, @site.aisle)
-  claim every i, each in result { is_round(@site, i, each, @round_to) }
+  claim every i, each in result { is_round(@site, i, each, round_to) }
 
-  var advice = parallel.filled_by(@overheated.size, i => @advise(i, [], 0))
+  var advice = parallel.filled_by(@overheated.size, i => @place(i, hints[i], round_to, []))
   var promised = List<Fuel>()
   for i in 0..advice.size {
     invariant every j in 0..i {
@@ -77,8 +68,7 @@ fn Planner.advise_all(self) -> List<Advice?> {
 
     some(:move(offset, _)) = advice[i] else continue
     if not @keeps_away(@yard.fuels[i].moved(offset), promised) {
-      // A move is within a centimeter of its step, so this doesn't skip that step.
-      advice[i] = @advise(i, promised, offset.length().to_int() else panic("a length is finite"))
+      advice[i] = @place(i, hints[i].map(hint => hint.after(offset)), round_to, promised)
     }
 
     if advice[i] is some(:move(final, _)) { promised.push(@yard.fuels[i].moved(final)) }
@@ -99,9 +89,10 @@ fn Planner.keeps_away(self, moved: Fuel, promised: [Fuel]) -> Bool {
 
 // A stack keeps clear of where the others stand, and of where earlier ones were told to go. So the
 // owner can follow any of the suggestions, in any order. The stacks come first among the fires.
-fn Planner.advise(self, fire: Size, promised: [Fuel], shortest: Int) -> Advice? {
+// With no hint, no move is looked for.
+fn Planner.place(self, fire: Size, hint: Hint?, round_to: Int, promised: [Fuel]) -> Advice? {
   proved require @is_whole(), fire < @overheated.size
-  claim @is_sound(fire, result) and is_round(@site, fire, result, @round_to)
+  claim @is_sound(fire, result) and is_round(@site, fire, result, round_to)
   claim if result is some(:move(offset, _)) {
     every other in promised {
       are_apart(@yard.fuels[fire].moved(offset), other, @site.aisle)
@@ -110,12 +101,7 @@ fn Planner.advise(self, fire: Size, promised: [Fuel], shortest: Int) -> Advice? 
 
   stack = try @site.stacks.get(fire)
   if @overheated[fire].is_empty() { return none }
-
-  hint: moves.Hint = match @unrounded.get(fire) else none {
-    none => :at_least(shortest)
-    some(:move(offset, _)) => :unrounded(offset)
-    some(:no_position(within)) => return :no_position(within)
-  }
+  start = hint else return :no_position(@site.max_move)
 
   var taken = List<read Outline>()
   for i, other in @site.stacks {
@@ -134,10 +120,10 @@ fn Planner.advise(self, fire: Size, promised: [Fuel], shortest: Int) -> Advice? 
     taken,
     aisle: @site.aisle,
     max_move: @site.max_move,
-    round_to: @round_to,
+    round_to,
   }
 
-  offset = moves.suggest(@yard.fuels[fire], @grids, room, @yard.neighbors(fire, promised), hint)
+  offset = moves.suggest(@yard.fuels[fire], @grids, room, @yard.neighbors(fire, promised), start)
     else return :no_position(@site.max_move)
   :move(offset, stack.outline.moved(offset))
 }

@@ -1,11 +1,6 @@
 // What the claims in advice.stet mean.
 part of advice
 
-// A site file can hold it.
-spec fn can_be_entered(at: Point) -> Bool {
-  at.x.abs() <= 10_000_000_000 and at.y.abs() <= 10_000_000_000
-}
-
 // The move is safe for every wall, and can be made.
 spec fn is_good_move(
   site: Site,
@@ -20,7 +15,7 @@ spec fn is_good_move(
   (if stack.moved(offset) returns moved and moved.rectangles() returns rectangles {
     identical(to, moved.outline) and passes_all(grids, rectangles)
   })
-    and (every corner in to.corners { can_be_entered(corner) })
+    and can_be_entered(to)
     and (every wall in site.walls { stack.outline.misses(wall.line, offset) })
     and (every fence in site.fences { stack.outline.misses(fence.line, offset) })
     and (every building in site.buildings {

@@ -5,7 +5,7 @@ import ./grid { Grid }
 import ./ignition { Fuel, Neighbors }
 import ./plan { Outline, Point, Segment, point }
 import ./probe { Outcome, Probe, batch, step }
-import ./room { Access, Room, comes_no_nearer, goes_no_farther_behind }
+import ./room { Access, Room, can_be_entered, comes_no_nearer, goes_no_farther_behind }
 
 const compass_points = 16
 
@@ -16,6 +16,15 @@ const first_reach = 8 * batch
 pub type Hint =
   | at_least(distance: Int)   // no shorter move need be tried
   | unrounded(offset: Point)  // this is the move to give, if it's still safe once it's rounded up
+
+// For a second search in a smaller room, once the first has ended at this move. A move is within a
+// centimeter of its step, so that step isn't skipped. A rounded one says nothing of its step.
+pub fn Hint.after(self, found: Point) -> Hint {
+  match self {
+    :at_least(_) => :at_least(found.length().to_int() else panic("a length is finite"))
+    :unrounded(_) => self
+  }
+}
 
 // The hint, the search's witnesses and its narrowed room aren't trusted: the answer is checked
 // afresh, against every wall, the whole room and all of the neighbors.
@@ -56,6 +65,7 @@ pub fn suggest(
     every wall in room.overheated_alone { comes_no_nearer(wall, fuel.stack.outline, offset) }
   }
 
+  claim if result is some(offset) { can_be_entered(fuel.stack.outline.moved(offset)) }
   claim if result is some(offset) { neighbors.are_safe_with(fuel.moved(offset)) }
   claim if result is some(offset) { offset.is_multiple_of(room.round_to) }
 

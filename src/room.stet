@@ -43,8 +43,17 @@ fn Room.keeps_its_distance(self, outline: Outline, moved: Outline) -> Bool {
   @overheated_alone.all(wall => outline.distance_to(wall) - moved.distance_to(wall) <= max_approach)
 }
 
-// A site file has to be able to hold the corners that are suggested.
+// A site file can hold its corners.
+pub spec fn can_be_entered(outline: Outline) -> Bool {
+  opaque
+  every at in outline.corners {
+    at.x.abs() <= 10_000_000_000 and at.y.abs() <= 10_000_000_000
+  }
+}
+
 fn is_on_the_map(outline: Outline) -> Bool {
+  claim result == can_be_entered(outline)
+
   outline.corners.all(at => at.x.abs() <= max_coordinate and at.y.abs() <= max_coordinate)
 }
 
