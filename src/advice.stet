@@ -115,8 +115,8 @@ fn Planner.place(self, fire: Size, hint: Hint?, round_to: Int, promised: [Fuel])
   for other in promised { taken.push(other.stack.outline) }
   room = Room {
     barriers: @barriers,
-    overheated: @overheated[fire].map(wall => @site.walls[wall].line),
-    overheated_alone: overheated_by(stack.rectangles(), @grids),
+    keep_in_front_of: @overheated[fire].map(wall => @site.walls[wall].line),
+    keep_away_from: overheated_by(stack.rectangles(), @grids),
     taken,
     aisle: @site.aisle,
     max_move: @site.max_move,

@@ -58,11 +58,11 @@ pub fn suggest(
   }
 
   claim if result is some(offset) {
-    every wall in room.overheated { goes_no_farther_behind(wall, fuel.stack.outline, offset) }
+    every wall in room.keep_in_front_of { goes_no_farther_behind(wall, fuel.stack.outline, offset) }
   }
 
   claim if result is some(offset) {
-    every wall in room.overheated_alone { comes_no_nearer(wall, fuel.stack.outline, offset) }
+    every wall in room.keep_away_from { comes_no_nearer(wall, fuel.stack.outline, offset) }
   }
 
   claim if result is some(offset) { can_be_entered(fuel.stack.outline.moved(offset)) }
@@ -93,7 +93,7 @@ fn round_and_check(
 }
 
 fn search(fuel: Fuel, grids: [Grid], room: Room, neighbors: Neighbors, shortest: Int) -> Point? {
-  (stack, ways) = (fuel.stack, directions(room.overheated))
+  (stack, ways) = (fuel.stack, directions(room.keep_in_front_of))
   var trial = Trial(fuel, grids, neighbors, room), is_open = ways.map(_ => true)
   start = max(shortest / step, 1) * step
   var near = room.near(stack.outline, start - step + first_reach)

@@ -14,7 +14,8 @@ const front = Segment { left: Point { x: 0, y: 0 }, right: Point { x: 40_000, y:
 fn move(moving: Stack, walls: [Segment], fences: [Segment] = [], taken: [Outline] = []) -> Point? {
   room = Room {
     barriers: walls + fences,
-    overheated: [front],
+    keep_in_front_of: [front],
+    keep_away_from: [],
     taken: taken.map(other => other),
     aisle: 2000,
     max_move: 15_000,
@@ -74,7 +75,8 @@ test "a stack in a slanted alley is moved out along it" {
   (one, other) = (segment(0, 0, 9600, 2800), segment(11_280, -2960, 1680, -5760))
   room = Room {
     barriers: [one, other],
-    overheated: [one, other],
+    keep_in_front_of: [one, other],
+    keep_away_from: [],
     taken: [],
     aisle: 0,
     max_move: 20_000,
@@ -92,7 +94,15 @@ test "the search finds what trying every move in full would" (x: Place, y: Place
   lines = [segment(0, 0, 3000, 0), segment(end * 400, -5000, -4000, -4000)]
   grids = lines.map(line => Grid(wall(line, 1000, glass), 1000))
   moving = stack(x * 300, y * 100 - 1800, 1000, 2000)
-  room = Room { barriers: [], overheated: [lines[0]], taken: [], aisle: 0, max_move: 1200 }
+  room = Room {
+    barriers: [],
+    keep_in_front_of: [lines[0]],
+    keep_away_from: [],
+    taken: [],
+    aisle: 0,
+    max_move: 1200,
+  }
+
   expect suggest_alone(moving, grids, room) == first_safe_move(moving, grids, room)
 }
 
@@ -109,7 +119,8 @@ test "it does so among fences, other stacks and walls at any angle" (seed: u64) 
   other = any_stack(edit rng, walls[0]).outline
   room = Room {
     barriers: [walls[0].line, walls[1].line, fence],
-    overheated: [walls[0].line],
+    keep_in_front_of: [walls[0].line],
+    keep_away_from: [],
     taken: [other],
     aisle: 200,
     max_move: 2050,
@@ -125,7 +136,9 @@ test "it does so among fences, other stacks and walls at any angle" (seed: u64) 
 fn first_move(moving: Stack, grids: [Grid], room: Room, is_cool: fn(Stack) -> Bool) -> Point? {
   every_move = List
     .filled_by(room.max_move / step, i => (i + 1) * step)
-    .flat_map(distance => directions(room.overheated).map(way => offset_toward(way, distance)))
+    .flat_map(
+      distance => directions(room.keep_in_front_of).map(way => offset_toward(way, distance))
+    )
     .map(offset => in_round_figures(offset, room.round_to))
   every_move.first_where(offset => {
     room.allows(moving.outline, offset)
@@ -151,7 +164,8 @@ test "it does so where the stack mustn't light the others, or be lit by them" (s
   grids = site.walls.map(each => Grid(each, 1000))
   room = Room {
     barriers: site.barrier_lines(),
-    overheated: [site.walls[0].line],
+    keep_in_front_of: [site.walls[0].line],
+    keep_away_from: [],
     taken: others.map(other => other.outline),
     aisle: site.aisle,
     max_move: site.max_move,
@@ -168,7 +182,8 @@ test "with no aisle, a stack may touch another only if neither would catch" {
   other = stack(18_000, -14_800, 4000, 4000)
   room = Room {
     barriers: [front],
-    overheated: [front],
+    keep_in_front_of: [front],
+    keep_away_from: [],
     taken: [other.outline],
     aisle: 0,
     max_move: 15_000,

@@ -95,7 +95,8 @@ fn slow_move(
   for other in sent { threats.push([Fire.stack(other)]) }
   room = Room {
     barriers: site.barrier_lines(),
-    overheated,
+    keep_in_front_of: overheated,
+    keep_away_from: [],  // That rule is checked below, by this model's own measure.
     taken: others.map(other => other.outline),
     aisle: site.aisle,
     max_move: site.max_move,

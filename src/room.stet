@@ -11,10 +11,15 @@ const wobble = 20
 const max_approach = 10.000001
 
 pub data Room {
-  barriers: List<Segment>,               // what it can't stand across or be moved through
-  overheated: List<Segment>,             // the walls that any fire that it burns in overheats
-  overheated_alone: List<Segment> = [],  // those that it overheats by itself, where it stands
-  taken: List<read Outline>,             // where other stacks are, or have been told to go
+  barriers: List<Segment>,  // what it can't stand across or be moved through
+
+  // It isn't moved behind the line of a wall that's overheated by any fire that it burns in.
+  keep_in_front_of: List<Segment>,
+
+  // It doesn't end nearer to a wall that it overheats by itself, where it stands.
+  keep_away_from: List<Segment>,
+
+  taken: List<read Outline>,  // where other stacks are, or have been told to go
   aisle: Int,
   max_move: Int,               // before the rounding
   round_to: Int = centimeter,  // each leg of a move is rounded up to a multiple of this
@@ -25,11 +30,11 @@ pub fn Room.reach(self, distance: Int) -> Int { distance + wobble + 2 * @round_t
 
 pub fn Room.allows(self, outline: Outline, offset: Point) -> Bool {
   claim if result {
-    every wall in @overheated { goes_no_farther_behind(wall, outline, offset) }
+    every wall in @keep_in_front_of { goes_no_farther_behind(wall, outline, offset) }
   }
 
   claim if result {
-    every wall in @overheated_alone { comes_no_nearer(wall, outline, offset) }
+    every wall in @keep_away_from { comes_no_nearer(wall, outline, offset) }
   }
 
   moved = outline.moved(offset)
@@ -40,7 +45,7 @@ pub fn Room.allows(self, outline: Outline, offset: Point) -> Bool {
 }
 
 fn Room.keeps_its_distance(self, outline: Outline, moved: Outline) -> Bool {
-  @overheated_alone.all(wall => outline.distance_to(wall) - moved.distance_to(wall) <= max_approach)
+  @keep_away_from.all(wall => outline.distance_to(wall) - moved.distance_to(wall) <= max_approach)
 }
 
 // A site file can hold its corners.
@@ -63,7 +68,7 @@ fn Room.find_crowded(self, moved: Outline) -> Size? {
 
 // Whether the move goes more than about `slack` into a barrier, or behind an overheated wall.
 fn Room.is_blocked(self, outline: Outline, offset: Point, slack: Int) -> Bool {
-  @overheated.any(wall => slips_behind(wall, outline, offset, slack))
+  @keep_in_front_of.any(wall => slips_behind(wall, outline, offset, slack))
     or @barriers.any(barrier => outline.runs_into(barrier, offset, slack))
 }
 
@@ -127,8 +132,8 @@ pub fn Room.near(self, outline: Outline, max_move: Int) -> Room {
   reach = @reach(max_move)
   Room {
     barriers: @barriers.filter(barrier => outline.is_near(barrier, reach)),
-    overheated: @overheated,
-    overheated_alone: @overheated_alone,
+    keep_in_front_of: @keep_in_front_of,
+    keep_away_from: @keep_away_from,
     taken: @taken.filter(other => not outline.is_clear_of(other, @aisle + reach)),
     aisle: @aisle,
     max_move,

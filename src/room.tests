@@ -22,8 +22,8 @@ fn any_outline(edit rng: random.Rng) -> Outline {
 fn any_room(edit rng: random.Rng, others: [Outline]) -> Room {
   Room {
     barriers: List.filled_by(rng.below(3), _ => any_segment(edit rng)),
-    overheated: List.filled_by(rng.below(2), _ => any_segment(edit rng)),
-    overheated_alone: List.filled_by(rng.below(2), _ => any_segment(edit rng)),
+    keep_in_front_of: List.filled_by(rng.below(2), _ => any_segment(edit rng)),
+    keep_away_from: List.filled_by(rng.below(2), _ => any_segment(edit rng)),
     taken: others.map(other => other),
     aisle: rng.below(2) * 300,
     max_move: 4000,
@@ -57,7 +57,8 @@ fn expect_true_access(room: Room, outline: Outline, direction: Point) {
 test "a line is closed once the stack is well into a fence" {
   var room = Room {
     barriers: [segment(1500, -9000, 1500, 9000)],
-    overheated: [],
+    keep_in_front_of: [],
+    keep_away_from: [],
     taken: [],
     aisle: 0,
     max_move: 4000,
@@ -71,8 +72,8 @@ test "a line is closed once the stack is well into a fence" {
 test "a stack may come 1 cm nearer to a wall that it overheats alone, or go on past its end" {
   var room = Room {
     barriers: [],
-    overheated: [],
-    overheated_alone: [segment(0, 0, 5000, 0)],
+    keep_in_front_of: [],
+    keep_away_from: [segment(0, 0, 5000, 0)],
     taken: [],
     aisle: 0,
     max_move: 20_000,
@@ -87,7 +88,8 @@ test "a stack may come 1 cm nearer to a wall that it overheats alone, or go on p
 test "a stack may go farther behind a wall's line only if no corner starts in front of it" {
   room = Room {
     barriers: [],
-    overheated: [segment(0, 0, 5000, 0)],
+    keep_in_front_of: [segment(0, 0, 5000, 0)],
+    keep_away_from: [],
     taken: [],
     aisle: 0,
     max_move: 4000,
