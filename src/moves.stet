@@ -4,8 +4,9 @@ import ./exposure
 import ./grid { Grid }
 import ./ignition { Fuel, Neighbors }
 import ./plan { Outline, Point, Segment, point }
-import ./probe { Outcome, Probe, batch, step }
+import ./probe { Outcome, Probe, batch }
 import ./room { Access, Room, can_be_entered, comes_no_nearer, goes_no_farther_behind }
+import ./steps { step }
 
 const compass_points = 16
 

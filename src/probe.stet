@@ -13,42 +13,15 @@ import ./plan { Point, point }
 import ./room { Access }
 import ./search { lanes_over, rounded_down }
 import ./site { Rectangle, all_moved }
+import ./steps { as_int, step, to_centimeter }
 import ./view { View, contact_gap, in_frame, whole_view }
-
-// Moving a fire can heat a point more before it heats it less, so searches try every step in turn.
-pub const step = 100
 
 // How far along a line one call of `first_pass` can go.
 pub const batch = lanes * step
 
 const witness_count = 4
 
-inline fn to_centimeter(length: Int, scale: F64) -> F64 {
-  claim if scale >= 0.0 and length >= 0 { not (result < 0.0) }
-  claim if scale >= 0.0 and length <= 0 { not (result > 0.0) }
-
-  10.0 * (F64(length) * scale / 10.0).round()
-}
-
-fn whole(length: F64) -> Int { length.to_int() else panic("a direction has a length") }
-
-// This is true of the normal of any wall that a site file can hold.
-pub spec fn is_within_10_km(direction: Point) -> Bool {
-  1 <= max(direction.x.abs(), direction.y.abs()) <= 10_000_000
-}
-
-// The move that goes this far in a direction, in whole centimeters, which a surveyor can measure.
-pub fn offset_at(direction: Point, distance: Int) -> Point {
-  claim if distance >= 0 and is_within_10_km(direction) {
-    result.x * direction.x >= 0 and result.y * direction.y >= 0
-  }
-
-  scale = F64(distance) / direction.length()
-  prove if distance >= 0 and is_within_10_km(direction) { scale >= 0.0 }
-  point(whole(to_centimeter(direction.x, scale)), whole(to_centimeter(direction.y, scale)))
-}
-
-// The same for 16 steps in a row, with their legs rounded up.
+// What `steps.offset_at` gives for 16 steps in a row, with their legs rounded up.
 data Offsets { x: [F64; lanes], y: [F64; lanes] }
 
 // Many steps in a row can round to the same move, which only has to be tried once.
@@ -128,7 +101,7 @@ pub fn Probe.first_pass(
     lane = open.trailing_zeros()
     open &= open - 1
     if offsets.is_repeat(lane) { continue }
-    offset = point(whole(offsets.x[lane]), whole(offsets.y[lane]))
+    offset = point(as_int(offsets.x[lane]), as_int(offsets.y[lane]))
     match access(offset) {
       :closed => return :closed
       :refused => {}

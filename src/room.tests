@@ -1,7 +1,7 @@
 import random
 import ./plan { point }
-import ./probe { step }
 import ./samples { in_round_figures, offset_toward, roundings, segment, stack }
+import ./steps { step }
 
 fn any_place(edit rng: random.Rng) -> Int {
   rng.below(13) * 500 - 3000 + rng.below(2) * rng.below(30)

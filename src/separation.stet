@@ -7,8 +7,8 @@ import ./exposure { is_slight, is_under_a_tenth, passes_one, wall_passes }
 import ./grid { Grid }
 import ./ignition { Owned, whole_fire }
 import ./plan { Point, Segment, point }
-import ./probe { is_within_10_km, offset_at, step }
 import ./site { Fire, Rectangle }
+import ./steps { is_within_10_km, offset_at, step }
 import ./view { depth }
 
 // What's taken away from one wall for its separation, and which way. The rest of the fire keeps
