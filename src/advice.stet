@@ -83,7 +83,8 @@ fn Planner.keeps_away(self, moved: Fuel, promised: [Fuel]) -> Bool {
   }
 
   promised.all(other => {
-    moved.stack.outline.is_clear_of(other.stack.outline, @site.aisle) and moved.spares(other)
+    moved.stack.outline.is_clear_of(other.stack.outline, @site.aisle)
+      and moved.is_safe_beside(other)
   })
 }
 

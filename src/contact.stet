@@ -1,7 +1,7 @@
 // Positions are measured to the centimeter, so things that touch are often entered as overlapping.
 // This moves a fire out of what it's only just in, as the site is read.
 import vectors { Vec2, vec2 }
-import ./plan { Outline, Point, Segment, point }
+import ./plan { Outline, Point, Segment, nearest_millimeter, point }
 import ./site { Stack, Wall }
 import ./view { in_frame }
 
@@ -160,7 +160,7 @@ fn slides_through(exits: [Exit]) -> List<Vec2<F64>> {
 
 // In a sharp corner, the first whole millimeters that fit can be some way from the tip.
 fn nearest_point(to: Vec2<F64>, fits: fn(Point) -> Bool) -> Point? {
-  center = point(whole(to.x), whole(to.y))
+  center = point(nearest_millimeter(to.x), nearest_millimeter(to.y))
   for reach in [2, tolerance] {
     var around = List<Point>()
     for x in -reach..=reach {
@@ -174,5 +174,4 @@ fn nearest_point(to: Vec2<F64>, fits: fn(Point) -> Bool) -> Point? {
   none
 }
 
-fn whole(length: F64) -> Int { length.round().to_int() else panic("a slide is short") }
 fn to_vector(offset: Point) -> Vec2<F64> { vec2(F64(offset.x), F64(offset.y)) }

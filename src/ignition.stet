@@ -168,7 +168,7 @@ pub spec fn Fuel.is_unlit_with(self, other: Fuel) -> Bool {
 }
 
 // Whether neither of the two would light the other.
-pub fn Fuel.spares(self, other: Fuel) -> Bool {
+pub fn Fuel.is_safe_beside(self, other: Fuel) -> Bool {
   claim if result { @is_unlit_with(other) }
 
   not @catches(other.flames) and not other.catches(@flames)

@@ -34,6 +34,10 @@ spec fn just_covers(rounded: Int, leg: Int, unit: Int) -> Bool {
   if leg < 0 { leg - unit < rounded <= leg } else { leg <= rounded < leg + unit }
 }
 
+pub fn nearest_millimeter(length: F64) -> Int {
+  length.round().to_int() else panic("a length is finite")
+}
+
 // Gives what F64(n) does, but in one instruction if n fits in an Int.
 pub inline fn to_float(n: i128) -> F64 {
   if Int.of(n) is some(small) { F64(small) } else { F64(n) }

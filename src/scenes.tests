@@ -1,7 +1,7 @@
 // Makes up a wall and a fire, to compare the shortcuts with full maps.
 import random
 import ./grid { Grid }
-import ./plan { Outline, Point, Segment, point }
+import ./plan { Outline, Point, Segment, nearest_millimeter, point }
 import ./samples { span }
 import ./site { Material, Part, Rectangle, Span, Stack, Wall }
 
@@ -89,7 +89,12 @@ fn any_span(edit rng: random.Rng, within: Span) -> Span {
 pub fn any_wall(edit rng: random.Rng, length: Int, height: Int) -> Wall {
   left = one_of(edit rng, [point(0, 0), point(451_000_123, 9_287_000_456)])
   angle = one_of(edit rng, [0.0, 0.05, 6.3 * rng.float()])
-  right = left.plus(point(whole(F64(length) * angle.cos()), whole(F64(length) * angle.sin())))
+  right = left.plus(
+    point(
+      nearest_millimeter(F64(length) * angle.cos()),
+      nearest_millimeter(F64(length) * angle.sin()),
+    )
+  )
   bare = Wall {
     name: "wall",
     line: Segment { left, right },
@@ -108,15 +113,13 @@ pub fn any_wall(edit rng: random.Rng, length: Int, height: Int) -> Wall {
   Wall { ..bare, parts }
 }
 
-fn whole(length: F64) -> Int { length.round().to_int() else panic("it's finite") }
-
 // The place that's this far along the wall and in front of it.
 pub fn place(wall: Wall, along: Int, out: Int) -> Point {
   (direction, normal, length) = (wall.line.direction(), wall.line.normal(), wall.line.length())
   wall.line.left.plus(
     point(
-      whole(F64(point(along, out).dot(point(direction.x, normal.x))) / length),
-      whole(F64(point(along, out).dot(point(direction.y, normal.y))) / length),
+      nearest_millimeter(F64(point(along, out).dot(point(direction.x, normal.x))) / length),
+      nearest_millimeter(F64(point(along, out).dot(point(direction.y, normal.y))) / length),
     )
   )
 }

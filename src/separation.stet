@@ -6,7 +6,7 @@ import ./contact
 import ./exposure { is_slight, is_under_a_tenth, passes_one, wall_passes }
 import ./grid { Grid }
 import ./ignition { Owned, whole_fire }
-import ./plan { Point, Segment, point }
+import ./plan { Point, Segment, nearest_millimeter, point }
 import ./site { Fire, Rectangle }
 import ./steps { is_within_10_km, offset_at, step }
 import ./view { depth }
@@ -222,12 +222,10 @@ fn widest_failure(grid: Grid, shift: Shift, max_move: Int, now: Int) -> Int {
 }
 
 fn distance_at(wall: Segment, lines: [Segment], offset: Point) -> Int {
-  whole(gap(wall, lines, offset))
+  nearest_millimeter(gap(wall, lines, offset))
 }
 
 fn gap(wall: Segment, lines: [Segment], offset: Point) -> F64 {
   lines.map(line => wall.gap_to(line.moved(offset)).distance).min()
     else panic("a fire has a rectangle")
 }
-
-fn whole(distance: F64) -> Int { distance.round().to_int() else panic("a distance is finite") }

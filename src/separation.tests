@@ -89,7 +89,7 @@ test "a fire at a wall's end is taken away from it, and not slid along it" (
 }
 
 fn distance_to(line: Segment, rectangles: [Rectangle], offset: Point) -> Int {
-  whole(gap(line, rectangles.map(each => each.line), offset))
+  nearest_millimeter(gap(line, rectangles.map(each => each.line), offset))
 }
 
 // By full maps, at every step.
