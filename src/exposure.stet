@@ -4,7 +4,9 @@ import ./bounds { Glimpse }
 import ./glare { Glare }
 import ./grid { Grid, Patch, Surface }
 import ./heat { sampled_heat }
-import ./search { Precision, Profile, Spot, is_close, is_spot_of, just_under, rounded_down, slight }
+import ./search {
+  Precision, Profile, Spot, is_close, is_spot_of, just_under, report_resolution, rounded_down,
+}
 import ./site { Material, Rectangle }
 import ./view { is_all_behind }
 
@@ -72,7 +74,7 @@ pub fn peak(grid: Grid, rectangles: [Rectangle]) -> F32 {
   if glare.sources.is_empty() { return 0.0 }
 
   // Most fires are too far from most walls to need a single point worked out.
-  if glare.ceiling() < slight {
+  if glare.ceiling() < report_resolution {
     middle = F64(grid.columns[grid.columns.size / 2])
     if glare.is_lit(middle, middle) { return F32.smallest_normal() }
   }
@@ -102,6 +104,9 @@ proof fn close_is_within_a_tenth(level: F32, found: F32) {
 
 // Is false only if no point is over the limit, on a wall for which `peak` gave this.
 pub fn may_exceed(found: F32, limit: F64) -> Bool { found > 0.0 and F64(found) + 0.1001 > limit }
+
+// What casts less than this on every point of a wall needn't be shifted for its separation.
+const slight: F32 = 0.1
 
 // Every sampled point gets less than 0.1 kW/m².
 pub spec fn is_under_a_tenth(grid: Grid, rectangles: [Rectangle]) -> Bool {

@@ -4,7 +4,7 @@ import ./exposure { is_wall_safe, passes_all }
 import ./glare { Glare }
 import ./grid { Grid }
 import ./plan { Outline, Point }
-import ./search { slight }
+import ./search { report_resolution }
 import ./site { Fire, Rectangle, Stack }
 
 // Some stacks and buildings that burn at once. `outlines` are those of the stacks.
@@ -184,10 +184,10 @@ pub fn Fuel.threat_from(self, flames: Flames) -> Threat {
 
   ceilings = @faces.map(face => {
     ceiling = Glare(face, flames.rectangles).ceiling()
-    if ceiling < slight {
+    if ceiling < report_resolution {
       ceiling
     } else {
-      min(ceiling, exposure.peak(face, flames.rectangles) + slight)
+      min(ceiling, exposure.peak(face, flames.rectangles) + report_resolution)
     }
   })
 

@@ -4,7 +4,7 @@ import unicode
 import ./advice { Advice }
 import ./exposure { Weakness }
 import ./plan { Point }
-import ./search { slight }
+import ./search { report_resolution }
 import ./separation { Separation }
 import ./survey { Finding, Harm, Survey }
 
@@ -96,7 +96,7 @@ fn separation_text(separation: Separation) -> Text {
 pub fn heat_text(peak: F32) -> Text {
   if peak == 0.0 {
     "no heat at all"
-  } else if peak < slight {
+  } else if peak < report_resolution {
     "under 0.1 kW/m²"
   } else {
     "up to {peak.to_fixed(1)} kW/m²"

@@ -10,8 +10,8 @@ import ./heat { lanes }
 // A sampled point, measured from the wall's left end and from its base.
 pub data Spot { along: Int, up: Int, heat: F32 }
 
-// A report calls any heat below this slight, unless it's zero.
-pub const slight: F32 = 0.1
+// A report gives a heat to the nearest multiple of this, and gives no figure for one that's less.
+pub const report_resolution: F32 = 0.1
 
 // How close to the hottest point is close enough.
 pub type Precision =
@@ -311,7 +311,7 @@ fn bar_after(heat: F32, precision: Precision) -> F32 {
   match precision {
     :exact => just_under(heat)
     :rough => heat * 1.02
-    :reported if heat < slight => just_under(slight)
+    :reported if heat < report_resolution => just_under(report_resolution)
     :reported => {
       next_half_tenth = ((F64(heat) * 10.0 - 0.5).ceil() + 0.5) / 10.0
       most(rounded_down(next_half_tenth - 1e-9), heat)
