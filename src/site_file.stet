@@ -181,16 +181,22 @@ fn check_whole(whole: Site) {
   // The points of a wall that are inside a stack see only the backs of its sides, and would pass.
   lines = whole.barrier_lines()
   for stack in whole.stacks {
-    hit = lines.find_where(line => stack.outline.runs_into(line, point(0, 0))) else continue
-    blamed = lines.find_where(line => contact.is_too_deep(stack.outline, line)) else hit
-    name = copy whole.barriers()[blamed].name
-    fail mistake("stack \"{stack.name}\"", "it overlaps \"{name}\", which it may only touch")
+    if lines.any(line => stack.outline.runs_into(line, point(0, 0))) {
+      fail overlap_mistake(stack, whole.barriers())
+    }
   }
 
   sampled = whole.walls + whole.stacks.flat_map(stack => stack.faces())
   if sampled.sum(wall => grid.point_count(wall, whole.spacing)) > max_points {
     fail mistake("spacing", "it gives over {max_points.with_commas()} points, so make it wider")
   }
+}
+
+// It blames what the stack is too far into. If nothing is, the stack is wedged.
+fn overlap_mistake(stack: Stack, barriers: [Barrier]) -> Mistake {
+  hit = barriers.filter(barrier => stack.outline.runs_into(barrier.line, point(0, 0)))
+  blamed = hit.first_where(barrier => contact.is_too_deep(stack.outline, barrier.line)) else hit[0]
+  mistake("stack \"{stack.name}\"", "it overlaps \"{blamed.name}\", which it may only touch")
 }
 
 fn check_names(place: Str, names: [Text]) {
