@@ -5,7 +5,7 @@ import parallel
 import ./exposure { passes_all, wall_passes }
 import ./grid { Grid }
 import ./ignition { Fuel }
-import ./moves { Hint }
+import ./move_search { Hint }
 import ./plan { Outline, Point, Segment }
 import ./room { Room, can_be_entered, comes_no_nearer, goes_no_farther_behind }
 import ./site { Rectangle, Site, centimeter }
@@ -124,8 +124,13 @@ fn Planner.place(self, fire: Size, hint: Hint?, round_to: Int, promised: [Fuel])
     round_to,
   }
 
-  offset = moves.suggest(@yard.fuels[fire], @grids, room, @yard.neighbors(fire, promised), start)
-    else return :no_position(@site.max_move)
+  offset = move_search.suggest(
+    @yard.fuels[fire],
+    @grids,
+    room,
+    @yard.neighbors(fire, promised),
+    start,
+  ) else return :no_position(@site.max_move)
   :move(offset, stack.outline.moved(offset))
 }
 

@@ -1,5 +1,5 @@
-// The moves on sites where fires spread: against a slow model, and rules 2, 5, 9 and 10 of
-// NOTES.md.
+// The moves of all of a site's stacks together, where fires spread: against a slow model, and rules
+// 2, 5, 9 and 10 of NOTES.md.
 import math { tau }
 import random
 import ./full_maps

@@ -1,3 +1,4 @@
+// The search for one stack's move, in a room that the test gives it. advice.tests has whole sites.
 import random
 import ./full_maps
 import ./ignition { Flames }
