@@ -4,10 +4,11 @@ import math { tau }
 import random
 import ./full_maps
 import ./grid { Grid }
-import ./plan { Outline, Point, Segment, point }
+import ./plain
+import ./plan { Point, Segment, point }
 import ./room { Room }
 import ./samples { in_round_figures, offset_toward, roundings, segment, span, window }
-import ./scenes { any_wall, one_of, place }
+import ./scenes { any_wall, box, one_of, outline_beside, place, stack_beside }
 import ./site { Building, Fire, Material, Site, Stack }
 import ./slow_spread { any_yard, catches }
 import ./survey { Finding, Survey }
@@ -243,17 +244,11 @@ fn under_a_window(seed: u64) -> Site {
   }
 }
 
-fn distance_from(line: Segment, at: Point) -> F64 {
-  (run, to_point) = (line.direction(), at.minus(line.left))
-  share = (F64(to_point.dot(run)) / F64(run.dot(run))).clamp(0.0, 1.0)
-  (F64(to_point.x) - share * F64(run.x)).hypot(F64(to_point.y) - share * F64(run.y))
-}
-
 fn distance_between(line: Segment, stack: Stack) -> F64 {
   var least = F64.infinity()
   for side in stack.outline.sides() {
-    to_an_end = min(distance_from(side, line.left), distance_from(side, line.right))
-    least = min(least, min(to_an_end, distance_from(line, side.left)))
+    to_an_end = min(plain.distance(side, line.left), plain.distance(side, line.right))
+    least = min(least, min(to_an_end, plain.distance(line, side.left)))
   }
 
   least
@@ -284,8 +279,7 @@ fn around_a_warehouse(seed: u64) -> Site {
   var rng = random.new(seed)
   (length, depth) = (20_000 + rng.below(20_000), 20_000 + rng.below(20_000))
   front = any_wall(edit rng, length, 2000)
-  corners = [(0, 0), (length, 0), (length, -depth), (0, -depth)].map(at => place(front, at.0, at.1))
-  footprint = Outline.of(corners) else panic("it's convex")
+  footprint = outline_beside(front, box(0, 0, length, -depth))
   walls = footprint.sides().map(line => samples.wall(line, 2000, samples.glass))
   var stacks = List<Stack>(), warehouse = Building { name: "warehouse", rectangles: [] }
   for i, wall in walls {
@@ -293,10 +287,7 @@ fn around_a_warehouse(seed: u64) -> Site {
     (along, out) = (7000 + rng.below(4000), 100 + rng.below(1500))
     door = Segment { left: place(wall, along, 0), right: place(wall, along + 2000, 0) }
     warehouse.rectangles.push(samples.glow(door, span(0, 2000)))
-    square = [(0, 0), (2000, 0), (2000, 2000), (0, 2000)]
-    outline =
-      Outline.of(square.map(at => place(wall, along + at.0, out + at.1))) else panic("it's convex")
-    bare = Stack { name: "stack {i}", outline, heights: span(0, 2000), power: 100.0 }
+    bare = Stack { ..stack_beside(wall, box(along, out, 2000, 2000), 2000), name: "stack {i}" }
     stacks.push(samples.with_goods(bare, 12.6, 1000))
   }
 

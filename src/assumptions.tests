@@ -1,4 +1,5 @@
 import random
+import ./full_maps { peak }
 import ./heat { heat_map }
 import ./plan { Segment, point }
 import ./samples { glow, segment, span, wall }
@@ -28,11 +29,7 @@ test "a lane's ceiling holds on a wall that's too long for one strip" {
 }
 
 // The rest take their heat from a full map, which is much quicker and is proved to be the same.
-fn peak(grid: Grid, rectangles: [Rectangle]) -> F32 {
-  heat_map(grid, rectangles).values.max() else panic("a wall has points")
-}
-
-// Between any two rows, and not only those that a search would choose.
+// This tries between any two rows, and not only those that a search would choose.
 fn expect_ceilings(scene: Scene, edit rng: random.Rng) {
   (grid, map) = (scene.grid, heat_map(scene.grid, scene.rectangles))
   glare = Glare(grid, scene.rectangles)

@@ -4,7 +4,7 @@ import random
 import ./plain
 import ./report { meters }
 import ./samples { segment }
-import ./scenes { one_of, place }
+import ./scenes { one_of, place, stack_beside }
 import ./site { Site }
 import ./site_file
 import ./survey { Survey }
@@ -290,8 +290,7 @@ test "at any angle, a stack goes straight out and ends within 3 mm of the wall" 
   var rng = random.new(seed)
   wall = scenes.any_wall(edit rng, 20_000, 1)
   corners = [(5000, -depth), (8000, rng.below(3) * 10 - depth), (7000, 3000)]
-  outline = Outline.of(corners.map(at => place(wall, at.0, at.1))) else panic("it's a triangle")
-  entered = Stack { ..square(0, 0), outline }
+  entered = stack_beside(wall, corners, 1)
   offset = slid(entered, [wall.line]) else panic("it's within 5 cm")
   expect distance_between(wall.line, entered.moved(offset)) <= 3.0
   expect in_frame(wall.line, offset).x.abs() <= 1.5

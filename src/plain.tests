@@ -3,6 +3,7 @@
 import math { tau }
 import vectors { Vec3, vec3 }
 import ./site { Rectangle, Wall }
+import ./plan
 
 type Vector = Vec3<F64>
 
@@ -75,4 +76,11 @@ fn part_in_front(polygon: [Vector], normal: Vector) -> List<Vector> {
   }
 
   kept
+}
+
+// The distance from a point to the nearest place on the line.
+pub fn distance(line: plan.Segment, at: plan.Point) -> F64 {
+  (run, to_point) = (line.direction(), at.minus(line.left))
+  share = (F64(to_point.dot(run)) / F64(run.dot(run))).clamp(0.0, 1.0)
+  (F64(to_point.x) - share * F64(run.x)).hypot(F64(to_point.y) - share * F64(run.y))
 }

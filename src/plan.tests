@@ -1,4 +1,5 @@
 import random
+import ./plain
 
 fn square(x: Int, y: Int, size: Int) -> Outline {
   corners = [point(x, y), point(x + size, y), point(x + size, y + size), point(x, y + size)]
@@ -134,13 +135,6 @@ test "any outline runs into a barrier just if that enters the ground that it swe
   expect moving.runs_into(barrier, offset) == enters_hull(barrier, swept)
 }
 
-// The distance from a point to the nearest place on a side.
-fn distance_to(side: Segment, at: Point) -> F64 {
-  (run, to_point) = (side.direction(), at.minus(side.left))
-  share = (F64(to_point.dot(run)) / F64(run.dot(run))).clamp(0.0, 1.0)
-  (F64(to_point.x) - share * F64(run.x)).hypot(F64(to_point.y) - share * F64(run.y))
-}
-
 test "any outlines that are clear of each other have the whole gap between them" (seed: u64) {
   var rng = random.new(seed)
   (one, other, gap) = (any_outline(edit rng), any_outline(edit rng), rng.below(8))
@@ -148,7 +142,7 @@ test "any outlines that are clear of each other have the whole gap between them"
   for (a, b) in [(one, other), (other, one)] {
     for side in a.sides() {
       expect not enters_hull(side, b.corners)
-      for corner in b.corners { expect distance_to(side, corner) >= F64(gap) - 1e-9 }
+      for corner in b.corners { expect plain.distance(side, corner) >= F64(gap) - 1e-9 }
     }
   }
 

@@ -124,6 +124,26 @@ pub fn place(wall: Wall, along: Int, out: Int) -> Point {
   )
 }
 
+// The footprint with these corners, which are each a distance along the wall and one in front of
+// it.
+pub fn outline_beside(wall: Wall, corners: [(Int, Int)]) -> Outline {
+  Outline.of(corners.map(at => place(wall, at.0, at.1))) else panic("it's convex")
+}
+
+// The corners of a box that starts this far along a wall and in front of it.
+pub fn box(along: Int, out: Int, width: Int, depth: Int) -> List<(Int, Int)> {
+  [(along, out), (along + width, out), (along + width, out + depth), (along, out + depth)]
+}
+
+pub fn stack_beside(wall: Wall, corners: [(Int, Int)], flame_height: Int) -> Stack {
+  Stack {
+    name: "stack",
+    outline: outline_beside(wall, corners),
+    heights: span(0, flame_height),
+    power: 100.0,
+  }
+}
+
 // Often it's touching the wall, or nearly.
 fn any_distance(edit rng: random.Rng, size: Int) -> Int {
   rng.below(one_of(edit rng, [1, 3, size / 8 + 1, size, size, 3 * size, 40 * size]))
@@ -135,12 +155,8 @@ pub fn any_stack(edit rng: random.Rng, wall: Wall) -> Stack {
   (x, y) = (rng.below(length + 2 * width) - width - width / 2, any_distance(edit rng, width))
   slant = rng.below(2) * rng.below(depth)
   corners = [(x, y), (x + width, y + slant), (x + width, y + slant + depth), (x, y + depth)]
-  Stack {
-    name: "stack",
-    outline: Outline.of(corners.map(at => place(wall, at.0, at.1))) else panic("it's convex"),
-    heights: span(0, 1 + rng.below(3 * height)),
-    power: any_power(edit rng),
-  }
+  bare = stack_beside(wall, corners, 1 + rng.below(3 * height))
+  Stack { ..bare, power: any_power(edit rng) }
 }
 
 // It has a height of its own, and may reach behind the wall.

@@ -1,9 +1,8 @@
 import random
 import ./full_maps
 import ./ignition { Flames }
-import ./plan { Outline }
 import ./samples { glass, glow, offset_toward, segment, span, stack, wall, window, with_goods }
-import ./scenes { any_scene, any_wall, one_of, place }
+import ./scenes { any_scene, any_wall, box, one_of, place, stack_beside }
 import ./site { Building, Fire, Material, Part, Site, Stack, Wall, all_moved }
 import ./survey { Survey }
 import ./view
@@ -157,17 +156,8 @@ fn surrounded_wall(seed: u64) -> Site {
 // Some are so faint that they cast about 0.1 kW/m², and some catch from that little.
 fn any_stack_around(edit rng: random.Rng, heated: Wall, name: Str) -> Stack {
   (along, out) = (250 * rng.below(25) - 2000, 250 * rng.below(17) - 2000)
-  corners = [(0, 0), (1000, 0), (1000, 1000), (0, 1000)].map(at => {
-    place(heated, along + at.0, out + at.1)
-  })
-
-  bare = Stack {
-    name,
-    outline: Outline.of(corners) else panic("it's convex"),
-    heights: span(0, 1000 + rng.below(1500)),
-    power: one_of(edit rng, [0.2, 0.5, 1.0, 40.0, 100.0]),
-  }
-
+  square = stack_beside(heated, box(along, out, 1000, 1000), 1000 + rng.below(1500))
+  bare = Stack { ..square, name, power: one_of(edit rng, [0.2, 0.5, 1.0, 40.0, 100.0]) }
   with_goods(bare, one_of(edit rng, [0.01, 3.0, 12.6]), 1000)
 }
 

@@ -1,8 +1,8 @@
 import random
 import vectors { Vec2, vec2 }
 import ./samples { glass, glow, span }
-import ./scenes { any_wall, one_of, place }
-import ./site { Building, Material, Stack, Wall }
+import ./scenes { any_wall, box, one_of, place, stack_beside }
+import ./site { Building, Material, Wall }
 import ./svg_shapes { color_at }
 
 // A glass floor and one that passes, in either order, with a stack and a building against them or
@@ -18,13 +18,11 @@ fn crowded_wall(seed: u64) -> Site {
   }
 
   (gap, depth) = (3 + rng.below(2) * rng.below(300), one_of(edit rng, [30, 500, 4000]))
-  corners = [(1000, gap), (5000, gap), (5000, gap + depth), (1000, gap + depth)]
-  outline = Outline.of(corners.map(at => place(weak, at.0, at.1))) else panic("it's convex")
   (from, to) = one_of(edit rng, [(0, length), (length - 3000, length)])
   lean_to = glow(Segment { left: place(weak, to, 1), right: place(weak, from, 1) }, span(0, 2000))
   Site {
     walls: if rng.below(2) == 0 { [weak, strong] } else { [strong, weak] },
-    stacks: [Stack { name: "stack", outline, heights: span(0, 2000), power: 100.0 }],
+    stacks: [stack_beside(weak, box(1000, gap, 4000, depth), 2000)],
     buildings: [Building { name: "lean-to", rectangles: [lean_to] }],
     spacing: 2000,
     max_move: 6000,
