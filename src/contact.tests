@@ -1,6 +1,7 @@
 // Lays things out against each other at any angle, and enters them as a surveyor would.
 import math { tau }
 import random
+import ./ground { Ground, Place }
 import ./plain
 import ./report { meters }
 import ./samples { segment }
@@ -9,33 +10,11 @@ import ./site { Site }
 import ./site_file
 import ./survey { Survey }
 
-// A place in meters: how far along a line it is, and how far in front of it.
-type Place = (F64, F64)
-
-// Where that line really is.
-data Ground { start: Vec2<F64>, angle: F64 }
-
 fn any_ground(edit rng: random.Rng) -> Ground {
   Ground {
     start: vec2(one_of(edit rng, [1.0, 451_000.0, -9_000_000.0]) * rng.float(), rng.float()),
     angle: tau * one_of(edit rng, [rng.float(), rng.float(), 0.001 * rng.float(), 0.25]),
   }
-}
-
-// Its position, to the centimeter.
-fn Ground.position(self, at: Place) -> Text {
-  (along, out) = at
-  east = @start.x + along * @angle.cos() + out * @angle.sin()
-  north = @start.y + along * @angle.sin() - out * @angle.cos()
-  "[{east.to_fixed(2)}, {north.to_fixed(2)}]"
-}
-
-fn Ground.ends(self, left: Place, right: Place) -> Text {
-  angle = @angle + (left.1 - right.1).atan2(right.0 - left.0)
-  eighth = (8.0 * angle / tau).round().to_int() else panic("it's finite")
-  compass = ["south", "southeast", "east", "northeast", "north", "northwest", "west", "southwest"]
-  facing = compass[eighth.floor_mod(8)]
-  "\"left\": {@position(left)}, \"right\": {@position(right)}, \"facing\": \"{facing}\""
 }
 
 fn Ground.wall(self, left: Place, right: Place, parts: Str = "") -> Text {

@@ -1,5 +1,7 @@
 import random
+import vectors { vec2 }
 import ./full_maps
+import ./ground { Ground }
 import ./plain
 import ./plan { Outline, Segment, point }
 import ./report { heat_text }
@@ -209,18 +211,6 @@ test "a building that's built against a slanted wall casts its full power on it"
   expect heat_text(found.peak(0)) == "up to 100.0 kW/m²" and not found.is_safe()
 }
 
-// A site file's fields for a line between two distances along a bearing, before any rounding.
-fn ends_text(start: (F64, F64), degrees: Int, left: Int, right: Int) -> Text {
-  angle = F64(degrees).to_radians()
-  ends = [left, right].map(along => {
-    "[{start.0 + F64(along) * angle.cos()}, {start.1 + F64(along) * angle.sin()}]"
-  })
-
-  compass = ["south", "southeast", "east", "northeast", "north", "northwest", "west", "southwest"]
-  facing = compass[(degrees + 22 + if left < right { 0 } else { 180 }) / 45 % 8]
-  "\"left\": {ends[0]}, \"right\": {ends[1]}, \"facing\": \"{facing}\""
-}
-
 type Degrees = Int where 0 <= it < 360
 type Overhang = Int where 0 <= it <= 60
 
@@ -231,16 +221,17 @@ test "at any angle, a rectangle that's against a wall heats all that it covers" 
   overhangs: (Overhang, Overhang),
 ) {
   var rng = random.new(seed)
-  start = (451_000.0 * rng.float(), rng.float())
+  start = vec2(451_000.0 * rng.float(), rng.float())
+  ground = Ground { start, angle: F64(degrees).to_radians(), is_exact: true }
   (before, after) = (rng.below(2) * overhangs.0, rng.below(2) * overhangs.1)
   source = lean_to
     .replace(
       `"left": [0, 0], "right": [21, 7], "facing": "south"`,
-      ends_text(start, degrees, -before, 3 + after),
+      ground.ends((F64(-before), 0.0), (F64(3 + after), 0.0)),
     )
     .replace(
       `"left": [11, 3.6666667], "right": [5, 1.6666667], "facing": "north"`,
-      ends_text(start, degrees, 3 + overhangs.1 - after, before - overhangs.0),
+      ground.ends((F64(3 + overhangs.1 - after), 0.0), (F64(before - overhangs.0), 0.0)),
     )
 
   site = site_file.parse(source)
