@@ -134,7 +134,7 @@ fn any_rounded_yard(seed: u64) -> Site {
   Site { ..any_yard(seed), round_to: roundings[Int(seed % u64(roundings.size))] }
 }
 
-test "so are the moves in round figures" (seed: u64) {
+test "the moves in round figures are those that trying every one would give" (seed: u64) {
   set_time_limit(120s)
   site = any_rounded_yard(seed)
   expect verdicts_of(site) == slow_rounded_verdicts(site)
@@ -163,7 +163,7 @@ test "whichever moves are made, a moved stack burns alone and passes every wall"
   expect_any_choice_is_safe(Site { ..any_yard(seed), max_move: 8000 })
 }
 
-test "and so it does if the moves are rounded" (seed: u64) {
+test "whichever rounded moves are made, a moved stack burns alone and passes" (seed: u64) {
   set_time_limit(120s)
   expect_any_choice_is_safe(Site { ..any_rounded_yard(seed), max_move: 8000 })
 }
@@ -191,7 +191,7 @@ test "after every move, only a building that burns alone overheats a wall" (seed
   }
 }
 
-test "those yards have stacks that stay, that can't move, and that move for another's fire" {
+test "the generated yards have stacks that stay, that can't move, and that move for another's fire" {
   findings =
     List.filled_by(30, seed => any_yard(u64(seed))).flat_map(site => Survey.of(site).findings)
   expect findings.count(each => each.fire is :stack(_) and each.advice is none) >= 10
@@ -202,7 +202,7 @@ test "those yards have stacks that stay, that can't move, and that move for anot
   expect open.count(all => not all.has(:stuck) and all.any(each => each is :goes(_))) >= 10
 }
 
-test "those yards have moves that are safe once rounded, that are replaced, and that are lost" {
+test "the generated yards have moves that are kept once rounded, that are replaced, and that are lost" {
   var kept = 0, replaced = 0, lost = 0
   for seed in 0..60 {
     site = any_rounded_yard(u64(seed))

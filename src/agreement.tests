@@ -48,7 +48,7 @@ test "SIMD agrees along a 10 km wall, with a rectangle of any size at any distan
   expect_agreement_along(ten_km, seed)
 }
 
-test "it does along a stack's side too, which only its positions limit" (seed: u64) {
+test "SIMD agrees along a stack's side, which only its positions limit" (seed: u64) {
   expect_agreement_along(max_coordinate, seed)
 }
 

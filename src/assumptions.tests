@@ -57,7 +57,10 @@ test "no point is over the wall's ceiling or its lane's" (seed: u64, is_long: Bo
 }
 
 // They cross the wall's line or nearly do, at angles on both sides of what counts as a trace.
-test "nor is it beside windows that are a little askew in the wall" (seed: u64, has_stack: Bool) {
+test "no point is over a ceiling beside windows that are askew in the wall" (
+  seed: u64,
+  has_stack: Bool,
+) {
   var rng = random.new(seed)
   spacing = one_of(edit rng, [1, 10, 50, 1000])
   heated = any_wall(edit rng, spacing * (2 + rng.below(100)), spacing * (1 + rng.below(30)))
@@ -162,7 +165,7 @@ test "no column sees a rectangle that has its back to the wall" (
   claim backs_are_unseen(grid, [glow(line, span(0, 1))])
 }
 
-test "nor if it's anywhere within two millimeters of a slanted wall's line" {
+test "no column sees the back of a rectangle that's within 2 mm of a slanted wall's line" {
   set_max_claim_steps(100_000_000)
   grid = Grid(wall(segment(0, 0, 700, each(1, 2, 3)), 1), 700)
   places = List.filled_by(60, i => point(300 * (i / 6) - 900, i % 6 - 2))
@@ -173,7 +176,7 @@ test "nor if it's anywhere within two millimeters of a slanted wall's line" {
   claim backs_are_unseen(grid, rectangles)
 }
 
-test "nor at any scale" (seed: u64) {
+test "no column sees the back of a rectangle, at any scale" (seed: u64) {
   Scene { grid, rectangles } = any_scene(seed, 8, 1)
   claim backs_are_unseen(grid, rectangles)
 }

@@ -167,7 +167,7 @@ test "a rectangle that runs along a wall is moved out by its depth where they're
   expect moved_out(segment(25_000, 30, 19_970, 30), [front]) == point(0, -30)
 }
 
-test "one that only meets a wall at an angle, or at its end, stays put" {
+test "a rectangle that only meets a wall at an angle, or at its end, stays put" {
   glow = each(
     segment(5000, 30, 5000, -3000),
     segment(8000, 30, 5000, -3000),

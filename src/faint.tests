@@ -27,7 +27,7 @@ test "a pixel is painted if a full map has heat in it" (seed: u64, width: Pixels
   _ = expect_full_maps_pixels(seed, width, height)
 }
 
-test "those scenes are often partly lit" {
+test "the generated scenes' pictures are often partly lit" {
   expect List
       .filled_by(40, seed => expect_full_maps_pixels(u64(seed), 40, 20))
       .count(is_mixed => is_mixed)

@@ -101,7 +101,7 @@ fn expect_noise_covers_total(grid: Grid, one: Rectangle) {
   }
 }
 
-test "it does for rectangles that face almost as the wall does, and so cast little" {
+test "the noise covers the total of rectangles that face almost as the wall does, and cast little" {
   grid = Grid(wall(segment(0, 0, 1500, 0), 1000), 100)
   one = glow(segment(1500, 0, 21_500, -each(100, 1000, 10_000)), span(-9000, 19_000))
   expect_noise_covers_total(grid, one)

@@ -63,7 +63,7 @@ test "a stack isn't tucked behind the end of the wall that it overheats" {
   expect offset.y <= 500
 }
 
-test "nor slid into the building, if it already reaches back past the wall's end" {
+test "a stack that already reaches back past a wall's end isn't slid into the building" {
   corners = [point(40_000, 100), point(44_000, -3800), point(48_000, 100), point(44_000, 4000)]
   outline = Outline.of(corners) else panic("it's convex")
   fence = segment(35_000, 13_100, 55_000, -6900)
@@ -107,7 +107,7 @@ test "the search finds what trying every move in full would" (x: Place, y: Place
   expect suggest_alone(moving, grids, room) == first_safe_move(moving, grids, room)
 }
 
-test "it does so among fences, other stacks and walls at any angle" (seed: u64) {
+test "the search finds the first safe move among fences, stacks and slanted walls" (seed: u64) {
   var rng = random.new(seed)
   walls = List.filled_by(2, _ => any_wall(edit rng, 1000 + rng.below(3000), 1 + rng.below(1000)))
   grids = walls.map(each => Grid(each, 700))
@@ -152,7 +152,7 @@ fn first_safe_move(moving: Stack, grids: [Grid], room: Room) -> Point? {
   first_move(moving, grids, room, _ => true)
 }
 
-test "it does so where the stack mustn't light the others, or be lit by them" (seed: u64) {
+test "the search finds the first move that lights no stack and is lit by no fire" (seed: u64) {
   site = any_yard(seed)
   (moving, others) = (site.stacks[0], site.stacks[1..])
   (fuels, fires) = (others.map(other => Fuel(other, 1000)), site.fires())

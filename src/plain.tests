@@ -1,9 +1,9 @@
 // The plain version of the heat at a point: Lambert's formula for any polygon, in three dimensions
-// and in F64. It shares no code with the SIMD version.
+// and in F64. It shares no code with the SIMD version. There's a plain distance too.
 import math { tau }
 import vectors { Vec3, vec3 }
 import ./site { Rectangle, Wall }
-import ./plan
+import ./plan { Point, Segment }
 
 type Vector = Vec3<F64>
 
@@ -79,7 +79,7 @@ fn part_in_front(polygon: [Vector], normal: Vector) -> List<Vector> {
 }
 
 // The distance from a point to the nearest place on the line.
-pub fn distance(line: plan.Segment, at: plan.Point) -> F64 {
+pub fn distance(line: Segment, at: Point) -> F64 {
   (run, to_point) = (line.direction(), at.minus(line.left))
   share = (F64(to_point.dot(run)) / F64(run.dot(run))).clamp(0.0, 1.0)
   (F64(to_point.x) - share * F64(run.x)).hypot(F64(to_point.y) - share * F64(run.y))

@@ -59,7 +59,7 @@ test "a long building beside the wall's end is moved sideways, and not along its
   expect offset.y == 0 and 0 < offset.x < 2000 and distance == 1000 + offset.x
 }
 
-test "so is one that's touching the wall's end" {
+test "a long building that's touching the wall's end is moved sideways" {
   grid = Grid(wall(segment(0, 0, 20_000, 0), 4000, glass), 500)
   fire = [glow(segment(20_000, 150_000, 20_000, -10_000), span(0, 4000))]
   expect alone(grid, fire, 100_000) == Separation { now: 0, needed: :at(4900, point(4900, 0)) }
@@ -117,7 +117,10 @@ test "the separation is the first step from which full maps pass" (seed: u64) {
 type Tenths = Int where 30 <= it <= 120
 
 // The window's heat rises for about a meter before it falls, and its limit is often under the top.
-test "so it is for a window that's above the flames" (tenths: Tenths, sill: u8) {
+test "the separation for a high window is the first step from which full maps pass" (
+  tenths: Tenths,
+  sill: u8,
+) {
   fire = [glow(segment(2000, -10, 0, -10), span(0, 1000))]
   line = segment(0, 0, 2000, 0)
   high = window(span(500, 1000), span(1400 + 2 * Int(sill), 300))
@@ -283,7 +286,7 @@ test "several things are never shifted toward the back of the wall" (seed: u64) 
   }
 }
 
-test "those sites have spread fires of which none, one, some and all heat the wall" {
+test "the generated sites have spread fires of which none, one, some and all heat the wall" {
   cases = List
     .filled_by(400, seed => cases_of(surrounded_wall(u64(seed))))
     .flat_map(all => all)
@@ -378,7 +381,7 @@ test "a mill is shifted without what the wall can't see, which burns on" (seed: 
   for case in cases_of(site) { expect case.found == case.slow_separation(site.max_move) }
 }
 
-test "those mills are shifted in part, alone and with stacks, and some are turned straight out" {
+test "the generated mills are shifted in part, alone and with stacks, and some go straight out" {
   var in_part = 0, with_stacks = 0, turned = 0, sideways = 0
   for case in List.filled_by(400, seed => cases_of(wall_and_mill(u64(seed)))).flat_map(all => all) {
     (line, shifted) = (case.grid.wall.line, case.shifted())
@@ -406,7 +409,7 @@ test "a rectangle that casts nothing stays put if both ends are within 5 cm of t
   expect alone(front_wall(), [hot_window(), outward], 10_000).now == now
 }
 
-test "one that's in the line is shifted if it casts 0.1 kW/m², and otherwise burns on" {
+test "a rectangle in the wall's line is shifted if it casts 0.1 kW/m², and otherwise burns on" {
   (power, expected) = each(
     (0.09, Separation { now: 6000, needed: :at(6900, point(0, -900)) }),
     (0.11, Separation { now: 0, needed: :at(800, point(0, -800)) }),
@@ -417,7 +420,7 @@ test "one that's in the line is shifted if it casts 0.1 kW/m², and otherwise bu
 }
 
 // By the textbook formula, a 4 m square casts 55.4% of its power from 2 m.
-test "if nothing would be left to shift, none stays" {
+test "no rectangle stays put if nothing would be left to shift" {
   grid = Grid(wall(segment(0, 0, 20_000, 0), 4000, Material { name: "film", limit: 0.05 }), 500)
   faint = Rectangle { ..hot_window().moved(point(0, 6000)), power: 0.09 }
   expect alone(grid, [faint], 10_000) == Separation { now: 0, needed: :at(2000, point(0, -2000)) }
@@ -444,7 +447,7 @@ test "a building goes straight out only over 45 degrees, with a rectangle short 
   expect found.needed is :at(_, offset) and (offset.x == 0) == is_straight
 }
 
-test "the nearest rectangle may itself reach in front of the wall" {
+test "a building goes directly away if only its nearest rectangle reaches in front of the wall" {
   slanted = glow(segment(23_000, 1000, 19_000, -7000), span(0, 4000))
   beyond = glow(segment(29_000, -7000, 25_000, -7000), span(0, 4000))
   found = alone(front_wall(), [beyond, slanted], 10_000)

@@ -117,7 +117,7 @@ test "a bad number or a misspelled field is refused with its line" {
   expect refusal_with(`"Window"`, `"a\u001b[2J"`).contains("must be one line that isn't blank")
 }
 
-test "other mistakes are named" {
+test "an unknown material, a repeated name, a dent, too many points or an empty list is refused" {
   expect refusal_with(`"glass": 10`, `"glas": 10`)
     == `wall "Front", part "Window": "glass" isn't one of the materials`
   expect refusal_with(`"Shed"`, `"Pallets"`) == `stacks and buildings: two are named "Pallets"`
@@ -164,7 +164,7 @@ test "a building's rectangle is only moved if it faces a wall and is up to 5 cm 
   expect parse(window).buildings[0].rectangles[0].line == segment(12_000, 1, 18_000, 1)
 }
 
-test "nor if it only meets the end of a slanted wall, at an angle" {
+test "a building's rectangle isn't moved if it only meets the end of a slanted wall, at an angle" {
   cornered = sample
     .replace(`[0, 0], "right": [20, 0]`, `[-6, 0], "right": [3, 2]`)
     .replace(
@@ -225,7 +225,7 @@ test "round_to is read to the millimeter before it's judged" {
   expect parse(sample).round_to == 10
 }
 
-test "any other round_to is refused by its name" {
+test "a round_to that isn't whole centimeters from 0.01 to 10 m is refused by its name" {
   for value in ["0", "0.0094", "-0.5", "0.125", "0.2506", "10.001", "10.01", "1e300", "-1e308"] {
     expect refusal(with_round_to(value))
       == `line 2: "round_to": must be a whole number of centimeters, from 0.01 to 10 m`
@@ -263,7 +263,7 @@ test "an unknown field in any object is named with its own line, wherever its va
   }
 }
 
-test "a misspelled field is also told what it may have meant" {
+test "a misspelled field is refused with what it may have meant" {
   expect refusal_with(`"sill"`, `"cill"`)
     == `line 7: "walls[0].parts[0].cill": isn't allowed here. Did you mean sill?`
 }

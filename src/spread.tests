@@ -14,7 +14,7 @@ test "each round has just the stacks that full maps say would catch" (seed: u64)
   }
 }
 
-test "those yards have fires that don't spread, and that take several rounds" {
+test "the generated yards have fires that don't spread, and that take several rounds" {
   spreads = List.filled_by(20, seed => Yard.of(any_yard(u64(seed))).spreads()).flat_map(all => all)
   for count in 0..=2 {
     expect spreads.count(spread => spread.rounds.size == count) >= 10

@@ -87,7 +87,7 @@ test "a suggested position is safe, inside the yard and clear of the other stack
   }
 }
 
-test "those sites have stacks that stay, that move and that can't" {
+test "the generated fenced yards have stacks that stay, that move and that can't" {
   advice = List
     .filled_by(20, seed => Survey.of(random_site(u64(seed))))
     .flat_map(found => found.findings.map(finding => finding.advice))
