@@ -1,7 +1,8 @@
 // These tests run the real main on a simulated machine.
 import server/scenarios { CommandResult, read_file, run_command, start_command }
+import ./command/expectations { expect_advice, expect_findings, expect_refusal }
 
-const yard = `
+pub const yard = `
   {
     "spacing": 0.5,
     "materials": {"brick": 30, "glass": 10},
@@ -25,7 +26,7 @@ const yard = `
   }
   `
 
-fn with_tool(scene: fn()) {
+pub fn with_tool(scene: fn()) {
   scenarios.run(main, autostart: false, files: [("yard.json", yard)], scene)
 }
 
@@ -207,12 +208,6 @@ const slanted = `
   }
   `
 
-fn expect_findings(site: Str, findings: Str, exit_code: u8 = 1) {
-  with_tool(() => {
-    expect run_command("- --no-maps", input: site) == CommandResult { exit_code, stdout: findings }
-  })
-}
-
 test "a building that's against a wall to the centimeter casts its full power" with scenarios {
   joinery = `
     "buildings": [{"name": "Joinery", "rectangles": [
@@ -306,13 +301,6 @@ test "a stack in a corner is slid out of both, and its move starts from there" w
   expect_findings(cornered, expected)
 }
 
-fn expect_refusal(site: Str, reason: Str) {
-  with_tool(() => {
-    expect run_command("- --no-maps", input: site)
-      == CommandResult { exit_code: 2, stderr: "firespread: {reason}\n" }
-  })
-}
-
 test "a stack that's over 5 cm into a wall is refused" with scenarios {
   expect_refusal(
     cornered.replace(
@@ -391,89 +379,6 @@ test "a suggested position can be entered, even at the edge of the map" with sce
   })
 }
 
-const skip = `
-  {
-    "materials": {"brick": 50, "timber": 12.6}, "spacing": 1,
-    "walls": [
-      {"name": "Front", "left": [0, 0], "right": [30, 0], "facing": "south", "height": 6,
-       "material": "brick"}
-    ],
-    "stacks": [
-      {"name": "Far", "corners": [[18.5, -23], [21.5, -23], [21.5, -20], [18.5, -20]],
-       "flame_height": 4, "power": 100, "material": "timber", "height": 3},
-      {"name": "Skip", "corners": [[6, -23], [9, -23], [9, -20], [6, -20]], "flame_height": 4,
-       "power": 100},
-      {"name": "Left", "corners": [[10, -23], [13, -23], [13, -20], [10, -20]], "flame_height": 4,
-       "power": 100, "material": "timber", "height": 3},
-      {"name": "Behind", "corners": [[10, -27], [13, -27], [13, -24], [10, -24]],
-       "flame_height": 4, "power": 100, "material": "timber", "height": 3}
-    ]
-  }
-  `
-
-test "each round of a fire gets a line, and spreading alone isn't a failure" with scenarios {
-  expected = """
-    If Far burns:
-      Front passes, with up to 1.0 kW/m².
-
-    If Skip burns:
-      It spreads to Left, Behind.
-      Then it spreads to Far.
-      Front passes, with up to 3.5 kW/m².
-
-    If Left burns:
-      It spreads to Behind.
-      Then it spreads to Far.
-      Front passes, with up to 2.6 kW/m².
-
-    If Behind burns:
-      It spreads to Left.
-      Then it spreads to Far.
-      Front passes, with up to 2.6 kW/m².
-
-    Fires that would overheat a wall: 0 of 4
-
-    """
-  expect_findings(skip, expected, exit_code: 0)
-}
-
-const drums = `
-  {
-    "materials": {"brick": 50, "steel": 120}, "spacing": 1,
-    "walls": [
-      {"name": "Front", "left": [0, 0], "right": [30, 0], "facing": "south", "height": 6,
-       "material": "brick"}
-    ],
-    "stacks": [
-      {"name": "Drums", "corners": [[5, -15], [8, -15], [8, -12], [5, -12]], "flame_height": 4,
-       "power": 100, "material": "steel", "height": 3},
-      {"name": "Cages", "corners": [[7.98, -15], [10.98, -15], [10.98, -12], [7.98, -12]],
-       "flame_height": 4, "power": 100, "material": "steel", "height": 3},
-      {"name": "Bins", "corners": [[11.5, -15], [14.5, -15], [14.5, -12], [11.5, -12]],
-       "flame_height": 4, "power": 100, "material": "steel", "height": 3}
-    ]
-  }
-  `
-
-test "a stack that overlaps a burning one catches, whatever it tolerates" with scenarios {
-  expected = """
-    If Drums burns:
-      It spreads to Cages.
-      Front passes, with up to 5.1 kW/m².
-
-    If Cages burns:
-      It spreads to Drums.
-      Front passes, with up to 5.1 kW/m².
-
-    If Bins burns:
-      Front passes, with up to 2.6 kW/m².
-
-    Fires that would overheat a wall: 0 of 3
-
-    """
-  expect_findings(drums, expected, exit_code: 0)
-}
-
 test "a stack with half of its goods, or goods over its flames, is refused" with scenarios {
   expect_refusal(
     cornered.replace(`"power"`, `"material": "glass", "power"`),
@@ -484,97 +389,6 @@ test "a stack with half of its goods, or goods over its flames, is refused" with
     cornered.replace(`"power"`, `"material": "glass", "height": 3.001, "power"`),
     `stack "Pallets": it's higher than its flames`,
   )
-}
-
-const row_of_three = `
-  {
-    "materials": {"timber": 12.6, "panel": 15}, "spacing": 1, "max_move": 30,
-    "walls": [
-      {"name": "Front", "left": [0, 0], "right": [30, 0], "facing": "south", "height": 6,
-       "material": "panel"}
-    ],
-    "stacks": [
-      {"name": "West", "corners": [[8.5, -11], [12.5, -11], [12.5, -7], [8.5, -7]],
-       "flame_height": 6, "power": 100, "material": "timber", "height": 3},
-      {"name": "Middle", "corners": [[13, -11], [17, -11], [17, -7], [13, -7]], "flame_height": 6,
-       "power": 100, "material": "timber", "height": 3},
-      {"name": "East", "corners": [[17.5, -11], [21.5, -11], [21.5, -7], [17.5, -7]],
-       "flame_height": 6, "power": 100, "material": "timber", "height": 3}
-    ]
-  }
-  `
-
-test "stacks that pass alone are judged together, and each is moved" with scenarios {
-  expected = """
-    If West burns:
-      It spreads to Middle, East.
-      Front is VULNERABLE:
-        (the wall itself)  panel  32.6 kW/m²  limit 15  at 15 m along, 3 m up
-        The separation is 7 m. It needs 11.6 m, with the fire 4.6 m south of where it is.
-      MOVE it 8.5 m west. Rechecked there, every sampled point passes.
-        Its corners would be [[0, -11], [4, -11], [4, -7], [0, -7]]
-
-    If Middle burns:
-      It spreads to West, East.
-      Front is VULNERABLE:
-        (the wall itself)  panel  32.6 kW/m²  limit 15  at 15 m along, 3 m up
-        The separation is 7 m. It needs 11.6 m, with the fire 4.6 m south of where it is.
-      MOVE it 13.8 m south. Rechecked there, every sampled point passes.
-        Its corners would be [[13, -24.8], [17, -24.8], [17, -20.8], [13, -20.8]]
-
-    If East burns:
-      It spreads to West, Middle.
-      Front is VULNERABLE:
-        (the wall itself)  panel  32.6 kW/m²  limit 15  at 15 m along, 3 m up
-        The separation is 7 m. It needs 11.6 m, with the fire 4.6 m south of where it is.
-      MOVE it 8.5 m east. Rechecked there, every sampled point passes.
-        Its corners would be [[26, -11], [30, -11], [30, -7], [26, -7]]
-
-    Fires that would overheat a wall: 3 of 3
-
-    """
-  expect_findings(row_of_three, expected)
-}
-
-const joinery_yard = `
-  {
-    "materials": {"brick": 50, "glass": 10, "timber": 12.6}, "spacing": 1, "max_move": 30,
-    "walls": [
-      {"name": "Front", "left": [0, 0], "right": [30, 0], "facing": "south", "height": 6,
-       "material": "brick", "parts": [
-        {"name": "Window", "along": 11, "sill": 1, "width": 2, "height": 1.5, "material": "glass"}
-      ]}
-    ],
-    "stacks": [
-      {"name": "Pallets", "corners": [[10, -11], [14, -11], [14, -8], [10, -8]], "flame_height": 5,
-       "power": 100, "material": "timber", "height": 3}
-    ],
-    "buildings": [
-      {"name": "Joinery", "rectangles": [
-        {"left": [15, -17], "right": [7, -17], "facing": "north", "height": 4, "power": 168}
-      ]}
-    ]
-  }
-  `
-
-test "a stack that would carry a building's fire to a wall is moved" with scenarios {
-  expected = """
-    If Pallets burns:
-      Front passes, with up to 9.0 kW/m².
-      It would catch if Joinery burns, and that fire overheats a wall.
-      MOVE it 2.6 m north and 6.28 m east. Rechecked there, every sampled point passes.
-        Its corners would be [[16.28, -8.4], [20.28, -8.4], [20.28, -5.4], [16.28, -5.4]]
-
-    If Joinery burns:
-      It spreads to Pallets.
-      Front is VULNERABLE:
-        Window  glass  14.6 kW/m²  limit 10  at 12 m along, 2.5 m up
-        The separation is 8 m. It needs 10.4 m, with the fire 2.4 m south of where it is.
-
-    Fires that would overheat a wall: 1 of 2
-
-    """
-  expect_findings(joinery_yard, expected)
 }
 
 const crates = `
@@ -653,23 +467,6 @@ test "stacks that can't be parted get no position" with scenarios {
 
     """
   expect_findings(small_yard, expected)
-}
-
-test "a moved stack's line names the first fire that it burns in and that does harm"
-    with scenarios {
-  sheds = ["Bin", "Kiln"].map(name => {
-    `{"name": "NAME", "rectangles": [{"left": [15, -12], "right": [7, -12], "facing": "north", "height": 4, "power": POWER}]},`
-      .replace("NAME", name)
-      .replace("POWER", if name == "Bin" { "1" } else { "168" })
-  })
-
-  site = joinery_yard.replace(`"buildings": [`, `"buildings": [` + sheds.join(""))
-  with_tool(() => {
-    printed = run_command("- --no-maps", input: site).stdout
-    expect printed.lines().filter(line => line.contains("would catch"))
-      == ["  It would catch if Kiln burns, and that fire overheats a wall."]
-    expect printed.count("MOVE it") + printed.count("NO POSITION") == 1
-  })
 }
 
 const around_the_corner = `
@@ -1175,13 +972,6 @@ test "every stack's move is rounded, in a fire that spreads too" with scenarios 
 
     """
   expect_findings(stores_yard, expected)
-}
-
-fn expect_advice(site: Str, advice: Str) {
-  with_tool(() => {
-    ran = run_command("- --no-maps", input: site)
-    expect ran.exit_code == 1 and ran.stdout.contains(advice)
-  })
 }
 
 test "rounding doesn't make up for a max_move that's too short" with scenarios {
