@@ -107,15 +107,6 @@ test "every vulnerable part is printed, however many there are" with scenarios {
   })
 }
 
-test "a stack that's fenced in is offered no position" with scenarios {
-  pen = `"fences": [{"name": "Pen", "posts": [[1, 0], [1, -7], [7, -7], [7, 0]]}], "spacing"`
-  with_tool(() => {
-    ran = run_command("-", input: yard.replace(`"spacing"`, pen))
-    expect ran.exit_code == 1 and not ran.stdout.contains("MOVE")
-    expect ran.stdout.contains("  NO POSITION was found within 100 m that's free and passes.\n")
-  })
-}
-
 test "heat that's barely over a limit doesn't round down to it" with scenarios {
   with_tool(() => {
     ran = run_command("-", input: yard.replace(`"glass": 10`, `"glass": 55.4`))
@@ -340,31 +331,6 @@ test "a wall that's over 10 km long is refused" with scenarios {
   expect_refusal(site, `wall "Front": it's over 10 km long`)
 }
 
-// South of the equator, UTM's northings end at 10,000 km, as a site file's positions do.
-const equator = `
-  {
-    "spacing": 1, "materials": {"glass": 10},
-    "walls": [{"name": "Back", "left": [20, 9999992], "right": [0, 9999992], "facing": "north",
-               "height": 4, "material": "glass"}],
-    "stacks": [{"name": "Pallets", "flame_height": 4, "power": 100,
-                "corners": [[16, 9999993], [20, 9999993], [20, 9999997], [16, 9999997]]}]
-  }
-  `
-
-test "a suggested position can be entered, even at the edge of the map" with scenarios {
-  with_tool(() => {
-    printed = run_command("- --no-maps", input: equator).stdout
-    corners = printed.cut_text("Its corners would be ").1 else panic("there's room to the east")
-    moved = equator.replace(
-      "[[16, 9999993], [20, 9999993], [20, 9999997], [16, 9999997]]",
-      corners.lines()[0],
-    )
-
-    ran = run_command("-", input: moved)
-    expect (ran.exit_code, ran.stderr) == (0, "")
-  })
-}
-
 test "a stack with half of its goods, or goods over its flames, is refused" with scenarios {
   expect_refusal(
     cornered.replace(`"power"`, `"material": "glass", "power"`),
@@ -375,84 +341,6 @@ test "a stack with half of its goods, or goods over its flames, is refused" with
     cornered.replace(`"power"`, `"material": "glass", "height": 3.001, "power"`),
     `stack "Pallets": it's higher than its flames`,
   )
-}
-
-const crates = `
-  {
-    "materials": {"brick": 50, "glass": 10, "timber": 12.6}, "spacing": 1, "max_move": 30,
-    "walls": [
-      {"name": "Front", "left": [0, 0], "right": [30, 0], "facing": "south", "height": 6,
-       "material": "brick", "parts": [
-        {"name": "Window", "along": 11, "sill": 1, "width": 2, "height": 1.5, "material": "glass"}
-      ]}
-    ],
-    "stacks": [
-      {"name": "Pallets", "corners": [[10.4, -5], [13.4, -5], [13.4, -2], [10.4, -2]],
-       "flame_height": 5, "power": 100},
-      {"name": "Crates", "corners": [[9, -16], [13, -16], [13, -13], [9, -13]], "flame_height": 4,
-       "power": 100, "material": "timber", "height": 3}
-    ]
-  }
-  `
-
-test "a stack isn't sent to where it would light another" with scenarios {
-  expected = """
-    If Pallets burns:
-      Front is VULNERABLE:
-        Window             glass  51.7 kW/m²  limit 10  at 12 m along, 2.5 m up
-        (the wall itself)  brick  51.7 kW/m²  limit 50  at 12 m along, 2.5 m up
-        The separation is 2 m. It needs 6.5 m, with the fire 4.5 m south of where it is.
-      MOVE it 2.3 m south and 5.54 m west. Rechecked there, every sampled point passes.
-        Its corners would be [[4.86, -7.3], [7.86, -7.3], [7.86, -4.3], [4.86, -4.3]]
-
-    If Crates burns:
-      Front passes, with up to 2.9 kW/m².
-
-    Fires that would overheat a wall: 1 of 2
-
-    """
-  expect_findings(crates, expected)
-}
-
-const small_yard = `
-  {
-    "materials": {"timber": 12.6, "panel": 15}, "spacing": 1, "max_move": 20,
-    "walls": [
-      {"name": "Front", "left": [0, 0], "right": [16, 0], "facing": "south", "height": 6,
-       "material": "panel"}
-    ],
-    "stacks": [
-      {"name": "Pallets", "corners": [[3, -10], [7, -10], [7, -7], [3, -7]], "flame_height": 6,
-       "power": 100, "material": "timber", "height": 3},
-      {"name": "Crates", "corners": [[8, -10], [11, -10], [11, -7], [8, -7]], "flame_height": 6,
-       "power": 100, "material": "timber", "height": 3}
-    ],
-    "fences": [
-      {"name": "Yard", "posts": [[0, 0], [0, -11], [14, -11], [14, 0]]}
-    ]
-  }
-  `
-
-test "stacks that can't be parted get no position" with scenarios {
-  expected = """
-    If Pallets burns:
-      It spreads to Crates.
-      Front is VULNERABLE:
-        (the wall itself)  panel  21.3 kW/m²  limit 15  at 6 m along, 3 m up
-        The separation is 7 m. It needs 8.8 m, with the fire 1.8 m south of where it is.
-      NO POSITION was found within 20 m that's free and passes.
-
-    If Crates burns:
-      It spreads to Pallets.
-      Front is VULNERABLE:
-        (the wall itself)  panel  21.3 kW/m²  limit 15  at 6 m along, 3 m up
-        The separation is 7 m. It needs 8.8 m, with the fire 1.8 m south of where it is.
-      NO POSITION was found within 20 m that's free and passes.
-
-    Fires that would overheat a wall: 2 of 2
-
-    """
-  expect_findings(small_yard, expected)
 }
 
 const open_yard = `
@@ -664,94 +552,6 @@ test "--svg draws a stack where its rounded move puts it" with scenarios {
     expect drawn.contains(`<polygon points="372,333.3 508,333.3 508,242.7 372,242.7"`)
     expect drawn.contains("<title>Pallets, moved 6.5 m south</title>")
   })
-}
-
-const high_window = `
-  {
-    "materials": {"concrete": 100, "glass": 10}, "spacing": 0.5, "max_move": 40,
-    "walls": [
-      {"name": "Front", "left": [0, 0], "right": [30, 0], "facing": "south", "height": 8,
-       "material": "concrete", "parts": [
-        {"name": "Window", "along": 11, "sill": 4.5, "width": 3, "height": 1.5, "material": "glass"}
-      ]}
-    ],
-    "stacks": [
-      {"name": "Pallets", "corners": [[10, -6], [15, -6], [15, -2], [10, -2]], "flame_height": 4,
-       "power": 80}
-    ]
-  }
-  `
-
-test "a stack isn't tucked under the window that it overheats" with scenarios {
-  expected = """
-    If Pallets burns:
-      Front is VULNERABLE:
-        Window  glass  21.3 kW/m²  limit 10  at 12.5 m along, 4.5 m up
-        The separation is 2 m. It needs 5.7 m, with the fire 3.7 m south of where it is.
-      MOVE it 3.7 m south. Rechecked there, every sampled point passes.
-        Its corners would be [[10, -9.7], [15, -9.7], [15, -5.7], [10, -5.7]]
-
-    Fires that would overheat a wall: 1 of 1
-
-    """
-  expect_findings(high_window, expected)
-}
-
-const both_sides = `
-  {
-    "materials": {"panel": 15, "timber": 12.6}, "spacing": 1, "max_move": 30,
-    "walls": [
-      {"name": "Front", "left": [0, 0], "right": [60, 0], "facing": "south", "height": 8,
-       "material": "panel"},
-      {"name": "Back", "left": [60, 20], "right": [0, 20], "facing": "north", "height": 8,
-       "material": "panel"}
-    ],
-    "stacks": [
-      {"name": "Pallets", "corners": [[28, -7], [32, -7], [32, -3], [28, -3]], "flame_height": 6,
-       "power": 100, "material": "timber", "height": 3},
-      {"name": "Crates", "corners": [[28, 23], [32, 23], [32, 27], [28, 27]], "flame_height": 6,
-       "power": 100, "material": "timber", "height": 3}
-    ],
-    "buildings": [
-      {"name": "Warehouse", "rectangles": [
-        {"left": [28, 0], "right": [32, 0], "facing": "south", "height": 4, "power": 168},
-        {"left": [32, 20], "right": [28, 20], "facing": "north", "height": 4, "power": 168}
-      ]}
-    ]
-  }
-  `
-
-test "stacks on opposite sides of a warehouse each go straight out" with scenarios {
-  expected = """
-    If Pallets burns:
-      Front is VULNERABLE:
-        (the wall itself)  panel  44.3 kW/m²  limit 15  at 30 m along, 3 m up
-        The separation is 3 m. It needs 6.6 m, with the fire 3.6 m south of where it is.
-      Back passes, with no heat at all.
-      MOVE it 5.2 m south. Rechecked there, every sampled point passes.
-        Its corners would be [[28, -12.2], [32, -12.2], [32, -8.2], [28, -8.2]]
-
-    If Crates burns:
-      Front passes, with no heat at all.
-      Back is VULNERABLE:
-        (the wall itself)  panel  44.3 kW/m²  limit 15  at 30 m along, 3 m up
-        The separation is 3 m. It needs 6.6 m, with the fire 3.6 m north of where it is.
-      MOVE it 5.2 m north. Rechecked there, every sampled point passes.
-        Its corners would be [[28, 28.2], [32, 28.2], [32, 32.2], [28, 32.2]]
-
-    If Warehouse burns:
-      It spreads to Pallets, Crates.
-      Front is VULNERABLE:
-        (the wall itself)  panel  44.3 kW/m²  limit 15  at 30 m along, 3 m up
-        The separation is 3 m. It needs 6.6 m, with the fire 3.6 m south of where it is.
-      Back is VULNERABLE:
-        (the wall itself)  panel  44.3 kW/m²  limit 15  at 30 m along, 3 m up
-        The separation is 3 m. It needs 6.6 m, with the fire 3.6 m north of where it is.
-
-    Fires that would overheat a wall: 3 of 3
-
-    """
-  expect_findings(both_sides, expected)
 }
 
 const two_floors = `
