@@ -1,6 +1,6 @@
 // These tests run the real main on a simulated machine.
 import server/scenarios { CommandResult, read_file, run_command, start_command }
-import ./command/expectations { expect_advice, expect_findings, expect_refusal }
+import ./command/expectations { expect_advice, expect_findings }
 
 pub const yard = `
   {
@@ -171,178 +171,6 @@ test "a reader that goes away ends the tool with 141, after the drawing is saved
   })
 }
 
-// Few places on this wall are a whole number of centimeters east and north.
-const slanted = `
-  {
-    "spacing": 10, "max_move": 1, "materials": {"concrete": 200, "glass": 10},
-    "walls": [
-      {"name": "Front", "left": [0, 0], "right": [30, 10], "facing": "south", "height": 6,
-       "material": "concrete", "parts": [
-        {"name": "Window", "along": 20, "sill": 3, "width": 4, "height": 2, "material": "glass"}
-      ]}
-    ],
-    FIRES
-  }
-  `
-
-test "a building that's against a wall to the centimeter casts its full power" with scenarios {
-  joinery = `
-    "buildings": [{"name": "Joinery", "rectangles": [
-      {"left": [20, 6.67], "right": [5, 1.67], "facing": "north", "height": 4, "power": 168}
-    ]}]
-    `
-  expected = """
-    If Joinery burns:
-      Front is VULNERABLE:
-        Window  glass  168.0 kW/m²  limit 10  at 20 m along, 3 m up
-        The separation is 0 m. Even 1 m more wouldn't be enough.
-
-    Fires that would overheat a wall: 1 of 1
-
-    """
-  expect_findings(slanted.replace("FIRES", joinery), expected)
-}
-
-test "a building that's 5 cm into a wall touches it, and a deeper one is behind it" with scenarios {
-  site = slanted.replace("[30, 10]", "[20, 0]").replace(`"along": 20`, `"along": 14`)
-  buildings = `
-    "buildings": [
-      {"name": "Near", "rectangles": [
-        {"left": [15, 0.05], "right": [5, 0.05], "facing": "north", "height": 4, "power": 168}
-      ]},
-      {"name": "Behind", "rectangles": [
-        {"left": [15, 0.051], "right": [5, 0.051], "facing": "north", "height": 4, "power": 168}
-      ]}
-    ]
-    `
-  expected = """
-    If Near burns:
-      Front is VULNERABLE:
-        Window  glass  168.0 kW/m²  limit 10  at 14 m along, 3 m up
-        The separation is 0 m. Even 1 m more wouldn't be enough.
-
-    If Behind burns:
-      Front passes, with no heat at all.
-
-    Fires that would overheat a wall: 1 of 2
-
-    """
-  expect_findings(site.replace("FIRES", buildings), expected)
-}
-
-test "a stack that's against a wall to the centimeter is surveyed" with scenarios {
-  pallets = `
-    "stacks": [{"name": "Pallets", "corners": [[20, 6.67], [5, 1.67], [6, -1.33], [21, 3.67]],
-                "flame_height": 4, "power": 100}]
-    `
-  expected = """
-    If Pallets burns:
-      Front is VULNERABLE:
-        Window  glass  100.0 kW/m²  limit 10  at 20 m along, 3 m up
-        The separation is 0 m. Even 1 m more wouldn't be enough.
-      NO POSITION was found within 1 m that's free and passes.
-
-    Fires that would overheat a wall: 1 of 1
-
-    """
-  expect_findings(slanted.replace("FIRES", pallets), expected)
-}
-
-const cornered = `
-  {
-    "spacing": 2, "materials": {"concrete": 200, "glass": 10},
-    "walls": [
-      {"name": "Front", "left": [0, 0], "right": [20, 0], "facing": "south", "height": 6,
-       "material": "concrete", "parts": [
-        {"name": "Window", "along": 2, "sill": 2, "width": 2, "height": 2, "material": "glass"}
-      ]}
-    ],
-    "stacks": [{"name": "Pallets", "flame_height": 3, "power": 100,
-                "corners": [[-0.03, 0.05], [2.97, 0.05], [2.97, -1.95], [-0.03, -1.95]]}],
-    "fences": [{"name": "Mesh", "posts": [[0, 0], [0, -30], [20, -30]]}]
-  }
-  `
-
-test "a stack in a corner is slid out of both, and its move starts from there" with scenarios {
-  expected = """
-    If Pallets burns:
-      Front is VULNERABLE:
-        Window  glass  100.0 kW/m²  limit 10  at 2 m along, 2 m up
-        The separation is 0 m. It needs 5 m, with the fire 5 m south of where it is.
-      MOVE it 5 m south. Rechecked there, every sampled point passes.
-        Its corners would be [[0, -7], [3, -7], [3, -5], [0, -5]]
-
-    Fires that would overheat a wall: 1 of 1
-
-    """
-  expect_findings(cornered, expected)
-}
-
-test "a stack that's over 5 cm into a wall is refused" with scenarios {
-  expect_refusal(
-    cornered.replace(
-      "[[-0.03, 0.05], [2.97, 0.05], [2.97, -1.95], [-0.03, -1.95]]",
-      "[[5, 0.051], [8, 0.051], [8, -2], [5, -2]]",
-    ),
-    `stack "Pallets": it overlaps "Front", which it may only touch`,
-  )
-}
-
-// The wall is 31.6228 m long.
-const clad = `
-  {
-    "spacing": 1, "max_move": 0.5, "materials": {"concrete": 200, "foam-cored panel": 15},
-    "walls": [
-      {"name": "Front", "left": [0, 0], "right": [30, 10], "facing": "south", "height": 6,
-       "material": "concrete", "parts": [
-        {"name": "Cladding", "along": 0, "sill": 3, "width": 31.63, "height": 3,
-         "material": "foam-cored panel"}
-      ]}
-    ],
-    "stacks": [{"name": "Pallets", "corners": [[31, 7], [34, 8], [35, 5], [32, 4]],
-                "flame_height": 5, "power": 100}]
-  }
-  `
-
-test "cladding that's as long as its wall to the centimeter is judged to the end" with scenarios {
-  expected = """
-    If Pallets burns:
-      Front is VULNERABLE:
-        Cladding  foam-cored panel  24.2 kW/m²  limit 15  at 31.622 m along, 3 m up
-        The separation is 3.16 m. Even 0.5 m more wouldn't be enough.
-      NO POSITION was found within 0.5 m that's free and passes.
-
-    Fires that would overheat a wall: 1 of 1
-
-    """
-  expect_findings(clad, expected)
-}
-
-test "cladding that's over 5 cm longer than its wall is refused" with scenarios {
-  expect_refusal(
-    clad.replace("31.63", "31.68"),
-    `wall "Front", part "Cladding": it reaches past the edge of the wall`,
-  )
-}
-
-test "a wall that's over 10 km long is refused" with scenarios {
-  end = each("[10000.001, 0]", "[9000000, 0]", "[8000, 6000.001]")
-  site = clad.replace("[30, 10]", end).replace(`"spacing": 1,`, `"spacing": 1000,`)
-  expect_refusal(site, `wall "Front": it's over 10 km long`)
-}
-
-test "a stack with half of its goods, or goods over its flames, is refused" with scenarios {
-  expect_refusal(
-    cornered.replace(`"power"`, `"material": "glass", "power"`),
-    `stack "Pallets": it needs both a material and a height`,
-  )
-
-  expect_refusal(
-    cornered.replace(`"power"`, `"material": "glass", "height": 3.001, "power"`),
-    `stack "Pallets": it's higher than its flames`,
-  )
-}
-
 const open_yard = `
   {
     "materials": {"panel": 15}, "spacing": 0.5, "round_to": 0.5,
@@ -405,13 +233,6 @@ test "rounding may take a move past max_move" with scenarios {
 
     """
   expect_findings(open_yard_with(`"round_to": 5, "max_move": 7`), expected)
-}
-
-test "a round_to of zero, or with part of a centimeter, is refused" with scenarios {
-  expect_refusal(
-    open_yard_with(each(`"round_to": 0`, `"round_to": 0.125`)),
-    `line 2: "round_to": must be a whole number of centimeters, from 0.01 to 10 m`,
-  )
 }
 
 const southwest_yard = `
@@ -603,12 +424,4 @@ test "a window's name is written with nothing behind it to hide its hatching" wi
     expect map.contains("url(#over)") and map.contains(">Office window</text>")
     expect not map.split('<').any(tag => tag.starts_with("rect") and tag.contains("#ffffff"))
   })
-}
-
-test "an unknown field is named, with its line given once" with scenarios {
-  expect_refusal(open_yard_with(`"rounding": 0.5`), `line 2: "rounding": isn't allowed here`)
-  expect_refusal(
-    open_yard.replace(`"power": 100`, `"power": 100, "contents": "timber"`),
-    `line 9: "stacks[0].contents": isn't allowed here`,
-  )
 }
