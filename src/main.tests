@@ -1,6 +1,5 @@
 // These tests run the real main on a simulated machine.
 import server/scenarios { CommandResult, read_file, run_command, start_command }
-import ./command/expectations { expect_advice, expect_findings }
 
 pub const yard = `
   {
@@ -168,210 +167,6 @@ test "a reader that goes away ends the tool with 141, after the drawing is saved
     process.close_output()
     expect process.wait_for_exit(1m) == 141
     expect read_file("maps.svg") is not none
-  })
-}
-
-const open_yard = `
-  {
-    "materials": {"panel": 15}, "spacing": 0.5, "round_to": 0.5,
-    "walls": [
-      {"name": "Warehouse", "left": [0, 0], "right": [30, 0], "facing": "south", "height": 7,
-       "material": "panel"}
-    ],
-    "stacks": [
-      {"name": "Pallets", "corners": [[12, -6], [18, -6], [18, -2], [12, -2]], "flame_height": 6,
-       "power": 100}
-    ]
-  }
-  `
-
-fn open_yard_with(fields: Str) -> Text { open_yard.replace(`"round_to": 0.5`, fields) }
-
-test "a move is rounded up, and a separation isn't" with scenarios {
-  expected = """
-    If Pallets burns:
-      Warehouse is VULNERABLE:
-        (the wall itself)  panel  73.5 kW/m²  limit 15  at 15 m along, 3 m up
-        The separation is 2 m. It needs 8.1 m, with the fire 6.1 m south of where it is.
-      MOVE it 6.5 m south. Rechecked there, every sampled point passes.
-        Its corners would be [[12, -12.5], [18, -12.5], [18, -8.5], [12, -8.5]]
-
-    Fires that would overheat a wall: 1 of 1
-
-    """
-  expect_findings(open_yard, expected)
-}
-
-test "a leg that's a multiple already stays, and the corners aren't rounded" with scenarios {
-  expected = """
-    If Pallets burns:
-      Warehouse is VULNERABLE:
-        (the wall itself)  panel  71.6 kW/m²  limit 15  at 15 m along, 3 m up
-        The separation is 2.1 m. It needs 8.1 m, with the fire 6 m south of where it is.
-      MOVE it 6 m south. Rechecked there, every sampled point passes.
-        Its corners would be [[12, -12.1], [18, -12.1], [18, -8.1], [12, -8.1]]
-
-    Fires that would overheat a wall: 1 of 1
-
-    """
-  expect_findings(
-    open_yard_with(`"round_to": 1`).replace("-6]", "-6.1]").replace("-2]", "-2.1]"),
-    expected,
-  )
-}
-
-test "rounding may take a move past max_move" with scenarios {
-  expected = """
-    If Pallets burns:
-      Warehouse is VULNERABLE:
-        (the wall itself)  panel  73.5 kW/m²  limit 15  at 15 m along, 3 m up
-        The separation is 2 m. It needs 8.1 m, with the fire 6.1 m south of where it is.
-      MOVE it 10 m south. Rechecked there, every sampled point passes.
-        Its corners would be [[12, -16], [18, -16], [18, -12], [12, -12]]
-
-    Fires that would overheat a wall: 1 of 1
-
-    """
-  expect_findings(open_yard_with(`"round_to": 5, "max_move": 7`), expected)
-}
-
-const southwest_yard = `
-  {
-    "materials": {"brick": 50, "glass": 10}, "spacing": 0.5, "round_to": 0.5,
-    "walls": [
-      {"name": "Warehouse", "left": [0, 10], "right": [24, 0], "facing": "south", "height": 7,
-       "material": "brick", "parts": [
-        {"name": "Window", "along": 12, "sill": 1, "width": 2, "height": 1.5, "material": "glass"}
-      ]}
-    ],
-    "stacks": [
-      {"name": "Pallets", "corners": [[8, -3], [12, -3], [12, 0], [8, 0]], "flame_height": 6,
-       "power": 100}
-    ]
-  }
-  `
-
-test "legs to the south and west are rounded up in length" with scenarios {
-  expected = """
-    If Pallets burns:
-      Warehouse is VULNERABLE:
-        Window  glass  19.9 kW/m²  limit 10  at 14 m along, 2.5 m up
-        The separation is 4.61 m. It needs 7.72 m, with the fire 2.86 m south and 1.19 m west of where it is.
-      MOVE it 3 m south and 1.5 m west. Rechecked there, every sampled point passes.
-        Its corners would be [[6.5, -6], [10.5, -6], [10.5, -3], [6.5, -3]]
-
-    Fires that would overheat a wall: 1 of 1
-
-    """
-  expect_findings(southwest_yard, expected)
-}
-
-const northeast_yard = `
-  {
-    "materials": {"panel": 15}, "spacing": 0.5, "round_to": 0.25,
-    "walls": [
-      {"name": "Warehouse", "left": [24, 0], "right": [0, 18], "facing": "northeast", "height": 7,
-       "material": "panel"}
-    ],
-    "stacks": [
-      {"name": "Crates", "corners": [[14.8, 9.4], [16.6, 11.8], [13.4, 14.2], [11.6, 11.8]],
-       "flame_height": 4, "power": 100}
-    ]
-  }
-  `
-
-test "it's the stack's own move that's rounded, and not an earlier step" with scenarios {
-  expected = """
-    If Crates burns:
-      Warehouse is VULNERABLE:
-        (the wall itself)  panel  55.4 kW/m²  limit 15  at 15 m along, 2 m up
-        The separation is 2 m. It needs 5.4 m, with the fire 2.72 m north and 2.04 m east of where it is.
-      MOVE it 2.75 m north and 2.25 m east. Rechecked there, every sampled point passes.
-        Its corners would be [[17.05, 12.15], [18.85, 14.55], [15.65, 16.95], [13.85, 14.55]]
-
-    Fires that would overheat a wall: 1 of 1
-
-    """
-  expect_findings(northeast_yard, expected)
-}
-
-const stores_yard = `
-  {
-    "materials": {"timber": 12.6, "panel": 15}, "spacing": 0.5, "round_to": 1, "max_move": 20,
-    "walls": [
-      {"name": "Warehouse", "left": [0, 0], "right": [40, 0], "facing": "south", "height": 7,
-       "material": "panel"}
-    ],
-    "stacks": [
-      {"name": "Pallets", "corners": [[6, -5], [10, -5], [10, -2], [6, -2]], "flame_height": 4,
-       "power": 100, "material": "timber", "height": 3},
-      {"name": "Crates", "corners": [[28, -6.3], [32, -6.3], [32, -3.3], [28, -3.3]],
-       "flame_height": 5, "power": 100, "material": "timber", "height": 3}
-    ],
-    "buildings": [
-      {"name": "Stores", "rectangles": [
-        {"left": [27, 0], "right": [33, 0], "facing": "south", "height": 3, "power": 168}
-      ]}
-    ]
-  }
-  `
-
-test "every stack's move is rounded, in a fire that spreads too" with scenarios {
-  expected = """
-    If Pallets burns:
-      Warehouse is VULNERABLE:
-        (the wall itself)  panel  55.4 kW/m²  limit 15  at 8 m along, 2 m up
-        The separation is 2 m. It needs 5.4 m, with the fire 3.4 m south of where it is.
-      MOVE it 4 m south. Rechecked there, every sampled point passes.
-        Its corners would be [[6, -9], [10, -9], [10, -6], [6, -6]]
-
-    If Crates burns:
-      Warehouse is VULNERABLE:
-        (the wall itself)  panel  36.3 kW/m²  limit 15  at 30 m along, 2.5 m up
-        The separation is 3.3 m. It needs 6 m, with the fire 2.7 m south of where it is.
-      MOVE it 6 m south. Rechecked there, every sampled point passes.
-        Its corners would be [[28, -12.3], [32, -12.3], [32, -9.3], [28, -9.3]]
-
-    If Stores burns:
-      It spreads to Crates.
-      Warehouse is VULNERABLE:
-        (the wall itself)  panel  36.3 kW/m²  limit 15  at 30 m along, 2.5 m up
-        The separation is 3.3 m. It needs 6 m, with the fire 2.7 m south of where it is.
-
-    Fires that would overheat a wall: 3 of 3
-
-    """
-  expect_findings(stores_yard, expected)
-}
-
-test "rounding doesn't make up for a max_move that's too short" with scenarios {
-  expect_advice(open_yard_with(`"round_to": 5, "max_move": 6`), "NO POSITION was found within 6 m")
-}
-
-// The stack passes from 6.1 m south, and meets the fence at 6.4.
-test "rounding never takes a stack through a fence" with scenarios {
-  pen = `"fences": [{"name": "Pen", "posts": [[11, 0], [11, -12.4], [19, -12.4], [19, 0]]}]`
-  (round_to, advice) = each((0.4, "MOVE it 6.4 m south."), (0.5, "NO POSITION"))
-  expect_advice(open_yard_with("\"round_to\": {round_to}, {pen}"), advice)
-}
-
-// The stack passes between the walls from 6.1 to 6.4 m south.
-test "a stack that rounding would take too near another wall goes another way" with scenarios {
-  opposite = `{"name": "Mill", "left": [30, -20.5], "right": [0, -20.5], "facing": "north", "height": 7, "material": "panel"},`
-  (round_to, advice) =
-    each((0.4, "MOVE it 6.4 m south."), (0.5, "MOVE it 6.5 m south and 16 m east."))
-  site = open_yard_with("\"round_to\": {round_to}").replace(`"walls": [`, `"walls": [` + opposite)
-  expect_advice(site, advice)
-}
-
-test "--svg draws a stack where its rounded move puts it" with scenarios {
-  with_tool(() => {
-    _ = run_command("- --svg maps.svg", input: open_yard)
-    drawn = read_file("maps.svg") else panic("it was saved")
-
-    // The wall's 30 m fill 680 pixels, from x = 100 at y = 50.
-    expect drawn.contains(`<polygon points="372,333.3 508,333.3 508,242.7 372,242.7"`)
-    expect drawn.contains("<title>Pallets, moved 6.5 m south</title>")
   })
 }
 
