@@ -46,12 +46,19 @@ test "a site exits with 1 if only a later fire does harm" with scenarios {
   })
 }
 
-test "--svg never overwrites the site, and a drawing that's lost exits with 3" with scenarios {
+test "--svg never overwrites the site file" with scenarios {
   with_tool(() => {
-    expect run_command("yard.json --svg ./yard.json")
+    expect run_command("yard.json --svg {each("yard.json", "./yard.json")}")
       == CommandResult { exit_code: 2, stderr: "firespread: --svg would overwrite the site file\n" }
     expect read_file("yard.json") == yard
-    expect run_command("yard.json --svg missing/maps.svg").exit_code == 3
+  })
+}
+
+test "a drawing that can't be saved exits with 3, and prints no findings" with scenarios {
+  reason = `the drawing wasn't saved: "missing/yard.svg": no such file or folder`
+  with_tool(() => {
+    expect run_command("yard.json --svg missing/yard.svg")
+      == CommandResult { exit_code: 3, stderr: "firespread: {reason}\n" }
   })
 }
 

@@ -1,7 +1,7 @@
 // The heat maps in the terminal, and the plan and maps that --svg draws.
-import server/scenarios { CommandResult, read_file, run_command }
+import server/scenarios { CommandResult, read_file, run_command, write_file }
 import ../main { with_tool, yard }
-import ./sketch { Site, Wall, box, front, stack }
+import ./sketch { Site, Wall, box, building, front, glow, stack, wall }
 
 test "each wall that receives heat is drawn, above the findings" with scenarios {
   with_tool(() => {
@@ -91,5 +91,54 @@ test "a window's name is written with nothing behind it to hide its hatching" wi
     map = drawn.cut_text("Ground floor</tspan>").1 else panic("every wall has a map")
     expect map.contains("url(#over)") and map.contains(">Office window</text>")
     expect not map.split('<').any(tag => tag.starts_with("rect") and tag.contains("#ffffff"))
+  })
+}
+
+test "a wall's map has the worst of a stack and a building, and is followed by its key"
+    with scenarios {
+  site = Site {
+    walls: [
+      front("brick", length: 24, height: 4).with_window(along: 3, sill: 1, width: 2, height: 1.5),
+      wall("Back", (24, 10), (0, 10), "north", height: 4, material: "brick"),
+    ],
+    stacks: [stack("Pallets", box(3.5, -7, 7.5, -3), flames: 5)],
+    buildings: [building("Shed", [glow((21, -7), (17, -7), "north", height: 3)])],
+    spacing: 0.5,
+    max_move: 20,
+  }
+
+  expected = """
+    Front, 24 m by 4 m, at its worst from any one fire:
+    +----------------------------------------------------------------------------+
+    |====+++++++++++****++++++++++++=======---------------==============---------|
+    |====+++++++++++****++++++++++++=======--------------=================-------|
+    |====+++++XXXXXXX***++++++++++++=======--------------=================-------|
+    |====+++++XXXXXXX***++++++++++++=======--------------=================-------|
+    |====+++++XXXXXXX***++++++++++++=======--------------=================-------|
+    |======+++XXXXXXX+++++++++++++========---------------=================-------|
+    |======+++++++++++++++++++++++========---------------=================-------|
+    +----------------------------------------------------------------------------+
+
+    kW/m², up to: [.] 2.5  [:] 5  [-] 10  [=] 20  [+] 40  [*] 80  [%] more
+    [X] over its material's limit
+
+    If Pallets burns:
+      Front is VULNERABLE:
+        Window  glass  39.8 kW/m²  limit 10  at 5 m along, 2.5 m up
+        The separation is 3 m. It needs 7.6 m, with the fire 4.6 m south of where it is.
+      Back passes, with no heat at all.
+      MOVE it 4.07 m south and 1.68 m east. Rechecked there, every sampled point passes.
+        Its corners would be [[5.18, -11.07], [9.18, -11.07], [9.18, -7.07], [5.18, -7.07]]
+
+    If Shed burns:
+      Front passes, with up to 12.1 kW/m².
+      Back passes, with no heat at all.
+
+    Fires that would overheat a wall: 1 of 2
+
+    """
+  with_tool(() => {
+    write_file("yard.json", site.file())
+    expect run_command("yard.json") == CommandResult { exit_code: 1, stdout: expected }
   })
 }

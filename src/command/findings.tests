@@ -1,6 +1,8 @@
 // How the report words what a fire does to a wall.
 import server/scenarios { CommandResult, run_command }
 import ../main { with_tool, yard }
+import ./expectations { expect_findings }
+import ./sketch { Site, Stack, Wall, box, front, materials_with, stack }
 
 test "the vulnerable surfaces are named" with scenarios {
   expected = """
@@ -45,4 +47,27 @@ test "heat that's barely over a limit doesn't round down to it" with scenarios {
     ran = run_command("-", input: yard.replace(`"glass": 10`, `"glass": 55.4`))
     expect ran.stdout.contains("just over 55.4 kW/m²")
   })
+}
+
+test "heights are from the wall's own base, which may be above the stack's" with scenarios {
+  site = Site {
+    materials: materials_with("panel", 36.4),
+    walls: [Wall { ..front(length: 20, height: 4, name: "Upper floor"), base: 55 }],
+    stacks: [Stack { ..stack("Pallets", box(8, -6, 12, -3), flames: 4.5, power: 99), base: 52 }],
+    spacing: 0.5,
+    max_move: 20,
+  }
+
+  expected = """
+    If Pallets burns:
+      Upper floor is VULNERABLE:
+        (the wall itself)  panel  just over 36.4 kW/m²  limit 36.4  at 10 m along, 0 m up
+        The separation is 3 m. It needs 3.1 m, with the fire 0.1 m south of where it is.
+      MOVE it 0.1 m south. Rechecked there, every sampled point passes.
+        Its corners would be [[8, -6.1], [12, -6.1], [12, -3.1], [8, -3.1]]
+
+    Fires that would overheat a wall: 1 of 1
+
+    """
+  expect_findings(site.file(), expected)
 }

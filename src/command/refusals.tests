@@ -1,7 +1,7 @@
 // Site files that are refused, and the reasons that are given. contact.tests has overlaps.
 import server/scenarios
 import ./expectations { expect_refusal }
-import ./sketch { Site, Stack, box, stack, wall }
+import ./sketch { Site, Stack, box, front, stack, wall }
 
 // It's written out, since some reasons give a line.
 const written = `
@@ -53,5 +53,21 @@ test "a stack with half of its goods, or goods over its flames, is refused" with
   expect_refusal(
     Site { stacks: [Stack { ..pallets(), material: "glass", height: 3.001 }] }.file(),
     `stack "Pallets": it's higher than its flames`,
+  )
+}
+
+test "a wall whose ends are swapped is refused with the way that they make it face" with scenarios {
+  expect_refusal(
+    Site { walls: [wall("Front", (24, 0), (0, 0), "south")], stacks: [pallets()] }.file(),
+    `wall "Front": its ends make it face north, not south (left and right are as seen by someone `
+      + "who stands in front of it)",
+  )
+}
+
+test "a part's misspelled field is refused with what it may have meant" with scenarios {
+  glazed = front().with_window(along: 3, sill: 1, width: 2, height: 1.5)
+  expect_refusal(
+    Site { walls: [glazed], stacks: [pallets()] }.file().replace("sill", "cill"),
+    `line 1: "walls[0].parts[0].cill": isn't allowed here. Did you mean sill?`,
   )
 }

@@ -182,3 +182,26 @@ test "--svg draws a stack where its rounded move puts it" with scenarios {
     expect drawn.contains("<title>Pallets, moved 6.5 m south</title>")
   })
 }
+
+test "a stack between two walls gets a rounded move past their ends" with scenarios {
+  site = Site {
+    walls: [front(length: 20, name: "Warehouse"), wall("Mill", (20, -17.6), (0, -17.6), "north")],
+    stacks: [stack("Pallets", box(11, -6.2, 15, -2.2), flames: 6)],
+    max_move: 25,
+    round_to: 1,
+  }
+
+  expected = """
+    If Pallets burns:
+      Warehouse is VULNERABLE:
+        (the wall itself)  panel  59.1 kW/m²  limit 15  at 13 m along, 3 m up
+        The separation is 2.2 m. It needs 6.6 m, with the fire 4.4 m south of where it is.
+      Mill passes, with up to 5.5 kW/m².
+      MOVE it 4 m south and 9 m east. Rechecked there, every sampled point passes.
+        Its corners would be [[20, -10.2], [24, -10.2], [24, -6.2], [20, -6.2]]
+
+    Fires that would overheat a wall: 1 of 1
+
+    """
+  expect_findings(site.file(), expected)
+}

@@ -312,3 +312,24 @@ test "a building that's both beside a wall and in front of it goes straight out"
     """
   expect_findings(site.file(), expected)
 }
+
+test "a building that's wholly past a wall's end goes directly away" with scenarios {
+  windows = [
+    glow((22, -1), (22, -6), "west"),
+    glow((22, -8), (22, -12), "west"),
+    glow((22, 8), (22, 4), "west"),
+  ]
+
+  site = Site { walls: [front(length: 20)], buildings: [building("Mill", windows)], max_move: 30 }
+
+  expected = """
+    If Mill burns:
+      Front is VULNERABLE:
+        (the wall itself)  panel  31.4 kW/m²  limit 15  at 20 m along, 2 m up
+        The separation is 2.23 m. It needs 4.74 m, with the fire 1.12 m south and 2.24 m east of where it is.
+
+    Fires that would overheat a wall: 1 of 1
+
+    """
+  expect_findings(site.file(), expected)
+}
