@@ -41,9 +41,6 @@ spreads to.
 ### Reading a site
 - Walls and fires are upright. A building has no footprint, since a fence does that job.
 - Lengths are rounded to millimeters as they're read.
-- Positions are within 10,000 km of 0, other lengths are at most 10 km, and a power or a limit is
-  from 0.01 to 1,000 kW/m². A site has at most 200 million sample points, counting those on the
-  sides of stacks that have a material. A fence or a fire's side is limited only by its positions.
 - A site needs a wall and a fire. Names are unique among walls, among fires and among a wall's parts.
 - `facing` may be up to about 45 degrees from the way that the ends say.
 - A building's rectangle runs along a wall if they're side by side for over 2 cm, and drift apart by
