@@ -36,8 +36,7 @@ pub fn Shift.of(grid: Grid, fires: [Fire], burning: [Size]) -> Shift {
 fn choose_owners(grid: Grid, fires: [Fire], burning: [Size]) -> List<Size> {
   claim are_chosen(result, grid, fires, burning) and (burning.size != 1 or result == burning)
 
-  // This isn't a rule. One alone is chosen whatever it casts, so it only saves a search of the
-  // wall.
+  // One alone is chosen whatever it casts, so this only saves a search of the wall.
   if burning.size == 1 { return burning }
 
   heating = burning.filter(i => not is_slight(grid, fires[i].rectangles()))
@@ -166,7 +165,12 @@ fn Shift.fire_at(self, offset: Point) -> List<Rectangle> {
 }
 
 // Where what's shifted stands, before it's moved.
-fn Shift.lines(self) -> List<Segment> { @shifted.map(i => @rectangles[i].line) }
+fn Shift.lines(self) -> List<Segment> {
+  claim result.size == @shifted.size
+  claim every n, i in @shifted { result[n] == @rectangles[i].line }
+
+  @shifted.map(i => @rectangles[i].line)
+}
 
 pub type Needed =
   | at(distance: Int, offset: Point)  // the wall passes with what's shifted moved by the offset

@@ -140,6 +140,7 @@ pub fn widest_first(spreads: [Spread]) -> List<Size> {
 
 // What the walls are judged against.
 pub fn Yard.rectangles(self, burning: [Size]) -> List<Rectangle> {
+  claim identical(result, whole_fire(@fires, burning).map(each => each.glow))
   claim if burning is [only] {
     identical(result, @fires[only].rectangles())
   } else {
