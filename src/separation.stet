@@ -209,6 +209,7 @@ fn widest_failure(grid: Grid, shift: Shift, max_move: Int, now: Int) -> Int {
   (line, shifted) = (grid.wall.line, shift.lines())
   var widest = now
   for n in reverse 1..max_move / step + 1 {
+    // Each step that has been tried either passes, or leaves no more than the widest gap so far.
     invariant widest >= now and every done in n..max_move / step + 1 {
       passes_unless_nearer(grid, shift, done, widest + 1)
     }
